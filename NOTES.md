@@ -1,0 +1,45 @@
+# Notes
+
+## Open questions
+- **What is a daily repeat?** We take it to be a song that plays in the same hour on every one of
+  the fourteen days. The same hour for a few days running, or on every other day, is flagged as a
+  *near repeat*, and needs no waiver.
+- **Does a change "cause" repeats if the category had them already?** We say yes. Whatever leaves a
+  category repeating daily needs a waiver of its own, including a new category and new slots.
+- **When does an approved change go on air?** At the station's next midnight. It can't be booked for
+  a later date.
+- **Are weekends different?** We assume not. A category has the same slots every day, and every day
+  has 24 hours, even when the clocks change.
+
+## Rules that must always hold
+1. Every slot gets exactly one song. No category is ever empty, and no two share a slot.
+2. Songs play in their category's order, which carries on across hours, days and changes.
+3. Nothing that repeats daily goes on air without a director's written waiver.
+4. If a category has changed since a proposal was projected, the director has to see a fresh
+   projection before approving it.
+5. Once a category is set up, its songs change only by a proposal that a director has approved, and
+   exactly as it was proposed. Nobody approves their own.
+6. Only its author can revise or withdraw a proposal. One that's approved or withdrawn is final.
+7. Today's plays and those of earlier days never change, and nor does the record of who decided what.
+8. Nobody sees anything without an invitation, and presenters don't see proposals.
+
+| | Presenter | Scheduler | Director |
+|-|-|-|-|
+| See categories, their charts and waivers, the songs and the log, and try out a change | yes | yes | yes |
+| See proposals, and comment on them | | yes | yes |
+| Propose a change, and revise their own | | yes | |
+| Approve a proposal or return it | | | yes |
+| Set up, rename and retire categories, and change their slots | | | yes |
+| Name the station, set its time zone, invite people and give roles | | | yes |
+
+## Other rules that a user would notice
+- An hour has twelve slots, five minutes apart. A category takes the same ones in each of its hours.
+- A category has from 1 to 500 songs, and none twice. Capitals and spacing don't make a song
+  different. A song may be in two categories, as it is while it moves from one to the other.
+- An added song takes the place of a dropped one, and any others join the end of the order.
+- After a change, play goes on from the song that was due next.
+- A proposal needs a reason, and returning one needs a note.
+- A proposal that no longer fits, because its drop has gone or its addition is there already, can't
+  be approved until it's revised.
+- A projection that was drawn before midnight can't be approved after it.
+- The suggested sizes are the nearest smaller and larger ones with no daily or near repeats.
