@@ -1,0 +1,34 @@
+// A song is just its title and its artist. Neither can be edited, since that would let someone
+// swap a song that's on air without approval.
+import unicode
+import ./words
+
+pub type Title = Text where words.fits(it, 100), "Enter a title of up to 100 characters."
+pub type Artist = Text where words.fits(it, 100), "Enter an artist of up to 100 characters."
+
+pub data Song { title: Title, artist: Artist }
+
+pub fn Song.label(self) -> Text { "“{@title}” by {@artist}" }
+
+// Songs that differ only in capitals or spacing have the same key.
+pub fn Song.key(self) -> Text { "{fold(@title)}\n{fold(@artist)}" }
+
+fn fold(text: Str) -> Text { unicode.name_key(text).words().list().join(" ") }
+
+// The first song that's in the list for a second time.
+pub fn first_duplicate(songs: [Song]) -> Song? {
+  var seen = Set<Text>()
+  for song in songs {
+    if not seen.add(song.key()) { return song }
+  }
+
+  none
+}
+
+test "capitals and spacing don't make a song different, but another artist does" {
+  (first, again) =
+    (Song { title: "Été Bleu", artist: "Noa" }, Song { title: " été  bleu", artist: "NOA" })
+  cover = Song { title: "Été Bleu", artist: "Kit" }
+  expect first_duplicate([first, cover]) is none
+  expect first_duplicate([first, cover, again]) == again
+}
