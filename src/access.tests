@@ -13,6 +13,7 @@ test "each route keeps users apart" with scenarios {
     :shared("/_calls/account/join"),
     :shared("/_calls/reset/*"),
     :shared("/_calls/categories/*"),
+    :shared("/_calls/station/*"),
   ])
 }
 
@@ -34,6 +35,7 @@ test "only a director can tell what a member's email address is" with scenarios 
 // Each list names what a role may use, so that a route that's added later is refused too.
 const not_for_schedulers = """
   /_calls/* except /_calls/session /_calls/sign_out /_calls/account/* /_calls/reset/* /_calls/categories/*
+  /_calls/station/about /_calls/station/zones
   """
 
 // This is called for each of two users, on one server. If the test can't make an export work, it

@@ -15,7 +15,8 @@ test "only a director can set someone else's name" {
   expect is_allowed("bo", :director, db => db.names.put("ann", "Ann"))
 }
 
-test "only a director changes a category" {
+test "only a director changes the station or a category" {
+  expect not is_allowed("bo", :scheduler, db => db.station.zone = "Europe/Oslo")
   expect is_allowed("di", :director, db => db.categories.put("gold", Category { name: "Gold" }))
   expect not is_allowed("bo", :scheduler, db => db.categories.put("gold", Category {
     name: "Gold",

@@ -36,6 +36,9 @@ pub view Shell(children: view()) in Layout {
         <a href="/" aria-current={current("")}><Icon name={icons.disc_3}/>"Overview"</a>
         if @me.may.has(:run_station) {
           <a href="/people" aria-current={current("people")}><Icon name={icons.users}/>"People"</a>
+          <a href="/station" aria-current={current("station")}>
+            <Icon name={icons.settings}/>"Station"
+          </a>
         }
       </nav>
       <div class="row me">

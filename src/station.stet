@@ -1,0 +1,37 @@
+// The station's name and its time zone, which says when a day's plays begin.
+import calls { Edit }
+import text_search
+import time { Date }
+import tzdata
+import server/backend { Now, User }
+import ../share/words { Name }
+import ./access
+import ./state { State, Station }
+
+// The zone is none if its field has been cleared.
+pub data Settings { name: Name, zone: Text? }
+
+// `next_start` is the day on which a change would go on air, if it were approved now.
+pub data About { settings: Settings, today: Date, next_start: Date }
+
+fn settings_of(station: Station) -> Settings { Settings { name: station.name, zone: station.zone } }
+
+export query about(_user: User, db: State, now: Now) -> About {
+  About { settings: settings_of(db.station), today: db.today(now), next_start: db.next_start(now) }
+}
+
+export query zones(_user: User, search: Text) -> List<Text> {
+  var names = tzdata.names()
+  names.retain(name => text_search.contains(name, search.replace(" ", "_")))
+  names.truncate(30)
+  names
+}
+
+export mutation update(user: User, edit db: State, change: Edit<Settings>) -> Settings {
+  access.permit(user.role, :run_station)
+  settings = change.over(settings_of(db.station))
+  zone = settings.zone else ""
+  if tzdata.load(zone) is none { fail calls.invalid("Choose a time zone from the list.") }
+  db.station = Station { name: settings.name, zone }
+  settings
+}

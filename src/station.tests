@@ -1,0 +1,40 @@
+import test_tabs
+import server/scenarios { TestClient, wait }
+import ../share/rotation { march }
+import ./account { signed_in }
+import ./main { play }
+import ./people { invited }
+
+with scenarios
+
+pub fn move_to(director: TestClient, zone: Str) {
+  was = director.send(Server.station.about()).settings
+  _ = director.send(Server.station.update(Edit.of(was, Settings { name: "Harbor FM", zone })))
+}
+
+test "a director names the station, and its day then turns at its own midnight" with test_tabs {
+  play(() => {
+    director = signed_in("admin")
+    tab = director.open_tab("/station")
+    tab.type("Station name", "Harbor FM")
+    tab.type("Time zone", "honol")
+    tab.click("Pacific/Honolulu")
+    tab.click("Save")
+
+    // It's 09:00 on March 1 in UTC, which is ten hours ahead.
+    expect tab.is_visible("At the station, today is Sunday, February 28, 2027.")
+    expect director.send(Server.station.about()).next_start == march(1)
+    wait(1h)
+    about = director.send(Server.station.about())
+    expect about.settings.name == "Harbor FM"
+    expect about.today == march(1) and about.next_start == march(2)
+  })
+}
+
+test "a made-up time zone is refused, and so is anyone but a director" {
+  play(() => {
+    expect move_to(signed_in("admin"), "Mars/Olympus") fails e
+      and e.message == "Choose a time zone from the list."
+    expect move_to(invited("sam", :scheduler).0, "Europe/Oslo") fails e and e.kind is :forbidden
+  })
+}
