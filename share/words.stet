@@ -2,6 +2,7 @@
 import unicode
 
 pub type Name = Text where fits(it, 40), "Enter a name of up to 40 characters."
+pub type Note = Text where fits(it, 2_000), "Write a few words, in up to 2,000 characters."
 
 // Whether there's something to read, and not too much of it.
 pub fn fits(text: Str, limit: Int) -> Bool {

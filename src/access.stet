@@ -2,6 +2,7 @@
 // invited may read the categories.
 import calls
 import ./roles { Role }
+import ./state { Category, State }
 
 pub type Action = see_proposals | propose | decide | run_station
 
@@ -20,4 +21,8 @@ table refusal(action: Action) -> Str {
 
 pub fn permit(rank: Int, action: Action) {
   if not may(roles.with_rank(rank), action) { fail calls.forbidden(refusal(action)) }
+}
+
+pub fn category(db: State, id: Str) -> Category {
+  db.categories.get(id) else fail calls.not_found("There's no such category.")
 }

@@ -1,11 +1,17 @@
 // What the server saves. Rows are held in memory, and each change is synced to a log on disk before
-// the reply is sent.
+// the reply is sent. rules.stet spells out what every change has to keep to.
+part rules
+
 import time { Date }
 import tzdata
 import server/members
 import server/saved_state
 import server/store
-import ../share/words { Name }
+import ../share/colors { Color }
+import ../share/repeats
+import ../share/rotation { Rotation }
+import ../share/slots { Slots }
+import ../share/words { Name, Note }
 import ./roles { Role }
 
 pub type UserName = Text
@@ -13,13 +19,22 @@ pub type UserName = Text
 
 pub data Station { name: Name = "Your station", zone: Text = "UTC" }
 
-pub data Category { name: Name }
+// `version` is the number of its latest Version. If it has been retired, `ends` is the first day on
+// which it doesn't play.
+pub data Category { name: Name, color: Color, version: Int, ends: Date? = none }
+
+pub type Cause = set_up
+
+// A category's songs and slots, from the day that the rotation starts until a later version does.
+pub data Version { rotation: Rotation, cause: Cause, waiver: Note?, director_id: Text, at: Moment }
 
 pub type State {
   // By user id. Show these to others, and not email addresses.
   pub names: store.Table<Text, UserName> = store.Table(),
   pub station: Station = Station {},
   pub categories: store.Table<Text, Category> = store.Table(),  // by id
+  pub versions: store.Table<(Text, Int), Version> = store.Table(),  // by category, from 1 up
+  pub last_start: Date? = none,  // the day on which the latest change takes effect
 }
 
 pub State is store.Tables
@@ -29,9 +44,26 @@ pub fn State.today(self, now: Moment) -> Date {
   zone.to_local(now).date
 }
 
-// The day on which a change goes on air, if it's made now.
+// The day on which a change goes on air, if it's made now. That's tomorrow, unless a new time zone
+// has set the date back, which mustn't let a change overtake an earlier one.
 pub fn State.next_start(self, now: Moment) -> Date {
-  @today(now).plus_days(1) else panic("the calendar has run out")
+  tomorrow = @today(now).plus_days(1) else panic("the calendar has run out")
+  if @last_start is some(last) and last > tomorrow { last } else { tomorrow }
+}
+
+pub fn State.version(self, category_id: Str, number: Int) -> Version {
+  @versions.get((category_id, number)) else panic("a version is never removed")
+}
+
+// Finds another category that has one of these slots.
+pub fn State.holder_of(self, slots: Slots, except_id: Str) -> Category? {
+  for row in @categories.all() {
+    (id, category) = (row.key(), row.value())
+    if id == except_id or category.ends is not none { continue }
+    if @version(id, category.version).rotation.slots.overlaps(slots) { return category }
+  }
+
+  none
 }
 
 pub const database = saved_state.Database<State>.new()
@@ -51,16 +83,29 @@ pub State is saved_state.Stored {
   staff_role = Role.director.rank()  // The lowest rank for an export that takes `Staff`.
 
   // This runs after every change, whichever mutation made it. If a rule is broken, nothing is
-  // saved.
+  // saved. Those that say `keeps_rule` are also proved for every mutation.
   fn rules(before: State, after: State, edit tx: saved_state.Tx) {
-    State { names, station, categories } = after
-    is_director = tx.role >= Role.director.rank()
+    own_name = after.names.all_changes(before.names, (id, _, _) => id == tx.user_id)
+    tx.guard_rule("only a director can set someone else's name", own_name or is_director(tx))
 
-    only_own_name = names.all_changes(before.names, (member_id, _, _) => member_id == tx.user_id)
-    tx.guard_rule("only a director can set someone else's name", only_own_name or is_director)
+    kept_setup = tx.keeps_rule(
+      "only a director changes the station or a category",
+      is_director(tx) or leaves_station_alone(before, after),
+    )
+    proved require kept_setup
 
-    is_unchanged =
-      station == before.station and categories.all_changes(before.categories, (_, _, _) => false)
-    tx.guard_rule("only a director changes the station or a category", is_unchanged or is_director)
+    kept_waivers =
+      tx.keeps_rule("daily repeats have a director's waiver", repeats_are_waived(before, after, tx))
+    proved require kept_waivers
+
+    kept_history =
+      tx.keeps_rule("versions are only added, in turn", versions_are_in_turn(before, after))
+    proved require kept_history
+
+    kept_past =
+      tx.keeps_rule("a change starts after today", changes_start_after_today(before, after, tx.now))
+    proved require kept_past
+
+    tx.guard_rule("no two categories share a slot", slots_are_unshared(before, after))
   }
 }

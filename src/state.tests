@@ -1,24 +1,84 @@
 // These tests break each rule on purpose. The mutations never do, so nothing else would notice if a
 // rule were weakened or removed.
+import ../share/rotation { march, shaped }
 
-fn is_allowed(user_id: Str, role: Role, make_edit: fn(edit State)) -> Bool {
-  before = State {}
-  var after = copy before, tx = saved_state.fake_tx(user_id, Moment.epoch(), role.rank())
+// It's March 5, and Power has had five songs in 48 slots since March 1.
+fn sample_state() -> State {
+  var db = State { last_start: march(1) }
+  db.categories.insert("power", Category { name: "Power", color: :violet, version: 1 })
+  db.versions.insert(("power", 1), version_of(shaped(hours: 24, per_hour: 2, size: 5)))
+  db
+}
+
+fn version_of(rotation: Rotation, cause: Cause = :set_up, waiver: Note? = none) -> Version {
+  Version { rotation, cause, waiver, director_id: "di", at: Moment.epoch() }
+}
+
+// Returns the name of the first rule that an edit breaks, or "" if it's allowed.
+fn broken_by(user_id: Str, role: Role, make_edit: fn(edit State)) -> Text {
+  before = sample_state()
+  var after = copy before, tx = saved_state.fake_tx(user_id, march(5).start_of_day(), role.rank())
   make_edit(edit after)
   saved_state.run_rules(before, after, edit tx)
-  tx.broken_rule is none
+  if tx.broken_rule is some(rule) { "{rule.text()}" } else { "" }
+}
+
+fn broken_by_director(make_edit: fn(edit State)) -> Text { broken_by("di", :director, make_edit) }
+
+// Saves a version without any of the mutations' checks.
+fn force(edit db: State, id: Str, number: Int, version: Version) {
+  db.categories.put(id, Category { name: "Any", color: :blue, version: number })
+  db.versions.put((id, number), version)
+  db.last_start = version.rotation.starts
+}
+
+// Has one slot an hour.
+fn gold(size: Int = 5, minute: Int = 30, starts: Date = march(6)) -> Rotation {
+  hourly = shaped(hours: 24, per_hour: 1, size)
+  Rotation { ..hourly, slots: Slots { ..hourly.slots, minutes: [minute] }, starts }
 }
 
 test "only a director can set someone else's name" {
-  expect is_allowed("ann", :presenter, db => db.names.put("ann", "Ann"))
-  expect not is_allowed("bo", :scheduler, db => db.names.put("ann", "Ann"))
-  expect is_allowed("bo", :director, db => db.names.put("ann", "Ann"))
+  expect broken_by("ann", :presenter, db => db.names.put("ann", "Ann")) == ""
+  expect broken_by("sam", :scheduler, db => db.names.put("ann", "Ann")) != ""
+  expect broken_by_director(db => db.names.put("ann", "Ann")) == ""
 }
 
 test "only a director changes the station or a category" {
-  expect not is_allowed("bo", :scheduler, db => db.station.zone = "Europe/Oslo")
-  expect is_allowed("di", :director, db => db.categories.put("gold", Category { name: "Gold" }))
-  expect not is_allowed("bo", :scheduler, db => db.categories.put("gold", Category {
-    name: "Gold",
-  }))
+  rule = "only a director changes the station or a category"
+  expect broken_by_director(db => force(edit db, "gold", 1, version_of(gold()))) == ""
+  expect broken_by("di", :scheduler, db => force(edit db, "gold", 1, version_of(gold()))) == rule
+  expect broken_by("sam", :scheduler, db => db.station.zone = "Europe/Oslo") == rule
+}
+
+test "daily repeats have a director's waiver" {
+  rule = "daily repeats have a director's waiver"
+  waived = version_of(gold(size: 6), waiver: "Launch week")
+  expect broken_by_director(db => force(edit db, "gold", 1, waived)) == ""
+  expect broken_by("al", :director, db => force(edit db, "gold", 1, waived)) == rule
+  expect broken_by_director(db => force(edit db, "gold", 1, version_of(gold(size: 6)))) == rule
+}
+
+test "versions are only added, in turn" {
+  rule = "versions are only added, in turn"
+  expect broken_by_director(db => force(edit db, "power", each(1, 3), version_of(gold()))) == rule
+  expect broken_by_director(db => db.versions.remove(("power", 1))) == rule
+  expect broken_by_director(db => db.categories.remove("power")) == rule
+  expect broken_by_director(db => { _ = db.categories.update("power", it => it.version = 2) })
+    == rule
+}
+
+test "a change starts after today" {
+  rule = "a change starts after today"
+  day = march(each(4, 5))
+  expect broken_by_director(db => force(edit db, "gold", 1, version_of(gold(starts: day)))) == rule
+  expect broken_by_director(db => {
+    _ = db.categories.update("power", it => it.ends = day)
+    db.last_start = day
+  }) == rule
+}
+
+test "no two categories share a slot" {
+  expect broken_by_director(db => force(edit db, "gold", 1, version_of(gold(minute: 5))))
+    == "no two categories share a slot"
 }

@@ -8,6 +8,6 @@ view Overview() at "/" in Shell {
   <h1>"Overview"</h1>
   if @listed.is_empty() { <p class="empty">"No categories yet"</p> }
   <ul class="list">
-    for category in @listed { <li>{category.name}</li> }
+    for category in @listed { <li>{category.label.name}</li> }
   </ul>
 }

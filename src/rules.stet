@@ -1,0 +1,61 @@
+// The conditions that `State.rules` puts on every change. Each compares the State before it with
+// the State after it.
+part of state
+
+fn is_director(tx: saved_state.Tx) -> Bool { tx.role >= Role.director.rank() }
+
+fn leaves_station_alone(before: State, after: State) -> Bool {
+  after.station == before.station
+    and after.last_start == before.last_start
+    and after.categories.all_changes(before.categories, (_, _, _) => false)
+    and after.versions.all_changes(before.versions, (_, _, _) => false)
+}
+
+fn repeats_are_waived(before: State, after: State, tx: saved_state.Tx) -> Bool {
+  after.versions.all_changes(before.versions, (_, _, added) => {
+    version = added else return true
+    is_repeating = repeats.repeats_daily(version.rotation.slots, version.rotation.songs.size)
+    version.director_id == tx.user_id and (version.waiver is not none or not is_repeating)
+  })
+}
+
+// Nothing is removed, a version is never edited, and a category always points at its newest.
+fn versions_are_in_turn(before: State, after: State) -> Bool {
+  after.versions.all_changes(before.versions, ((id, number), old_version, _) => {
+    old_version is none
+      and number - 1 == (before.categories.get(id)?.version else 0)
+      and after.categories.get(id)?.version == number
+  })
+    and after.categories.all_changes(before.categories, (id, old_category, new_category) => {
+      category = new_category else return false
+      key = (id, category.version)
+      old_category?.version == category.version
+        or (after.versions.has(key) and not before.versions.has(key))
+    })
+}
+
+// So a day's plays can't change once that day has begun, and changes take effect in the order in
+// which they were made.
+fn changes_start_after_today(before: State, after: State, now: Moment) -> Bool {
+  after.versions.all_new_values(
+    before.versions,
+    version => version.rotation.starts,
+    day => is_open_day(before, after, day, now),
+  )
+    and after.categories.all_changes(before.categories, (_, old_category, category) => {
+      if old_category?.ends is not none { return false }  // A retired category stays as it is.
+      ends = category?.ends else return true
+      is_open_day(before, after, ends, now)
+    })
+}
+
+fn is_open_day(before: State, after: State, day: Date, now: Moment) -> Bool {
+  day > before.today(now) and day >= (before.last_start else day) and after.last_start == day
+}
+
+fn slots_are_unshared(before: State, after: State) -> Bool {
+  after.versions.all_changes(before.versions, ((id, _), _, added) => {
+    version = added else return true
+    after.holder_of(version.rotation.slots, except_id: id) is none
+  })
+}

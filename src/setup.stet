@@ -1,0 +1,48 @@
+// What a director does to categories directly, with no proposal.
+import calls
+import unicode
+import server/backend { Tx, User }
+import ../share/colors { Color }
+import ../share/rotation { Order, Rotation }
+import ../share/slots { Slots }
+import ../share/songs
+import ../share/words { Name, Note }
+import ./access
+import ./publishing
+import ./state { Category, State }
+
+pub data Label { name: Name, color: Color }
+
+// Returns the new category's id.
+export mutation add(
+  _user: User,
+  edit db: State,
+  edit tx: Tx,
+  label: Label,
+  slots: Slots,
+  order: Order,
+  waiver: Note?,
+) -> Text {
+  access.permit(tx.role, :run_station)
+  id = tx.new_id()
+  if db.categories.has(id) { panic("an id is never given out twice") }
+  check_name_is_free(db, label.name, except_id: id)
+  if songs.first_duplicate(order) is some(song) {
+    fail calls.invalid("{song.label()} is in the list twice.")
+  }
+
+  category = Category { name: label.name, color: label.color, version: 0 }
+  rotation = Rotation { slots, songs: order, starts: db.next_start(tx.now) }
+  publishing.publish(edit db, tx, id, category, rotation, :set_up, waiver)
+  id
+}
+
+fn check_name_is_free(db: State, name: Str, except_id: Str) {
+  for row in db.categories.all() {
+    other = row.value()
+    if row.key() == except_id or other.ends is not none { continue }
+    if unicode.name_key(other.name) == unicode.name_key(name) {
+      fail calls.invalid("There's already a category called {other.name}.", field: "name")
+    }
+  }
+}
