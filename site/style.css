@@ -3,6 +3,15 @@
 /* Red and amber are kept for repeats, so the station's own color is far from both. */
 @palette { color: #5a45d6; gray: cool }
 
+:root {
+  --tone-playing: light-dark(#5a45d6, #9385f2);
+  --tone-clear: light-dark(#1a8a55, #4cc38a);
+  --tone-near: light-dark(#dc9412, #f0b03c);
+  --tone-daily: light-dark(#d3303a, #f2606a);
+}
+
+.spread { justify-content: space-between }
+
 /* The frame */
 .me { flex-wrap: nowrap; justify-content: space-between }
 .me > a { display: flex; gap: .6rem; align-items: center; min-width: 0; color: inherit; text-decoration: none; line-height: 1.25 }

@@ -3,6 +3,7 @@ import time { Date }
 import server/backend { User }
 import ../share/rotation { Rotation }
 import ../share/words { Note }
+import ./access
 import ./setup { Label }
 import ./state { State }
 
@@ -30,4 +31,8 @@ pub fn describe(db: State, id: Str, saved: state.Category) -> Category {
 
 export query list(_user: User, db: State) -> List<Category> {
   db.categories.all().map(row => describe(db, row.key(), row.value()))
+}
+
+export query one(_user: User, db: State, id: Text) -> Category {
+  describe(db, id, access.category(db, id))
 }

@@ -1,11 +1,35 @@
-import test_tabs
+import test_tabs { BrowserTab, css }
 import server/scenarios { anonymous }
-import ./account { joined }
+import ./account { joined, signed_in }
+import ./setup { add_category }
 import ./main { play }
 
 test "a new station has no categories, and a visitor can't ask" with scenarios, test_tabs {
   play(() => {
     expect joined("pat").open_tab("/").is_visible("No categories yet")
     expect anonymous().send(Server.categories.list()) fails e and e.kind is :signed_out
+  })
+}
+
+// Reads the hours that have a mark from one row of a chart. The first day is 1.
+pub fn marked_hours(tab: BrowserTab, day: Int, mark: Str, within: Str = "main") -> List<Int> {
+  row = "{within} .chart .day:nth-child({day + 1})"
+  List
+    .filled_by(24, hour => Int(hour))
+    .filter(hour => tab.count(css("{row} .mark-{mark}[data-hour='{hour}']")) == 1)
+}
+
+test "the chart follows the chosen song through two weeks" with scenarios, test_tabs {
+  play(() => {
+    tab = joined("pat").open_tab("/categories/{add_category(signed_in("admin"))}")
+    expect tab.is_visible("Two weeks from Tue, Mar 2") and tab.count(css(".chart .day")) == 14
+
+    // A has every fifth half-hour from midnight. The next day opens with D, so A is third.
+    expect marked_hours(tab, 1, "playing") == [0, 2, 5, 7, 10, 12, 15, 17, 20, 22]
+    expect marked_hours(tab, 2, "playing") == [1, 3, 6, 8, 11, 13, 16, 18, 21, 23]
+    tab.type("Follow a song", "E – The Band")
+    expect marked_hours(tab, 1, "playing") == [2, 4, 7, 9, 12, 14, 17, 19, 22]
+    last_cell = css(".chart .day:last-child [data-hour='23']")
+    expect tab.attribute(last_cell, "data-tip") == "23:00 A · 23:30 B"
   })
 }

@@ -8,6 +8,8 @@ view Overview() at "/" in Shell {
   <h1>"Overview"</h1>
   if @listed.is_empty() { <p class="empty">"No categories yet"</p> }
   <ul class="list">
-    for category in @listed { <li>{category.label.name}</li> }
+    for category in @listed {
+      <li><a href="/categories/{category.id}">{category.label.name}</a></li>
+    }
   </ul>
 }

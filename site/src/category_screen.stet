@@ -1,0 +1,37 @@
+// One category, with its next two weeks.
+import ../../share/songs { Song }
+import ../../src/categories
+import ../../src/station
+import ./chart { Chart, Legend, SongPicker }
+import ./layout { Shell }
+import ./projection { Projection }
+import ./wording { day_name, slots_text }
+
+view CategoryScreen(id: Text) at "/categories/{id}" in Shell {
+  live category = await Server.categories.one(id)
+  live about = await Server.station.about()
+
+  <title>{@category.label.name}</title>
+  <header>
+    <hgroup>
+      <h1>{@category.label.name}</h1>
+      <p>{slots_text(@category.rotation.slots)}</p>
+    </hgroup>
+  </header>
+  <Outlook projection={Projection(@category.rotation, @about.next_start)}/>
+}
+
+view Outlook(projection: Projection) {
+  var chosen: Song? = none
+  live songs = projection.rotation.songs
+  live followed = if @chosen is some(song) and @songs.has(song) { song } else { @songs[0] }
+
+  <section class="card stack">
+    <header class="row spread">
+      <h2>"Two weeks from {day_name(projection.days[0].date)}"</h2>
+      <SongPicker songs={@songs} chosen={@followed} on.choose={@chosen = value}/>
+    </header>
+    <Chart projection={projection} song={@followed} label="Plays"/>
+    <Legend/>
+  </section>
+}
