@@ -10,6 +10,7 @@
   --tone-daily: light-dark(#d3303a, #f2606a);
 }
 
+.written { white-space: pre-line; overflow-wrap: anywhere }
 .spread { justify-content: space-between }
 
 /* The frame */

@@ -33,3 +33,25 @@ test "the chart follows the chosen song through two weeks" with scenarios, test_
     expect tab.attribute(last_cell, "data-tip") == "23:00 A · 23:30 B"
   })
 }
+
+test "a category that repeats says why, at which hours, and what sizes wouldn't"
+    with scenarios, test_tabs {
+  play(() => {
+    id = add_category(signed_in("admin"), letters: "ABCDEF", waiver: "Launch week")
+    tab = joined("pat").open_tab("/categories/{id}")
+    expect tab.is_visible("Daily repeats with 6 songs")
+    expect tab.is_visible("For no repeats, go to 5 songs (1 fewer) or 9 songs (3 more).")
+    expect tab.is_visible("The director's waiver: Launch week")
+    expect tab.texts(css(".guide .daily")) == ["2", "3", "4", "6", "8"]
+    expect tab.texts(css(".guide .near")) == ["7"]
+      and tab.texts(css(".guide .clear")) == ["5", "9", "10"]
+    expect tab.texts(css(".figures dd")) == ["3 h", "56", "1 day"]
+
+    expect tab.texts(css("tbody tr:nth-child(3) td"))
+      == ["3", "C", "The Band", "112", "8 of 24", "01:00, 04:00, 07:00 and 5 more"]
+    tab.click("Follow C")
+    for day in [1, 14] {
+      expect marked_hours(tab, day, "daily") == [1, 4, 7, 10, 13, 16, 19, 22]
+    }
+  })
+}

@@ -3,7 +3,9 @@ import ../../share/songs { Song }
 import ../../src/categories
 import ../../src/station
 import ./chart { Chart, Legend, SongPicker }
+import ./findings { Figures, Findings, Waiver }
 import ./layout { Shell }
+import ./order_table { OrderTable }
 import ./projection { Projection }
 import ./wording { day_name, slots_text }
 
@@ -18,6 +20,8 @@ view CategoryScreen(id: Text) at "/categories/{id}" in Shell {
       <p>{slots_text(@category.rotation.slots)}</p>
     </hgroup>
   </header>
+  <Findings slots={@category.rotation.slots} size={@category.rotation.songs.size}/>
+  if @category.waiver is some(waiver) { <Waiver text={waiver}/> }
   <Outlook projection={Projection(@category.rotation, @about.next_start)}/>
 }
 
@@ -32,6 +36,11 @@ view Outlook(projection: Projection) {
       <SongPicker songs={@songs} chosen={@followed} on.choose={@chosen = value}/>
     </header>
     <Chart projection={projection} song={@followed} label="Plays"/>
-    <Legend/>
+    <div class="row spread">
+      <Figures slots={projection.rotation.slots} size={@songs.size}/>
+      <Legend/>
+    </div>
   </section>
+  <h2>"The order"</h2>
+  <OrderTable projection={projection} followed={@followed} on.choose={@chosen = value}/>
 }
