@@ -1,7 +1,7 @@
 @import "stet/look";
 
 /* Red and amber are kept for repeats, so the station's own color is far from both. */
-@palette { color: #5a45d6; gray: cool }
+@palette { color: #5a45d6 }
 
 :root {
   --tone-playing: light-dark(#5a45d6, #9385f2);
@@ -11,9 +11,12 @@
 }
 
 .written { white-space: pre-line; overflow-wrap: anywhere }
+.category-tag { display: inline-flex; gap: .45em; align-items: center; overflow-wrap: anywhere }
+.category-tag i { flex: none; width: .62em; height: .62em; border-radius: 50% }
 .spread { justify-content: space-between }
 
 /* The frame */
+.shell > header { background: #181431; color: var(--foreground) }
 .me { flex-wrap: nowrap; justify-content: space-between }
 .me > a { display: flex; gap: .6rem; align-items: center; min-width: 0; color: inherit; text-decoration: none; line-height: 1.25 }
 .me small { display: block; color: var(--muted-foreground) }

@@ -55,3 +55,26 @@ test "a category that repeats says why, at which hours, and what sizes wouldn't"
     }
   })
 }
+
+test "a director loads the sample, and the overview adds it up" with scenarios, test_tabs {
+  play(() => {
+    expect not joined("pat").open_tab("/").is_visible("Load sample categories")
+    tab = signed_in("admin").open_tab("/")
+    tab.click("Load sample categories")
+    expect tab.texts(css(".cards h3"))
+      == ["Power", "Current", "New Music", "Recurrent", "Gold", "After Hours"]
+    expect tab.texts(css(".cards .badge"))[3..] == ["No repeats", "Near repeats", "Daily repeats"]
+    expect tab.texts(css(".cards small"))[2] == "7 songs in 18 slots a day · round in 7 h"
+    expect tab.texts(css(".stats dd")) == ["86", "240", "1 of 6"]
+    expect tab.count(css(".cards li:last-child .mark-daily")) == 14
+  })
+}
+
+test "a song that's in two categories is counted once" with scenarios, test_tabs {
+  play(() => {
+    director = signed_in("admin")
+    _ = add_category(director)
+    _ = add_category(director, name: "Gold", letters: "DEFGH", minutes: [15])
+    expect director.open_tab("/").texts(css(".stats dd")) == ["8", "72", "0 of 2"]
+  })
+}

@@ -19,7 +19,7 @@ pub fn add_first_director() {
     "ADMIN_PASSWORD",
     database,
     Role.director.rank(),
-    (draft, admin) => { draft.state.names.insert(admin.id, "Program Director") },
+    (draft, admin) => { draft.state.names.insert(admin.id, "Admin") },
   )
 }
 

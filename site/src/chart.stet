@@ -1,6 +1,7 @@
 // The two-week chart, which has a row for each day and a column for each hour. It follows one song,
 // so a healthy rotation draws diagonals, and one that repeats draws straight lines down.
 import locale
+import ../../share/colors { Color }
 import ../../share/slots { all_hours, clock_time }
 import ../../share/songs { Song }
 import ./projection { Day, Mark, Projection }
@@ -49,11 +50,20 @@ fn tip(projection: Projection, day: Day, hour: Int) -> Text? {
   plays.map(play => "{clock_time(hour, play.minute)} {songs[play.position].title}").join(" · ")
 }
 
+// The same chart, small and unlabeled, for the first song in the order.
+pub view Thumbnail(projection: Projection, color: Color) {
+  <div class="thumbnail" style.color={color.css} aria-hidden="true">
+    for day, marks in projection.marks(0) key day {
+      for hour, mark in marks key hour { <i class="mark-{mark.name}"></i> }
+    }
+  </div>
+}
+
 pub view Legend() {
   <ul class="legend">
     <li><i class="mark-playing"></i>"Plays"</li>
-    <li><i class="mark-again"></i>"Same hour, days running"</li>
-    <li><i class="mark-daily"></i>"Same hour, every day"</li>
+    <li><i class="mark-again"></i>"Near repeat"</li>
+    <li><i class="mark-daily"></i>"Daily repeat"</li>
     <li><i class="mark-resting"></i>"Other songs"</li>
   </ul>
 }

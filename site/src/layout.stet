@@ -30,7 +30,7 @@ pub view Shell(children: view()) in Layout {
   task live { await Server.follow_changes() }
 
   <div class="shell side">
-    <header>
+    <header class="dark">
       <a class="brand" href="/"><Icon name={icons.radio_tower}/>"Rotation Desk"</a>
       <nav>
         <a href="/" aria-current={current("")}><Icon name={icons.disc_3}/>"Overview"</a>

@@ -37,6 +37,7 @@ pub view OrderTable(
   added: List<Song> = [],
   on.choose: Song,
 ) {
+  var query = data_table.Query { page_size: 10 }
   live rows = rows_of(projection)
   live columns = [
     data_table.column("place", "No.", width: 72, numeric: true),
@@ -46,7 +47,8 @@ pub view OrderTable(
     data_table.column("hours", "Hours reached", numeric: true),
     data_table.column("daily", "Daily repeats"),
   ]
-  live table = data_table.table(@rows, row => "{row.place}", @columns)
+  live table =
+    data_table.table(@rows, row => "{row.place}", @columns, @query, on.query: @query = value)
 
   <data_table.Table table={@table} label="Songs in order">
     view cell(row, field) {
@@ -72,5 +74,5 @@ pub view OrderTable(
       }
     }
   </data_table.Table>
-  if @table.page_count > 1 { <data_table.Footer table={@table}/> }
+  if @rows.size > 10 { <data_table.Footer table={@table}/> }
 }

@@ -1,11 +1,11 @@
 import ../../share/rotation { monday, shaped }
 
-test "with three slots a day, each of two songs has a whole day to itself in an hour" {
+test "two songs that trade hours from day to day are a near repeat" {
   two_weeks = Projection(shaped(hours: 3, per_hour: 1, size: 2), monday)
   marks = two_weeks.marks(0)
   expect marks.size == 14
-  expect marks[0][..4] == [:playing, :resting, :playing, :no_slots]
-  expect marks[1][..4] == [:resting, :playing, :resting, :no_slots]
+  expect marks[0][..4] == [:again, :resting, :again, :no_slots]
+  expect marks[1][..4] == [:resting, :again, :resting, :no_slots]
   expect two_weeks.tallies()[1] == Tally { plays: 21, hours: [0, 1, 2], daily_hours: [] }
 }
 
