@@ -1,0 +1,78 @@
+// What adding and dropping songs does to a rotation.
+import time { Date }
+import ./rotation { Order, Rotation, max_songs }
+import ./slots { Slots }
+import ./songs { Song }
+
+pub type Songs = List<Song> where it.size <= max_songs, "A change can have up to 500 songs."
+
+pub data Change { adds: Songs = [], drops: Songs = [] }
+
+pub fn Change.is_empty(self) -> Bool { @adds.is_empty() and @drops.is_empty() }
+
+// Says why the change can't be made to these songs, or gives none if it can.
+pub fn Change.problem(self, order: [Song]) -> Text? {
+  if @is_empty() { return "Add or drop at least one song." }
+  if @drops.first_where(song => not order.has(song)) is some(song) {
+    return "{song.label()} isn't in the category, so it can't be dropped."
+  }
+
+  if songs.first_duplicate(@drops) is some(song) { return "{song.label()} is dropped twice." }
+
+  // A song that's dropped can come back with other capitals, which is how a slip is corrected.
+  kept = order.filter(song => not @drops.has(song))
+  if (@adds.first_where(song => order.has(song)) else songs.first_duplicate(kept + @adds))
+      is some(song) {
+    return "{song.label()} is already in the category."
+  }
+
+  size = kept.size + @adds.size
+  if size == 0 { return "That would leave the category's slots with no song." }
+  if size > max_songs { return "A category can have up to {max_songs} songs." }
+  none
+}
+
+// Gives the rotation that takes over on the day `starts`, or none if it would have no songs or too
+// many. An added song takes a dropped one's place, so that a swap doesn't move any other song.
+pub fn Change.applied_to(self, rotation: Rotation, starts: Date) -> Rotation? {
+  claim if result is some(next) { next.slots == rotation.slots and next.starts == starts }
+
+  // It has the songs that were added and those that weren't dropped, and no others.
+  claim if result is some(next) {
+    (every song in @adds { next.songs.has(song) })
+      and (every song in rotation.songs { @drops.has(song) or next.songs.has(song) })
+      and (every song in next.songs {
+        @adds.has(song) or (rotation.songs.has(song) and not @drops.has(song))
+      })
+  }
+
+  // The song that was due next still plays next, unless it has been dropped.
+  spec due_song = rotation.songs[rotation.position_at(starts, 0)]
+  claim if result is some(next) and not @drops.has(due_song) { next.songs[next.first] == due_song }
+
+  due = rotation.position_at(starts, 0)
+  var order = List<Song>(), added = 0, first = 0
+  for position, song in rotation.songs {
+    invariant 0 <= first <= order.size
+    invariant if position > due and not @drops.has(due_song) {
+      first < order.size and order[first] == due_song
+    }
+
+    if position == due { first = order.size }
+    if not @drops.has(song) {
+      order.push(song)
+    } else if added < @adds.size {
+      order.push(@adds[added])
+      added += 1
+    }
+  }
+
+  order.extend(@adds[added..])
+  if first == order.size { first = 0 }
+  Rotation { slots: rotation.slots, songs: try Order.of(order), starts, first }
+}
+
+// The same songs go on from the one that was due next, in other slots.
+pub fn with_slots(rotation: Rotation, slots: Slots, starts: Date) -> Rotation {
+  Rotation { slots, songs: rotation.songs, starts, first: rotation.position_at(starts, 0) }
+}

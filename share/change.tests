@@ -1,0 +1,68 @@
+import ./rotation { lettered, march, monday, shaped, titles_on }
+
+pub fn change_of(adds: Str = "", drops: Str = "") -> Change {
+  Change { adds: lettered(adds), drops: lettered(drops) }
+}
+
+// ABCDE in eight slots a day. Monday ends on C, so D is due on Tuesday.
+fn five_songs() -> Rotation {
+  Rotation { ..shaped(hours: 8, per_hour: 1, size: 1), songs: lettered("ABCDE") }
+}
+
+fn tuesday_after(change: Change) -> Text {
+  titles_on(change.applied_to(five_songs(), march(2)) else panic("it should apply"), march(2))
+}
+
+test "an added song takes a dropped one's place, and any others join the end" {
+  expect titles_on(five_songs(), monday) == "ABCDEABC"
+  expect tuesday_after(change_of(adds: "X")) == "DEXABCDE"
+  expect tuesday_after(change_of(adds: "X", drops: "B")) == "DEAXCDEA"
+  expect tuesday_after(change_of(adds: "XY", drops: "B")) == "DEYAXCDE"
+  expect tuesday_after(change_of(adds: "X", drops: "CA")) == "DEXBDEXB"
+}
+
+test "if the song that was due is dropped, its replacement or the next one plays" {
+  expect tuesday_after(change_of(adds: "X", drops: "D")) == "XEABCXEA"
+  expect tuesday_after(change_of(drops: "D")) == "EABCEABC"
+  expect tuesday_after(change_of(drops: "DE")) == "ABCABCAB"
+}
+
+test "new slots carry on from the song that was due" {
+  moved = with_slots(five_songs(), Slots { hours: [9], minutes: [0, 20, 40] }, march(2))
+  expect titles_on(moved, march(2)) == "DEA"
+}
+
+test "a change that doesn't fit says why" {
+  order = lettered("ABC")
+  expect change_of().problem(order) == "Add or drop at least one song."
+  expect change_of(drops: "X").problem(order)
+    == "“X” by The Band isn't in the category, so it can't be dropped."
+  expect change_of(drops: "AA").problem(order) == "“A” by The Band is dropped twice."
+  expect change_of(adds: "b").problem(order) == "“b” by The Band is already in the category."
+  expect change_of(adds: "B", drops: "B").problem(order) is not none
+  expect change_of(adds: "XX").problem(order) is not none
+  expect change_of(drops: "ABC").problem(order)
+    == "That would leave the category's slots with no song."
+  expect change_of(adds: "b", drops: "B").problem(order) is none
+
+  expect change_of(adds: "X").problem(shaped(1, 1, size: 499).songs) is none
+  expect change_of(adds: "X").problem(shaped(1, 1, size: 500).songs)
+    == "A category can have up to 500 songs."
+}
+
+type Few = Int where 0 <= it <= 6
+
+test "a change with no problem applies, and the songs that stay keep their order" (
+  is_dropped: [Bool; 5],
+  adds: Few,
+  day: time.Day,
+) {
+  before = five_songs()
+  drops = before.songs.filter(song => is_dropped[before.songs.find(song) else 0])
+  change = Change { adds: lettered("UVWXYZ")[..adds], drops }
+  if change.problem(before.songs) is not none { return }
+  after = change.applied_to(before, march(day)) else panic("it should apply")
+  expect after.songs.size == 5 - drops.size + adds
+  expect after.songs.filter(song => before.songs.has(song))
+    == before.songs.filter(song => not drops.has(song))
+}
