@@ -1,8 +1,7 @@
-// Who may do what. Exports ask here, and don't test the caller themselves. Everyone who has been
-// invited may read the categories.
-import calls
-import ./roles { Role }
-import ./state { Category, State }
+// Who may see and do what. Exports ask here, and don't test the caller themselves. Everyone who has
+// been invited may read the categories. The proposals are in private tables, so these functions are
+// the only way to them.
+part of state
 
 pub type Action = see_proposals | propose | decide | run_station
 
@@ -23,6 +22,70 @@ pub fn permit(rank: Int, action: Action) {
   if not may(roles.with_rank(rank), action) { fail calls.forbidden(refusal(action)) }
 }
 
-pub fn category(db: State, id: Str) -> Category {
-  db.categories.get(id) else fail calls.not_found("There's no such category.")
+// ## Categories
+
+pub fn State.category(self, id: Str) -> Category {
+  @categories.get(id) else fail calls.not_found("There's no such category.")
+}
+
+pub fn State.category_to_change(self, id: Str) -> Category {
+  category = @category(id)
+  if category.ends is not none { fail calls.invalid("{category.name} has been retired.") }
+  category
+}
+
+// ## Proposals
+
+// Someone who may see proposals. Only this module can make one, so a query can't skip the check.
+pub check Planner { pub readonly id: Text, role: Role }
+
+pub fn planner(user_id: Str, rank: Int) -> Planner {
+  permit(rank, :see_proposals)
+  Planner { id: user_id, role: roles.with_rank(rank) }
+}
+
+pub fn State.proposal(self, _planner: Planner, number: Int) -> Proposal {
+  @proposals.get(number) else fail calls.not_found("There's no such change.")
+}
+
+pub type Move = revise | withdraw
+
+// Says why this person can't make a move now, or gives none if they can. The page asks this too, so
+// it offers only what the server would allow.
+pub fn Planner.refusal(self, proposal: Proposal, move: Move) -> Str? {
+  is_author = proposal.author_id == @id
+  if not is_author {
+    return "Only the person who proposed a change can revise or withdraw it."
+  }
+
+  if move is :revise and not may(@role, :propose) { return refusal(:propose) }
+  match proposal.status {
+    :approved => "This change has already been approved."
+    :withdrawn => "This change has been withdrawn."
+    :waiting | :returned => none
+  }
+}
+
+pub fn State.proposal_for(self, tx: saved_state.Tx, number: Int, move: Move) -> Proposal {
+  caller = planner(tx.user_id, tx.role)
+  proposal = @proposal(caller, number)
+  if caller.refusal(proposal, move) is some(reason) { fail calls.forbidden(reason) }
+  proposal
+}
+
+// Returns the new proposal's number.
+pub fn State.add_proposal(edit self, tx: saved_state.Tx, proposal: Proposal) -> Int {
+  number = @proposals.size() + 1
+  @proposals.insert(number, proposal)
+  @record(tx, number, :proposed, proposal.reason)
+  number
+}
+
+pub fn State.put_proposal(edit self, number: Int, proposal: Proposal) {
+  @proposals.put(number, proposal)
+}
+
+pub fn State.record(edit self, tx: saved_state.Tx, number: Int, step: Step, text: Note? = none) {
+  event = Event { step, text, user_id: tx.user_id, at: tx.now }
+  @events.insert((number, @events.count_under(number) + 1), event)
 }

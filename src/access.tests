@@ -36,7 +36,7 @@ test "only a director can tell what a member's email address is" with scenarios 
 // Each list names what a role may use, so that a route that's added later is refused too.
 const not_for_schedulers = """
   /_calls/* except /_calls/session /_calls/sign_out /_calls/account/* /_calls/reset/* /_calls/categories/*
-  /_calls/station/about /_calls/station/zones
+  /_calls/station/about /_calls/station/zones /_calls/proposals/*
   """
 
 // This is called for each of two users, on one server. If the test can't make an export work, it

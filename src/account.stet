@@ -2,10 +2,9 @@
 import calls
 import server/backend { Password, Session, User }
 import ../share/joining { anyone_may_join }
-import ./access { Action }
 import ./account_mail
 import ./roles { Role }
-import ./state { database, State }
+import ./state { Action, State, database }
 
 pub type UserName = state.UserName
 
@@ -16,7 +15,7 @@ pub data Me { name: Text, role: Role, may: List<Action> }
 
 export query me(user: User, db: State) -> Me {
   role = roles.with_rank(user.role)
-  Me { name: name_of(db, user.id), role, may: Action.all.filter(it => access.may(role, it)) }
+  Me { name: name_of(db, user.id), role, may: Action.all.filter(it => state.may(role, it)) }
 }
 
 // The page calls this twice: the first call mails a code, and the second brings it. Without that, a

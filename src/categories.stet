@@ -3,7 +3,6 @@ import time { Date }
 import server/backend { User }
 import ../share/rotation { Rotation }
 import ../share/words { Note }
-import ./access
 import ./setup { Label }
 import ./state { State }
 
@@ -33,6 +32,4 @@ export query list(_user: User, db: State) -> List<Category> {
   db.categories.all().map(row => describe(db, row.key(), row.value()))
 }
 
-export query one(_user: User, db: State, id: Text) -> Category {
-  describe(db, id, access.category(db, id))
-}
+export query one(_user: User, db: State, id: Text) -> Category { describe(db, id, db.category(id)) }

@@ -5,6 +5,7 @@ import ./account
 import ./account_mail
 import ./categories
 import ./people
+import ./proposals
 import ./reset
 import ./setup
 import ./state { database }
@@ -22,6 +23,7 @@ pub fn add(edit router: backend.Router) {
   account.add_routes(edit router)
   categories.add_routes(edit router)
   people.add_routes(edit router)
+  proposals.add_routes(edit router)
   reset.add_routes(edit router)
   setup.add_routes(edit router)
   station.add_routes(edit router)

@@ -4,6 +4,8 @@ part of state
 
 fn is_director(tx: saved_state.Tx) -> Bool { tx.role >= Role.director.rank() }
 
+// ## Categories
+
 fn leaves_station_alone(before: State, after: State) -> Bool {
   after.station == before.station
     and after.last_start == before.last_start
@@ -58,4 +60,38 @@ fn slots_are_unshared(before: State, after: State) -> Bool {
     version = added else return true
     after.holder_of(version.rotation.slots, except_id: id) is none
   })
+}
+
+// ## Proposals
+
+fn authors_act_alone(before: State, after: State, tx: saved_state.Tx) -> Bool {
+  is_scheduler = roles.with_rank(tx.role) is :scheduler
+  after.proposals.all_changes(before.proposals, (_, old_proposal, new_proposal) => {
+    proposal = new_proposal else return false
+    is_author = proposal.author_id == tx.user_id
+    was = old_proposal else return is_author and is_scheduler and proposal.status is :waiting
+    if proposal.author_id != was.author_id or proposal.category_id != was.category_id {
+      return false
+    }
+
+    is_rewritten = proposal.change != was.change or proposal.reason != was.reason
+    if is_rewritten {
+      return is_author and is_scheduler and proposal.status is :waiting
+    }
+
+    is_author or proposal.status is not :withdrawn
+  })
+}
+
+fn closed_is_final(before: State, after: State) -> Bool {
+  after.proposals.all_old_rows(before.proposals, was => was.status is :waiting | :returned)
+}
+
+fn steps_are_recorded(before: State, after: State, tx: saved_state.Tx) -> Bool {
+  after.proposals.all_changes(before.proposals, (number, _, _) => {
+    after.events.count_under(number) > before.events.count_under(number)
+  })
+    and after.events.all_changes(before.events, (_, old_event, event) => {
+      old_event is none and event?.user_id == tx.user_id
+    })
 }

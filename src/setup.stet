@@ -7,9 +7,8 @@ import ../share/rotation { Order, Rotation }
 import ../share/slots { Slots }
 import ../share/songs
 import ../share/words { Name, Note }
-import ./access
 import ./publishing
-import ./state { Category, State }
+import ./state { Category, State, permit }
 
 pub data Label { name: Name, color: Color }
 
@@ -23,7 +22,7 @@ export mutation add(
   order: Order,
   waiver: Note?,
 ) -> Text {
-  access.permit(tx.role, :run_station)
+  permit(tx.role, :run_station)
   id = tx.new_id()
   if db.categories.has(id) { panic("an id is never given out twice") }
   check_name_is_free(db, label.name, except_id: id)

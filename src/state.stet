@@ -1,12 +1,15 @@
 // What the server saves. Rows are held in memory, and each change is synced to a log on disk before
 // the reply is sent. rules.stet spells out what every change has to keep to.
+part access
 part rules
 
+import calls
 import time { Date }
 import tzdata
 import server/members
 import server/saved_state
 import server/store
+import ../share/change { Change }
 import ../share/colors { Color }
 import ../share/repeats
 import ../share/rotation { Rotation }
@@ -28,6 +31,25 @@ pub type Cause = set_up
 // A category's songs and slots, from the day that the rotation starts until a later version does.
 pub data Version { rotation: Rotation, cause: Cause, waiver: Note?, director_id: Text, at: Moment }
 
+pub type Status = waiting | returned | approved | withdrawn
+
+// `projected_on` is the version of the category that its projection is drawn from. `revision` goes
+// up each time that its author sends it again.
+pub data Proposal {
+  category_id: Text,
+  author_id: Text,
+  change: Change,
+  reason: Note,
+  projected_on: Int,
+  revision: Int = 1,
+  status: Status = :waiting,
+}
+
+pub type Step = proposed | revised | withdrawn
+
+// A line in a proposal's history.
+pub data Event { step: Step, text: Note?, user_id: Text, at: Moment }
+
 pub type State {
   // By user id. Show these to others, and not email addresses.
   pub names: store.Table<Text, UserName> = store.Table(),
@@ -35,6 +57,10 @@ pub type State {
   pub categories: store.Table<Text, Category> = store.Table(),  // by id
   pub versions: store.Table<(Text, Int), Version> = store.Table(),  // by category, from 1 up
   pub last_start: Date? = none,  // the day on which the latest change takes effect
+
+  // These tell what the station may play next, so they're private to access.stet.
+  proposals: store.Table<Int, Proposal> = store.Table(),   // by number, from 1 up
+  events: store.Table<(Int, Int), Event> = store.Table(),  // by proposal, from 1 up
 }
 
 pub State is store.Tables
@@ -107,5 +133,19 @@ pub State is saved_state.Stored {
     proved require kept_past
 
     tx.guard_rule("no two categories share a slot", slots_are_unshared(before, after))
+
+    kept_authors = tx.keeps_rule(
+      "only its author writes or withdraws a proposal",
+      authors_act_alone(before, after, tx),
+    )
+    proved require kept_authors
+
+    kept_final =
+      tx.keeps_rule("an approved or withdrawn proposal is final", closed_is_final(before, after))
+    proved require kept_final
+
+    kept_record =
+      tx.keeps_rule("every step is on the record", steps_are_recorded(before, after, tx))
+    proved require kept_record
   }
 }

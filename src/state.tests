@@ -1,13 +1,32 @@
 // These tests break each rule on purpose. The mutations never do, so nothing else would notice if a
 // rule were weakened or removed.
+import ../share/change { change_of }
 import ../share/rotation { march, shaped }
 
-// It's March 5, and Power has had five songs in 48 slots since March 1.
+// It's March 5, and Power has had five songs in 48 slots since March 1. Sam has one proposal
+// waiting, and has withdrawn another.
 fn sample_state() -> State {
   var db = State { last_start: march(1) }
   db.categories.insert("power", Category { name: "Power", color: :violet, version: 1 })
   db.versions.insert(("power", 1), version_of(shaped(hours: 24, per_hour: 2, size: 5)))
+  db.proposals.insert(1, sams_proposal())
+  db.proposals.insert(2, Proposal { ..sams_proposal(), status: :withdrawn })
+  db.events.insert((1, 1), event_by("sam"))
   db
+}
+
+fn sams_proposal() -> Proposal {
+  Proposal {
+    category_id: "power",
+    author_id: "sam",
+    change: change_of("X", "1"),
+    reason: "New",
+    projected_on: 1,
+  }
+}
+
+fn event_by(user_id: Str) -> Event {
+  Event { step: :revised, text: none, user_id, at: Moment.epoch() }
 }
 
 fn version_of(rotation: Rotation, cause: Cause = :set_up, waiver: Note? = none) -> Version {
@@ -81,4 +100,40 @@ test "a change starts after today" {
 test "no two categories share a slot" {
   expect broken_by_director(db => force(edit db, "gold", 1, version_of(gold(minute: 5))))
     == "no two categories share a slot"
+}
+
+// Saves a proposal, and a line in its history.
+fn broken_by_saving(user_id: Str, role: Role, number: Int, proposal: Proposal) -> Text {
+  broken_by(user_id, role, db => {
+    db.proposals.put(number, proposal)
+    db.events.put((number, 2), event_by(user_id))
+  })
+}
+
+test "only its author writes or withdraws a proposal" {
+  rule = "only its author writes or withdraws a proposal"
+  edited = each(
+    Proposal { ..sams_proposal(), change: change_of("Y") },
+    Proposal { ..sams_proposal(), reason: "Other" },
+    Proposal { ..sams_proposal(), status: :withdrawn },
+  )
+  expect broken_by_saving("sam", :scheduler, 1, edited) == ""
+  expect broken_by_saving("sue", each(:scheduler, :director), 1, edited) == rule
+  expect broken_by_saving("sue", :scheduler, 1, Proposal { ..edited, author_id: "sue" }) == rule
+  expect broken_by_saving("sue", :scheduler, 3, sams_proposal()) == rule
+  expect broken_by_saving("sam", :presenter, 3, sams_proposal()) == rule
+  expect broken_by("sam", :scheduler, db => db.proposals.remove(1)) == rule
+}
+
+test "an approved or withdrawn proposal is final" {
+  expect broken_by_saving("sam", :scheduler, 2, sams_proposal())
+    == "an approved or withdrawn proposal is final"
+}
+
+test "every step is on the record" {
+  rule = "every step is on the record"
+  expect broken_by("sam", :scheduler, db => db.proposals.put(3, sams_proposal())) == rule
+  expect broken_by_director(db => db.events.put((1, 1), event_by("di"))) == rule
+  expect broken_by_director(db => db.events.put((1, 2), event_by("sam"))) == rule
+  expect broken_by_director(db => db.events.remove((1, 1))) == rule
 }

@@ -5,8 +5,7 @@ import time { Date }
 import tzdata
 import server/backend { Now, User }
 import ../share/words { Name }
-import ./access
-import ./state { State, Station }
+import ./state { State, Station, permit }
 
 // The zone is none if its field has been cleared.
 pub data Settings { name: Name, zone: Text? }
@@ -28,7 +27,7 @@ export query zones(_user: User, search: Text) -> List<Text> {
 }
 
 export mutation update(user: User, edit db: State, change: Edit<Settings>) -> Settings {
-  access.permit(user.role, :run_station)
+  permit(user.role, :run_station)
   settings = change.over(settings_of(db.station))
   zone = settings.zone else ""
   if tzdata.load(zone) is none { fail calls.invalid("Choose a time zone from the list.") }
