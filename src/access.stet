@@ -48,22 +48,32 @@ pub fn State.proposal(self, _planner: Planner, number: Int) -> Proposal {
   @proposals.get(number) else fail calls.not_found("There's no such change.")
 }
 
-pub type Move = revise | withdraw
+pub type Move = revise | withdraw | refresh | approve | send_back
 
 // Says why this person can't make a move now, or gives none if they can. The page asks this too, so
 // it offers only what the server would allow.
 pub fn Planner.refusal(self, proposal: Proposal, move: Move) -> Str? {
   is_author = proposal.author_id == @id
-  if not is_author {
-    return "Only the person who proposed a change can revise or withdraw it."
-  }
+  role_refusal(move, @role, is_author) else status_refusal(move, proposal.status)
+}
 
-  if move is :revise and not may(@role, :propose) { return refusal(:propose) }
-  match proposal.status {
-    :approved => "This change has already been approved."
-    :withdrawn => "This change has been withdrawn."
-    :waiting | :returned => none
-  }
+// The first row that matches wins.
+table role_refusal(move: Move, role: Role, is_author: Bool) -> Str? {
+  :revise or :withdraw | _          | false => "Only the person who proposed a change can do that."
+  :withdraw            | _          | true  => none
+  :revise              | :scheduler | true  => none
+  :revise              | _          | true  => refusal(:propose)
+  :approve             | :director  | true  => "You can't approve your own change."
+  _                    | :director  | _     => none
+  _                    | _          | _     => refusal(:decide)
+}
+
+table status_refusal(move: Move, status: Status) -> Str? {
+  _                    | :waiting   => none
+  :revise or :withdraw | :returned  => none
+  _                    | :returned  => "This change has been returned to its scheduler."
+  _                    | :approved  => "This change has already been approved."
+  _                    | :withdrawn => "This change has been withdrawn."
 }
 
 pub fn State.proposal_for(self, tx: saved_state.Tx, number: Int, move: Move) -> Proposal {

@@ -1,9 +1,14 @@
+import calls { Seen }
 import server/access_test { Customer }
 import server/scenarios { anonymous }
 import server/two_worlds
+import ../share/slots { Minutes }
 import ./account { joined, signed_in }
+import ./decisions { approval }
 import ./main { play }
 import ./people { invited }
+import ./proposals { Desk }
+import ./setup { add_category }
 
 // This fails if a user can see or change what's another's, or use what isn't for their role. It
 // finds each export by itself. What the station is meant to share is listed here.
@@ -12,8 +17,8 @@ test "each route keeps users apart" with scenarios {
   access_test.run(play, set_up_users, [
     :shared("/_calls/account/join"),
     :shared("/_calls/reset/*"),
+    :shared_input("POST /_calls/proposals/send", "category_id"),
     :shared("/_calls/categories/*"),
-    :shared("/_calls/setup/*"),
     :shared("/_calls/station/*"),
   ])
 }
@@ -30,27 +35,46 @@ test "only a director can tell what a member's email address is" with scenarios 
       () => admin.post_call(Server.people.invite("Ann", "ann@example.com", :presenter)),
       () => admin.post_call(Server.people.invite("Ann", "amy@example.com", :presenter)),
     )
+    expect add_category(bo) fails _
   })
 }
 
 // Each list names what a role may use, so that a route that's added later is refused too.
-const not_for_schedulers = """
-  /_calls/* except /_calls/session /_calls/sign_out /_calls/account/* /_calls/reset/* /_calls/categories/*
-  /_calls/station/about /_calls/station/zones /_calls/proposals/*
+const not_for_presenters = """
+  /_calls/* except /_calls/session /_calls/sign_out /_calls/account/* /_calls/reset/*
+  /_calls/categories/* /_calls/station/about /_calls/station/zones
   """
 
-// This is called for each of two users, on one server. If the test can't make an export work, it
-// prints a line to add here, and a release waits for that.
+const not_for_schedulers = "{not_for_presenters} /_calls/proposals/*"
+
+// This is called for each of two schedulers, on one server. If the test can't make an export work,
+// it prints a line to add here, and a release waits for that.
 fn set_up_users(name: Str) -> Customer {
-  (user, signed_out, admin) = (joined(name), joined("old-{name}"), signed_in("admin"))
+  (presenter, signed_out, admin) =
+    (joined("on-air-{name}"), joined("old-{name}"), signed_in("admin"))
   expect signed_out.post("/_calls/sign_out", "").status() == 204
   ((scheduler, _), (leaver, leaver_id)) =
-    (invited("scheduler-{name}", :scheduler), invited("left-{name}", :director))
+    (invited(name, :scheduler), invited("left-{name}", :director))
+
+  minutes: Minutes = if name == access_test.names[0] { [0, 30] } else { [5, 35] }
+  power = add_category(admin, name: "Power {name}", minutes: minutes)
+  desk = Desk { di: admin, sam: scheduler, power }
+  (approved, returned) = (desk.propose("XY"), desk.propose("Z"))
+  admin.send(approval(approved))
+  admin.send(Server.decisions.refresh(returned))
+  admin.send(Server.decisions.send_back(returned, Seen.of(1), "Not yet, {name}"))
+  desk.revise(returned, "VW")
+  scheduler.send(Server.proposals.withdraw(desk.propose("Z"), Seen.of(1)))
+
   Customer {
-    people: [user],
+    people: [copy scheduler],
     staff: [copy admin],
-    staff_only: ["/_calls/people/*"],
-    refused: [(signed_out, "/_calls/account/me"), (scheduler, not_for_schedulers)],
+    staff_only: ["/_calls/people/*", "/_calls/decisions/*", "/_calls/setup/*"],
+    refused: [
+      (signed_out, "/_calls/account/me"),
+      (presenter, not_for_presenters),
+      (scheduler, not_for_schedulers),
+    ],
     leavers: [(leaver, admin.new_call(Server.people.set_disabled(leaver_id, true)))],
   }
 }

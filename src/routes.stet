@@ -4,6 +4,7 @@ import server/http
 import ./account
 import ./account_mail
 import ./categories
+import ./decisions
 import ./people
 import ./proposals
 import ./reset
@@ -22,6 +23,7 @@ pub fn config() -> http.Config {
 pub fn add(edit router: backend.Router) {
   account.add_routes(edit router)
   categories.add_routes(edit router)
+  decisions.add_routes(edit router)
   people.add_routes(edit router)
   proposals.add_routes(edit router)
   reset.add_routes(edit router)

@@ -75,8 +75,9 @@ fn authors_act_alone(before: State, after: State, tx: saved_state.Tx) -> Bool {
     }
 
     is_rewritten = proposal.change != was.change or proposal.reason != was.reason
-    if is_rewritten {
-      return is_author and is_scheduler and proposal.status is :waiting
+    if is_rewritten or proposal.revision != was.revision {
+      is_next_revision = proposal.revision - 1 == was.revision and proposal.status is :waiting
+      return is_author and is_scheduler and is_next_revision
     }
 
     is_author or proposal.status is not :withdrawn
@@ -85,6 +86,47 @@ fn authors_act_alone(before: State, after: State, tx: saved_state.Tx) -> Bool {
 
 fn closed_is_final(before: State, after: State) -> Bool {
   after.proposals.all_old_rows(before.proposals, was => was.status is :waiting | :returned)
+}
+
+// Short of revising it, only a director can decide on a proposal or redraw its projection.
+fn directors_decide(before: State, after: State, tx: saved_state.Tx) -> Bool {
+  after.proposals.all_changes(before.proposals, (_, old_proposal, new_proposal) => {
+    (some(was), some(proposal)) = (old_proposal, new_proposal) else return true
+    if proposal.revision != was.revision or proposal.status is :withdrawn { return true }
+    is_director(tx)
+      and was.status is :waiting
+      and (proposal.status is not :approved or was.author_id != tx.user_id)
+  })
+}
+
+// The projection has to have been fresh already, so one change can't both redraw and approve it.
+// What's approved goes on air in the same change.
+fn approvals_are_fresh(before: State, after: State) -> Bool {
+  after.proposals.all_changes(before.proposals, (number, old_proposal, proposal) => {
+    if proposal?.status != some(:approved) { return true }
+    was = old_proposal else return false
+    category = after.categories.get(was.category_id) else return false
+    before.categories.get(was.category_id)?.version == was.projected_on
+      and after.versions.get((was.category_id, category.version))?.cause == some(:proposal(number))
+  })
+}
+
+fn songs_change_as_approved(before: State, after: State) -> Bool {
+  after.versions.all_changes(before.versions, ((id, _), _, added) => {
+    Version { rotation, cause, .. } = added else return true
+    category = before.categories.get(id) else return cause is :set_up
+    previous = before.versions.get((id, category.version))?.rotation else return false
+    match cause {
+      :set_up => false
+      :proposal(approved) => {
+        was = before.proposals.get(approved) else return false
+        was.category_id == id
+          and was.status is :waiting
+          and after.proposals.get(approved)?.status == some(:approved)
+          and was.change.applied_to(previous, rotation.starts) == rotation
+      }
+    }
+  })
 }
 
 fn steps_are_recorded(before: State, after: State, tx: saved_state.Tx) -> Bool {

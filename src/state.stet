@@ -26,7 +26,7 @@ pub data Station { name: Name = "Your station", zone: Text = "UTC" }
 // which it doesn't play.
 pub data Category { name: Name, color: Color, version: Int, ends: Date? = none }
 
-pub type Cause = set_up
+pub type Cause = set_up | proposal(Int)
 
 // A category's songs and slots, from the day that the rotation starts until a later version does.
 pub data Version { rotation: Rotation, cause: Cause, waiver: Note?, director_id: Text, at: Moment }
@@ -45,7 +45,7 @@ pub data Proposal {
   status: Status = :waiting,
 }
 
-pub type Step = proposed | revised | withdrawn
+pub type Step = proposed | revised | withdrawn | refreshed | approved | returned
 
 // A line in a proposal's history.
 pub data Event { step: Step, text: Note?, user_id: Text, at: Moment }
@@ -143,6 +143,20 @@ pub State is saved_state.Stored {
     kept_final =
       tx.keeps_rule("an approved or withdrawn proposal is final", closed_is_final(before, after))
     proved require kept_final
+
+    kept_deciders = tx.keeps_rule(
+      "only a director decides, and not on their own change",
+      directors_decide(before, after, tx),
+    )
+    proved require kept_deciders
+
+    kept_fresh =
+      tx.keeps_rule("an approval rests on a fresh projection", approvals_are_fresh(before, after))
+    proved require kept_fresh
+
+    kept_approvals =
+      tx.keeps_rule("songs change only as approved", songs_change_as_approved(before, after))
+    proved require kept_approvals
 
     kept_record =
       tx.keeps_rule("every step is on the record", steps_are_recorded(before, after, tx))

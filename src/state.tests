@@ -34,8 +34,12 @@ fn version_of(rotation: Rotation, cause: Cause = :set_up, waiver: Note? = none) 
 }
 
 // Returns the name of the first rule that an edit breaks, or "" if it's allowed.
-fn broken_by(user_id: Str, role: Role, make_edit: fn(edit State)) -> Text {
-  before = sample_state()
+fn broken_by(
+  user_id: Str,
+  role: Role,
+  before: State = sample_state(),
+  make_edit: fn(edit State),
+) -> Text {
   var after = copy before, tx = saved_state.fake_tx(user_id, march(5).start_of_day(), role.rank())
   make_edit(edit after)
   saved_state.run_rules(before, after, edit tx)
@@ -113,13 +117,18 @@ fn broken_by_saving(user_id: Str, role: Role, number: Int, proposal: Proposal) -
 test "only its author writes or withdraws a proposal" {
   rule = "only its author writes or withdraws a proposal"
   edited = each(
-    Proposal { ..sams_proposal(), change: change_of("Y") },
-    Proposal { ..sams_proposal(), reason: "Other" },
+    Proposal { ..sams_proposal(), change: change_of("Y"), revision: 2 },
+    Proposal { ..sams_proposal(), reason: "Other", revision: 2 },
     Proposal { ..sams_proposal(), status: :withdrawn },
   )
   expect broken_by_saving("sam", :scheduler, 1, edited) == ""
   expect broken_by_saving("sue", each(:scheduler, :director), 1, edited) == rule
   expect broken_by_saving("sue", :scheduler, 1, Proposal { ..edited, author_id: "sue" }) == rule
+  expect broken_by_saving("sam", :scheduler, 1, Proposal {
+    ..sams_proposal(),
+    reason: "Same revision",
+  }) == rule
+
   expect broken_by_saving("sue", :scheduler, 3, sams_proposal()) == rule
   expect broken_by_saving("sam", :presenter, 3, sams_proposal()) == rule
   expect broken_by("sam", :scheduler, db => db.proposals.remove(1)) == rule
@@ -136,4 +145,44 @@ test "every step is on the record" {
   expect broken_by_director(db => db.events.put((1, 1), event_by("di"))) == rule
   expect broken_by_director(db => db.events.put((1, 2), event_by("sam"))) == rule
   expect broken_by_director(db => db.events.remove((1, 1))) == rule
+}
+
+// Approves Sam's proposal without any of the mutation's checks.
+fn force_approval(edit db: State, user_id: Str = "di", change: Change = change_of("X", "1")) {
+  rotation = change.applied_to(db.version("power", 1).rotation, march(6)) else panic("it applies")
+  force(edit db, "power", 2, Version { ..version_of(rotation, :proposal(1)), director_id: user_id })
+  _ = db.proposals.update(1, it => it.status = :approved)
+  db.events.put((1, 2), event_by(user_id))
+}
+
+test "only a director decides, and not on their own change" {
+  rule = "only a director decides, and not on their own change"
+  decided = each(
+    Proposal { ..sams_proposal(), status: :returned },
+    Proposal { ..sams_proposal(), projected_on: 2 },
+  )
+  expect broken_by_saving("di", :director, 1, decided) == ""
+  expect broken_by_saving(each("sam", "sue"), :scheduler, 1, decided) == rule
+  expect broken_by("sam", :director, db => force_approval(edit db, "sam")) == rule
+}
+
+test "an approval rests on a fresh projection" {
+  rule = "an approval rests on a fresh projection"
+  expect broken_by_director(db => force_approval(edit db)) == ""
+  expect broken_by_saving("di", :director, 1, Proposal { ..sams_proposal(), status: :approved })
+    == rule
+
+  var stale = sample_state()
+  _ = stale.proposals.update(1, it => it.projected_on = 0)
+  expect broken_by("di", :director, before: stale, db => {
+    _ = db.proposals.update(1, it => it.projected_on = 1)
+    force_approval(edit db)
+  }) == rule
+}
+
+test "songs change only as approved" {
+  rule = "songs change only as approved"
+  expect broken_by_director(db => force_approval(edit db, change: change_of("Y", "1"))) == rule
+  unapproved = version_of(gold(), each(:set_up, :proposal(1), :proposal(2)))
+  expect broken_by_director(db => force(edit db, "power", 2, unapproved)) == rule
 }

@@ -1,0 +1,152 @@
+import calls { ExportCall }
+import tasks
+import server/scenarios { wait }
+import ../share/rotation { march }
+import ./account { joined }
+import ./categories
+import ./main { play }
+import ./people { invited }
+import ./proposals { Desk, open_desk }
+
+with scenarios
+
+pub fn approval(
+  number: Int,
+  version: Int = 1,
+  revision: Int = 1,
+  starts: Date = march(2),
+  waiver: Note? = none,
+) -> ExportCall<()> {
+  Server.decisions.approve(Seen.of(Projected { number, revision, version, starts }), waiver)
+}
+
+pub fn order_of(desk: Desk) -> Text {
+  desk.sam.send(Server.categories.one(desk.power)).rotation.songs.map(song => song.title).join("")
+}
+
+test "only a director decides, and a decision is made once" {
+  play(() => {
+    desk = open_desk()
+    number = desk.propose("X", drops: "B")
+    returning = Server.decisions.send_back(number, Seen.of(1), "No")
+    for other in [copy desk.sam, joined("pat")] {
+      for call in [approval(number), copy returning, Server.decisions.refresh(number)] {
+        expect other.send(call) fails e and e.kind is :forbidden
+      }
+    }
+
+    desk.di.send(approval(number))
+    expect order_of(desk) == "AXCDE"
+    for call in [approval(number), returning] {
+      expect desk.di.send(call) fails e and e.message == "This change has already been approved."
+    }
+
+    expect desk.sam.send(Server.proposals.withdraw(number, Seen.of(1))) fails _
+  })
+}
+
+test "a change that causes daily repeats needs a waiver, and so does each that leaves them" {
+  play(() => {
+    desk = open_desk()
+    sixth = desk.propose("X")
+    expect desk.di.send(approval(sixth)) fails e and e.message.contains("written waiver")
+    expect order_of(desk) == "ABCDE"
+    desk.di.send(approval(sixth, waiver: "One week only"))
+    expect desk.sam.send(Server.categories.one(desk.power)).waiver == "One week only"
+
+    swap = desk.propose("Y", drops: "A")
+    expect desk.di.send(approval(swap, version: 2)) fails e and e.message.contains("written waiver")
+    desk.di.send(approval(desk.propose("Z"), version: 2))  // Seven songs are only a near repeat.
+    expect desk.sam.send(Server.categories.one(desk.power)).waiver is none
+  })
+}
+
+test "after another approval it takes a fresh projection, which may then need a waiver" {
+  play(() => {
+    desk = open_desk()
+    (to_nine, to_seven) = (desk.propose("STUV"), desk.propose("XYZ", drops: "A"))
+    desk.di.send(approval(to_nine))
+
+    // It doesn't help to name the new version without asking for its projection.
+    for version in [1, 2] {
+      expect desk.di.send(approval(to_seven, version)) fails e
+        and e.message.contains("fresh projection")
+    }
+
+    desk.di.send(Server.decisions.refresh(to_seven))
+    expect desk.di.send(approval(to_seven, version: 1)) fails e and e.code == "changed_elsewhere"
+    desk.di.send(approval(to_seven, version: 2))
+    expect order_of(desk) == "XBCDESTUVYZ"
+
+    (first, second) = (desk.propose("MN"), desk.propose("O", drops: "BC"))  // 13 songs, or 10
+    desk.di.send(approval(first, version: 3))
+    desk.di.send(Server.decisions.refresh(second))
+    expect desk.di.send(approval(second, version: 4)) fails e
+      and e.message.contains("written waiver")
+  })
+}
+
+test "a change whose drop has gone is returned, revised and then approved" {
+  play(() => {
+    desk = open_desk()
+    (first, second) = (desk.propose("X", drops: "A"), desk.propose("Y", drops: "A"))
+    desk.di.send(approval(first))
+    desk.di.send(Server.decisions.refresh(second))
+    expect desk.di.send(approval(second, version: 2)) fails e
+      and e.message.contains("can't be dropped")
+
+    desk.di.send(Server.decisions.send_back(second, Seen.of(1), "Drop another"))
+    expect desk.di.send(approval(second, version: 2)) fails e
+      and e.message.contains("has been returned")
+    desk.revise(second, "Y", drops: "B")
+    expect desk.di.send(approval(second, version: 2)) fails e and e.code == "changed_elsewhere"
+    expect desk.di.send(Server.decisions.send_back(second, Seen.of(1), "No")) fails e
+      and e.code == "changed_elsewhere"
+    desk.di.send(approval(second, version: 2, revision: 2))
+    expect order_of(desk) == "XYCDE"
+  })
+}
+
+test "yesterday's projection can't be approved" {
+  play(() => {
+    desk = open_desk()
+    number = desk.propose("XY")
+    wait(15h)
+    expect desk.di.send(approval(number)) fails e and e.code == "changed_elsewhere"
+    desk.di.send(approval(number, starts: march(3)))
+  })
+}
+
+test "a scheduler who becomes a director can't approve their own change" {
+  play(() => {
+    desk = open_desk()
+    number = desk.propose("XY")
+    sam = desk.di.send(Server.people.list()).first_where(it => it.name == "sam")
+      else panic("not listed")
+    desk.di.send(Server.people.set_role(sam.id, :director))
+    expect desk.sam.send(approval(number)) fails e and e.message.contains("your own")
+  })
+}
+
+test "of three directors who approve different changes at once, only one succeeds" {
+  play(() => {
+    simulate(only: [], () => {
+      desk = open_desk()
+      directors = [copy desk.di, invited("al", :director).0, invited("bo", :director).0]
+      numbers = ["UV", "WX", "YZ"].map(adds => desk.propose(adds))
+      replies = tasks.map_index(3, i => directors[i].post_call(approval(numbers[i])))
+      expect replies.count(reply => reply.status() < 300) == 1 and order_of(desk).size == 7
+    })
+  })
+}
+
+test "an approval is saved whole and once, even if the server crashes or its disk fails" {
+  play(() => {
+    desk = open_desk()
+    number = desk.propose("XY")
+    same_call = desk.di.with_header("idempotency-key", "k1")
+    _ = simulate(() => same_call.post_call(approval(number)))
+    same_call.send(approval(number))
+    expect order_of(desk) == "ABCDEXY" and desk.version() == 2
+  })
+}
