@@ -13,6 +13,19 @@
 .written { white-space: pre-line; overflow-wrap: anywhere }
 .category-tag { display: inline-flex; gap: .45em; align-items: center; overflow-wrap: anywhere }
 .category-tag i { flex: none; width: .62em; height: .62em; border-radius: 50% }
+.back-link { display: flex; align-items: center; width: fit-content; margin: 0 0 .3rem -.25rem; color: var(--muted-foreground); text-decoration: none }
+.back-link:hover { color: var(--primary-text) }
+.sides { display: grid; grid-template-columns: repeat(auto-fit, minmax(min(22rem, 100%), 1fr)); gap: 1rem }
+.sides > * { margin: 0 }
+.card > .sides { gap: 1.5rem 2.5rem }
+.row > :is(h2, h3) { margin: 0 }
+
+/* A screen's main form, which stays in view below a long projection. */
+.action-bar { position: sticky; bottom: 1rem; z-index: 2; display: flex; flex-flow: row wrap; gap: .6rem; align-items: start; padding: .75rem; border: 1px solid var(--border); border-radius: var(--radius); background: var(--card); box-shadow: 0 6px 28px rgb(20 15 50 / .18) }
+.action-bar > div { flex: 1 1 16rem }
+.action-bar textarea { min-height: 0; max-height: 8rem }
+@media (max-width: 48rem), print { .action-bar { position: static; box-shadow: none } }
+
 .spread { justify-content: space-between }
 
 /* The frame */

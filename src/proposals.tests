@@ -1,10 +1,12 @@
-import server/scenarios { TestClient, kill, start }
+import test_tabs { BrowserTab, css }
+import server/scenarios { TestClient, becomes_true, kill, start }
 import ../share/change { change_of }
 import ./account { joined, signed_in }
+import ./decisions { approval }
 import ./main { play }
 import ./people { invited }
 import ./setup { add_category }
-import ./categories
+import ./categories { marked_hours }
 
 with scenarios
 
@@ -89,5 +91,81 @@ test "a proposal is saved once, even if it's sent again after the server is kill
     kill()
     start([])
     expect same_call.send(sending) == 1 and desk.propose("Y") == 2
+  })
+}
+
+// ## Through the page
+
+pub fn add_song(tab: BrowserTab, title: Str) {
+  tab.type("Title", title)
+  tab.type("Artist", "The Band")
+  tab.click("Add")
+}
+
+test "a scheduler sees one more song lock the others in place, and a swap leave them alone"
+    with test_tabs {
+  play(() => {
+    desk = open_desk()
+    tab = desk.sam.open_tab("/categories/{desk.power}")
+    tab.click("Propose a change")
+    expect tab.is_disabled("Send to the director")
+    add_song(tab, "X")
+    expect tab.is_visible("Daily repeats with 6 songs")
+    expect tab.texts(css(".side-chart .badge")) == ["No repeats", "Daily repeats"]
+    expect marked_hours(tab, 2, "playing", "#without") == [1, 3, 6, 8, 11, 13, 16, 18, 21, 23]
+    expect marked_hours(tab, 2, "daily", "#with") == [0, 3, 6, 9, 12, 15, 18, 21]
+
+    tab.click("Drop B")
+    expect tab.is_visible("No repeats with 5 songs")
+    expect marked_hours(tab, 2, "playing", "#with") == [1, 3, 6, 8, 11, 13, 16, 18, 21, 23]
+    expect tab.texts(css("tbody td:nth-child(2)")) == ["A", "X New", "C", "D", "E"]
+
+    tab.type("Why this change?", "B is burnt out")
+    tab.set_network(each(:ok, :lost_reply(1)))
+    tab.click("Send to the director")
+    expect becomes_true(45s, () => tab.is_visible("Sent to the program director."))
+    expect desk.propose("Y") == 2
+  })
+}
+
+test "a mistake in a change is explained, and can be undone" with test_tabs {
+  play(() => {
+    desk = open_desk()
+    tab = desk.sam.open_tab("/categories/{desk.power}/change")
+    add_song(tab, "a")
+    expect tab.is_visible("“a” by The Band is already there.") and tab.value("Title") == "a"
+    for title in ["A", "B", "C", "D", "E"] { tab.click("Drop {title}") }
+    expect tab.is_visible("That would leave the category's slots with no song.")
+    expect tab.is_disabled("Send to the director")
+    tab.click("Undo C")
+    expect tab.is_visible("Daily repeats with 1 song") and not tab.is_checked("Drop C")
+  })
+}
+
+test "a song from another category is suggested, and a presenter can only try it" with test_tabs {
+  play(() => {
+    desk = open_desk()
+    _ = add_category(desk.di, name: "Gold", letters: "VWXYZ", minutes: [15])
+    tab = joined("pat").open_tab("/categories/{desk.power}/change")
+    tab.type("Title", "w")
+    tab.click("W – The Band")
+    tab.click("Add")
+    expect tab.is_visible("Daily repeats with 6 songs")
+      and not tab.is_visible("Send to the director")
+  })
+}
+
+test "a scheduler is stopped once if the category changes while they work" with test_tabs {
+  play(() => {
+    desk = open_desk()
+    tab = desk.sam.open_tab("/categories/{desk.power}/change")
+    add_song(tab, "X")
+    tab.type("Why this change?", "New single")
+    desk.di.send(approval(desk.propose("YZ")))
+    expect becomes_true(15s, () => tab.is_visible("Daily repeats with 8 songs"))
+    tab.click("Send to the director")
+    expect tab.has_text(css("form.action-bar"), "changed")
+    tab.click("Send to the director")
+    expect tab.is_visible("Sent to the program director.")
   })
 }

@@ -7,6 +7,7 @@ import ./account_screen
 import ./category_screen
 import ./overview_screen
 import ./people_screen
+import ./propose_screen
 import ./reset_screens
 import ./sign_in { Welcome }
 import ./station_screen

@@ -1,5 +1,6 @@
 // One category, with its next two weeks.
 import ../../share/songs { Song }
+import ../../src/account
 import ../../src/categories
 import ../../src/station
 import ./chart { Chart, Legend, SongPicker }
@@ -11,6 +12,7 @@ import ./wording { day_name, slots_text }
 
 view CategoryScreen(id: Text) at "/categories/{id}" in Shell {
   live category = await Server.categories.one(id)
+  live me = await Server.account.me()
   live about = await Server.station.about()
 
   <title>{@category.label.name}</title>
@@ -19,6 +21,11 @@ view CategoryScreen(id: Text) at "/categories/{id}" in Shell {
       <h1>{@category.label.name}</h1>
       <p>{slots_text(@category.rotation.slots)}</p>
     </hgroup>
+    if @me.may.has(:propose) {
+      <a class="button primary" href="/categories/{id}/change">"Propose a change"</a>
+    } else {
+      <a class="button" href="/categories/{id}/change">"Try a change"</a>
+    }
   </header>
   <Findings slots={@category.rotation.slots} size={@category.rotation.songs.size}/>
   if @category.waiver is some(waiver) { <Waiver text={waiver}/> }
@@ -31,10 +38,10 @@ view Outlook(projection: Projection) {
   live followed = if @chosen is some(song) and @songs.has(song) { song } else { @songs[0] }
 
   <section class="card stack">
-    <header class="row spread">
+    <div class="row spread">
       <h2>"Two weeks from {day_name(projection.days[0].date)}"</h2>
       <SongPicker songs={@songs} chosen={@followed} on.choose={@chosen = value}/>
-    </header>
+    </div>
     <Chart projection={projection} song={@followed} label="Plays"/>
     <div class="row spread">
       <Figures slots={projection.rotation.slots} size={@songs.size}/>

@@ -1,0 +1,156 @@
+// Puts a change together, by ticking songs to drop and entering songs to add.
+import calls
+import icons { Icon }
+import text_search
+import unicode
+import widgets/combobox { Combobox }
+import ../../share/rotation { max_songs }
+import ../../share/songs { Artist, Song, Title }
+import ./wording { songs_text }
+
+// `library` has the songs to suggest.
+pub view ChangeEditor(
+  order: List<Song>,
+  library: List<Song>,
+  edit adds: List<Song>,
+  edit drops: List<Song>,
+) {
+  live kept = order.filter(song => not @drops.has(song))
+
+  fn add(song: Song) {
+    if order.has(song) or songs.first_duplicate(@kept + @adds + [song]) is not none {
+      fail calls.invalid("{song.label()} is already there.")
+    }
+
+    if @adds.size >= max_songs {
+      fail calls.invalid("A change can add up to {max_songs} songs.")
+    }
+
+    @adds.push(song)
+  }
+
+  <div class="sides">
+    <DropList order={order} drops={edit @drops}/>
+    <section class="card stack">
+      <h2>"Add songs"</h2>
+      <AddForm
+        library={library.filter(song => not order.has(song) and not @adds.has(song))}
+        on.add={add(value)}
+      />
+      if @adds.is_empty() and @drops.is_empty() {
+        <p class="muted">
+          "A new song takes the place of a dropped one. Any others join the end of the order."
+        </p>
+      }
+      <ChangeList adds={@adds} drops={@drops}>
+        view button(song) {
+          <button
+            type="button"
+            class="ghost icon small"
+            aria-label="Undo {song.title}"
+            on.click={
+              @adds.retain(other => other != song)
+              @drops.retain(other => other != song)
+            }
+          >
+            <Icon name={icons.x}/>
+          </button>
+        }
+      </ChangeList>
+    </section>
+  </div>
+}
+
+fn matches(song: Song, search: Str) -> Bool {
+  text_search.contains("{song.title} {song.artist}", search)
+}
+
+view DropList(order: List<Song>, edit drops: List<Song>) {
+  var search = ""
+  live shown = order.filter(song => matches(song, @search))
+
+  <section class="card stack">
+    <div class="row spread">
+      <h2>"Drop songs"</h2>
+      if order.size > 8 {
+        <input
+          type="search"
+          aria-label="Find a song"
+          placeholder="Find a song"
+          value={edit @search}
+        />
+      }
+    </div>
+    <div class="choices">
+      for song in @shown key song.key() {
+        <label class.dropped={@drops.has(song)}>
+          <input
+            type="checkbox"
+            aria-label="Drop {song.title}"
+            checked={@drops.has(song)}
+            data-never-store=""
+            on.change={
+              @drops.retain(other => other != song)
+              if checked { @drops.push(song) }
+            }
+          />
+          <span>{song.title} " " <span class="muted">{song.artist}</span></span>
+        </label>
+      }
+      if @shown.is_empty() {
+        <p class="muted">"None of the {songs_text(order.size)} matches."</p>
+      }
+    </div>
+  </section>
+}
+
+view AddForm(library: List<Song>, on.add: Song) {
+  var title = ""
+  var artist = ""
+  live matching = if @title.is_blank() { [] } else { library.filter(song => matches(song, @title)) }
+
+  fn submit() {
+    song = Song {
+      title: Title.of(unicode.trim(@title))
+        else fail calls.invalid("Enter a title of up to 100 characters."),
+      artist: Artist.of(unicode.trim(@artist))
+        else fail calls.invalid("Enter an artist of up to 100 characters."),
+    }
+
+    await on.add(song)
+    (@title, @artist) = ("", "")
+    Window.focus("new-title")
+  }
+
+  <form class="add-song" on.submit={await submit()}>
+    <Combobox
+      id="new-title"
+      aria-label="Title"
+      placeholder="Title"
+      text={@title}
+      options={@matching[..min(8, @matching.size)]}
+      no_options=""
+      on.input={@title = value}
+      on.pick={(@title, @artist) = (value.title, value.artist)}
+    >
+      view row(song) { "{song.title} – {song.artist}" }
+    </Combobox>
+    <input aria-label="Artist" placeholder="Artist" value={edit @artist}/>
+    <button>"Add"</button>
+  </form>
+}
+
+pub view ChangeList(adds: List<Song>, drops: List<Song>, button: view(Song) = view(_) {}) {
+  <ul class="change-list">
+    for song in adds key song.key() {
+      <li><span class="badge success">"Add"</span><SongName song={song}/> button(song)</li>
+    }
+    for song in drops key song.key() {
+      <li><span class="badge">"Drop"</span><SongName song={song}/> button(song)</li>
+    }
+  </ul>
+}
+
+view SongName(song: Song) {
+  <p><strong>{song.title}</strong> " " <span class="muted">{song.artist}</span></p>
+}

@@ -1,0 +1,93 @@
+// Where a change is tried out, with its projection redrawn at every step. Anyone can try one, and
+// a scheduler can send it to the director.
+import calls
+import router
+import time { Date }
+import widgets/toasts
+import ../../share/change { Change }
+import ../../share/songs { Song }
+import ../../share/words { Note }
+import ../../src/account
+import ../../src/categories { Category }
+import ../../src/proposals { Basis }
+import ../../src/station
+import ./change_editor { ChangeEditor }
+import ./comparison { Comparison }
+import ./findings { Findings }
+import ./layout { Shell }
+import ./tags { BackLink }
+import ./wording { slots_text }
+
+view ProposeScreen(id: Text) at "/categories/{id}/change" in Shell {
+  live category = await Server.categories.one(id)
+  live me = await Server.account.me()
+  live about = await Server.station.about()
+  live decision = calls.deciding_on(Basis { version: @category.version })
+  live may_send = @me.may.has(:propose)
+  live heading = "{if @may_send { "Propose" } else { "Try" }} a change to {@category.label.name}"
+
+  fn send(change: Change, reason: Note) {
+    _ = await Server.proposals.send(id, @decision.seen, change, reason)
+    toasts.show("Sent to the program director.", kind: :success)
+    router.push("/categories/{id}")
+  }
+
+  <title>{@heading}</title>
+  <header>
+    <hgroup>
+      <BackLink href="/categories/{id}">{@category.label.name}</BackLink>
+      <h1>{@heading}</h1>
+      <p>{slots_text(@category.rotation.slots)}</p>
+    </hgroup>
+  </header>
+  <Workbench
+    category={@category}
+    starts={@about.next_start}
+    may_send={@may_send}
+    on.send={await send(value.0, value.1)}
+  />
+}
+
+view Workbench(
+  category: Category,
+  starts: Date,
+  may_send: Bool,
+  first_change: Change = Change {},
+  first_reason: Str = "",
+  on.send: (Change, Note),
+) {
+  var adds: List<Song> = first_change.adds
+  var drops: List<Song> = first_change.drops
+  live listed = Server.categories.list()
+  live library = Set.of((@listed else []).flat_map(other => other.rotation.songs)).keys()
+  live rotation = category.rotation
+  live change = Change { adds: @adds, drops: @drops }
+  live problem = @change.problem(@rotation.songs)
+
+  fn send(reason: Note) { await on.send((@change, reason)) }
+
+  <ChangeEditor order={@rotation.songs} library={@library} adds={edit @adds} drops={edit @drops}/>
+  if @change.is_empty() {
+    <Findings slots={@rotation.slots} size={@rotation.songs.size}/>
+    <p class="empty">"Add or drop a song, and the next two weeks are charted here."</p>
+  } else if @problem is some(reason) {
+    <p class="alert danger" role="status">{reason}</p>
+  } else if @change.applied_to(@rotation, starts) is some(after) {
+    <Comparison before={@rotation} after={after}/>
+  }
+  if may_send {
+    <form class="action-bar" on.submit={await send(form)}>
+      <div>
+        <textarea
+          name="reason"
+          aria-label="Why this change?"
+          placeholder="Why this change?"
+          rows="1"
+          value={first_reason}
+          required
+        ></textarea>
+      </div>
+      <button class="primary" disabled={@problem is not none}>"Send to the director"</button>
+    </form>
+  }
+}
