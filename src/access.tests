@@ -19,6 +19,7 @@ test "each route keeps users apart" with scenarios {
     :shared("/_calls/reset/*"),
     :shared_input("POST /_calls/proposals/send", "category_id"),
     :shared("/_calls/categories/*"),
+    :shared("/_calls/history/*"),
     :shared("/_calls/station/*"),
   ])
 }
@@ -42,7 +43,7 @@ test "only a director can tell what a member's email address is" with scenarios 
 // Each list names what a role may use, so that a route that's added later is refused too.
 const not_for_presenters = """
   /_calls/* except /_calls/session /_calls/sign_out /_calls/account/* /_calls/reset/*
-  /_calls/categories/* /_calls/station/about /_calls/station/zones
+  /_calls/categories/* /_calls/history/* /_calls/station/about /_calls/station/zones
   """
 
 const not_for_schedulers = "{not_for_presenters} /_calls/proposals/*"

@@ -5,6 +5,7 @@ import ./account
 import ./account_mail
 import ./categories
 import ./decisions
+import ./history
 import ./people
 import ./proposals
 import ./reset
@@ -24,6 +25,7 @@ pub fn add(edit router: backend.Router) {
   account.add_routes(edit router)
   categories.add_routes(edit router)
   decisions.add_routes(edit router)
+  history.add_routes(edit router)
   people.add_routes(edit router)
   proposals.add_routes(edit router)
   reset.add_routes(edit router)

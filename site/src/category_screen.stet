@@ -2,9 +2,11 @@
 import ../../share/songs { Song }
 import ../../src/account
 import ../../src/categories
+import ../../src/history
 import ../../src/station
 import ./chart { Chart, Legend, SongPicker }
 import ./findings { Figures, Findings, Waiver }
+import ./history_list { HistoryList }
 import ./layout { Shell }
 import ./order_table { OrderTable }
 import ./projection { Projection }
@@ -12,6 +14,7 @@ import ./wording { day_name, slots_text }
 
 view CategoryScreen(id: Text) at "/categories/{id}" in Shell {
   live category = await Server.categories.one(id)
+  live entries = await Server.history.of_category(id)
   live me = await Server.account.me()
   live about = await Server.station.about()
 
@@ -30,6 +33,8 @@ view CategoryScreen(id: Text) at "/categories/{id}" in Shell {
   <Findings slots={@category.rotation.slots} size={@category.rotation.songs.size}/>
   if @category.waiver is some(waiver) { <Waiver text={waiver}/> }
   <Outlook projection={Projection(@category.rotation, @about.next_start)}/>
+  <h2>"History"</h2>
+  <HistoryList entries={@entries}/>
 }
 
 view Outlook(projection: Projection) {

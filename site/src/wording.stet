@@ -1,13 +1,29 @@
 // How slots, days and figures are put into words.
 import locale
 import time { Date }
+import ../../share/change { Change }
 import ../../share/slots { Slots, clock_time }
+import ../../share/songs { Song }
 
 pub fn day_name(day: Date) -> Text {
   "{locale.date(day, :short_weekday)}, {locale.date(day, :month_and_day)}"
 }
 
 pub fn songs_text(count: Int) -> Text { count.with_noun("song", "songs") }
+
+pub fn change_text(change: Change) -> Text {
+  if change.drops.is_empty() { return "Add {titles_text(change.adds)}" }
+  if change.adds.is_empty() { return "Drop {titles_text(change.drops)}" }
+  "Add {titles_text(change.adds)}, drop {titles_text(change.drops)}"
+}
+
+fn titles_text(songs: [Song]) -> Text {
+  if songs.size > 2 {
+    songs_text(songs.size)
+  } else {
+    songs.map(song => "“{song.title}”").join(" and ")
+  }
+}
 
 pub fn minute_text(minute: Int) -> Text { ":{minute.zero_pad(2)}" }
 
