@@ -48,6 +48,10 @@ pub fn State.proposal(self, _planner: Planner, number: Int) -> Proposal {
   @proposals.get(number) else fail calls.not_found("There's no such change.")
 }
 
+pub fn State.events_of(self, _planner: Planner, number: Int) -> List<Event> {
+  @events.all().under(number).values()
+}
+
 pub type Move = revise | withdraw | refresh | approve | send_back
 
 // Says why this person can't make a move now, or gives none if they can. The page asks this too, so

@@ -20,6 +20,7 @@ test "each route keeps users apart" with scenarios {
     :shared_input("POST /_calls/proposals/send", "category_id"),
     :shared("/_calls/categories/*"),
     :shared("/_calls/history/*"),
+    :shared("/_calls/reviews/*"),
     :shared("/_calls/station/*"),
   ])
 }
@@ -46,7 +47,7 @@ const not_for_presenters = """
   /_calls/categories/* /_calls/history/* /_calls/station/about /_calls/station/zones
   """
 
-const not_for_schedulers = "{not_for_presenters} /_calls/proposals/*"
+const not_for_schedulers = "{not_for_presenters} /_calls/proposals/* /_calls/reviews/*"
 
 // This is called for each of two schedulers, on one server. If the test can't make an export work,
 // it prints a line to add here, and a release waits for that.

@@ -9,6 +9,7 @@ import ./history
 import ./people
 import ./proposals
 import ./reset
+import ./reviews
 import ./setup
 import ./state { database }
 import ./station
@@ -29,6 +30,7 @@ pub fn add(edit router: backend.Router) {
   people.add_routes(edit router)
   proposals.add_routes(edit router)
   reset.add_routes(edit router)
+  reviews.add_routes(edit router)
   setup.add_routes(edit router)
   station.add_routes(edit router)
   backend.add_sign_out(edit router, database)

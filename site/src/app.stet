@@ -9,6 +9,7 @@ import ./overview_screen
 import ./people_screen
 import ./propose_screen
 import ./reset_screens
+import ./review_screen
 import ./sign_in { Welcome }
 import ./station_screen
 

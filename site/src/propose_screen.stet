@@ -27,9 +27,9 @@ view ProposeScreen(id: Text) at "/categories/{id}/change" in Shell {
   live heading = "{if @may_send { "Propose" } else { "Try" }} a change to {@category.label.name}"
 
   fn send(change: Change, reason: Note) {
-    _ = await Server.proposals.send(id, @decision.seen, change, reason)
+    number = await Server.proposals.send(id, @decision.seen, change, reason)
     toasts.show("Sent to the program director.", kind: :success)
-    router.push("/categories/{id}")
+    router.push("/changes/{number}")
   }
 
   <title>{@heading}</title>

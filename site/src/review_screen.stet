@@ -1,0 +1,80 @@
+// One proposed change, with its projection and its history.
+import icons { Icon }
+import widgets/relative_time { RelativeTime }
+import ../../src/reviews { Event, Review }
+import ../../src/state { Step }
+import ./change_editor { ChangeList }
+import ./comparison { Comparison }
+import ./findings { Waiver }
+import ./history_list { HistoryList }
+import ./layout { Shell }
+import ./tags { CategoryTag, StatusBadge }
+import ./wording { change_text }
+
+view ReviewScreen(number: Int) at "/changes/{number}" in Shell {
+  live review = await Server.reviews.one(number)
+  live summary = @review.summary
+
+  <title>"Change {number} to {@summary.category.name}"</title>
+  <header>
+    <hgroup>
+      <h1>{change_text(@summary.change)}</h1>
+      <p class="row">
+        <StatusBadge status={@summary.status}/>
+        <a href="/categories/{@summary.category_id}"><CategoryTag label={@summary.category}/></a>
+        <span>"Change {number}, by {@summary.author}"</span>
+      </p>
+    </hgroup>
+  </header>
+  <div class="sides">
+    <section class="card stack">
+      <h2>"The change"</h2>
+      <ChangeList adds={@summary.change.adds} drops={@summary.change.drops}/>
+    </section>
+    <section class="card stack">
+      <h2>"So far"</h2>
+      <ol class="events">
+        for i, event in @review.events key i { <EventRow event={event}/> }
+      </ol>
+    </section>
+  </div>
+  if @review.waiver is some(waiver) { <Waiver text={waiver}/> }
+  <OutcomePanel review={@review}/>
+}
+
+view OutcomePanel(review: Review) {
+  match review.outcome {
+    :projection(sides) => <Comparison before={sides.before} after={sides.after}/>
+    :withdrawn => <p class="empty">"This change was withdrawn, so there's nothing to project."</p>
+    :unfit(problem) => <p class="alert danger" role="status">
+      "This change no longer fits. {problem}"
+    </p>
+    :needs_refresh(entries) => <section class="card stack overtaken">
+      <h2>
+        <Icon name={icons.history}/>
+        "{review.summary.category.name} has changed since this was projected"
+      </h2>
+      <p>"This went ahead of it, so you need to see a fresh projection before you approve."</p>
+      <HistoryList entries={entries}/>
+    </section>
+  }
+}
+
+table verb(step: Step) -> Str {
+  :proposed  => "proposed it"
+  :revised   => "revised it"
+  :withdrawn => "withdrew it"
+  :refreshed => "drew a fresh projection"
+  :approved  => "approved it"
+  :returned  => "returned it"
+}
+
+view EventRow(event: Event) {
+  <li class="step-{event.step.name}">
+    <p>
+      <span class="step"><strong>{event.name}</strong> " {verb(event.step)}"</span>
+      <small class="muted"><RelativeTime at={event.at} is_past={true}/></small>
+    </p>
+    if event.text is some(text) { <p class="written">{text}</p> }
+  </li>
+}
