@@ -23,6 +23,7 @@
 /* A screen's main form, which stays in view below a long projection. */
 .action-bar { position: sticky; bottom: 1rem; z-index: 2; display: flex; flex-flow: row wrap; gap: .6rem; align-items: start; padding: .75rem; border: 1px solid var(--border); border-radius: var(--radius); background: var(--card); box-shadow: 0 6px 28px rgb(20 15 50 / .18) }
 .action-bar > div { flex: 1 1 16rem }
+.action-bar p.muted { margin: .45rem .25rem }
 .action-bar textarea { min-height: 0; max-height: 8rem }
 @media (max-width: 48rem), print { .action-bar { position: static; box-shadow: none } }
 

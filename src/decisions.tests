@@ -1,12 +1,13 @@
 import calls { ExportCall }
 import tasks
-import server/scenarios { wait }
+import test_tabs { css }
+import server/scenarios { becomes_true, wait }
 import ../share/rotation { march }
 import ./account { joined }
 import ./categories
 import ./main { play }
 import ./people { invited }
-import ./proposals { Desk, open_desk }
+import ./proposals { Desk, add_song, open_desk }
 
 with scenarios
 
@@ -148,5 +149,92 @@ test "an approval is saved whole and once, even if the server crashes or its dis
     _ = simulate(() => same_call.post_call(approval(number)))
     same_call.send(approval(number))
     expect order_of(desk) == "ABCDEXY" and desk.version() == 2
+  })
+}
+
+// ## Through the page
+
+test "a director has to write a waiver to approve daily repeats" with test_tabs {
+  play(() => {
+    desk = open_desk()
+    tab = desk.di.open_tab("/changes/{desk.propose("X")}")
+    tab.type("Your waiver", each("", "  "))
+    tab.click("Approve with waiver")
+    expect tab.has_text(css(".action-bar"), "this needs your written waiver")
+    tab.type("Your waiver", "Launch week")
+    tab.set_network(each(:ok, :lost_reply(1)))
+    tab.click("Approve with waiver")
+    expect becomes_true(45s, () => tab.is_visible("Approved. It goes on air on Tue, Mar 2."))
+    expect tab.is_visible("The director's waiver: Launch week") and not tab.is_visible("Return…")
+    expect order_of(desk) == "ABCDEX"
+  })
+}
+
+test "a director whose screen is overtaken has to ask for a fresh projection" with test_tabs {
+  play(() => {
+    desk = open_desk()
+    (first, second) = (desk.propose("UV"), desk.propose("WX", drops: "AB"))
+    tab = desk.di.open_tab("/changes/{second}")
+    expect tab.is_visible("No repeats with 5 songs")
+
+    // The press is on its way when another director approves the first change.
+    other = invited("al", :director).0
+    tab.set_network(:late_request(2s))
+    tab.click("Approve")
+    other.send(approval(first))
+    tab.set_network(:ok)
+    wait(5s)
+    expect tab.has_text(css("body"), "Another change to Power was approved first.")
+    expect order_of(desk) == "ABCDEUV" and not tab.is_visible("Approve")
+    expect tab.texts(css(".overtaken strong")) == ["Add “U” and “V”"]
+      and tab.count(css(".chart")) == 0
+
+    tab.click("Show a fresh projection")
+    expect tab.is_visible("Near repeats with 7 songs")
+    tab.click("Approve")
+    expect order_of(desk) == "WXCDEUV"
+    expect tab.texts(css(".step"))
+      == ["sam proposed it", "di drew a fresh projection", "di approved it"]
+  })
+}
+
+test "a director is stopped once if the change is revised while they look at it" with test_tabs {
+  play(() => {
+    desk = open_desk()
+    number = desk.propose("X", drops: "A")
+    tab = desk.di.open_tab("/changes/{number}")
+    desk.revise(number, "Y", drops: "B")
+    expect becomes_true(15s, () => tab.is_visible("Add “Y”, drop “B”"))
+    tab.click("Approve")
+    expect order_of(desk) == "ABCDE"
+    tab.click("Approve")
+    expect order_of(desk) == "AYCDE"
+  })
+}
+
+test "a change is returned with a note, revised and withdrawn" with test_tabs {
+  play(() => {
+    desk = open_desk()
+    address = "/changes/{desk.propose("X")}"
+    (di, sam) = (desk.di.open_tab(address), desk.sam.open_tab(address))
+    expect not di.is_visible("Revise") and not sam.is_visible("Return…")
+    di.click("Return…")
+    di.type("What should sam do differently?", "Go to seven")
+    di.click("Return it")
+    expect di.is_visible("Returned") and not di.is_visible("Return…")
+
+    sam.click("Revise")
+    expect sam.is_visible("di returned it: Go to seven")
+    expect sam.value("Why this change?") == "It tested well"
+    add_song(sam, "Y")
+    sam.click("Send to the director")
+    expect becomes_true(
+      15s,
+      () => di.is_visible("Near repeats with 7 songs") and di.is_visible("Approve"),
+    )
+
+    sam.click("Withdraw")
+    sam.click("Withdraw it")
+    expect becomes_true(15s, () => di.is_visible("Withdrawn") and not di.is_visible("Approve"))
   })
 }

@@ -97,8 +97,8 @@ test "a proposal is saved once, even if it's sent again after the server is kill
 // ## Through the page
 
 pub fn add_song(tab: BrowserTab, title: Str) {
-  tab.type("Title", title)
-  tab.type("Artist", "The Band")
+  tab.type("Title to add", title)
+  tab.type("Artist to add", "The Band")
   tab.click("Add")
 }
 
@@ -133,7 +133,7 @@ test "a mistake in a change is explained, and can be undone" with test_tabs {
     desk = open_desk()
     tab = desk.sam.open_tab("/categories/{desk.power}/change")
     add_song(tab, "a")
-    expect tab.is_visible("“a” by The Band is already there.") and tab.value("Title") == "a"
+    expect tab.is_visible("“a” by The Band is already there.") and tab.value("Title to add") == "a"
     for title in ["A", "B", "C", "D", "E"] { tab.click("Drop {title}") }
     expect tab.is_visible("That would leave the category's slots with no song.")
     expect tab.is_disabled("Send to the director")
@@ -147,7 +147,7 @@ test "a song from another category is suggested, and a presenter can only try it
     desk = open_desk()
     _ = add_category(desk.di, name: "Gold", letters: "VWXYZ", minutes: [15])
     tab = joined("pat").open_tab("/categories/{desk.power}/change")
-    tab.type("Title", "w")
+    tab.type("Title to add", "w")
     tab.click("W – The Band")
     tab.click("Add")
     expect tab.is_visible("Daily repeats with 6 songs")

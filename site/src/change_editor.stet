@@ -125,7 +125,7 @@ view AddForm(library: List<Song>, on.add: Song) {
   <form class="add-song" on.submit={await submit()}>
     <Combobox
       id="new-title"
-      aria-label="Title"
+      aria-label="Title to add"
       placeholder="Title"
       text={@title}
       options={@matching[..min(8, @matching.size)]}
@@ -135,7 +135,7 @@ view AddForm(library: List<Song>, on.add: Song) {
     >
       view row(song) { "{song.title} – {song.artist}" }
     </Combobox>
-    <input aria-label="Artist" placeholder="Artist" value={edit @artist}/>
+    <input aria-label="Artist to add" placeholder="Artist" value={edit @artist}/>
     <button>"Add"</button>
   </form>
 }

@@ -10,6 +10,7 @@ import ../../share/words { Note }
 import ../../src/account
 import ../../src/categories { Category }
 import ../../src/proposals { Basis }
+import ../../src/reviews { Review }
 import ../../src/station
 import ./change_editor { ChangeEditor }
 import ./comparison { Comparison }
@@ -44,6 +45,50 @@ view ProposeScreen(id: Text) at "/categories/{id}/change" in Shell {
     category={@category}
     starts={@about.next_start}
     may_send={@may_send}
+    on.send={await send(value.0, value.1)}
+  />
+}
+
+view ReviseScreen(number: Int) at "/changes/{number}/revise" in Shell {
+  live review = await Server.reviews.one(number)
+  live listed = await Server.categories.list()
+  live category = @listed.first_where(it => it.id == @review.summary.category_id)
+
+  <title>"Revise change {number}"</title>
+  <header>
+    <hgroup>
+      <BackLink href="/changes/{number}">"Change {number}"</BackLink>
+      <h1>"Revise your change to {@review.summary.category.name}"</h1>
+    </hgroup>
+  </header>
+  if @review.moves.has(:revise) and @category is some(category) {
+    <Revision review={@review} category={category}/>
+  } else {
+    <p class="empty">"Only its scheduler can revise a change, and only while it's open."</p>
+  }
+}
+
+view Revision(review: Review, category: Category) {
+  live number = review.summary.number
+  live decision =
+    calls.deciding_on(Basis { version: category.version, revision: review.projected.revision })
+
+  fn send(change: Change, reason: Note) {
+    await Server.proposals.revise(@number, @decision.seen, change, reason)
+    toasts.show("Sent to the program director.", kind: :success)
+    router.push("/changes/{@number}")
+  }
+
+  if review.summary.status is :returned
+      and review.events.last_where(it => it.step is :returned) is some(event) {
+    <p class="alert warning written">"{event.name} returned it: {event.text else ""}"</p>
+  }
+  <Workbench
+    category={category}
+    starts={review.projected.starts}
+    may_send={true}
+    first_change={review.summary.change}
+    first_reason={review.reason}
     on.send={await send(value.0, value.1)}
   />
 }

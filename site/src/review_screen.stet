@@ -1,6 +1,7 @@
 // One proposed change, with its projection and its history.
 import icons { Icon }
 import widgets/relative_time { RelativeTime }
+import ../../src/decisions
 import ../../src/reviews { Event, Review }
 import ../../src/state { Step }
 import ./change_editor { ChangeList }
@@ -8,6 +9,7 @@ import ./comparison { Comparison }
 import ./findings { Waiver }
 import ./history_list { HistoryList }
 import ./layout { Shell }
+import ./review_actions { AuthorButtons, DecisionBar }
 import ./tags { CategoryTag, StatusBadge }
 import ./wording { change_text }
 
@@ -25,6 +27,7 @@ view ReviewScreen(number: Int) at "/changes/{number}" in Shell {
         <span>"Change {number}, by {@summary.author}"</span>
       </p>
     </hgroup>
+    <AuthorButtons review={@review}/>
   </header>
   <div class="sides">
     <section class="card stack">
@@ -40,6 +43,7 @@ view ReviewScreen(number: Int) at "/changes/{number}" in Shell {
   </div>
   if @review.waiver is some(waiver) { <Waiver text={waiver}/> }
   <OutcomePanel review={@review}/>
+  <DecisionBar review={@review}/>
 }
 
 view OutcomePanel(review: Review) {
@@ -56,6 +60,11 @@ view OutcomePanel(review: Review) {
       </h2>
       <p>"This went ahead of it, so you need to see a fresh projection before you approve."</p>
       <HistoryList entries={entries}/>
+      <p>
+        <button class="primary" on.click={await Server.decisions.refresh(review.summary.number)}>
+          "Show a fresh projection"
+        </button>
+      </p>
     </section>
   }
 }

@@ -1,0 +1,115 @@
+// What a director, and the person who proposed a change, can do with it.
+import calls
+import widgets/dialog
+import widgets/toasts
+import ../../share/words { Note }
+import ../../src/decisions
+import ../../src/proposals
+import ../../src/reviews { Review }
+import ./wording { day_name }
+
+// This stays drawn while others change the proposal, so that it can stop a press that was meant for
+// the projection that was there before.
+pub view DecisionBar(review: Review) {
+  live seen_projection = calls.deciding_on(review.projected)
+  live seen_revision = calls.deciding_on(review.projected.revision)
+  live may_approve = review.moves.has(:approve) and review.outcome is :projection(_)
+  live needs_waiver = @may_approve and review.summary.verdict == some(:daily)
+  var is_returning = false
+
+  fn approve(waiver: Note? = none) {
+    await Server.decisions.approve(@seen_projection.seen, waiver)
+    toasts.show("Approved. It goes on air on {day_name(review.projected.starts)}.", kind: :success)
+  }
+
+  fn send_back(note: Note) {
+    await Server.decisions.send_back(review.summary.number, @seen_revision.seen, note)
+    @is_returning = false
+  }
+
+  if review.moves.has(:send_back) {
+    <form class="action-bar" on.submit={await approve(form)}>
+      <div>
+        if @needs_waiver {
+          <textarea
+            name="waiver"
+            aria-label="Your waiver"
+            placeholder="Your waiver: why are these daily repeats acceptable?"
+            rows="1"
+          ></textarea>
+        } else {
+          <p class="muted">{prospect(review)}</p>
+        }
+      </div>
+      <button type="button" on.click={@is_returning = true}>"Return…"</button>
+      if @may_approve {
+        <button class="primary">
+          if @needs_waiver { "Approve with waiver" } else { "Approve" }
+        </button>
+      }
+    </form>
+  }
+  if @is_returning {
+    <ReturnDialog
+      author={review.summary.author}
+      on.send={await send_back(value)}
+      on.close={@is_returning = false}
+    />
+  }
+}
+
+fn prospect(review: Review) -> Text {
+  match review.outcome {
+    :needs_refresh(_) => "You can approve this once you've seen a fresh projection."
+    :projection(_) if review.moves.has(:approve) =>
+      "If you approve, it goes on air at the start of {day_name(review.projected.starts)}."
+    :projection(_) => "You can't approve your own change."
+    else => "This can't be approved as it is."
+  }
+}
+
+view ReturnDialog(author: Str, on.send: Note, on.close) {
+  fn send(note: Note) { await on.send(note) }
+
+  <dialog.Dialog aria-label="Return this change" on.close={on.close()}>
+    <form on.submit={await send(form)}>
+      <h2>"Return this change"</h2>
+      <label>
+        "What should {author} do differently?"
+        <textarea name="note" rows="3" required autofocus></textarea>
+      </label>
+      <footer>
+        <button type="button" on.click={on.close()}>"Cancel"</button>
+        <button class="primary">"Return it"</button>
+      </footer>
+    </form>
+  </dialog.Dialog>
+}
+
+pub view AuthorButtons(review: Review) {
+  live number = review.summary.number
+  live seen_revision = calls.deciding_on(review.projected.revision)
+
+  fn withdraw() {
+    detail = "It can't be sent again, though you can propose another."
+    if await dialog.confirm(
+      "Withdraw this change?",
+      detail,
+      accept: "Withdraw it",
+      is_destructive: true,
+    ) {
+      await Server.proposals.withdraw(@number, @seen_revision.seen)
+    }
+  }
+
+  if review.moves.has(:withdraw) { <button on.click={await withdraw()}>"Withdraw"</button> }
+  if review.moves.has(:revise) {
+    <a
+      class="button"
+      class.primary={review.summary.status is :returned}
+      href="/changes/{@number}/revise"
+    >
+      "Revise"
+    </a>
+  }
+}
