@@ -31,6 +31,7 @@
 
 /* The frame */
 .shell > header { background: #181431; color: var(--foreground) }
+.to-do { margin-inline-start: auto }
 .me { flex-wrap: nowrap; justify-content: space-between }
 .me > a { display: flex; gap: .6rem; align-items: center; min-width: 0; color: inherit; text-decoration: none; line-height: 1.25 }
 .me small { display: block; color: var(--muted-foreground) }

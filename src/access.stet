@@ -48,6 +48,17 @@ pub fn State.proposal(self, _planner: Planner, number: Int) -> Proposal {
   @proposals.get(number) else fail calls.not_found("There's no such change.")
 }
 
+pub fn State.proposal_numbers(self, _planner: Planner) -> List<Int> { @proposals.all().keys() }
+
+// Those that are waiting, and those that have been returned to this person.
+pub fn State.open_numbers(self, planner: Planner) -> List<Int> {
+  @proposal_numbers(planner).filter(number => {
+    proposal = @proposals.get(number) else return false
+    proposal.status is :waiting
+      or (proposal.status is :returned and proposal.author_id == planner.id)
+  })
+}
+
 pub fn State.events_of(self, _planner: Planner, number: Int) -> List<Event> {
   @events.all().under(number).values()
 }

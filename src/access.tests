@@ -2,12 +2,13 @@ import calls { Seen }
 import server/access_test { Customer }
 import server/scenarios { anonymous }
 import server/two_worlds
+import ../share/change { change_of }
 import ../share/slots { Minutes }
 import ./account { joined, signed_in }
 import ./decisions { approval }
 import ./main { play }
 import ./people { invited }
-import ./proposals { Desk }
+import ./proposals { Basis, Desk, open_desk }
 import ./setup { add_category }
 
 // This fails if a user can see or change what's another's, or use what isn't for their role. It
@@ -41,10 +42,25 @@ test "only a director can tell what a member's email address is" with scenarios 
   })
 }
 
+test "a presenter can't tell what has been proposed" with scenarios {
+  set_time_limit(5m)
+  two_worlds.run(play, worlds => {
+    (desk, pat) = (open_desk(), joined("pat"))
+    sending =
+      Server.proposals.send(desk.power, Seen.of(Basis { version: 1 }), change_of("X"), "Secret")
+    _ = worlds.secretly(
+      owner: desk.sam,
+      outsiders: [pat, anonymous()],
+      () => desk.sam.post_call(sending),
+    )
+    expect add_category(pat) fails _
+  })
+}
+
 // Each list names what a role may use, so that a route that's added later is refused too.
 const not_for_presenters = """
   /_calls/* except /_calls/session /_calls/sign_out /_calls/account/* /_calls/reset/*
-  /_calls/categories/* /_calls/history/* /_calls/station/about /_calls/station/zones
+  /_calls/categories/* /_calls/history/* /_calls/station/about /_calls/station/zones /_calls/reviews/open
   """
 
 const not_for_schedulers = "{not_for_presenters} /_calls/proposals/* /_calls/reviews/*"

@@ -7,6 +7,7 @@ import ../share/rotation { Rotation }
 import ./account
 import ./decisions { Projected }
 import ./history
+import ./roles
 import ./setup { Label }
 import ./state { Move, Planner, Proposal, State, Status, Step, planner }
 
@@ -74,6 +75,24 @@ export query one(user: User, db: State, now: Now, number: Int) -> Review {
     }),
     moves,
   }
+}
+
+// Gives the newest first.
+export query all(user: User, db: State, now: Now) -> List<Summary> {
+  reader = planner(user.id, user.role)
+  summarize_each(db, reader, db.proposal_numbers(reader).reversed(), now)
+}
+
+// Gives the oldest first. Every screen asks for these, so a presenter just gets none.
+export query open(user: User, db: State, now: Now) -> List<Summary> {
+  if not state.may(roles.with_rank(user.role), :see_proposals) { return [] }
+  reader = planner(user.id, user.role)
+  summarize_each(db, reader, db.open_numbers(reader), now)
+}
+
+fn summarize_each(db: State, reader: Planner, numbers: [Int], now: Moment) -> List<Summary> {
+  starts = db.next_start(now)
+  numbers.map(number => summarize(db, reader, number, db.proposal(reader, number), starts))
 }
 
 fn summarize(db: State, reader: Planner, number: Int, proposal: Proposal, starts: Date) -> Summary {

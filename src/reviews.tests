@@ -1,10 +1,13 @@
+import calls { Seen }
 import test_tabs { css }
 import server/scenarios { wait }
 import ./account { joined }
 import ./categories { marked_hours }
 import ./decisions { approval }
 import ./main { play }
-import ./proposals { open_desk }
+import ./proposals { Desk, open_desk }
+import ./people { invited }
+import ./setup { add_category }
 
 with scenarios
 
@@ -47,5 +50,48 @@ test "a presenter can't open a change, and a wrong number finds none" with test_
     tab = joined("pat").open_tab("/changes/{desk.propose("X")}")
     expect tab.is_visible("Only schedulers and program directors can see proposed changes.")
     expect desk.sam.open_tab("/changes/2").is_visible("There's no such change.")
+  })
+}
+
+// Leaves a change in each state that one can be in.
+fn busy_desk() -> Desk {
+  desk = open_desk()
+  _ = desk.propose("W")
+  desk.di.send(approval(desk.propose("XY")))
+  desk.di.send(Server.decisions.send_back(desk.propose(drops: "A"), Seen.of(1), "Keep it"))
+  desk.sam.send(Server.proposals.withdraw(desk.propose("Z"), Seen.of(1)))
+  _ = desk.propose(drops: "ABC")
+  _ = desk.propose("MN")
+  desk
+}
+
+test "each person's overview has what's in their hands" with test_tabs {
+  play(() => {
+    desk = busy_desk()
+    (di, sam) = (desk.di.open_tab("/"), desk.sam.open_tab("/"))
+    expect di.texts(css(".queue a")) == ["Add “W”", "Drop 3 songs", "Add “M” and “N”"]
+    expect di.texts(css(".queue .badge"))
+      == ["Needs a fresh projection", "Daily repeats", "No repeats"]
+    expect di.texts(css(".to-do")) == ["3"] and sam.texts(css(".to-do")) == ["1"]
+    expect sam.texts(css("[aria-label='Returned to you'] a")) == ["Drop “A”"]
+    expect invited("sue", :scheduler).0.open_tab("/").count(css(".queue a")) == 3
+    expect joined("pat").open_tab("/").count(css(".queue")) == 0
+
+    expect desk.di.open_tab("/categories/{desk.power}").count(css(".queue a")) == 3
+    gold = add_category(desk.di, name: "Gold", minutes: [5, 35])
+    expect desk.di.open_tab("/categories/{gold}").count(css(".queue a")) == 0
+  })
+}
+
+test "the list has every change, newest first, and finds one by any of its songs" with test_tabs {
+  play(() => {
+    tab = busy_desk().sam.open_tab("/changes")
+    expect tab.texts(css("tbody .status"))
+      == ["Waiting", "Waiting", "Withdrawn", "Returned", "Approved", "Waiting"]
+    expect tab.texts(css("tbody tr:nth-child(5) td"))[..6]
+      == ["2", "Add “X” and “Y”", "Power", "sam", "Approved", "Near repeats"]
+    tab.type(css("input[type=search]"), "“B”")
+    wait(1s)
+    expect tab.texts(css("tbody a")) == ["Drop 3 songs"]
   })
 }

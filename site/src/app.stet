@@ -5,6 +5,7 @@ import site
 import ./layout { Layout }
 import ./account_screen
 import ./category_screen
+import ./changes_screen
 import ./overview_screen
 import ./people_screen
 import ./propose_screen

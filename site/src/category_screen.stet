@@ -3,11 +3,13 @@ import ../../share/songs { Song }
 import ../../src/account
 import ../../src/categories
 import ../../src/history
+import ../../src/reviews
 import ../../src/station
 import ./chart { Chart, Legend, SongPicker }
 import ./findings { Figures, Findings, Waiver }
 import ./history_list { HistoryList }
 import ./layout { Shell }
+import ./open_changes { OpenChanges }
 import ./order_table { OrderTable }
 import ./projection { Projection }
 import ./wording { day_name, slots_text }
@@ -15,6 +17,7 @@ import ./wording { day_name, slots_text }
 view CategoryScreen(id: Text) at "/categories/{id}" in Shell {
   live category = await Server.categories.one(id)
   live entries = await Server.history.of_category(id)
+  live open = await Server.reviews.open()
   live me = await Server.account.me()
   live about = await Server.station.about()
 
@@ -32,6 +35,7 @@ view CategoryScreen(id: Text) at "/categories/{id}" in Shell {
   </header>
   <Findings slots={@category.rotation.slots} size={@category.rotation.songs.size}/>
   if @category.waiver is some(waiver) { <Waiver text={waiver}/> }
+  <OpenChanges open={@open.filter(change => change.category_id == id)}/>
   <Outlook projection={Projection(@category.rotation, @about.next_start)}/>
   <h2>"History"</h2>
   <HistoryList entries={@entries}/>

@@ -6,6 +6,7 @@ import widgets/dialog
 import widgets/toasts
 import widgets/tooltips
 import ../../src/account
+import ../../src/reviews
 import ./sign_in { SignInAgain }
 
 // Goes around every screen.
@@ -26,6 +27,10 @@ pub view Doorway(children: view()) in Layout { <main class="flow narrow">childre
 // Goes around the screens that need an account.
 pub view Shell(children: view()) in Layout {
   live me = await Server.account.me()
+  live open = await Server.reviews.open()
+
+  // A director has to decide on what's waiting, and a scheduler to deal with what's returned.
+  live to_do = @open.count(change => change.status is :returned or @me.may.has(:decide))
 
   task live { await Server.follow_changes() }
 
@@ -34,6 +39,13 @@ pub view Shell(children: view()) in Layout {
       <a class="brand" href="/"><Icon name={icons.radio_tower}/>"Rotation Desk"</a>
       <nav>
         <a href="/" aria-current={current("")}><Icon name={icons.disc_3}/>"Overview"</a>
+        if @me.may.has(:see_proposals) {
+          <a href="/changes" aria-current={current("changes")}>
+            <Icon name={icons.inbox}/>
+            "Changes"
+            if @to_do > 0 { <span class="badge primary to-do">"{@to_do}"</span> }
+          </a>
+        }
         if @me.may.has(:run_station) {
           <a href="/people" aria-current={current("people")}><Icon name={icons.users}/>"People"</a>
           <a href="/station" aria-current={current("station")}>

@@ -4,10 +4,12 @@ import time { Date }
 import ../../share/repeats
 import ../../src/account
 import ../../src/categories { Category }
+import ../../src/reviews
 import ../../src/station
 import ./chart { Thumbnail }
 import ./findings { VerdictBadge }
 import ./layout { Shell }
+import ./open_changes { OpenChanges }
 import ./projection { Projection }
 import ./sample_station
 import ./tags { CategoryTag }
@@ -17,6 +19,7 @@ view Overview() at "/" in Shell {
   live me = await Server.account.me()
   live about = await Server.station.about()
   live listed = await Server.categories.list()
+  live open = await Server.reviews.open()
   live playing = @listed.filter(category => category.ends is none)
 
   <header>
@@ -29,6 +32,7 @@ view Overview() at "/" in Shell {
     <NoCategories may_set_up={@me.may.has(:run_station)}/>
   } else {
     <Totals playing={@playing}/>
+    <OpenChanges open={@open}/>
     <h2>"Categories"</h2>
     <ul class="cards">
       for category in @playing {

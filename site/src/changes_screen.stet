@@ -1,0 +1,76 @@
+// Every change that has been proposed.
+import fields
+import extra/data_table { DataTable, FilterOption }
+import widgets/relative_time { RelativeTime }
+import ../../src/reviews { Summary }
+import ../../src/state { Status }
+import ./layout { Shell }
+import ./open_changes { OutlookBadge, outlook_text }
+import ./tags { CategoryTag, StatusBadge, status_text }
+import ./wording { change_text }
+
+// `songs` isn't shown, but lets a search find any song in a long change.
+data Row {
+  number: Int,
+  change: Text,
+  songs: Text,
+  category: Text,
+  author: Text,
+  status: Status,
+  outlook: Text,
+  updated: Moment,
+}
+
+Row is fields.Fields
+
+fn row_of(summary: Summary) -> Row {
+  Row {
+    number: summary.number,
+    change: change_text(summary.change),
+    songs: (summary.change.adds + summary.change.drops).map(song => song.label()).join(" "),
+    category: summary.category.name,
+    author: summary.author,
+    status: summary.status,
+    outlook: outlook_text(summary),
+    updated: summary.updated,
+  }
+}
+
+view ChangesScreen() at "/changes" in Shell {
+  live summaries = await Server.reviews.all()
+  live by_number = Map.of(@summaries, summary => (summary.number, summary))
+  live statuses =
+    Status.all.map(status => FilterOption { value: status.name, label: status_text(status) })
+  live columns = [
+    data_table.column("number", "No.", width: 72, numeric: true),
+    data_table.column("change", "Change", also_shows: ["songs"]),
+    data_table.column("category", "Category", filter: true),
+    data_table.column("author", "Scheduler", filter: true),
+    data_table.column("status", "Status", filter: true, options: @statuses),
+    data_table.column("outlook", "Projection"),
+    data_table.column("updated", "Updated", searchable: false),
+  ]
+  live table =
+    data_table.table(@summaries.map(summary => row_of(summary)), row => "{row.number}", @columns)
+
+  <title>"Changes"</title>
+  <header>
+    <hgroup>
+      <h1>"Changes"</h1>
+      <p>"Every addition and drop that has been proposed. To propose one, open its category."</p>
+    </hgroup>
+  </header>
+  <DataTable table={@table} label="Changes" empty="Nothing has been proposed yet.">
+    view cell(row, field) {
+      summary = @by_number.get(row.number) else return
+      match field {
+        "change" => <a class="row-link" href="/changes/{row.number}">{row.change}</a>
+        "category" => <CategoryTag label={summary.category}/>
+        "status" => <StatusBadge status={row.status}/>
+        "outlook" => <OutlookBadge summary={summary}/>
+        "updated" => <RelativeTime at={row.updated} is_past={true}/>
+        else => "{@table.cell_text(row, field)}"
+      }
+    }
+  </DataTable>
+}

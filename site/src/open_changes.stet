@@ -1,0 +1,51 @@
+// The changes that are still in hand, for the overview and for each category.
+import widgets/relative_time { RelativeTime }
+import ../../src/reviews { Summary }
+import ./findings { VerdictBadge }
+import ./tags { CategoryTag }
+import ./wording { change_text }
+
+pub view OpenChanges(open: List<Summary>) {
+  <ChangeGroup title="Returned to you" changes={open.filter(it => it.status is :returned)}/>
+  <ChangeGroup title="Waiting for the director" changes={open.filter(it => it.status is :waiting)}/>
+}
+
+view ChangeGroup(title: Str, changes: List<Summary>) {
+  if not changes.is_empty() {
+    <section class="card queue" aria-label={title}>
+      <h2>{title}</h2>
+      <ul class="list">
+        for summary in changes {
+          <li>
+            <div>
+              <a href="/changes/{summary.number}">{change_text(summary.change)}</a>
+              <small>
+                <CategoryTag label={summary.category}/>
+                " · {summary.author} · "
+                <RelativeTime at={summary.updated} is_past={true}/>
+              </small>
+            </div>
+            <OutlookBadge summary={summary}/>
+          </li>
+        }
+      </ul>
+    </section>
+  }
+}
+
+pub fn outlook_text(summary: Summary) -> Text {
+  if summary.status is :withdrawn { return "" }
+  if summary.is_stale {
+    "Needs a fresh projection"
+  } else {
+    summary.verdict?.label else "No longer fits"
+  }
+}
+
+pub view OutlookBadge(summary: Summary) {
+  if not summary.is_stale and summary.verdict is some(verdict) {
+    <VerdictBadge verdict={verdict}/>
+  } else if summary.status is not :withdrawn {
+    <span class="badge">{outlook_text(summary)}</span>
+  }
+}
