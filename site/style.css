@@ -18,10 +18,12 @@
 .sides { display: grid; grid-template-columns: repeat(auto-fit, minmax(min(22rem, 100%), 1fr)); gap: 1rem }
 .sides > * { margin: 0 }
 .card > .sides { gap: 1.5rem 2.5rem }
-.row > :is(h2, h3) { margin: 0 }
+.row > :is(h2, h3) { align-self: center; margin: 0 }
+main > section.card { margin-top: 1rem }
+.card > h2 { margin-bottom: 0 }
 
 /* A screen's main form, which stays in view below a long projection. */
-.action-bar { position: sticky; bottom: 1rem; z-index: 2; display: flex; flex-flow: row wrap; gap: .6rem; align-items: start; padding: .75rem; border: 1px solid var(--border); border-radius: var(--radius); background: var(--card); box-shadow: 0 6px 28px rgb(20 15 50 / .18) }
+.action-bar { position: sticky; bottom: 1rem; z-index: 2; max-width: none; display: flex; flex-flow: row wrap; gap: .6rem; align-items: start; padding: .75rem; border: 1px solid var(--border); border-radius: var(--radius); background: var(--card); box-shadow: 0 6px 28px rgb(20 15 50 / .18) }
 .action-bar > div { flex: 1 1 16rem }
 .action-bar p.muted { margin: .45rem .25rem }
 .action-bar textarea { min-height: 0; max-height: 8rem }
@@ -31,7 +33,8 @@
 
 /* The frame */
 .shell > header { background: #181431; color: var(--foreground) }
-.to-do { margin-inline-start: auto }
+.shell > header nav a:is([aria-current], :hover) { background: rgb(255 255 255 / .1) }
+.to-do { margin-inline-start: auto; border-radius: 999px; background: var(--primary); color: var(--primary-foreground) }
 .me { flex-wrap: nowrap; justify-content: space-between }
 .me > a { display: flex; gap: .6rem; align-items: center; min-width: 0; color: inherit; text-decoration: none; line-height: 1.25 }
 .me small { display: block; color: var(--muted-foreground) }

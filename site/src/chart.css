@@ -21,5 +21,5 @@ i { display: block; aspect-ratio: 1; max-height: 1.35rem; width: 100%; border-ra
 .legend { display: flex; flex-wrap: wrap; gap: .3rem 1.1rem; margin: 0; padding: 0; list-style: none; font-size: .8rem; color: var(--muted-foreground) }
 .legend li { display: flex; gap: .4rem; align-items: center; margin: 0 }
 .legend i { width: .8rem }
-.picker { display: flex; gap: .6rem; align-items: center; min-width: 0; max-width: 100%; white-space: nowrap }
+.picker { display: flex; gap: .6rem; align-items: center; min-width: 0; max-width: 100%; margin: 0; white-space: nowrap }
 .picker select { min-width: 0; max-width: 20rem; text-overflow: ellipsis }

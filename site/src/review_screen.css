@@ -1,5 +1,6 @@
 h1 { overflow-wrap: anywhere }
-hgroup a { color: inherit }
+hgroup .row { --gap: 1.1rem }
+hgroup a { color: var(--primary-text) }
 .card { align-content: start }
 
 .events { display: grid; gap: .7rem; margin: 0; padding: 0; list-style: none }
