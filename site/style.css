@@ -38,6 +38,7 @@ main > section.card { margin-top: 1rem }
 .me { flex-wrap: nowrap; justify-content: space-between }
 .me > a { display: flex; gap: .6rem; align-items: center; min-width: 0; color: inherit; text-decoration: none; line-height: 1.25 }
 .me small { display: block; color: var(--muted-foreground) }
+.song-lines { max-height: 16rem }
 .short-form { max-width: 30rem }
 
 /* Signing in */

@@ -1,3 +1,4 @@
+import test_tabs { css }
 import server/scenarios { TestClient }
 import ../share/rotation { lettered, march }
 import ../share/slots { Minutes, all_hours }
@@ -63,5 +64,32 @@ test "a time zone that sets the date back doesn't let a change overtake an earli
     _ = add_category(director)
     move_to(director, "Pacific/Honolulu")
     expect director.send(Server.station.about()).next_start == march(2)
+  })
+}
+
+// ## Through the page
+
+test "a director sets up a category, and is told of each thing that's in the way" with test_tabs {
+  play(() => {
+    director = signed_in("admin")
+    _ = add_category(director)
+    tab = director.open_tab("/")
+    tab.click("New category")
+    tab.type("Name", "Gold")
+    tab.type("Songs, in order", "Wren - One\nOkoro - Two\nWren - Three")
+    tab.click("The slot at :30")
+    expect tab.count(css(".day-grid .taken")) == 48 and tab.count(css(".chosen.taken")) == 24
+    tab.click("Set it up")
+    expect tab.has_text(css(".action-bar"), "Some of those slots belong to Power.")
+
+    tab.click("The slot at :30")
+    tab.click("The slot at :15")
+    expect tab.is_visible("Daily repeats with 3 songs") and tab.is_visible("Your waiver")
+    tab.click("The 03:00 hour")
+    expect tab.is_visible("No repeats with 3 songs")
+    tab.click("Set it up")
+    expect tab.texts(css("h1")) == ["Gold"]
+    expect tab.is_visible("23 slots a day, at :15, 00:00–03:00 and 04:00–24:00")
+    expect tab.texts(css("tbody td:nth-child(3)")) == ["Wren", "Okoro", "Wren"]
   })
 }

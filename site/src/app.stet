@@ -6,6 +6,7 @@ import ./layout { Layout }
 import ./account_screen
 import ./category_screen
 import ./changes_screen
+import ./new_category_screen
 import ./overview_screen
 import ./people_screen
 import ./propose_screen

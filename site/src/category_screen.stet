@@ -1,18 +1,16 @@
 // One category, with its next two weeks.
-import ../../share/songs { Song }
 import ../../src/account
 import ../../src/categories
 import ../../src/history
 import ../../src/reviews
 import ../../src/station
-import ./chart { Chart, Legend, SongPicker }
-import ./findings { Figures, Findings, Waiver }
+import ./findings { Findings, Waiver }
 import ./history_list { HistoryList }
 import ./layout { Shell }
 import ./open_changes { OpenChanges }
-import ./order_table { OrderTable }
+import ./outlook { Outlook }
 import ./projection { Projection }
-import ./wording { day_name, slots_text }
+import ./wording { slots_text }
 
 view CategoryScreen(id: Text) at "/categories/{id}" in Shell {
   live category = await Server.categories.one(id)
@@ -39,24 +37,4 @@ view CategoryScreen(id: Text) at "/categories/{id}" in Shell {
   <Outlook projection={Projection(@category.rotation, @about.next_start)}/>
   <h2>"History"</h2>
   <HistoryList entries={@entries}/>
-}
-
-view Outlook(projection: Projection) {
-  var chosen: Song? = none
-  live songs = projection.rotation.songs
-  live followed = if @chosen is some(song) and @songs.has(song) { song } else { @songs[0] }
-
-  <section class="card stack">
-    <div class="row spread">
-      <h2>"Two weeks from {day_name(projection.days[0].date)}"</h2>
-      <SongPicker songs={@songs} chosen={@followed} on.choose={@chosen = value}/>
-    </div>
-    <Chart projection={projection} song={@followed} label="Plays"/>
-    <div class="row spread">
-      <Figures slots={projection.rotation.slots} size={@songs.size}/>
-      <Legend/>
-    </div>
-  </section>
-  <h2>"The order"</h2>
-  <OrderTable projection={projection} followed={@followed} on.choose={@chosen = value}/>
 }

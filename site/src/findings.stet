@@ -96,6 +96,15 @@ pub view Waiver(text: Str) {
   </div>
 }
 
+pub view WaiverField() {
+  <textarea
+    name="waiver"
+    aria-label="Your waiver"
+    placeholder="Your waiver: why are these daily repeats acceptable?"
+    rows="1"
+  ></textarea>
+}
+
 pub view Figures(slots: Slots, size: SongCount) {
   <dl class="figures">
     <div><dt>"Comes round every"</dt><dd>{turnover_text(slots, size)}</dd></div>

@@ -27,6 +27,9 @@ view Overview() at "/" in Shell {
       <h1>{@about.settings.name}</h1>
       <p>"The next two weeks, from {day_name(@about.next_start)}"</p>
     </hgroup>
+    if @me.may.has(:run_station) and not @playing.is_empty() {
+      <a class="button" href="/new-category"><Icon name={icons.plus}/>"New category"</a>
+    }
   </header>
   if @playing.is_empty() {
     <NoCategories may_set_up={@me.may.has(:run_station)}/>
@@ -51,6 +54,7 @@ view NoCategories(may_set_up: Bool) {
         "A category is a list of songs that goes round and round through the same slots each day."
       </p>
       <div class="row">
+        <a class="button primary" href="/new-category">"Set up a category"</a>
         <button on.click={await sample_station.load()}>"Load sample categories"</button>
       </div>
     } else {

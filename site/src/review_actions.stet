@@ -6,6 +6,7 @@ import ../../share/words { Note }
 import ../../src/decisions
 import ../../src/proposals
 import ../../src/reviews { Review }
+import ./findings { WaiverField }
 import ./wording { day_name }
 
 // This stays drawn while others change the proposal, so that it can stop a press that was meant for
@@ -31,12 +32,7 @@ pub view DecisionBar(review: Review) {
     <form class="action-bar" on.submit={await approve(form)}>
       <div>
         if @needs_waiver {
-          <textarea
-            name="waiver"
-            aria-label="Your waiver"
-            placeholder="Your waiver: why are these daily repeats acceptable?"
-            rows="1"
-          ></textarea>
+          <WaiverField/>
         } else {
           <p class="muted">{prospect(review)}</p>
         }
