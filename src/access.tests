@@ -3,7 +3,7 @@ import server/access_test { Customer }
 import server/scenarios { anonymous }
 import server/two_worlds
 import ../share/change { change_of }
-import ../share/slots { Minutes }
+import ../share/slots { Minutes, Slots }
 import ./account { joined, signed_in }
 import ./decisions { approval }
 import ./main { play }
@@ -83,6 +83,9 @@ fn set_up_users(name: Str) -> Customer {
   admin.send(Server.decisions.send_back(returned, Seen.of(1), "Not yet, {name}"))
   desk.revise(returned, "VW")
   scheduler.send(Server.proposals.withdraw(desk.propose("Z"), Seen.of(1)))
+  admin.send(
+    Server.setup.move_slots(power, Seen.of(2), Slots { hours: [6, 7, 8, 9, 10], minutes }, none)
+  )
 
   Customer {
     people: [copy scheduler],

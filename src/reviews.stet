@@ -52,7 +52,8 @@ export query one(user: User, db: State, now: Now, number: Int) -> Review {
   proposal = db.proposal(reader, number)
   (id, starts) = (proposal.category_id, db.next_start(now))
   summary = summarize(db, reader, number, proposal, starts)
-  moves = Move.all.filter(move => reader.refusal(proposal, move) is none)
+  var moves = Move.all.filter(move => reader.refusal(proposal, move) is none)
+  if db.category(id).ends is not none { moves.retain(move => move is :withdraw | :send_back) }
   Review {
     summary,
     reason: proposal.reason,

@@ -118,6 +118,7 @@ fn songs_change_as_approved(before: State, after: State) -> Bool {
     previous = before.versions.get((id, category.version))?.rotation else return false
     match cause {
       :set_up => false
+      :new_slots => rotation == with_slots(previous, rotation.slots, rotation.starts)
       :proposal(approved) => {
         was = before.proposals.get(approved) else return false
         was.category_id == id

@@ -1,7 +1,8 @@
 // What a director does to categories directly, with no proposal.
-import calls
+import calls { Edit, Seen }
 import unicode
 import server/backend { Tx, User }
+import ../share/change
 import ../share/colors { Color }
 import ../share/rotation { Order, Rotation }
 import ../share/slots { Slots }
@@ -34,6 +35,59 @@ export mutation add(
   rotation = Rotation { slots, songs: order, starts: db.next_start(tx.now) }
   publishing.publish(edit db, tx, id, category, rotation, :set_up, waiver)
   id
+}
+
+export mutation relabel(
+  _user: User,
+  edit db: State,
+  edit tx: Tx,
+  id: Text,
+  edited: Edit<Label>,
+) -> Label {
+  permit(tx.role, :run_station)
+  category = db.category_to_change(id)
+  label = edited.over(Label { name: category.name, color: category.color })
+  check_name_is_free(db, label.name, except_id: id)
+  db.categories.put(id, Category { ..category, name: label.name, color: label.color })
+  label
+}
+
+const moved_on = "This category has just changed. Look at it again, and then decide."
+
+export mutation move_slots(
+  _user: User,
+  edit db: State,
+  edit tx: Tx,
+  id: Text,
+  seen_version: Seen<Int>,
+  slots: Slots,
+  waiver: Note?,
+) {
+  permit(tx.role, :run_station)
+  category = db.category_to_change(id)
+  seen_version.check_unchanged(category.version, moved_on)
+  current = db.version(id, category.version).rotation
+  if slots == current.slots {
+    fail calls.invalid("{category.name} has those slots already.")
+  }
+
+  rotation = change.with_slots(current, slots, db.next_start(tx.now))
+  publishing.publish(edit db, tx, id, category, rotation, :new_slots, waiver)
+}
+
+export mutation retire(
+  _user: User,
+  edit db: State,
+  edit tx: Tx,
+  id: Text,
+  seen_version: Seen<Int>,
+) {
+  permit(tx.role, :run_station)
+  category = db.category_to_change(id)
+  seen_version.check_unchanged(category.version, moved_on)
+  ends = db.next_start(tx.now)
+  db.categories.put(id, Category { ..category, ends })
+  db.last_start = ends
 }
 
 fn check_name_is_free(db: State, name: Str, except_id: Str) {

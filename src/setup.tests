@@ -4,8 +4,10 @@ import ../share/rotation { lettered, march }
 import ../share/slots { Minutes, all_hours }
 import ./account { signed_in }
 import ./categories
+import ./decisions { approval }
 import ./main { play }
 import ./people { invited }
+import ./proposals { open_desk }
 import ./station { move_to }
 
 with scenarios
@@ -67,6 +69,41 @@ test "a time zone that sets the date back doesn't let a change overtake an earli
   })
 }
 
+test "new slots need a director, a waiver for repeats, free slots and a screen that's up to date" {
+  play(() => {
+    desk = open_desk()
+    _ = add_category(desk.di, name: "Gold", minutes: [15])
+    ten_a_day = Slots { hours: [6, 7, 8, 9, 10], minutes: [0, 30] }
+    moving = Server.setup.move_slots(desk.power, Seen.of(1), ten_a_day, "Mornings only")
+    expect desk.sam.send(moving) fails e and e.kind is :forbidden
+    expect desk.di.send(Server.setup.move_slots(desk.power, Seen.of(1), ten_a_day, none)) fails e
+      and e.message.contains("written waiver")
+    clashing = Slots { hours: [6], minutes: [0, 15] }
+    expect desk.di.send(Server.setup.move_slots(desk.power, Seen.of(1), clashing, none)) fails e
+      and e.message == "Some of those slots belong to Gold."
+
+    waiting = desk.propose("XY")
+    desk.di.send(moving)
+    expect desk.di.send(moving) fails e and e.code == "changed_elsewhere"
+    expect desk.di.send(approval(waiting)) fails e and e.message.contains("fresh projection")
+  })
+}
+
+test "a retired category frees its slots and its name, and takes no more changes" {
+  play(() => {
+    desk = open_desk()
+    (waiting, retiring) = (desk.propose("XY"), Server.setup.retire(desk.power, Seen.of(1)))
+    expect desk.sam.send(retiring) fails e and e.kind is :forbidden
+    expect desk.di.send(Server.setup.retire(desk.power, Seen.of(0))) fails e
+      and e.code == "changed_elsewhere"
+    desk.di.send(retiring)
+    expect desk.di.send(approval(waiting)) fails e and e.message == "Power has been retired."
+    expect desk.propose("Z") fails e and e.message == "Power has been retired."
+    desk.di.send(Server.decisions.send_back(waiting, Seen.of(1), "It's gone"))
+    _ = add_category(desk.di)
+  })
+}
+
 // ## Through the page
 
 test "a director sets up a category, and is told of each thing that's in the way" with test_tabs {
@@ -91,5 +128,30 @@ test "a director sets up a category, and is told of each thing that's in the way
     expect tab.texts(css("h1")) == ["Gold"]
     expect tab.is_visible("23 slots a day, at :15, 00:00–03:00 and 04:00–24:00")
     expect tab.texts(css("tbody td:nth-child(3)")) == ["Wren", "Okoro", "Wren"]
+  })
+}
+
+test "a director renames a category, moves its slots and retires it" with test_tabs {
+  play(() => {
+    director = signed_in("admin")
+    tab = director.open_tab("/categories/{add_category(director)}")
+    tab.click("Settings")
+    tab.type("Name", "Heavy")
+    tab.click("Save")
+    tab.click("The slot at :30")
+    tab.click("The slot at :20")
+    tab.click("The slot at :40")
+    expect tab.texts(css(".side-chart .badge")) == ["No repeats", "Near repeats"]
+    tab.click("Change the slots")
+    expect tab.texts(css("h1")) == ["Heavy"]
+    expect tab.texts(css(".history strong"))[0]
+      == "Moved to 72 slots a day, at :00 :20 :40, every hour"
+
+    tab.click("Settings")
+    tab.click("Retire…")
+    tab.click("Retire it")
+    expect tab.is_visible("No categories yet")
+    tab.click("Heavy")
+    expect tab.is_visible("This category has been retired. It doesn't play from Tue, Mar 2.")
   })
 }

@@ -9,7 +9,7 @@ import tzdata
 import server/members
 import server/saved_state
 import server/store
-import ../share/change { Change }
+import ../share/change { Change, with_slots }
 import ../share/colors { Color }
 import ../share/repeats
 import ../share/rotation { Rotation }
@@ -26,7 +26,7 @@ pub data Station { name: Name = "Your station", zone: Text = "UTC" }
 // which it doesn't play.
 pub data Category { name: Name, color: Color, version: Int, ends: Date? = none }
 
-pub type Cause = set_up | proposal(Int)
+pub type Cause = set_up | new_slots | proposal(Int)
 
 // A category's songs and slots, from the day that the rotation starts until a later version does.
 pub data Version { rotation: Rotation, cause: Cause, waiver: Note?, director_id: Text, at: Moment }

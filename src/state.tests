@@ -101,6 +101,14 @@ test "a change starts after today" {
   }) == rule
 }
 
+test "a retired category stays as it is" {
+  var retired = sample_state()
+  _ = retired.categories.update("power", it => it.ends = march(3))
+  expect broken_by("di", :director, retired, db => {
+    _ = db.categories.update("power", it => it.ends = none)
+  }) == "a change starts after today"
+}
+
 test "no two categories share a slot" {
   expect broken_by_director(db => force(edit db, "gold", 1, version_of(gold(minute: 5))))
     == "no two categories share a slot"
@@ -183,6 +191,6 @@ test "an approval rests on a fresh projection" {
 test "songs change only as approved" {
   rule = "songs change only as approved"
   expect broken_by_director(db => force_approval(edit db, change: change_of("Y", "1"))) == rule
-  unapproved = version_of(gold(), each(:set_up, :proposal(1), :proposal(2)))
+  unapproved = version_of(gold(size: 7), each(:set_up, :new_slots, :proposal(1), :proposal(2)))
   expect broken_by_director(db => force(edit db, "power", 2, unapproved)) == rule
 }

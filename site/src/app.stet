@@ -5,6 +5,7 @@ import site
 import ./layout { Layout }
 import ./account_screen
 import ./category_screen
+import ./category_settings_screen
 import ./changes_screen
 import ./new_category_screen
 import ./overview_screen

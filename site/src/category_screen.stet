@@ -10,7 +10,8 @@ import ./layout { Shell }
 import ./open_changes { OpenChanges }
 import ./outlook { Outlook }
 import ./projection { Projection }
-import ./wording { slots_text }
+import ./tags { BackLink }
+import ./wording { day_name, slots_text }
 
 view CategoryScreen(id: Text) at "/categories/{id}" in Shell {
   live category = await Server.categories.one(id)
@@ -22,19 +23,31 @@ view CategoryScreen(id: Text) at "/categories/{id}" in Shell {
   <title>{@category.label.name}</title>
   <header>
     <hgroup>
+      <BackLink href="/">"Overview"</BackLink>
       <h1>{@category.label.name}</h1>
       <p>{slots_text(@category.rotation.slots)}</p>
     </hgroup>
-    if @me.may.has(:propose) {
-      <a class="button primary" href="/categories/{id}/change">"Propose a change"</a>
-    } else {
-      <a class="button" href="/categories/{id}/change">"Try a change"</a>
-    }
+    if @category.ends is none { <Buttons id={id} me={@me}/> }
   </header>
-  <Findings slots={@category.rotation.slots} size={@category.rotation.songs.size}/>
-  if @category.waiver is some(waiver) { <Waiver text={waiver}/> }
-  <OpenChanges open={@open.filter(change => change.category_id == id)}/>
-  <Outlook projection={Projection(@category.rotation, @about.next_start)}/>
+  if @category.ends is some(ends) {
+    <p class="alert">"This category has been retired. It doesn't play from {day_name(ends)}."</p>
+  } else {
+    <Findings slots={@category.rotation.slots} size={@category.rotation.songs.size}/>
+    if @category.waiver is some(waiver) { <Waiver text={waiver}/> }
+    <OpenChanges open={@open.filter(change => change.category_id == id)}/>
+    <Outlook projection={Projection(@category.rotation, @about.next_start)}/>
+  }
   <h2>"History"</h2>
   <HistoryList entries={@entries}/>
+}
+
+view Buttons(id: Str, me: account.Me) {
+  if me.may.has(:run_station) {
+    <a class="button" href="/categories/{id}/settings">"Settings"</a>
+  }
+  if me.may.has(:propose) {
+    <a class="button primary" href="/categories/{id}/change">"Propose a change"</a>
+  } else {
+    <a class="button" href="/categories/{id}/change">"Try a change"</a>
+  }
 }

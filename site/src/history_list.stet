@@ -22,6 +22,7 @@ view HistoryRow(entry: Entry) {
       <strong>
         match entry.cause {
           :set_up => "Set up with {slots_text(entry.slots)}"
+          :new_slots => "Moved to {slots_text(entry.slots)}"
           :proposal(_) => "{change_text(entry.change)}"
         }
       </strong>

@@ -35,13 +35,23 @@ view Overview() at "/" in Shell {
     <NoCategories may_set_up={@me.may.has(:run_station)}/>
   } else {
     <Totals playing={@playing}/>
-    <OpenChanges open={@open}/>
+  }
+  <OpenChanges open={@open}/>
+  if not @playing.is_empty() {
     <h2>"Categories"</h2>
     <ul class="cards">
       for category in @playing {
         <CategoryCard category={category} first_day={@about.next_start}/>
       }
     </ul>
+  }
+  if @playing.size < @listed.size {
+    <p class="row muted">
+      "Retired:"
+      for category in @listed if category.ends is not none {
+        <a href="/categories/{category.id}">{category.label.name}</a>
+      }
+    </p>
   }
 }
 

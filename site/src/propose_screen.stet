@@ -121,6 +121,7 @@ view Workbench(
     <Comparison before={@rotation} after={after}/>
   }
   if may_send {
+    // allow(unchecked-edit): a revision is refused if the proposal has changed since it was seen.
     <form class="action-bar" on.submit={await send(form)}>
       <div>
         <textarea

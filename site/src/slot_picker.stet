@@ -2,6 +2,7 @@
 // Ticking columns and rows chooses a category's slots.
 import ../../share/slots { Hour, Hours, Minute, Minutes, Slots, all_hours, all_minutes, clock_time }
 import ../../src/categories { Category }
+import ../../src/setup { Label }
 import ./tags { CategoryTag }
 import ./wording { minute_text, slots_text }
 
@@ -17,6 +18,10 @@ pub fn Ticks.problem(self, others: [Category]) -> Text? {
   slots = @slots() else return "Tick at least one hour, and one slot in the hour."
   holder = try others.first_where(other => other.rotation.slots.overlaps(slots))
   "Some of those slots belong to {holder.label.name}."
+}
+
+fn holder_of(others: [Category], hour: Int, minute: Int) -> Label? {
+  (try others.first_where(other => other.rotation.slots.has(hour, minute))).label
 }
 
 pub view SlotPicker(others: List<Category>, edit ticks: Ticks) {
@@ -53,12 +58,12 @@ pub view SlotPicker(others: List<Category>, edit ticks: Ticks) {
           {minute_text(minute)}
         </label>
         for hour in all_hours {
-          holder = others.first_where(other => other.rotation.slots.has(hour, minute))
+          holder = holder_of(others, hour, minute)
           <i
             class.chosen={@ticks.hours.has(hour) and @ticks.minutes.has(minute)}
             class.taken={holder is not none}
-            style.color={holder?.label.color.css}
-            data-tip="{clock_time(hour, minute)} {holder?.label.name else "Free"}"
+            style.color={holder?.color.css}
+            data-tip="{clock_time(hour, minute)} {holder?.name else "Free"}"
           ></i>
         }
       }

@@ -1,0 +1,128 @@
+// Where a director renames a category, moves its slots or retires it.
+import calls
+import editing { Draft }
+import router
+import time { Date }
+import widgets/dialog
+import widgets/toasts
+import ../../share/change
+import ../../share/colors { Color }
+import ../../share/repeats
+import ../../share/words { Note }
+import ../../src/account
+import ../../src/categories { Category }
+import ../../src/setup
+import ../../src/station
+import ./comparison { Comparison }
+import ./findings { WaiverField }
+import ./layout { Field, Shell }
+import ./slot_picker { SlotPicker, Ticks }
+import ./tags { BackLink }
+import ./wording { day_name }
+
+view CategorySettings(id: Text) at "/categories/{id}/settings" in Shell {
+  live category = await Server.categories.one(id)
+  live listed = await Server.categories.list()
+  live me = await Server.account.me()
+  live about = await Server.station.about()
+  live others = @listed.filter(other => other.id != id and other.ends is none)
+
+  <title>"{@category.label.name} settings"</title>
+  <header>
+    <hgroup>
+      <BackLink href="/categories/{id}">{@category.label.name}</BackLink>
+      <h1>"{@category.label.name} settings"</h1>
+    </hgroup>
+  </header>
+  if not @me.may.has(:run_station) {
+    <p class="empty">"Only a program director can change a category's settings."</p>
+  } else if @category.ends is not none {
+    <p class="empty">"This category has been retired."</p>
+  } else {
+    <div class="sides">
+      <LabelForm category={@category}/>
+      <Retirement category={@category} ends={@about.next_start}/>
+    </div>
+    <SlotsForm key={id} category={@category} others={@others} starts={@about.next_start}/>
+  }
+}
+
+view LabelForm(category: Category) {
+  var draft = Draft.of(category.label)
+
+  <form
+    class="card wide-form"
+    edits={edit @draft}
+    key={category.id}
+    on.submit={
+      await Server.setup.relabel(category.id, form)
+      toasts.show("The name and color are saved.", kind: :success)
+    }
+  >
+    <div class="row">
+      <Field label="Name" value={edit @draft.name} required/>
+      <label>
+        "Color"
+        <select value={edit @draft.color}>
+          for choice in Color.all { <option value={choice.name}>{choice.title}</option> }
+        </select>
+      </label>
+      <button>"Save"</button>
+    </div>
+  </form>
+}
+
+view Retirement(category: Category, ends: Date) {
+  live seen_version = calls.deciding_on(category.version)
+
+  fn retire() {
+    question = "Retire {category.label.name}?"
+    detail = "Its songs won't play from {day_name(ends)}. This can't be undone."
+    if await dialog.confirm(question, detail, accept: "Retire it", is_destructive: true) {
+      await Server.setup.retire(category.id, @seen_version.seen)
+      router.push("/")
+    }
+  }
+
+  <section class="card row retirement">
+    <p class="muted">
+      "Retiring a category takes it off the air and frees its slots. Its history stays."
+    </p>
+    <button class="danger" on.click={await retire()}>"Retire…"</button>
+  </section>
+}
+
+view SlotsForm(category: Category, others: List<Category>, starts: Date) {
+  var ticks = Ticks {
+    hours: category.rotation.slots.hours,
+    minutes: category.rotation.slots.minutes,
+  }
+
+  live seen_version = calls.deciding_on(category.version)
+
+  fn save(waiver: Note? = none) {
+    if @ticks.problem(others) is some(problem) { fail calls.invalid(problem) }
+    slots = @ticks.slots() else return
+    await Server.setup.move_slots(category.id, @seen_version.seen, slots, waiver)
+    router.push("/categories/{category.id}")
+  }
+
+  <section class="card stack">
+    <h2>"Slots"</h2>
+    <SlotPicker others={others} ticks={edit @ticks}/>
+  </section>
+  if @ticks.slots() is some(slots) and slots != category.rotation.slots {
+    moved = change.with_slots(category.rotation, slots, starts)
+    <Comparison before={category.rotation} after={moved}/>
+    <form class="action-bar" on.submit={await save(form)}>
+      <div>
+        if repeats.verdict_on(moved) is :daily {
+          <WaiverField/>
+        } else {
+          <p class="muted">"The new slots begin on {day_name(starts)}."</p>
+        }
+      </div>
+      <button class="primary">"Change the slots"</button>
+    </form>
+  }
+}
