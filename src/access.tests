@@ -1,6 +1,6 @@
 import calls { Seen }
 import server/access_test { Customer }
-import server/scenarios { anonymous }
+import server/scenarios { TestClient, anonymous }
 import server/two_worlds
 import ../share/change { change_of }
 import ../share/slots { Minutes, Slots }
@@ -22,6 +22,8 @@ test "each route keeps users apart" with scenarios {
     :shared("/_calls/categories/*"),
     :shared("/_calls/history/*"),
     :shared("/_calls/reviews/*"),
+    :shared("/_calls/log/*"),
+    :shared("/log/*"),
     :shared("/_calls/station/*"),
   ])
 }
@@ -38,7 +40,7 @@ test "only a director can tell what a member's email address is" with scenarios 
       () => admin.post_call(Server.people.invite("Ann", "ann@example.com", :presenter)),
       () => admin.post_call(Server.people.invite("Ann", "amy@example.com", :presenter)),
     )
-    expect add_category(bo) fails _
+    try_setting_up(bo)
   })
 }
 
@@ -53,14 +55,22 @@ test "a presenter can't tell what has been proposed" with scenarios {
       outsiders: [pat, anonymous()],
       () => desk.sam.post_call(sending),
     )
-    expect add_category(pat) fails _
+    try_setting_up(pat)
   })
+}
+
+// The tests above can't make up valid slots, so an outsider sends these calls in the scene.
+fn try_setting_up(outsider: TestClient) {
+  expect add_category(outsider) fails _
+  expect outsider.send(
+    Server.setup.move_slots("any", Seen.of(1), Slots { hours: [6], minutes: [0] }, none)
+  ) fails _
 }
 
 // Each list names what a role may use, so that a route that's added later is refused too.
 const not_for_presenters = """
   /_calls/* except /_calls/session /_calls/sign_out /_calls/account/* /_calls/reset/*
-  /_calls/categories/* /_calls/history/* /_calls/station/about /_calls/station/zones /_calls/reviews/open
+  /_calls/categories/* /_calls/history/* /_calls/log/* /_calls/station/about /_calls/station/zones /_calls/reviews/open
   """
 
 const not_for_schedulers = "{not_for_presenters} /_calls/proposals/* /_calls/reviews/*"

@@ -6,6 +6,7 @@ import ./account_mail
 import ./categories
 import ./decisions
 import ./history
+import ./log
 import ./people
 import ./proposals
 import ./reset
@@ -27,6 +28,8 @@ pub fn add(edit router: backend.Router) {
   categories.add_routes(edit router)
   decisions.add_routes(edit router)
   history.add_routes(edit router)
+  log.add_routes(edit router)
+  log.add_download(edit router)
   people.add_routes(edit router)
   proposals.add_routes(edit router)
   reset.add_routes(edit router)

@@ -6,6 +6,7 @@ part rules
 import calls
 import time { Date }
 import tzdata
+import zone
 import server/members
 import server/saved_state
 import server/store
@@ -65,10 +66,12 @@ pub type State {
 
 pub State is store.Tables
 
-pub fn State.today(self, now: Moment) -> Date {
-  zone = tzdata.load(@station.zone) else panic("a zone is looked up before it's saved")
-  zone.to_local(now).date
+fn State.zone(self) -> zone.Zone {
+  tzdata.load(@station.zone) else panic("a zone is looked up before it's saved")
 }
+
+pub fn State.today(self, now: Moment) -> Date { @zone().to_local(now).date }
+pub fn State.hour(self, now: Moment) -> Int { @zone().to_local(now).time.hour }
 
 // The day on which a change goes on air, if it's made now. That's tomorrow, unless a new time zone
 // has set the date back, which mustn't let a change overtake an earlier one.

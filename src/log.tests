@@ -1,0 +1,59 @@
+import calls { Seen }
+import server/scenarios { TestClient, anonymous, kill, start, wait }
+import ../share/rotation { march }
+import ../share/slots { Slots }
+import ./account { joined }
+import ./decisions { approval }
+import ./main { play }
+import ./proposals { open_desk }
+import ./setup { add_category }
+
+with scenarios
+
+fn titles(client: TestClient, day: time.Day) -> Text {
+  client.send(Server.log.of_day(march(day))).entries.map(entry => entry.song.title).join("")
+}
+
+test "an approved change leaves today alone, and carries on from the song that was due" {
+  play(() => {
+    desk = open_desk()
+    expect titles(desk.sam, 1) == ""
+    wait(24h)
+    tuesday = titles(desk.sam, 2)
+    expect tuesday == "ABCDE".repeat(9) + "ABC"
+
+    // Both are approved on Tuesday, so Wednesday has both.
+    desk.di.send(approval(desk.propose("XY"), starts: march(3)))
+    desk.di.send(approval(desk.propose("Z", drops: "E"), version: 2, starts: march(3)))
+    kill()
+    start([])
+    expect titles(desk.sam, 2) == tuesday
+    expect titles(desk.sam, 3) == "DZXYABC".repeat(6) + "DZXYAB"
+    expect titles(desk.sam, 4).starts_with("CDZ")
+  })
+}
+
+test "slots pass from one category to another with one song in each" {
+  play(() => {
+    desk = open_desk()
+    wait(24h)
+    desk.di.send(
+      Server.setup.move_slots(desk.power, Seen.of(1), Slots { hours: [0], minutes: [45] }, none)
+    )
+    gold = add_category(desk.di, name: "Gold", letters: "VWXYZ")
+    wait(24h)
+    desk.di.send(Server.setup.retire(gold, Seen.of(1)))
+    expect titles(desk.sam, 2).size == 48
+    expect titles(desk.sam, 3).size == 49 and titles(desk.sam, 3).starts_with("VWDXY")
+    expect titles(desk.sam, 4) == "E"
+  })
+}
+
+test "a day's log downloads as a spreadsheet, but not for a visitor" {
+  play(() => {
+    _ = open_desk()
+    lines = joined("pat").get("/log/2027-03-03/plays.csv").body.lines()
+    expect lines.size == 49 and lines[2] == "2027-03-03,00:30,The Band,E,Power"
+    expect anonymous().get("/log/2027-03-03/plays.csv").status() == 401
+  })
+}
