@@ -1,4 +1,5 @@
 import calls { Seen }
+import test_tabs { css }
 import server/scenarios { TestClient, anonymous, kill, start, wait }
 import ../share/rotation { march }
 import ../share/slots { Slots }
@@ -55,5 +56,27 @@ test "a day's log downloads as a spreadsheet, but not for a visitor" {
     lines = joined("pat").get("/log/2027-03-03/plays.csv").body.lines()
     expect lines.size == 49 and lines[2] == "2027-03-03,00:30,The Band,E,Power"
     expect anonymous().get("/log/2027-03-03/plays.csv").status() == 401
+  })
+}
+
+test "the log opens at this hour, and shows any other hour or day" with test_tabs {
+  play(() => {
+    desk = open_desk()
+    _ = add_category(desk.di, name: "Gold", letters: "VWXYZ", minutes: [15])
+    tab = joined("pat").open_tab("/log")
+    expect tab.has_text(css("main"), "Nothing plays on this day.")
+    tab.click("Next day")
+    expect tab.is_visible("72 plays, unless a change is approved before then")
+    expect tab.texts(css(".hour-clock li > :first-child")) == ["09:00", "09:15", "09:30"]
+    expect tab.texts(css(".hour-clock strong")) == ["D", "Z", "E"]
+    wedges = css(".hour-clock path:not([fill='var(--muted)'])")
+    expect tab.count(wedges) == 3
+    expect tab.attribute(css("path[transform='rotate(90)']"), "fill") == "#7c5ce6"
+
+    tab.click("Show 23:00")
+    expect tab.texts(css(".hour-clock strong")) == ["B", "Y", "C"]
+    tab.click("Next day")
+    expect tab.texts(css("tbody tr:nth-child(2) td")) == ["00:15", "Z", "The Band", "Gold"]
+    expect tab.attribute("Download", "href") == "/log/2027-03-03/plays.csv"
   })
 }

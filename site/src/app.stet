@@ -7,6 +7,7 @@ import ./account_screen
 import ./category_screen
 import ./category_settings_screen
 import ./changes_screen
+import ./log_screen
 import ./new_category_screen
 import ./overview_screen
 import ./people_screen

@@ -46,6 +46,7 @@ pub view Shell(children: view()) in Layout {
             if @to_do > 0 { <span class="badge primary to-do">"{@to_do}"</span> }
           </a>
         }
+        <a href="/log" aria-current={current("log")}><Icon name={icons.clock}/>"Log"</a>
         if @me.may.has(:run_station) {
           <a href="/people" aria-current={current("people")}><Icon name={icons.users}/>"People"</a>
           <a href="/station" aria-current={current("station")}>
