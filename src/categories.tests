@@ -1,3 +1,4 @@
+import calls { Seen }
 import test_tabs { BrowserTab, css }
 import server/scenarios { anonymous }
 import ./account { joined, signed_in }
@@ -76,5 +77,20 @@ test "a song that's in two categories is counted once" with scenarios, test_tabs
     _ = add_category(director)
     _ = add_category(director, name: "Gold", letters: "DEFGH", minutes: [15])
     expect director.open_tab("/").texts(css(".stats dd")) == ["8", "72", "0 of 2"]
+  })
+}
+
+test "the list of songs has each one's place and plays, but none that's retired"
+    with scenarios, test_tabs {
+  play(() => {
+    director = signed_in("admin")
+    gold = add_category(director, name: "Gold", letters: "VWXYZ", minutes: [15])
+    _ = add_category(director)
+    director.send(Server.setup.retire(gold, Seen.of(1)))
+
+    // Two weeks have 672 slots, which is 134 turns and two songs more.
+    tab = director.open_tab("/songs")
+    expect tab.texts(css("tbody td:last-child")) == ["135", "135", "134", "134", "134"]
+    expect tab.texts(css("tbody tr:nth-child(3) td")) == ["C", "The Band", "Power", "3", "134"]
   })
 }

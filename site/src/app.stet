@@ -15,6 +15,7 @@ import ./propose_screen
 import ./reset_screens
 import ./review_screen
 import ./sign_in { Welcome }
+import ./songs_screen
 import ./station_screen
 
 // The page's settings, which an ordinary app leaves as they are.

@@ -47,6 +47,7 @@ pub view Shell(children: view()) in Layout {
           </a>
         }
         <a href="/log" aria-current={current("log")}><Icon name={icons.clock}/>"Log"</a>
+        <a href="/songs" aria-current={current("songs")}><Icon name={icons.music}/>"Songs"</a>
         if @me.may.has(:run_station) {
           <a href="/people" aria-current={current("people")}><Icon name={icons.users}/>"People"</a>
           <a href="/station" aria-current={current("station")}>
