@@ -21,6 +21,7 @@ test "each route keeps users apart" with scenarios {
     :shared_input("POST /_calls/proposals/send", "category_id"),
     :shared("/_calls/categories/*"),
     :shared("/_calls/history/*"),
+    :shared("/_calls/proposals/comment"),
     :shared("/_calls/reviews/*"),
     :shared("/_calls/log/*"),
     :shared("/log/*"),

@@ -1,9 +1,9 @@
-// What a scheduler does: proposes a change, revises it or withdraws it.
+// What a scheduler does: proposes a change, revises it or withdraws it. Directors can comment too.
 import calls { Seen }
 import server/backend { Tx, User }
 import ../share/change { Change }
 import ../share/words { Note }
-import ./state { Proposal, State, permit }
+import ./state { Proposal, State, permit, planner }
 
 // What a scheduler was working from: a version of the category, and a revision of their proposal,
 // which is 0 for a new one.
@@ -73,6 +73,11 @@ export mutation withdraw(
   seen_revision.check_unchanged(saved.revision)
   db.put_proposal(number, Proposal { ..saved, status: :withdrawn })
   db.record(tx, number, :withdrawn)
+}
+
+export mutation comment(_user: User, edit db: State, edit tx: Tx, number: Int, text: Note) {
+  _ = db.proposal(planner(tx.user_id, tx.role), number)
+  db.record(tx, number, :commented, text)
 }
 
 pub fn check_fits(db: State, category_id: Str, version: Int, change: Change) {

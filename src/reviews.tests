@@ -1,6 +1,6 @@
 import calls { Seen }
 import test_tabs { css }
-import server/scenarios { wait }
+import server/scenarios { becomes_true, wait }
 import ./account { joined }
 import ./categories { marked_hours }
 import ./decisions { approval }
@@ -93,5 +93,20 @@ test "the list has every change, newest first, and finds one by any of its songs
     tab.type(css("input[type=search]"), "“B”")
     wait(1s)
     expect tab.texts(css("tbody a")) == ["Drop 3 songs"]
+  })
+}
+
+test "a comment reaches the others, and doesn't hold up an approval" with test_tabs {
+  play(() => {
+    desk = open_desk()
+    number = desk.propose("XY")
+    (di, sam) = (desk.di.open_tab("/changes/{number}"), desk.sam.open_tab("/changes/{number}"))
+    sam.type("Add a comment", "The label called")
+    sam.click("Comment")
+    expect becomes_true(15s, () => di.is_visible("The label called"))
+    di.click("Approve")
+    expect di.texts(css(".step")) == ["sam proposed it", "sam commented", "di approved it"]
+    expect joined("pat").send(Server.proposals.comment(number, "Hello")) fails e
+      and e.kind is :forbidden
   })
 }

@@ -46,7 +46,7 @@ pub data Proposal {
   status: Status = :waiting,
 }
 
-pub type Step = proposed | revised | withdrawn | refreshed | approved | returned
+pub type Step = proposed | revised | withdrawn | refreshed | approved | returned | commented
 
 // A line in a proposal's history.
 pub data Event { step: Step, text: Note?, user_id: Text, at: Moment }

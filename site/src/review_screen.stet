@@ -2,6 +2,7 @@
 import icons { Icon }
 import widgets/relative_time { RelativeTime }
 import ../../src/decisions
+import ../../src/proposals
 import ../../src/reviews { Event, Review }
 import ../../src/state { Step }
 import ./change_editor { ChangeList }
@@ -39,6 +40,24 @@ view ReviewScreen(number: Int) at "/changes/{number}" in Shell {
       <ol class="events">
         for i, event in @review.events key i { <EventRow event={event}/> }
       </ol>
+      <form
+        class="row"
+        on.submit={
+          await Server.proposals.comment(number, form)
+          form.reset()
+        }
+      >
+        <div>
+          <input
+            name="text"
+            aria-label="Add a comment"
+            placeholder="Add a comment"
+            autocomplete="off"
+            required
+          />
+        </div>
+        <button>"Comment"</button>
+      </form>
     </section>
   </div>
   if @review.waiver is some(waiver) { <Waiver text={waiver}/> }
@@ -76,6 +95,7 @@ table verb(step: Step) -> Str {
   :refreshed => "drew a fresh projection"
   :approved  => "approved it"
   :returned  => "returned it"
+  :commented => "commented"
 }
 
 view EventRow(event: Event) {
