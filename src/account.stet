@@ -1,5 +1,5 @@
 // Joining, signing in, and a user's own account.
-import calls
+import calls { Edit }
 import server/backend { Password, Session, User }
 import ../share/joining { anyone_may_join }
 import ./account_mail
@@ -11,11 +11,21 @@ pub type UserName = state.UserName
 pub fn name_of(db: State, user_id: Str) -> Text { db.names.get(user_id) else "" }
 
 // The page offers only what's in `may`, so that it needn't know the roles.
-pub data Me { name: Text, role: Role, may: List<Action> }
+pub data Me { name: UserName, role: Role, may: List<Action> }
 
 export query me(user: User, db: State) -> Me {
   role = roles.with_rank(user.role)
-  Me { name: name_of(db, user.id), role, may: Action.all.filter(it => state.may(role, it)) }
+  Me {
+    name: db.names.get(user.id) else panic("every account has a name"),
+    role,
+    may: Action.all.filter(it => state.may(role, it)),
+  }
+}
+
+export mutation rename(user: User, edit db: State, name: Edit<UserName>) -> UserName {
+  new_name = name.over(db.names.get(user.id) else panic("every account has a name"))
+  db.names.put(user.id, new_name)
+  new_name
 }
 
 // The page calls this twice: the first call mails a code, and the second brings it. Without that, a
