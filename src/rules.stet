@@ -39,6 +39,11 @@ fn versions_are_in_turn(before: State, after: State) -> Bool {
 // So a day's plays can't change once that day has begun, and changes take effect in the order in
 // which they were made.
 fn changes_start_after_today(before: State, after: State, now: Moment) -> Bool {
+  if before.last_start is some(last)
+      and (after.last_start is none or (after.last_start else last) < last) {
+    return false
+  }
+
   after.versions.all_new_values(
     before.versions,
     version => version.rotation.starts,

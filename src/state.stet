@@ -86,6 +86,13 @@ pub fn State.version(self, category_id: Str, number: Int) -> Version {
 
 // Finds another category that has one of these slots.
 pub fn State.holder_of(self, slots: Slots, except_id: Str) -> Category? {
+  claim (result is none) == every id: Text {
+    if id != except_id and @categories.row(id) is some(other) and other.ends is none {
+      @versions.row((id, other.version)) is some(latest)
+        and not latest.rotation.slots.overlaps(slots)
+    }
+  }
+
   for row in @categories.all() {
     (id, category) = (row.key(), row.value())
     if id == except_id or category.ends is not none { continue }
@@ -135,7 +142,8 @@ pub State is saved_state.Stored {
       tx.keeps_rule("a change starts after today", changes_start_after_today(before, after, tx.now))
     proved require kept_past
 
-    tx.guard_rule("no two categories share a slot", slots_are_unshared(before, after))
+    kept_slots = tx.keeps_rule("no two categories share a slot", slots_are_unshared(before, after))
+    proved require kept_slots
 
     kept_authors = tx.keeps_rule(
       "only its author writes or withdraws a proposal",

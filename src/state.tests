@@ -93,6 +93,7 @@ test "versions are only added, in turn" {
 
 test "a change starts after today" {
   rule = "a change starts after today"
+  expect broken_by_director(db => db.last_start = each(none, Date.of(2027, 2, 28))) == rule
   day = march(each(4, 5))
   expect broken_by_director(db => force(edit db, "gold", 1, version_of(gold(starts: day)))) == rule
   expect broken_by_director(db => {
