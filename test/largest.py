@@ -1,0 +1,91 @@
+#!/usr/bin/env python3
+"""Takes the largest category and the largest change through the built server.
+
+That's 500 songs with the longest names in all 288 slots, and a change that replaces every one.
+"""
+import json
+import os
+import re
+import subprocess
+import time
+import urllib.error
+import urllib.request
+import uuid
+
+URL = os.environ["URL"]
+PASSWORD = "a-long-test-password"
+
+
+class Person:
+    cookie = ""
+
+    def call(self, export, **arguments):
+        headers = {
+            "content-type": "application/json",
+            "cookie": self.cookie,
+            "idempotency-key": str(uuid.uuid4()),
+        }
+        body = json.dumps(arguments, ensure_ascii=False).encode()
+        request = urllib.request.Request(f"{URL}/_calls/{export}", body, headers)
+        try:
+            with urllib.request.urlopen(request, timeout=30) as reply:
+                self.cookie = reply.headers.get("set-cookie", self.cookie).split(";")[0]
+                return json.loads(reply.read() or "null")
+        except urllib.error.HTTPError as error:
+            raise SystemExit(f"{export} got {error.code}: {error.read().decode()}")
+
+
+def signed_in(email):
+    person = Person()
+    person.call("account/sign_in", email=email, password=PASSWORD)
+    return person
+
+
+def songs(first):
+    # Each of these notes takes four bytes.
+    return [{"title": f"{n:04}" + "𝄞" * 96, "artist": "𝄞" * 100} for n in range(first, first + 500)]
+
+
+def wait_for_log(pattern):
+    for _ in range(300):
+        with open("server.log") as log:
+            if found := re.search(pattern, log.read()):
+                return found
+        time.sleep(0.1)
+    raise SystemExit(f"the server never logged {pattern}")
+
+
+def check():
+    wait_for_log("listening")
+    director = signed_in("di@example.com")
+    director.call("people/invite", name="Sam", email="sam@example.com", role="scheduler")
+    code = wait_for_log(r"/reset#([\w-]+)")[1]
+    Person().call("reset/set_password", code=code, password=PASSWORD)
+    scheduler = signed_in("sam@example.com")
+
+    label = {"name": "Everything", "color": "blue"}
+    slots = {"hours": list(range(24)), "minutes": list(range(0, 60, 5))}
+    category = director.call("setup/add", label=label, slots=slots, order=songs(0))
+    number = scheduler.call(
+        "proposals/send",
+        category_id=category,
+        seen={"version": 1, "revision": 0},
+        change={"adds": songs(500), "drops": songs(0)},
+        reason="𝄞" * 2000,
+    )
+    projected = director.call("reviews/one", number=number)["projected"]
+    director.call("decisions/approve", seen=projected)
+
+    entries = scheduler.call("log/of_day", day=projected["starts"])["entries"]
+    assert len({(entry["hour"], entry["minute"]) for entry in entries}) == len(entries) == 288
+    assert [entry["song"] for entry in entries] == songs(500)[:288]
+
+
+settings = {"ADMIN_EMAIL": "di@example.com", "ADMIN_PASSWORD": PASSWORD, "SMTP": "log"}
+with open("server.log", "w") as log:
+    server = subprocess.Popen([os.environ["PROGRAM"]], env=os.environ | settings, stdout=log, stderr=log)
+try:
+    check()
+finally:
+    server.terminate()
+    server.wait()
