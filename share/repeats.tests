@@ -54,3 +54,7 @@ test "the cycle ends on the first day that opens with the same song" {
   is_same = march(2).through(march(21)).map(day => rotation.position_at(day, 0) == 0)
   expect is_same.find(true) == cycle_days(rotation.slots, rotation.songs.size) - 1
 }
+
+test "there's always a size to suggest, since the largest is clear for any slots" {
+  expect verdict_on(shaped(hours: each(1..=24), per_hour: each(1..=12), size: max_songs)) is :clear
+}

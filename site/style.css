@@ -38,12 +38,15 @@ main > section.card { margin-top: 1rem }
 .me { flex-wrap: nowrap; justify-content: space-between }
 .me > a { display: flex; gap: .6rem; align-items: center; min-width: 0; color: inherit; text-decoration: none; line-height: 1.25 }
 .me small { display: block; color: var(--muted-foreground) }
-.song-lines { max-height: 16rem }
+.song-lines { min-height: 5.5rem; max-height: 16rem }
 .short-form { max-width: 30rem }
 
 /* Signing in */
 .welcome { display: grid; grid-template-columns: repeat(auto-fit, minmax(min(20rem, 100%), 1fr)); gap: 3rem; align-content: center; align-items: center; min-height: 100dvh; max-width: 62rem; margin-inline: auto; padding: 1.5rem }
 .welcome h1 { font-size: clamp(2rem, 4vw, 3rem); line-height: 1.1 }
+.teaser { display: grid; grid-template-columns: 1fr 1fr; gap: 1.25rem; margin-top: .5rem }
+.teaser figure { margin: 0 }
+.teaser figcaption { margin-top: .4rem; color: var(--muted-foreground); font-size: .8rem }
 .wordmark { display: flex; gap: .5rem; align-items: center; color: var(--primary-text); font-size: 1.15rem; font-weight: 650 }
 .sign-in { width: 100%; max-width: 24rem; margin-inline: auto }
 .signed-out { visibility: hidden }

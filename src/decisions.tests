@@ -238,3 +238,18 @@ test "a change is returned with a note, revised and withdrawn" with test_tabs {
     expect becomes_true(15s, () => di.is_visible("Withdrawn") and not di.is_visible("Approve"))
   })
 }
+
+test "a screen that was left open overnight shows the new day's projection before it approves"
+    with test_tabs {
+  play(() => {
+    desk = open_desk()
+    wait(14h + 55m)
+    tab = desk.di.open_tab("/changes/{desk.propose("XY")}")
+    expect tab.is_visible("Two weeks from Tue, Mar 2")
+    wait(10m)
+    tab.click("Approve")
+    expect order_of(desk) == "ABCDE" and tab.is_visible("Two weeks from Wed, Mar 3")
+    tab.click("Approve")
+    expect tab.is_visible("Approved. It goes on air on Wed, Mar 3.")
+  })
+}

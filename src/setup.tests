@@ -155,3 +155,19 @@ test "a director renames a category, moves its slots and retires it" with test_t
     expect tab.is_visible("This category has been retired. It doesn't play from Tue, Mar 2.")
   })
 }
+
+test "a scheduler is offered none of the director's settings, and can't rename a category"
+    with test_tabs {
+  play(() => {
+    desk = open_desk()
+    tab = desk.sam.open_tab("/categories/{desk.power}")
+    expect not tab.is_visible("Settings") and not tab.is_visible("Station")
+    for address in ["/categories/{desk.power}/settings", "/new-category", "/station"] {
+      tab.visit(address)
+      expect tab.has_text(css("main"), "Only a program director")
+    }
+
+    renamed = Edit.of(Label { name: "Power", color: :violet }, Label { name: "Mine", color: :blue })
+    expect desk.sam.send(Server.setup.relabel(desk.power, renamed)) fails e and e.kind is :forbidden
+  })
+}

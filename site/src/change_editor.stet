@@ -82,7 +82,7 @@ view DropList(order: List<Song>, edit drops: List<Song>) {
       }
     </div>
     <div class="choices">
-      for song in @shown key song.key() {
+      for song in @shown key song.label() {
         <label class.dropped={@drops.has(song)}>
           <input
             type="checkbox"
@@ -142,10 +142,10 @@ view AddForm(library: List<Song>, on.add: Song) {
 
 pub view ChangeList(adds: List<Song>, drops: List<Song>, button: view(Song) = view(_) {}) {
   <ul class="change-list">
-    for song in adds key song.key() {
+    for song in adds key song.label() {
       <li><span class="badge success">"Add"</span><SongName song={song}/> button(song)</li>
     }
-    for song in drops key song.key() {
+    for song in drops key song.label() {
       <li><span class="badge">"Drop"</span><SongName song={song}/> button(song)</li>
     }
   </ul>

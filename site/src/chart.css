@@ -1,4 +1,5 @@
 .chart { display: grid; gap: 2px; font-size: .72rem; color: var(--muted-foreground); font-variant-numeric: tabular-nums }
+.hours { padding-bottom: 2px }
 .hours, .day { display: grid; grid-template-columns: 4em repeat(24, minmax(0, 1fr)); gap: 2px; align-items: center }
 .day > span { white-space: nowrap; line-height: 1 }
 .weekend > span { color: var(--foreground); font-weight: 600 }

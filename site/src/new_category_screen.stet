@@ -83,7 +83,7 @@ view NewCategoryForm(others: List<Category>, starts: Date) {
         <small class="danger">{mistake}</small>
       } else {
         <small class="muted">
-          "One on each line. You can paste two columns from a spreadsheet."
+          "Write Artist - Title on each line, or paste those two columns from a spreadsheet."
         </small>
       }
     </section>

@@ -3,3 +3,4 @@
 .cards a { --gap: .75rem; align-content: space-between; color: inherit; text-decoration: none }
 .cards a:hover { border-color: var(--primary) }
 .cards h3 { margin: 0 }
+.empty .row { margin-top: 1rem }

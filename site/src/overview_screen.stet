@@ -63,6 +63,11 @@ view NoCategories(may_set_up: Bool) {
       <p>
         "A category is a list of songs that goes round and round through the same slots each day."
       </p>
+      <p>
+        "First check "
+        <a href="/station">"the station's time zone"</a>
+        ", since changes go on air at its midnight."
+      </p>
       <div class="row">
         <a class="button primary" href="/new-category">"Set up a category"</a>
         <button on.click={await sample_station.load()}>"Load sample categories"</button>

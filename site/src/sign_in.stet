@@ -4,6 +4,7 @@ import icons { Icon }
 import ../../share/joining { anyone_may_join }
 import ../../src/account
 import ./layout { Field }
+import ./teaser { Teaser }
 
 pub view Welcome() {
   <main class="welcome">
@@ -13,6 +14,7 @@ pub view Welcome() {
       <p>
         "One more song can put all the others on at the same time every day. See two weeks of plays before a change goes on air."
       </p>
+      <Teaser/>
     </div>
     <SignInForm/>
   </main>
@@ -22,7 +24,7 @@ view SignInForm() {
   var is_joining = false
 
   <div class="card stack sign-in">
-    <h2>"Welcome"</h2>
+    <h2>"Sign in to your station"</h2>
     if @is_joining {
       <JoinForm/>
     } else {
