@@ -1,6 +1,7 @@
 import calls { Seen }
 import test_tabs { css }
 import server/scenarios { becomes_true, wait }
+import ../share/rotation { march }
 import ./account { joined }
 import ./categories { marked_hours }
 import ./decisions { approval }
@@ -108,5 +109,27 @@ test "a comment reaches the others, and doesn't hold up an approval" with test_t
     expect di.texts(css(".step")) == ["sam proposed it", "sam commented", "di approved it"]
     expect joined("pat").send(Server.proposals.comment(number, "Hello")) fails e
       and e.kind is :forbidden
+  })
+}
+
+test "days after a category began, its charts start from tomorrow's place in the order"
+    with test_tabs {
+  play(() => {
+    desk = open_desk()
+    number = desk.propose("XY")
+    wait(24h)
+
+    // Wednesday opens with D, so A is third, or fifth once X and Y follow E.
+    tab = desk.di.open_tab("/categories/{desk.power}")
+    expect marked_hours(tab, 1, "playing")[..3] == [1, 3, 6]
+    tab.visit("/changes/{number}")
+    expect marked_hours(tab, 1, "playing", "#without")[..3] == [1, 3, 6]
+    expect tab.attribute(css("#with .day:nth-child(2)"), "aria-label")
+      == "Wed, Mar 3: 02:00, 05:30, 09:00, 12:30, 16:00, 19:30, 23:00"
+    expect tab.texts(css("#without dd")) == ["2 h 30 min", "67", "5 days"]
+    expect tab.texts(css("#with dd")) == ["3 h 30 min", "48", "7 days"]
+
+    desk.sam.send(Server.proposals.comment(number, "Any news?"))
+    expect desk.di.send(Server.reviews.all())[0].updated > march(2).start_of_day()
   })
 }
