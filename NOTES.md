@@ -36,10 +36,16 @@
 - An hour has twelve slots, five minutes apart. A category takes the same ones in each of its hours.
 - A category has from 1 to 500 songs, and none twice. Capitals and spacing don't make a song
   different. A song may be in two categories, as it is while it moves from one to the other.
+- A song can't be edited. To correct one, drop it and add it again in the same change.
 - An added song takes the place of a dropped one, and any others join the end of the order.
 - After a change, play goes on from the song that was due next.
 - A proposal needs a reason, and returning one needs a note.
 - A proposal that no longer fits, because its drop has gone or its addition is there already, can't
   be approved until it's revised.
 - A projection that was drawn before midnight can't be approved after it.
+- New slots count as a change to the category, so its waiting proposals need a fresh projection.
+- A retired category plays until midnight, and can't come back. Its open proposals can only be
+  returned or withdrawn.
+- If a new time zone sets the date back, a change still never starts before an earlier one.
+- History shows people and categories under the names that they have now.
 - The suggested sizes are the nearest smaller and larger ones with no daily or near repeats.
