@@ -74,5 +74,8 @@ pub fn Change.applied_to(self, rotation: Rotation, starts: Date) -> Rotation? {
 
 // The same songs go on from the one that was due next, in other slots.
 pub fn with_slots(rotation: Rotation, slots: Slots, starts: Date) -> Rotation {
+  claim result.songs == rotation.songs and result.slots == slots and result.starts == starts
+  claim result.position_at(starts, 0) == rotation.position_at(starts, 0)
+
   Rotation { slots, songs: rotation.songs, starts, first: rotation.position_at(starts, 0) }
 }

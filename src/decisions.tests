@@ -131,10 +131,10 @@ test "a scheduler who becomes a director can't approve their own change" {
 
 test "of three directors who approve different changes at once, only one succeeds" {
   play(() => {
+    desk = open_desk()
+    directors = [copy desk.di, invited("al", :director).0, invited("bo", :director).0]
+    numbers = ["UV", "WX", "YZ"].map(adds => desk.propose(adds))
     simulate(only: [], () => {
-      desk = open_desk()
-      directors = [copy desk.di, invited("al", :director).0, invited("bo", :director).0]
-      numbers = ["UV", "WX", "YZ"].map(adds => desk.propose(adds))
       replies = tasks.map_index(3, i => directors[i].post_call(approval(numbers[i])))
       expect replies.count(reply => reply.status() < 300) == 1 and order_of(desk).size == 7
     })

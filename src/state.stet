@@ -121,7 +121,18 @@ pub State is saved_state.Stored {
   // This runs after every change, whichever mutation made it. If a rule is broken, nothing is
   // saved. Those that say `keeps_rule` are also proved for every mutation.
   fn rules(before: State, after: State, edit tx: saved_state.Tx) {
-    own_name = after.names.all_changes(before.names, (id, _, _) => id == tx.user_id)
+    // A new table won't compile until it's listed here, as a reminder to give it a rule.
+    State {
+      names,
+      station: _,
+      categories: _,
+      versions: _,
+      last_start: _,
+      proposals: _,
+      events: _,
+    } = after
+
+    own_name = names.all_changes(before.names, (id, _, _) => id == tx.user_id)
     tx.guard_rule("only a director can set someone else's name", own_name or is_director(tx))
 
     kept_setup = tx.keeps_rule(
