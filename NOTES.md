@@ -46,6 +46,7 @@
 - New slots count as a change to the category, so its waiting proposals need a fresh projection.
 - A retired category plays until midnight, and can't come back. Its open proposals can only be
   returned or withdrawn.
-- If a new time zone sets the date back, a change still never starts before an earlier one.
+- If a new time zone sets the date back, a change still never starts before an earlier one, or on a
+  day that had begun in the old zone. Until the first category is set up, only the new zone counts.
 - History shows people and categories under the names that they have now.
 - The suggested sizes are the nearest smaller and larger ones with no daily or near repeats.

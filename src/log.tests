@@ -8,6 +8,7 @@ import ./decisions { approval }
 import ./main { play }
 import ./proposals { open_desk }
 import ./setup { add_category }
+import ./station { move_to }
 
 with scenarios
 
@@ -31,6 +32,23 @@ test "an approved change leaves today alone, and carries on from the song that w
     expect titles(desk.sam, 2) == tuesday
     expect titles(desk.sam, 3) == "DZXYABC".repeat(6) + "DZXYAB"
     expect titles(desk.sam, 4).starts_with("CDZ")
+  })
+}
+
+test "a day that has begun stays as it is, even if a new time zone goes back to the day before" {
+  play(() => {
+    desk = open_desk()
+    wait(24h)
+    tuesday = titles(desk.sam, 2)
+    move_to(desk.di, "Pacific/Honolulu")
+    about = desk.di.send(Server.station.about())
+    expect about.today == march(1)
+
+    desk.di.send(approval(desk.propose("XY"), starts: about.next_start))
+    _ = add_category(desk.di, name: "Gold", letters: "VWXYZ", minutes: [15])
+    desk.di.send(Server.setup.retire(desk.power, Seen.of(2)))
+    expect titles(desk.sam, 2) == tuesday
+    expect titles(desk.sam, 3) == "VWXYZ".repeat(4) + "VWXY"
   })
 }
 

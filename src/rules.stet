@@ -60,6 +60,13 @@ fn is_open_day(before: State, after: State, day: Date, now: Moment) -> Bool {
   day > before.today(now) and day >= (before.last_start else day) and after.last_start == day
 }
 
+// A station that has never had a category has no plays to keep.
+fn no_day_is_reopened(before: State, after: State, now: Moment) -> Bool {
+  after.station.zone == before.station.zone
+    or before.last_start is none
+    or (after.last_start is some(last) and last > before.today(now))
+}
+
 fn slots_are_unshared(before: State, after: State) -> Bool {
   after.versions.all_changes(before.versions, ((id, _), _, added) => {
     version = added else return true

@@ -55,9 +55,12 @@ pub type State {
   // By user id. Show these to others, and not email addresses.
   pub names: store.Table<Text, UserName> = store.Table(),
   pub station: Station = Station {},
-  pub categories: store.Table<Text, Category> = store.Table(),  // by id
+  pub categories: store.Table<Text, Category> = store.Table(),      // by id
   pub versions: store.Table<(Text, Int), Version> = store.Table(),  // by category, from 1 up
-  pub last_start: Date? = none,  // the day on which the latest change takes effect
+
+  // The day on which the latest change to a category or to the station takes effect. No later
+  // change starts before it. It's none until the first category is set up.
+  pub last_start: Date? = none,
 
   // These tell what the station may play next, so they're private to access.stet.
   proposals: store.Table<Int, Proposal> = store.Table(),   // by number, from 1 up
@@ -74,7 +77,7 @@ pub fn State.today(self, now: Moment) -> Date { @zone().to_local(now).date }
 pub fn State.hour(self, now: Moment) -> Int { @zone().to_local(now).time.hour }
 
 // The day on which a change goes on air, if it's made now. That's tomorrow, unless a new time zone
-// has set the date back, which mustn't let a change overtake an earlier one.
+// has set the date back, which mustn't let a change overtake an earlier one or reopen a day.
 pub fn State.next_start(self, now: Moment) -> Date {
   tomorrow = @today(now).plus_days(1) else panic("the calendar has run out")
   if @last_start is some(last) and last > tomorrow { last } else { tomorrow }
@@ -152,6 +155,10 @@ pub State is saved_state.Stored {
     kept_past =
       tx.keeps_rule("a change starts after today", changes_start_after_today(before, after, tx.now))
     proved require kept_past
+
+    kept_days =
+      tx.keeps_rule("a new time zone reopens no day", no_day_is_reopened(before, after, tx.now))
+    proved require kept_days
 
     kept_slots = tx.keeps_rule("no two categories share a slot", slots_are_unshared(before, after))
     proved require kept_slots

@@ -102,6 +102,18 @@ test "a change starts after today" {
   }) == rule
 }
 
+test "a new time zone reopens no day" {
+  expect broken_by_director(db => {
+    db.station.zone = "Pacific/Honolulu"
+    db.last_start = march(6)
+  }) == ""
+
+  expect broken_by_director(db => {
+    db.station.zone = "Pacific/Honolulu"
+    db.last_start = march(each(1, 5))
+  }) == "a new time zone reopens no day"
+}
+
 test "a retired category stays as it is" {
   var retired = sample_state()
   _ = retired.categories.update("power", it => it.ends = march(3))

@@ -3,7 +3,7 @@ import calls { Edit }
 import text_search
 import time { Date }
 import tzdata
-import server/backend { Now, User }
+import server/backend { Now, Tx, User }
 import ../share/words { Name }
 import ./state { State, Station, permit }
 
@@ -26,11 +26,19 @@ export query zones(_user: User, search: Text) -> List<Text> {
   names
 }
 
-export mutation update(user: User, edit db: State, change: Edit<Settings>) -> Settings {
-  permit(user.role, :run_station)
+export mutation update(
+  _user: User,
+  edit db: State,
+  edit tx: Tx,
+  change: Edit<Settings>,
+) -> Settings {
+  permit(tx.role, :run_station)
   settings = change.over(settings_of(db.station))
   zone = settings.zone else ""
   if tzdata.load(zone) is none { fail calls.invalid("Choose a time zone from the list.") }
+
+  // The new zone may still be on yesterday, but a day that has begun mustn't be opened again.
+  if db.last_start is not none { db.last_start = db.next_start(tx.now) }
   db.station = Station { name: settings.name, zone }
   settings
 }
