@@ -27,6 +27,14 @@ pub fn repeats_daily(slots: Slots, size: SongCount) -> Bool {
   }
 }
 
+// Whether some song plays in the same hour on every other day of a projection. In a busy hour, it
+// can do that while it creeps from slot to slot.
+fn repeats_every_other_day(slots: Slots, size: SongCount) -> Bool {
+  any place in 0..slots.per_hour() {
+    every pairs in 0..days_projected / 2 { is_back(slots, size, place, 2 * pairs) }
+  }
+}
+
 // The most days running on which a song plays in the same hour.
 pub fn longest_run(slots: Slots, size: SongCount) -> Int {
   var longest = 1
@@ -53,7 +61,7 @@ pub fn verdict(slots: Slots, size: SongCount) -> Verdict {
 
   if repeats_daily(slots, size) { return :daily }
   is_back_tomorrow = any place in 0..slots.per_hour() { is_back(slots, size, place, 1) }
-  if is_back_tomorrow or 2 * slots.per_day() % size == 0 { :near } else { :clear }
+  if is_back_tomorrow or repeats_every_other_day(slots, size) { :near } else { :clear }
 }
 
 // The nearest smaller size that has no repeats.

@@ -1,33 +1,62 @@
 import ./rotation { march, shaped }
 
-// Finds the longest run the slow way, by playing out the two weeks and following each song.
-fn run_by_listening(rotation: Rotation) -> Int {
-  var runs = Map<(Int, Int), Int>(), longest = 0
-  for day in march(3).through(march(16)) {
-    var today = Map<(Int, Int), Int>()
-    for play in rotation.plays_on(day) {
-      run = (runs.get((play.position, play.hour)) else 0) + 1
-      today[(play.position, play.hour)] = run
-      longest = max(longest, run)
+// Plays out two weeks, and lists the days on which each song is heard in each hour.
+fn listen_to(rotation: Rotation) -> List<List<Int>> {
+  var heard = Map<(Int, Int), List<Int>>()
+  for day, date in march(3).through(march(16)) {
+    for play in rotation.plays_on(date) {
+      edit days = heard.get_or_insert((play.position, play.hour), [])
+      if days.last() != day { days.push(day) }
     }
+  }
 
-    runs = today
+  heard.values()
+}
+
+fn most_days_running(days: [Int]) -> Int {
+  var run = 0, longest = 0
+  for day in 0..14 {
+    run = if days.has(day) { run + 1 } else { 0 }
+    longest = max(longest, run)
   }
 
   longest
 }
 
-test "runs and daily repeats agree with two weeks of plays" {
-  hours = each(1, 2, 5, 13, 24)
-  for per_hour in [1, 2, 3, 4, 7, 12] {
-    for size in 1..=50 {
-      rotation = shaped(hours, per_hour, size)
-      heard = run_by_listening(rotation)
-      expect longest_run(rotation.slots, size) == heard
-      expect (verdict_on(rotation) is :daily) == (heard == 14)
-      if verdict_on(rotation) is :clear { expect heard == 1 }
-    }
+// This goes by the words in NOTES.md, and by none of the arithmetic.
+fn expect_as_heard(rotation: Rotation) {
+  heard = listen_to(rotation)
+  run = heard.map(days => most_days_running(days)).max() else 0
+  is_every_other_day = heard.any(days => days == [0, 2, 4, 6, 8, 10, 12])
+  expected: Verdict = if run == 14 {
+    :daily
+  } else if run > 1 or is_every_other_day {
+    :near
+  } else {
+    :clear
   }
+
+  (slots, size) = (rotation.slots, rotation.songs.size)
+  expect (slots.per_hour(), size, verdict_on(rotation)) == (slots.per_hour(), size, expected)
+  expect longest_run(slots, size) == run
+}
+
+test "runs and verdicts agree with two weeks of plays" {
+  hours = each(1, 2, 5, 13, 24)
+  for per_hour in [1, 2, 3, 4, 6, 7, 12] {
+    for size in 1..=50 { expect_as_heard(shaped(hours, per_hour, size)) }
+  }
+}
+
+type HourCount = Int where 1 <= it <= 24
+type SlotCount = Int where 1 <= it <= 12
+
+test "they agree for any slots and any size" (
+  hours: HourCount,
+  per_hour: SlotCount,
+  size: SongCount,
+) {
+  expect_as_heard(shaped(hours, per_hour, size))
 }
 
 test "a sixth song locks two slots an hour to the same times, and five or nine don't" {
@@ -46,6 +75,12 @@ test "a song can keep to its hour without keeping to its slot" {
 test "the same times on every other day are a near repeat" {
   rotation = shaped(hours: 24, per_hour: 1, size: 16)
   expect longest_run(rotation.slots, 16) == 1 and cycle_days(rotation.slots, 16) == 2
+  expect verdict_on(rotation) is :near
+}
+
+test "so is the same hour on every other day, in a slot that's later each time" {
+  rotation = shaped(hours: 1, per_hour: 12, size: 25)
+  expect longest_run(rotation.slots, 25) == 1 and cycle_days(rotation.slots, 25) == 25
   expect verdict_on(rotation) is :near
 }
 

@@ -42,7 +42,9 @@ fn explanation(slots: Slots, size: SongCount) -> Text {
     :clear => "No song plays in the same hour on two days running."
     :near if run > 1 =>
       "A song plays in the same hour on up to {run} days running, and then moves on."
-    :near => "Every song is back at the same times on every other day."
+    :near if repeats.cycle_days(slots, size) == 2 =>
+      "Every song is back at the same times on every other day."
+    :near => "Some songs play in the same hour on every other day."
     :daily if slots.per_day() % size == 0 =>
       "The order goes evenly into the day's slots, so every song lands at the same times every day."
     :daily =>
@@ -121,6 +123,8 @@ test "each kind of repeat has its own explanation" {
   expect explanation(two_hours, 6).starts_with("The order goes evenly")
   expect explanation(two_hours, 4).starts_with("There are so few songs")
   expect explanation(two_hours, 7).contains("up to 3 days running")
-  expect explanation(two_hours, 12).contains("every other day")
+  expect explanation(two_hours, 12) == "Every song is back at the same times on every other day."
+  expect explanation(Slots { hours: [6], minutes: [0, 5, 10, 15, 20, 25, 30] }, 15)
+    == "Some songs play in the same hour on every other day."
   expect advice(two_hours, 6) == "For no repeats, go to 9 songs (3 more)."
 }

@@ -20,12 +20,12 @@ pub type Mark = no_slots | resting | playing | again | daily
 // Gives a row for each day, with a mark for each hour. With no position, nothing plays.
 pub fn Projection.marks(self, position: Int?) -> List<List<Mark>> {
   heard = @days.map(day => day.plays.filter(play => play.position == position).map(it => it.hour))
-  alternates = repeats.cycle_days(@rotation.slots, @rotation.songs.size) == 2
   List.filled_by(heard.size, day => all_hours.map(hour => {
     if not @rotation.slots.hours.has(hour) { return Mark.no_slots }
     if not heard[day].has(hour) { return Mark.resting }
     if heard.all(hours => hours.has(hour)) { return Mark.daily }
     is_again = [day - 1, day + 1].any(other => heard.get(other)?.has(hour) == true)
+    alternates = every other in 0..heard.size { other % 2 != day % 2 or heard[other].has(hour) }
     if is_again or alternates { Mark.again } else { Mark.playing }
   }))
 }

@@ -14,6 +14,14 @@ test "the same hour on two days running is marked on both" {
   expect marks[..4].map(day => day[0]) == [:again, :again, :resting, :again]
 }
 
+test "a song that has an hour on every other day is marked, even if its slot moves" {
+  two_weeks = Projection(shaped(hours: 1, per_hour: 12, size: 25), monday)
+  expect two_weeks.marks(0)[..3].map(day => day[0]) == [:again, :resting, :again]
+
+  // This one has crept out of the hour by the last of those days.
+  expect two_weeks.marks(6)[..3].map(day => day[0]) == [:playing, :resting, :playing]
+}
+
 test "two plays in one hour count as one day there" {
   two_weeks = Projection(shaped(hours: 1, per_hour: 4, size: 2), monday)
   expect two_weeks.tallies()[0] == Tally { plays: 28, hours: [0], daily_hours: [0] }
