@@ -1,5 +1,7 @@
 // Whether songs come round at the same hours. That depends only on how many songs there are, and
 // how many slots there are in an hour and in a day.
+part repeats_proofs
+
 import time { Date }
 import ./rotation { Rotation, max_songs }
 import ./slots { Slots }
@@ -27,12 +29,18 @@ pub fn repeats_daily(slots: Slots, size: SongCount) -> Bool {
   }
 }
 
+fn repeats_next_day(slots: Slots, size: SongCount) -> Bool {
+  any place in 0..slots.per_hour() { is_back(slots, size, place, 1) }
+}
+
 // Whether some song plays in the same hour on every other day of a projection. In a busy hour, it
 // can do that while it creeps from slot to slot.
 fn repeats_every_other_day(slots: Slots, size: SongCount) -> Bool {
-  any place in 0..slots.per_hour() {
-    every pairs in 0..days_projected / 2 { is_back(slots, size, place, 2 * pairs) }
-  }
+  any place in 0..slots.per_hour() { is_back_every_other_day(slots, size, place) }
+}
+
+fn is_back_every_other_day(slots: Slots, size: SongCount, place: Int) -> Bool {
+  every days in 0..days_projected by 2 { is_back(slots, size, place, days) }
 }
 
 // The most days running on which a song plays in the same hour.
@@ -58,10 +66,11 @@ pub fn cycle_days(slots: Slots, size: SongCount) -> Int {
 
 pub fn verdict(slots: Slots, size: SongCount) -> Verdict {
   claim (result is :daily) == repeats_daily(slots, size)
+  claim (result is not :clear)
+    == (repeats_next_day(slots, size) or repeats_every_other_day(slots, size))
 
   if repeats_daily(slots, size) { return :daily }
-  is_back_tomorrow = any place in 0..slots.per_hour() { is_back(slots, size, place, 1) }
-  if is_back_tomorrow or repeats_every_other_day(slots, size) { :near } else { :clear }
+  if repeats_next_day(slots, size) or repeats_every_other_day(slots, size) { :near } else { :clear }
 }
 
 // The nearest smaller size that has no repeats.
@@ -91,33 +100,3 @@ pub fn clear_size_above(slots: Slots, size: SongCount) -> SongCount? {
 }
 
 pub fn verdict_on(rotation: Rotation) -> Verdict { verdict(rotation.slots, rotation.songs.size) }
-
-// This is the harm that `repeats_daily` is there to catch. If one song has a slot in the same hour
-// on fourteen days running, then the rotation is flagged. `places` says where in the hour it plays
-// on each day, and the hour begins with the slot `top`.
-pub proof fn no_daily_repeat_is_missed(rotation: Rotation, days: [Date], top: Int, places: [Int]) {
-  require days.size == days_projected and places.size == days_projected
-  require 0 <= top < rotation.slots.per_day()
-  require every d in 0..days_projected {
-    time.days_between(days[0], days[d]) == d
-      and 0 <= places[d] < rotation.slots.per_hour()
-      and rotation.position_at(days[d], top + places[d])
-        == rotation.position_at(days[0], top + places[0])
-  }
-
-  claim verdict_on(rotation) is :daily
-
-  spec size = rotation.songs.size
-  spec per_day = rotation.slots.per_day()
-  spec start =
-    rotation.first + time.days_between(rotation.starts, days[0]) * per_day + top + places[0]
-  prove every d in 0..days_projected { is_back(rotation.slots, size, places[0], d) } by {
-    whole_turns(start, d * per_day + places[d] - places[0], places[d], size)
-  }
-}
-
-// A shift that brings the same song round again is a whole number of turns.
-proof fn whole_turns(start: Int, shift: Int, place: Int, size: Int) {
-  require size > 0 and place >= 0 and (start + shift).floor_mod(size) == start.floor_mod(size)
-  claim (place - shift).floor_mod(size) <= place
-}

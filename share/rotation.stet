@@ -16,7 +16,10 @@ pub data Rotation { slots: Slots, songs: Order, starts: Date, first: Int = 0 }
 pub data Play { hour: Hour, minute: Minute, position: Int }
 
 // The position of the song in one of a day's slots, which are counted from 0.
-pub fn Rotation.position_at(self, day: Date, slot: Int) -> Int {
+pub fn Rotation.position_at(self, day: Date, slot: Size) -> Int {
+  claim never panics
+  claim 0 <= result < @songs.size
+
   slots_before = time.days_between(@starts, day) * @slots.per_day() + slot
   (@first + slots_before).floor_mod(@songs.size)
 }

@@ -1,0 +1,139 @@
+// Proves that the arithmetic in repeats.stet agrees with the plays themselves. None of this runs.
+part of repeats
+
+// This is the harm that `repeats_daily` is there to catch. If one song has a slot in the same hour
+// on fourteen days running, then the rotation is flagged. `places` says where in the hour it plays
+// on each day, and the hour begins with the slot `top`.
+pub proof fn no_daily_repeat_is_missed(rotation: Rotation, days: [Date], top: Int, places: [Int]) {
+  require days.size == days_projected and places.size == days_projected
+  require 0 <= top < rotation.slots.per_day()
+  require every d in 0..days_projected {
+    time.days_between(days[0], days[d]) == d
+      and 0 <= places[d] < rotation.slots.per_hour()
+      and rotation.position_at(days[d], top + places[d])
+        == rotation.position_at(days[0], top + places[0])
+  }
+
+  claim verdict_on(rotation) is :daily
+
+  spec size = rotation.songs.size
+  spec per_day = rotation.slots.per_day()
+  spec start =
+    rotation.first + time.days_between(rotation.starts, days[0]) * per_day + top + places[0]
+  prove every d in 0..days_projected { is_back(rotation.slots, size, places[0], d) } by {
+    whole_turns(start, d * per_day + places[d] - places[0], places[d], size)
+  }
+}
+
+// A shift that brings the same song round again is a whole number of turns.
+proof fn whole_turns(start: Int, shift: Int, place: Int, size: Int) {
+  require size > 0 and place >= 0 and (start + shift).floor_mod(size) == start.floor_mod(size)
+  claim (place - shift).floor_mod(size) <= place
+}
+
+// Whether the song at some place in an hour of one day is heard in that hour on another. The hour
+// begins with the slot `top`.
+spec fn is_heard_again(rotation: Rotation, top: Int, place: Int, day: Date, later: Date) -> Bool {
+  opaque
+  any again in 0..rotation.slots.per_hour() {
+    rotation.position_at(later, top + again) == rotation.position_at(day, top + place)
+  }
+}
+
+// Each verdict says just what a listener would hear, in any hour of any fourteen days running.
+pub proof fn verdicts_match_the_plays(rotation: Rotation, days: [Date], top: Int) {
+  require days.size == days_projected and 0 <= top < rotation.slots.per_day()
+  require every d in 0..days_projected { time.days_between(days[0], days[d]) == d }
+
+  spec (slots, size) = (rotation.slots, rotation.songs.size)
+  spec is_heard_daily = any place in 0..slots.per_hour() {
+    every d in 0..14 { is_heard_again(rotation, top, place, days[0], days[d]) }
+  }
+
+  spec is_heard_next_day = any place in 0..slots.per_hour() {
+    is_heard_again(rotation, top, place, days[0], days[1])
+  }
+
+  spec is_heard_every_other_day = any place in 0..slots.per_hour() {
+    every d in 0..14 by 2 { is_heard_again(rotation, top, place, days[0], days[d]) }
+  }
+
+  claim (verdict_on(rotation) is :daily) == is_heard_daily
+  claim (verdict_on(rotation) is not :clear) == (is_heard_next_day or is_heard_every_other_day)
+
+  prove every place in 0..slots.per_hour() {
+    every d in 0..days_projected {
+      is_back(slots, size, place, d) == is_heard_again(rotation, top, place, days[0], days[d])
+    }
+  } by {
+    back_means_heard(rotation, top, place, days[0], days[d], d)
+  }
+
+  prove every place in 0..slots.per_hour() {
+    (every d in 0..days_projected { is_back(slots, size, place, d) })
+      == every d in 0..14 { is_heard_again(rotation, top, place, days[0], days[d]) }
+  }
+
+  prove every place in 0..slots.per_hour() {
+    is_back(slots, size, place, 1) == is_heard_again(rotation, top, place, days[0], days[1])
+  }
+
+  prove every place in 0..slots.per_hour() {
+    if is_back_every_other_day(slots, size, place) { is_heard_every_other_day }
+  } by {
+    prove every d in 0..14 by 2 { is_heard_again(rotation, top, place, days[0], days[d]) }
+  }
+
+  prove every place in 0..slots.per_hour() {
+    if every d in 0..14 by 2 { is_heard_again(rotation, top, place, days[0], days[d]) } {
+      repeats_every_other_day(slots, size)
+    }
+  } by {
+    prove is_back_every_other_day(slots, size, place)
+  }
+
+  prove repeats_daily(slots, size) == is_heard_daily
+  prove repeats_next_day(slots, size) == is_heard_next_day
+  prove repeats_every_other_day(slots, size) == is_heard_every_other_day
+}
+
+proof fn back_means_heard(
+  rotation: Rotation,
+  top: Int,
+  place: Int,
+  day: Date,
+  later: Date,
+  days: Int,
+) {
+  require 0 <= top < rotation.slots.per_day() and 0 <= place < rotation.slots.per_hour()
+  require 0 <= days < days_projected and time.days_between(day, later) == days
+  claim is_back(rotation.slots, rotation.songs.size, place, days)
+    == is_heard_again(rotation, top, place, day, later)
+
+  spec size = rotation.songs.size
+  spec per_day = rotation.slots.per_day()
+  spec start = rotation.first + time.days_between(rotation.starts, day) * per_day + top + place
+  spec landing = (place - days * per_day).floor_mod(size)
+  prove every again in 0..rotation.slots.per_hour() {
+    rotation.position_at(later, top + again)
+      == (start + days * per_day + again - place).floor_mod(size)
+  }
+
+  prove every again in 0..rotation.slots.per_hour() {
+    if rotation.position_at(later, top + again) == rotation.position_at(day, top + place) {
+      landing <= again
+    }
+  } by {
+    whole_turns(start, days * per_day + again - place, again, size)
+  }
+
+  lands_on(start, days * per_day - place, size)
+  prove if landing < rotation.slots.per_hour() {
+    rotation.position_at(later, top + landing) == rotation.position_at(day, top + place)
+  }
+}
+
+proof fn lands_on(start: Int, shift: Int, size: Int) {
+  require size > 0
+  claim (start + shift + (-shift).floor_mod(size)).floor_mod(size) == start.floor_mod(size)
+}
