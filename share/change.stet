@@ -46,14 +46,76 @@ pub fn Change.applied_to(self, rotation: Rotation, starts: Date) -> Rotation? {
       })
   }
 
-  // The song that was due next still plays next, unless it has been dropped.
-  spec due_song = rotation.songs[rotation.position_at(starts, 0)]
+  // None is doubled, and those that stay keep their order.
+  spec kept = rotation.songs.filter(song => not @drops.has(song))
+  claim (result is not none) == (1 <= kept.size + @adds.size <= max_songs)
+  claim if result is some(next) { is_permutation(next.songs, kept + @adds) }
+  claim if result is some(next) and every song in @adds { not rotation.songs.has(song) } {
+    next.songs.filter(song => rotation.songs.has(song)) == kept
+  }
+
+  // The first added song takes the first dropped one's place, and so on. The rest join the end.
+  spec dropped = @dropped_before(rotation.songs, rotation.songs.size)
+  claim if result is some(next) {
+    every position in 0..rotation.songs.size {
+      if @successor(rotation.songs, position) is some(song) {
+        next.songs.get(@moved(rotation.songs, position)) == song
+      }
+    }
+  }
+
+  claim if result is some(next) and @adds.size > dropped {
+    next.songs.size >= rotation.songs.size and next.songs[rotation.songs.size..] == @adds[dropped..]
+  }
+
+  // The song that was due next still plays next, unless it has been dropped. Then its replacement
+  // does, or else the next song that stays, or else the top of the new order.
+  spec due_at = rotation.position_at(starts, 0)
+  spec due_song = rotation.songs[due_at]
   claim if result is some(next) and not @drops.has(due_song) { next.songs[next.first] == due_song }
+  claim if result is some(next) {
+    every position in due_at..rotation.songs.size {
+      if @successor(rotation.songs, position) is some(song)
+          and every skipped in due_at..position { @successor(rotation.songs, skipped) is none } {
+        next.songs[next.first] == song
+      }
+    }
+  }
+
+  claim if result is some(next) and every skipped in due_at..rotation.songs.size {
+    @successor(rotation.songs, skipped) is none
+  } {
+    next.first == 0
+  }
 
   due = rotation.position_at(starts, 0)
   var order = List<Song>(), added = 0, first = 0
   for position, song in rotation.songs {
     invariant 0 <= first <= order.size
+    invariant added == min(@adds.size, @dropped_before(rotation.songs, position))
+    invariant order.size == @moved(rotation.songs, position)
+    invariant is_permutation(
+      order,
+      rotation.songs[..position].filter(it => not @drops.has(it)) + @adds[..added],
+    )
+    invariant if every it in @adds { not rotation.songs.has(it) } {
+      order.filter(it => rotation.songs.has(it))
+        == rotation.songs[..position].filter(it => not @drops.has(it))
+    }
+
+    invariant every earlier in 0..position {
+      if @successor(rotation.songs, earlier) is some(it) {
+        order.get(@moved(rotation.songs, earlier)) == it
+      }
+    }
+
+    invariant if position > due { first == @moved(rotation.songs, due) }
+    invariant every earlier in due..=position {
+      if every skipped in due..earlier { @successor(rotation.songs, skipped) is none } {
+        @moved(rotation.songs, earlier) == @moved(rotation.songs, due)
+      }
+    }
+
     invariant if position > due and not @drops.has(due_song) {
       first < order.size and order[first] == due_song
     }
@@ -70,6 +132,30 @@ pub fn Change.applied_to(self, rotation: Rotation, starts: Date) -> Rotation? {
   order.extend(@adds[added..])
   if first == order.size { first = 0 }
   Rotation { slots: rotation.slots, songs: try Order.of(order), starts, first }
+}
+
+spec fn Change.dropped_before(self, order: [Song], position: Int) -> Int {
+  require 0 <= position <= order.size
+
+  order[..position].count(song => @drops.has(song))
+}
+
+// The song that stands for the one at a position: itself, its replacement, or none.
+spec fn Change.successor(self, order: [Song], position: Int) -> Song? {
+  require 0 <= position < order.size
+
+  if @drops.has(order[position]) {
+    @adds.get(@dropped_before(order, position))
+  } else {
+    order[position]
+  }
+}
+
+// A position moves up by one for each earlier song that's dropped with no replacement.
+spec fn Change.moved(self, order: [Song], position: Int) -> Int {
+  require 0 <= position <= order.size
+
+  position - max(0, @dropped_before(order, position) - @adds.size)
 }
 
 // The same songs go on from the one that was due next, in other slots.
