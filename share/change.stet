@@ -10,8 +10,22 @@ pub data Change { adds: Songs = [], drops: Songs = [] }
 
 pub fn Change.is_empty(self) -> Bool { @adds.is_empty() and @drops.is_empty() }
 
+// It does something, drops only songs that are there, and adds only songs that aren't. What it
+// leaves is a category's worth of songs, with none twice.
+pub spec fn Change.fits(self, order: [Song]) -> Bool {
+  left = order.filter(song => not @drops.has(song)) + @adds
+  @adds.size + @drops.size > 0
+    and songs.are_distinct(@drops)
+    and (every song in @drops { order.has(song) })
+    and (every song in @adds { not order.has(song) })
+    and songs.are_distinct(left)
+    and 1 <= left.size <= max_songs
+}
+
 // Says why the change can't be made to these songs, or gives none if it can.
 pub fn Change.problem(self, order: [Song]) -> Text? {
+  claim (result is none) == @fits(order)
+
   if @is_empty() { return "Add or drop at least one song." }
   if @drops.first_where(song => not order.has(song)) is some(song) {
     return "{song.label()} isn't in the category, so it can't be dropped."
@@ -53,6 +67,8 @@ pub fn Change.applied_to(self, rotation: Rotation, starts: Date) -> Rotation? {
   claim if result is some(next) and every song in @adds { not rotation.songs.has(song) } {
     next.songs.filter(song => rotation.songs.has(song)) == kept
   }
+
+  claim if @fits(rotation.songs) { result is some(next) and songs.are_distinct(next.songs) }
 
   // The first added song takes the first dropped one's place, and so on. The rest join the end.
   spec dropped = @dropped_before(rotation.songs, rotation.songs.size)

@@ -15,10 +15,19 @@ pub fn Song.key(self) -> Text { "{fold(@title)}\n{fold(@artist)}" }
 
 fn fold(text: Str) -> Text { unicode.name_key(text).words().list().join(" ") }
 
+pub spec fn are_distinct(songs: [Song]) -> Bool { songs.all_distinct(song => song.key()) }
+
 // The first song that's in the list for a second time.
 pub fn first_duplicate(songs: [Song]) -> Song? {
+  claim (result is none) == are_distinct(songs)
+
   var seen = Set<Text>()
-  for song in songs {
+  for done, song in songs {
+    invariant are_distinct(songs[..done])
+    invariant every key: Text {
+      seen.has(key) == any i in 0..done { songs[i].key() == key }
+    }
+
     if not seen.add(song.key()) { return song }
   }
 

@@ -74,6 +74,16 @@ fn slots_are_unshared(before: State, after: State) -> Bool {
   })
 }
 
+// New slots leave the songs as they were, and those were tested when they were saved.
+fn songs_are_distinct(before: State, after: State) -> Bool {
+  after.versions.all_changes(before.versions, ((id, _), _, added) => {
+    order = added?.rotation.songs else return true
+    is_as_it_was = before.categories.get(id) is some(category)
+      and before.versions.get((id, category.version))?.rotation.songs == order
+    is_as_it_was or songs.first_duplicate(order) is none
+  })
+}
+
 // ## Proposals
 
 fn authors_act_alone(before: State, after: State, tx: saved_state.Tx) -> Bool {
@@ -136,6 +146,7 @@ fn songs_change_as_approved(before: State, after: State) -> Bool {
         was.category_id == id
           and was.status is :waiting
           and after.proposals.get(approved)?.status == some(:approved)
+          and was.change.problem(previous.songs) is none
           and was.change.applied_to(previous, rotation.starts) == rotation
       }
     }

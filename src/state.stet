@@ -15,6 +15,7 @@ import ../share/colors { Color }
 import ../share/repeats
 import ../share/rotation { Rotation }
 import ../share/slots { Slots }
+import ../share/songs
 import ../share/words { Name, Note }
 import ./roles { Role }
 
@@ -190,5 +191,12 @@ pub State is saved_state.Stored {
     kept_record =
       tx.keeps_rule("every step is on the record", steps_are_recorded(before, after, tx))
     proved require kept_record
+  }
+
+  // These are also tested on the rows that another release saved, before this one starts on them.
+  fn invariants(before: State, after: State, edit checks: saved_state.Checks) {
+    kept_songs =
+      checks.keeps_rule("no category has a song twice", songs_are_distinct(before, after))
+    proved require kept_songs
   }
 }

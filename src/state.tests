@@ -1,7 +1,7 @@
 // These tests break each rule on purpose. The mutations never do, so nothing else would notice if a
 // rule were weakened or removed.
 import ../share/change { change_of }
-import ../share/rotation { march, shaped }
+import ../share/rotation { lettered, march, shaped }
 
 // It's March 5, and Power has had five songs in 48 slots since March 1. Sam has one proposal
 // waiting, and has withdrawn another.
@@ -127,6 +127,12 @@ test "no two categories share a slot" {
     == "no two categories share a slot"
 }
 
+test "no category has a song twice" {
+  rule = "no category has a song twice"
+  doubled = Rotation { ..gold(), songs: lettered(each("ABCDA", "ABCDa")) }
+  expect broken_by_director(db => force(edit db, "gold", 1, version_of(doubled))) == rule
+}
+
 // Saves a proposal, and a line in its history.
 fn broken_by_saving(user_id: Str, role: Role, number: Int, proposal: Proposal) -> Text {
   broken_by(user_id, role, db => {
@@ -206,4 +212,12 @@ test "songs change only as approved" {
   expect broken_by_director(db => force_approval(edit db, change: change_of("Y", "1"))) == rule
   unapproved = version_of(gold(size: 7), each(:set_up, :new_slots, :proposal(1), :proposal(2)))
   expect broken_by_director(db => force(edit db, "power", 2, unapproved)) == rule
+}
+
+test "a change that doesn't fit isn't applied, even as it was written" {
+  unfit = each(change_of("Xx", "12"), change_of("1", "1"), change_of("XY", "Z"))
+  var before = sample_state()
+  _ = before.proposals.update(1, it => it.change = unfit)
+  expect broken_by("di", :director, before, db => force_approval(edit db, change: unfit))
+    == "songs change only as approved"
 }
