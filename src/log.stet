@@ -5,11 +5,10 @@ import server/backend { Now, User }
 import server/http { Request, SignedIn }
 import server/sheets
 import server/verbs { Verbs }
-import ../share/rotation { Rotation }
 import ../share/slots { Hour, Minute, clock_time }
 import ../share/songs { Song }
 import ./setup { Label }
-import ./state { Category, State, database }
+import ./state { State, database }
 
 pub data Entry { hour: Hour, minute: Minute, song: Song, category_id: Text, category: Label }
 
@@ -31,7 +30,7 @@ fn entries_on(db: State, day: Date) -> List<Entry> {
   var entries = List<Entry>()
   for row in db.categories.all() {
     (id, category) = (row.key(), row.value())
-    rotation = rotation_on(db, id, category, day) else continue
+    rotation = db.rotation_on(id, day) else continue
     for play in rotation.plays_on(day) {
       entries.push(Entry {
         hour: play.hour,
@@ -45,17 +44,6 @@ fn entries_on(db: State, day: Date) -> List<Entry> {
 
   entries.sort_by(entry => (entry.hour, entry.minute))
   entries
-}
-
-// Of several versions that start on the same day, only the last is ever heard.
-fn rotation_on(db: State, id: Str, category: Category, day: Date) -> Rotation? {
-  if category.ends is some(ends) and day >= ends { return none }
-  for number in reverse 1..=category.version {
-    rotation = db.version(id, number).rotation
-    if rotation.starts <= day { return rotation }
-  }
-
-  none
 }
 
 pub fn add_download(edit router: backend.Router) {

@@ -1,6 +1,8 @@
 // What the server saves. Rows are held in memory, and each change is synced to a log on disk before
 // the reply is sent. rules.stet spells out what every change has to keep to.
 part access
+part on_air
+part on_air_proofs
 part rules
 
 import calls
@@ -90,12 +92,7 @@ pub fn State.version(self, category_id: Str, number: Int) -> Version {
 
 // Finds another category that has one of these slots.
 pub fn State.holder_of(self, slots: Slots, except_id: Str) -> Category? {
-  claim (result is none) == every id: Text {
-    if id != except_id and @categories.row(id) is some(other) and other.ends is none {
-      @versions.row((id, other.version)) is some(latest)
-        and not latest.rotation.slots.overlaps(slots)
-    }
-  }
+  claim (result is none) == @are_free(slots, except_id)
 
   for row in @categories.all() {
     (id, category) = (row.key(), row.value())
@@ -104,6 +101,15 @@ pub fn State.holder_of(self, slots: Slots, except_id: Str) -> Category? {
   }
 
   none
+}
+
+spec fn State.are_free(self, slots: Slots, except_id: Str) -> Bool {
+  every id: Text {
+    if id != except_id and @categories.row(id) is some(other) and other.ends is none {
+      @versions.row((id, other.version)) is some(latest)
+        and not latest.rotation.slots.overlaps(slots)
+    }
+  }
 }
 
 pub const database = saved_state.Database<State>.new()
@@ -191,6 +197,11 @@ pub State is saved_state.Stored {
     kept_record =
       tx.keeps_rule("every step is on the record", steps_are_recorded(before, after, tx))
     proved require kept_record
+
+    // This is proved and never runs. Only the tests that break a rule on purpose can skip it.
+    if not tx.skips_proof {
+      proved require every id: Text { is_step(before, after, id) }
+    }
   }
 
   // These are also tested on the rows that another release saved, before this one starts on them.

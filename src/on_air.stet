@@ -1,0 +1,41 @@
+// Which version of a category plays on a day. on_air_proofs.stet has what follows from that.
+part of state
+
+// Gives none before the category starts, and once it has been retired.
+pub fn State.rotation_on(self, id: Str, day: Date) -> Rotation? {
+  claim result == @on_air(id, day)
+
+  category = try @categories.get(id)
+  if category.ends is some(ends) and day >= ends { return none }
+  for number in reverse 1..=category.version {
+    rotation = @version(id, number).rotation
+    if rotation.starts <= day { return rotation }
+  }
+
+  none
+}
+
+pub spec fn State.on_air(self, id: Text, day: Date) -> Rotation? {
+  category = try @categories.row(id)
+  number = @last_started(id, category.version, day)
+  if number == 0 or (category.ends is some(ends) and day >= ends) { return none }
+  @rotation(id, number)
+}
+
+// The last of a category's first versions to have started by a day, or 0. So of several that start
+// on the same day, only the last is ever heard.
+spec fn State.last_started(self, id: Text, count: Int, day: Date) -> Int {
+  claim result == 0 or (1 <= result <= count and @has_started(id, result, day))
+  claim every later in result + 1..=count { not @has_started(id, later, day) }
+
+  if count < 1 { return 0 }
+  if @has_started(id, count, day) { count } else { @last_started(id, count - 1, day) }
+}
+
+spec fn State.has_started(self, id: Text, number: Int, day: Date) -> Bool {
+  @rotation(id, number) is some(rotation) and rotation.starts <= day
+}
+
+spec fn State.rotation(self, id: Text, number: Int) -> Rotation? {
+  @versions.row((id, number))?.rotation
+}

@@ -1,0 +1,110 @@
+// Proves what's true of every day's plays, after any number of changes. `State.rules` has every
+// mutation prove that it's a step, and the rest follows from that alone. None of this runs.
+part of state
+
+// What one change may do to a category. It adds a version at most, in slots that are free, and
+// whatever it starts or ends does so on `after.last_start`.
+spec fn is_step(before: State, after: State, id: Text) -> Bool {
+  was = before.categories.row(id)
+  category = after.categories.row(id) else return was is none
+  is_next_version = category.version == (was?.version else 0) + 1
+    and was?.ends is none
+    and after.rotation(id, category.version) is some(added)
+    and after.last_start == added.starts
+    and after.are_free(added.slots, except_id: id)
+  (was?.version == category.version or is_next_version)
+    and (category.ends == was?.ends or (was?.ends is none and category.ends == after.last_start))
+    and (if before.last_start is some(last) { after.last_start is some(next) and next >= last })
+    and every number: Int {
+      if before.rotation(id, number) is some(kept) { after.rotation(id, number) == kept }
+    }
+}
+
+// ## What's true of all the rows together
+
+pub spec fn State.is_valid(self) -> Bool {
+  (every id: Text { @has_every_version(id) }) and every day: Date { @shares_no_slot(day) }
+}
+
+// No version is missing, and nothing starts or ends after `last_start`.
+spec fn State.has_every_version(self, id: Text) -> Bool {
+  category = @categories.row(id) else return true
+  last = @last_start else return false
+  category.version >= 1
+    and (if category.ends is some(ends) { ends <= last })
+    and every number in 1..=category.version { @has_started(id, number, last) }
+}
+
+pub spec fn State.shares_no_slot(self, day: Date) -> Bool {
+  every id: Text {
+    every other_id: Text { not @clash(id, other_id, day) }
+  }
+}
+
+spec fn State.clash(self, id: Text, other_id: Text, day: Date) -> Bool {
+  opaque
+  id != other_id
+    and @on_air(id, day) is some(one)
+    and @on_air(other_id, day) is some(other)
+    and one.slots.overlaps(other.slots)
+}
+
+pub proof fn new_state_is_valid() { claim State {}.is_valid() }
+
+pub proof fn stays_valid(before: State, after: State) {
+  require before.is_valid() and every id: Text { is_step(before, after, id) }
+  claim after.is_valid()
+
+  prove every id: Text { after.has_every_version(id) } by { keeps_every_version(before, after, id) }
+  prove every day: Date { after.shares_no_slot(day) } by {
+    prove before.shares_no_slot(day)
+    prove every id: Text {
+      every other_id: Text { not after.clash(id, other_id, day) }
+    } by {
+      adds_no_clash(before, after, id, other_id, day)
+    }
+  }
+}
+
+proof fn keeps_every_version(before: State, after: State, id: Text) {
+  require before.has_every_version(id) and is_step(before, after, id)
+  claim after.has_every_version(id)
+}
+
+proof fn leaves_earlier_days(before: State, after: State, id: Text, day: Date) {
+  require before.has_every_version(id) and is_step(before, after, id)
+  require after.last_start is some(last) and day < last
+  claim after.on_air(id, day) == before.on_air(id, day)
+}
+
+// From `last_start` on, every category that hasn't been retired plays its latest version.
+pub proof fn later_days_have_the_latest(db: State, id: Text, day: Date) {
+  require db.has_every_version(id) and db.last_start is some(last) and day >= last
+  claim if db.categories.row(id) is some(category) and category.ends is none {
+    db.on_air(id, day) is not none and db.on_air(id, day) == db.rotation(id, category.version)
+  } else {
+    db.on_air(id, day) is none
+  }
+}
+
+proof fn adds_no_clash(before: State, after: State, id: Text, other_id: Text, day: Date) {
+  require before.has_every_version(id) and is_step(before, after, id)
+  require before.has_every_version(other_id) and is_step(before, after, other_id)
+  require not before.clash(id, other_id, day)
+  claim not after.clash(id, other_id, day)
+
+  keeps_every_version(before, after, id)
+  keeps_every_version(before, after, other_id)
+  last = after.last_start else return
+  if day < last {
+    leaves_earlier_days(before, after, id, day)
+    leaves_earlier_days(before, after, other_id, day)
+  } else {
+    later_days_have_the_latest(after, id, day)
+    later_days_have_the_latest(after, other_id, day)
+    if before.last_start is some(earlier) and day >= earlier {
+      later_days_have_the_latest(before, id, day)
+      later_days_have_the_latest(before, other_id, day)
+    }
+  }
+}
