@@ -24,6 +24,15 @@ pub fn Rotation.position_at(self, day: Date, slot: Size) -> Int {
   (@first + slots_before).floor_mod(@songs.size)
 }
 
+// The song that a time of day gets, or none if there's no slot then.
+pub spec fn Rotation.song_at(self, day: Date, hour: Int, minute: Int) -> Song? {
+  claim (result is not none) == @slots.has(hour, minute)
+
+  earlier_hours = try @slots.hours.find_where(it => it == hour)
+  place = try @slots.minutes.find_where(it => it == minute)
+  @songs[@position_at(day, earlier_hours * @slots.per_hour() + place)]
+}
+
 pub fn Rotation.plays_on(self, day: Date) -> List<Play> {
   // Every slot gets a song, and there are no other plays.
   claim every hour in @slots.hours {
@@ -44,6 +53,9 @@ pub fn Rotation.plays_on(self, day: Date) -> List<Play> {
   // The songs are in the category's order.
   claim result.size == @slots.per_day()
   claim every i in 0..result.size { result[i].position == @position_at(day, i) }
+  claim every play in result {
+    @song_at(day, play.hour, play.minute) == @songs[play.position]
+  }
 
   var plays = List<Play>()
   for done, hour in @slots.hours {
@@ -55,6 +67,10 @@ pub fn Rotation.plays_on(self, day: Date) -> List<Play> {
           or (play.hour == hour and place > 0 and play.minute <= @slots.minutes[place - 1])
       }
 
+      prove plays.size == done * @slots.per_hour() + place
+      prove @slots.hours.find_where(it => it == hour) == done
+      prove @slots.minutes.find_where(it => it == minute) == place
+      prove @song_at(day, hour, minute) == @songs[@position_at(day, plays.size)]
       plays.push(Play { hour, minute, position: @position_at(day, plays.size) })
     }
   }

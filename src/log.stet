@@ -17,6 +17,10 @@ pub data DayLog { day: Date, today: Date, hour_now: Hour, entries: List<Entry> }
 
 // With no day, it gives today's.
 export query of_day(_user: User, db: State, now: Now, day: Date?) -> DayLog {
+  claim if succeeds {
+    result.day == (day else db.today(now)) and is_log(result.entries, db, result.day)
+  }
+
   today = db.today(now)
   DayLog {
     day: day else today,
@@ -26,24 +30,72 @@ export query of_day(_user: User, db: State, now: Now, day: Date?) -> DayLog {
   }
 }
 
-fn entries_on(db: State, day: Date) -> List<Entry> {
-  var entries = List<Entry>()
-  for row in db.categories.all() {
-    (id, category) = (row.key(), row.value())
-    rotation = db.rotation_on(id, day) else continue
-    for play in rotation.plays_on(day) {
-      entries.push(Entry {
-        hour: play.hour,
-        minute: play.minute,
-        song: rotation.songs[play.position],
-        category_id: id,
-        category: Label { name: category.name, color: category.color },
-      })
+// Every slot that's on air has an entry with its song, and there are no others. They go in order of
+// time, and no time has two.
+spec fn is_log(entries: [Entry], db: State, day: Date) -> Bool {
+  (every entry in entries { is_scheduled(entry, db, day) })
+    and (every id: Text { has_slots_of(entries, db, id, day) })
+    and if db.is_valid() {
+      every j in 0..entries.size {
+        every i in 0..j {
+          (entries[i].hour, entries[i].minute) < (entries[j].hour, entries[j].minute)
+        }
+      }
+    }
+}
+
+spec fn is_scheduled(entry: Entry, db: State, day: Date) -> Bool {
+  db.song_at(entry.category_id, day, entry.hour, entry.minute) == entry.song
+}
+
+spec fn has_slots_of(entries: [Entry], db: State, id: Text, day: Date) -> Bool {
+  rotation = db.on_air(id, day) else return true
+  every hour in rotation.slots.hours {
+    every minute in rotation.slots.minutes {
+      any entry in entries {
+        entry.category_id == id and entry.hour == hour and entry.minute == minute
+      }
     }
   }
+}
 
+fn entries_on(db: State, day: Date) -> List<Entry> {
+  claim is_log(result, db, day)
+
+  var entries = List<Entry>()
+  ids = db.categories.all().keys()
+  for done, id in ids {
+    invariant every entry in entries { is_scheduled(entry, db, day) }
+    invariant every entry in entries { ids[..done].has(entry.category_id) }
+    invariant every i in 0..done { has_slots_of(entries, db, ids[i], day) }
+    invariant entries.all_distinct(entry => (entry.category_id, entry.hour, entry.minute))
+
+    entries.append(entries_of(db, id, day))
+  }
+
+  prove every id: Text { has_slots_of(entries, db, id, day) }
+  prove if db.is_valid() { entries.all_distinct(entry => (entry.hour, entry.minute)) }
   entries.sort_by(entry => (entry.hour, entry.minute))
+  prove every entry in entries { is_scheduled(entry, db, day) }
+  prove every id: Text { has_slots_of(entries, db, id, day) }
+  prove if db.is_valid() { entries.all_distinct(entry => (entry.hour, entry.minute)) }
   entries
+}
+
+fn entries_of(db: State, id: Text, day: Date) -> List<Entry> {
+  claim every entry in result { entry.category_id == id and is_scheduled(entry, db, day) }
+  claim has_slots_of(result, db, id, day)
+  claim result.all_distinct(entry => (entry.hour, entry.minute))
+
+  category = db.categories.get(id) else return []
+  rotation = db.rotation_on(id, day) else return []
+  rotation.plays_on(day).map(play => Entry {
+    hour: play.hour,
+    minute: play.minute,
+    song: rotation.songs[play.position],
+    category_id: id,
+    category: Label { name: category.name, color: category.color },
+  })
 }
 
 pub fn add_download(edit router: backend.Router) {

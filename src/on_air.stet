@@ -15,6 +15,11 @@ pub fn State.rotation_on(self, id: Str, day: Date) -> Rotation? {
   none
 }
 
+// The song that a category has at a time of day, or none if it has no slot then.
+pub spec fn State.song_at(self, id: Text, day: Date, hour: Int, minute: Int) -> Song? {
+  (try @on_air(id, day)).song_at(day, hour, minute)
+}
+
 pub spec fn State.on_air(self, id: Text, day: Date) -> Rotation? {
   category = try @categories.row(id)
   number = @last_started(id, category.version, day)

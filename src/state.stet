@@ -17,7 +17,7 @@ import ../share/colors { Color }
 import ../share/repeats
 import ../share/rotation { Rotation }
 import ../share/slots { Slots }
-import ../share/songs
+import ../share/songs { Song }
 import ../share/words { Name, Note }
 import ./roles { Role }
 
