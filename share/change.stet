@@ -89,6 +89,7 @@ pub fn Change.applied_to(self, rotation: Rotation, starts: Date) -> Rotation? {
   spec due_at = rotation.position_at(starts, 0)
   spec due_song = rotation.songs[due_at]
   claim if result is some(next) and not @drops.has(due_song) { next.songs[next.first] == due_song }
+  claim if result is some(next) and @fits(rotation.songs) { goes_on_from(rotation, next) }
   claim if result is some(next) {
     every position in due_at..rotation.songs.size {
       if @successor(rotation.songs, position) is some(song)
@@ -174,10 +175,18 @@ spec fn Change.moved(self, order: [Song], position: Int) -> Int {
   position - max(0, @dropped_before(order, position) - @adds.size)
 }
 
+// If `next` still has the song that was due when it takes over, it opens with that.
+pub spec fn goes_on_from(previous: Rotation, next: Rotation) -> Bool {
+  opaque
+  due = previous.opener(next.starts)
+  if next.songs.has(due) { next.opener(next.starts) == due }
+}
+
 // The same songs go on from the one that was due next, in other slots.
 pub fn with_slots(rotation: Rotation, slots: Slots, starts: Date) -> Rotation {
   claim result.songs == rotation.songs and result.slots == slots and result.starts == starts
   claim result.position_at(starts, 0) == rotation.position_at(starts, 0)
+  claim goes_on_from(rotation, result)
 
   Rotation { slots, songs: rotation.songs, starts, first: rotation.position_at(starts, 0) }
 }

@@ -82,7 +82,10 @@ spec fn is_earlier(a: Play, b: Play) -> Bool {
   a.hour < b.hour or (a.hour == b.hour and a.minute < b.minute)
 }
 
-spec fn Rotation.after(self, position: Int) -> Int {
+// The song in a day's first slot.
+pub spec fn Rotation.opener(self, day: Date) -> Song { @songs[@position_at(day, 0)] }
+
+pub spec fn Rotation.after(self, position: Int) -> Int {
   if position == @songs.size - 1 { 0 } else { position + 1 }
 }
 

@@ -2,8 +2,8 @@
 // mutation prove that it's a step, and the rest follows from that alone. None of this runs.
 part of state
 
-// What one change may do to a category. It adds a version at most, in slots that are free, and
-// whatever it starts or ends does so on `after.last_start`.
+// What one change may do to a category. It adds a version at most, which carries on from the last
+// in slots that are free. Whatever it starts or ends does so on `after.last_start`.
 spec fn is_step(before: State, after: State, id: Text) -> Bool {
   was = before.categories.row(id)
   category = after.categories.row(id) else return was is none
@@ -12,6 +12,10 @@ spec fn is_step(before: State, after: State, id: Text) -> Bool {
     and after.rotation(id, category.version) is some(added)
     and after.last_start == added.starts
     and after.are_free(added.slots, except_id: id)
+    and if was is some(earlier) {
+      before.rotation(id, earlier.version) is some(previous) and goes_on_from(previous, added)
+    }
+
   (was?.version == category.version or is_next_version)
     and (category.ends == was?.ends or (was?.ends is none and category.ends == after.last_start))
     and (if before.last_start is some(last) { after.last_start is some(next) and next >= last })
@@ -23,7 +27,8 @@ spec fn is_step(before: State, after: State, id: Text) -> Bool {
 // ## What's true of all the rows together
 
 pub spec fn State.is_valid(self) -> Bool {
-  (every id: Text { @has_every_version(id) }) and every day: Date { @shares_no_slot(day) }
+  (every id: Text { @has_every_version(id) and @is_in_order(id) })
+    and every day: Date { @shares_no_slot(day) }
 }
 
 // No version is missing, and nothing starts or ends after `last_start`.
@@ -33,6 +38,20 @@ spec fn State.has_every_version(self, id: Text) -> Bool {
   category.version >= 1
     and (if category.ends is some(ends) { ends <= last })
     and every number in 1..=category.version { @has_started(id, number, last) }
+}
+
+spec fn State.is_in_order(self, id: Text) -> Bool {
+  category = @categories.row(id) else return true
+  every number in 2..=category.version { @follows_previous(id, number) }
+}
+
+spec fn State.follows_previous(self, id: Text, number: Int) -> Bool {
+  require number > 1
+
+  @rotation(id, number - 1) is some(previous)
+    and @rotation(id, number) is some(next)
+    and previous.starts <= next.starts
+    and goes_on_from(previous, next)
 }
 
 pub spec fn State.shares_no_slot(self, day: Date) -> Bool {
@@ -56,6 +75,7 @@ pub proof fn stays_valid(before: State, after: State) {
   claim after.is_valid()
 
   prove every id: Text { after.has_every_version(id) } by { keeps_every_version(before, after, id) }
+  prove every id: Text { after.is_in_order(id) } by { stays_in_order(before, after, id) }
   prove every day: Date { after.shares_no_slot(day) } by {
     prove before.shares_no_slot(day)
     prove every id: Text {
@@ -69,6 +89,11 @@ pub proof fn stays_valid(before: State, after: State) {
 proof fn keeps_every_version(before: State, after: State, id: Text) {
   require before.has_every_version(id) and is_step(before, after, id)
   claim after.has_every_version(id)
+}
+
+proof fn stays_in_order(before: State, after: State, id: Text) {
+  require before.has_every_version(id) and before.is_in_order(id) and is_step(before, after, id)
+  claim after.is_in_order(id)
 }
 
 proof fn leaves_earlier_days(before: State, after: State, id: Text, day: Date) {
@@ -107,4 +132,70 @@ proof fn adds_no_clash(before: State, after: State, id: Text, other_id: Text, da
       later_days_have_the_latest(before, other_id, day)
     }
   }
+}
+
+// ## From one day to the next
+
+// A category that plays today plays tomorrow, unless it's retired by then. It opens with the song
+// that follows today's last, however many changes start tomorrow, unless one of those drops it.
+pub proof fn order_carries_on(db: State, id: Text, today: Date, tomorrow: Date, heard: Rotation) {
+  require db.is_valid() and time.days_between(today, tomorrow) == 1
+  require db.on_air(id, today) == heard
+  require if db.categories.row(id)?.ends is some(ends) { tomorrow < ends }
+
+  spec due = heard.songs[heard.after(heard.position_at(today, heard.slots.per_day() - 1))]
+  spec is_kept = every number: Int {
+    if db.rotation(id, number) is some(next) and next.starts == tomorrow { next.songs.has(due) }
+  }
+
+  claim db.on_air(id, tomorrow) is some(next) and if is_kept { next.opener(tomorrow) == due }
+
+  category = db.categories.row(id) else return
+  time.epoch_day_is_monotonic(today, tomorrow)
+  keeps_order(heard, today, heard.slots.per_day() - 1, tomorrow)
+  spec first = db.last_started(id, category.version, today)
+  spec last = db.last_started(id, category.version, tomorrow)
+  prove db.has_started(id, first, tomorrow)
+  prove first <= last
+  if is_kept {
+    opens_with_the_same(db, id, today, tomorrow, first, last, due)
+  }
+}
+
+proof fn opens_with_the_same(
+  db: State,
+  id: Text,
+  today: Date,
+  tomorrow: Date,
+  first: Int,
+  last: Int,
+  due: Song,
+) {
+  require time.days_between(today, tomorrow) == 1
+  require 1 <= first <= last and db.has_started(id, last, tomorrow)
+  require db.rotation(id, first) is some(heard) and heard.opener(tomorrow) == due
+  require every number in first + 1..=last {
+    db.follows_previous(id, number) and not db.has_started(id, number, today)
+  }
+
+  require every number: Int {
+    if db.rotation(id, number) is some(next) and next.starts == tomorrow { next.songs.has(due) }
+  }
+
+  claim db.rotation(id, last) is some(next) and next.opener(tomorrow) == due
+  decreases last
+
+  if last == first { return }
+  prove db.follows_previous(id, last) and not db.has_started(id, last, today)
+  next = db.rotation(id, last) else return
+  no_day_between(today, next.starts, tomorrow)
+  opens_with_the_same(db, id, today, tomorrow, first, last - 1, due)
+}
+
+proof fn no_day_between(today: Date, day: Date, tomorrow: Date) {
+  require time.days_between(today, tomorrow) == 1 and today < day <= tomorrow
+  claim day == tomorrow
+
+  time.epoch_day_is_monotonic(today, day)
+  time.epoch_day_is_monotonic(day, tomorrow)
 }

@@ -12,10 +12,10 @@ import zone
 import server/members
 import server/saved_state
 import server/store
-import ../share/change { Change, with_slots }
+import ../share/change { Change, goes_on_from, with_slots }
 import ../share/colors { Color }
 import ../share/repeats
-import ../share/rotation { Rotation }
+import ../share/rotation { Rotation, keeps_order }
 import ../share/slots { Slots }
 import ../share/songs { Song }
 import ../share/words { Name, Note }
