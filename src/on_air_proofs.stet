@@ -199,3 +199,49 @@ proof fn no_day_between(today: Date, day: Date, tomorrow: Date) {
   time.epoch_day_is_monotonic(today, day)
   time.epoch_day_is_monotonic(day, tomorrow)
 }
+
+// ## The past
+
+// A day has begun if it's today or earlier, or if it had before the time zone was last changed.
+// `today` is by the zone that the station has now.
+spec fn State.has_begun(self, day: Date, today: Date) -> Bool {
+  day <= today or (@last_start is some(last) and day < last)
+}
+
+// A change starts and ends nothing on a day that has begun.
+spec fn spares_the_past(before: State, after: State, today: Date) -> Bool {
+  (after.last_start is some(first) and not before.has_begun(first, today)) or every id: Text {
+    after.categories.row(id)?.version == before.categories.row(id)?.version
+      and after.categories.row(id)?.ends == before.categories.row(id)?.ends
+  }
+}
+
+pub proof fn a_day_that_has_begun_stays(before: State, after: State, today: Date, day: Date) {
+  require before.is_valid() and before.has_begun(day, today)
+  require (every id: Text { is_step(before, after, id) }) and spares_the_past(before, after, today)
+  claim every id: Text { after.on_air(id, day) == before.on_air(id, day) }
+
+  prove every id: Text { after.on_air(id, day) == before.on_air(id, day) } by {
+    if after.last_start is some(first) and day < first {
+      leaves_earlier_days(before, after, id, day)
+    } else {
+      leaves_every_day(before, after, id, day)
+    }
+  }
+}
+
+// No change undoes a day's beginning, once the station has had a category. So the proof above
+// covers every later change too, as long as the server's clock isn't set back.
+pub proof fn no_day_begins_twice(before: State, after: State, now: Moment, day: Date) {
+  require before.last_start is some(last) and after.last_start is some(next) and next >= last
+  require no_day_is_reopened(before, after, before.today(now))
+  require before.has_begun(day, before.today(now))
+  claim after.has_begun(day, after.today(now))
+}
+
+proof fn leaves_every_day(before: State, after: State, id: Text, day: Date) {
+  require before.has_every_version(id) and is_step(before, after, id)
+  require after.categories.row(id)?.version == before.categories.row(id)?.version
+  require after.categories.row(id)?.ends == before.categories.row(id)?.ends
+  claim after.on_air(id, day) == before.on_air(id, day)
+}

@@ -38,7 +38,7 @@ fn versions_are_in_turn(before: State, after: State) -> Bool {
 
 // So a day's plays can't change once that day has begun, and changes take effect in the order in
 // which they were made.
-fn changes_start_after_today(before: State, after: State, now: Moment) -> Bool {
+fn changes_start_after_today(before: State, after: State, today: Date) -> Bool {
   if before.last_start is some(last)
       and (after.last_start is none or (after.last_start else last) < last) {
     return false
@@ -47,24 +47,24 @@ fn changes_start_after_today(before: State, after: State, now: Moment) -> Bool {
   after.versions.all_new_values(
     before.versions,
     version => version.rotation.starts,
-    day => is_open_day(before, after, day, now),
+    day => is_open_day(before, after, day, today),
   )
     and after.categories.all_changes(before.categories, (_, old_category, category) => {
       if old_category?.ends is not none { return false }  // A retired category stays as it is.
       ends = category?.ends else return true
-      is_open_day(before, after, ends, now)
+      is_open_day(before, after, ends, today)
     })
 }
 
-fn is_open_day(before: State, after: State, day: Date, now: Moment) -> Bool {
-  day > before.today(now) and day >= (before.last_start else day) and after.last_start == day
+fn is_open_day(before: State, after: State, day: Date, today: Date) -> Bool {
+  day > today and day >= (before.last_start else day) and after.last_start == day
 }
 
 // A station that has never had a category has no plays to keep.
-fn no_day_is_reopened(before: State, after: State, now: Moment) -> Bool {
+fn no_day_is_reopened(before: State, after: State, today: Date) -> Bool {
   after.station.zone == before.station.zone
     or before.last_start is none
-    or (after.last_start is some(last) and last > before.today(now))
+    or (after.last_start is some(last) and last > today)
 }
 
 fn slots_are_unshared(before: State, after: State) -> Bool {

@@ -159,12 +159,13 @@ pub State is saved_state.Stored {
       tx.keeps_rule("versions are only added, in turn", versions_are_in_turn(before, after))
     proved require kept_history
 
+    today = before.today(tx.now)
     kept_past =
-      tx.keeps_rule("a change starts after today", changes_start_after_today(before, after, tx.now))
+      tx.keeps_rule("a change starts after today", changes_start_after_today(before, after, today))
     proved require kept_past
 
     kept_days =
-      tx.keeps_rule("a new time zone reopens no day", no_day_is_reopened(before, after, tx.now))
+      tx.keeps_rule("a new time zone reopens no day", no_day_is_reopened(before, after, today))
     proved require kept_days
 
     kept_slots = tx.keeps_rule("no two categories share a slot", slots_are_unshared(before, after))
@@ -198,9 +199,10 @@ pub State is saved_state.Stored {
       tx.keeps_rule("every step is on the record", steps_are_recorded(before, after, tx))
     proved require kept_record
 
-    // This is proved and never runs. Only the tests that break a rule on purpose can skip it.
+    // These are proved and never run. Only the tests that break a rule on purpose can skip them.
     if not tx.skips_proof {
       proved require every id: Text { is_step(before, after, id) }
+      proved require spares_the_past(before, after, today)
     }
   }
 
