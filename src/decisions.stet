@@ -2,6 +2,7 @@
 import calls { Seen }
 import time { Date }
 import server/backend { Tx, User }
+import ../share/rotation { Rotation }
 import ../share/words { Note }
 import ./proposals
 import ./publishing
@@ -13,6 +14,27 @@ pub data Projected { number: Int, revision: Int, version: Int, starts: Date }
 
 pub fn projected(number: Int, proposal: Proposal, starts: Date) -> Projected {
   Projected { number, revision: proposal.revision, version: proposal.projected_on, starts }
+}
+
+// Whether a proposal is open, was projected on its category as it is now, and still fits that.
+pub spec fn is_ready(db: State, number: Int) -> Bool {
+  db.saved_proposal(number) is some(proposal)
+    and proposal.status is :waiting | :returned
+    and db.categories.row(proposal.category_id) is some(category)
+    and category.ends is none
+    and category.version == proposal.projected_on
+    and db.rotation(proposal.category_id, category.version) is some(current)
+    and proposal.change.fits(current.songs)
+}
+
+// Whether `seen` names a proposal as it is now, and `after` is what that makes of the category
+// `id`.
+pub spec fn stands_for(db: State, seen: Projected, id: Text, after: Rotation) -> Bool {
+  db.saved_proposal(seen.number) is some(proposal)
+    and seen == projected(seen.number, proposal, after.starts)
+    and proposal.category_id == id
+    and db.rotation(id, seen.version) is some(before)
+    and proposal.change.applied_to(before, seen.starts) == after
 }
 
 // Draws the proposal's projection from the category as it is now.
@@ -31,6 +53,14 @@ export mutation approve(
   seen: Seen<Projected>,
   waiver: Note?,
 ) {
+  // What goes on air is what `seen` stands for.
+  claim if succeeds and (old db).is_valid() {
+    is_ready(old db, seen.value.number)
+      and (old db).saved_proposal(seen.value.number) is some(proposal)
+      and db.on_air(proposal.category_id, seen.value.starts) is some(after)
+      and stands_for(old db, seen.value, proposal.category_id, after)
+  }
+
   number = seen.value.number
   saved = db.proposal_for(tx, number, :approve)
   (id, category) = (saved.category_id, db.category_to_change(saved.category_id))

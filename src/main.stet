@@ -11,6 +11,7 @@ import server/config
 import server/earlier_pages
 import server/http
 import server/saved_state
+import ./approval_proofs  // so that it's proved with the program
 import ./people
 import ./routes
 import ./state { database }

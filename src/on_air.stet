@@ -41,6 +41,6 @@ spec fn State.has_started(self, id: Text, number: Int, day: Date) -> Bool {
   @rotation(id, number) is some(rotation) and rotation.starts <= day
 }
 
-spec fn State.rotation(self, id: Text, number: Int) -> Rotation? {
+pub spec fn State.rotation(self, id: Text, number: Int) -> Rotation? {
   @versions.row((id, number))?.rotation
 }

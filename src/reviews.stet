@@ -48,6 +48,19 @@ pub data Review {
 }
 
 export query one(user: User, db: State, now: Now, number: Int) -> Review {
+  claim if succeeds {
+    db.saved_proposal(number) is some(proposal)
+      and result.projected == decisions.projected(number, proposal, result.projected.starts)
+      and result.summary.category_id == proposal.category_id
+  }
+
+  // Whenever it could be approved, it's shown with the rotation that `projected` stands for.
+  claim if succeeds and decisions.is_ready(db, number) {
+    result.outcome is :projection(sides)
+      and db.rotation(result.summary.category_id, result.projected.version) == sides.before
+      and decisions.stands_for(db, result.projected, result.summary.category_id, sides.after)
+  }
+
   reader = planner(user.id, user.role)
   proposal = db.proposal(reader, number)
   (id, starts) = (proposal.category_id, db.next_start(now))

@@ -4,6 +4,7 @@ part access
 part on_air
 part on_air_proofs
 part rules
+part succession
 
 import calls
 import time { Date }
@@ -203,6 +204,8 @@ pub State is saved_state.Stored {
     if not tx.skips_proof {
       proved require every id: Text { is_step(before, after, id) }
       proved require spares_the_past(before, after, today)
+      proved require after.comes_after(before)
+      proved require if before.projects_on_saved_versions() { after.projects_on_saved_versions() }
     }
   }
 
