@@ -48,5 +48,6 @@
   returned or withdrawn.
 - If a new time zone sets the date back, a change still never starts before an earlier one, or on a
   day that had begun in the old zone. Until the first category is set up, only the new zone counts.
-- History shows people and categories under the names that they have now.
+- History shows people and categories under the names that they have now. It gives a presenter no
+  proposal's number, since the gaps would count those that weren't approved.
 - The suggested sizes are the nearest smaller and larger ones with no daily or near repeats.

@@ -44,6 +44,12 @@ pub fn planner(user_id: Str, rank: Int) -> Planner {
   Planner { id: user_id, role: roles.with_rank(rank) }
 }
 
+// For what everyone may read, but a planner sees more of.
+pub fn planner_if_any(user_id: Str, rank: Int) -> Planner? {
+  role = roles.with_rank(rank)
+  if may(role, :see_proposals) { Planner { id: user_id, role } } else { none }
+}
+
 pub fn State.proposal(self, _planner: Planner, number: Int) -> Proposal {
   @proposals.get(number) else fail calls.not_found("There's no such change.")
 }

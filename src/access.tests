@@ -1,6 +1,6 @@
 import calls { Seen }
 import server/access_test { Customer }
-import server/scenarios { TestClient, anonymous }
+import server/scenarios { Reply, TestClient, anonymous }
 import server/two_worlds
 import ../share/change { change_of }
 import ../share/slots { Minutes, Slots }
@@ -45,17 +45,45 @@ test "only a director can tell what a member's email address is" with scenarios 
   })
 }
 
-test "a presenter can't tell what has been proposed" with scenarios {
+// All that can be done with a proposal, short of approving it.
+type Secret = sending | revising | commenting | refreshing | returning | withdrawing
+
+fn do_secretly(desk: Desk, secret: Secret, number: Int) -> Reply {
+  match secret {
+    :sending => desk.sam.post_call(
+      Server.proposals.send(desk.power, Seen.of(Basis { version: 2 }), change_of("Q"), "Secret")
+    )
+    :revising => desk.sam.post_call(
+      Server.proposals.revise(
+        number,
+        Seen.of(Basis { version: 2, revision: 1 }),
+        change_of("Q"),
+        "Secret",
+      )
+    )
+    :commenting => desk.sam.post_call(Server.proposals.comment(number, "Secret"))
+    :refreshing => desk.di.post_call(Server.decisions.refresh(number))
+    :returning => desk.di.post_call(Server.decisions.send_back(number, Seen.of(1), "Secret"))
+    :withdrawing => desk.sam.post_call(Server.proposals.withdraw(number, Seen.of(1)))
+  }
+}
+
+test "a presenter can't tell what has been proposed, or what has become of it" with scenarios {
   set_time_limit(5m)
+  secret = each(Secret.all)
   two_worlds.run(play, worlds => {
     (desk, pat) = (open_desk(), joined("pat"))
-    sending =
-      Server.proposals.send(desk.power, Seen.of(Basis { version: 1 }), change_of("X"), "Secret")
+    overtaken = desk.propose("W")
+    desk.di.send(approval(desk.propose("XY")))
     _ = worlds.secretly(
       owner: desk.sam,
       outsiders: [pat, anonymous()],
-      () => desk.sam.post_call(sending),
+      () => do_secretly(desk, secret, overtaken),
     )
+
+    // A presenter sees what these do, and their numbers and ids mustn't count what came between.
+    desk.di.send(approval(desk.propose("Z", drops: "A"), version: 2))
+    _ = add_category(desk.di, name: "Gold", minutes: [15])
     try_setting_up(pat)
   })
 }

@@ -5,7 +5,11 @@ import ../share/change { Change }
 import ../share/slots { Slots }
 import ../share/songs { Song }
 import ./account
-import ./state { Cause, State }
+import ./state { Planner, State, planner_if_any }
+
+// Only a planner is told a proposal's number, since the gaps would count those that weren't
+// approved.
+pub type Cause = set_up | new_slots | proposal(Int?)
 
 // A version, by how it differs from the one before.
 pub data Entry {
@@ -19,27 +23,31 @@ pub data Entry {
   director: Text,
 }
 
-export query of_category(_user: User, db: State, id: Text) -> List<Entry> {
-  entries_after(db, id, 0)
+export query of_category(user: User, db: State, id: Text) -> List<Entry> {
+  entries_after(db, planner_if_any(user.id, user.role), id, 0)
 }
 
 // Gives the newest first.
-pub fn entries_after(db: State, id: Str, version: Int) -> List<Entry> {
+pub fn entries_after(db: State, reader: Planner?, id: Str, version: Int) -> List<Entry> {
   var entries = List<Entry>()
   for number in reverse version + 1..=db.category(id).version {
-    entries.push(entry(db, id, number))
+    entries.push(entry(db, reader, id, number))
   }
 
   entries
 }
 
-fn entry(db: State, id: Str, number: Int) -> Entry {
+fn entry(db: State, reader: Planner?, id: Str, number: Int) -> Entry {
   saved = db.version(id, number)
   songs = saved.rotation.songs
   earlier = if number > 1 { db.version(id, number - 1).rotation.songs } else { songs }
   Entry {
     version: number,
-    cause: saved.cause,
+    cause: match saved.cause {
+      :set_up => :set_up
+      :new_slots => :new_slots
+      :proposal(approved) => :proposal(reader.map(_ => approved))
+    },
     change: Change { adds: without(songs, earlier), drops: without(earlier, songs) },
     slots: saved.rotation.slots,
     size: songs.size,

@@ -19,7 +19,9 @@ test "a category's history has each approved change and its waiver, newest first
       "Add “X” and “Y”, drop “B”",
       "Set up with 48 slots a day, at :00 :30, every hour",
     ]
-    expect tab.texts(css(".history small"))[1] == "6 songs from Tue, Mar 2 · di · Change 1"
+    expect tab.texts(css(".history small"))[1] == "6 songs from Tue, Mar 2 · di"
     expect tab.texts(css(".history .written")) == ["Waiver: Launch week"]
+    expect desk.sam.open_tab("/categories/{desk.power}").texts(css(".history small"))[1]
+      == "6 songs from Tue, Mar 2 · di · Change 1"
   })
 }

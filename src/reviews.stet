@@ -7,9 +7,8 @@ import ../share/rotation { Rotation }
 import ./account
 import ./decisions { Projected }
 import ./history
-import ./roles
 import ./setup { Label }
-import ./state { Move, Planner, Proposal, State, Status, Step, planner }
+import ./state { Move, Planner, Proposal, State, Status, Step, planner, planner_if_any }
 
 // `verdict` is on the category as the change left it, or would leave it now. It's none if the
 // change has been withdrawn, or no longer fits.
@@ -72,7 +71,7 @@ export query one(user: User, db: State, now: Now, number: Int) -> Review {
     reason: proposal.reason,
     projected: decisions.projected(number, proposal, starts),
     outcome: if summary.is_stale and moves.has(:refresh) {
-      :needs_refresh(history.entries_after(db, id, proposal.projected_on))
+      :needs_refresh(history.entries_after(db, reader, id, proposal.projected_on))
     } else {
       outcome_of(db, proposal, starts)
     },
@@ -99,8 +98,7 @@ export query all(user: User, db: State, now: Now) -> List<Summary> {
 
 // Gives the oldest first. Every screen asks for these, so a presenter just gets none.
 export query open(user: User, db: State, now: Now) -> List<Summary> {
-  if not state.may(roles.with_rank(user.role), :see_proposals) { return [] }
-  reader = planner(user.id, user.role)
+  reader = planner_if_any(user.id, user.role) else return []
   summarize_each(db, reader, db.open_numbers(reader), now)
 }
 

@@ -28,7 +28,7 @@ view HistoryRow(entry: Entry) {
       </strong>
       <small>
         "{songs_text(entry.size)} from {day_name(entry.starts)} · {entry.director}"
-        if entry.cause is :proposal(number) { " · Change {number}" }
+        if entry.cause is :proposal(some(number)) { " · Change {number}" }
       </small>
       if entry.waiver is some(waiver) { <p class="written">"Waiver: {waiver}"</p> }
     </div>
