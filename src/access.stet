@@ -50,6 +50,11 @@ pub fn planner_if_any(user_id: Str, rank: Int) -> Planner? {
   if may(role, :see_proposals) { Planner { id: user_id, role } } else { none }
 }
 
+// Whether two States are the same, apart from their proposals and the histories of those.
+pub spec fn State.differs_only_in_proposals(self, other: State) -> Bool {
+  identical(self, State { ..other, proposals: @proposals, events: @events })
+}
+
 pub fn State.proposal(self, _planner: Planner, number: Int) -> Proposal {
   @proposals.get(number) else fail calls.not_found("There's no such change.")
 }

@@ -106,7 +106,7 @@ fn download(_caller: SignedIn<Text>, request: Request, day: Date) -> http.Respon
   database.read(request, db => sheets.download("plays-{day}.csv", sheet_for(db, day)))
 }
 
-fn sheet_for(db: State, day: Date) -> csv.Writer {
+pub fn sheet_for(db: State, day: Date) -> csv.Writer {
   var sheet = csv.Writer.for_people(',', [:general, :general, :words, :words, :words])
   sheet.write_row(["Date", "Time", "Artist", "Title", "Category"])
   for entry in entries_on(db, day) {

@@ -13,6 +13,7 @@ import server/http
 import server/saved_state
 import ./approval_proofs  // so that it's proved with the program
 import ./people
+import ./privacy_proofs  // so that it's proved with the program
 import ./routes
 import ./state { database }
 
