@@ -1,0 +1,88 @@
+// A plain model of the station, written from NOTES.md. It plays each day one slot at a time, and
+// keeps what it played. It mustn't call the arithmetic in share/, which it's there to check.
+import ../share/slots { Slots }
+
+// `due` is the place of the song that will open the first day that hasn't begun.
+pub data Wheel {
+  slots: Slots,
+  titles: List<Text>,
+  due: Int = 0,
+  version: Int = 1,
+  is_retired: Bool = false,
+}
+
+pub data Spin { hour: Int, minute: Int, title: Text }
+
+pub fn Wheel.play_day(edit self) -> List<Spin> {
+  var spins = List<Spin>()
+  for hour in @slots.hours {
+    for minute in @slots.minutes {
+      spins.push(Spin { hour, minute, title: @titles[@due] })
+      @due = (@due + 1) % @titles.size
+    }
+  }
+
+  spins
+}
+
+pub fn Wheel.repeats_daily(self) -> Bool {
+  var wheel = copy self
+  var survivors = wheel.play_day()
+  for _ in 1..14 {
+    spins = wheel.play_day()
+    survivors.retain(first => spins.any(it => it.hour == first.hour and it.title == first.title))
+  }
+
+  not survivors.is_empty()
+}
+
+// Gives none if the change doesn't fit.
+pub fn Wheel.changed(self, adds: [Text], drops: [Text]) -> Wheel? {
+  if adds.is_empty() and drops.is_empty() { return none }
+  if adds.any(title => @titles.has(title)) or drops.any(title => not @titles.has(title)) {
+    return none
+  }
+
+  var unplaced = adds.reversed(), places = List<Text?>()
+  for title in @titles {
+    places.push(if drops.has(title) { unplaced.pop() } else { title })
+  }
+
+  titles = places.filter_map(place => place) + unplaced.reversed()
+  if titles.is_empty() { return none }
+  due = places[..@due].count(place => place is not none) % titles.size
+  Wheel { ..self, titles, due, version: @version + 1 }
+}
+
+// `logs` has each day that has begun, from March 1. `hour` counts from that day's start in UTC.
+pub data Station {
+  wheels: List<Wheel>,
+  logs: List<List<Spin>> = [[]],
+  hour: Int = 9,
+  hours_ahead: Int = 0,
+}
+
+pub fn Station.begin_day(edit self) {
+  var log = List<Spin>()
+  for edit wheel in @wheels {
+    if not wheel.is_retired { log.append(wheel.play_day()) }
+  }
+
+  @logs.push(log.sorted_by(spin => (spin.hour, spin.minute)))
+}
+
+pub fn Station.catch_up(edit self) {
+  while 24 * @logs.size <= @hour + @hours_ahead { @begin_day() }
+}
+
+pub fn Station.is_taken(self, slots: Slots, except: Int? = none) -> Bool {
+  for index, wheel in @wheels {
+    if index == except or wheel.is_retired { continue }
+    shares_an_hour = wheel.slots.hours.any(hour => slots.hours.has(hour))
+    if shares_an_hour and wheel.slots.minutes.any(minute => slots.minutes.has(minute)) {
+      return true
+    }
+  }
+
+  false
+}
