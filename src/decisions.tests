@@ -118,7 +118,7 @@ test "yesterday's projection can't be approved" {
   })
 }
 
-test "a scheduler who becomes a director can't approve their own change" {
+test "a scheduler who becomes a director can't approve their own change, or revise it" {
   play(() => {
     desk = open_desk()
     number = desk.propose("XY")
@@ -126,6 +126,8 @@ test "a scheduler who becomes a director can't approve their own change" {
       else panic("not listed")
     desk.di.send(Server.people.set_role(sam.id, :director))
     expect desk.sam.send(approval(number)) fails e and e.message.contains("your own")
+    expect desk.revise(number, "Z") fails e
+      and e.message == "Only a scheduler can propose a change."
   })
 }
 

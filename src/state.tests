@@ -72,6 +72,12 @@ test "only a director changes the station or a category" {
   expect broken_by_director(db => force(edit db, "gold", 1, version_of(gold()))) == ""
   expect broken_by("di", :scheduler, db => force(edit db, "gold", 1, version_of(gold()))) == rule
   expect broken_by("sam", :scheduler, db => db.station.zone = "Europe/Oslo") == rule
+  expect broken_by("sam", :scheduler, db => db.last_start = march(9)) == rule
+  expect broken_by("sam", :scheduler, db => db.versions.put(("gold", 1), version_of(gold())))
+    == rule
+  expect broken_by("sam", :scheduler, db => {
+    _ = db.categories.update("power", it => it.name = "Mine")
+  }) == rule
 }
 
 test "daily repeats have a director's waiver" {
@@ -91,6 +97,17 @@ test "versions are only added, in turn" {
     == rule
 }
 
+test "a category always points at its newest version" {
+  rule = "versions are only added, in turn"
+  expect broken_by_director(db => db.versions.put(("power", 2), version_of(gold()))) == rule
+
+  var changed = sample_state()
+  force_approval(edit changed)
+  expect broken_by("di", :director, changed, db => {
+    _ = db.categories.update("power", it => it.version = 1)
+  }) == rule
+}
+
 test "a change starts after today" {
   rule = "a change starts after today"
   expect broken_by_director(db => db.last_start = each(none, Date.of(2027, 2, 28))) == rule
@@ -99,6 +116,12 @@ test "a change starts after today" {
   expect broken_by_director(db => {
     _ = db.categories.update("power", it => it.ends = day)
     db.last_start = day
+  }) == rule
+
+  // A later change could overtake this one.
+  expect broken_by_director(db => {
+    force(edit db, "gold", 1, version_of(gold(starts: march(7))))
+    db.last_start = march(6)
   }) == rule
 }
 
@@ -133,9 +156,22 @@ test "no category has a song twice" {
   expect broken_by_director(db => force(edit db, "gold", 1, version_of(doubled))) == rule
 }
 
+// The same, with another status for Sam's first proposal.
+fn sample_with(status: Status) -> State {
+  var db = sample_state()
+  db.proposals.put(1, Proposal { ..sams_proposal(), status })
+  db
+}
+
 // Saves a proposal, and a line in its history.
-fn broken_by_saving(user_id: Str, role: Role, number: Int, proposal: Proposal) -> Text {
-  broken_by(user_id, role, db => {
+fn broken_by_saving(
+  user_id: Str,
+  role: Role,
+  number: Int,
+  proposal: Proposal,
+  before: State = sample_state(),
+) -> Text {
+  broken_by(user_id, role, before, db => {
     db.proposals.put(number, proposal)
     db.events.put((number, 2), event_by(user_id))
   })
@@ -161,9 +197,30 @@ test "only its author writes or withdraws a proposal" {
   expect broken_by("sam", :scheduler, db => db.proposals.remove(1)) == rule
 }
 
+test "its author can only send it to wait, as its next revision, and while they're a scheduler" {
+  rule = "only its author writes or withdraws a proposal"
+  revised = Proposal { ..sams_proposal(), change: change_of("Y"), revision: 2 }
+  for slip in [
+    Proposal { ..revised, revision: 1 },
+    Proposal { ..revised, revision: 0 },
+    Proposal { ..revised, status: :approved },
+    Proposal { ..revised, category_id: "gold" },
+  ] {
+    expect broken_by_saving("sam", :scheduler, 1, slip) == rule
+  }
+
+  expect broken_by_saving("sam", :director, 1, revised) == rule
+  expect broken_by_saving("sam", :scheduler, 3, sams_proposal()) == ""
+  expect broken_by_saving("sam", :scheduler, 3, Proposal { ..sams_proposal(), status: :returned })
+    == rule
+}
+
 test "an approved or withdrawn proposal is final" {
-  expect broken_by_saving("sam", :scheduler, 2, sams_proposal())
-    == "an approved or withdrawn proposal is final"
+  rule = "an approved or withdrawn proposal is final"
+  expect broken_by_saving("sam", :scheduler, 2, sams_proposal()) == rule
+  revised = Proposal { ..sams_proposal(), revision: 2 }
+  expect broken_by_saving("sam", :scheduler, 1, revised, sample_with(:returned)) == ""
+  expect broken_by_saving("sam", :scheduler, 1, revised, sample_with(:approved)) == rule
 }
 
 test "every step is on the record" {
@@ -191,6 +248,7 @@ test "only a director decides, and not on their own change" {
   expect broken_by_saving("di", :director, 1, decided) == ""
   expect broken_by_saving(each("sam", "sue"), :scheduler, 1, decided) == rule
   expect broken_by("sam", :director, db => force_approval(edit db, "sam")) == rule
+  expect broken_by_saving("di", :director, 1, sams_proposal(), sample_with(:returned)) == rule
 }
 
 test "an approval rests on a fresh projection" {
@@ -212,6 +270,49 @@ test "songs change only as approved" {
   expect broken_by_director(db => force_approval(edit db, change: change_of("Y", "1"))) == rule
   unapproved = version_of(gold(size: 7), each(:set_up, :new_slots, :proposal(1), :proposal(2)))
   expect broken_by_director(db => force(edit db, "power", 2, unapproved)) == rule
+}
+
+fn move_power(edit db: State, first: Int) {
+  moved = Rotation { ..gold(), first }
+  force(edit db, "power", 2, version_of(moved, :new_slots))
+}
+
+test "new slots carry on from the song that was due, and approve nothing" {
+  // Five days of 48 slots bring five songs back to the first.
+  expect broken_by_director(db => move_power(edit db, first: 0)) == ""
+  expect broken_by_director(db => move_power(edit db, first: 1)) == "songs change only as approved"
+  expect broken_by_director(db => {
+    move_power(edit db, first: 0)
+    db.proposals.put(1, Proposal { ..sams_proposal(), status: :approved })
+    db.events.put((1, 2), event_by("di"))
+  }) == "an approval rests on a fresh projection"
+}
+
+// What Sam's proposal would make of a category.
+fn applied(db: State, id: Str) -> Version {
+  rotation =
+    sams_proposal().change.applied_to(db.version(id, 1).rotation, march(6)) else panic("it applies")
+  version_of(rotation, :proposal(1))
+}
+
+test "a proposal goes on air once, in its own category, and as it's approved" {
+  rule = "songs change only as approved"
+  before = sample_with(each(:waiting, :approved))
+  expect broken_by(
+    "di",
+    :director,
+    before,
+    db => force(edit db, "power", 2, applied(before, "power")),
+  ) == rule
+  expect broken_by_director(db => force(edit db, "gold", 1, version_of(gold(), :proposal(1))))
+    == rule
+
+  var with_gold = sample_state()
+  force(edit with_gold, "gold", 1, version_of(gold()))
+  expect broken_by("di", :director, with_gold, db => {
+    force_approval(edit db)
+    force(edit db, "gold", 2, applied(with_gold, "gold"))
+  }) == rule
 }
 
 test "a change that doesn't fit isn't applied, even as it was written" {
