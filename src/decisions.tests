@@ -2,12 +2,13 @@ import calls { ExportCall }
 import tasks
 import test_tabs { css }
 import server/scenarios { becomes_true, wait }
+import ../share/change { change_of }
 import ../share/rotation { march }
 import ./account { joined }
 import ./categories
 import ./main { play }
 import ./people { invited }
-import ./proposals { Desk, add_song, open_desk }
+import ./proposals { Basis, Desk, add_song, open_desk }
 
 with scenarios
 
@@ -139,6 +140,24 @@ test "of three directors who approve different changes at once, only one succeed
     simulate(only: [], () => {
       replies = tasks.map_index(3, i => directors[i].post_call(approval(numbers[i])))
       expect replies.count(reply => reply.status() < 300) == 1 and order_of(desk).size == 7
+    })
+  })
+}
+
+test "of an approval and a revision at once, only one succeeds, and nothing unseen goes on air" {
+  play(() => {
+    desk = open_desk()
+    number = desk.propose("XY")
+    seen = Seen.of(Basis { version: 1, revision: 1 })
+    revising = Server.proposals.revise(number, seen, change_of("VW"), "Second thoughts")
+    simulate(only: [], () => {
+      replies = tasks.map_index(2, i => {
+        if i == 0 { desk.di.post_call(approval(number)) } else { desk.sam.post_call(revising) }
+      })
+
+      (is_approved, is_revised) = (replies[0].status() < 300, replies[1].status() < 300)
+      expect is_approved != is_revised
+      expect order_of(desk) == if is_approved { "ABCDEXY" } else { "ABCDE" }
     })
   })
 }

@@ -1,9 +1,10 @@
 import calls { Seen }
+import tasks
 import test_tabs { css }
 import server/scenarios { TestClient, anonymous, kill, start, wait }
-import ../share/rotation { march }
+import ../share/rotation { lettered, march }
 import ../share/slots { Slots }
-import ./account { joined }
+import ./account { joined, signed_in }
 import ./decisions { approval }
 import ./main { play }
 import ./proposals { open_desk }
@@ -65,6 +66,27 @@ test "slots pass from one category to another with one song in each" {
     expect titles(desk.sam, 2).size == 48
     expect titles(desk.sam, 3).size == 49 and titles(desk.sam, 3).starts_with("VWDXY")
     expect titles(desk.sam, 4) == "E"
+  })
+}
+
+test "of two directors who take the same free slot at once, only one gets it" {
+  play(() => {
+    (desk, other) = (open_desk(), signed_in("admin"))
+    slot = Slots { hours: [6], minutes: [15] }
+    moving = Server.setup.move_slots(desk.power, Seen.of(1), slot, none)
+    adding = Server.setup.add(Label { name: "Gold", color: :blue }, slot, lettered("XYZ"), none)
+    simulate(only: [], () => {
+      replies = tasks.map_index(2, i => if i == 0 {
+        desk.di.post_call(moving)
+      } else {
+        other.post_call(adding)
+      })
+
+      (has_moved, is_added) = (replies[0].status() < 300, replies[1].status() < 300)
+      entries = desk.sam.send(Server.log.of_day(march(2))).entries.filter(it => it.minute == 15)
+      expect has_moved != is_added
+      expect entries.map(it => it.song.title) == [if has_moved { "A" } else { "X" }]
+    })
   })
 }
 
