@@ -59,8 +59,6 @@ pub fn Rotation.plays_on(self, day: Date) -> List<Play> {
 
   var plays = List<Play>()
   for done, hour in @slots.hours {
-    invariant every play in plays { done > 0 and play.hour <= @slots.hours[done - 1] }
-
     for place, minute in @slots.minutes {
       invariant every play in plays {
         play.hour < hour
@@ -70,7 +68,6 @@ pub fn Rotation.plays_on(self, day: Date) -> List<Play> {
       prove plays.size == done * @slots.per_hour() + place
       prove @slots.hours.find_where(it => it == hour) == done
       prove @slots.minutes.find_where(it => it == minute) == place
-      prove @song_at(day, hour, minute) == @songs[@position_at(day, plays.size)]
       plays.push(Play { hour, minute, position: @position_at(day, plays.size) })
     }
   }

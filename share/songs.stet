@@ -23,7 +23,6 @@ pub fn first_duplicate(songs: [Song]) -> Song? {
 
   var seen = Set<Text>()
   for done, song in songs {
-    invariant are_distinct(songs[..done])
     invariant every key: Text {
       seen.has(key) == any i in 0..done { songs[i].key() == key }
     }

@@ -76,9 +76,6 @@ fn entries_on(db: State, day: Date) -> List<Entry> {
   prove every id: Text { has_slots_of(entries, db, id, day) }
   prove if db.is_valid() { entries.all_distinct(entry => (entry.hour, entry.minute)) }
   entries.sort_by(entry => (entry.hour, entry.minute))
-  prove every entry in entries { is_scheduled(entry, db, day) }
-  prove every id: Text { has_slots_of(entries, db, id, day) }
-  prove if db.is_valid() { entries.all_distinct(entry => (entry.hour, entry.minute)) }
   entries
 }
 

@@ -74,10 +74,9 @@ pub proof fn stays_valid(before: State, after: State) {
   require before.is_valid() and every id: Text { is_step(before, after, id) }
   claim after.is_valid()
 
-  prove every id: Text { after.has_every_version(id) } by { keeps_every_version(before, after, id) }
-  prove every id: Text { after.is_in_order(id) } by { stays_in_order(before, after, id) }
+  // A day before `last_start` is as it was, and a later one has the latest versions, which are
+  // apart.
   prove every day: Date { after.shares_no_slot(day) } by {
-    prove before.shares_no_slot(day)
     prove every id: Text {
       every other_id: Text { not after.clash(id, other_id, day) }
     } by {
@@ -89,11 +88,6 @@ pub proof fn stays_valid(before: State, after: State) {
 proof fn keeps_every_version(before: State, after: State, id: Text) {
   require before.has_every_version(id) and is_step(before, after, id)
   claim after.has_every_version(id)
-}
-
-proof fn stays_in_order(before: State, after: State, id: Text) {
-  require before.has_every_version(id) and before.is_in_order(id) and is_step(before, after, id)
-  claim after.is_in_order(id)
 }
 
 proof fn leaves_earlier_days(before: State, after: State, id: Text, day: Date) {
@@ -151,12 +145,10 @@ pub proof fn order_carries_on(db: State, id: Text, today: Date, tomorrow: Date, 
   claim db.on_air(id, tomorrow) is some(next) and if is_kept { next.opener(tomorrow) == due }
 
   category = db.categories.row(id) else return
-  time.epoch_day_is_monotonic(today, tomorrow)
   keeps_order(heard, today, heard.slots.per_day() - 1, tomorrow)
   spec first = db.last_started(id, category.version, today)
   spec last = db.last_started(id, category.version, tomorrow)
   prove db.has_started(id, first, tomorrow)
-  prove first <= last
   if is_kept {
     opens_with_the_same(db, id, today, tomorrow, first, last, due)
   }
@@ -186,7 +178,6 @@ proof fn opens_with_the_same(
   decreases last
 
   if last == first { return }
-  prove db.follows_previous(id, last) and not db.has_started(id, last, today)
   next = db.rotation(id, last) else return
   no_day_between(today, next.starts, tomorrow)
   opens_with_the_same(db, id, today, tomorrow, first, last - 1, due)
@@ -195,9 +186,6 @@ proof fn opens_with_the_same(
 proof fn no_day_between(today: Date, day: Date, tomorrow: Date) {
   require time.days_between(today, tomorrow) == 1 and today < day <= tomorrow
   claim day == tomorrow
-
-  time.epoch_day_is_monotonic(today, day)
-  time.epoch_day_is_monotonic(day, tomorrow)
 }
 
 // ## The past
@@ -224,8 +212,6 @@ pub proof fn a_day_that_has_begun_stays(before: State, after: State, today: Date
   prove every id: Text { after.on_air(id, day) == before.on_air(id, day) } by {
     if after.last_start is some(first) and day < first {
       leaves_earlier_days(before, after, id, day)
-    } else {
-      leaves_every_day(before, after, id, day)
     }
   }
 }
@@ -237,11 +223,4 @@ pub proof fn no_day_begins_twice(before: State, after: State, now: Moment, day: 
   require no_day_is_reopened(before, after, before.today(now))
   require before.has_begun(day, before.today(now))
   claim after.has_begun(day, after.today(now))
-}
-
-proof fn leaves_every_day(before: State, after: State, id: Text, day: Date) {
-  require before.has_every_version(id) and is_step(before, after, id)
-  require after.categories.row(id)?.version == before.categories.row(id)?.version
-  require after.categories.row(id)?.ends == before.categories.row(id)?.ends
-  claim after.on_air(id, day) == before.on_air(id, day)
 }
