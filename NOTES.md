@@ -7,7 +7,9 @@
 - **Does a change "cause" repeats if the category had them already?** We say yes. Whatever leaves a
   category repeating daily needs a waiver of its own, including a new category and new slots.
 - **When does an approved change go on air?** At the station's next midnight. It can't be booked for
-  a later date.
+  a later date. It can be a day later just after the time zone is set back (see below).
+- **May a presenter know how many changes weren't approved?** We say no, so a category's history
+  doesn't give them the proposals' numbers.
 - **Are weekends different?** We assume not. A category has the same slots every day, and every day
   has 24 hours, even when the clocks change.
 
@@ -48,6 +50,5 @@
   returned or withdrawn.
 - If a new time zone sets the date back, a change still never starts before an earlier one, or on a
   day that had begun in the old zone. Until the first category is set up, only the new zone counts.
-- History shows people and categories under the names that they have now. It gives a presenter no
-  proposal's number, since the gaps would count those that weren't approved.
+- History shows people and categories under the names that they have now.
 - The suggested sizes are the nearest smaller and larger ones with no daily or near repeats.

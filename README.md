@@ -12,28 +12,48 @@ NOTES.md has the rules, who may do what, and the open questions.
 For every change that the server can save (src/rules.stet), which is also checked as each is saved:
 - A rotation that repeats daily is saved only with a waiver, in the name of the director who saves it.
 - A proposal is approved only if its projection was already drawn from the category's latest version.
-- Once a category is set up, its songs change only by an approved proposal, applied as it was written.
+- Once a category is set up, its songs change only by an approved proposal that fits, applied as it was written.
 - Only a director approves or returns a proposal, and never approves their own. Only its author rewrites or withdraws it, and one that's approved or withdrawn stays so.
-- No category is given a slot that another has.
+- No category has a song twice. This one is also checked on the rows that an earlier release saved.
 - A change starts after today. Earlier versions and a proposal's history are never edited or removed.
+
+For what the station plays, after any number of approvals, new slots and retirements (src/log.stet and src/on_air_proofs.stet):
+- A day's log has exactly one song in each slot of each category that's on air, in order of time, and nothing else. On no day do two categories share a slot.
+- A category plays every day from its first until it's retired. Each day opens with the song that follows the last one of the day before, unless a change that starts that day drops it.
+- Once a day has begun, nothing that's saved changes which songs it has, or when. A new time zone doesn't open it again, unless the station has never had a category.
+
+For what people are sent:
+- If an approval names the projection that someone was sent, then whatever was saved in between, either it's refused or that very rotation goes on air, on the day that it showed (src/approval_proofs.stet).
+- What a presenter can read, refusals included, is the same whatever the proposals and their histories hold (src/privacy_proofs.stet). That covers the queries listed there, so add each new one.
 
 For the arithmetic, which the server and the page share (share/):
 - A day's plays have exactly one song for each of a category's slots, in its order, and none is skipped at midnight.
-- If a song has the same hour on fourteen days running, its rotation is flagged as repeating daily.
+- A rotation is flagged as repeating daily just when a song has the same hour on fourteen days running. It's called clear just when no song has the same hour on two days running, or on every other day of the fourteen.
 - A suggested size isn't flagged, and no nearer one on that side would do.
-- A changed rotation has just the songs that were added or kept, and goes on from the song that was due, unless that was dropped.
+- A change is said to fit just when it does something, drops only songs that are there and each once, adds only songs that aren't, and leaves from 1 to 500 with none twice. One that fits can be applied.
+- A changed rotation has the songs that were kept, once each and in their order. Added songs take the dropped ones' places in turn, and the rest join the end. It goes on from the song that was due, or else its replacement, or else the next song in the order.
+
+### Where the proofs stop
+- Those about the log and about approvals start from an empty store, and follow each change. Rows that were edited in some other way aren't checked against them.
+- They take the station's date as given, and a server whose clock is set back past midnight could reopen a day. A category that's renamed has its new name in earlier logs too.
+- They take the store's word for what it keeps, and sign-in's for who is calling.
+- They end at what a query returns. No server can tell whether a director looked at a projection.
+- Repeats are judged for one rotation over two weeks, and not across the day on which another takes over.
 
 ## What's only tested
-- That an approval is refused unless it names the projection that the director was sent, with its start date. No server can tell whether they looked at it.
-- That a change which fits is accepted, that the songs which stay keep their order, and that no song is in a category twice.
-- That a daily repeat is flagged only if there is one, and which rotations count as near repeats. Both are compared with playing out the two weeks.
-- Finding today's date in the station's zone, and choosing the version that a day's log is made from.
-- That presenters can't see proposals, and that visitors see nothing.
+- That a valid request is accepted, and goes on air at the next midnight. src/whole_station.tests takes generated steps on the server and on a plain model, and compares every day's log.
+- Finding today's date in the station's zone, and which titles count as the same song.
+- How many days running a near repeat lasts, which is compared with playing out the two weeks.
+- That a presenter learns nothing of a proposal in other ways, such as from a refused write or a later id, and that visitors see nothing. Neither looks at how long a reply takes.
+- That each line of a proposal's history names the right step, and that the spreadsheet has the log's rows.
 - Everything that the page shows, and what happens with old screens, races, lost replies and crashes.
+
+That only a director sets someone else's name is checked as each change is saved, and isn't proved.
 
 ## The code
 - share/ has the arithmetic. Start with rotation.stet, repeats.stet and change.stet.
-- src/ is the server. state.stet has the data, rules.stet what every change keeps to, and access.stet who may do what. The other files export what the page calls.
+- src/ is the server. state.stet has the data, rules.stet what every change keeps to, access.stet who may do what, and on_air.stet which version plays on a day. Most of the other files export what the page calls.
+- The files that end in _proofs.stet, and src/succession.stet, are only for the prover.
 - site/src/ is the page, with a file for each screen.
 - The .tests files are the tests. `stet test --scripts` also opens the built server in Chromium, and takes the largest category through it, which needs Python 3.
 
