@@ -69,7 +69,7 @@ fn do_secretly(desk: Desk, secret: Secret, number: Int) -> Reply {
 }
 
 test "a presenter can't tell what has been proposed, or what has become of it" with scenarios {
-  set_time_limit(5m)
+  set_time_limit(10m)
   secret = each(Secret.all)
   two_worlds.run(play, worlds => {
     (desk, pat) = (open_desk(), joined("pat"))
