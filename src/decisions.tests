@@ -63,6 +63,15 @@ test "a change that causes daily repeats needs a waiver, and so does each that l
   })
 }
 
+test "a waiver that nobody can see isn't a written one" {
+  play(() => {
+    desk = open_desk()
+    expect desk.di.send(approval(desk.propose("X"), waiver: "\u{200b}")) fails e
+      and e.message.contains("written waiver")
+    expect order_of(desk) == "ABCDE"
+  })
+}
+
 test "after another approval it takes a fresh projection, which may then need a waiver" {
   play(() => {
     desk = open_desk()
