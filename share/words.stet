@@ -4,10 +4,21 @@ import unicode
 pub type Name = Text where fits(it, 40), "Enter a name of up to 40 characters."
 pub type Note = Text where fits(it, 2_000), "Write a few words, in up to 2,000 characters."
 
-// Whether there's something to read, and not too much of it.
+// Saved rows are read with this, so it can't be made stricter. New text also has to be legible.
 pub fn fits(text: Str, limit: Int) -> Bool {
   not unicode.trim(text).is_empty() and text.char_count() <= limit
 }
 
+// Whether a reader would see anything at all.
+pub fn is_legible(text: Str) -> Bool { text.chars.list().any(char => shows(char)) }
+
+// Unicode counts the braille cell with no dots as a symbol.
+fn shows(char: Char) -> Bool {
+  unicode.is_printable(char)
+    and not unicode.is_default_ignorable(char)
+    and char is not ' ' | '\u{2800}'
+}
+
+expect is_legible(each("!!!", "÷", "👍", "歌", "\u{200b}a"))
 expect fits("Gold", 4) and not fits("Golds", 4)
 expect not fits(each("", " \n", "\u{a0}"), 4)

@@ -23,8 +23,12 @@ pub fn Desk.version(self) -> Int { @sam.send(Server.categories.one(@power)).vers
 
 // Sam proposes a change to Power.
 pub fn Desk.propose(self, adds: Str = "", drops: Str = "") -> Int {
+  @propose_change(change_of(adds, drops))
+}
+
+pub fn Desk.propose_change(self, change: Change) -> Int {
   seen = Seen.of(Basis { version: @version() })
-  @sam.send(Server.proposals.send(@power, seen, change_of(adds, drops), "It tested well"))
+  @sam.send(Server.proposals.send(@power, seen, change, "It tested well"))
 }
 
 pub fn Desk.revise(self, number: Int, adds: Str = "", drops: Str = "", revision: Int = 1) {

@@ -17,7 +17,8 @@ fn repeats_are_waived(before: State, after: State, tx: saved_state.Tx) -> Bool {
   after.versions.all_changes(before.versions, (_, _, added) => {
     version = added else return true
     is_repeating = repeats.repeats_daily(version.rotation.slots, version.rotation.songs.size)
-    version.director_id == tx.user_id and (version.waiver is not none or not is_repeating)
+    is_waived = version.waiver is some(waiver) and is_legible(waiver)
+    version.director_id == tx.user_id and (is_waived or not is_repeating)
   })
 }
 

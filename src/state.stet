@@ -19,7 +19,7 @@ import ../share/repeats
 import ../share/rotation { Rotation, keeps_order }
 import ../share/slots { Slots }
 import ../share/songs { Song }
-import ../share/words { Name, Note }
+import ../share/words { Name, Note, is_legible }
 import ./roles { Role }
 
 pub type UserName = Text

@@ -86,6 +86,8 @@ test "daily repeats have a director's waiver" {
   expect broken_by_director(db => force(edit db, "gold", 1, waived)) == ""
   expect broken_by("al", :director, db => force(edit db, "gold", 1, waived)) == rule
   expect broken_by_director(db => force(edit db, "gold", 1, version_of(gold(size: 6)))) == rule
+  unseen = Version { ..waived, waiver: "\u{200b}" }
+  expect broken_by_director(db => force(edit db, "gold", 1, unseen)) == rule
 }
 
 test "versions are only added, in turn" {

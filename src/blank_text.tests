@@ -1,0 +1,104 @@
+// Wherever people have to write something, text that shows nothing is refused.
+import calls { CallError, Edit, Seen }
+import server/scenarios
+import ../share/change { Change, change_of }
+import ../share/rotation { lettered }
+import ../share/slots { Slots }
+import ../share/songs { Song }
+import ./account
+import ./decisions { approval }
+import ./main { play }
+import ./people
+import ./proposals { Basis, Desk, open_desk }
+import ./setup { Label, add_category }
+import ./station { Settings }
+
+with scenarios
+
+table Blank         | text: Str {
+  zero_width_space  | "\u{200b}"
+  direction_mark    | "\u{200e}"
+  soft_hyphen       | "\u{ad}"
+  control           | "\u{1}"
+  emoji_selector    | "\u{fe0f}"
+  hangul_filler     | "\u{3164}"
+  empty_braille     | "\u{2800}"
+  joiner_and_spaces | " \u{200d}\u{a0}\n"
+}
+
+type Blanks = List<Blank> where 1 <= it.size <= 3
+
+type Place =
+  | waiver_of_change
+  | waiver_of_category
+  | waiver_of_slots
+  | reason
+  | revised_reason
+  | note
+  | comment
+  | added_title
+  | added_artist
+  | first_song
+  | category_name
+  | new_category_name
+  | station_name
+  | own_name
+  | invited_name
+
+// Change 1 is waiting, and would make Power repeat daily.
+fn write(desk: Desk, place: Place, text: Str) fails CallError {
+  (di, sam, power) = (copy desk.di, copy desk.sam, copy desk.power)
+  (basis, dawn) = (Seen.of(Basis { version: 1 }), Slots { hours: [5], minutes: [15] })
+  label = Label { name: "Power", color: :violet }
+  match place {
+    :waiver_of_change => di.send(approval(1, waiver: text))
+    :waiver_of_category => _ = add_category(di, "Gold", "ABCDEF", [5, 35], waiver: text)
+    :waiver_of_slots => {
+      five_a_day = Slots { hours: [1, 2, 3, 4, 5], minutes: [0] }
+      di.send(Server.setup.move_slots(power, Seen.of(1), five_a_day, text))
+    }
+    :reason => _ = sam.send(Server.proposals.send(power, basis, change_of("Y"), text))
+    :revised_reason => {
+      seen = Seen.of(Basis { version: 1, revision: 1 })
+      sam.send(Server.proposals.revise(1, seen, change_of("X"), text))
+    }
+    :note => di.send(Server.decisions.send_back(1, Seen.of(1), text))
+    :comment => sam.send(Server.proposals.comment(1, text))
+    :added_title => _ = desk.propose_change(Change { adds: [Song { title: text, artist: "Wren" }] })
+    :added_artist => _ = desk.propose_change(Change { adds: [Song { title: "One", artist: text }] })
+    :first_song => {
+      order = lettered("AB") + [Song { title: text, artist: "Wren" }]
+      _ = di.send(Server.setup.add(Label { ..label, name: "Gold" }, dawn, order, none))
+    }
+    :category_name => _ = add_category(di, name: text, minutes: [5, 35])
+    :new_category_name => {
+      _ = di.send(Server.setup.relabel(power, Edit.of(label, Label { ..label, name: text })))
+    }
+    :station_name => {
+      was = di.send(Server.station.about()).settings
+      _ = di.send(Server.station.update(Edit.of(was, Settings { ..was, name: text })))
+    }
+    :own_name => _ = sam.send(Server.account.rename(Edit.of("sam", text)))
+    :invited_name => di.send(Server.people.invite(text, "new@example.com", :presenter))
+  }
+}
+
+test "text that shows nothing is refused everywhere" (blanks: Blanks) {
+  set_time_limit(2m)
+  text = blanks.map(blank => blank.text).join("")
+  play(() => {
+    desk = open_desk()
+    _ = desk.propose("X")
+    for place in Place.all {
+      expect write(desk, place, text) fails e and (place, e.kind) == (place, :invalid)
+    }
+  })
+}
+
+test "one sign that shows is enough" {
+  play(() => {
+    desk = open_desk()
+    _ = desk.propose("X")
+    write(desk, each(Place.all), "\u{200b}÷")
+  })
+}
