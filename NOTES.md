@@ -42,6 +42,7 @@
 - An added song takes the place of a dropped one, and any others join the end of the order.
 - After a change, play goes on from the song that was due next.
 - A proposal needs a reason, and returning one needs a note.
+- A waiver, reason, note, comment, name, title or artist needs at least one character that shows.
 - A proposal that no longer fits, because its drop has gone or its addition is there already, can't
   be approved until it's revised.
 - A projection that was drawn before midnight can't be approved after it.

@@ -10,7 +10,7 @@ NOTES.md has the rules, who may do what, and the open questions.
 
 ## What's proved
 For every change that the server can save (src/rules.stet), which is also checked as each is saved:
-- A rotation that repeats daily is saved only with a waiver, in the name of the director who saves it.
+- A rotation that repeats daily is saved only with a waiver, from the account of the director who saves it. The waiver has a character that shows, though which characters do is only tested.
 - A proposal is approved only if its projection was already drawn from the category's latest version.
 - Once a category is set up, its songs change only by an approved proposal that fits, applied as it was written.
 - Only a director approves or returns a proposal, and never approves their own. Only its author rewrites or withdraws it, and one that's approved or withdrawn stays so.
@@ -48,7 +48,7 @@ For the arithmetic, which the server and the page share (share/):
 - That each line of a proposal's history names the right step, and that the spreadsheet has the log's rows.
 - Everything that the page shows, and what happens with old screens, races, lost replies and crashes.
 
-That only a director sets someone else's name is checked as each change is saved, and isn't proved.
+That only a director sets someone else's name, and that no other new text is blank, are checked as each change is saved, and aren't proved.
 
 ## The code
 - share/ has the arithmetic. Start with rotation.stet, repeats.stet and change.stet.

@@ -5,7 +5,7 @@ import ../share/change { Change, change_of }
 import ../share/rotation { lettered }
 import ../share/slots { Slots }
 import ../share/songs { Song }
-import ./account
+import ./account { UserName }
 import ./decisions { approval }
 import ./main { play }
 import ./people
@@ -45,6 +45,9 @@ type Place =
   | own_name
   | invited_name
 
+// Some blank names don't fit their type, so the server refuses them as it reads the call.
+fn name_of(text: Str) -> UserName { UserName.of(text) else fail calls.invalid("Enter a name.") }
+
 // Change 1 is waiting, and would make Power repeat daily.
 fn write(desk: Desk, place: Place, text: Str) fails CallError {
   (di, sam, power) = (copy desk.di, copy desk.sam, copy desk.power)
@@ -78,8 +81,8 @@ fn write(desk: Desk, place: Place, text: Str) fails CallError {
       was = di.send(Server.station.about()).settings
       _ = di.send(Server.station.update(Edit.of(was, Settings { ..was, name: text })))
     }
-    :own_name => _ = sam.send(Server.account.rename(Edit.of("sam", text)))
-    :invited_name => di.send(Server.people.invite(text, "new@example.com", :presenter))
+    :own_name => _ = sam.send(Server.account.rename(Edit.of("sam", name_of(text))))
+    :invited_name => di.send(Server.people.invite(name_of(text), "new@example.com", :presenter))
   }
 }
 

@@ -3,7 +3,7 @@ import calls
 import server/backend { Tx }
 import ../share/repeats
 import ../share/rotation { Rotation }
-import ../share/words { Note }
+import ../share/words { Note, is_legible }
 import ./state { Category, Cause, State, Version }
 
 pub fn publish(
@@ -20,7 +20,7 @@ pub fn publish(
   }
 
   needs_waiver = repeats.repeats_daily(rotation.slots, rotation.songs.size)
-  if needs_waiver and waiver is none {
+  if needs_waiver and not (waiver is some(written) and is_legible(written)) {
     fail calls.invalid(
       "Songs would repeat at the same hours every day, so this needs your written waiver.",
       field: "waiver",

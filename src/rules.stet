@@ -162,3 +162,31 @@ fn steps_are_recorded(before: State, after: State, tx: saved_state.Tx) -> Bool {
       old_event is none and event?.user_id == tx.user_id
     })
 }
+
+// ## What people write
+
+// Text that was saved before this rule may be blank, so only what's new is tested. A proposal's
+// reason is in its history too, and a later version's songs come from proposals.
+fn new_text_is_legible(before: State, after: State) -> Bool {
+  (after.station.name == before.station.name or is_legible(after.station.name))
+    and after.names.all_new_values(before.names, name => name, name => is_legible(name))
+    and after.categories.all_new_values(before.categories, it => it.name, name => is_legible(name))
+    and after.events.all_new_values(
+      before.events,
+      event => event.text,
+      text => if text is some(written) { is_legible(written) } else { true },
+    )
+    and after.proposals.all_new_values(
+      before.proposals,
+      proposal => proposal.change.adds,
+      added => are_legible(added),
+    )
+    and after.versions.all_changes(before.versions, (_, _, added) => {
+      version = added else return true
+      version.cause is not :set_up or are_legible(version.rotation.songs)
+    })
+}
+
+fn are_legible(listed: [Song]) -> Bool {
+  listed.all(song => is_legible(song.title) and is_legible(song.artist))
+}

@@ -200,6 +200,12 @@ pub State is saved_state.Stored {
       tx.keeps_rule("every step is on the record", steps_are_recorded(before, after, tx))
     proved require kept_record
 
+    tx.guard_rule(
+      "new text is legible",
+      new_text_is_legible(before, after),
+      message: "Something that you've entered looks blank. Write it so that people can read it.",
+    )
+
     // These are proved and never run. Only the tests that break a rule on purpose can skip them.
     if not tx.skips_proof {
       proved require every id: Text { is_step(before, after, id) }

@@ -90,6 +90,15 @@ test "daily repeats have a director's waiver" {
   expect broken_by_director(db => force(edit db, "gold", 1, unseen)) == rule
 }
 
+test "new text is legible, but blank text that was saved earlier holds nothing up" {
+  expect broken_by("ann", :presenter, db => db.names.put("ann", "\u{ad}")).contains("looks blank")
+
+  var before = sample_state()
+  blank = Change { adds: lettered("\u{200b}"), drops: lettered("1") }
+  _ = before.proposals.update(1, it => it.change = blank)
+  expect broken_by("di", :director, before, db => force_approval(edit db, change: blank)) == ""
+}
+
 test "versions are only added, in turn" {
   rule = "versions are only added, in turn"
   expect broken_by_director(db => force(edit db, "power", each(1, 3), version_of(gold()))) == rule
