@@ -1,6 +1,7 @@
 import test_tabs { BrowserTab, css }
 import server/scenarios { TestClient, becomes_true, kill, start }
 import ../share/change { change_of }
+import ../share/songs { Song }
 import ./account { joined, signed_in }
 import ./decisions { approval }
 import ./main { play }
@@ -56,6 +57,14 @@ test "a change that doesn't fit is refused, whether it's new or revised" {
     expect desk.propose() fails e and e.message == "Add or drop at least one song."
     expect desk.propose(drops: "ABCDE") fails e and e.message.contains("with no song")
     expect desk.revise(desk.propose("X"), adds: "A") fails e and e.message.contains("already in")
+  })
+}
+
+test "a song isn't added again because it was pasted with a no-break space" {
+  play(() => {
+    desk = open_desk()
+    pasted = Change { adds: [Song { title: "A", artist: "The\u{a0}Band" }] }
+    expect desk.propose_change(pasted) fails e and e.message.contains("already in")
   })
 }
 
