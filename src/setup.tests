@@ -2,6 +2,7 @@ import test_tabs { css }
 import server/scenarios { TestClient }
 import ../share/rotation { lettered, march }
 import ../share/slots { Minutes, all_hours }
+import ../share/songs { Typings, both_ways }
 import ./account { signed_in }
 import ./categories
 import ./decisions { approval }
@@ -57,6 +58,16 @@ test "a slot, a name or a song can't be used twice" {
       and e.message == "There's already a category called Power."
     expect add_category(director, name: "Gold", letters: "ABCDa", minutes: [5, 35]) fails e
       and e.message == "“a” by The Band is in the list twice."
+  })
+}
+
+test "a name is taken however its words are typed" (name: Typings) {
+  (first, again) = both_ways(name)
+  play(() => {
+    director = signed_in("admin")
+    _ = add_category(director, name: first)
+    expect add_category(director, name: again, minutes: [5, 35]) fails e
+      and e.message.contains("already a category")
   })
 }
 

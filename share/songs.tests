@@ -1,0 +1,51 @@
+// The proofs take `Song.key`'s word for which songs are the same, so it's tested here.
+
+table Word | lower: Str | upper: Str {
+  blue     | "blue"     | "BLUE"
+  sky      | "sky"      | "Sky"
+  summer   | "été"      | "E\u{301}TE\u{301}"
+  ete      | "ete"      | "ETE"
+}
+
+table Gap     | text: Str {
+  space       | " "
+  two_spaces  | "  "
+  tab         | "\t"
+  new_line    | "\n"
+  no_break    | "\u{a0}"
+  narrow      | "\u{202f}"
+  ideographic | "\u{3000}"
+}
+
+table Unseen       | text: Str {
+  nothing          | ""
+  zero_width_space | "\u{200b}"
+  direction_mark   | "\u{200e}"
+  soft_hyphen      | "\u{ad}"
+  byte_order_mark  | "\u{feff}"
+}
+
+pub data Typed { is_upper: Bool, unseen: Unseen, gap: Gap }
+
+// Some words, and two ways to type each.
+pub type Typings = List<(Word, Typed, Typed)> where 1 <= it.size <= 3
+
+fn spelled(word: Word, typed: Typed) -> Text {
+  "{if typed.is_upper { word.upper } else { word.lower }}{typed.unseen.text}{typed.gap.text}"
+}
+
+pub fn both_ways(typings: Typings) -> (Text, Text) {
+  (typings.map(it => spelled(it.0, it.1)).join(""), typings.map(it => spelled(it.0, it.2)).join(""))
+}
+
+test "a song is the same however its words are typed" (title: Typings, artist: Typings) {
+  (titles, artists) = (both_ways(title), both_ways(artist))
+  again = Song { title: titles.1, artist: artists.1 }
+  expect first_duplicate([Song { title: titles.0, artist: artists.0 }, again]) == again
+}
+
+test "songs with different words are different" (titles: [Typings; 2], artists: [Typings; 2]) {
+  listed = [0, 1].map(i => Song { title: both_ways(titles[i]).0, artist: both_ways(artists[i]).0 })
+  read_as = [0, 1].map(i => (titles[i].map(it => it.0), artists[i].map(it => it.0)))
+  if read_as[0] != read_as[1] { expect first_duplicate(listed) is none }
+}
