@@ -36,8 +36,10 @@
 
 ## Other rules that a user would notice
 - An hour has twelve slots, five minutes apart. A category takes the same ones in each of its hours.
-- A category has from 1 to 500 songs, and none twice. Capitals and spacing don't make a song
-  different. A song may be in two categories, as it is while it moves from one to the other.
+- A category has from 1 to 500 songs, and none twice. Capitals, spacing and invisible marks don't
+  make a song or a category's name different. A song may be in two categories, as it is while it
+  moves from one to the other.
+- If an earlier release let a song in twice, that category's next proposal has to drop one of them.
 - A song can't be edited. To correct one, drop it and add it again in the same change.
 - An added song takes the place of a dropped one, and any others join the end of the order.
 - After a change, play goes on from the song that was due next.

@@ -14,7 +14,7 @@ For every change that the server can save (src/rules.stet), which is also checke
 - A proposal is approved only if its projection was already drawn from the category's latest version.
 - Once a category is set up, its songs change only by an approved proposal that fits, applied as it was written.
 - Only a director approves or returns a proposal, and never approves their own. Only its author rewrites or withdraws it, and one that's approved or withdrawn stays so.
-- No category has a song twice. This one is also checked on the rows that an earlier release saved.
+- No change puts a song in a category twice. The rows that an earlier release saved are checked only for exact copies.
 - A change starts after today. Earlier versions and a proposal's history are never edited or removed.
 
 For what the station plays, after any number of approvals, new slots and retirements (src/log.stet and src/on_air_proofs.stet):

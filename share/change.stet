@@ -37,7 +37,8 @@ pub fn Change.problem(self, order: [Song]) -> Text? {
   kept = order.filter(song => not @drops.has(song))
   if (@adds.first_where(song => order.has(song)) else songs.first_duplicate(kept + @adds))
       is some(song) {
-    return "{song.label()} is already in the category."
+    if @adds.has(song) { return "{song.label()} is already in the category." }
+    return "{song.label()} is in the category twice, so drop one of the two."
   }
 
   size = kept.size + @adds.size

@@ -50,6 +50,13 @@ test "a change that doesn't fit says why" {
     == "A category can have up to 500 songs."
 }
 
+test "a song that an earlier release let in twice has to be dropped once" {
+  order = lettered("ABa")
+  expect change_of(adds: "X").problem(order)
+    == "“a” by The Band is in the category twice, so drop one of the two."
+  expect change_of(adds: "X", drops: each("A", "a")).problem(order) is none
+}
+
 type Few = Int where 0 <= it <= 6
 
 test "a change with no problem applies, and the songs that stay keep their order" (

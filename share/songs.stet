@@ -1,6 +1,5 @@
 // A song is just its title and its artist. Neither can be edited, since that would let someone
 // swap a song that's on air without approval.
-import unicode
 import ./words
 
 pub type Title = Text where words.fits(it, 100), "Enter a title of up to 100 characters."
@@ -10,10 +9,7 @@ pub data Song { title: Title, artist: Artist }
 
 pub fn Song.label(self) -> Text { "“{@title}” by {@artist}" }
 
-// Songs that differ only in capitals or spacing have the same key.
-pub fn Song.key(self) -> Text { "{fold(@title)}\n{fold(@artist)}" }
-
-fn fold(text: Str) -> Text { unicode.name_key(text).words().list().join(" ") }
+pub fn Song.key(self) -> Text { "{words.key(@title)}\n{words.key(@artist)}" }
 
 pub spec fn are_distinct(songs: [Song]) -> Bool { songs.all_distinct(song => song.key()) }
 

@@ -19,6 +19,16 @@ fn shows(char: Char) -> Bool {
     and char is not ' ' | '\u{2800}'
 }
 
+// Texts that differ only in capitals, spacing or invisible marks have the same key.
+pub fn key(text: Str) -> Text {
+  var seen = ""
+  for char in text.chars {
+    if not unicode.is_default_ignorable(char) { seen.push_char(char) }
+  }
+
+  unicode.words(unicode.name_key(seen)).join(" ")
+}
+
 expect is_legible(each("!!!", "÷", "👍", "歌", "\u{200b}a"))
 expect fits("Gold", 4) and not fits("Golds", 4)
 expect not fits(each("", " \n", "\u{a0}"), 4)

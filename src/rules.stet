@@ -85,6 +85,16 @@ fn songs_are_distinct(before: State, after: State) -> Bool {
   })
 }
 
+// A version is never edited, and an old one may have two spellings that now count as one song. So
+// this is all that can be asked of every row.
+fn has_no_copies(before: State, after: State) -> Bool {
+  after.versions.all_new_values(
+    before.versions,
+    version => version.rotation.songs,
+    order => Set.of(order).size == order.size,
+  )
+}
+
 // ## Proposals
 
 fn authors_act_alone(before: State, after: State, tx: saved_state.Tx) -> Bool {

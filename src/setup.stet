@@ -1,6 +1,5 @@
 // What a director does to categories directly, with no proposal.
 import calls { Edit, Seen }
-import unicode
 import server/backend { Tx, User }
 import ../share/change
 import ../share/colors { Color }
@@ -94,7 +93,7 @@ fn check_name_is_free(db: State, name: Str, except_id: Str) {
   for row in db.categories.all() {
     other = row.value()
     if row.key() == except_id or other.ends is not none { continue }
-    if unicode.name_key(other.name) == unicode.name_key(name) {
+    if words.key(other.name) == words.key(name) {
       fail calls.invalid("There's already a category called {other.name}.", field: "name")
     }
   }

@@ -200,6 +200,9 @@ pub State is saved_state.Stored {
       tx.keeps_rule("every step is on the record", steps_are_recorded(before, after, tx))
     proved require kept_record
 
+    kept_songs = tx.keeps_rule("no category has a song twice", songs_are_distinct(before, after))
+    proved require kept_songs
+
     tx.guard_rule(
       "new text is legible",
       new_text_is_legible(before, after),
@@ -217,8 +220,6 @@ pub State is saved_state.Stored {
 
   // These are also tested on the rows that another release saved, before this one starts on them.
   fn invariants(before: State, after: State, edit checks: saved_state.Checks) {
-    kept_songs =
-      checks.keeps_rule("no category has a song twice", songs_are_distinct(before, after))
-    proved require kept_songs
+    checks.guard_rule("no category has two exact copies of a song", has_no_copies(before, after))
   }
 }

@@ -167,6 +167,14 @@ test "no category has a song twice" {
   expect broken_by_director(db => force(edit db, "gold", 1, version_of(doubled))) == rule
 }
 
+test "rows from an earlier release may have two spellings of a song, but not two exact copies" {
+  for (letters, is_allowed) in [("ABCDa", true), ("ABCDA", false)] {
+    var db = State {}
+    force(edit db, "gold", 1, version_of(Rotation { ..gold(), songs: lettered(letters) }))
+    expect has_no_copies(State {}, db) == is_allowed
+  }
+}
+
 // The same, with another status for Sam's first proposal.
 fn sample_with(status: Status) -> State {
   var db = sample_state()

@@ -18,7 +18,7 @@ pub view ChangeEditor(
   live kept = order.filter(song => not @drops.has(song))
 
   fn add(song: Song) {
-    if order.has(song) or songs.first_duplicate(@kept + @adds + [song]) is not none {
+    if order.has(song) or (@kept + @adds).any(other => other.key() == song.key()) {
       fail calls.invalid("{song.label()} is already there.")
     }
 
