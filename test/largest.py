@@ -2,6 +2,7 @@
 """Takes the largest category and the largest change through the built server.
 
 That's 500 songs with the longest names in all 288 slots, and a change that replaces every one.
+Then a scheduler sends more such changes than one reply could hold.
 """
 import json
 import os
@@ -79,6 +80,13 @@ def check():
     entries = scheduler.call("log/of_day", day=projected["starts"])["entries"]
     assert len({(entry["hour"], entry["minute"]) for entry in entries}) == len(entries) == 288
     assert [entry["song"] for entry in entries] == songs(500)[:288]
+
+    back = {"adds": songs(0), "drops": songs(500)}
+    seen = {"version": 2, "revision": 0}
+    for _ in range(160):
+        scheduler.call("proposals/send", category_id=category, seen=seen, change=back, reason="Again")
+    director.call("reviews/open")
+    director.call("reviews/all")
 
 
 settings = {"ADMIN_EMAIL": "di@example.com", "ADMIN_PASSWORD": PASSWORD, "SMTP": "log"}
