@@ -8,6 +8,7 @@ pub type Songs = List<Song> where it.size <= max_songs, "A change can have up to
 
 pub data Change { adds: Songs = [], drops: Songs = [] }
 
+pub fn Change.size(self) -> Int { @adds.size + @drops.size }
 pub fn Change.is_empty(self) -> Bool { @adds.is_empty() and @drops.is_empty() }
 
 // It does something, drops only songs that are there, and adds only songs that aren't. What it

@@ -1,6 +1,7 @@
 // What schedulers and directors read about proposals.
 import time { Date }
 import server/backend { Now, User }
+import ../share/batches { max_changed_songs, max_changes, max_events }
 import ../share/change { Change }
 import ../share/repeats { Verdict }
 import ../share/rotation { Rotation }
@@ -25,6 +26,9 @@ pub data Summary {
   updated: Moment,
 }
 
+pub type Summaries = List<Summary>
+  where it.size <= max_changes and it.sum(summary => summary.change.size()) <= max_changed_songs
+
 pub type Outcome =
   | withdrawn
   | needs_refresh(List<history.Entry>)  // It has the changes that came first.
@@ -34,6 +38,7 @@ pub type Outcome =
 pub data Sides { before: Rotation, after: Rotation }
 
 pub data Event { step: Step, text: Text?, name: Text, at: Moment }
+pub type Events = List<Event> where it.size <= max_events
 
 // `moves` has what this person may do now, and `waiver` is the one that it was approved with.
 pub data Review {
@@ -42,7 +47,7 @@ pub data Review {
   projected: Projected,
   outcome: Outcome,
   waiver: Text?,
-  events: List<Event>,
+  events: Events,
   moves: List<Move>,
 }
 
@@ -91,18 +96,18 @@ export query one(user: User, db: State, now: Now, number: Int) -> Review {
 }
 
 // Gives the newest first.
-export query all(user: User, db: State, now: Now) -> List<Summary> {
+export query all(user: User, db: State, now: Now) -> Summaries {
   reader = planner(user.id, user.role)
   summarize_each(db, reader, db.proposal_numbers(reader).reversed(), now)
 }
 
 // Gives the oldest first. Every screen asks for these, so a presenter just gets none.
-export query open(user: User, db: State, now: Now) -> List<Summary> {
+export query open(user: User, db: State, now: Now) -> Summaries {
   reader = planner_if_any(user.id, user.role) else return []
   summarize_each(db, reader, db.open_numbers(reader), now)
 }
 
-fn summarize_each(db: State, reader: Planner, numbers: [Int], now: Moment) -> List<Summary> {
+fn summarize_each(db: State, reader: Planner, numbers: [Int], now: Moment) -> Summaries {
   starts = db.next_start(now)
   numbers.map(number => summarize(db, reader, number, db.proposal(reader, number), starts))
 }
