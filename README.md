@@ -55,7 +55,7 @@ That only a director sets someone else's name, and that no other new text is bla
 - src/ is the server. state.stet has the data, rules.stet what every change keeps to, access.stet who may do what, and on_air.stet which version plays on a day. Most of the other files export what the page calls.
 - The files that end in _proofs.stet, and src/succession.stet, are only for the prover.
 - site/src/ is the page, with a file for each screen.
-- The .tests files are the tests. `stet test --scripts` also opens the built server in Chromium, and takes the largest category through it, which needs Python 3.
+- The .tests files are the tests. `stet test --scripts` also opens the built server in Chromium, and takes the largest category and a flood of proposals through it, which needs Python 3.
 
 The page uses Stet's look, data tables, combobox, dialogs, menus, toasts and tooltips. It leaves out extra/sortable, since schedulers add and drop songs but don't reorder them, and extra/diff_view, since a change is two short lists. The two-week chart and the grid of slots are drawings and not rows of records, so they don't use extra/data_table or its grid.
 

@@ -59,19 +59,27 @@ pub fn State.proposal(self, _planner: Planner, number: Int) -> Proposal {
   @proposals.get(number) else fail calls.not_found("There's no such change.")
 }
 
-pub fn State.proposal_numbers(self, _planner: Planner) -> List<Int> { @proposals.all().keys() }
-
-// Those that are waiting, and those that have been returned to this person.
-pub fn State.open_numbers(self, planner: Planner) -> List<Int> {
-  @proposal_numbers(planner).filter(number => {
-    proposal = @proposals.get(number) else return false
-    proposal.status is :waiting
-      or (proposal.status is :returned and proposal.author_id == planner.id)
-  })
+// This copies no proposal, since any of them may be large.
+pub fn State.numbers_where(self, _planner: Planner, is_wanted: fn(Proposal) -> Bool) -> List<Int> {
+  @proposals.all().keys().filter(number => @proposals.read(number, it => is_wanted(it)) == true)
 }
 
-pub fn State.events_of(self, _planner: Planner, number: Int) -> List<Event> {
-  @events.all().under(number).values()
+// Whether it's waiting, or has been returned to this person.
+pub fn Planner.follows(self, proposal: Proposal) -> Bool {
+  proposal.status is :waiting or (proposal.status is :returned and proposal.author_id == @id)
+}
+
+// A director has to decide on what's waiting, and a scheduler to deal with what's returned.
+pub fn Planner.has_to_act_on(self, proposal: Proposal) -> Bool {
+  @follows(proposal) and (proposal.status is :returned or may(@role, :decide))
+}
+
+pub fn State.event_count(self, _planner: Planner, number: Int) -> Size {
+  @events.count_under(number)
+}
+
+pub fn State.event(self, _planner: Planner, number: Int, line: Int) -> Event {
+  @events.get((number, line)) else panic("a history's lines are numbered from 1 up")
 }
 
 pub type Move = revise | withdraw | refresh | approve | send_back

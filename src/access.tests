@@ -99,7 +99,8 @@ fn try_setting_up(outsider: TestClient) {
 // Each list names what a role may use, so that a route that's added later is refused too.
 const not_for_presenters = """
   /_calls/* except /_calls/session /_calls/sign_out /_calls/account/* /_calls/reset/*
-  /_calls/categories/* /_calls/history/* /_calls/log/* /_calls/station/about /_calls/station/zones /_calls/reviews/open
+  /_calls/categories/* /_calls/history/* /_calls/log/* /_calls/station/about /_calls/station/zones
+  /_calls/reviews/open /_calls/reviews/to_do
   """
 
 const not_for_schedulers = "{not_for_presenters} /_calls/proposals/* /_calls/reviews/*"

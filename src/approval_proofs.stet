@@ -14,6 +14,7 @@ pub fn what_was_shown_goes_on_air(
   earlier: State,
   opened_at: Now,
   number: Int,
+  through: Size?,
   edit db: State,
   edit tx: Tx,
   waiver: Note?,
@@ -21,7 +22,10 @@ pub fn what_was_shown_goes_on_air(
   proved require earlier.projects_on_saved_versions() and db.comes_after(earlier) and db.is_valid()
   claim result
 
-  review = reviews.one(user, earlier, opened_at, number) catch _ { return proof_only(true) }
+  review = reviews.one(user, earlier, opened_at, number, through) catch _ {
+    return proof_only(true)
+  }
+
   spec before = db
   decisions.approve(user, edit db, edit tx, Seen.of(review.projected), waiver) catch _ {
     return proof_only(true)

@@ -21,9 +21,10 @@ pub type Query =
   | history(Text)
   | log(Date?)
   | spreadsheet(Date)
-  | review(Int)
-  | all_reviews
-  | open_reviews
+  | review(Int, through: Size?)
+  | all_reviews(through: Int?)
+  | open_reviews(category_id: Text?)
+  | to_do
 
 pub fn presenters_cannot_tell(
   user: User,
@@ -43,9 +44,10 @@ pub fn presenters_cannot_tell(
     :history(id) => agree(db, other, it => history.of_category(user, it, id))
     :log(day) => agree(db, other, it => log.of_day(user, it, now, day))
     :spreadsheet(day) => agree(db, other, it => log.sheet_for(it, day))
-    :review(number) => agree(db, other, it => reviews.one(user, it, now, number))
-    :all_reviews => agree(db, other, it => reviews.all(user, it, now))
-    :open_reviews => agree(db, other, it => reviews.open(user, it, now))
+    :review(number, through) => agree(db, other, it => reviews.one(user, it, now, number, through))
+    :all_reviews(through) => agree(db, other, it => reviews.all(user, it, now, through))
+    :open_reviews(id) => agree(db, other, it => reviews.open(user, it, now, id))
+    :to_do => agree(db, other, it => reviews.to_do(user, it))
   }
 }
 

@@ -1,7 +1,7 @@
 // What schedulers and directors read about proposals.
 import time { Date }
 import server/backend { Now, User }
-import ../share/batches { max_changed_songs, max_changes, max_events }
+import ../share/batches { max_changed_songs, max_changes, max_events, max_open_changes }
 import ../share/change { Change }
 import ../share/repeats { Verdict }
 import ../share/rotation { Rotation }
@@ -27,7 +27,12 @@ pub data Summary {
 }
 
 pub type Summaries = List<Summary>
-  where it.size <= max_changes and it.sum(summary => summary.change.size()) <= max_changed_songs
+  where it.size <= max_changes
+    and it.sum(summary => summary.change.size()) <= max_changed_songs
+    and it.count(summary => summary.status is :waiting | :returned) <= max_open_changes
+
+// `left_out` counts the changes that come after these, and didn't fit.
+pub data Batch { summaries: Summaries = [], left_out: Int = 0 }
 
 pub type Outcome =
   | withdrawn
@@ -41,6 +46,7 @@ pub data Event { step: Step, text: Text?, name: Text, at: Moment }
 pub type Events = List<Event> where it.size <= max_events
 
 // `moves` has what this person may do now, and `waiver` is the one that it was approved with.
+// `earlier_events` counts those that come before `events`.
 pub data Review {
   summary: Summary,
   reason: Text,
@@ -48,10 +54,12 @@ pub data Review {
   outcome: Outcome,
   waiver: Text?,
   events: Events,
+  earlier_events: Int,
   moves: List<Move>,
 }
 
-export query one(user: User, db: State, now: Now, number: Int) -> Review {
+// Its history ends at the line `through`, or else at the latest.
+export query one(user: User, db: State, now: Now, number: Int, through: Size? = none) -> Review {
   claim if succeeds {
     db.saved_proposal(number) is some(proposal)
       and result.projected == decisions.projected(number, proposal, result.projected.starts)
@@ -71,6 +79,8 @@ export query one(user: User, db: State, now: Now, number: Int) -> Review {
   summary = summarize(db, reader, number, proposal, starts)
   var moves = Move.all.filter(move => reader.refusal(proposal, move) is none)
   if db.category(id).ends is not none { moves.retain(move => move is :withdraw | :send_back) }
+  last_line = min(through else Int.max_value(), db.event_count(reader, number))
+  earlier_events = max(0, last_line - max_events)
   Review {
     summary,
     reason: proposal.reason,
@@ -85,36 +95,66 @@ export query one(user: User, db: State, now: Now, number: Int) -> Review {
     } else {
       none
     },
-    events: db.events_of(reader, number).map(event => Event {
-      step: event.step,
-      text: event.text,
-      name: account.name_of(db, event.user_id),
-      at: event.at,
+    events: List.filled_by(last_line - earlier_events, index => {
+      event = db.event(reader, number, earlier_events + index + 1)
+      Event {
+        step: event.step,
+        text: event.text,
+        name: account.name_of(db, event.user_id),
+        at: event.at,
+      }
     }),
+    earlier_events,
     moves,
   }
 }
 
-// Gives the newest first.
-export query all(user: User, db: State, now: Now) -> Summaries {
+// Gives the newest first, beginning with the number `through` if there is one.
+export query all(user: User, db: State, now: Now, through: Int? = none) -> Batch {
   reader = planner(user.id, user.role)
-  summarize_each(db, reader, db.proposal_numbers(reader).reversed(), now)
+  numbers = db.numbers_where(reader, _ => true).filter(number => number <= (through else number))
+  batch_of(db, reader, numbers.reversed(), now)
 }
 
-// Gives the oldest first. Every screen asks for these, so a presenter just gets none.
-export query open(user: User, db: State, now: Now) -> Summaries {
-  reader = planner_if_any(user.id, user.role) else return []
-  summarize_each(db, reader, db.open_numbers(reader), now)
+// Gives the oldest first, for one category or for all. A presenter's screens ask too, and get none.
+export query open(user: User, db: State, now: Now, category_id: Text? = none) -> Batch {
+  reader = planner_if_any(user.id, user.role) else return Batch {}
+  numbers = db.numbers_where(reader, proposal => {
+    reader.follows(proposal) and (category_id is none or category_id == proposal.category_id)
+  })
+
+  batch_of(db, reader, numbers, now)
 }
 
-fn summarize_each(db: State, reader: Planner, numbers: [Int], now: Moment) -> Summaries {
+// Every screen waits for this, so it only counts.
+export query to_do(user: User, db: State) -> Int {
+  reader = planner_if_any(user.id, user.role) else return 0
+  db.numbers_where(reader, proposal => reader.has_to_act_on(proposal)).size
+}
+
+// Takes as many as fit.
+fn batch_of(db: State, reader: Planner, numbers: [Int], now: Moment) -> Batch {
   starts = db.next_start(now)
-  numbers.map(number => summarize(db, reader, number, db.proposal(reader, number), starts))
+  var summaries = List<Summary>(), songs = 0, open_changes = 0
+  for number in numbers {
+    summary = summarize(db, reader, number, db.proposal(reader, number), starts)
+    songs += summary.change.size()
+    if summary.status is :waiting | :returned { open_changes += 1 }
+    if summaries.size == max_changes
+        or songs > max_changed_songs
+        or open_changes > max_open_changes {
+      break
+    }
+
+    summaries.push(summary)
+  }
+
+  Batch { left_out: numbers.size - summaries.size, summaries }
 }
 
 fn summarize(db: State, reader: Planner, number: Int, proposal: Proposal, starts: Date) -> Summary {
   category = db.category(proposal.category_id)
-  last_event = db.events_of(reader, number).last() else panic("a proposal begins with an event")
+  last_event = db.event(reader, number, db.event_count(reader, number))
   Summary {
     number,
     category_id: proposal.category_id,

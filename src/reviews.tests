@@ -1,7 +1,7 @@
 import calls { Seen }
 import test_tabs { css }
 import server/scenarios { becomes_true, wait }
-import ../share/rotation { march }
+import ../share/rotation { march, song }
 import ./account { joined }
 import ./categories { marked_hours }
 import ./decisions { approval }
@@ -130,6 +130,46 @@ test "days after a category began, its charts start from tomorrow's place in the
     expect tab.texts(css("#with dd")) == ["3 h 30 min", "48", "7 days"]
 
     desk.sam.send(Server.proposals.comment(number, "Any news?"))
-    expect desk.di.send(Server.reviews.all())[0].updated > march(2).start_of_day()
+    expect desk.di.send(Server.reviews.all()).summaries[0].updated > march(2).start_of_day()
+  })
+}
+
+test "changes that don't fit in one reply are all counted, and can all be reached" with test_tabs {
+  set_time_limit(2m)
+  play(() => {
+    desk = open_desk()
+    large = Change { adds: List.filled_by(490, n => song("{n}")) }
+    for _ in 0..11 { _ = desk.propose_change(large) }
+    gold = Desk { ..desk, power: add_category(desk.di, name: "Gold", minutes: [5, 35]) }
+    _ = gold.propose("X")
+
+    tab = desk.di.open_tab("/categories/{gold.power}")
+    expect tab.texts(css(".queue a")) == ["Add “X”"] and tab.texts(css(".to-do")) == ["12"]
+    tab.visit("/")
+    expect tab.count(css(".queue a")) == 10
+    tab.click("Find 2 more under Changes")
+    expect tab.is_visible("This list and its search cover changes 2 to 12.")
+    tab.click("Earlier changes")
+    expect tab.texts(css("tbody td:first-child")) == ["1"] and not tab.is_visible("Earlier changes")
+    tab.click("Latest changes")
+    expect tab.count(css("tbody tr")) == 11
+  })
+}
+
+test "a long history is read from its end, and no line is lost" with test_tabs {
+  set_time_limit(2m)
+  play(() => {
+    desk = open_desk()
+    number = desk.propose("XY")
+    for n in 1..=201 { desk.sam.send(Server.proposals.comment(number, "{n}")) }
+
+    tab = desk.di.open_tab("/changes/{number}")
+    expect tab.texts(css(".events .written")) == List.filled_by(200, n => "{n + 2}")
+    tab.click("Earlier steps")
+    expect tab.texts(css(".events .written")) == ["It tested well", "1"]
+    expect not tab.is_visible("Earlier steps")
+    tab.click("Latest steps")
+    tab.click("Approve")
+    expect tab.texts(css(".step")).last() == "di approved it"
   })
 }

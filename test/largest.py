@@ -80,13 +80,29 @@ def check():
     entries = scheduler.call("log/of_day", day=projected["starts"])["entries"]
     assert len({(entry["hour"], entry["minute"]) for entry in entries}) == len(entries) == 288
     assert [entry["song"] for entry in entries] == songs(500)[:288]
+    flood(director, scheduler, category)
 
-    back = {"adds": songs(0), "drops": songs(500)}
-    seen = {"version": 2, "revision": 0}
-    for _ in range(160):
-        scheduler.call("proposals/send", category_id=category, seen=seen, change=back, reason="Again")
-    director.call("reviews/open")
-    director.call("reviews/all")
+
+def flood(director, scheduler, category):
+    def propose(count):
+        change = {"adds": songs(0)[:count], "drops": songs(500)[:count]}
+        seen = {"version": 2, "revision": 0}
+        return scheduler.call(
+            "proposals/send", category_id=category, seen=seen, change=change, reason="Again"
+        )
+
+    def listed(export):
+        return [summary["number"] for summary in director.call(export)["summaries"]]
+
+    large = [propose(500) for _ in range(160)]
+    assert director.call("reviews/to_do") == 160
+    assert listed("reviews/open") == large[:5] and listed("reviews/all") == large[::-1][:5]
+
+    small = [propose(1) for _ in range(1001)]
+    assert listed("reviews/all") == small[::-1][:100]
+    for number in small:
+        scheduler.call("proposals/withdraw", number=number, seen_revision=1)
+    assert listed("reviews/all") == small[::-1][:1000]
 
 
 settings = {"ADMIN_EMAIL": "di@example.com", "ADMIN_PASSWORD": PASSWORD, "SMTP": "log"}

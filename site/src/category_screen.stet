@@ -16,7 +16,7 @@ import ./wording { day_name, slots_text }
 view CategoryScreen(id: Text) at "/categories/{id}" in Shell {
   live category = await Server.categories.one(id)
   live entries = await Server.history.of_category(id)
-  live open = await Server.reviews.open()
+  live open = await Server.reviews.open(id)
   live me = await Server.account.me()
   live about = await Server.station.about()
 
@@ -34,7 +34,7 @@ view CategoryScreen(id: Text) at "/categories/{id}" in Shell {
   } else {
     <Findings slots={@category.rotation.slots} size={@category.rotation.songs.size}/>
     if @category.waiver is some(waiver) { <Waiver text={waiver}/> }
-    <OpenChanges open={@open.filter(change => change.category_id == id)}/>
+    <OpenChanges open={@open}/>
     <Outlook projection={Projection(@category.rotation, @about.next_start)}/>
   }
   <h2>"History"</h2>

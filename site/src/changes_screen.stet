@@ -2,7 +2,7 @@
 import fields
 import extra/data_table { DataTable, FilterOption }
 import widgets/relative_time { RelativeTime }
-import ../../src/reviews { Summary }
+import ../../src/reviews { Batch, Summary }
 import ../../src/state { Status }
 import ./layout { Shell }
 import ./open_changes { OutlookBadge, outlook_text }
@@ -36,8 +36,9 @@ fn row_of(summary: Summary) -> Row {
   }
 }
 
-view ChangesScreen() at "/changes" in Shell {
-  live summaries = await Server.reviews.all()
+view ChangesScreen(through: Int? = none) at "/changes" in Shell {
+  live batch = await Server.reviews.all(through)
+  live summaries = @batch.summaries
   live by_number = Map.of(@summaries, summary => (summary.number, summary))
   live statuses =
     Status.all.map(status => FilterOption { value: status.name, label: status_text(status) })
@@ -60,6 +61,7 @@ view ChangesScreen() at "/changes" in Shell {
       <p>"Every addition and drop that has been proposed. To propose one, open its category."</p>
     </hgroup>
   </header>
+  if through is not none or @batch.left_out > 0 { <BatchLinks batch={@batch} through={through}/> }
   <DataTable table={@table} label="Changes" empty="Nothing has been proposed yet.">
     view cell(row, field) {
       summary = @by_number.get(row.number) else return
@@ -73,4 +75,16 @@ view ChangesScreen() at "/changes" in Shell {
       }
     }
   </DataTable>
+}
+
+view BatchLinks(batch: Batch, through: Int?) {
+  <p class="row muted">
+    if batch.summaries.last() is some(oldest) and batch.summaries.first() is some(newest) {
+      <span>"This list and its search cover changes {oldest.number} to {newest.number}."</span>
+      if batch.left_out > 0 {
+        <a href="/changes?through={oldest.number - 1}">"Earlier changes"</a>
+      }
+    }
+    if through is not none { <a href="/changes">"Latest changes"</a> }
+  </p>
 }

@@ -27,10 +27,7 @@ pub view Doorway(children: view()) in Layout { <main class="flow narrow">childre
 // Goes around the screens that need an account.
 pub view Shell(children: view()) in Layout {
   live me = await Server.account.me()
-  live open = await Server.reviews.open()
-
-  // A director has to decide on what's waiting, and a scheduler to deal with what's returned.
-  live to_do = @open.count(change => change.status is :returned or @me.may.has(:decide))
+  live to_do = await Server.reviews.to_do()
 
   task live { await Server.follow_changes() }
 

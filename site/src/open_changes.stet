@@ -1,13 +1,19 @@
 // The changes that are still in hand, for the overview and for each category.
 import widgets/relative_time { RelativeTime }
-import ../../src/reviews { Summary }
+import ../../src/reviews { Batch, Summary }
 import ./findings { VerdictBadge }
 import ./tags { CategoryTag }
 import ./wording { change_text }
 
-pub view OpenChanges(open: List<Summary>) {
-  <ChangeGroup title="Returned to you" changes={open.filter(it => it.status is :returned)}/>
-  <ChangeGroup title="Waiting for the director" changes={open.filter(it => it.status is :waiting)}/>
+pub view OpenChanges(open: Batch) {
+  live returned = open.summaries.filter(it => it.status is :returned)
+  live waiting = open.summaries.filter(it => it.status is :waiting)
+
+  <ChangeGroup title="Returned to you" changes={@returned}/>
+  <ChangeGroup title="Waiting for the director" changes={@waiting}/>
+  if open.left_out > 0 {
+    <p><a href="/changes">"Find {open.left_out} more under Changes"</a></p>
+  }
 }
 
 view ChangeGroup(title: Str, changes: List<Summary>) {

@@ -14,8 +14,8 @@ import ./review_actions { AuthorButtons, DecisionBar }
 import ./tags { CategoryTag, StatusBadge }
 import ./wording { change_text }
 
-view ReviewScreen(number: Int) at "/changes/{number}" in Shell {
-  live review = await Server.reviews.one(number)
+view ReviewScreen(number: Int, through: Size? = none) at "/changes/{number}" in Shell {
+  live review = await Server.reviews.one(number, through)
   live summary = @review.summary
 
   <title>"Change {number} to {@summary.category.name}"</title>
@@ -37,9 +37,13 @@ view ReviewScreen(number: Int) at "/changes/{number}" in Shell {
     </section>
     <section class="card stack">
       <h2>"So far"</h2>
+      if @review.earlier_events > 0 {
+        <a href="/changes/{number}?through={@review.earlier_events}">"Earlier steps"</a>
+      }
       <ol class="events">
         for i, event in @review.events key i { <EventRow event={event}/> }
       </ol>
+      if through is not none { <a href="/changes/{number}">"Latest steps"</a> }
       <form
         class="row"
         on.submit={
