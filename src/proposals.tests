@@ -182,3 +182,14 @@ test "a scheduler is stopped once if the category changes while they work" with 
     expect tab.is_visible("Sent to the program director.")
   })
 }
+
+test "the songs in an unsent change are still there after a reload" with test_tabs {
+  play(() => {
+    desk = open_desk()
+    tab = desk.sam.open_tab("/categories/{desk.power}/change")
+    add_song(tab, "X")
+    tab.click("Drop B")
+    tab.reload()
+    expect tab.texts(css(".change-list strong")) == ["X", "B"]
+  })
+}
