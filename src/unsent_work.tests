@@ -1,0 +1,82 @@
+// What someone has put together on a screen is still there when they come back, until it's saved.
+import test_tabs { BrowserTab, css }
+import server/scenarios { becomes_true }
+import ./decisions { approval }
+import ./main { play }
+import ./proposals { Desk, add_song, open_desk }
+
+with scenarios, test_tabs
+
+type Work = proposal | revision | trial | new_category | new_slots
+type Detour = reload | link_and_back | link_and_link
+
+fn address_of(desk: Desk, work: Work) -> Text {
+  match work {
+    :proposal | :trial => "/categories/{desk.power}/change"
+    :revision => "/changes/1/revise"
+    :new_category => "/new-category"
+    :new_slots => "/categories/{desk.power}/settings"
+  }
+}
+
+fn begin(desk: Desk, work: Work) -> BrowserTab {
+  _ = desk.propose("W")
+  person = if work is :proposal | :revision { copy desk.sam } else { copy desk.di }
+  tab = person.open_tab(address_of(desk, work))
+  match work {
+    :proposal | :revision | :trial => {
+      add_song(tab, "X")
+      tab.click("Drop B")
+      if work is not :trial { tab.type("Why this change?", "B is burnt out") }
+    }
+    :new_category => {
+      tab.type("Name", "Gold")
+      tab.type("Color", "teal")
+      tab.type("Songs, in order", "Wren - One\nOkoro - Two\nWren - Three")
+      tab.click("The slot at :15")
+      tab.click("The 03:00 hour")
+    }
+    :new_slots => {
+      tab.click("The slot at :15")
+      tab.click("The 03:00 hour")
+    }
+  }
+
+  tab
+}
+
+// A notice about the work may come and go, so this reads only the work itself.
+fn made_on(tab: BrowserTab, work: Work) -> List<Text> {
+  fields: [Str] = match work {
+    :proposal | :revision => ["Why this change?"]
+    :new_category => ["Name", "Color", "Songs, in order"]
+    :trial | :new_slots => []
+  }
+
+  fields.map(field => tab.value(field))
+    + tab.texts(css(".change-list li, .finding h2"))
+    + ["{tab.count(css(".day-grid .chosen"))} slots"]
+}
+
+test "unsent work is there after a reload, or a visit to another screen" {
+  set_time_limit(2m)
+  (work, detour) = (each(Work.all), each(Detour.all))
+  play(() => {
+    desk = open_desk()
+    tab = begin(desk, work)
+    made = made_on(tab, work)
+    match detour {
+      :reload => tab.reload()
+      :link_and_back => {
+        tab.click("Log")
+        tab.back()
+      }
+      :link_and_link => {
+        tab.click("Log")
+        tab.visit(address_of(desk, work))
+      }
+    }
+
+    expect made_on(tab, work) == made
+  })
+}
