@@ -54,6 +54,8 @@
 - If a new time zone sets the date back, a change still never starts before an earlier one, or on a
   day that had begun in the old zone. Until the first category is set up, only the new zone counts.
 - History shows people and categories under the names that they have now.
+- An unsent change, category or choice of slots is kept on that device until it's saved or
+  discarded, or the person signs out.
 - A list of changes holds up to 1,000, of which 100 may be open, with 5,000 songs between them. A
   link leads to the rest, and a search covers the list that's shown. A history goes by 200 lines.
 - The suggested sizes are the nearest smaller and larger ones with no daily or near repeats.

@@ -3,5 +3,5 @@
 
 pub const max_changes = 1_000
 pub const max_changed_songs = 5_000  // in all of those changes together
-pub const max_open_changes = 100  // since each is tried on all of its category's songs
+pub const max_open_changes = 100     // since each is tried on all of its category's songs
 pub const max_events = 200

@@ -1,7 +1,6 @@
 // What someone has put together on a screen is still there when they come back, until it's saved.
 import test_tabs { BrowserTab, css }
 import server/scenarios { becomes_true }
-import ./decisions { approval }
 import ./main { play }
 import ./proposals { Desk, add_song, open_desk }
 
@@ -78,5 +77,54 @@ test "unsent work is there after a reload, or a visit to another screen" {
     }
 
     expect made_on(tab, work) == made
+  })
+}
+
+test "work that has come back can be saved, and is then gone" {
+  work = each(Work.proposal, Work.revision, Work.new_category, Work.new_slots)
+  play(() => {
+    desk = open_desk()
+    tab = begin(desk, work)
+    tab.reload()
+    match work {
+      :new_category => tab.click("Set it up")
+      :new_slots => tab.click("Change the slots")
+      else => tab.click("Send to the director")
+    }
+
+    expect tab.texts(css("h1")) == match work {
+      :new_category => ["Gold"]
+      :new_slots => ["Power"]
+      :revision => ["Add “W” and “X”, drop “B”"]
+      else => ["Add “X”, drop “B”"]
+    }
+
+    tab.visit(address_of(desk, work))
+    expect not tab.is_visible("Discard")
+    if work is :proposal { expect tab.count(css(".change-list li")) == 0 }
+    if work is :new_category { expect tab.value("Songs, in order") == "" }
+  })
+}
+
+test "a waiver comes back with its slots, and is saved with them" {
+  play(() => {
+    desk = open_desk()
+    tab = desk.di.open_tab(address_of(desk, :new_slots))
+    for hour in ["01", "02", "03", "04"] { tab.click("The {hour}:00 hour") }
+    tab.click("Change the slots")
+    expect tab.has_text(css(".action-bar"), "this needs your written waiver")
+    tab.type("Your waiver", "For a week")
+    tab.reload()
+    tab.click("Change the slots")
+    expect tab.is_visible("The director's waiver: For a week")
+  })
+}
+
+test "a screen for revising shows a revision that's sent from elsewhere" {
+  play(() => {
+    desk = open_desk()
+    tab = desk.sam.open_tab("/changes/{desk.propose("XY")}/revise")
+    desk.revise(1, "VW")
+    expect becomes_true(15s, () => tab.texts(css(".change-list strong")) == ["V", "W"])
   })
 }

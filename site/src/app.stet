@@ -18,8 +18,8 @@ import ./sign_in { Welcome }
 import ./songs_screen
 import ./station_screen
 
-// The page's settings, which an ordinary app leaves as they are.
-const config = site.Config {}
+// A studio's computer is shared, and presenters mustn't find a scheduler's draft on it.
+const config = site.Config { erase_unsent_at_sign_out: true }
 
 // This takes a screen's place if there's no such address, or if a query that the screen awaits is
 // refused.

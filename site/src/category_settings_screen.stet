@@ -1,5 +1,6 @@
 // Where a director renames a category, moves its slots or retires it.
 import calls
+import drafts
 import editing { Draft }
 import router
 import time { Date }
@@ -92,37 +93,51 @@ view Retirement(category: Category, ends: Date) {
   </section>
 }
 
+data Move { ticks: Ticks, waiver: Note? = none }
+
 view SlotsForm(category: Category, others: List<Category>, starts: Date) {
-  var ticks = Ticks {
-    hours: category.rotation.slots.hours,
-    minutes: category.rotation.slots.minutes,
+  live saved = category.rotation.slots
+  var draft = Draft.of(Move { ticks: Ticks { hours: @saved.hours, minutes: @saved.minutes } })
+  live ticks = @draft.ticks.value() else panic("it's only ever set to whole ticks")
+  live moved = if @ticks.slots() is some(slots) and slots != @saved {
+    some(change.with_slots(category.rotation, slots, starts))
+  } else {
+    none
   }
 
   live seen_version = calls.deciding_on(category.version)
 
-  fn save(waiver: Note? = none) {
-    if @ticks.problem(others) is some(problem) { fail calls.invalid(problem) }
-    slots = @ticks.slots() else return
-    await Server.setup.move_slots(category.id, @seen_version.seen, slots, waiver)
+  fn save(move: Move) {
+    if move.ticks.problem(others) is some(problem) { fail calls.invalid(problem) }
+    slots = move.ticks.slots() else return
+    await Server.setup.move_slots(category.id, @seen_version.seen, slots, move.waiver)
     router.push("/categories/{category.id}")
   }
 
   <section class="card stack">
     <h2>"Slots"</h2>
-    <SlotPicker others={others} ticks={edit @ticks}/>
+    <SlotPicker others={others} ticks={@ticks} on.update={@draft.ticks.set(value)}/>
   </section>
-  if @ticks.slots() is some(slots) and slots != category.rotation.slots {
-    moved = change.with_slots(category.rotation, slots, starts)
-    <Comparison before={category.rotation} after={moved}/>
-    <form class="action-bar" on.submit={await save(form)}>
+  if @moved is some(after) { <Comparison before={category.rotation} after={after}/> }
+  <form
+    class.action-bar={@moved is not none}
+    edits={edit @draft}
+    key={category.id}
+    on.submit={
+      await save(form)
+      form.reset()
+    }
+  >
+    <drafts.Autosave name="slots"/>
+    if @moved is some(after) {
       <div>
-        if repeats.verdict_on(moved) is :daily {
-          <WaiverField/>
+        if repeats.verdict_on(after) is :daily {
+          <WaiverField value={edit @draft.waiver}/>
         } else {
           <p class="muted">"The new slots begin on {day_name(starts)}."</p>
         }
       </div>
       <button class="primary">"Change the slots"</button>
-    </form>
-  }
+    }
+  </form>
 }

@@ -4,17 +4,15 @@ import icons { Icon }
 import text_search
 import unicode
 import widgets/combobox { Combobox }
+import ../../share/change { Change, Songs }
 import ../../share/rotation { max_songs }
 import ../../share/songs { Artist, Song, Title }
 import ./wording { songs_text }
 
 // `library` has the songs to suggest.
-pub view ChangeEditor(
-  order: List<Song>,
-  library: List<Song>,
-  edit adds: List<Song>,
-  edit drops: List<Song>,
-) {
+pub view ChangeEditor(order: List<Song>, library: List<Song>, change: Change, on.update: Change) {
+  live adds = change.adds
+  live drops = change.drops
   live kept = order.filter(song => not @drops.has(song))
 
   fn add(song: Song) {
@@ -22,15 +20,26 @@ pub view ChangeEditor(
       fail calls.invalid("{song.label()} is already there.")
     }
 
-    if @adds.size >= max_songs {
-      fail calls.invalid("A change can add up to {max_songs} songs.")
-    }
+    adds_now =
+      Songs.of(@adds + [song]) else fail calls.invalid("A change can add up to {max_songs} songs.")
+    on.update(Change { ..change, adds: adds_now })
+  }
 
-    @adds.push(song)
+  fn drop(song: Song) {
+    drops_now = Songs.of(@drops + [song])
+      else fail calls.invalid("A change can drop up to {max_songs} songs.")
+    on.update(Change { ..change, drops: drops_now })
+  }
+
+  fn undo(song: Song) {
+    on.update(Change {
+      adds: @adds.filter(it => it != song),
+      drops: @drops.filter(it => it != song),
+    })
   }
 
   <div class="sides">
-    <DropList order={order} drops={edit @drops}/>
+    <DropList order={order} drops={@drops} on.drop={drop(value)} on.keep={undo(value)}/>
     <section class="card stack">
       <h2>"Add songs"</h2>
       <AddForm
@@ -48,10 +57,7 @@ pub view ChangeEditor(
             type="button"
             class="ghost icon small"
             aria-label="Undo {song.title}"
-            on.click={
-              @adds.retain(other => other != song)
-              @drops.retain(other => other != song)
-            }
+            on.click={undo(song)}
           >
             <Icon name={icons.x}/>
           </button>
@@ -65,7 +71,7 @@ fn matches(song: Song, search: Str) -> Bool {
   text_search.contains("{song.title} {song.artist}", search)
 }
 
-view DropList(order: List<Song>, edit drops: List<Song>) {
+view DropList(order: List<Song>, drops: List<Song>, on.drop: Song, on.keep: Song) {
   var search = ""
   live shown = order.filter(song => matches(song, @search))
 
@@ -83,16 +89,13 @@ view DropList(order: List<Song>, edit drops: List<Song>) {
     </div>
     <div class="choices">
       for song in @shown key song.label() {
-        <label class.dropped={@drops.has(song)}>
+        <label class.dropped={drops.has(song)}>
           <input
             type="checkbox"
             aria-label="Drop {song.title}"
-            checked={@drops.has(song)}
+            checked={drops.has(song)}
             data-never-store=""
-            on.change={
-              @drops.retain(other => other != song)
-              if checked { @drops.push(song) }
-            }
+            on.change={if checked { on.drop(song) } else { on.keep(song) }}
           />
           <span>{song.title} " " <span class="muted">{song.artist}</span></span>
         </label>

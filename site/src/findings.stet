@@ -98,12 +98,12 @@ pub view Waiver(text: Str) {
   </div>
 }
 
-pub view WaiverField() {
+pub view WaiverField(...textarea) {
   <textarea
-    name="waiver"
     aria-label="Your waiver"
     placeholder="Your waiver: why are these daily repeats acceptable?"
     rows="1"
+    ...
   ></textarea>
 }
 

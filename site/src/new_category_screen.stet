@@ -1,5 +1,7 @@
 // Where a director sets up a category, and sees its first two weeks before saving it.
 import calls
+import drafts
+import editing { Draft }
 import router
 import time { Date }
 import ../../share/colors { Color }
@@ -33,12 +35,20 @@ view NewCategoryScreen() at "/new-category" in Shell {
   }
 }
 
+data Plan {
+  name: Text = "",
+  color: Color,
+  lines: Text = "",
+  ticks: Ticks = Ticks {},
+  waiver: Note? = none,
+}
+
 view NewCategoryForm(others: List<Category>, starts: Date) {
-  var name = ""
-  var color =
+  live free_color =
     Color.all.first_where(it => others.all(other => other.label.color != it)) else Color.slate
-  var ticks = Ticks {}
-  var lines = ""
+  var draft = Draft.of(Plan { color: @free_color })
+  live ticks = @draft.ticks.value() else panic("it's only ever set to whole ticks")
+  live lines = Text(@draft.lines.text())
   live reading = song_lines.read(@lines)
   live rotation = if @reading is :order(songs) and @ticks.slots() is some(slots) {
     some(Rotation { slots, songs, starts })
@@ -46,25 +56,26 @@ view NewCategoryForm(others: List<Category>, starts: Date) {
     none
   }
 
-  fn save(waiver: Note? = none) {
+  fn save(plan: Plan) {
     label = Label {
-      name: Name.of(@name.trim()) else fail calls.invalid("Enter a name of up to 40 characters."),
-      color: @color,
+      name: Name.of(plan.name.trim())
+        else fail calls.invalid("Enter a name of up to 40 characters."),
+      color: plan.color,
     }
 
     if @ticks.problem(others) is some(problem) { fail calls.invalid(problem) }
     if @reading is :mistake(mistake) { fail calls.invalid(mistake) }
     planned = copy (@rotation else return)
-    id = await Server.setup.add(label, planned.slots, planned.songs, waiver)
+    id = await Server.setup.add(label, planned.slots, planned.songs, plan.waiver)
     router.push("/categories/{id}")
   }
 
   <div class="sides">
     <section class="card stack">
-      <Field label="Name" value={edit @name} placeholder="Power, Gold, New Music…"/>
+      <Field label="Name" value={edit @draft.name} placeholder="Power, Gold, New Music…"/>
       <label>
         "Color"
-        <select value={edit @color}>
+        <select value={edit @draft.color}>
           for choice in Color.all { <option value={choice.name}>{choice.title}</option> }
         </select>
       </label>
@@ -75,7 +86,7 @@ view NewCategoryForm(others: List<Category>, starts: Date) {
         <textarea
           class="song-lines"
           rows="4"
-          value={edit @lines}
+          value={edit @draft.lines}
           placeholder="Artist - Title"
         ></textarea>
       </label>
@@ -90,16 +101,25 @@ view NewCategoryForm(others: List<Category>, starts: Date) {
   </div>
   <section class="card stack">
     <h2>"Slots"</h2>
-    <SlotPicker others={others} ticks={edit @ticks}/>
+    <SlotPicker others={others} ticks={@ticks} on.update={@draft.ticks.set(value)}/>
   </section>
   if @rotation is some(planned) {
     <Findings slots={planned.slots} size={planned.songs.size}/>
     <Outlook projection={Projection(planned, starts)}/>
   }
-  <form class="action-bar" on.submit={await save(form)}>
+  <form
+    class="action-bar"
+    edits={edit @draft}
+    key={1}
+    on.submit={
+      await save(form)
+      form.reset()
+    }
+  >
+    <drafts.Autosave name="category"/>
     <div>
       if @rotation is some(planned) and repeats.verdict_on(planned) is :daily {
-        <WaiverField/>
+        <WaiverField value={edit @draft.waiver}/>
       } else {
         <p class="muted">
           "It goes on air at the start of {day_name(starts)}. After this, its songs change only by proposal."

@@ -1,11 +1,12 @@
 // Where a change is tried out, with its projection redrawn at every step. Anyone can try one, and
 // a scheduler can send it to the director.
 import calls
+import drafts
+import editing { Draft }
 import router
 import time { Date }
 import widgets/toasts
 import ../../share/change { Change }
-import ../../share/songs { Song }
 import ../../share/words { Note }
 import ../../src/account
 import ../../src/categories { Category }
@@ -93,6 +94,8 @@ view Revision(review: Review, category: Category) {
   />
 }
 
+data Sketch { change: Change, reason: Text }
+
 view Workbench(
   category: Category,
   starts: Date,
@@ -101,17 +104,24 @@ view Workbench(
   first_reason: Str = "",
   on.send: (Change, Note),
 ) {
-  var adds: List<Song> = first_change.adds
-  var drops: List<Song> = first_change.drops
+  var draft = Draft.of(Sketch { change: first_change, reason: first_reason })
   live listed = Server.categories.list()
   live library = Set.of((@listed else []).flat_map(other => other.rotation.songs)).keys()
   live rotation = category.rotation
-  live change = Change { adds: @adds, drops: @drops }
+  live change = @draft.change.value() else panic("it's only ever set to a whole change")
   live problem = @change.problem(@rotation.songs)
 
-  fn send(reason: Note) { await on.send((@change, reason)) }
+  fn send(sketch: Sketch) {
+    reason = Note.of(sketch.reason) else fail calls.invalid("Say why, in up to 2,000 characters.")
+    await on.send((sketch.change, reason))
+  }
 
-  <ChangeEditor order={@rotation.songs} library={@library} adds={edit @adds} drops={edit @drops}/>
+  <ChangeEditor
+    order={@rotation.songs}
+    library={@library}
+    change={@change}
+    on.update={@draft.change.set(value)}
+  />
   if @change.is_empty() {
     <Findings slots={@rotation.slots} size={@rotation.songs.size}/>
     <p class="empty">"Add or drop a song, and the next two weeks are charted here."</p>
@@ -120,20 +130,27 @@ view Workbench(
   } else if @change.applied_to(@rotation, starts) is some(after) {
     <Comparison before={@rotation} after={after}/>
   }
-  if may_send {
-    // allow(unchecked-edit): a revision is refused if the proposal has changed since it was seen.
-    <form class="action-bar" on.submit={await send(form)}>
+  <form
+    class.action-bar={may_send}
+    edits={edit @draft}
+    key={category.id}
+    on.submit={
+      await send(form)
+      form.reset()
+    }
+  >
+    <drafts.Autosave name="change"/>
+    if may_send {
       <div>
         <textarea
-          name="reason"
           aria-label="Why this change?"
           placeholder="Why this change?"
           rows="1"
-          value={first_reason}
+          value={edit @draft.reason}
           required
         ></textarea>
       </div>
       <button class="primary" disabled={@problem is not none}>"Send to the director"</button>
-    </form>
-  }
+    }
+  </form>
 }

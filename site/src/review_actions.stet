@@ -32,7 +32,7 @@ pub view DecisionBar(review: Review) {
     <form class="action-bar" on.submit={await approve(form)}>
       <div>
         if @needs_waiver {
-          <WaiverField/>
+          <WaiverField name="waiver"/>
         } else {
           <p class="muted">{prospect(review)}</p>
         }

@@ -24,7 +24,7 @@ fn holder_of(others: [Category], hour: Int, minute: Int) -> Label? {
   (try others.first_where(other => other.rotation.slots.has(hour, minute))).label
 }
 
-pub view SlotPicker(others: List<Category>, edit ticks: Ticks) {
+pub view SlotPicker(others: List<Category>, ticks: Ticks, on.update: Ticks) {
   <div class="scroller">
     <div class="day-grid">
       <span></span>
@@ -34,11 +34,11 @@ pub view SlotPicker(others: List<Category>, edit ticks: Ticks) {
           <input
             type="checkbox"
             aria-label="The {clock_time(hour)} hour"
-            checked={@ticks.hours.has(hour)}
+            checked={ticks.hours.has(hour)}
             data-never-store=""
             on.change={
-              @ticks.hours.retain(other => other != hour)
-              if checked { @ticks.hours.push(hour) }
+              hours = all_hours.filter(it => if it == hour { checked } else { ticks.hours.has(it) })
+              on.update(Ticks { ..ticks, hours })
             }
           />
         </label>
@@ -48,11 +48,12 @@ pub view SlotPicker(others: List<Category>, edit ticks: Ticks) {
           <input
             type="checkbox"
             aria-label="The slot at {minute_text(minute)}"
-            checked={@ticks.minutes.has(minute)}
+            checked={ticks.minutes.has(minute)}
             data-never-store=""
             on.change={
-              @ticks.minutes.retain(other => other != minute)
-              if checked { @ticks.minutes.push(minute) }
+              minutes =
+                all_minutes.filter(it => if it == minute { checked } else { ticks.minutes.has(it) })
+              on.update(Ticks { ..ticks, minutes })
             }
           />
           {minute_text(minute)}
@@ -60,7 +61,7 @@ pub view SlotPicker(others: List<Category>, edit ticks: Ticks) {
         for hour in all_hours {
           holder = holder_of(others, hour, minute)
           <i
-            class.chosen={@ticks.hours.has(hour) and @ticks.minutes.has(minute)}
+            class.chosen={ticks.hours.has(hour) and ticks.minutes.has(minute)}
             class.taken={holder is not none}
             style.color={holder?.color.css}
             data-tip="{clock_time(hour, minute)} {holder?.name else "Free"}"
@@ -72,11 +73,11 @@ pub view SlotPicker(others: List<Category>, edit ticks: Ticks) {
   <p class="row muted">
     for other in others { <CategoryTag label={other.label}/> }
   </p>
-  if @ticks.problem(others) is some(problem) {
-    <p role="status" class={if @ticks.slots() is none { "muted" } else { "danger" }}>
+  if ticks.problem(others) is some(problem) {
+    <p role="status" class={if ticks.slots() is none { "muted" } else { "danger" }}>
       {problem}
     </p>
-  } else if @ticks.slots() is some(slots) {
+  } else if ticks.slots() is some(slots) {
     <p role="status">{slots_text(slots)}</p>
   }
 }
