@@ -38,3 +38,12 @@ test "a made-up time zone is refused, and so is anyone but a director" {
     expect move_to(invited("sam", :scheduler).0, "Europe/Oslo") fails e and e.kind is :forbidden
   })
 }
+
+test "a search for a time zone can't be long enough to tie up the server" {
+  play(() => {
+    presenter = invited("pat").0
+    expect presenter.send(Server.station.zones("new york")) == ["America/New_York"]
+    search = "é ".repeat(1_000)
+    expect presenter.post("/_calls/station/zones", "\{\"search\":\"{search}\"}").status() == 400
+  })
+}
