@@ -19,7 +19,10 @@ export query about(_user: User, db: State, now: Now) -> About {
   About { settings: settings_of(db.station), today: db.today(now), next_start: db.next_start(now) }
 }
 
-export query zones(_user: User, search: Text) -> List<Text> {
+// It's compared with every zone, and none has so long a name.
+pub type ZoneSearch = Text where it.size <= 100
+
+export query zones(_user: User, search: ZoneSearch) -> List<Text> {
   var names = tzdata.names()
   names.retain(name => text_search.contains(name, search.replace(" ", "_")))
   names.truncate(30)

@@ -27,7 +27,7 @@ view StationScreen() at "/station" in Shell {
 
 view SettingsForm(settings: station.Settings) {
   var draft = Draft.of(settings)
-  var search = ""
+  var search: station.ZoneSearch = ""
   live zones = Server.station.zones(@search)
 
   <form
@@ -47,7 +47,7 @@ view SettingsForm(settings: station.Settings) {
           value={edit @draft.zone}
           options={@zones.map(names => names.map(name => zone_option(name)))}
           saved={settings.zone.map(name => zone_option(name))}
-          on.search={@search = value}
+          on.search={@search = value.first_bytes(100)}
           placeholder="Type a city"
           required
         />
