@@ -1,6 +1,24 @@
 # Notes
 
 ## Open questions
+The first five let through something that you may not want, so please settle them before a release.
+- **Should a song's plays in two categories be judged together?** Each category is judged alone. A
+  song that's in two, each of 16 songs and one slot an hour, can play in the 00:00, 08:00 and 16:00
+  hours every day with no waiver. We could let a song be in only one category. Or we could judge the
+  whole station, and an approval in one category would then make others' projections stale.
+- **Should the days before a change count toward a repeat?** Only the two weeks after it do. With
+  eight slots an hour, going from 191 songs to 193 can keep a song in one hour for fourteen days
+  running, with no waiver. Counting them would make the verdict depend on the day of approval.
+- **Should the record keep the names that were used at the time?** It shows the present ones, and
+  two people may have the same. So a director can sign a waiver and then take a colleague's name,
+  and it reads as theirs. A renamed category also has its new name in past logs.
+- **What if the server's clock is wrong?** We trust it. Set back past midnight, it lets a change
+  rewrite a day that had begun. If it's three weeks fast when a director saves a change or the
+  station's settings, every later change waits for that date, and nobody can undo that. Saving each
+  midnight would stop the first and make the second likelier, unless a director could reset the date.
+- **May a director replace a category's songs alone?** They can, by retiring it and setting up
+  another with its name and slots. Daily repeats still need a waiver, but nobody else is asked.
+- **Are "Don't" and "Don’t" the same title?** We say no, since punctuation and accents count.
 - **What is a daily repeat?** We take it to be a song that plays in the same hour on every one of
   the fourteen days. The same hour for a few days running, or on every other day, is flagged as a
   *near repeat*, and needs no waiver.
@@ -16,13 +34,14 @@
 ## Rules that must always hold
 1. Every slot gets exactly one song. No category is ever empty, and no two share a slot.
 2. Songs play in their category's order, which carries on across hours, days and changes.
-3. Nothing that repeats daily goes on air without a director's written waiver.
+3. No category that repeats daily goes on air without a director's written waiver.
 4. If a category has changed since a proposal was projected, the director has to see a fresh
    projection before approving it.
 5. Once a category is set up, its songs change only by a proposal that a director has approved, and
    exactly as it was proposed. Nobody approves their own.
 6. Only its author can revise or withdraw a proposal. One that's approved or withdrawn is final.
-7. Today's plays and those of earlier days never change, and nor does the record of who decided what.
+7. Today's plays and those of earlier days never change, and nor does the record of which account
+   decided what.
 8. Nobody sees anything without an invitation, and presenters don't see proposals.
 
 | | Presenter | Scheduler | Director |

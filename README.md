@@ -10,7 +10,7 @@ NOTES.md has the rules, who may do what, and the open questions.
 
 ## What's proved
 For every change that the server can save (src/rules.stet), which is also checked as each is saved:
-- A rotation that repeats daily is saved only with a waiver, from the account of the director who saves it. The waiver has a character that shows, though which characters do is only tested.
+- A rotation that repeats daily is saved only with a waiver that isn't blank, from the account of the director who saves it. What counts as blank is only tested.
 - A proposal is approved only if its projection was already drawn from the category's latest version.
 - Once a category is set up, its songs change only by an approved proposal that fits, applied as it was written.
 - Only a director approves or returns a proposal, and never approves their own. Only its author rewrites or withdraws it, and one that's approved or withdrawn stays so.
@@ -35,10 +35,11 @@ For the arithmetic, which the server and the page share (share/):
 
 ### Where the proofs stop
 - Those about the log and about approvals start from an empty store, and follow each change. Rows that were edited in some other way aren't checked against them.
-- They take the station's date as given, and a server whose clock is set back past midnight could reopen a day. A category that's renamed has its new name in earlier logs too.
+- They take the station's date as given, so a clock that's set back past midnight can reopen a day, and one that's far ahead can hold up every later change. A category that's renamed has its new name in earlier logs too.
 - They take the store's word for what it keeps, and sign-in's for who is calling.
 - They end at what a query returns. No server can tell whether a director looked at a projection.
-- Repeats are judged for one rotation over two weeks, and not across the day on which another takes over.
+- Repeats are judged for one rotation over two weeks. They aren't judged across the day on which another takes over, or across two categories that have the same song. NOTES.md has an example of each.
+- A waiver is tied to an account, but people see only its present name, which its owner can change.
 
 ## What's only tested
 - That a valid request is accepted, and goes on air at the next midnight. src/whole_station.tests takes generated steps on the server and on a plain model, and compares every day's log.
@@ -46,6 +47,7 @@ For the arithmetic, which the server and the page share (share/):
 - How many days running a near repeat lasts, which is compared with playing out the two weeks.
 - That a presenter learns nothing of a proposal in other ways, such as from a refused write or a later id, and that visitors see nothing. Neither looks at how long a reply takes.
 - That each line of a proposal's history names the right step, and that the spreadsheet has the log's rows.
+- That long lists of changes and comments can be read to their ends, and that unsent work comes back.
 - Everything that the page shows, and what happens with old screens, races, lost replies and crashes.
 
 That only a director sets someone else's name, and that no other new text is blank, are checked as each change is saved, and aren't proved.
