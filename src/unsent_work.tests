@@ -1,8 +1,11 @@
 // What someone has put together on a screen is still there when they come back, until it's saved.
+import calls { Seen }
 import test_tabs { BrowserTab, css }
-import server/scenarios { becomes_true }
+import server/scenarios { becomes_true, wait }
+import ../share/slots { Slots }
 import ./main { play }
 import ./proposals { Desk, add_song, open_desk }
+import ./setup
 
 with scenarios, test_tabs
 
@@ -126,5 +129,17 @@ test "a screen for revising shows a revision that's sent from elsewhere" {
     tab = desk.sam.open_tab("/changes/{desk.propose("XY")}/revise")
     desk.revise(1, "VW")
     expect becomes_true(15s, () => tab.texts(css(".change-list strong")) == ["V", "W"])
+  })
+}
+
+test "a director's unsent slots don't replace another's without a warning" {
+  play(() => {
+    desk = open_desk()
+    tab = begin(desk, :new_slots)
+    dawn = Slots { hours: [5, 6], minutes: [45] }
+    desk.di.send(Server.setup.move_slots(desk.power, Seen.of(1), dawn, none))
+    wait(5s)
+    tab.click("Change the slots")
+    expect tab.has_text(css(".action-bar"), "has changed") and desk.version() == 2
   })
 }

@@ -97,6 +97,8 @@ data Move { ticks: Ticks, waiver: Note? = none }
 
 view SlotsForm(category: Category, others: List<Category>, starts: Date) {
   live saved = category.rotation.slots
+
+  // allow(unchecked-edit): new slots are refused if the category has changed since it was seen.
   var draft = Draft.of(Move { ticks: Ticks { hours: @saved.hours, minutes: @saved.minutes } })
   live ticks = @draft.ticks.value() else panic("it's only ever set to whole ticks")
   live moved = if @ticks.slots() is some(slots) and slots != @saved {

@@ -46,6 +46,8 @@ data Plan {
 view NewCategoryForm(others: List<Category>, starts: Date) {
   live free_color =
     Color.all.first_where(it => others.all(other => other.label.color != it)) else Color.slate
+
+  // allow(unchecked-edit): this only adds a category.
   var draft = Draft.of(Plan { color: @free_color })
   live ticks = @draft.ticks.value() else panic("it's only ever set to whole ticks")
   live lines = Text(@draft.lines.text())

@@ -104,6 +104,7 @@ view Workbench(
   first_reason: Str = "",
   on.send: (Change, Note),
 ) {
+  // allow(unchecked-edit): a revision is refused if the proposal has changed since it was seen.
   var draft = Draft.of(Sketch { change: first_change, reason: first_reason })
   live listed = Server.categories.list()
   live library = Set.of((@listed else []).flat_map(other => other.rotation.songs)).keys()
