@@ -13,6 +13,11 @@ pub fn Song.key(self) -> Text { "{words.key(@title)}\n{words.key(@artist)}" }
 
 pub spec fn are_distinct(songs: [Song]) -> Bool { songs.all_distinct(song => song.key()) }
 
+// The prover can't tell that every song has a key, hence `returns`.
+pub spec fn has_key(songs: [Song], key: Text) -> Bool {
+  any song in songs { song.key() returns _ and song.key() == key }
+}
+
 // The first song that's in the list for a second time.
 pub fn first_duplicate(songs: [Song]) -> Song? {
   claim (result is none) == are_distinct(songs)

@@ -83,7 +83,7 @@ test "a presenter can't tell what has been proposed, or what has become of it" w
 
     // A presenter sees what these do, and their numbers and ids mustn't count what came between.
     desk.di.send(approval(desk.propose("Z", drops: "A"), version: 2))
-    _ = add_category(desk.di, name: "Gold", minutes: [15])
+    _ = add_category(desk.di, name: "Gold", letters: "FGHIJ", minutes: [15])
     try_setting_up(pat)
   })
 }
@@ -114,10 +114,12 @@ fn set_up_users(name: Str) -> Customer {
   ((scheduler, _), (leaver, leaver_id)) =
     (invited(name, :scheduler), invited("left-{name}", :director))
 
-  minutes: Minutes = if name == access_test.names[0] { [0, 30] } else { [5, 35] }
-  power = add_category(admin, name: "Power {name}", minutes: minutes)
+  is_first = name == access_test.names[0]
+  minutes: Minutes = if is_first { [0, 30] } else { [5, 35] }
+  (letters, added) = if is_first { ("ABCDE", "XY") } else { ("FGHIJ", "ST") }
+  power = add_category(admin, name: "Power {name}", letters: letters, minutes: minutes)
   desk = Desk { di: admin, sam: scheduler, power }
-  (approved, returned) = (desk.propose("XY"), desk.propose("Z"))
+  (approved, returned) = (desk.propose(added), desk.propose("Z"))
   admin.send(approval(approved))
   admin.send(Server.decisions.refresh(returned))
   admin.send(Server.decisions.send_back(returned, Seen.of(1), "Not yet, {name}"))

@@ -55,7 +55,7 @@ fn write(desk: Desk, place: Place, text: Str) fails CallError {
   label = Label { name: "Power", color: :violet }
   match place {
     :waiver_of_change => di.send(approval(1, waiver: text))
-    :waiver_of_category => _ = add_category(di, "Gold", "ABCDEF", [5, 35], waiver: text)
+    :waiver_of_category => _ = add_category(di, "Gold", "FGHIJK", [5, 35], waiver: text)
     :waiver_of_slots => {
       five_a_day = Slots { hours: [1, 2, 3, 4, 5], minutes: [0] }
       di.send(Server.setup.move_slots(power, Seen.of(1), five_a_day, text))
@@ -70,10 +70,10 @@ fn write(desk: Desk, place: Place, text: Str) fails CallError {
     :added_title => _ = desk.propose_change(Change { adds: [Song { title: text, artist: "Wren" }] })
     :added_artist => _ = desk.propose_change(Change { adds: [Song { title: "One", artist: text }] })
     :first_song => {
-      order = lettered("AB") + [Song { title: text, artist: "Wren" }]
+      order = lettered("FG") + [Song { title: text, artist: "Wren" }]
       _ = di.send(Server.setup.add(Label { ..label, name: "Gold" }, dawn, order, none))
     }
-    :category_name => _ = add_category(di, name: text, minutes: [5, 35])
+    :category_name => _ = add_category(di, name: text, letters: "FGHIJ", minutes: [5, 35])
     :new_category_name => {
       _ = di.send(Server.setup.relabel(power, Edit.of(label, Label { ..label, name: text })))
     }

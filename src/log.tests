@@ -45,7 +45,7 @@ test "a day that has begun stays as it is, even if a new time zone goes back to 
     about = desk.di.send(Server.station.about())
     expect about.today == march(1)
 
-    desk.di.send(approval(desk.propose("XY"), starts: about.next_start))
+    desk.di.send(approval(desk.propose("ST"), starts: about.next_start))
     _ = add_category(desk.di, name: "Gold", letters: "VWXYZ", minutes: [15])
     desk.di.send(Server.setup.retire(desk.power, Seen.of(2)))
     expect titles(desk.sam, 2) == tuesday

@@ -86,3 +86,16 @@ pub fn Station.is_taken(self, slots: Slots, except: Int? = none) -> Bool {
 
   false
 }
+
+// The first of these songs that another category has, and that category's place.
+pub fn Station.first_taken(self, titles: [Text], except: Int? = none) -> (Text, Int)? {
+  for title in titles {
+    for index, wheel in @wheels {
+      if index != except and not wheel.is_retired and wheel.titles.has(title) {
+        return (title, index)
+      }
+    }
+  }
+
+  none
+}

@@ -128,6 +128,63 @@ proof fn adds_no_clash(before: State, after: State, id: Text, other_id: Text, da
   }
 }
 
+// ## A song's category
+
+// Each song in a new version was in the last one, or is in no other category.
+spec fn gains_only_free_songs(before: State, after: State) -> Bool {
+  every id: Text {
+    if after.categories.row(id) is some(category)
+        and before.categories.row(id)?.version != category.version
+        and after.rotation(id, category.version) is some(added) {
+      every song in added.songs {
+        if song.key() returns key { before.holds(id, key) or after.is_free(key, except_id: id) }
+      }
+    }
+  }
+}
+
+spec fn State.has_song_on(self, day: Date, id: Text, key: Text) -> Bool {
+  @on_air(id, day) is some(rotation) and songs.has_key(rotation.songs, key)
+}
+
+// If two categories have the same song on some day after a change, they both had it on that day
+// before the change. So a station that has no such song never gets one.
+pub proof fn no_song_gets_two_categories(
+  before: State,
+  after: State,
+  day: Date,
+  key: Text,
+  id: Text,
+  other_id: Text,
+) {
+  require before.is_valid() and every any_id: Text { is_step(before, after, any_id) }
+  require gains_only_free_songs(before, after) and id != other_id
+  require after.has_song_on(day, id, key) and after.has_song_on(day, other_id, key)
+  claim before.has_song_on(day, id, key) and before.has_song_on(day, other_id, key)
+
+  keeps_every_version(before, after, id)
+  keeps_every_version(before, after, other_id)
+  last = after.last_start else return
+  if day < last {
+    leaves_earlier_days(before, after, id, day)
+    leaves_earlier_days(before, after, other_id, day)
+  } else {
+    later_days_have_the_latest(after, id, day)
+    later_days_have_the_latest(after, other_id, day)
+    gains_no_taken_song(before, after, key, id, other_id)
+    gains_no_taken_song(before, after, key, other_id, id)
+    later_days_have_the_latest(before, id, day)
+    later_days_have_the_latest(before, other_id, day)
+  }
+}
+
+proof fn gains_no_taken_song(before: State, after: State, key: Text, id: Text, other_id: Text) {
+  require before.has_every_version(id) and is_step(before, after, id)
+  require gains_only_free_songs(before, after)
+  require id != other_id and after.holds(id, key) and after.holds(other_id, key)
+  claim before.holds(id, key)
+}
+
 // ## From one day to the next
 
 // A category that plays today plays tomorrow, unless it's retired by then. It opens with the song

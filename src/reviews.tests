@@ -79,7 +79,7 @@ test "each person's overview has what's in their hands" with test_tabs {
     expect joined("pat").open_tab("/").count(css(".queue")) == 0
 
     expect desk.di.open_tab("/categories/{desk.power}").count(css(".queue a")) == 3
-    gold = add_category(desk.di, name: "Gold", minutes: [5, 35])
+    gold = add_category(desk.di, name: "Gold", letters: "FGHIJ", minutes: [5, 35])
     expect desk.di.open_tab("/categories/{gold}").count(css(".queue a")) == 0
   })
 }
@@ -140,7 +140,11 @@ test "changes that don't fit in one reply are all counted, and can all be reache
     desk = open_desk()
     large = Change { adds: List.filled_by(490, n => song("{n}")) }
     for _ in 0..11 { _ = desk.propose_change(large) }
-    gold = Desk { ..desk, power: add_category(desk.di, name: "Gold", minutes: [5, 35]) }
+    gold = Desk {
+      ..desk,
+      power: add_category(desk.di, name: "Gold", letters: "FGHIJ", minutes: [5, 35]),
+    }
+
     _ = gold.propose("X")
 
     tab = desk.di.open_tab("/categories/{gold.power}")

@@ -85,6 +85,14 @@ fn songs_are_distinct(before: State, after: State) -> Bool {
   })
 }
 
+// An earlier release let a song into two categories, so only those that join one are tested.
+fn songs_are_unshared(before: State, after: State) -> Bool {
+  after.versions.all_changes(before.versions, ((id, _), _, added) => {
+    order = added?.rotation.songs else return true
+    after.taken(before.new_to(id, order), except_id: id).is_empty()
+  })
+}
+
 // A version is never edited, and an old one may have two spellings that now count as one song. So
 // this is all that can be asked of every row.
 fn has_no_copies(before: State, after: State) -> Bool {

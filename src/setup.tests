@@ -42,7 +42,13 @@ test "a category that repeats daily needs a waiver, and no other keeps one" {
     expect add_category(director, letters: "ABCDEF") fails e
       and e.message.contains("written waiver")
     _ = add_category(director, letters: "ABCDEF", waiver: "Launch week")
-    _ = add_category(director, name: "Gold", minutes: [5, 35], waiver: "Just in case")
+    _ = add_category(
+      director,
+      name: "Gold",
+      letters: "VWXYZ",
+      minutes: [5, 35],
+      waiver: "Just in case",
+    )
     listed = director.send(Server.categories.list())
     expect listed[0].waiver == "Launch week" and listed[1].waiver is none
   })
@@ -83,7 +89,7 @@ test "a time zone that sets the date back doesn't let a change overtake an earli
 test "new slots need a director, a waiver for repeats, free slots and a screen that's up to date" {
   play(() => {
     desk = open_desk()
-    _ = add_category(desk.di, name: "Gold", minutes: [15])
+    _ = add_category(desk.di, name: "Gold", letters: "FGHIJ", minutes: [15])
     ten_a_day = Slots { hours: [6, 7, 8, 9, 10], minutes: [0, 30] }
     moving = Server.setup.move_slots(desk.power, Seen.of(1), ten_a_day, "Mornings only")
     expect desk.sam.send(moving) fails e and e.kind is :forbidden

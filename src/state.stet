@@ -15,6 +15,7 @@ import server/saved_state
 import server/store
 import ../share/change { Change, goes_on_from, with_slots }
 import ../share/colors { Color }
+import ../share/holders { Holder, Holders, Taken }
 import ../share/repeats
 import ../share/rotation { Rotation, keeps_order }
 import ../share/slots { Slots }
@@ -113,6 +114,55 @@ spec fn State.are_free(self, slots: Slots, except_id: Str) -> Bool {
   }
 }
 
+// This goes by the latest versions, since no change starts before those do. So a song is free as
+// soon as its drop is approved, or its category is retired.
+pub fn State.song_holders(self) -> Holders {
+  claim every id: Text {
+    every key: Text { result.has(id, key) == @holds(id, key) }
+  }
+
+  var found = Holders()
+  ids = @categories.all().keys()
+  for done, id in ids {
+    invariant every seen_id: Text {
+      every key: Text {
+        found.has(seen_id, key) == (ids[..done].has(seen_id) and @holds(seen_id, key))
+      }
+    }
+
+    category = @categories.get(id) else continue
+    if category.ends is not none { continue }
+    found.add(Holder { id, name: category.name }, @version(id, category.version).rotation.songs)
+  }
+
+  found
+}
+
+spec fn State.holds(self, id: Text, key: Text) -> Bool {
+  @categories.row(id) is some(category)
+    and category.ends is none
+    and @rotation(id, category.version) is some(latest)
+    and songs.has_key(latest.songs, key)
+}
+
+// Those of these songs that another category has.
+pub fn State.taken(self, wanted: [Song], except_id: Str) -> List<Taken> {
+  claim result.is_empty() == every song in wanted { @is_free(song.key(), except_id) }
+
+  if wanted.is_empty() { [] } else { @song_holders().taken(wanted, except_id) }
+}
+
+spec fn State.is_free(self, key: Text, except_id: Str) -> Bool {
+  every id: Text { id == except_id or not @holds(id, key) }
+}
+
+// The songs in an order that a category doesn't have yet.
+pub fn State.new_to(self, id: Str, order: [Song]) -> List<Song> {
+  category = @categories.get(id) else return order
+  current = @version(id, category.version).rotation.songs
+  order.filter(song => not current.has(song))
+}
+
 pub const database = saved_state.Database<State>.new()
 
 // Users sign in with an email address that they've shown is theirs. Their session is in a cookie.
@@ -203,6 +253,9 @@ pub State is saved_state.Stored {
     kept_songs = tx.keeps_rule("no category has a song twice", songs_are_distinct(before, after))
     proved require kept_songs
 
+    kept_apart = tx.keeps_rule("no song joins a second category", songs_are_unshared(before, after))
+    proved require kept_apart
+
     tx.guard_rule(
       "new text is legible",
       new_text_is_legible(before, after),
@@ -212,6 +265,7 @@ pub State is saved_state.Stored {
     // These are proved and never run. Only the tests that break a rule on purpose can skip them.
     if not tx.skips_proof {
       proved require every id: Text { is_step(before, after, id) }
+      proved require gains_only_free_songs(before, after)
       proved require spares_the_past(before, after, today)
       proved require after.comes_after(before)
       proved require if before.projects_on_saved_versions() { after.projects_on_saved_versions() }

@@ -2,6 +2,7 @@
 // rule were weakened or removed.
 import ../share/change { change_of }
 import ../share/rotation { lettered, march, shaped }
+import ../share/slots { all_hours }
 
 // It's March 5, and Power has had five songs in 48 slots since March 1. Sam has one proposal
 // waiting, and has withdrawn another.
@@ -55,10 +56,10 @@ fn force(edit db: State, id: Str, number: Int, version: Version) {
   db.last_start = version.rotation.starts
 }
 
-// Has one slot an hour.
+// Has one slot an hour, and none of Power's songs.
 fn gold(size: Int = 5, minute: Int = 30, starts: Date = march(6)) -> Rotation {
-  hourly = shaped(hours: 24, per_hour: 1, size)
-  Rotation { ..hourly, slots: Slots { ..hourly.slots, minutes: [minute] }, starts }
+  slots = Slots { hours: all_hours, minutes: [minute] }
+  Rotation { slots, songs: lettered("ABCDEFG"[..size]), starts }
 }
 
 test "only a director can set someone else's name" {
@@ -165,6 +166,28 @@ test "no category has a song twice" {
   rule = "no category has a song twice"
   doubled = Rotation { ..gold(), songs: lettered(each("ABCDA", "ABCDa")) }
   expect broken_by_director(db => force(edit db, "gold", 1, version_of(doubled))) == rule
+}
+
+// The same, with a second category that has these songs.
+fn sample_with_gold(letters: Str) -> State {
+  var db = sample_state()
+  force(edit db, "gold", 1, version_of(Rotation { ..gold(), songs: lettered(letters) }))
+  db
+}
+
+test "no song joins a second category" {
+  rule = "no song joins a second category"
+  sharing = version_of(Rotation { ..gold(), songs: lettered("ABCD5") })
+  expect broken_by_director(db => force(edit db, "gold", 1, sharing)) == rule
+
+  var before = sample_with_gold(each("ABCDX", "ABCDx"))
+  expect broken_by("di", :director, before, db => force_approval(edit db)) == rule
+  _ = before.categories.update("gold", it => it.ends = march(6))
+  expect broken_by("di", :director, before, db => force_approval(edit db)) == ""
+}
+
+test "a song that an earlier release let into two categories can stay in both" {
+  expect broken_by("di", :director, sample_with_gold("ABCD5"), db => force_approval(edit db)) == ""
 }
 
 test "rows from an earlier release may have two spellings of a song, but not two exact copies" {
@@ -292,7 +315,7 @@ test "songs change only as approved" {
 }
 
 fn move_power(edit db: State, first: Int) {
-  moved = Rotation { ..gold(), first }
+  moved = Rotation { ..gold(), songs: lettered("12345"), first }
   force(edit db, "power", 2, version_of(moved, :new_slots))
 }
 
@@ -326,8 +349,7 @@ test "a proposal goes on air once, in its own category, and as it's approved" {
   expect broken_by_director(db => force(edit db, "gold", 1, version_of(gold(), :proposal(1))))
     == rule
 
-  var with_gold = sample_state()
-  force(edit with_gold, "gold", 1, version_of(gold()))
+  with_gold = sample_with_gold("12345")
   expect broken_by("di", :director, with_gold, db => {
     force_approval(edit db)
     force(edit db, "gold", 2, applied(with_gold, "gold"))

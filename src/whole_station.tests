@@ -39,6 +39,9 @@ type Pick = Int where 0 <= it <= 6
 type Count = Int where 0 <= it <= 3
 type Picks = List<Pick> where it.size <= 3
 
+// A song that has been used before. It may be in any category, or in none by now.
+data Reused { pick: Pick }
+
 type Step =
   | wait_a_day
   | wait_six_hours
@@ -50,16 +53,18 @@ type Step =
   | propose(Pick, adds: Count, drops: Picks)
   | approve_oldest
   | change_at_once(Pick, adds: Count, drops: Picks)
+  | set_up_reusing(Shape, Reused)
+  | propose_reusing(Pick, Reused)
 
 data Waiting { number: Int, index: Int, version: Int, adds: List<Text>, drops: List<Text> }
 
-// `ids` has the server's id for each of the model's wheels.
+// `ids` has the server's id for each of the model's wheels, and `titles` every song so far.
 type Trial {
   desk: Desk,
   model: Station,
   ids: List<Text>,
   waiting: List<Waiting> = [],
-  titles_used: Int = 0,
+  titles: List<Text> = ["A", "B", "C", "D", "E"],
 }
 
 fn Trial.new() -> Trial {
@@ -84,7 +89,8 @@ fn Trial.take_step(edit self, step: Step) {
       kill()
       start([])
     }
-    :set_up(shape, more_songs) => @set_up(slots_of(shape), 2 + more_songs)
+    :set_up(shape, more_songs) => @set_up(slots_of(shape), @new_titles(2 + more_songs))
+    :set_up_reusing(shape, reused) => @set_up(slots_of(shape), @new_titles(2) + [@title_of(reused)])
     :move_slots(pick, shape) => if @picked(pick) is some(index) {
       @move_slots(index, slots_of(shape))
     }
@@ -92,11 +98,15 @@ fn Trial.take_step(edit self, step: Step) {
       @desk.di.send(Server.setup.retire(@ids[index], Seen.of(@model.wheels[index].version)))
       @model.wheels[index].is_retired = true
     }
-    :propose(pick, adds, drops) => if @propose(pick, adds, drops) is some(sent) {
+    :propose(pick, adds, drops) => if @propose(pick, @new_titles(adds), drops) is some(sent) {
+      @waiting.push(sent)
+    }
+    :propose_reusing(pick, reused) => if @propose(pick, [@title_of(reused)], []) is some(sent) {
       @waiting.push(sent)
     }
     :approve_oldest => if not @waiting.is_empty() { @approve(@waiting.remove(0)) }
-    :change_at_once(pick, adds, drops) => if @propose(pick, adds, drops) is some(sent) {
+    :change_at_once(pick, adds, drops) => if @propose(pick, @new_titles(adds), drops)
+        is some(sent) {
       @approve(sent)
     }
   }
@@ -116,8 +126,20 @@ fn Trial.picked(self, pick: Pick) -> Int? {
 }
 
 fn Trial.new_titles(edit self, count: Int) -> List<Text> {
-  @titles_used += count
-  List.filled_by(count, back => "{@titles_used - back}")
+  titles = List.filled_by(count, n => "{@titles.size + n}")
+  @titles.extend(titles)
+  titles
+}
+
+// Counts back from the newest.
+fn Trial.title_of(self, reused: Reused) -> Text {
+  @titles[@titles.size - 1 - reused.pick % @titles.size]
+}
+
+// The refusal that these songs get, if another category has one of them.
+fn Trial.refusal_of(self, titles: [Text], except: Int? = none) -> Text? {
+  (title, index) = try @model.first_taken(titles, except)
+  "“{title}” by The Band is in {if index == 0 { "Power" } else { "Wheel {index}" }}."
 }
 
 // It has to be refused with no waiver if it repeats daily, and accepted otherwise.
@@ -127,13 +149,19 @@ fn put_on_air<T: Owned>(wheel: Wheel, send: fn(Note?) -> T fails calls.CallError
   send("For a week")
 }
 
-fn Trial.set_up(edit self, slots: Slots, size: Int) {
-  wheel = Wheel { slots, titles: @new_titles(size) }
+fn Trial.set_up(edit self, slots: Slots, titles: List<Text>) {
+  wheel = Wheel { slots, titles }
   (label, order) =
     (Label { name: "Wheel {@ids.size}", color: :blue }, wheel.titles.map(it => song(it)))
   if @model.is_taken(slots) {
     expect @desk.di.send(Server.setup.add(label, slots, order, "Please")) fails e
       and e.message.contains("belong to")
+    return
+  }
+
+  if @refusal_of(titles) is some(refusal) {
+    expect @desk.di.send(Server.setup.add(label, slots, order, "Please")) fails e
+      and e.message == refusal
     return
   }
 
@@ -159,10 +187,9 @@ fn Trial.move_slots(edit self, index: Int, slots: Slots) {
   @model.wheels[index] = wheel
 }
 
-fn Trial.propose(edit self, pick: Pick, add_count: Count, dropped: Picks) -> Waiting? {
+fn Trial.propose(self, pick: Pick, adds: List<Text>, dropped: Picks) -> Waiting? {
   index = try @picked(pick)
   wheel = copy @model.wheels[index]
-  adds = @new_titles(add_count)
   drops = Set.of(dropped.map(place => wheel.titles[place % wheel.titles.size])).keys()
   change = Change { adds: adds.map(it => song(it)), drops: drops.map(it => song(it)) }
   sending =
@@ -195,6 +222,14 @@ fn Trial.approve(edit self, sent: Waiting) {
 
   expect review.outcome is :projection(sides)
     and sides.after.songs.map(it => it.title) == wheel.titles
+
+  // It goes back to wait, since its song may yet be freed.
+  if @refusal_of(sent.adds, except: sent.index) is some(refusal) {
+    expect director.send(Server.decisions.approve(seen, "Please")) fails e and e.message == refusal
+    @waiting.push(Waiting { ..sent, version: was.version })
+    return
+  }
+
   put_on_air(wheel, waiver => director.send(Server.decisions.approve(seen, waiver)))
   @model.wheels[sent.index] = wheel
 }
@@ -208,6 +243,8 @@ fn Trial.compare_logs(self) {
     entries = @desk.sam.send(Server.log.of_day(march(index + 1))).entries
     expect entries.map(it => Spin { hour: it.hour, minute: it.minute, title: it.song.title })
       == spins
+    expect Set.of(entries.map(it => (it.song, it.category_id))).size
+      == Set.of(entries.map(it => it.song)).size
   }
 }
 
@@ -257,6 +294,27 @@ test "it does so in a busy week that has every kind of step" {
     :wait_a_day,
     :move_station(:greenwich),
     :change_at_once(1, 3, [1]),
+    :wait_a_day,
+  ])
+}
+
+test "it does so as songs move between categories, and the date is set back" {
+  try_steps([
+    :set_up_reusing(:dawn, Reused { pick: 2 }),  // Power has E.
+    :set_up(:noon, 0),
+    :propose_reusing(1, Reused { pick: 4 }),
+    :approve_oldest,
+    :wait_a_day,
+    :move_station(:east),
+    :wait_six_hours,
+    :change_at_once(0, 0, [4]),
+    :move_station(:west),
+    :approve_oldest,
+    :propose_reusing(0, Reused { pick: 0 }),
+    :approve_oldest,
+    :retire(1),
+    :approve_oldest,
+    :set_up_reusing(:dawn, Reused { pick: 6 }),
     :wait_a_day,
   ])
 }
