@@ -1,11 +1,7 @@
 # Notes
 
 ## Open questions
-The first five let through something that you may not want, so please settle them before a release.
-- **Should a song's plays in two categories be judged together?** Each category is judged alone. A
-  song that's in two, each of 16 songs and one slot an hour, can play in the 00:00, 08:00 and 16:00
-  hours every day with no waiver. We could let a song be in only one category. Or we could judge the
-  whole station, and an approval in one category would then make others' projections stale.
+The first four let through something that you may not want, so please settle them before a release.
 - **Should the days before a change count toward a repeat?** Only the two weeks after it do. With
   eight slots an hour, going from 191 songs to 193 can keep a song in one hour for fourteen days
   running, with no waiver. Counting them would make the verdict depend on the day of approval.
@@ -43,6 +39,7 @@ The first five let through something that you may not want, so please settle the
 7. Today's plays and those of earlier days never change, and nor does the record of which account
    decided what.
 8. Nobody sees anything without an invitation, and presenters don't see proposals.
+9. A song belongs to one category at most. Nothing that's saved puts it in two on the same day.
 
 | | Presenter | Scheduler | Director |
 |-|-|-|-|
@@ -56,8 +53,13 @@ The first five let through something that you may not want, so please settle the
 ## Other rules that a user would notice
 - An hour has twelve slots, five minutes apart. A category takes the same ones in each of its hours.
 - A category has from 1 to 500 songs, and none twice. Capitals, spacing and invisible marks don't
-  make a song or a category's name different. A song may be in two categories, as it is while it
-  moves from one to the other.
+  make a song or a category's name different.
+- A new category can't have another's song. A proposal that adds one can be sent, but it can't be
+  approved, even with a waiver, until the song is free. The refusal names the song and its category.
+- A song is free once its drop is approved or its category is retired. The proposal then needs no
+  revising, and the song can leave one category and join the other at the same midnight.
+- If an earlier release let a song into two categories, it plays on in both, and holds up no other
+  change. It can't be added again, even to correct its spelling, while another category has it.
 - If an earlier release let a song in twice, that category's next proposal has to drop one of them.
 - A song can't be edited. To correct one, drop it and add it again in the same change.
 - An added song takes the place of a dropped one, and any others join the end of the order.

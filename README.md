@@ -15,10 +15,12 @@ For every change that the server can save (src/rules.stet), which is also checke
 - Once a category is set up, its songs change only by an approved proposal that fits, applied as it was written.
 - Only a director approves or returns a proposal, and never approves their own. Only its author rewrites or withdraws it, and one that's approved or withdrawn stays so.
 - No change puts a song in a category twice. The rows that an earlier release saved are checked only for exact copies.
+- No change adds a song to a category while another has it. A category that's been retired doesn't count.
 - A change starts after today. Earlier versions and a proposal's history are never edited or removed.
 
 For what the station plays, after any number of approvals, new slots and retirements (src/log.stet and src/on_air_proofs.stet):
 - A day's log has exactly one song in each slot of each category that's on air, in order of time, and nothing else. On no day do two categories share a slot.
+- No change gives two categories the same song on any day, unless both already had it on that day. So only a station whose data is from an earlier release can have such a song.
 - A category plays every day from its first until it's retired. Each day opens with the song that follows the last one of the day before, unless a change that starts that day drops it.
 - Once a day has begun, nothing that's saved changes which songs it has, or when. A new time zone doesn't open it again, unless the station has never had a category.
 
@@ -38,7 +40,7 @@ For the arithmetic, which the server and the page share (share/):
 - They take the station's date as given, so a clock that's set back past midnight can reopen a day, and one that's far ahead can hold up every later change. A category that's renamed has its new name in earlier logs too.
 - They take the store's word for what it keeps, and sign-in's for who is calling.
 - They end at what a query returns. No server can tell whether a director looked at a projection.
-- Repeats are judged for one rotation over two weeks. They aren't judged across the day on which another takes over, or across two categories that have the same song. NOTES.md has an example of each.
+- Repeats are judged for one rotation over two weeks. They aren't judged across the day on which another takes over, or across two categories that an earlier release gave the same song.
 - A waiver is tied to an account, but people see only its present name, which its owner can change.
 
 ## What's only tested

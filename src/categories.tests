@@ -1,7 +1,9 @@
 import calls { Seen }
 import test_tabs { BrowserTab, css }
 import server/scenarios { anonymous }
+import ../share/rotation { lettered }
 import ./account { joined, signed_in }
+import ./earlier_release { play_after_earlier }
 import ./setup { add_category }
 import ./main { play }
 
@@ -72,12 +74,15 @@ test "a director loads the sample, and the overview adds it up" with scenarios, 
 }
 
 test "a song that's in two categories is counted once" with scenarios, test_tabs {
-  play(() => {
-    director = signed_in("admin")
-    _ = add_category(director)
-    _ = add_category(director, name: "Gold", letters: "DEFGH", minutes: [15])
-    expect director.open_tab("/").texts(css(".stats dd")) == ["8", "72", "0 of 2"]
-  })
+  play_after_earlier(
+    db => {
+      db.set_up("Power", [0, 30], lettered("ABCDE"))
+      db.set_up("Gold", [15], lettered("DEFGH"))
+    },
+    () => {
+      expect signed_in("admin").open_tab("/").texts(css(".stats dd")) == ["8", "72", "0 of 2"]
+    },
+  )
 }
 
 test "the list of songs has each one's place and plays, but none that's retired"

@@ -1,11 +1,20 @@
 // A song belongs to one category at most.
-import server/scenarios { TestClient }
-import ../share/rotation { song }
+import calls { Seen }
+import tasks
+import time
+import server/scenarios { TestClient, wait }
+import ../share/change { Change }
+import ../share/rotation { march, song }
 import ../share/slots { Minute, Slots, all_hours }
-import ../share/songs { Song }
+import ../share/songs { Song, Typings, both_ways }
 import ../share/words { Name }
 import ./account { signed_in }
+import ./decisions { approval }
+import ./earlier_release { play_after_earlier }
+import ./log
 import ./main { play }
+import ./people { invited }
+import ./proposals { Desk }
 import ./setup { Label }
 
 with scenarios
@@ -29,5 +38,130 @@ test "two categories can't take turns to play a song at the same hours" {
     _ = add_hourly(director, "Power", 5, [neon] + fillers("Power", 15))
     expect add_hourly(director, "Gold", 35, others[..8] + [neon] + others[8..]) fails e
       and e.message == "“Neon Summer” by Wren is in Power."
+  })
+}
+
+const power_songs: List<Song> = [neon] + fillers("Power", 6)
+
+// Gives a desk for Power, which has seven songs at :05, and one for Gold, which has ten at :35.
+fn open_desks() -> (Desk, Desk) {
+  (di, sam) = (invited("di", :director).0, invited("sam", :scheduler).0)
+  power = Desk { di, sam, power: add_hourly(di, "Power", 5, power_songs) }
+  (power, Desk { ..power, power: add_hourly(di, "Gold", 35, fillers("Gold", 10)) })
+}
+
+// The minutes past the hour at which “Neon Summer” plays on a day in March.
+fn neon_minutes(desk: Desk, day: time.Day) -> List<Minute> {
+  entries = desk.sam.send(Server.log.of_day(march(day))).entries
+  Set.of(entries.filter(it => it.song == neon).map(it => it.minute)).keys().sorted()
+}
+
+test "a new category can't have another's song, but it can have a cover of it" {
+  play(() => {
+    (power, _) = open_desks()
+    (again, cover) = (Song { ..neon, title: "NEON  summer" }, Song { ..neon, artist: "Okoro" })
+    expect add_hourly(power.di, "New", 20, fillers("New", 4) + [again]) fails e
+      and e.message == "“NEON  summer” by Wren is in Power."
+    _ = add_hourly(power.di, "New", 20, fillers("New", 4) + [cover])
+  })
+}
+
+test "a song is taken however its words are typed" (title: Typings, artist: Typings) {
+  (titles, artists) = (both_ways(title), both_ways(artist))
+  play(() => {
+    director = signed_in("admin")
+    first = Song { title: titles.0, artist: artists.0 }
+    _ = add_hourly(director, "Power", 5, fillers("Power", 4) + [first])
+    expect add_hourly(director, "Gold", 35, [Song { title: titles.1, artist: artists.1 }]) fails e
+      and e.message.ends_with(" is in Power.")
+  })
+}
+
+test "a proposal waits for its song's drop, and the song then moves at one midnight" {
+  play(() => {
+    (power, gold) = open_desks()
+    wait(24h)
+    today = power.sam.send(Server.log.of_day(march(2))).entries
+    adding = gold.propose_change(Change { adds: [neon] })
+    dropping = power.propose_change(Change { adds: [song("New")], drops: [neon] })
+    expect gold.di.send(approval(adding, starts: march(3), waiver: each(none, "Please"))) fails e
+      and e.message == "“Neon Summer” by Wren is in Power."
+
+    power.di.send(approval(dropping, starts: march(3)))
+    gold.di.send(approval(adding, starts: march(3)))
+    expect power.sam.send(Server.log.of_day(march(2))).entries == today
+    expect neon_minutes(power, 2) == [5] and neon_minutes(power, 3) == [35]
+  })
+}
+
+test "of two directors who approve the same new song for two categories at once, one succeeds" {
+  play(() => {
+    (power, gold) = open_desks()
+    slow_fire = song("Slow Fire")
+    numbers = [
+      power.propose_change(Change { adds: [slow_fire], drops: [song("Power 1")] }),
+      gold.propose_change(Change { adds: [slow_fire] }),
+    ]
+
+    directors = [copy power.di, invited("dee", :director).0]
+    simulate(only: [], () => {
+      replies = tasks.map_index(2, i => directors[i].post_call(approval(numbers[i])))
+      (refused, holder) = if replies[0].status() < 300 { (1, "Power") } else { (0, "Gold") }
+      expect replies[refused].text_at("message") == "“Slow Fire” by The Band is in {holder}."
+      expect (power.version(), gold.version()) == if refused == 1 { (2, 1) } else { (1, 2) }
+    })
+  })
+}
+
+test "a retired category's songs are free on the same day" {
+  play(() => {
+    (power, _) = open_desks()
+    wait(24h)
+    power.di.send(Server.setup.retire(power.power, Seen.of(1)))
+    _ = add_hourly(power.di, "Heavy", 20, power_songs)
+    expect neon_minutes(power, 2) == [5] and neon_minutes(power, 3) == [20]
+  })
+}
+
+// The same desks, on data from a release that let Gold have “Neon Summer” as its tenth song.
+fn play_sharing(scene: fn(Desk, Desk)) {
+  play_after_earlier(
+    db => {
+      db.set_up("Power", [5], power_songs)
+      db.set_up("Gold", [35], fillers("Gold", 9) + [neon])
+    },
+    () => {
+      power = Desk { di: signed_in("admin"), sam: invited("sam", :scheduler).0, power: "Power" }
+      scene(power, Desk { ..power, power: "Gold" })
+    },
+  )
+}
+
+test "a song that was already in two categories plays on, and holds up no other change" {
+  play_sharing((power, gold) => {
+    expect neon_minutes(gold, 2) == [5, 35]
+    swap = gold.propose_change(Change { adds: [song("New")], drops: [song("Gold 1")] })
+    gold.di.send(approval(swap))
+    later = Slots { hours: all_hours, minutes: [40] }
+    gold.di.send(Server.setup.move_slots(gold.power, Seen.of(2), later, none))
+    power.di.send(approval(power.propose("XY")))
+    expect neon_minutes(gold, 2) == [5, 40]
+  })
+}
+
+test "such a song can't be added again, to either of them or to a third" {
+  play_sharing((power, gold) => {
+    expect add_hourly(gold.di, "New", 20, fillers("New", 4) + [neon]) fails e
+      and e.message == "“Neon Summer” by Wren is in Gold."
+    respelled = Change { adds: [Song { ..neon, title: "NEON SUMMER" }], drops: [neon] }
+    expect power.di.send(approval(power.propose_change(respelled))) fails e
+      and e.message == "“NEON SUMMER” by Wren is in Gold."
+
+    gold.di.send(approval(gold.propose_change(Change { drops: [neon] })))
+    expect gold.di.send(approval(gold.propose_change(Change { adds: [neon] }), version: 2)) fails e
+      and e.message == "“Neon Summer” by Wren is in Power."
+
+    // It's in one category now, so its spelling can be corrected.
+    power.di.send(approval(power.propose_change(respelled)))
   })
 }

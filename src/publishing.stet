@@ -19,6 +19,10 @@ pub fn publish(
     fail calls.invalid("Some of those slots belong to {other.name}.")
   }
 
+  if db.taken(db.new_to(id, rotation.songs), except_id: id).first() is some(taken) {
+    fail calls.invalid(taken.text())
+  }
+
   needs_waiver = repeats.repeats_daily(rotation.slots, rotation.songs.size)
   if needs_waiver and not (waiver is some(written) and is_legible(written)) {
     fail calls.invalid(

@@ -1,0 +1,61 @@
+// Saves rows that an earlier release allowed, and that this one's rules would refuse.
+import time { Date }
+import server/rules
+import server/saved_state
+import server/scenarios { start }
+import server/store
+import ../share/rotation { Order, Rotation, march }
+import ../share/slots { Minutes, Slots, all_hours }
+import ../share/words { Name }
+import ./main { play }
+import ./state { Category, Event, Proposal, Station, UserName, Version, store_options }
+
+// The tables that it had, with no rules.
+pub data EarlierState {
+  names: store.Table<Text, UserName> = store.Table(),
+  station: Station = Station {},
+  categories: store.Table<Text, Category> = store.Table(),
+  versions: store.Table<(Text, Int), Version> = store.Table(),
+  last_start: Date? = none,
+  proposals: store.Table<Int, Proposal> = store.Table(),
+  events: store.Table<(Int, Int), Event> = store.Table(),
+}
+
+pub EarlierState is store.Tables
+
+pub EarlierState is saved_state.Stored {
+  keeps_members = true
+  keeps_jobs = true
+
+  fn rules(_before: EarlierState, _after: EarlierState, edit _tx: saved_state.Tx) {}
+}
+
+const earlier = saved_state.Database<EarlierState>.new()
+
+// Runs a scene on a server that starts with these rows.
+pub fn play_after_earlier(save: pure fn(edit EarlierState), scene: fn()) {
+  play(autostart: false, () => {
+    with saved_state.Store = earlier.open_in("data", store_options) {
+      earlier.change(rules.no_caller(), (db, _) => save(edit db))
+      earlier.close()
+    }
+
+    start([])
+    scene()
+  })
+}
+
+// The category plays all day from March 2, and its name is its id.
+pub fn EarlierState.set_up(edit self, name: Name, minutes: Minutes, order: Order) {
+  rotation = Rotation { slots: Slots { hours: all_hours, minutes }, songs: order, starts: march(2) }
+  @categories.insert(name, Category { name, color: :blue, version: 1 })
+  @versions.insert((name, 1), Version {
+    rotation,
+    cause: :set_up,
+    waiver: none,
+    director_id: "",
+    at: Moment.epoch(),
+  })
+
+  @last_start = march(2)
+}
