@@ -55,7 +55,8 @@ The first four let through something that you may not want, so please settle the
 - A category has from 1 to 500 songs, and none twice. Capitals, spacing and invisible marks don't
   make a song or a category's name different.
 - A new category can't have another's song. A proposal that adds one can be sent, but it can't be
-  approved, even with a waiver, until the song is free. The refusal names the song and its category.
+  approved, even with a waiver, until the song is free. The refusal names the song and its category,
+  and so do the screens where the change is put together and reviewed.
 - A song is free once its drop is approved or its category is retired. The proposal then needs no
   revising, and the song can leave one category and join the other at the same midnight.
 - If an earlier release let a song into two categories, it plays on in both, and holds up no other

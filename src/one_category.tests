@@ -1,8 +1,9 @@
 // A song belongs to one category at most.
 import calls { Seen }
 import tasks
+import test_tabs { css }
 import time
-import server/scenarios { TestClient, wait }
+import server/scenarios { TestClient, becomes_true, wait }
 import ../share/change { Change }
 import ../share/rotation { march, song }
 import ../share/slots { Minute, Slots, all_hours }
@@ -14,7 +15,8 @@ import ./earlier_release { play_after_earlier }
 import ./log
 import ./main { play }
 import ./people { invited }
-import ./proposals { Desk }
+import ./proposals { Desk, add_song }
+import ./reviews
 import ./setup { Label }
 
 with scenarios
@@ -163,5 +165,66 @@ test "such a song can't be added again, to either of them or to a third" {
 
     // It's in one category now, so its spelling can be corrected.
     power.di.send(approval(power.propose_change(respelled)))
+  })
+}
+
+// ## Through the page
+
+test "both are told which category has the song, until its drop lets the proposal through"
+    with test_tabs {
+  play(() => {
+    (power, gold) = open_desks()
+    (notice, badges) = (css(".taken-songs strong"), css(".queue .badge"))
+    sam = gold.sam.open_tab("/categories/{gold.power}/change")
+    sam.type("Title to add", "neon")
+    sam.click("Neon Summer – Wren")
+    sam.click("Add")
+    expect sam.texts(notice) == ["“Neon Summer” by Wren is in Power."]
+    sam.type("Why this change?", "It's a classic now")
+    sam.click("Send to the director")
+
+    (di, overview) = (gold.di.open_tab("/changes/1"), gold.di.open_tab("/"))
+    for tab in [copy sam, copy di] {
+      expect tab.address() == "/changes/1" and tab.is_visible("No repeats with 11 songs")
+      expect tab.texts(notice) == ["“Neon Summer” by Wren is in Power."]
+    }
+
+    expect di.is_visible("You can approve this once the songs that it adds are free.")
+    expect not di.is_visible("Approve") and di.is_visible("Return…")
+    expect overview.texts(badges) == ["A song is in Power"]
+
+    power.di.send(approval(power.propose_change(Change { adds: [song("New")], drops: [neon] })))
+    expect becomes_true(
+      15s,
+      () => di.count(notice) == 0 and overview.texts(badges) == ["No repeats"],
+    )
+    di.click("Approve")
+    expect di.texts(css(".step")) == ["sam proposed it", "di approved it"]
+  })
+}
+
+test "each song that's taken is listed, but not one that's free, or whose change is closed"
+    with test_tabs {
+  play(() => {
+    (power, gold) = open_desks()
+    retired = add_hourly(power.di, "Old", 10, fillers("Old", 5))
+    power.di.send(Server.setup.retire(retired, Seen.of(1)))
+    _ = add_hourly(power.di, "New", 20, fillers("New", 5))
+    sam = power.sam.open_tab("/categories/{power.power}/change")
+    for title in ["gold 2", "Old 1", "Fresh", "New 5"] { add_song(sam, title) }
+    expected: List<Text> = ["“gold 2” by The Band is in Gold.", "“New 5” by The Band is in New."]
+    expect sam.texts(css(".taken-songs strong")) == expected
+    sam.type("Why this change?", "All at once")
+    sam.click("Send to the director")
+    expect sam.address() == "/changes/1" and sam.texts(css(".taken-songs strong")) == expected
+
+    // Its song goes on to Power after it has been approved for Gold.
+    gold.di.send(approval(gold.propose("X")))
+    gold.di.send(approval(gold.propose(drops: "X"), version: 2))
+    power.di.send(approval(power.propose("XY")))
+    sam.visit("/changes")
+    expect sam.texts(css("tbody .badge"))
+      == ["No repeats", "No repeats", "No repeats", "Needs a fresh projection"]
+    expect power.sam.send(Server.reviews.one(2)).summary.taken.is_empty()
   })
 }

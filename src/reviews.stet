@@ -3,8 +3,10 @@ import time { Date }
 import server/backend { Now, User }
 import ../share/batches { max_changed_songs, max_changes, max_events, max_open_changes }
 import ../share/change { Change }
+import ../share/holders { Taken }
 import ../share/repeats { Verdict }
 import ../share/rotation { Rotation }
+import ../share/songs { Song }
 import ./account
 import ./decisions { Projected }
 import ./history
@@ -12,7 +14,8 @@ import ./setup { Label }
 import ./state { Move, Planner, Proposal, State, Status, Step, planner, planner_if_any }
 
 // `verdict` is on the category as the change left it, or would leave it now. It's none if the
-// change has been withdrawn, or no longer fits.
+// change has been withdrawn, or no longer fits. `taken` has the added songs that hold it up,
+// because other categories have them.
 pub data Summary {
   key number: Int,
   category_id: Text,
@@ -24,6 +27,12 @@ pub data Summary {
   is_stale: Bool,
   verdict: Verdict?,
   updated: Moment,
+  taken: List<Taken> = [],
+}
+
+// The songs that have to be free before it can be approved.
+fn Summary.wanted(self) -> List<Song> {
+  if @status is :waiting | :returned and @verdict is not none { @change.adds } else { [] }
 }
 
 pub type Summaries = List<Summary>
@@ -76,7 +85,8 @@ export query one(user: User, db: State, now: Now, number: Int, through: Size? = 
   reader = planner(user.id, user.role)
   proposal = db.proposal(reader, number)
   (id, starts) = (proposal.category_id, db.next_start(now))
-  summary = summarize(db, reader, number, proposal, starts)
+  var summary = summarize(db, reader, number, proposal, starts)
+  summary.taken = db.taken(summary.wanted(), except_id: id)
   var moves = Move.all.filter(move => reader.refusal(proposal, move) is none)
   if db.category(id).ends is not none { moves.retain(move => move is :withdraw | :send_back) }
   last_line = min(through else Int.max_value(), db.event_count(reader, number))
@@ -147,6 +157,14 @@ fn batch_of(db: State, reader: Planner, numbers: [Int], now: Moment) -> Batch {
     }
 
     summaries.push(summary)
+  }
+
+  // This reads every category's songs, so it's done once for the whole batch, if at all.
+  if summaries.any(summary => not summary.wanted().is_empty()) {
+    found = db.song_holders()
+    for edit summary in summaries {
+      summary.taken = found.taken(summary.wanted(), except_id: summary.category_id)
+    }
   }
 
   Batch { left_out: numbers.size - summaries.size, summaries }

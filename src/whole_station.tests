@@ -222,6 +222,7 @@ fn Trial.approve(edit self, sent: Waiting) {
 
   expect review.outcome is :projection(sides)
     and sides.after.songs.map(it => it.title) == wheel.titles
+  expect review.summary.taken.first()?.text() == @refusal_of(sent.adds, except: sent.index)
 
   // It goes back to wait, since its song may yet be freed.
   if @refusal_of(sent.adds, except: sent.index) is some(refusal) {

@@ -43,13 +43,15 @@ pub fn outlook_text(summary: Summary) -> Text {
   if summary.status is :withdrawn { return "" }
   if summary.is_stale {
     "Needs a fresh projection"
+  } else if summary.taken.first() is some(taken) {
+    "A song is in {taken.holder}"
   } else {
     summary.verdict?.label else "No longer fits"
   }
 }
 
 pub view OutlookBadge(summary: Summary) {
-  if not summary.is_stale and summary.verdict is some(verdict) {
+  if not summary.is_stale and summary.taken.is_empty() and summary.verdict is some(verdict) {
     <VerdictBadge verdict={verdict}/>
   } else if summary.status is not :withdrawn {
     <span class="badge">{outlook_text(summary)}</span>

@@ -18,6 +18,7 @@ import ./comparison { Comparison }
 import ./findings { Findings }
 import ./layout { Shell }
 import ./tags { BackLink }
+import ./taken_songs { TakenSongs, holders_among }
 import ./wording { slots_text }
 
 view ProposeScreen(id: Text) at "/categories/{id}/change" in Shell {
@@ -108,6 +109,7 @@ view Workbench(
   var draft = Draft.of(Sketch { change: first_change, reason: first_reason })
   live listed = Server.categories.list()
   live library = Set.of((@listed else []).flat_map(other => other.rotation.songs)).keys()
+  live holders = holders_among(@listed else [])
   live rotation = category.rotation
   live change = @draft.change.value() else panic("it's only ever set to a whole change")
   live problem = @change.problem(@rotation.songs)
@@ -129,6 +131,7 @@ view Workbench(
   } else if @problem is some(reason) {
     <p class="alert danger" role="status">{reason}</p>
   } else if @change.applied_to(@rotation, starts) is some(after) {
+    <TakenSongs taken={@holders.taken(@change.adds, except_id: category.id)}/>
     <Comparison before={@rotation} after={after}/>
   }
   <form

@@ -14,7 +14,7 @@ import ./wording { day_name }
 pub view DecisionBar(review: Review) {
   live seen_projection = calls.deciding_on(review.projected)
   live seen_revision = calls.deciding_on(review.projected.revision)
-  live may_approve = review.moves.has(:approve) and review.outcome is :projection(_)
+  live may_approve = review.moves.has(:approve) and review.outcome is :projection(_) and review.summary.taken.is_empty()
   live needs_waiver = @may_approve and review.summary.verdict == some(:daily)
   var is_returning = false
 
@@ -57,9 +57,10 @@ pub view DecisionBar(review: Review) {
 fn prospect(review: Review) -> Text {
   match review.outcome {
     :needs_refresh(_) => "You can approve this once you've seen a fresh projection."
-    :projection(_) if review.moves.has(:approve) =>
+    :projection(_) if not review.moves.has(:approve) => "You can't approve your own change."
+    :projection(_) if review.summary.taken.is_empty() =>
       "If you approve, it goes on air at the start of {day_name(review.projected.starts)}."
-    :projection(_) => "You can't approve your own change."
+    :projection(_) => "You can approve this once the songs that it adds are free."
     else => "This can't be approved as it is."
   }
 }

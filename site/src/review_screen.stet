@@ -12,6 +12,7 @@ import ./history_list { HistoryList }
 import ./layout { Shell }
 import ./review_actions { AuthorButtons, DecisionBar }
 import ./tags { CategoryTag, StatusBadge }
+import ./taken_songs { TakenSongs }
 import ./wording { change_text }
 
 view ReviewScreen(number: Int, through: Size? = none) at "/changes/{number}" in Shell {
@@ -65,6 +66,7 @@ view ReviewScreen(number: Int, through: Size? = none) at "/changes/{number}" in 
     </section>
   </div>
   if @review.waiver is some(waiver) { <Waiver text={waiver}/> }
+  <TakenSongs taken={@summary.taken}/>
   <OutcomePanel review={@review}/>
   <DecisionBar review={@review}/>
 }
