@@ -60,7 +60,8 @@ The first four let through something that you may not want, so please settle the
 - A song is free once its drop is approved or its category is retired. The proposal then needs no
   revising, and the song can leave one category and join the other at the same midnight.
 - If an earlier release let a song into two categories, it plays on in both, and holds up no other
-  change. It can't be added again, even to correct its spelling, while another category has it.
+  change. Songs marks it until its drop from one of them is approved. It can't be added again, even
+  to correct its spelling, while another category has it.
 - If an earlier release let a song in twice, that category's next proposal has to drop one of them.
 - A song can't be edited. To correct one, drop it and add it again in the same change.
 - An added song takes the place of a dropped one, and any others join the end of the order.

@@ -5,7 +5,7 @@ import test_tabs { css }
 import time
 import server/scenarios { TestClient, becomes_true, wait }
 import ../share/change { Change }
-import ../share/rotation { march, song }
+import ../share/rotation { lettered, march, song }
 import ../share/slots { Minute, Slots, all_hours }
 import ../share/songs { Song, Typings, both_ways }
 import ../share/words { Name }
@@ -227,4 +227,35 @@ test "each song that's taken is listed, but not one that's free, or whose change
       == ["No repeats", "No repeats", "No repeats", "Needs a fresh projection"]
     expect power.sam.send(Server.reviews.one(2)).summary.taken.is_empty()
   })
+}
+
+test "Songs marks a song that's in two categories, until its drop is approved" with test_tabs {
+  play_sharing((power, gold) => {
+    (tab, titles) = (power.sam.open_tab("/songs"), css("tbody td:first-child"))
+    expect tab.count(titles) == 17 and tab.count(css("tbody .badge")) == 2
+    expect tab.has_text(css(".alert"), "A song that's in two categories")
+    tab.type(css("input[type=search]"), "Also in")
+    wait(1s)
+    expect tab.texts(titles) == ["Neon Summer Also in Power", "Neon Summer Also in Gold"]
+
+    dropping = gold.propose_change(Change { drops: [neon] })
+    tab.visit("/songs")
+    expect tab.count(css("tbody .badge")) == 2
+    gold.di.send(approval(dropping))
+    expect becomes_true(15s, () => tab.count(css("tbody .badge, .alert")) == 0)
+  })
+}
+
+test "it marks another spelling in another category, but not in the same one" with test_tabs {
+  play_after_earlier(
+    db => {
+      db.set_up("Power", [5], lettered("ABCDa"))
+      db.set_up("Gold", [35], lettered("bWXYZ"))
+    },
+    () => {
+      tab = signed_in("admin").open_tab("/songs")
+      expect tab.texts(css("tbody td:first-child")).filter(it => it.contains("Also"))
+        == ["b Also in Power", "B Also in Gold"]
+    },
+  )
 }
