@@ -14,7 +14,9 @@ import ./wording { day_name }
 pub view DecisionBar(review: Review) {
   live seen_projection = calls.deciding_on(review.projected)
   live seen_revision = calls.deciding_on(review.projected.revision)
-  live may_approve = review.moves.has(:approve) and review.outcome is :projection(_) and review.summary.taken.is_empty()
+  live may_approve = review.moves.has(:approve)
+    and review.outcome is :projection(_)
+    and review.summary.taken.is_empty()
   live needs_waiver = @may_approve and review.summary.verdict == some(:daily)
   var is_returning = false
 

@@ -11,7 +11,15 @@ import ./wording { day_name }
 
 // `group` is the category's place in the list of those that are playing. `also_in` is empty, unless
 // an earlier release let the song into another category too.
-data Row { title: Text, artist: Text, category: Text, group: Int, place: Int, plays: Int, also_in: Text }
+data Row {
+  title: Text,
+  artist: Text,
+  category: Text,
+  group: Int,
+  place: Int,
+  plays: Int,
+  also_in: Text,
+}
 
 Row is fields.Fields
 
