@@ -1,10 +1,10 @@
 // The proofs take `Song.key`'s word for which songs are the same, so it's tested here.
 
-table Word | lower: Str | upper: Str {
-  blue     | "blue"     | "BLUE"
-  sky      | "sky"      | "Sky"
-  summer   | "été"      | "E\u{301}TE\u{301}"
-  ete      | "ete"      | "ETE"
+pub table Word | lower: Str | upper: Str {
+  blue         | "blue"     | "BLUE"
+  sky          | "sky"      | "Sky"
+  summer       | "été"      | "E\u{301}TE\u{301}"
+  ete          | "ete"      | "ETE"
 }
 
 table Gap     | text: Str {
@@ -30,7 +30,7 @@ pub data Typed { is_upper: Bool, unseen: Unseen, gap: Gap }
 // Some words, and two ways to type each.
 pub type Typings = List<(Word, Typed, Typed)> where 1 <= it.size <= 3
 
-fn spelled(word: Word, typed: Typed) -> Text {
+pub fn spelled(word: Word, typed: Typed) -> Text {
   "{if typed.is_upper { word.upper } else { word.lower }}{typed.unseen.text}{typed.gap.text}"
 }
 

@@ -19,7 +19,8 @@ fn shows(char: Char) -> Bool {
     and char is not ' ' | '\u{2800}'
 }
 
-// Texts that differ only in capitals, spacing or invisible marks have the same key.
+// Texts that differ only in capitals, spacing or invisible marks have the same key. Former names
+// are saved under it, so if it changes, give that table's keys a new version.
 pub fn key(text: Str) -> Text {
   var seen = ""
   for char in text.chars {

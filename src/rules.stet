@@ -4,6 +4,27 @@ part of state
 
 fn is_director(tx: saved_state.Tx) -> Bool { tx.role >= Role.director.rank() }
 
+// ## Names
+
+fn names_are_free(before: State, after: State) -> Bool {
+  after.names.all_changes(before.names, (id, old_name, new_name) => {
+    name = new_name else return true
+    if old_name is some(was) and words.key(was) == words.key(name) { return true }
+    after.is_name_free(name, except_id: id)
+  })
+}
+
+// An account's names are forgotten only when it goes, as a withdrawn invitation does.
+fn names_are_remembered(before: State, after: State) -> Bool {
+  after.names.all_changes(before.names, (id, old_name, new_name) => {
+    (some(was), some(name)) = (old_name, new_name) else return true
+    words.key(was) == words.key(name) or after.former_names.has((words.key(was), id))
+  })
+    and after.former_names.all_changes(before.former_names, ((_, id), _, kept) => {
+      kept is not none or not after.names.has(id)
+    })
+}
+
 // ## Categories
 
 fn leaves_station_alone(before: State, after: State) -> Bool {

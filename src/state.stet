@@ -1,6 +1,7 @@
 // What the server saves. Rows are held in memory, and each change is synced to a log on disk before
 // the reply is sent. rules.stet spells out what every change has to keep to.
 part access
+part naming
 part on_air
 part on_air_proofs
 part rules
@@ -59,6 +60,9 @@ pub data Event { step: Step, text: Note?, user_id: Text, at: Moment }
 pub type State {
   // By user id. Show these to others, and not email addresses.
   pub names: store.Table<Text, UserName> = store.Table(),
+
+  // The names that people have given up, by `words.key` and user id.
+  pub former_names: store.Table<(Text, Text), UserName> = store.Table(),
   pub station: Station = Station {},
   pub categories: store.Table<Text, Category> = store.Table(),      // by id
   pub versions: store.Table<(Text, Int), Version> = store.Table(),  // by category, from 1 up
@@ -185,6 +189,7 @@ pub State is saved_state.Stored {
     // A new table won't compile until it's listed here, as a reminder to give it a rule.
     State {
       names,
+      former_names: _,
       station: _,
       categories: _,
       versions: _,
@@ -195,6 +200,13 @@ pub State is saved_state.Stored {
 
     own_name = names.all_changes(before.names, (id, _, _) => id == tx.user_id)
     tx.guard_rule("only a director can set someone else's name", own_name or is_director(tx))
+
+    kept_names = tx.keeps_rule("nobody takes another's name", names_are_free(before, after))
+    proved require kept_names
+
+    kept_former =
+      tx.keeps_rule("a name that's given up is remembered", names_are_remembered(before, after))
+    proved require kept_former
 
     kept_setup = tx.keeps_rule(
       "only a director changes the station or a category",

@@ -68,6 +68,43 @@ test "only a director can set someone else's name" {
   expect broken_by_director(db => db.names.put("ann", "Ann")) == ""
 }
 
+// Ann is called Ann, and used to be Annie.
+fn sample_with_ann() -> State {
+  var db = sample_state()
+  db.names.put("ann", "Ann")
+  db.former_names.put(("annie", "ann"), "Annie")
+  db
+}
+
+fn broken_by_naming(make_edit: fn(edit State)) -> Text {
+  broken_by("di", :director, sample_with_ann(), make_edit)
+}
+
+test "nobody takes another's name" {
+  rule = "nobody takes another's name"
+  expect broken_by_naming(db => db.names.put("di", "Anna")) == ""
+  expect broken_by_naming(db => db.names.put("di", each("Ann", " ANN", "annie"))) == rule
+  expect broken_by_naming(db => {
+    db.names.put("di", "Di")
+    db.names.put("dee", "Di")
+  }) == rule
+}
+
+test "a name that's given up is remembered" {
+  rule = "a name that's given up is remembered"
+  expect broken_by_naming(db => db.names.put("ann", "Annie")) == rule
+  expect broken_by_naming(db => {
+    db.names.put("ann", "Annie")
+    db.former_names.put(("ann", "ann"), "Ann")
+  }) == ""
+
+  expect broken_by_naming(db => db.former_names.remove(("annie", "ann"))) == rule
+  expect broken_by_naming(db => {
+    db.former_names.remove(("annie", "ann"))
+    db.names.remove("ann")
+  }) == ""
+}
+
 test "only a director changes the station or a category" {
   rule = "only a director changes the station or a category"
   expect broken_by_director(db => force(edit db, "gold", 1, version_of(gold()))) == ""
