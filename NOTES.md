@@ -5,9 +5,8 @@ The first four let through something that you may not want, so please settle the
 - **Should the days before a change count toward a repeat?** Only the two weeks after it do. With
   eight slots an hour, going from 191 songs to 193 can keep a song in one hour for fourteen days
   running, with no waiver. Counting them would make the verdict depend on the day of approval.
-- **Should the record keep the names that were used at the time?** It shows the present ones, and
-  two people may have the same. So a director can sign a waiver and then take a colleague's name,
-  and it reads as theirs. A renamed category also has its new name in past logs.
+- **Should the record keep the names that were used at the time?** It shows the present ones. A
+  renamed category also has its new name in past logs.
 - **What if the server's clock is wrong?** We trust it. Set back past midnight, it lets a change
   rewrite a day that had begun. If it's three weeks fast when a director saves a change or the
   station's settings, every later change waits for that date, and nobody can undo that. Saving each
@@ -40,6 +39,7 @@ The first four let through something that you may not want, so please settle the
    decided what.
 8. Nobody sees anything without an invitation, and presenters don't see proposals.
 9. A song belongs to one category at most. Nothing that's saved puts it in two on the same day.
+10. Nobody can take a name that another account has or has had, under Account or by an invitation.
 
 | | Presenter | Scheduler | Director |
 |-|-|-|-|
@@ -76,6 +76,11 @@ The first four let through something that you may not want, so please settle the
   returned or withdrawn.
 - If a new time zone sets the date back, a change still never starts before an earlier one, or on a
   day that had begun in the old zone. Until the first category is set up, only the new zone counts.
+- People's names are compared as categories' are. People may go back to their own earlier names. A
+  disabled account keeps its names, and a withdrawn invitation frees all that it has had.
+- People who shared a name under an earlier release keep it. One who gives it up can't go back to it.
+- A director who's added when the server starts is called Admin, or else the first of Admin 2,
+  Admin 3 and so on that's free.
 - History shows people and categories under the names that they have now.
 - An unsent change, category or choice of slots is kept on that device until it's saved or
   discarded, or the person signs out.

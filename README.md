@@ -16,6 +16,7 @@ For every change that the server can save (src/rules.stet), which is also checke
 - Only a director approves or returns a proposal, and never approves their own. Only its author rewrites or withdraws it, and one that's approved or withdrawn stays so.
 - No change puts a song in a category twice. The rows that an earlier release saved are checked only for exact copies.
 - No change adds a song to a category while another has it. A category that's been retired doesn't count.
+- Nobody gets a name that another account has or has had. A name that's given up is remembered for as long as its account has a name at all.
 - A change starts after today. Earlier versions and a proposal's history are never edited or removed.
 
 For what the station plays, after any number of approvals, new slots and retirements (src/log.stet and src/on_air_proofs.stet):
@@ -41,11 +42,12 @@ For the arithmetic, which the server and the page share (share/):
 - They take the store's word for what it keeps, and sign-in's for who is calling.
 - They end at what a query returns. No server can tell whether a director looked at a projection.
 - Repeats are judged for one rotation over two weeks. They aren't judged across the day on which another takes over, or across two categories that an earlier release gave the same song.
-- A waiver is tied to an account, but people see only its present name, which its owner can change.
+- A waiver is tied to an account, but people see only its present name, which its owner can change. Look-alike letters aren't caught, so "Dee" with a Cyrillic "е" is a free name. An earlier release didn't record the names that people gave up, so those are free too, and people who shared a name then still do.
 
 ## What's only tested
 - That a valid request is accepted, and goes on air at the next midnight. src/whole_station.tests takes generated steps on the server and on a plain model, and compares every day's log.
-- Finding today's date in the station's zone, and which titles count as the same song.
+- Finding today's date in the station's zone, and which titles count as the same song, or which names as the same name.
+- That only a withdrawn invitation frees its names, and that a director who's added at a start gets in.
 - How many days running a near repeat lasts, which is compared with playing out the two weeks.
 - That a presenter learns nothing of a proposal in other ways, such as from a refused write or a later id, and that visitors see nothing. Neither looks at how long a reply takes.
 - That each line of a proposal's history names the right step, and that the spreadsheet has the log's rows.

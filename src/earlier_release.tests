@@ -1,5 +1,6 @@
 // Saves rows that an earlier release allowed, and that this one's rules would refuse.
 import time { Date }
+import server/members
 import server/rules
 import server/saved_state
 import server/scenarios { start }
@@ -32,11 +33,24 @@ pub EarlierState is saved_state.Stored {
 
 const earlier = saved_state.Database<EarlierState>.new()
 
-// Runs a scene on a server that starts with these rows.
-pub fn play_after_earlier(save: pure fn(edit EarlierState), scene: fn()) {
+// Runs a scene on a server that starts with these rows. Each of `accounts` is what a presenter is
+// called by `signed_in`, and their name.
+pub fn play_after_earlier(
+  accounts: [(Str, UserName)] = [],
+  save: pure fn(edit EarlierState),
+  scene: fn(),
+) {
   play(autostart: false, () => {
     with saved_state.Store = earlier.open_in("data", store_options) {
       earlier.change(rules.no_caller(), (db, _) => save(edit db))
+      for (login, name) in accounts {
+        password = members.hash_password("a-password", earlier)
+        earlier.change(rules.no_caller(), (db, tx) => {
+          member = members.add_account(edit tx, "{login}@example.com", password, earlier)
+          db.names.insert(member.id, name)
+        })
+      }
+
       earlier.close()
     }
 

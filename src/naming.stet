@@ -35,3 +35,25 @@ pub fn State.is_name_free(self, name: Str, except_id: Str) -> Bool {
 
   true
 }
+
+pub const name_in_use: Literal = "Someone else has that name, or has had it."
+
+// People who shared a name under an earlier release keep it, so only a different one is tested.
+pub fn State.set_name(edit self, id: Str, name: UserName) {
+  was = @names.get(id)
+  if was.map(it => words.key(it)) != words.key(name) {
+    if not @is_name_free(name, except_id: id) { fail calls.invalid(name_in_use, field: "name") }
+
+    if was is some(former) { @former_names.put((words.key(former), id), former) }
+  }
+
+  @names.put(id, name)
+}
+
+// Frees every name that an account has had.
+pub fn State.forget_names(edit self, id: Str) {
+  @names.remove(id)
+  for key in @former_names.all().keys() {
+    if key.1 == id { @former_names.remove(key) }
+  }
+}

@@ -19,8 +19,23 @@ pub fn add_first_director() {
     "ADMIN_PASSWORD",
     database,
     Role.director.rank(),
-    (draft, admin) => { draft.state.names.insert(admin.id, "Admin") },
+    (draft, admin) => {
+      draft.state.names.insert(admin.id, free_admin_name(draft.state, admin.id))
+    },
   )
+}
+
+// They may be the only way back in, so they can't be refused for their name.
+fn free_admin_name(db: State, id: Str) -> UserName {
+  claim db.is_name_free(result, except_id: id)
+
+  var name: UserName = "Admin", number = 1
+  while not db.is_name_free(name, except_id: id) {
+    number += 1
+    name = "Admin {number}"
+  }
+
+  name
 }
 
 pub data Person {
@@ -59,14 +74,14 @@ Invitation is backend.Change {
   fn save(self, staff: Staff, edit db: State, edit tx: Tx) {
     member = password_reset.invite(edit tx, @email, members.as_staff(staff), database)
     members.set_role(edit tx, member.id, @role.rank(), members.as_staff(staff), database)
-    db.names.put(member.id, @name)
+    db.set_name(member.id, @name)
   }
 }
 
-// Removes someone who hasn't accepted, which ends their link and frees their address.
+// Removes someone who hasn't accepted, which ends their link and frees their address and name.
 export mutation withdraw(staff: Staff, edit db: State, edit tx: Tx, id: Text) {
   members.withdraw_invitation(edit tx, id, members.as_staff(staff), database)
-  db.names.remove(id)
+  db.forget_names(id)
 }
 
 export mutation set_role(staff: Staff, edit _db: State, edit tx: Tx, id: Text, role: Role) {
