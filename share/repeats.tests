@@ -93,3 +93,9 @@ test "the cycle ends on the first day that opens with the same song" {
 test "there's always a size to suggest, since the largest is clear for any slots" {
   expect verdict_on(shaped(hours: each(1..=24), per_hour: each(1..=12), size: max_songs)) is :clear
 }
+
+test "72 songs in one slot an hour aren't clear, since each only ever gets its own hour" {
+  rotation = shaped(hours: 24, per_hour: 1, size: 72)
+  expect listen_to(rotation).size == 72
+  expect verdict_on(rotation) is :near
+}
