@@ -23,14 +23,25 @@ fn most_days_running(days: [Int]) -> Int {
   longest
 }
 
+// Whether some song plays three times or more in the two weeks, all in the same hour.
+fn has_song_in_one_hour(rotation: Rotation) -> Bool {
+  var hours = List.filled(rotation.songs.size, List<Int>())
+  for date in march(3).through(march(16)) {
+    for play in rotation.plays_on(date) { hours[play.position].push(play.hour) }
+  }
+
+  hours.any(heard => heard.size >= 3 and Set.of(heard).size == 1)
+}
+
 // This goes by the words in NOTES.md, and by none of the arithmetic.
 fn expect_as_heard(rotation: Rotation) {
   heard = listen_to(rotation)
   run = heard.map(days => most_days_running(days)).max() else 0
   is_every_other_day = heard.any(days => days == [0, 2, 4, 6, 8, 10, 12])
+  is_stuck = rotation.slots.hours.size > 1 and has_song_in_one_hour(rotation)
   expected: Verdict = if run == 14 {
     :daily
-  } else if run > 1 or is_every_other_day {
+  } else if run > 1 or is_every_other_day or is_stuck {
     :near
   } else {
     :clear
@@ -57,6 +68,19 @@ test "they agree for any slots and any size" (
   size: SongCount,
 ) {
   expect_as_heard(shaped(hours, per_hour, size))
+}
+
+// Few sizes that are drawn at random come near a whole number of days.
+test "they agree for sizes that are close to a few days' slots" (
+  hours: HourCount,
+  per_hour: SlotCount,
+) {
+  for days in 2..=7 {
+    for extra in -3..=3 {
+      size = SongCount.of(days * hours * per_hour + extra) else continue
+      expect_as_heard(shaped(hours, per_hour, size))
+    }
+  }
 }
 
 test "a sixth song locks two slots an hour to the same times, and five or nine don't" {

@@ -40,6 +40,49 @@ spec fn is_heard_again(rotation: Rotation, top: Int, place: Int, day: Date, late
   }
 }
 
+// The song in one of some days' slots, which are counted from the first day's first.
+spec fn heard_in(rotation: Rotation, days: [Date], slot: Int) -> Int {
+  opaque
+
+  require 0 <= slot < days.size * rotation.slots.per_day()
+
+  rotation.position_at(days[slot / rotation.slots.per_day()], slot % rotation.slots.per_day())
+}
+
+spec fn hour_heard(slots: Slots, slot: Int) -> Int {
+  opaque
+
+  require slot >= 0
+
+  slots.hours[slot % slots.per_day() / slots.per_hour()]
+}
+
+// Whether the category has several hours, and yet some song that plays three times or more on these
+// days has them all in one.
+spec fn is_heard_in_one_hour(rotation: Rotation, days: [Date]) -> Bool {
+  opaque
+  total = days.size * rotation.slots.per_day()
+  rotation.slots.hours.size > 1 and any third in 0..total {
+    any second in 0..third {
+      any first in 0..second {
+        heard_in(rotation, days, first) == heard_in(rotation, days, second)
+          and heard_in(rotation, days, first) == heard_in(rotation, days, third)
+          and has_no_other_hour(rotation, days, first)
+      }
+    }
+  }
+}
+
+spec fn has_no_other_hour(rotation: Rotation, days: [Date], slot: Int) -> Bool {
+  require 0 <= slot < days.size * rotation.slots.per_day()
+
+  every other in 0..days.size * rotation.slots.per_day() {
+    if heard_in(rotation, days, other) == heard_in(rotation, days, slot) {
+      hour_heard(rotation.slots, other) == hour_heard(rotation.slots, slot)
+    }
+  }
+}
+
 // Each verdict says just what a listener would hear, in any hour of any fourteen days running.
 pub proof fn verdicts_match_the_plays(rotation: Rotation, days: [Date], top: Int) {
   require days.size == days_projected and 0 <= top < rotation.slots.per_day()
@@ -59,7 +102,8 @@ pub proof fn verdicts_match_the_plays(rotation: Rotation, days: [Date], top: Int
   }
 
   claim (verdict_on(rotation) is :daily) == is_heard_daily
-  claim (verdict_on(rotation) is not :clear) == (is_heard_next_day or is_heard_every_other_day)
+  claim (verdict_on(rotation) is not :clear)
+    == (is_heard_next_day or is_heard_every_other_day or is_heard_in_one_hour(rotation, days))
 
   prove every place in 0..slots.per_hour() {
     every d in 0..days_projected {
