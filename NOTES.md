@@ -40,6 +40,7 @@ The first four let through something that you may not want, so please settle the
 8. Nobody sees anything without an invitation, and presenters don't see proposals.
 9. A song belongs to one category at most. Nothing that's saved puts it in two on the same day.
 10. Nobody can take a name that another account has or has had, under Account or by an invitation.
+11. A size that's called clear, or is suggested, has no daily repeat and no near repeat of any kind.
 
 | | Presenter | Scheduler | Director |
 |-|-|-|-|
@@ -86,4 +87,8 @@ The first four let through something that you may not want, so please settle the
   discarded, or the person signs out.
 - A list of changes holds up to 1,000, of which 100 may be open, with 5,000 songs between them. A
   link leads to the rest, and a search covers the list that's shown. A history goes by 200 lines.
+- It's a near repeat if a song has the same hour on some days running, or on every other day. So it
+  is if a song plays three times or more in the fourteen days, all in the same hour, unless the
+  category has only one hour. The page says why, and the chart marks those plays for the song that
+  it follows. A near repeat needs no waiver.
 - The suggested sizes are the nearest smaller and larger ones with no daily or near repeats.

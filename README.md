@@ -31,7 +31,7 @@ For what people are sent:
 
 For the arithmetic, which the server and the page share (share/):
 - A day's plays have exactly one song for each of a category's slots, in its order, and none is skipped at midnight.
-- A rotation is flagged as repeating daily just when a song has the same hour on fourteen days running. It's called clear just when no song has the same hour on two days running, or on every other day of the fourteen.
+- A rotation is flagged as repeating daily just when a song has the same hour on fourteen days running. It's called clear just when no song has the same hour on two days running, or on every other day of the fourteen, and none plays three times or more with all its plays in one hour. That last doesn't count in a category that has only one hour.
 - A suggested size isn't flagged, and no nearer one on that side would do.
 - A change is said to fit just when it does something, drops only songs that are there and each once, adds only songs that aren't, and leaves from 1 to 500 with none twice. One that fits can be applied.
 - A changed rotation has the songs that were kept, once each and in their order. Added songs take the dropped ones' places in turn, and the rest join the end. It goes on from the song that was due, or else its replacement, or else the next song in the order.
@@ -48,7 +48,7 @@ For the arithmetic, which the server and the page share (share/):
 - That a valid request is accepted, and goes on air at the next midnight. src/whole_station.tests takes generated steps on the server and on a plain model, and compares every day's log.
 - Finding today's date in the station's zone, and which titles count as the same song, or which names as the same name.
 - That only a withdrawn invitation frees its names, and that a director who's added at a start gets in.
-- How many days running a near repeat lasts, which is compared with playing out the two weeks.
+- How many days running a near repeat lasts, which is compared with playing out the two weeks, and that there's always some size to suggest.
 - That a presenter learns nothing of a proposal in other ways, such as from a refused write or a later id, and that visitors see nothing. Neither looks at how long a reply takes.
 - That each line of a proposal's history names the right step, and that the spreadsheet has the log's rows.
 - That long lists of changes and comments can be read to their ends, and that unsent work comes back.

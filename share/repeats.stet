@@ -35,13 +35,32 @@ fn repeats_next_day(slots: Slots, size: SongCount) -> Bool {
 
 // Whether some song plays in the same hour on every other day of a projection. In a busy hour, it
 // can do that while it creeps from slot to slot.
-fn repeats_every_other_day(slots: Slots, size: SongCount) -> Bool {
+pub fn repeats_every_other_day(slots: Slots, size: SongCount) -> Bool {
   any place in 0..slots.per_hour() { is_back_every_other_day(slots, size, place) }
 }
 
 fn is_back_every_other_day(slots: Slots, size: SongCount, place: Int) -> Bool {
   every days in 0..days_projected by 2 { is_back(slots, size, place, days) }
 }
+
+// Whether some song plays three times or more in a projection, all in the same hour. That says
+// nothing if there's only one hour to play in.
+pub fn sticks_to_one_hour(slots: Slots, size: SongCount) -> Bool {
+  slots.hours.size > 1 and any first in 0..size {
+    first + 2 * size < days_projected * slots.per_day() and keeps_its_hour(slots, size, first)
+  }
+}
+
+// Takes the slot of a song's first play. Slots are counted through the whole projection.
+fn keeps_its_hour(slots: Slots, size: SongCount, first: Int) -> Bool {
+  last_turn = (days_projected * slots.per_day() - 1 - first) / size
+  every turn in 0..=last_turn {
+    hours_before(slots, first + turn * size) == hours_before(slots, first)
+  }
+}
+
+// How many of the category's hours come before a slot's own, on its day.
+fn hours_before(slots: Slots, slot: Int) -> Int { slot % slots.per_day() / slots.per_hour() }
 
 // The most days running on which a song plays in the same hour.
 pub fn longest_run(slots: Slots, size: SongCount) -> Int {
@@ -67,10 +86,13 @@ pub fn cycle_days(slots: Slots, size: SongCount) -> Int {
 pub fn verdict(slots: Slots, size: SongCount) -> Verdict {
   claim (result is :daily) == repeats_daily(slots, size)
   claim (result is not :clear)
-    == (repeats_next_day(slots, size) or repeats_every_other_day(slots, size))
+    == (repeats_next_day(slots, size)
+      or repeats_every_other_day(slots, size)
+      or sticks_to_one_hour(slots, size))
 
   if repeats_daily(slots, size) { return :daily }
-  if repeats_next_day(slots, size) or repeats_every_other_day(slots, size) { :near } else { :clear }
+  if repeats_next_day(slots, size) or repeats_every_other_day(slots, size) { return :near }
+  if sticks_to_one_hour(slots, size) { :near } else { :clear }
 }
 
 // The nearest smaller size that has no repeats.

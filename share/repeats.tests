@@ -114,12 +114,31 @@ test "the cycle ends on the first day that opens with the same song" {
   expect is_same.find(true) == cycle_days(rotation.slots, rotation.songs.size) - 1
 }
 
-test "there's always a size to suggest, since the largest is clear for any slots" {
-  expect verdict_on(shaped(hours: each(1..=24), per_hour: each(1..=12), size: max_songs)) is :clear
+test "there's always a size to suggest, since some size is clear for any slots" {
+  slots = shaped(hours: each(1..=24), per_hour: each(1..=12), size: 1).slots
+  expect verdict(slots, max_songs) is :clear or clear_size_below(slots, max_songs) is not none
 }
 
 test "72 songs in one slot an hour aren't clear, since each only ever gets its own hour" {
   rotation = shaped(hours: 24, per_hour: 1, size: 72)
   expect listen_to(rotation).size == 72
   expect verdict_on(rotation) is :near
+}
+
+test "with one slot an hour, a few whole days of songs are a near repeat, but a week isn't" {
+  slots = shaped(hours: 24, per_hour: 1, size: 1).slots
+  expect verdict(slots, each(72, 96, 120, 144)) is :near
+  expect [36, 71, 73, 168, 24].map(size => verdict(slots, size))
+    == [:clear, :clear, :clear, :clear, :daily]
+  expect clear_size_below(slots, 72) == 71 and clear_size_above(slots, 72) == 73
+}
+
+test "a song can stay in its hour while it moves through the hour's slots" {
+  slots = shaped(hours: 24, per_hour: 3, size: 1).slots
+  expect verdict(slots, each(287, 288, 289)) is :near
+  expect clear_size_below(slots, 288) == 286 and clear_size_above(slots, 288) == 290
+}
+
+test "a category that has only one hour isn't flagged for keeping to it" {
+  expect verdict_on(shaped(hours: 1, per_hour: 1, size: 5)) is :clear
 }

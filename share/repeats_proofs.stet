@@ -139,6 +139,7 @@ pub proof fn verdicts_match_the_plays(rotation: Rotation, days: [Date], top: Int
   prove repeats_daily(slots, size) == is_heard_daily
   prove repeats_next_day(slots, size) == is_heard_next_day
   prove repeats_every_other_day(slots, size) == is_heard_every_other_day
+  stuck_means_heard(rotation, days)
 }
 
 proof fn back_means_heard(
@@ -180,4 +181,103 @@ proof fn back_means_heard(
 proof fn lands_on(start: Int, shift: Int, size: Int) {
   require size > 0
   claim (start + shift + (-shift).floor_mod(size)).floor_mod(size) == start.floor_mod(size)
+}
+
+proof fn stuck_means_heard(rotation: Rotation, days: [Date]) {
+  require are_two_weeks(days)
+  claim sticks_to_one_hour(rotation.slots, rotation.songs.size)
+    == is_heard_in_one_hour(rotation, days)
+
+  spec (slots, size) = (rotation.slots, rotation.songs.size)
+  spec total = days_projected * slots.per_day()
+  if slots.hours.size <= 1 { return }
+  prove every first in 0..size {
+    if first + 2 * size < total and keeps_its_hour(slots, size, first) {
+      is_heard_in_one_hour(rotation, days)
+    }
+  } by {
+    keeping_means_heard(rotation, days, first)
+    same_song(rotation, days, first, first + size)
+    same_song(rotation, days, first, first + 2 * size)
+  }
+
+  prove every third in 0..total {
+    every second in 0..third {
+      every first in 0..second {
+        if heard_in(rotation, days, first) == heard_in(rotation, days, second)
+            and heard_in(rotation, days, first) == heard_in(rotation, days, third)
+            and has_no_other_hour(rotation, days, first) {
+          sticks_to_one_hour(slots, size)
+        }
+      }
+    }
+  } by {
+    same_song(rotation, days, first, second)
+    same_song(rotation, days, first, third)
+    same_song(rotation, days, first, first % size)
+    prove first % size + 2 * size < total
+    prove has_no_other_hour(rotation, days, first % size)
+    keeping_means_heard(rotation, days, first % size)
+  }
+}
+
+spec fn are_two_weeks(days: [Date]) -> Bool {
+  days.size == days_projected
+    and every d in 0..days_projected { time.days_between(days[0], days[d]) == d }
+}
+
+proof fn keeping_means_heard(rotation: Rotation, days: [Date], first: Int) {
+  require are_two_weeks(days)
+  require 0 <= first < rotation.songs.size and first < days_projected * rotation.slots.per_day()
+  claim keeps_its_hour(rotation.slots, rotation.songs.size, first)
+    == has_no_other_hour(rotation, days, first)
+
+  spec (slots, size) = (rotation.slots, rotation.songs.size)
+  spec total = days_projected * slots.per_day()
+  spec last_turn = (total - 1 - first) / size
+  prove every slot in 0..total {
+    (hour_heard(slots, slot) == hour_heard(slots, first))
+      == (hours_before(slots, slot) == hours_before(slots, first))
+  }
+
+  if keeps_its_hour(slots, size, first) {
+    prove every slot in 0..total {
+      if heard_in(rotation, days, slot) == heard_in(rotation, days, first) {
+        hours_before(slots, slot) == hours_before(slots, first)
+      }
+    } by {
+      same_song(rotation, days, first, slot)
+      if slot % size == first { turn_keeps_the_hour(slots, size, first, slot / size) }
+    }
+  } else if has_no_other_hour(rotation, days, first) {
+    prove every turn in 0..=last_turn {
+      hours_before(slots, first + turn * size) == hours_before(slots, first)
+    } by {
+      prove 0 <= first + turn * size < total and (first + turn * size) % size == first
+      same_song(rotation, days, first, first + turn * size)
+    }
+  }
+}
+
+proof fn turn_keeps_the_hour(slots: Slots, size: SongCount, first: Int, turn: Int) {
+  require 0 <= first < size and keeps_its_hour(slots, size, first)
+  require turn >= 0 and first + turn * size < days_projected * slots.per_day()
+  claim hours_before(slots, first + turn * size) == hours_before(slots, first)
+
+  prove turn <= (days_projected * slots.per_day() - 1 - first) / size
+}
+
+// Two slots have the same song just when they're a whole number of turns apart.
+proof fn same_song(rotation: Rotation, days: [Date], one: Int, other: Int) {
+  require are_two_weeks(days)
+  require 0 <= one < days_projected * rotation.slots.per_day()
+  require 0 <= other < days_projected * rotation.slots.per_day()
+  claim (heard_in(rotation, days, one) == heard_in(rotation, days, other))
+    == (one % rotation.songs.size == other % rotation.songs.size)
+
+  spec size = rotation.songs.size
+  spec start =
+    rotation.first + time.days_between(rotation.starts, days[0]) * rotation.slots.per_day()
+  prove heard_in(rotation, days, one) == (start + one).floor_mod(size)
+  prove heard_in(rotation, days, other) == (start + other).floor_mod(size)
 }

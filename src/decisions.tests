@@ -3,12 +3,14 @@ import tasks
 import test_tabs { css }
 import server/scenarios { becomes_true, wait }
 import ../share/change { change_of }
-import ../share/rotation { march }
+import ../share/rotation { march, song }
+import ../share/slots { Slots, all_hours }
 import ./account { joined }
-import ./categories
+import ./categories { marked_hours }
 import ./main { play }
 import ./people { invited }
 import ./proposals { Basis, Desk, add_song, open_desk }
+import ./setup { Label }
 
 with scenarios
 
@@ -197,6 +199,27 @@ test "a director has to write a waiver to approve daily repeats" with test_tabs 
     expect becomes_true(45s, () => tab.is_visible("Approved. It goes on air on Tue, Mar 2."))
     expect tab.is_visible("The director's waiver: Launch week") and not tab.is_visible("Return…")
     expect order_of(desk) == "ABCDEX"
+  })
+}
+
+test "a change that leaves songs stuck in one hour is a near repeat, and needs no waiver"
+    with test_tabs {
+  play(() => {
+    desk = open_desk()
+    (slots, order) =
+      (Slots { hours: all_hours, minutes: [15] }, List.filled_by(71, n => song("{n}")))
+    id = desk.di.send(Server.setup.add(Label { name: "Gold", color: :blue }, slots, order, none))
+    tab = desk.di.open_tab("/changes/{Desk { ..desk, power: id }.propose("X")}")
+    expect tab.texts(css(".side-chart .badge")) == ["No repeats", "Near repeats"]
+    expect tab.texts(css(".finding p")) == [
+      "Some songs play three times or more in the two weeks, always in the same hour.",
+      "For no repeats, go to 71 songs (1 fewer) or 73 songs (1 more).",
+    ]
+
+    for day in [1, 4, 7, 10, 13] { expect marked_hours(tab, day, "again", "#with") == [0] }
+    expect tab.count(css("#with .mark-playing, #without .mark-again")) == 0
+    tab.click("Approve")
+    expect tab.is_visible("Approved. It goes on air on Tue, Mar 2.")
   })
 }
 

@@ -44,7 +44,9 @@ fn explanation(slots: Slots, size: SongCount) -> Text {
       "A song plays in the same hour on up to {run} days running, and then moves on."
     :near if repeats.cycle_days(slots, size) == 2 =>
       "Every song is back at the same times on every other day."
-    :near => "Some songs play in the same hour on every other day."
+    :near if repeats.repeats_every_other_day(slots, size) =>
+      "Some songs play in the same hour on every other day."
+    :near => "Some songs play three times or more in the two weeks, always in the same hour."
     :daily if slots.per_day() % size == 0 =>
       "The order goes evenly into the day's slots, so every song lands at the same times every day."
     :daily =>
@@ -126,5 +128,6 @@ test "each kind of repeat has its own explanation" {
   expect explanation(two_hours, 12) == "Every song is back at the same times on every other day."
   expect explanation(Slots { hours: [6], minutes: [0, 5, 10, 15, 20, 25, 30] }, 15)
     == "Some songs play in the same hour on every other day."
+  expect explanation(two_hours, 18).ends_with("always in the same hour.")
   expect advice(two_hours, 6) == "For no repeats, go to 9 songs (3 more)."
 }

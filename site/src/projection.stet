@@ -14,19 +14,22 @@ pub fn Projection.new(rotation: Rotation, first_day: Date) -> Projection {
 }
 
 // What an hour of a day holds for one song. It's `again` if the song also has that hour on the day
-// before or after, or on every other day, and `daily` if it has it on all of them.
+// before or after, or on every other day, or if it's stuck in that hour. It's `daily` if it has the
+// hour on all of the days.
 pub type Mark = no_slots | resting | playing | again | daily
 
 // Gives a row for each day, with a mark for each hour. With no position, nothing plays.
 pub fn Projection.marks(self, position: Int?) -> List<List<Mark>> {
   heard = @days.map(day => day.plays.filter(play => play.position == position).map(it => it.hour))
+  plays = heard.flat_map(hours => hours)
+  is_stuck = @rotation.slots.hours.size > 1 and plays.size >= 3 and Set.of(plays).size == 1
   List.filled_by(heard.size, day => all_hours.map(hour => {
     if not @rotation.slots.hours.has(hour) { return Mark.no_slots }
     if not heard[day].has(hour) { return Mark.resting }
     if heard.all(hours => hours.has(hour)) { return Mark.daily }
     is_again = [day - 1, day + 1].any(other => heard.get(other)?.has(hour) == true)
     alternates = every other in 0..heard.size { other % 2 != day % 2 or heard[other].has(hour) }
-    if is_again or alternates { Mark.again } else { Mark.playing }
+    if is_again or alternates or is_stuck { Mark.again } else { Mark.playing }
   }))
 }
 

@@ -1,3 +1,4 @@
+import ../../share/repeats
 import ../../share/rotation { monday, shaped }
 
 test "two songs that trade hours from day to day are a near repeat" {
@@ -27,4 +28,35 @@ test "two plays in one hour count as one day there" {
   expect two_weeks.tallies()[0] == Tally { plays: 28, hours: [0], daily_hours: [0] }
   expect two_weeks.marks(0).all(day => day[0] is :daily)
   expect two_weeks.marks(none).all(day => day[0] is :resting)
+}
+
+fn marked(two_weeks: Projection, position: Int) -> List<Mark> {
+  two_weeks.marks(position).flat_map(day => day.filter(mark => mark is not :resting | :no_slots))
+}
+
+test "three plays that are all in one hour are marked, but not two, or a category's only hour" {
+  six_days = Projection(shaped(hours: 24, per_hour: 1, size: 144), monday)
+  expect marked(six_days, 47) == [:again, :again, :again]
+  expect marked(six_days, 48) == [:playing, :playing]
+  expect marked(Projection(shaped(hours: 1, per_hour: 1, size: 5), monday), 0)
+    == [:playing, :playing, :playing]
+
+  // Each play is a slot earlier, so only a song that begins last in its hour stays there.
+  creeping = Projection(shaped(hours: 24, per_hour: 3, size: 287), monday)
+  expect marked(creeping, 149) == [:again, :again, :again]
+  expect marked(creeping, 148) == [:playing, :playing, :playing]
+  expect marked(creeping, 2) == [:playing, :playing, :playing, :playing]
+}
+
+test "the chart marks some song just when the size isn't called clear" {
+  set_time_limit(2m)
+  (hours, per_hour) = (each(1, 2, 3), each(1, 3))
+  for size in 1..=8 * hours * per_hour {
+    two_weeks = Projection(shaped(hours, per_hour, size), monday)
+    is_marked = any position in 0..size {
+      marked(two_weeks, position).any(it => it is not :playing)
+    }
+
+    expect (size, is_marked) == (size, repeats.verdict_on(two_weeks.rotation) is not :clear)
+  }
 }
