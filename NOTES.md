@@ -1,30 +1,12 @@
 # Notes
 
 ## Open questions
-The first four let through something that you may not want, so please settle them before a release.
-- **Should the days before a change count toward a repeat?** Only the two weeks after it do. With
-  eight slots an hour, going from 191 songs to 193 can keep a song in one hour for fourteen days
-  running, with no waiver. Counting them would make the verdict depend on the day of approval.
-- **Should the record keep the names that were used at the time?** It shows the present ones. A
-  renamed category also has its new name in past logs.
-- **What if the server's clock is wrong?** We trust it. Set back past midnight, it lets a change
-  rewrite a day that had begun. If it's three weeks fast when a director saves a change or the
-  station's settings, every later change waits for that date, and nobody can undo that. Saving each
-  midnight would stop the first and make the second likelier, unless a director could reset the date.
-- **May a director replace a category's songs alone?** They can, by retiring it and setting up
-  another with its name and slots. Daily repeats still need a waiver, but nobody else is asked.
-- **Are "Don't" and "Don’t" the same title?** We say no, since punctuation and accents count.
-- **What is a daily repeat?** We take it to be a song that plays in the same hour on every one of
-  the fourteen days. The same hour for a few days running, or on every other day, is flagged as a
-  *near repeat*, and needs no waiver.
-- **Does a change "cause" repeats if the category had them already?** We say yes. Whatever leaves a
-  category repeating daily needs a waiver of its own, including a new category and new slots.
-- **When does an approved change go on air?** At the station's next midnight. It can't be booked for
-  a later date. It can be a day later just after the time zone is set back (see below).
-- **May a presenter know how many changes weren't approved?** We say no, so a category's history
-  doesn't give them the proposals' numbers.
-- **Are weekends different?** We assume not. A category has the same slots every day, and every day
-  has 24 hours, even when the clocks change.
+Both are only about data from before rules 9 and 10.
+- **May someone go back to a name that they used to share?** People may go back to their own names,
+  but nobody may take another account's. We let the second win, so if two people are called Dee and
+  one changes their name, they can't be Dee again, even if they had it first.
+- **May a song that's still in two categories have its spelling corrected?** We say not until one of
+  them has dropped it, since a correction adds the song, and another category has it.
 
 ## Rules that must always hold
 1. Every slot gets exactly one song. No category is ever empty, and no two share a slot.
@@ -52,9 +34,18 @@ The first four let through something that you may not want, so please settle the
 | Name the station, set its time zone, invite people and give roles | | | yes |
 
 ## Other rules that a user would notice
+- A daily repeat is a song that plays in the same hour on all fourteen days. Whatever leaves one
+  needs a waiver of its own, including a new category, new slots, and a change to a category that
+  had it already.
+- Only the two weeks after a change are judged. The days before it don't count toward a repeat.
+- A change starts at the station's next midnight, and can't be booked for a later date.
+- A category has the same slots every day, and every day has 24 hours, even when the clocks change.
+- The server's clock is trusted to say which day it is.
+- A director may retire a category and set up another alone, even with the same name and slots.
+- Presenters don't see the numbers of proposals, even in a category's history.
 - An hour has twelve slots, five minutes apart. A category takes the same ones in each of its hours.
 - A category has from 1 to 500 songs, and none twice. Capitals, spacing and invisible marks don't
-  make a song or a category's name different.
+  make a song or a category's name different. Punctuation and accents do.
 - A new category can't have another's song. A proposal that adds one can be sent, but it can't be
   approved, even with a waiver, until the song is free. The refusal names the song and its category,
   and so do the screens where the change is put together and reviewed.
@@ -79,7 +70,7 @@ The first four let through something that you may not want, so please settle the
   day that had begun in the old zone. Until the first category is set up, only the new zone counts.
 - People's names are compared as categories' are. People may go back to their own earlier names. A
   disabled account keeps its names, and a withdrawn invitation frees all that it has had.
-- People who shared a name under an earlier release keep it. One who gives it up can't go back to it.
+- People who shared a name under an earlier release keep it, but can't go back to it once it's gone.
 - A director who's added when the server starts is called Admin, or else the first of Admin 2,
   Admin 3 and so on that's free.
 - History shows people and categories under the names that they have now.

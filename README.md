@@ -38,11 +38,19 @@ For the arithmetic, which the server and the page share (share/):
 
 ### Where the proofs stop
 - Those about the log and about approvals start from an empty store, and follow each change. Rows that were edited in some other way aren't checked against them.
-- They take the station's date as given, so a clock that's set back past midnight can reopen a day, and one that's far ahead can hold up every later change. A category that's renamed has its new name in earlier logs too.
+- They take the station's date as given. A clock that's set back past midnight can reopen a day. If it's three weeks fast when a director saves a change or the station's settings, every later change waits for that date, and nobody can undo that.
 - They take the store's word for what it keeps, and sign-in's for who is calling.
 - They end at what a query returns. No server can tell whether a director looked at a projection.
-- Repeats are judged for one rotation over two weeks. They aren't judged across the day on which another takes over, or across two categories that an earlier release gave the same song.
-- A waiver is tied to an account, but people see only its present name, which its owner can change. Look-alike letters aren't caught, so "Dee" with a Cyrillic "е" is a free name. An earlier release didn't record the names that people gave up, so those are free too, and people who shared a name then still do.
+
+## Limits
+- Repeats are judged for one rotation, over the two weeks after a change. They aren't judged across the day on which another takes over, so with eight slots an hour, going from 191 songs to 193 can keep a song in one hour for fourteen days running with no waiver. Nor are they judged across two categories that an earlier release gave the same song.
+- Only the same hour on all fourteen days needs a waiver, so thirteen days running is a near repeat.
+- History shows present names. A waiver is tied to an account, whose owner can change its name, and a renamed category has its new name in earlier logs too.
+- Look-alike letters aren't caught, so "Dee" with a Cyrillic "е" is a free name. An earlier release didn't record the names that people gave up, so those are free too, and people who shared a name then still do.
+- Punctuation and accents count in a title, so "Don't" and "Don’t" are two songs, and can be in two categories.
+- A director can replace a category's songs alone, by retiring it and setting up another. Daily repeats still need a waiver, but nobody else is asked.
+- A change can't be booked for later than the next midnight, and weekends can't have slots of their own.
+- A presenter sees each approved change in a category's history, but not its number.
 
 ## What's only tested
 - That a valid request is accepted, and goes on air at the next midnight. src/whole_station.tests takes generated steps on the server and on a plain model, and compares every day's log.
@@ -58,7 +66,7 @@ That only a director sets someone else's name, and that no other new text is bla
 
 ## The code
 - share/ has the arithmetic. Start with rotation.stet, repeats.stet and change.stet.
-- src/ is the server. state.stet has the data, rules.stet what every change keeps to, access.stet who may do what, and on_air.stet which version plays on a day. Most of the other files export what the page calls.
+- src/ is the server. state.stet has the data, rules.stet what every change keeps to, access.stet who may do what, naming.stet whose a name is, and on_air.stet which version plays on a day. Most of the other files export what the page calls.
 - The files that end in _proofs.stet, and src/succession.stet, are only for the prover.
 - site/src/ is the page, with a file for each screen.
 - The .tests files are the tests. `stet test --scripts` also opens the built server in Chromium, and takes the largest category and a flood of proposals through it, which needs Python 3.
