@@ -76,12 +76,10 @@ view SongsScreen() at "/songs" in Shell {
         <a class="row-link" href="/categories/{category.id}">
           <CategoryTag label={category.label}/>
         </a>
+      } else if field == "title" and not row.also_in.is_empty() {
+        <span>{row.title}</span> " " <span class="badge warning">{row.also_in}</span>
       } else {
         "{@table.cell_text(row, field)}"
-      }
-      if field == "title" and not row.also_in.is_empty() {
-        " "
-        <span class="badge warning">{row.also_in}</span>
       }
     }
   </DataTable>
