@@ -2,7 +2,8 @@
 """Takes the largest category and the largest change through the built server.
 
 That's 500 songs with the longest names in all 288 slots, and a change that replaces every one.
-Then a scheduler sends more such changes than one reply could hold.
+Then a scheduler sends more such changes than one reply could hold, and another category takes
+every song that those add.
 """
 import json
 import os
@@ -81,6 +82,7 @@ def check():
     assert len({(entry["hour"], entry["minute"]) for entry in entries}) == len(entries) == 288
     assert [entry["song"] for entry in entries] == songs(500)[:288]
     flood(director, scheduler, category)
+    take_the_added_songs(director, category)
 
 
 def flood(director, scheduler, category):
@@ -103,6 +105,17 @@ def flood(director, scheduler, category):
     for number in small:
         scheduler.call("proposals/withdraw", number=number, seen_revision=1)
     assert listed("reviews/all") == small[::-1][:1000]
+
+
+def take_the_added_songs(director, category):
+    slots = {"hours": [0], "minutes": [0]}
+    director.call("setup/move_slots", id=category, seen_version=2, slots=slots)
+    label = {"name": "𝄞" * 40, "color": "blue"}
+    director.call("setup/add", label=label, slots={"hours": [1], "minutes": [0]}, order=songs(0))
+
+    taken = [{"song": song, "holder": label["name"]} for song in songs(0)]
+    summaries = director.call("reviews/open")["summaries"]
+    assert [summary["taken"] for summary in summaries] == [taken] * 5
 
 
 settings = {"ADMIN_EMAIL": "di@example.com", "ADMIN_PASSWORD": PASSWORD, "SMTP": "log"}
