@@ -16,7 +16,7 @@ For every change that the server can save (src/rules.stet), which is also checke
 - Only a director approves or returns a proposal, and never approves their own. Only its author rewrites or withdraws it, and one that's approved or withdrawn stays so.
 - No change puts a song in a category twice. The rows that an earlier release saved are checked only for exact copies.
 - No change adds a song to a category while another has it. A category that's been retired doesn't count.
-- Nobody gets a name that another account has or has had. A name that's given up is remembered for as long as its account has a name at all.
+- Nobody gets a name that another account has, or has given up, unless it's the one that they have already. A name that's given up is remembered until its account's name is removed altogether.
 - A change starts after today. Earlier versions and a proposal's history are never edited or removed.
 
 For what the station plays, after any number of approvals, new slots and retirements (src/log.stet and src/on_air_proofs.stet):

@@ -11,10 +11,7 @@ pub fn State.is_name_free(self, name: Str, except_id: Str) -> Bool {
 
   key = words.key(name)
   for row in @names.all() {
-    if row.key() != except_id and words.key(row.value()) == key {
-      prove @has_had(row.key(), key)
-      return false
-    }
+    if row.key() != except_id and words.key(row.value()) == key { return false }
   }
 
   prove every id: Text {
@@ -23,10 +20,7 @@ pub fn State.is_name_free(self, name: Str, except_id: Str) -> Bool {
 
   former = @former_names.keys_in(:under(key))
   for (_, id) in former {
-    if id != except_id {
-      prove @has_had(id, key)
-      return false
-    }
+    if id != except_id { return false }
   }
 
   prove every id: Text {
@@ -43,7 +37,6 @@ pub fn State.set_name(edit self, id: Str, name: UserName) {
   was = @names.get(id)
   if was.map(it => words.key(it)) != words.key(name) {
     if not @is_name_free(name, except_id: id) { fail calls.invalid(name_in_use, field: "name") }
-
     if was is some(former) { @former_names.put((words.key(former), id), former) }
   }
 
