@@ -90,7 +90,10 @@ fn Trial.take_step(edit self, step: Step) {
       start([])
     }
     :set_up(shape, more_songs) => @set_up(slots_of(shape), @new_titles(2 + more_songs))
-    :set_up_reusing(shape, reused) => @set_up(slots_of(shape), @new_titles(2) + [@title_of(reused)])
+    :set_up_reusing(shape, reused) => {
+      title = @title_of(reused)
+      @set_up(slots_of(shape), @new_titles(2) + [title])
+    }
     :move_slots(pick, shape) => if @picked(pick) is some(index) {
       @move_slots(index, slots_of(shape))
     }
@@ -301,7 +304,7 @@ test "it does so in a busy week that has every kind of step" {
 
 test "it does so as songs move between categories, and the date is set back" {
   try_steps([
-    :set_up_reusing(:dawn, Reused { pick: 2 }),  // Power has E.
+    :set_up_reusing(:dawn, Reused { pick: 0 }),  // Power has E.
     :set_up(:noon, 0),
     :propose_reusing(1, Reused { pick: 4 }),
     :approve_oldest,
@@ -315,7 +318,7 @@ test "it does so as songs move between categories, and the date is set back" {
     :approve_oldest,
     :retire(1),
     :approve_oldest,
-    :set_up_reusing(:dawn, Reused { pick: 6 }),
+    :set_up_reusing(:dawn, Reused { pick: 4 }),
     :wait_a_day,
   ])
 }
