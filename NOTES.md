@@ -1,19 +1,14 @@
 # Notes
 
 ## Open questions
-Both are only about data from before rules 9 and 10.
-- **May someone go back to a name that they used to share?** People may go back to their own names,
-  but nobody may take another account's. We let the second win, so if two people are called Dee and
-  one changes their name, they can't be Dee again, even if they had it first.
-- **May a song that's still in two categories have its spelling corrected?** We say not until one of
-  them has dropped it, since a correction adds the song, and another category has it.
+None.
 
 ## Rules that must always hold
 1. Every slot gets exactly one song. No category is ever empty, and no two share a slot.
 2. Songs play in their category's order, which carries on across hours, days and changes.
-3. No category that repeats daily goes on air without a director's written waiver.
-4. If a category has changed since a proposal was projected, the director has to see a fresh
-   projection before approving it.
+3. No category that repeats daily goes on air without a director's written waiver of its own.
+4. If any of a proposal's categories has changed since it was projected, the director has to see a
+   fresh projection before approving it. Each goes on air just as the director saw it projected.
 5. Once a category is set up, its songs change only by a proposal that a director has approved, and
    exactly as it was proposed. Nobody approves their own.
 6. Only its author can revise or withdraw a proposal. One that's approved or withdrawn is final.
@@ -23,6 +18,8 @@ Both are only about data from before rules 9 and 10.
 9. A song belongs to one category at most. Nothing that's saved puts it in two on the same day.
 10. Nobody can take a name that another account has or has had, under Account or by an invitation.
 11. A size that's called clear, or is suggested, has no daily repeat and no near repeat of any kind.
+12. A proposal goes on air in all its categories at the same midnight, or in none, even if the server
+    stops partway. It's approved or returned whole.
 
 | | Presenter | Scheduler | Director |
 |-|-|-|-|
@@ -42,42 +39,57 @@ Both are only about data from before rules 9 and 10.
 - A category has the same slots every day, and every day has 24 hours, even when the clocks change.
 - The server's clock is trusted to say which day it is.
 - A director may retire a category and set up another alone, even with the same name and slots.
-- Presenters don't see the numbers of proposals, even in a category's history.
+- A category's history shows its own additions, drops and waiver, and where a moved song came from or
+  went. Presenters see that too, but nothing else of a proposal, not even its number.
 - An hour has twelve slots, five minutes apart. A category takes the same ones in each of its hours.
 - A category has from 1 to 500 songs, and none twice. Capitals, spacing and invisible marks don't
   make a song or a category's name different. Punctuation and accents do.
-- A new category can't have another's song. A proposal that adds one can be sent, but it can't be
-  approved, even with a waiver, until the song is free. The refusal names the song and its category,
-  and so do the screens where the change is put together and reviewed.
+- A proposal changes up to 12 categories, with up to 1,000 additions and drops in all. Each
+  category's part has to fit by itself, and a refusal names the category.
+- A move is a drop from one category and an addition of the same song to another, and counts as two.
+  It's shown as a move however it was entered, with the spelling that it's added in.
+- A proposal that adds the same song to two categories can't be sent.
+- A revision may bring categories in or leave them out. Leaving one out removes only its own
+  additions and drops, so a song that was moving to it is then just dropped.
+- A new category can't have another's song. A proposal can be sent even if another category would
+  still have a song that it adds, once all of it was made. But it can't be approved, even with a
+  waiver, until the song is free. The refusal names the song and its category, and so do the screens
+  where the change is put together and reviewed.
 - A song is free once its drop is approved or its category is retired. The proposal then needs no
   revising, and the song can leave one category and join the other at the same midnight.
 - If an earlier release let a song into two categories, it plays on in both, and holds up no other
   change. Songs marks it until its drop from one of them is approved. It can't be added again, even
-  to correct its spelling, while another category has it.
+  to correct its spelling, while another category would still have it.
 - If an earlier release let a song in twice, that category's next proposal has to drop one of them.
 - A song can't be edited. To correct one, drop it and add it again in the same change.
 - An added song takes the place of a dropped one, and any others join the end of the order.
 - After a change, play goes on from the song that was due next.
 - A proposal needs a reason, and returning one needs a note.
 - A waiver, reason, note, comment, name, title or artist needs at least one character that shows.
-- A proposal that no longer fits, because its drop has gone or its addition is there already, can't
-  be approved until it's revised.
+- If one category's part no longer fits, because its drop has gone or its addition is there already,
+  or if that category is retired, none of the proposal can be approved until it's revised.
+- One request redraws the projections of all a proposal's categories. A change to some other
+  category needs none.
 - A projection that was drawn before midnight can't be approved after it.
 - New slots count as a change to the category, so its waiting proposals need a fresh projection.
-- A retired category plays until midnight, and can't come back. Its open proposals can only be
-  returned or withdrawn.
+- A retired category plays until midnight, and can't come back. An open proposal whose categories
+  are all retired can only be returned or withdrawn.
 - If a new time zone sets the date back, a change still never starts before an earlier one, or on a
   day that had begun in the old zone. Until the first category is set up, only the new zone counts.
 - People's names are compared as categories' are. People may go back to their own earlier names. A
   disabled account keeps its names, and a withdrawn invitation frees all that it has had.
-- People who shared a name under an earlier release keep it, but can't go back to it once it's gone.
+- People who shared a name under an earlier release keep it, but can't go back to it once it's gone,
+  even if they had it first.
 - A director who's added when the server starts is called Admin, or else the first of Admin 2,
   Admin 3 and so on that's free.
 - History shows people and categories under the names that they have now.
-- An unsent change, category or choice of slots is kept on that device until it's saved or
-  discarded, or the person signs out.
-- A list of changes holds up to 1,000, of which 100 may be open, with 5,000 songs between them. A
-  link leads to the rest, and a search covers the list that's shown. A history goes by 200 lines.
+- An unsent change, with all its categories, is kept on that device until it's saved or discarded, or
+  the person signs out. So is an unsent category or choice of slots.
+- A list of changes shows a proposal once, with its categories and its worst verdict. The proposal is
+  among the open changes of each of them.
+- A list holds up to 1,000 changes, of which 100 may be open, with 5,000 songs between them. A
+  proposal counts there once for each of its categories. A link leads to the rest, and a search
+  covers the list that's shown. A history goes by 200 lines.
 - It's a near repeat if a song has the same hour on some days running, or on every other day. So it
   is if a song plays three times or more in the fourteen days, all in the same hour, unless the
   category has only one hour. The page says why, and the chart marks those plays for the song that
