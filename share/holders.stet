@@ -1,4 +1,5 @@
 // Which categories have each song. That's one at most, unless an earlier release let it into more.
+import ./parts { Part }
 import ./songs { Song }
 import ./words { Name }
 
@@ -42,4 +43,21 @@ pub fn Holders.taken(self, wanted: [Song], except_id: Str) -> List<Taken> {
   claim result.is_empty() == every song in wanted { @other(song, except_id) is none }
 
   wanted.filter_map(song => Taken { song, holder: try @other(song, except_id) })
+}
+
+// Those of a proposal's additions that another category would still have, once all of it was made.
+// An earlier release let a category have a song twice, and one drop doesn't free such a song.
+pub fn Holders.holding_up(self, parts: [Part]) -> List<Taken> {
+  dropped =
+    Set.of(parts.flat_map(part => part.change.drops.map(song => (part.category_id, song.key()))))
+  parts.flat_map(part => part.change.adds.filter_map(song => {
+    key = song.key()
+    listed = try @by_key.get(key)
+    holder = try listed.first_where(it => {
+      it.id != part.category_id
+        and (not dropped.has((it.id, key)) or listed.count(other => other.id == it.id) > 1)
+    })
+
+    Taken { song, holder: holder.name }
+  }))
 }
