@@ -5,7 +5,7 @@ import server/backend { Tx, User }
 import ../share/rotation { Rotation }
 import ../share/words { Note }
 import ./proposals
-import ./publishing
+import ./publishing { Update }
 import ./state { Proposal, State }
 
 // All that a projection is drawn from. A director approves one of these, and not just a number, so
@@ -78,7 +78,7 @@ export mutation approve(
   proposals.check_fits(db, id, category.version, saved.change)
   current = db.version(id, category.version).rotation
   rotation = saved.change.applied_to(current, starts) else panic("a change that fits applies")
-  publishing.publish(edit db, tx, id, category, rotation, :proposal(number), waiver)
+  publishing.publish(edit db, tx, [Update { id, category, rotation, waiver }], :proposal(number))
   db.put_proposal(number, Proposal { ..saved, status: :approved })
   db.record(tx, number, :approved)
 }

@@ -53,7 +53,9 @@ test "a change that causes daily repeats needs a waiver, and so does each that l
   play(() => {
     desk = open_desk()
     sixth = desk.propose("X")
-    expect desk.di.send(approval(sixth)) fails e and e.message.contains("written waiver")
+    expect desk.di.send(approval(sixth)) fails e
+      and e.message
+        == "Songs in Power would repeat at the same hours every day, so this needs your written waiver."
     expect order_of(desk) == "ABCDE"
     desk.di.send(approval(sixth, waiver: "One week only"))
     expect desk.sam.send(Server.categories.one(desk.power)).waiver == "One week only"

@@ -107,10 +107,18 @@ fn songs_are_distinct(before: State, after: State) -> Bool {
 }
 
 // An earlier release let a song into two categories, so only those that join one are tested.
+// Finding the holders reads every category's songs, so it's done once, if at all.
 fn songs_are_unshared(before: State, after: State) -> Bool {
+  none_joins = after.versions.all_changes(before.versions, ((id, _), _, added) => {
+    order = added?.rotation.songs else return true
+    before.new_to(id, order).is_empty()
+  })
+
+  if none_joins { return true }
+  found = after.song_holders()
   after.versions.all_changes(before.versions, ((id, _), _, added) => {
     order = added?.rotation.songs else return true
-    after.taken(before.new_to(id, order), except_id: id).is_empty()
+    found.taken(before.new_to(id, order), except_id: id).is_empty()
   })
 }
 

@@ -7,7 +7,7 @@ import ../share/rotation { Order, Rotation }
 import ../share/slots { Slots }
 import ../share/songs
 import ../share/words { Name, Note }
-import ./publishing
+import ./publishing { Update }
 import ./state { Category, State, permit }
 
 pub data Label { name: Name, color: Color }
@@ -32,7 +32,7 @@ export mutation add(
 
   category = Category { name: label.name, color: label.color, version: 0 }
   rotation = Rotation { slots, songs: order, starts: db.next_start(tx.now) }
-  publishing.publish(edit db, tx, id, category, rotation, :set_up, waiver)
+  publishing.publish(edit db, tx, [Update { id, category, rotation, waiver }], :set_up)
   id
 }
 
@@ -71,7 +71,7 @@ export mutation move_slots(
   }
 
   rotation = change.with_slots(current, slots, db.next_start(tx.now))
-  publishing.publish(edit db, tx, id, category, rotation, :new_slots, waiver)
+  publishing.publish(edit db, tx, [Update { id, category, rotation, waiver }], :new_slots)
 }
 
 export mutation retire(

@@ -223,6 +223,13 @@ test "no song joins a second category" {
   expect broken_by("di", :director, before, db => force_approval(edit db)) == ""
 }
 
+test "one change can't give a new song to two categories" {
+  expect broken_by_director(db => {
+    force_approval(edit db)
+    force(edit db, "gold", 1, version_of(Rotation { ..gold(), songs: lettered("ABCDx") }))
+  }) == "no song joins a second category"
+}
+
 test "a song that an earlier release let into two categories can stay in both" {
   expect broken_by("di", :director, sample_with_gold("ABCD5"), db => force_approval(edit db)) == ""
 }
