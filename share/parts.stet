@@ -8,6 +8,8 @@ pub const max_additions_and_drops = 1_000
 
 pub data Part { category_id: Text, change: Change }
 
+pub fn additions_and_drops(parts: [Part]) -> Int { parts.sum(part => part.change.size()) }
+
 pub type Parts = List<Part>
   where 1 <= it.size <= max_parts, "A proposal changes from 1 to 12 categories.",
     have_own_categories(it), "A proposal lists each category once.",

@@ -10,6 +10,7 @@ pub const days_projected = 14
 
 pub type SongCount = Int where 1 <= it <= max_songs
 
+// From the best to the worst.
 pub table Verdict | label: Str {
   clear           | "No repeats"
   near            | "Near repeats"

@@ -13,6 +13,7 @@
 .written { white-space: pre-line; overflow-wrap: anywhere }
 .category-tag { display: inline-flex; gap: .45em; align-items: center; overflow-wrap: anywhere }
 .category-tag i { flex: none; width: .62em; height: .62em; border-radius: 50% }
+.category-tags { display: inline-flex; flex-wrap: wrap; gap: 0 .8em }
 .back-link { display: flex; align-items: center; width: fit-content; margin: 0 0 .3rem -.25rem; color: var(--muted-foreground); text-decoration: none }
 .back-link:hover { color: var(--primary-text) }
 .sides { display: grid; grid-template-columns: repeat(auto-fit, minmax(min(22rem, 100%), 1fr)); gap: 1rem }

@@ -34,6 +34,15 @@ pub fn State.category_to_change(self, id: Str) -> Category {
   category
 }
 
+pub fn State.is_retired(self, part: Part) -> Bool {
+  @categories.get(part.category_id)?.ends is not none
+}
+
+// The latest version of each part's category. It fails if any of them has been retired.
+pub fn State.versions_to_change(self, parts: [Part]) -> List<Int> {
+  parts.map(part => @category_to_change(part.category_id).version)
+}
+
 // ## Proposals
 
 // Someone who may see proposals. Only this module can make one, so a query can't skip the check.

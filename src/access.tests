@@ -2,7 +2,7 @@ import calls { Seen }
 import server/access_test { Customer }
 import server/scenarios { Reply, TestClient, anonymous }
 import server/two_worlds
-import ../share/change { change_of }
+import ../share/parts { part }
 import ../share/slots { Minutes, Slots }
 import ./account { joined, signed_in }
 import ./decisions { approval }
@@ -41,7 +41,7 @@ test "only a director can tell what a member's email address is" with scenarios 
       () => admin.post_call(Server.people.invite("Ann", "ann@example.com", :presenter)),
       () => admin.post_call(Server.people.invite("Ann", "amy@example.com", :presenter)),
     )
-    try_setting_up(bo)
+    try_by_hand(bo)
   })
 }
 
@@ -51,13 +51,13 @@ type Secret = sending | revising | commenting | refreshing | returning | withdra
 fn do_secretly(desk: Desk, secret: Secret, number: Int) -> Reply {
   match secret {
     :sending => desk.sam.post_call(
-      Server.proposals.send(desk.power, Seen.of(Basis { version: 2 }), change_of("Q"), "Secret")
+      Server.proposals.send(Seen.of(Basis { versions: [2] }), [part(desk.power, "Q")], "Secret")
     )
     :revising => desk.sam.post_call(
       Server.proposals.revise(
         number,
-        Seen.of(Basis { version: 2, revision: 1 }),
-        change_of("Q"),
+        Seen.of(Basis { versions: [2], revision: 1 }),
+        [part(desk.power, "Q")],
         "Secret",
       )
     )
@@ -84,16 +84,23 @@ test "a presenter can't tell what has been proposed, or what has become of it" w
     // A presenter sees what these do, and their numbers and ids mustn't count what came between.
     desk.di.send(approval(desk.propose("Z", drops: "A"), version: 2))
     _ = add_category(desk.di, name: "Gold", letters: "FGHIJ", minutes: [15])
-    try_setting_up(pat)
+    try_by_hand(pat)
   })
 }
 
-// The tests above can't make up valid slots, so an outsider sends these calls in the scene.
-fn try_setting_up(outsider: TestClient) {
+// The tests above can't make up valid slots or parts, so an outsider sends these calls in the
+// scene.
+fn try_by_hand(outsider: TestClient) {
   expect add_category(outsider) fails _
   expect outsider.send(
     Server.setup.move_slots("any", Seen.of(1), Slots { hours: [6], minutes: [0] }, none)
   ) fails _
+
+  seen = Seen.of(Basis { versions: [2], revision: 1 })
+  expect outsider.send(Server.proposals.send(seen, [part("any", "Q")], "Mine")) fails _
+  for number in 1..=4 {
+    expect outsider.send(Server.proposals.revise(number, seen, [part("any", "Q")], "Mine")) fails _
+  }
 }
 
 // Each list names what a role may use, so that a route that's added later is refused too.

@@ -1,14 +1,13 @@
 // Proves that what a director approves is what they were shown. Nothing calls this.
 import calls { Seen }
 import server/backend { Now, Tx, User }
-import ../share/words { Note }
-import ./decisions
+import ./decisions { Waiver }
 import ./reviews
 import ./state { State }
 
 // Someone opens a proposal, any number of changes are saved, and then what they were sent is
-// approved. Either that's refused, or they were shown a projection, and its very rotation is on air
-// from the day that it said.
+// approved. Either that's refused, or they were shown a projection of each of its categories, and
+// those very rotations are on air from the one day that they all said.
 pub fn what_was_shown_goes_on_air(
   user: User,
   earlier: State,
@@ -17,7 +16,7 @@ pub fn what_was_shown_goes_on_air(
   through: Size?,
   edit db: State,
   edit tx: Tx,
-  waiver: Note?,
+  waivers: List<Waiver>,
 ) -> ProofOnly<Bool> fails nothing {
   proved require earlier.projects_on_saved_versions() and db.comes_after(earlier) and db.is_valid()
   claim result
@@ -27,15 +26,21 @@ pub fn what_was_shown_goes_on_air(
   }
 
   spec before = db
-  decisions.approve(user, edit db, edit tx, Seen.of(review.projected), waiver) catch _ {
+  decisions.approve(user, edit db, edit tx, Seen.of(review.projected), waivers) catch _ {
     return proof_only(true)
   }
 
-  prove before.saved_proposal(number)?.category_id == review.summary.category_id
-  prove before.saved_proposal(number)?.change == earlier.saved_proposal(number)?.change
+  prove before.saved_proposal(number)?.parts == earlier.saved_proposal(number)?.parts
   prove decisions.is_ready(earlier, number)
   proof_only(
-    review.outcome is :projection(sides)
-      and db.on_air(review.summary.category_id, sides.after.starts) == sides.after
+    review.outcome is :projection(shown)
+      and before.saved_proposal(number) is some(proposal)
+      and shown.size == proposal.parts.size
+      and every i,
+    sides in shown {
+      sides.category_id == proposal.parts[i].category_id
+        and sides.after.starts == review.projected.starts
+        and db.on_air(sides.category_id, sides.after.starts) == sides.after
+    },
   )
 }

@@ -1,7 +1,8 @@
 // Wherever people have to write something, text that shows nothing is refused.
 import calls { CallError, Edit, Seen }
 import server/scenarios
-import ../share/change { Change, change_of }
+import ../share/change { Change }
+import ../share/parts { part }
 import ../share/rotation { lettered }
 import ../share/slots { Slots }
 import ../share/songs { Song }
@@ -51,7 +52,7 @@ fn name_of(text: Str) -> UserName { UserName.of(text) else fail calls.invalid("E
 // Change 1 is waiting, and would make Power repeat daily.
 fn write(desk: Desk, place: Place, text: Str) fails CallError {
   (di, sam, power) = (copy desk.di, copy desk.sam, copy desk.power)
-  (basis, dawn) = (Seen.of(Basis { version: 1 }), Slots { hours: [5], minutes: [15] })
+  (basis, dawn) = (Seen.of(Basis { versions: [1] }), Slots { hours: [5], minutes: [15] })
   label = Label { name: "Power", color: :violet }
   match place {
     :waiver_of_change => di.send(approval(1, waiver: text))
@@ -60,10 +61,10 @@ fn write(desk: Desk, place: Place, text: Str) fails CallError {
       five_a_day = Slots { hours: [1, 2, 3, 4, 5], minutes: [0] }
       di.send(Server.setup.move_slots(power, Seen.of(1), five_a_day, text))
     }
-    :reason => _ = sam.send(Server.proposals.send(power, basis, change_of("Y"), text))
+    :reason => _ = sam.send(Server.proposals.send(basis, [part(power, "Y")], text))
     :revised_reason => {
-      seen = Seen.of(Basis { version: 1, revision: 1 })
-      sam.send(Server.proposals.revise(1, seen, change_of("X"), text))
+      seen = Seen.of(Basis { versions: [1], revision: 1 })
+      sam.send(Server.proposals.revise(1, seen, [part(power, "X")], text))
     }
     :note => di.send(Server.decisions.send_back(1, Seen.of(1), text))
     :comment => sam.send(Server.proposals.comment(1, text))

@@ -2,6 +2,7 @@
 import calls { Seen }
 import time { Date }
 import server/backend { Tx, User }
+import ../share/parts { Part }
 import ../share/rotation { Rotation }
 import ../share/words { Note }
 import ./proposals
@@ -10,64 +11,71 @@ import ./state { Proposal, State }
 
 // All that a projection is drawn from. A director approves one of these, and not just a number, so
 // what goes on air is what they saw.
-pub data Projected { number: Int, revision: Int, version: Int, starts: Date }
+pub data Projected { number: Int, revision: Int, versions: List<Int>, starts: Date }
 
 pub fn projected(number: Int, proposal: Proposal, starts: Date) -> Projected {
-  Projected { number, revision: proposal.revision, version: proposal.projected_on, starts }
+  Projected { number, revision: proposal.revision, versions: proposal.projected_on, starts }
 }
 
-// Whether a proposal is open, was projected on its category as it is now, and still fits that.
+// Whether a proposal is open, was projected on its categories as they are now, and still fits them.
 pub spec fn is_ready(db: State, number: Int) -> Bool {
   db.saved_proposal(number) is some(proposal)
     and proposal.status is :waiting | :returned
-    and db.categories.row(proposal.category_id) is some(category)
+    and every i, part in proposal.parts { is_part_ready(db, part, proposal.projected_on[i]) }
+}
+
+pub spec fn is_part_ready(db: State, part: Part, version: Int) -> Bool {
+  db.categories.row(part.category_id) is some(category)
     and category.ends is none
-    and category.version == proposal.projected_on
-    and db.rotation(proposal.category_id, category.version) is some(current)
-    and proposal.change.fits(current.songs)
+    and category.version == version
+    and db.rotation(part.category_id, version) is some(current)
+    and part.change.fits(current.songs)
 }
 
-// Whether `seen` names a proposal as it is now, and `after` is what that makes of the category
-// `id`.
-pub spec fn stands_for(db: State, seen: Projected, id: Text, after: Rotation) -> Bool {
-  db.saved_proposal(seen.number) is some(proposal)
-    and seen == projected(seen.number, proposal, after.starts)
-    and proposal.category_id == id
-    and db.rotation(id, seen.version) is some(before)
-    and proposal.change.applied_to(before, seen.starts) == after
+// What a part makes of a version of its category.
+pub spec fn made_by(db: State, part: Part, version: Int, starts: Date) -> Rotation? {
+  part.change.applied_to(try db.rotation(part.category_id, version), starts)
 }
 
-// Draws the proposal's projection from the category as it is now.
+// Draws the proposal's projection from its categories as they are now.
 export mutation refresh(_user: User, edit db: State, edit tx: Tx, number: Int) {
   saved = db.proposal_for(tx, number, :refresh)
-  version = db.category_to_change(saved.category_id).version
-  if saved.projected_on == version { return }
-  db.put_proposal(number, Proposal { ..saved, projected_on: version })
+  versions = db.versions_to_change(saved.parts)
+  if saved.projected_on == versions { return }
+  db.put_proposal(number, Proposal { ..saved, projected_on: versions })
   db.record(tx, number, :refreshed)
 }
 
+pub data Waiver { text: Note? }
+
+// `waivers` go with the proposal's parts in turn. Their order is fixed by the revision in `seen`.
 export mutation approve(
   _user: User,
   edit db: State,
   edit tx: Tx,
   seen: Seen<Projected>,
-  waiver: Note?,
+  waivers: List<Waiver>,
 ) {
-  // What goes on air is what `seen` stands for.
+  // `seen` names the proposal as it is, and what that stands for goes on air in every category.
   claim if succeeds and (old db).is_valid() {
     is_ready(old db, seen.value.number)
       and (old db).saved_proposal(seen.value.number) is some(proposal)
-      and db.on_air(proposal.category_id, seen.value.starts) is some(after)
-      and stands_for(old db, seen.value, proposal.category_id, after)
+      and seen.value == projected(seen.value.number, proposal, seen.value.starts)
+      and every i, part in proposal.parts {
+        db.on_air(part.category_id, seen.value.starts) is some(after)
+          and made_by(old db, part, proposal.projected_on[i], seen.value.starts) == after
+      }
   }
 
   number = seen.value.number
   saved = db.proposal_for(tx, number, :approve)
-  (id, category) = (saved.category_id, db.category_to_change(saved.category_id))
-  if saved.projected_on != category.version {
-    fail calls.invalid(
-      "Another change to {category.name} was approved first. See a fresh projection before you approve this one."
-    )
+  versions = db.versions_to_change(saved.parts)
+  for i, part in saved.parts {
+    if saved.projected_on[i] != versions[i] {
+      fail calls.invalid(
+        "Another change to {db.category(part.category_id).name} was approved first. See a fresh projection before you approve this one."
+      )
+    }
   }
 
   starts = db.next_start(tx.now)
@@ -75,12 +83,25 @@ export mutation approve(
     projected(number, saved, starts),
     "The projection has changed since you saw it. Look at the new one, and then decide.",
   )
-  proposals.check_fits(db, id, category.version, saved.change)
-  current = db.version(id, category.version).rotation
-  rotation = saved.change.applied_to(current, starts) else panic("a change that fits applies")
-  publishing.publish(edit db, tx, [Update { id, category, rotation, waiver }], :proposal(number))
+  updates = List.filled_by(
+    saved.parts.size,
+    i => update_for(db, saved.parts[i], starts, waivers.get(i)?.text),
+  )
+  publishing.publish(edit db, tx, updates, :proposal(number))
   db.put_proposal(number, Proposal { ..saved, status: :approved })
   db.record(tx, number, :approved)
+}
+
+fn update_for(db: State, part: Part, starts: Date, waiver: Note?) -> Update {
+  proposals.check_fits(db, part)
+  (id, category) = (part.category_id, db.category(part.category_id))
+  current = db.version(id, category.version).rotation
+  Update {
+    id,
+    category,
+    rotation: part.change.applied_to(current, starts) else panic("a change that fits applies"),
+    waiver,
+  }
 }
 
 export mutation send_back(

@@ -2,7 +2,7 @@ import calls { ExportCall }
 import tasks
 import test_tabs { css }
 import server/scenarios { becomes_true, wait }
-import ../share/change { change_of }
+import ../share/parts { part }
 import ../share/rotation { march, song }
 import ../share/slots { Slots, all_hours }
 import ./account { joined }
@@ -14,6 +14,7 @@ import ./setup { Label }
 
 with scenarios
 
+// For a proposal that has one category.
 pub fn approval(
   number: Int,
   version: Int = 1,
@@ -21,7 +22,8 @@ pub fn approval(
   starts: Date = march(2),
   waiver: Note? = none,
 ) -> ExportCall<()> {
-  Server.decisions.approve(Seen.of(Projected { number, revision, version, starts }), waiver)
+  seen = Seen.of(Projected { number, revision, versions: [version], starts })
+  Server.decisions.approve(seen, [Waiver { text: waiver }])
 }
 
 pub fn order_of(desk: Desk) -> Text {
@@ -161,8 +163,8 @@ test "of an approval and a revision at once, only one succeeds, and nothing unse
   play(() => {
     desk = open_desk()
     number = desk.propose("XY")
-    seen = Seen.of(Basis { version: 1, revision: 1 })
-    revising = Server.proposals.revise(number, seen, change_of("VW"), "Second thoughts")
+    seen = Seen.of(Basis { versions: [1], revision: 1 })
+    revising = Server.proposals.revise(number, seen, [part(desk.power, "VW")], "Second thoughts")
     simulate(only: [], () => {
       replies = tasks.map_index(2, i => {
         if i == 0 { desk.di.post_call(approval(number)) } else { desk.sam.post_call(revising) }
@@ -218,8 +220,8 @@ test "a change that leaves songs stuck in one hour is a near repeat, and needs n
       "For no repeats, go to 71 songs (1 fewer) or 73 songs (1 more).",
     ]
 
-    for day in [1, 4, 7, 10, 13] { expect marked_hours(tab, day, "again", "#with") == [0] }
-    expect tab.count(css("#with .mark-playing, #without .mark-again")) == 0
+    for day in [1, 4, 7, 10, 13] { expect marked_hours(tab, day, "again", ".with") == [0] }
+    expect tab.count(css(".with .mark-playing, .without .mark-again")) == 0
     tab.click("Approve")
     expect tab.is_visible("Approved. It goes on air on Tue, Mar 2.")
   })

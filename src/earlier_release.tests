@@ -9,7 +9,7 @@ import ../share/rotation { Order, Rotation, march }
 import ../share/slots { Minutes, Slots, all_hours }
 import ../share/words { Name }
 import ./main { play }
-import ./state { Category, Event, Proposal, Station, UserName, Version, store_options }
+import ./state { Category, Event, ProposalV1, Station, UserName, Version, store_options }
 
 // The tables that it had, with no rules.
 pub data EarlierState {
@@ -18,7 +18,7 @@ pub data EarlierState {
   categories: store.Table<Text, Category> = store.Table(),
   versions: store.Table<(Text, Int), Version> = store.Table(),
   last_start: Date? = none,
-  proposals: store.Table<Int, Proposal> = store.Table(),
+  proposals: store.Table<Int, ProposalV1> = store.Table(),
   events: store.Table<(Int, Int), Event> = store.Table(),
 }
 

@@ -1,38 +1,31 @@
 // What a scheduler does: proposes a change, revises it or withdraws it. Directors can comment too.
 import calls { Seen }
 import server/backend { Tx, User }
-import ../share/change { Change }
+import ../share/parts { Part, Parts, double_addition }
 import ../share/words { Note }
 import ./state { Proposal, State, permit, planner }
 
-// What a scheduler was working from: a version of the category, and a revision of their proposal,
-// which is 0 for a new one.
-pub data Basis { version: Int, revision: Int = 0 }
+// What a scheduler was working from: a version of each part's category, and a revision of their
+// proposal, which is 0 for a new one.
+pub data Basis { versions: List<Int>, revision: Int = 0 }
 
 const moved_on =
-  "The category or this proposal has just changed. Check the projection, and send it again."
+  "A category or this proposal has just changed. Check the projection, and send it again."
 
 // Returns the proposal's number.
 export mutation send(
   _user: User,
   edit db: State,
   edit tx: Tx,
-  category_id: Text,
   seen: Seen<Basis>,
-  change: Change,
+  parts: Parts,
   reason: Note,
 ) -> Int {
   permit(tx.role, :propose)
-  version = db.category_to_change(category_id).version
-  seen.check_unchanged(Basis { version }, moved_on)
-  check_fits(db, category_id, version, change)
-  db.add_proposal(tx, Proposal {
-    category_id,
-    author_id: tx.user_id,
-    change,
-    reason,
-    projected_on: version,
-  })
+  versions = db.versions_to_change(parts)
+  seen.check_unchanged(Basis { versions }, moved_on)
+  check_can_be_sent(db, parts)
+  db.add_proposal(tx, Proposal { author_id: tx.user_id, parts, reason, projected_on: versions })
 }
 
 // Sends a proposal again, whether it was returned or is still waiting.
@@ -42,21 +35,25 @@ export mutation revise(
   edit tx: Tx,
   number: Int,
   seen: Seen<Basis>,
-  change: Change,
+  parts: Parts,
   reason: Note,
 ) {
   saved = db.proposal_for(tx, number, :revise)
-  version = db.category_to_change(saved.category_id).version
-  seen.check_unchanged(Basis { version, revision: saved.revision }, moved_on)
-  check_fits(db, saved.category_id, version, change)
+  if saved.parts.all(part => db.is_retired(part)) {
+    fail calls.invalid("{db.category(saved.parts[0].category_id).name} has been retired.")
+  }
+
+  versions = db.versions_to_change(parts)
+  seen.check_unchanged(Basis { versions, revision: saved.revision }, moved_on)
+  check_can_be_sent(db, parts)
   revision = saved.revision + 1
   db.put_proposal(number, Proposal {
     ..saved,
-    change,
+    parts,
     reason,
     revision,
     status: :waiting,
-    projected_on: version,
+    projected_on: versions,
   })
 
   db.record(tx, number, :revised, reason)
@@ -80,7 +77,13 @@ export mutation comment(_user: User, edit db: State, edit tx: Tx, number: Int, t
   db.record(tx, number, :commented, text)
 }
 
-pub fn check_fits(db: State, category_id: Str, version: Int, change: Change) {
-  order = db.version(category_id, version).rotation.songs
-  if change.problem(order) is some(problem) { fail calls.invalid(problem) }
+fn check_can_be_sent(db: State, parts: [Part]) {
+  for part in parts { check_fits(db, part) }
+  if double_addition(parts) is some(problem) { fail calls.invalid(problem) }
+}
+
+pub fn check_fits(db: State, part: Part) {
+  category = db.category(part.category_id)
+  order = db.version(part.category_id, category.version).rotation.songs
+  if part.problem(category.name, order) is some(problem) { fail calls.invalid(problem) }
 }

@@ -1,6 +1,7 @@
 import test_tabs { BrowserTab, css }
 import server/scenarios { TestClient, becomes_true, kill, start }
-import ../share/change { change_of }
+import ../share/change { Change, change_of }
+import ../share/parts { part }
 import ../share/songs { Song }
 import ./account { joined, signed_in }
 import ./decisions { approval }
@@ -28,20 +29,20 @@ pub fn Desk.propose(self, adds: Str = "", drops: Str = "") -> Int {
 }
 
 pub fn Desk.propose_change(self, change: Change) -> Int {
-  seen = Seen.of(Basis { version: @version() })
-  @sam.send(Server.proposals.send(@power, seen, change, "It tested well"))
+  seen = Seen.of(Basis { versions: [@version()] })
+  @sam.send(Server.proposals.send(seen, [Part { category_id: @power, change }], "It tested well"))
 }
 
 pub fn Desk.revise(self, number: Int, adds: Str = "", drops: Str = "", revision: Int = 1) {
-  seen = Seen.of(Basis { version: @version(), revision })
-  @sam.send(Server.proposals.revise(number, seen, change_of(adds, drops), "Second try"))
+  seen = Seen.of(Basis { versions: [@version()], revision })
+  @sam.send(Server.proposals.revise(number, seen, [part(@power, adds, drops)], "Second try"))
 }
 
 test "only a scheduler proposes, and a proposal changes nothing on air" {
   play(() => {
     desk = open_desk()
     sending =
-      Server.proposals.send(desk.power, Seen.of(Basis { version: 1 }), change_of("X"), "Why not")
+      Server.proposals.send(Seen.of(Basis { versions: [1] }), [part(desk.power, "X")], "Why not")
     for other in [copy desk.di, joined("pat")] {
       expect other.send(sending) fails e and e.message == "Only a scheduler can propose a change."
     }
@@ -54,7 +55,7 @@ test "only a scheduler proposes, and a proposal changes nothing on air" {
 test "a change that doesn't fit is refused, whether it's new or revised" {
   play(() => {
     desk = open_desk()
-    expect desk.propose() fails e and e.message == "Add or drop at least one song."
+    expect desk.propose() fails e and e.message == "Power: Add or drop at least one song."
     expect desk.propose(drops: "ABCDE") fails e and e.message.contains("with no song")
     expect desk.revise(desk.propose("X"), adds: "A") fails e and e.message.contains("already in")
   })
@@ -74,8 +75,8 @@ test "only its author revises or withdraws a proposal, and not from a screen tha
     (number, (sue, _)) = (desk.propose("X"), invited("sue", :scheduler))
     revising = Server.proposals.revise(
       number,
-      Seen.of(Basis { version: 1, revision: 1 }),
-      change_of("Y"),
+      Seen.of(Basis { versions: [1], revision: 1 }),
+      [part(desk.power, "Y")],
       "Mine",
     )
     for other in [copy desk.di, sue] {
@@ -99,7 +100,7 @@ test "a proposal is saved once, even if it's sent again after the server is kill
     desk = open_desk()
     same_call = desk.sam.with_header("idempotency-key", "k1")
     sending =
-      Server.proposals.send(desk.power, Seen.of(Basis { version: 1 }), change_of("X"), "New")
+      Server.proposals.send(Seen.of(Basis { versions: [1] }), [part(desk.power, "X")], "New")
     expect same_call.send(sending) == 1
     kill()
     start([])
@@ -125,12 +126,12 @@ test "a scheduler sees one more song lock the others in place, and a swap leave 
     add_song(tab, "X")
     expect tab.is_visible("Daily repeats with 6 songs")
     expect tab.texts(css(".side-chart .badge")) == ["No repeats", "Daily repeats"]
-    expect marked_hours(tab, 2, "playing", "#without") == [1, 3, 6, 8, 11, 13, 16, 18, 21, 23]
-    expect marked_hours(tab, 2, "daily", "#with") == [0, 3, 6, 9, 12, 15, 18, 21]
+    expect marked_hours(tab, 2, "playing", ".without") == [1, 3, 6, 8, 11, 13, 16, 18, 21, 23]
+    expect marked_hours(tab, 2, "daily", ".with") == [0, 3, 6, 9, 12, 15, 18, 21]
 
     tab.click("Drop B")
     expect tab.is_visible("No repeats with 5 songs")
-    expect marked_hours(tab, 2, "playing", "#with") == [1, 3, 6, 8, 11, 13, 16, 18, 21, 23]
+    expect marked_hours(tab, 2, "playing", ".with") == [1, 3, 6, 8, 11, 13, 16, 18, 21, 23]
     expect tab.texts(css("tbody td:nth-child(2)")) == ["A", "X New", "C", "D", "E"]
 
     tab.type("Why this change?", "B is burnt out")

@@ -31,17 +31,19 @@ pub fn publish(edit db: State, tx: Tx, updates: [Update], cause: Cause) {
     }
   }
 
-  for update in updates {
+  for i, update in updates {
     if update.needs_waiver() and not (update.waiver is some(written) and is_legible(written)) {
       fail calls.invalid(
         "Songs in {update.category.name} would repeat at the same hours every day, so this needs your written waiver.",
-        field: "waiver",
+        field: if cause is :proposal(_) { "waivers[{i}].text" } else { "waiver" },
       )
     }
   }
 }
 
-fn Update.needs_waiver(self) -> Bool { repeats.repeats_daily(@rotation.slots, @rotation.songs.size) }
+fn Update.needs_waiver(self) -> Bool {
+  repeats.repeats_daily(@rotation.slots, @rotation.songs.size)
+}
 
 fn add_version(edit db: State, tx: Tx, update: Update, cause: Cause) {
   number = update.category.version + 1

@@ -2,27 +2,25 @@
 import time { Date }
 import server/backend { Now, User }
 import ../share/batches { max_changed_songs, max_changes, max_events, max_open_changes }
-import ../share/change { Change }
 import ../share/holders { Taken }
+import ../share/parts { Part, Parts, additions_and_drops }
 import ../share/repeats { Verdict }
 import ../share/rotation { Rotation }
-import ../share/songs { Song }
 import ./account
 import ./decisions { Projected }
 import ./history
 import ./setup { Label }
 import ./state { Move, Planner, Proposal, State, Status, Step, planner, planner_if_any }
 
-// `verdict` is on the category as the change left it, or would leave it now. It's none if the
-// change has been withdrawn, or no longer fits. `taken` has the added songs that hold it up,
-// because other categories have them.
+// `labels` has the parts' categories, by id. `verdict` is the worst of theirs, as the change left
+// them or would leave them now. It's none if the change has been withdrawn, or no longer fits.
+// `taken` has the added songs that hold it up, because other categories would still have them.
 pub data Summary {
   key number: Int,
-  category_id: Text,
-  category: Label,
+  parts: Parts,
+  labels: Map<Text, Label>,
   author: Text,
   is_mine: Bool,
-  change: Change,
   status: Status,
   is_stale: Bool,
   verdict: Verdict?,
@@ -30,38 +28,46 @@ pub data Summary {
   taken: List<Taken> = [],
 }
 
-// The songs that have to be free before it can be approved.
-fn Summary.wanted(self) -> List<Song> {
-  if @status is :waiting | :returned and @verdict is not none { @change.adds } else { [] }
+// Whether it has songs that have to be free before it can be approved.
+fn Summary.wants_songs(self) -> Bool {
+  @status is :waiting | :returned
+    and @verdict is not none
+    and @parts.any(part => not part.change.adds.is_empty())
 }
 
 pub type Summaries = List<Summary>
-  where it.size <= max_changes
-    and it.sum(summary => summary.change.size()) <= max_changed_songs
-    and it.count(summary => summary.status is :waiting | :returned) <= max_open_changes
+  where it.sum(summary => summary.parts.size) <= max_changes
+    and it.sum(summary => additions_and_drops(summary.parts)) <= max_changed_songs
+    and it.sum(summary => if summary.status is :waiting | :returned {
+      summary.parts.size
+    } else {
+      0
+    }) <= max_open_changes
 
 // `left_out` counts the changes that come after these, and didn't fit.
 pub data Batch { summaries: Summaries = [], left_out: Int = 0 }
 
 pub type Outcome =
   | withdrawn
-  | needs_refresh(List<history.Entry>)  // It has the changes that came first.
+  | needs_refresh(List<Overtaken>)
   | unfit(Text)
-  | projection(Sides)
+  | projection(List<Sides>)  // It has one for each part.
 
-pub data Sides { before: Rotation, after: Rotation }
+// A category that has changed since the projection was drawn, and the changes that came first.
+pub data Overtaken { key category_id: Text, entries: List<history.Entry> }
+
+// `waiver` is the one that the category was approved with.
+pub data Sides { key category_id: Text, before: Rotation, after: Rotation, waiver: Text? = none }
 
 pub data Event { step: Step, text: Text?, name: Text, at: Moment }
 pub type Events = List<Event> where it.size <= max_events
 
-// `moves` has what this person may do now, and `waiver` is the one that it was approved with.
-// `earlier_events` counts those that come before `events`.
+// `moves` has what this person may do now. `earlier_events` counts those that come before `events`.
 pub data Review {
   summary: Summary,
   reason: Text,
   projected: Projected,
   outcome: Outcome,
-  waiver: Text?,
   events: Events,
   earlier_events: Int,
   moves: List<Move>,
@@ -72,23 +78,31 @@ export query one(user: User, db: State, now: Now, number: Int, through: Size? = 
   claim if succeeds {
     db.saved_proposal(number) is some(proposal)
       and result.projected == decisions.projected(number, proposal, result.projected.starts)
-      and result.summary.category_id == proposal.category_id
+      and result.summary.parts == proposal.parts
   }
 
-  // Whenever it could be approved, it's shown with the rotation that `projected` stands for.
+  // Whenever it could be approved, it's shown with the rotations that `projected` stands for.
   claim if succeeds and decisions.is_ready(db, number) {
-    result.outcome is :projection(sides)
-      and db.rotation(result.summary.category_id, result.projected.version) == sides.before
-      and decisions.stands_for(db, result.projected, result.summary.category_id, sides.after)
+    db.saved_proposal(number) is some(proposal)
+      and result.outcome is :projection(shown)
+      and shown.size == proposal.parts.size
+      and every i, part in proposal.parts {
+        shows(db, shown[i], part, proposal.projected_on[i], result.projected.starts)
+      }
   }
 
   reader = planner(user.id, user.role)
-  proposal = db.proposal(reader, number)
-  (id, starts) = (proposal.category_id, db.next_start(now))
-  var summary = summarize(db, reader, number, proposal, starts)
-  summary.taken = db.taken(summary.wanted(), except_id: id)
+  (proposal, starts) = (db.proposal(reader, number), db.next_start(now))
+  outcome = outcome_of(db, proposal, starts)
+  var summary = summarize(db, reader, number, proposal, outcome)
+  if summary.wants_songs() { summary.taken = db.song_holders().holding_up(proposal.parts) }
   var moves = Move.all.filter(move => reader.refusal(proposal, move) is none)
-  if db.category(id).ends is not none { moves.retain(move => move is :withdraw | :send_back) }
+  retired = proposal.parts.count(part => db.is_retired(part))
+  if retired > 0 {
+    moves.retain(move => move is :revise | :withdraw | :send_back)
+  }
+
+  if retired == proposal.parts.size { moves.retain(move => move is not :revise) }
   last_line = min(through else Int.max_value(), db.event_count(reader, number))
   earlier_events = max(0, last_line - max_events)
   Review {
@@ -96,14 +110,9 @@ export query one(user: User, db: State, now: Now, number: Int, through: Size? = 
     reason: proposal.reason,
     projected: decisions.projected(number, proposal, starts),
     outcome: if summary.is_stale and moves.has(:refresh) {
-      :needs_refresh(history.entries_after(db, reader, id, proposal.projected_on))
+      :needs_refresh(overtaken(db, reader, proposal))
     } else {
-      outcome_of(db, proposal, starts)
-    },
-    waiver: if proposal.status is :approved {
-      db.version(id, proposal.projected_on + 1).waiver
-    } else {
-      none
+      outcome
     },
     events: List.filled_by(last_line - earlier_events, index => {
       event = db.event(reader, number, earlier_events + index + 1)
@@ -119,6 +128,24 @@ export query one(user: User, db: State, now: Now, number: Int, through: Size? = 
   }
 }
 
+spec fn shows(db: State, sides: Sides, part: Part, version: Int, starts: Date) -> Bool {
+  sides.category_id == part.category_id
+    and db.rotation(part.category_id, version) == sides.before
+    and decisions.made_by(db, part, version, starts) == sides.after
+}
+
+fn overtaken(db: State, reader: Planner, proposal: Proposal) -> List<Overtaken> {
+  var found = List<Overtaken>()
+  for i, part in proposal.parts {
+    entries = history.entries_after(db, reader, part.category_id, proposal.projected_on[i])
+    if not entries.is_empty() {
+      found.push(Overtaken { category_id: part.category_id, entries })
+    }
+  }
+
+  found
+}
+
 // Gives the newest first, beginning with the number `through` if there is one.
 export query all(user: User, db: State, now: Now, through: Int? = none) -> Batch {
   reader = planner(user.id, user.role)
@@ -130,7 +157,8 @@ export query all(user: User, db: State, now: Now, through: Int? = none) -> Batch
 export query open(user: User, db: State, now: Now, category_id: Text? = none) -> Batch {
   reader = planner_if_any(user.id, user.role) else return Batch {}
   numbers = db.numbers_where(reader, proposal => {
-    reader.follows(proposal) and (category_id is none or category_id == proposal.category_id)
+    reader.follows(proposal)
+      and (category_id is none or proposal.parts.any(part => category_id == part.category_id))
   })
 
   batch_of(db, reader, numbers, now)
@@ -145,47 +173,51 @@ export query to_do(user: User, db: State) -> Int {
 // Takes as many as fit.
 fn batch_of(db: State, reader: Planner, numbers: [Int], now: Moment) -> Batch {
   starts = db.next_start(now)
-  var summaries = List<Summary>(), songs = 0, open_changes = 0
+  var summaries = List<Summary>(), parts = 0, songs = 0, open_parts = 0
   for number in numbers {
-    summary = summarize(db, reader, number, db.proposal(reader, number), starts)
-    songs += summary.change.size()
-    if summary.status is :waiting | :returned { open_changes += 1 }
-    if summaries.size == max_changes
-        or songs > max_changed_songs
-        or open_changes > max_open_changes {
-      break
-    }
-
+    proposal = db.proposal(reader, number)
+    summary = summarize(db, reader, number, proposal, outcome_of(db, proposal, starts))
+    parts += summary.parts.size
+    songs += additions_and_drops(summary.parts)
+    if summary.status is :waiting | :returned { open_parts += summary.parts.size }
+    if parts > max_changes or songs > max_changed_songs or open_parts > max_open_changes { break }
     summaries.push(summary)
   }
 
   // This reads every category's songs, so it's done once for the whole batch, if at all.
-  if summaries.any(summary => not summary.wanted().is_empty()) {
+  if summaries.any(summary => summary.wants_songs()) {
     found = db.song_holders()
     for edit summary in summaries {
-      summary.taken = found.taken(summary.wanted(), except_id: summary.category_id)
+      if summary.wants_songs() { summary.taken = found.holding_up(summary.parts) }
     }
   }
 
   Batch { left_out: numbers.size - summaries.size, summaries }
 }
 
-fn summarize(db: State, reader: Planner, number: Int, proposal: Proposal, starts: Date) -> Summary {
-  category = db.category(proposal.category_id)
+fn summarize(
+  db: State,
+  reader: Planner,
+  number: Int,
+  proposal: Proposal,
+  outcome: Outcome,
+) -> Summary {
   last_event = db.event(reader, number, db.event_count(reader, number))
   Summary {
     number,
-    category_id: proposal.category_id,
-    category: Label { name: category.name, color: category.color },
+    parts: proposal.parts,
+    labels: Map.of(proposal.parts, part => {
+      category = db.category(part.category_id)
+      (part.category_id, Label { name: category.name, color: category.color })
+    }),
     author: account.name_of(db, proposal.author_id),
     is_mine: proposal.author_id == reader.id,
-    change: proposal.change,
     status: proposal.status,
     is_stale: proposal.status is :waiting
-      and category.ends is none
-      and proposal.projected_on != category.version,
-    verdict: if outcome_of(db, proposal, starts) is :projection(sides) {
-      repeats.verdict_on(sides.after)
+      and not proposal.parts.any(part => db.is_retired(part))
+      and proposal.projected_on != db.versions_to_change(proposal.parts),
+    verdict: if outcome is :projection(shown) {
+      shown.map(sides => repeats.verdict_on(sides.after)).max_by(verdict => Int(verdict))
     } else {
       none
     },
@@ -193,19 +225,33 @@ fn summarize(db: State, reader: Planner, number: Int, proposal: Proposal, starts
   }
 }
 
-// An approved change is shown as it was approved, and an open one on the category as it is now.
+// An approved change is shown as it was approved, and an open one on its categories as they are
+// now.
 fn outcome_of(db: State, proposal: Proposal, starts: Date) -> Outcome {
-  id = proposal.category_id
   if proposal.status is :withdrawn { return :withdrawn }
   if proposal.status is :approved {
-    before = db.version(id, proposal.projected_on).rotation
-    return :projection(Sides { before, after: db.version(id, proposal.projected_on + 1).rotation })
+    return :projection(List.filled_by(proposal.parts.size, i => {
+      as_approved(db, proposal.parts[i].category_id, proposal.projected_on[i])
+    }))
   }
 
-  category = db.category(id)
-  if category.ends is not none { return :unfit("{category.name} has been retired.") }
-  before = db.version(id, category.version).rotation
-  if proposal.change.problem(before.songs) is some(problem) { return :unfit(problem) }
-  after = proposal.change.applied_to(before, starts) else panic("a change that fits applies")
-  :projection(Sides { before, after })
+  if proposal.parts.first_where(part => db.is_retired(part)) is some(part) {
+    return :unfit("{db.category(part.category_id).name} has been retired.")
+  }
+
+  var shown = List<Sides>()
+  for part in proposal.parts {
+    category = db.category(part.category_id)
+    before = db.version(part.category_id, category.version).rotation
+    if part.problem(category.name, before.songs) is some(problem) { return :unfit(problem) }
+    after = part.change.applied_to(before, starts) else panic("a change that fits applies")
+    shown.push(Sides { category_id: part.category_id, before, after })
+  }
+
+  :projection(shown)
+}
+
+fn as_approved(db: State, category_id: Str, projected_on: Int) -> Sides {
+  (was, made) = (db.version(category_id, projected_on), db.version(category_id, projected_on + 1))
+  Sides { category_id, before: was.rotation, after: made.rotation, waiver: made.waiver }
 }

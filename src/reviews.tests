@@ -1,6 +1,7 @@
 import calls { Seen }
 import test_tabs { css }
 import server/scenarios { becomes_true, wait }
+import ../share/change { Change }
 import ../share/rotation { march, song }
 import ./account { joined }
 import ./categories { marked_hours }
@@ -25,7 +26,7 @@ test "an approved change keeps the projection and the waiver that it was approve
       and tab.is_visible("Daily repeats with 6 songs")
     expect tab.is_visible("The director's waiver: Launch week")
     expect tab.texts(css(".step")) == ["sam proposed it", "di approved it"]
-    expect marked_hours(tab, 14, "daily", "#with") == [0, 3, 6, 9, 12, 15, 18, 21]
+    expect marked_hours(tab, 14, "daily", ".with") == [0, 3, 6, 9, 12, 15, 18, 21]
   })
 }
 
@@ -37,11 +38,13 @@ test "a change that has been overtaken is shown on the category as it is now, or
     desk.di.send(approval(desk.propose("STU", drops: "A")))
     expect desk.sam.open_tab("/changes/{fits}").is_visible("Daily repeats with 8 songs")
     expect desk.sam.open_tab("/changes/{clashes}").is_visible(
-      "This change no longer fits. “A” by The Band isn't in the category, so it can't be dropped."
+      "This change no longer fits. Power: “A” by The Band isn't in the category, so it can't be dropped."
     )
 
     review = desk.di.send(Server.reviews.one(fits))
-    expect review.outcome is :needs_refresh([entry]) and entry.size == 7
+    expect review.outcome is :needs_refresh([power])
+      and power.entries is [entry]
+      and entry.size == 7
   })
 }
 
@@ -123,11 +126,11 @@ test "days after a category began, its charts start from tomorrow's place in the
     tab = desk.di.open_tab("/categories/{desk.power}")
     expect marked_hours(tab, 1, "playing")[..3] == [1, 3, 6]
     tab.visit("/changes/{number}")
-    expect marked_hours(tab, 1, "playing", "#without")[..3] == [1, 3, 6]
-    expect tab.attribute(css("#with .day:nth-child(2)"), "aria-label")
+    expect marked_hours(tab, 1, "playing", ".without")[..3] == [1, 3, 6]
+    expect tab.attribute(css(".with .day:nth-child(2)"), "aria-label")
       == "Wed, Mar 3: 02:00, 05:30, 09:00, 12:30, 16:00, 19:30, 23:00"
-    expect tab.texts(css("#without dd")) == ["2 h 30 min", "67", "5 days"]
-    expect tab.texts(css("#with dd")) == ["3 h 30 min", "48", "7 days"]
+    expect tab.texts(css(".without dd")) == ["2 h 30 min", "67", "5 days"]
+    expect tab.texts(css(".with dd")) == ["3 h 30 min", "48", "7 days"]
 
     desk.sam.send(Server.proposals.comment(number, "Any news?"))
     expect desk.di.send(Server.reviews.all()).summaries[0].updated > march(2).start_of_day()

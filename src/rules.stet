@@ -140,11 +140,8 @@ fn authors_act_alone(before: State, after: State, tx: saved_state.Tx) -> Bool {
     proposal = new_proposal else return false
     is_author = proposal.author_id == tx.user_id
     was = old_proposal else return is_author and is_scheduler and proposal.status is :waiting
-    if proposal.author_id != was.author_id or proposal.category_id != was.category_id {
-      return false
-    }
-
-    is_rewritten = proposal.change != was.change or proposal.reason != was.reason
+    if proposal.author_id != was.author_id { return false }
+    is_rewritten = proposal.parts != was.parts or proposal.reason != was.reason
     if is_rewritten or proposal.revision != was.revision {
       is_next_revision = proposal.revision - 1 == was.revision and proposal.status is :waiting
       return is_author and is_scheduler and is_next_revision
@@ -170,14 +167,19 @@ fn directors_decide(before: State, after: State, tx: saved_state.Tx) -> Bool {
 }
 
 // The projection has to have been fresh already, so one change can't both redraw and approve it.
-// What's approved goes on air in the same change.
+// What's approved goes on air in the same change, in all of its categories, and on one day.
 fn approvals_are_fresh(before: State, after: State) -> Bool {
   after.proposals.all_changes(before.proposals, (number, old_proposal, proposal) => {
     if proposal?.status != some(:approved) { return true }
     was = old_proposal else return false
-    category = after.categories.get(was.category_id) else return false
-    before.categories.get(was.category_id)?.version == was.projected_on
-      and after.versions.get((was.category_id, category.version))?.cause == some(:proposal(number))
+    every i, part in was.parts {
+      before.categories.get(part.category_id)?.version == was.projected_on[i]
+        and after.categories.get(part.category_id) is some(category)
+        and category.version != was.projected_on[i]
+        and after.versions.get((part.category_id, category.version)) is some(added)
+        and added.cause == :proposal(number)
+        and after.last_start == added.rotation.starts
+    }
   })
 }
 
@@ -191,11 +193,13 @@ fn songs_change_as_approved(before: State, after: State) -> Bool {
       :new_slots => rotation == with_slots(previous, rotation.slots, rotation.starts)
       :proposal(approved) => {
         was = before.proposals.get(approved) else return false
-        was.category_id == id
-          and was.status is :waiting
+        was.status is :waiting
           and after.proposals.get(approved)?.status == some(:approved)
-          and was.change.problem(previous.songs) is none
-          and was.change.applied_to(previous, rotation.starts) == rotation
+          and was.parts.any(part => {
+            part.category_id == id
+              and part.change.problem(previous.songs) is none
+              and part.change.applied_to(previous, rotation.starts) == rotation
+          })
       }
     }
   })
@@ -225,7 +229,7 @@ fn new_text_is_legible(before: State, after: State) -> Bool {
     )
     and after.proposals.all_new_values(
       before.proposals,
-      proposal => proposal.change.adds,
+      proposal => proposal.parts.flat_map(part => part.change.adds),
       added => are_legible(added),
     )
     and after.versions.all_changes(before.versions, (_, _, added) => {

@@ -17,6 +17,7 @@ import server/store
 import ../share/change { Change, goes_on_from, with_slots }
 import ../share/colors { Color }
 import ../share/holders { Holder, Holders, Taken }
+import ../share/parts { Part, Parts }
 import ../share/repeats
 import ../share/rotation { Rotation, keeps_order }
 import ../share/slots { Slots }
@@ -40,9 +41,34 @@ pub data Version { rotation: Rotation, cause: Cause, waiver: Note?, director_id:
 
 pub type Status = waiting | returned | approved | withdrawn
 
-// `projected_on` is the version of the category that its projection is drawn from. `revision` goes
-// up each time that its author sends it again.
+// For each part, `projected_on` has the version of its category that the projection is drawn from.
+// `revision` goes up each time that its author sends it again.
 pub data Proposal {
+  author_id: Text,
+  parts: Parts,
+  reason: Note,
+  projected_on: List<Int>,
+  revision: Int = 1,
+  status: Status = :waiting,
+} where projected_on.size == parts.size
+
+pub Proposal is store.Row {
+  version = 2
+
+  fn upgrade(take old: ProposalV1) -> Proposal {
+    Proposal {
+      author_id: old.author_id,
+      parts: [Part { category_id: old.category_id, change: old.change }],
+      reason: old.reason,
+      projected_on: [old.projected_on],
+      revision: old.revision,
+      status: old.status,
+    }
+  }
+}
+
+// As it was saved while a proposal had one category.
+pub data ProposalV1 {
   category_id: Text,
   author_id: Text,
   change: Change,
@@ -51,6 +77,8 @@ pub data Proposal {
   revision: Int = 1,
   status: Status = :waiting,
 }
+
+pub ProposalV1 is store.Row
 
 pub type Step = proposed | revised | withdrawn | refreshed | approved | returned | commented
 
@@ -147,13 +175,6 @@ spec fn State.holds(self, id: Text, key: Text) -> Bool {
     and category.ends is none
     and @rotation(id, category.version) is some(latest)
     and songs.has_key(latest.songs, key)
-}
-
-// Those of these songs that another category has.
-pub fn State.taken(self, wanted: [Song], except_id: Str) -> List<Taken> {
-  claim result.is_empty() == every song in wanted { @is_free(song.key(), except_id) }
-
-  if wanted.is_empty() { [] } else { @song_holders().taken(wanted, except_id) }
 }
 
 spec fn State.is_free(self, key: Text, except_id: Str) -> Bool {

@@ -1,6 +1,7 @@
 // These tests break each rule on purpose. The mutations never do, so nothing else would notice if a
 // rule were weakened or removed.
 import ../share/change { change_of }
+import ../share/parts { part }
 import ../share/rotation { lettered, march, shaped }
 import ../share/slots { all_hours }
 
@@ -18,11 +19,10 @@ fn sample_state() -> State {
 
 fn sams_proposal() -> Proposal {
   Proposal {
-    category_id: "power",
     author_id: "sam",
-    change: change_of("X", "1"),
+    parts: [part("power", "X", drops: "1")],
     reason: "New",
-    projected_on: 1,
+    projected_on: [1],
   }
 }
 
@@ -133,7 +133,7 @@ test "new text is legible, but blank text that was saved earlier holds nothing u
 
   var before = sample_state()
   blank = Change { adds: lettered("\u{200b}"), drops: lettered("1") }
-  _ = before.proposals.update(1, it => it.change = blank)
+  _ = before.proposals.update(1, it => it.parts[0].change = blank)
   expect broken_by("di", :director, before, db => force_approval(edit db, change: blank)) == ""
 }
 
@@ -266,7 +266,7 @@ fn broken_by_saving(
 test "only its author writes or withdraws a proposal" {
   rule = "only its author writes or withdraws a proposal"
   edited = each(
-    Proposal { ..sams_proposal(), change: change_of("Y"), revision: 2 },
+    Proposal { ..sams_proposal(), parts: [part("power", "Y")], revision: 2 },
     Proposal { ..sams_proposal(), reason: "Other", revision: 2 },
     Proposal { ..sams_proposal(), status: :withdrawn },
   )
@@ -285,12 +285,12 @@ test "only its author writes or withdraws a proposal" {
 
 test "its author can only send it to wait, as its next revision, and while they're a scheduler" {
   rule = "only its author writes or withdraws a proposal"
-  revised = Proposal { ..sams_proposal(), change: change_of("Y"), revision: 2 }
+  revised = Proposal { ..sams_proposal(), parts: [part("power", "Y")], revision: 2 }
   for slip in [
     Proposal { ..revised, revision: 1 },
     Proposal { ..revised, revision: 0 },
     Proposal { ..revised, status: :approved },
-    Proposal { ..revised, category_id: "gold" },
+    Proposal { ..sams_proposal(), parts: [part("gold", "X", drops: "1")] },
   ] {
     expect broken_by_saving("sam", :scheduler, 1, slip) == rule
   }
@@ -329,7 +329,7 @@ test "only a director decides, and not on their own change" {
   rule = "only a director decides, and not on their own change"
   decided = each(
     Proposal { ..sams_proposal(), status: :returned },
-    Proposal { ..sams_proposal(), projected_on: 2 },
+    Proposal { ..sams_proposal(), projected_on: [2] },
   )
   expect broken_by_saving("di", :director, 1, decided) == ""
   expect broken_by_saving(each("sam", "sue"), :scheduler, 1, decided) == rule
@@ -344,9 +344,9 @@ test "an approval rests on a fresh projection" {
     == rule
 
   var stale = sample_state()
-  _ = stale.proposals.update(1, it => it.projected_on = 0)
+  _ = stale.proposals.update(1, it => it.projected_on = [0])
   expect broken_by("di", :director, before: stale, db => {
-    _ = db.proposals.update(1, it => it.projected_on = 1)
+    _ = db.proposals.update(1, it => it.projected_on = [1])
     force_approval(edit db)
   }) == rule
 }
@@ -356,6 +356,39 @@ test "songs change only as approved" {
   expect broken_by_director(db => force_approval(edit db, change: change_of("Y", "1"))) == rule
   unapproved = version_of(gold(size: 7), each(:set_up, :new_slots, :proposal(1), :proposal(2)))
   expect broken_by_director(db => force(edit db, "power", 2, unapproved)) == rule
+}
+
+// Sam's proposal exchanges Power's 1 for Gold's A.
+fn sample_with_exchange() -> State {
+  var db = sample_with_gold("ABCDE")
+  parts = [part("power", "A", drops: "1"), part("gold", "1", drops: "A")]
+  db.proposals.put(1, Proposal { ..sams_proposal(), parts, projected_on: [1, 1] })
+  db
+}
+
+fn force_exchange(edit db: State, in_gold: Change = change_of("1", "A"), on: Date = march(6)) {
+  rotation = in_gold.applied_to(db.version("gold", 1).rotation, on) else panic("it applies")
+  force_approval(edit db, change: change_of("A", "1"))
+  force(edit db, "gold", 2, version_of(rotation, :proposal(1)))
+}
+
+test "a proposal goes on air in all its categories, on one day, each fresh and as it was written" {
+  var before = sample_with_exchange()
+  expect broken_by("di", :director, before, db => force_exchange(edit db)) == ""
+  expect broken_by(
+    "di",
+    :director,
+    before,
+    db => force_approval(edit db, change: change_of("A", "1")),
+  ) == "an approval rests on a fresh projection"
+  expect broken_by("di", :director, before, db => force_exchange(edit db, on: march(7)))
+    == "a change starts after today"
+  expect broken_by("di", :director, before, db => force_exchange(edit db, change_of("Z", "A")))
+    == "songs change only as approved"
+
+  _ = before.proposals.update(1, it => it.projected_on = [1, 0])
+  expect broken_by("di", :director, before, db => force_exchange(edit db))
+    == "an approval rests on a fresh projection"
 }
 
 fn move_power(edit db: State, first: Int) {
@@ -376,8 +409,8 @@ test "new slots carry on from the song that was due, and approve nothing" {
 
 // What Sam's proposal would make of a category.
 fn applied(db: State, id: Str) -> Version {
-  rotation =
-    sams_proposal().change.applied_to(db.version(id, 1).rotation, march(6)) else panic("it applies")
+  rotation = sams_proposal().parts[0].change.applied_to(db.version(id, 1).rotation, march(6))
+    else panic("it applies")
   version_of(rotation, :proposal(1))
 }
 
@@ -403,7 +436,7 @@ test "a proposal goes on air once, in its own category, and as it's approved" {
 test "a change that doesn't fit isn't applied, even as it was written" {
   unfit = each(change_of("Xx", "12"), change_of("1", "1"), change_of("XY", "Z"))
   var before = sample_state()
-  _ = before.proposals.update(1, it => it.change = unfit)
+  _ = before.proposals.update(1, it => it.parts[0].change = unfit)
   expect broken_by("di", :director, before, db => force_approval(edit db, change: unfit))
     == "songs change only as approved"
 }

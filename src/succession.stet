@@ -20,13 +20,12 @@ spec fn State.has_kept_category(self, earlier: State, id: Text) -> Bool {
     }
 }
 
-// A revision always stands for the same change, and a proposal that's closed isn't opened again.
+// A revision always stands for the same changes, and a proposal that's closed isn't opened again.
 spec fn State.has_kept_proposal(self, earlier: State, number: Int) -> Bool {
   was = earlier.proposals.row(number) else return true
   @proposals.row(number) is some(proposal)
-    and proposal.category_id == was.category_id
     and proposal.revision >= was.revision
-    and (if proposal.revision == was.revision { proposal.change == was.change })
+    and (if proposal.revision == was.revision { proposal.parts == was.parts })
     and (if was.status is :approved | :withdrawn { proposal.status == was.status })
 }
 
@@ -39,8 +38,10 @@ pub proof fn links_make_a_chain(first: State, second: State, third: State) {
 pub spec fn State.projects_on_saved_versions(self) -> Bool {
   every number: Int {
     if @proposals.row(number) is some(proposal) {
-      @categories.row(proposal.category_id) is some(category)
-        and proposal.projected_on <= category.version
+      every i, part in proposal.parts {
+        @categories.row(part.category_id) is some(category)
+          and proposal.projected_on[i] <= category.version
+      }
     }
   }
 }

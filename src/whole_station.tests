@@ -3,10 +3,11 @@
 import calls { Seen }
 import server/scenarios { kill, move_clock, start }
 import ../share/change { Change }
+import ../share/parts { Part }
 import ../share/rotation { march, song }
 import ../share/slots { Slots }
 import ../share/words { Note }
-import ./decisions
+import ./decisions { Waiver }
 import ./log
 import ./main { play }
 import ./model { Spin, Station, Wheel }
@@ -195,8 +196,11 @@ fn Trial.propose(self, pick: Pick, adds: List<Text>, dropped: Picks) -> Waiting?
   wheel = copy @model.wheels[index]
   drops = Set.of(dropped.map(place => wheel.titles[place % wheel.titles.size])).keys()
   change = Change { adds: adds.map(it => song(it)), drops: drops.map(it => song(it)) }
-  sending =
-    Server.proposals.send(@ids[index], Seen.of(Basis { version: wheel.version }), change, "Why not")
+  sending = Server.proposals.send(
+    Seen.of(Basis { versions: [wheel.version] }),
+    [Part { category_id: @ids[index], change }],
+    "Why not",
+  )
   if wheel.changed(adds, drops) is none {
     expect @desk.sam.send(sending) fails e and e.kind is :invalid
     return none
@@ -210,8 +214,9 @@ fn Trial.approve(edit self, sent: Waiting) {
   var review = director.send(Server.reviews.one(sent.number))
   if sent.version != was.version and not was.is_retired {
     expect review.outcome is :needs_refresh(_)
-    expect director.send(Server.decisions.approve(Seen.of(review.projected), "Please")) fails e
-      and e.message.contains("fresh projection")
+    expect director.send(Server.decisions.approve(Seen.of(review.projected), [
+      Waiver { text: "Please" },
+    ])) fails e and e.message.contains("fresh projection")
     director.send(Server.decisions.refresh(sent.number))
     review = director.send(Server.reviews.one(sent.number))
   }
@@ -219,22 +224,26 @@ fn Trial.approve(edit self, sent: Waiting) {
   seen = Seen.of(review.projected)
   wheel = (if was.is_retired { none } else { was.changed(sent.adds, sent.drops) }) else {
     expect review.outcome is :unfit(_)
-    expect director.send(Server.decisions.approve(seen, "Please")) fails e and e.kind is :invalid
+    expect director.send(Server.decisions.approve(seen, [Waiver { text: "Please" }])) fails e
+      and e.kind is :invalid
     return
   }
 
-  expect review.outcome is :projection(sides)
+  expect review.outcome is :projection([sides])
     and sides.after.songs.map(it => it.title) == wheel.titles
   expect review.summary.taken.first()?.text() == @refusal_of(sent.adds, except: sent.index)
 
   // It goes back to wait, since its song may yet be freed.
   if @refusal_of(sent.adds, except: sent.index) is some(refusal) {
-    expect director.send(Server.decisions.approve(seen, "Please")) fails e and e.message == refusal
+    expect director.send(Server.decisions.approve(seen, [Waiver { text: "Please" }])) fails e
+      and e.message == refusal
     @waiting.push(Waiting { ..sent, version: was.version })
     return
   }
 
-  put_on_air(wheel, waiver => director.send(Server.decisions.approve(seen, waiver)))
+  put_on_air(wheel, waiver => director.send(Server.decisions.approve(seen, [
+    Waiver { text: waiver },
+  ])))
   @model.wheels[sent.index] = wheel
 }
 

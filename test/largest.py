@@ -70,13 +70,12 @@ def check():
     category = director.call("setup/add", label=label, slots=slots, order=songs(0))
     number = scheduler.call(
         "proposals/send",
-        category_id=category,
-        seen={"version": 1, "revision": 0},
-        change={"adds": songs(500), "drops": songs(0)},
+        seen={"versions": [1], "revision": 0},
+        parts=[{"category_id": category, "change": {"adds": songs(500), "drops": songs(0)}}],
         reason="𝄞" * 2000,
     )
     projected = director.call("reviews/one", number=number)["projected"]
-    director.call("decisions/approve", seen=projected)
+    director.call("decisions/approve", seen=projected, waivers=[])
 
     entries = scheduler.call("log/of_day", day=projected["starts"])["entries"]
     assert len({(entry["hour"], entry["minute"]) for entry in entries}) == len(entries) == 288
@@ -88,10 +87,9 @@ def check():
 def flood(director, scheduler, category):
     def propose(count):
         change = {"adds": songs(0)[:count], "drops": songs(500)[:count]}
-        seen = {"version": 2, "revision": 0}
-        return scheduler.call(
-            "proposals/send", category_id=category, seen=seen, change=change, reason="Again"
-        )
+        seen = {"versions": [2], "revision": 0}
+        parts = [{"category_id": category, "change": change}]
+        return scheduler.call("proposals/send", seen=seen, parts=parts, reason="Again")
 
     def listed(export):
         return [summary["number"] for summary in director.call(export)["summaries"]]

@@ -6,15 +6,15 @@ import ../../src/reviews { Batch, Summary }
 import ../../src/state { Status }
 import ./layout { Shell }
 import ./open_changes { OutlookBadge, outlook_text }
-import ./tags { CategoryTag, StatusBadge, status_text }
-import ./wording { change_text }
+import ./tags { CategoryTags, StatusBadge, status_text }
+import ./wording { proposal_text }
 
 // `songs` isn't shown, but lets a search find any song in a long change.
 data Row {
   number: Int,
   change: Text,
   songs: Text,
-  category: Text,
+  category: List<Text>,
   author: Text,
   status: Status,
   outlook: Text,
@@ -26,9 +26,12 @@ Row is fields.Fields
 fn row_of(summary: Summary) -> Row {
   Row {
     number: summary.number,
-    change: change_text(summary.change),
-    songs: (summary.change.adds + summary.change.drops).map(song => song.label()).join(" "),
-    category: summary.category.name,
+    change: proposal_text(summary.parts),
+    songs: summary.parts
+      .flat_map(part => part.change.adds + part.change.drops)
+      .map(song => song.label())
+      .join(" "),
+    category: summary.labels.values().map(label => label.name),
     author: summary.author,
     status: summary.status,
     outlook: outlook_text(summary),
@@ -67,7 +70,7 @@ view ChangesScreen(through: Int? = none) at "/changes" in Shell {
       summary = @by_number.get(row.number) else return
       match field {
         "change" => <a class="row-link" href="/changes/{row.number}">{row.change}</a>
-        "category" => <CategoryTag label={summary.category}/>
+        "category" => <CategoryTags labels={summary.labels}/>
         "status" => <StatusBadge status={row.status}/>
         "outlook" => <OutlookBadge summary={summary}/>
         "updated" => <RelativeTime at={row.updated} is_past={true}/>

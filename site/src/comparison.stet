@@ -26,12 +26,12 @@ pub view Comparison(before: Rotation, after: Rotation) {
     </div>
     <div class="sides">
       <Side
-        id="without"
+        side="without"
         title="Without the change"
         projection={Projection(before, after.starts)}
         song={@followed}
       />
-      <Side id="with" title="With the change" projection={@changed} song={@followed}/>
+      <Side side="with" title="With the change" projection={@changed} song={@followed}/>
     </div>
     <Legend/>
   </section>
@@ -44,10 +44,10 @@ pub view Comparison(before: Rotation, after: Rotation) {
   />
 }
 
-view Side(id: HtmlName, title: Str, projection: Projection, song: Song) {
+view Side(side: Literal, title: Str, projection: Projection, song: Song) {
   live rotation = projection.rotation
 
-  <div id={id} class="stack side-chart">
+  <div class="stack side-chart {side}">
     <div class="row">
       <h3>{title}</h3>
       <span class="muted">

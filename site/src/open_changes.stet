@@ -2,8 +2,8 @@
 import widgets/relative_time { RelativeTime }
 import ../../src/reviews { Batch, Summary }
 import ./findings { VerdictBadge }
-import ./tags { CategoryTag }
-import ./wording { change_text }
+import ./tags { CategoryTags }
+import ./wording { proposal_text }
 
 pub view OpenChanges(open: Batch) {
   live returned = open.summaries.filter(it => it.status is :returned)
@@ -24,9 +24,9 @@ view ChangeGroup(title: Str, changes: List<Summary>) {
         for summary in changes {
           <li>
             <div>
-              <a href="/changes/{summary.number}">{change_text(summary.change)}</a>
+              <a href="/changes/{summary.number}">{proposal_text(summary.parts)}</a>
               <small>
-                <CategoryTag label={summary.category}/>
+                <CategoryTags labels={summary.labels}/>
                 " · {summary.author} · "
                 <RelativeTime at={summary.updated} is_past={true}/>
               </small>

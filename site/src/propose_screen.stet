@@ -7,6 +7,7 @@ import router
 import time { Date }
 import widgets/toasts
 import ../../share/change { Change }
+import ../../share/parts { Part }
 import ../../share/words { Note }
 import ../../src/account
 import ../../src/categories { Category }
@@ -17,7 +18,7 @@ import ./change_editor { ChangeEditor }
 import ./comparison { Comparison }
 import ./findings { Findings }
 import ./layout { Shell }
-import ./tags { BackLink }
+import ./tags { BackLink, names_text }
 import ./taken_songs { TakenSongs, holders_among }
 import ./wording { slots_text }
 
@@ -25,12 +26,12 @@ view ProposeScreen(id: Text) at "/categories/{id}/change" in Shell {
   live category = await Server.categories.one(id)
   live me = await Server.account.me()
   live about = await Server.station.about()
-  live decision = calls.deciding_on(Basis { version: @category.version })
+  live decision = calls.deciding_on(Basis { versions: [@category.version] })
   live may_send = @me.may.has(:propose)
   live heading = "{if @may_send { "Propose" } else { "Try" }} a change to {@category.label.name}"
 
   fn send(change: Change, reason: Note) {
-    number = await Server.proposals.send(id, @decision.seen, change, reason)
+    number = await Server.proposals.send(@decision.seen, [Part { category_id: id, change }], reason)
     toasts.show("Sent to the program director.", kind: :success)
     router.push("/changes/{number}")
   }
@@ -54,13 +55,13 @@ view ProposeScreen(id: Text) at "/categories/{id}/change" in Shell {
 view ReviseScreen(number: Int) at "/changes/{number}/revise" in Shell {
   live review = await Server.reviews.one(number)
   live listed = await Server.categories.list()
-  live category = @listed.first_where(it => it.id == @review.summary.category_id)
+  live category = @listed.first_where(it => it.id == @review.summary.parts[0].category_id)
 
   <title>"Revise change {number}"</title>
   <header>
     <hgroup>
       <BackLink href="/changes/{number}">"Change {number}"</BackLink>
-      <h1>"Revise your change to {@review.summary.category.name}"</h1>
+      <h1>"Revise your change to {names_text(@review.summary.labels)}"</h1>
     </hgroup>
   </header>
   if @review.moves.has(:revise) and @category is some(category) {
@@ -73,10 +74,15 @@ view ReviseScreen(number: Int) at "/changes/{number}/revise" in Shell {
 view Revision(review: Review, category: Category) {
   live number = review.summary.number
   live decision =
-    calls.deciding_on(Basis { version: category.version, revision: review.projected.revision })
+    calls.deciding_on(Basis { versions: [category.version], revision: review.projected.revision })
 
   fn send(change: Change, reason: Note) {
-    await Server.proposals.revise(@number, @decision.seen, change, reason)
+    await Server.proposals.revise(
+      @number,
+      @decision.seen,
+      [Part { category_id: category.id, change }],
+      reason,
+    )
     toasts.show("Sent to the program director.", kind: :success)
     router.push("/changes/{@number}")
   }
@@ -89,7 +95,7 @@ view Revision(review: Review, category: Category) {
     category={category}
     starts={review.projected.starts}
     may_send={true}
-    first_change={review.summary.change}
+    first_change={review.summary.parts[0].change}
     first_reason={review.reason}
     on.send={await send(value.0, value.1)}
   />

@@ -2,10 +2,12 @@
 import calls
 import widgets/dialog
 import widgets/toasts
+import ../../share/repeats
 import ../../share/words { Note }
-import ../../src/decisions
+import ../../src/decisions { Waiver }
 import ../../src/proposals
-import ../../src/reviews { Review }
+import ../../src/reviews { Review, Sides }
+import ../../src/setup { Label }
 import ./findings { WaiverField }
 import ./wording { day_name }
 
@@ -20,8 +22,8 @@ pub view DecisionBar(review: Review) {
   live needs_waiver = @may_approve and review.summary.verdict == some(:daily)
   var is_returning = false
 
-  fn approve(waiver: Note? = none) {
-    await Server.decisions.approve(@seen_projection.seen, waiver)
+  fn approve(waivers: List<Waiver>) {
+    await Server.decisions.approve(@seen_projection.seen, waivers)
     toasts.show("Approved. It goes on air on {day_name(review.projected.starts)}.", kind: :success)
   }
 
@@ -33,8 +35,8 @@ pub view DecisionBar(review: Review) {
   if review.moves.has(:send_back) {
     <form class="action-bar" on.submit={await approve(form)}>
       <div>
-        if @needs_waiver {
-          <WaiverField name="waiver"/>
+        if @needs_waiver and review.outcome is :projection(shown) {
+          <WaiverFields shown={shown} labels={review.summary.labels}/>
         } else {
           <p class="muted">{prospect(review)}</p>
         }
@@ -53,6 +55,26 @@ pub view DecisionBar(review: Review) {
       on.send={await send_back(value)}
       on.close={@is_returning = false}
     />
+  }
+}
+
+// Every category has a row, since the waivers go with the parts in turn.
+view WaiverFields(shown: List<Sides>, labels: Map<Text, Label>) {
+  for i, sides in shown {
+    if repeats.verdict_on(sides.after) is not :daily {
+      <input type="hidden" name="waivers[{i}].text" value=""/>
+    } else if shown.size == 1 {
+      <WaiverField name="waivers[{i}].text"/>
+    } else {
+      <label>
+        "Your waiver for {labels[sides.category_id].name}"
+        <textarea
+          name="waivers[{i}].text"
+          placeholder="Why are its daily repeats acceptable?"
+          rows="1"
+        ></textarea>
+      </label>
+    }
   }
 }
 

@@ -11,21 +11,23 @@ import ./findings { Waiver }
 import ./history_list { HistoryList }
 import ./layout { Shell }
 import ./review_actions { AuthorButtons, DecisionBar }
-import ./tags { CategoryTag, StatusBadge }
+import ./tags { CategoryTag, StatusBadge, names_text }
 import ./taken_songs { TakenSongs }
-import ./wording { change_text }
+import ./wording { proposal_text }
 
 view ReviewScreen(number: Int, through: Size? = none) at "/changes/{number}" in Shell {
   live review = await Server.reviews.one(number, through)
   live summary = @review.summary
 
-  <title>"Change {number} to {@summary.category.name}"</title>
+  <title>"Change {number} to {names_text(@summary.labels)}"</title>
   <header>
     <hgroup>
-      <h1>{change_text(@summary.change)}</h1>
+      <h1>{proposal_text(@summary.parts)}</h1>
       <p class="row">
         <StatusBadge status={@summary.status}/>
-        <a href="/categories/{@summary.category_id}"><CategoryTag label={@summary.category}/></a>
+        for id, label in @summary.labels key id {
+          <a href="/categories/{id}"><CategoryTag label={label}/></a>
+        }
         <span>"Change {number}, by {@summary.author}"</span>
       </p>
     </hgroup>
@@ -34,7 +36,9 @@ view ReviewScreen(number: Int, through: Size? = none) at "/changes/{number}" in 
   <div class="sides">
     <section class="card stack">
       <h2>"The change"</h2>
-      <ChangeList adds={@summary.change.adds} drops={@summary.change.drops}/>
+      for part in @summary.parts key part.category_id {
+        <ChangeList adds={part.change.adds} drops={part.change.drops}/>
+      }
     </section>
     <section class="card stack">
       <h2>"So far"</h2>
@@ -65,7 +69,6 @@ view ReviewScreen(number: Int, through: Size? = none) at "/changes/{number}" in 
       </form>
     </section>
   </div>
-  if @review.waiver is some(waiver) { <Waiver text={waiver}/> }
   <TakenSongs taken={@summary.taken}/>
   <OutcomePanel review={@review}/>
   <DecisionBar review={@review}/>
@@ -73,18 +76,23 @@ view ReviewScreen(number: Int, through: Size? = none) at "/changes/{number}" in 
 
 view OutcomePanel(review: Review) {
   match review.outcome {
-    :projection(sides) => <Comparison before={sides.before} after={sides.after}/>
+    :projection(shown) => for sides in shown {
+      if sides.waiver is some(waiver) { <Waiver text={waiver}/> }
+      <Comparison before={sides.before} after={sides.after}/>
+    }
     :withdrawn => <p class="empty">"This change was withdrawn, so there's nothing to project."</p>
     :unfit(problem) => <p class="alert danger" role="status">
       "This change no longer fits. {problem}"
     </p>
-    :needs_refresh(entries) => <section class="card stack overtaken">
-      <h2>
-        <Icon name={icons.history}/>
-        "{review.summary.category.name} has changed since this was projected"
-      </h2>
-      <p>"This went ahead of it, so you need to see a fresh projection before you approve."</p>
-      <HistoryList entries={entries}/>
+    :needs_refresh(changed) => <section class="card stack overtaken">
+      for one in changed {
+        <h2>
+          <Icon name={icons.history}/>
+          "{review.summary.labels[one.category_id].name} has changed since this was projected"
+        </h2>
+        <HistoryList entries={one.entries}/>
+      }
+      <p>"That went ahead of it, so you need to see a fresh projection before you approve."</p>
       <p>
         <button class="primary" on.click={await Server.decisions.refresh(review.summary.number)}>
           "Show a fresh projection"

@@ -7,6 +7,16 @@ pub view CategoryTag(label: Label) {
   <span class="category-tag"><i style.background-color={label.color.css}></i>{label.name}</span>
 }
 
+pub view CategoryTags(labels: Map<Text, Label>) {
+  <span class="category-tags">
+    for id, label in labels key id { <CategoryTag label={label}/> " " }
+  </span>
+}
+
+pub fn names_text(labels: Map<Text, Label>) -> Text {
+  labels.values().map(label => label.name).join(", ")
+}
+
 pub table status_text(status: Status) -> Str {
   :waiting   => "Waiting"
   :returned  => "Returned"

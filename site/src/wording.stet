@@ -2,6 +2,7 @@
 import locale
 import time { Date }
 import ../../share/change { Change }
+import ../../share/parts { Part }
 import ../../share/slots { Slots, clock_time }
 import ../../share/songs { Song }
 
@@ -15,6 +16,13 @@ pub fn change_text(change: Change) -> Text {
   if change.drops.is_empty() { return "Add {titles_text(change.adds)}" }
   if change.adds.is_empty() { return "Drop {titles_text(change.drops)}" }
   "Add {titles_text(change.adds)}, drop {titles_text(change.drops)}"
+}
+
+pub fn proposal_text(parts: [Part]) -> Text {
+  change_text(Change {
+    adds: parts.flat_map(part => part.change.adds),
+    drops: parts.flat_map(part => part.change.drops),
+  })
 }
 
 fn titles_text(songs: [Song]) -> Text {
