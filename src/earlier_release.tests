@@ -34,7 +34,7 @@ pub EarlierState is saved_state.Stored {
 const earlier = saved_state.Database<EarlierState>.new()
 
 // Runs a scene on a server that starts with these rows. Each of `accounts` is what a presenter is
-// called by `signed_in`, and their name.
+// called by `signed_in`, and their name. They're there before `save` is called.
 pub fn play_after_earlier(
   accounts: [(Str, UserName)] = [],
   save: pure fn(edit EarlierState),
@@ -42,7 +42,6 @@ pub fn play_after_earlier(
 ) {
   play(autostart: false, () => {
     with saved_state.Store = earlier.open_in("data", store_options) {
-      earlier.change(rules.no_caller(), (db, _) => save(edit db))
       for (login, name) in accounts {
         password = members.hash_password("a-password", earlier)
         earlier.change(rules.no_caller(), (db, tx) => {
@@ -51,6 +50,7 @@ pub fn play_after_earlier(
         })
       }
 
+      earlier.change(rules.no_caller(), (db, _) => save(edit db))
       earlier.close()
     }
 
