@@ -21,6 +21,8 @@
 .card > .sides { gap: 1.5rem 2.5rem }
 .row > :is(h2, h3) { align-self: center; margin: 0 }
 main > section.card { margin-top: 1rem }
+.comparison { grid-template-columns: minmax(0, 1fr) }
+.category-heading { font-size: 1.4rem }
 .card > h2 { margin-bottom: 0 }
 
 /* A screen's main form, which stays in view below a long projection. */

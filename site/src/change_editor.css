@@ -7,8 +7,3 @@ input[type=search] { width: 11rem }
 
 .add-song { display: grid; grid-template-columns: minmax(0, 1fr) minmax(0, 1fr) auto; gap: .5rem }
 .add-song > :global([role=alert]) { grid-column: 1 / -1 }
-
-.change-list { display: grid; gap: .25rem; margin: 0; padding: 0; list-style: none }
-.change-list li { display: flex; gap: .6rem; align-items: center; min-height: 1.75rem; margin: 0 }
-.change-list .badge { flex: none; justify-content: center; width: 3rem }
-.change-list p { flex: 1; margin: 0; overflow-wrap: anywhere }

@@ -5,8 +5,10 @@ import text_search
 import unicode
 import widgets/combobox { Combobox }
 import ../../share/change { Change, Songs }
+import ../../share/parts { Part }
 import ../../share/rotation { max_songs }
 import ../../share/songs { Artist, Song, Title }
+import ./change_list { ChangeList }
 import ./wording { songs_text }
 
 // `library` has the songs to suggest.
@@ -51,13 +53,13 @@ pub view ChangeEditor(order: List<Song>, library: List<Song>, change: Change, on
           "A new song takes the place of a dropped one. Any others join the end of the order."
         </p>
       }
-      <ChangeList adds={@adds} drops={@drops}>
-        view button(song) {
+      <ChangeList parts={[Part { category_id: "", change }]} labels={Map()}>
+        view button(one) {
           <button
             type="button"
             class="ghost icon small"
-            aria-label="Undo {song.title}"
-            on.click={undo(song)}
+            aria-label="Undo {one.song.title}"
+            on.click={undo(one.song)}
           >
             <Icon name={icons.x}/>
           </button>
@@ -141,19 +143,4 @@ view AddForm(library: List<Song>, on.add: Song) {
     <input aria-label="Artist to add" placeholder="Artist" value={edit @artist}/>
     <button>"Add"</button>
   </form>
-}
-
-pub view ChangeList(adds: List<Song>, drops: List<Song>, button: view(Song) = view(_) {}) {
-  <ul class="change-list">
-    for song in adds key song.label() {
-      <li><span class="badge success">"Add"</span><SongName song={song}/> button(song)</li>
-    }
-    for song in drops key song.label() {
-      <li><span class="badge">"Drop"</span><SongName song={song}/> button(song)</li>
-    }
-  </ul>
-}
-
-view SongName(song: Song) {
-  <p><strong>{song.title}</strong> " " <span class="muted">{song.artist}</span></p>
 }

@@ -4,10 +4,10 @@ import extra/data_table { DataTable, FilterOption }
 import widgets/relative_time { RelativeTime }
 import ../../src/reviews { Batch, Summary }
 import ../../src/state { Status }
+import ./change_list { proposal_text }
 import ./layout { Shell }
 import ./open_changes { OutlookBadge, outlook_text }
 import ./tags { CategoryTags, StatusBadge, status_text }
-import ./wording { proposal_text }
 
 // `songs` isn't shown, but lets a search find any song in a long change.
 data Row {

@@ -2,11 +2,29 @@
 import ../../share/repeats
 import ../../share/rotation { Rotation }
 import ../../share/songs { Song }
+import ../../src/setup { Label }
 import ./chart { Chart, Legend, SongPicker }
-import ./findings { Figures, Findings, VerdictBadge }
+import ./findings { Figures, Findings, VerdictBadge, Waiver }
 import ./order_table { OrderTable }
 import ./projection { Projection }
+import ./tags { CategoryTag }
 import ./wording { day_name, songs_text }
+
+// One category's comparison. It has a `label` if there are others on the screen.
+pub view CategoryComparison(
+  label: Label?,
+  before: Rotation,
+  after: Rotation,
+  waiver: Text? = none,
+) {
+  <section class="stack comparison" aria-label={label?.name}>
+    if label is some(named) {
+      <h2 class="category-heading"><CategoryTag label={named}/></h2>
+    }
+    if waiver is some(text) { <Waiver text={text}/> }
+    <Comparison before={before} after={after}/>
+  </section>
+}
 
 pub view Comparison(before: Rotation, after: Rotation) {
   var chosen: Song? = none

@@ -1,9 +1,9 @@
 // The changes that are still in hand, for the overview and for each category.
 import widgets/relative_time { RelativeTime }
 import ../../src/reviews { Batch, Summary }
+import ./change_list { proposal_text }
 import ./findings { VerdictBadge }
 import ./tags { CategoryTags }
-import ./wording { proposal_text }
 
 pub view OpenChanges(open: Batch) {
   live returned = open.summaries.filter(it => it.status is :returned)

@@ -19,7 +19,12 @@ pub view DecisionBar(review: Review) {
   live may_approve = review.moves.has(:approve)
     and review.outcome is :projection(_)
     and review.summary.taken.is_empty()
-  live needs_waiver = @may_approve and review.summary.verdict == some(:daily)
+  live repeating = if @may_approve and review.outcome is :projection(shown) {
+    shown.count(sides => repeats.verdict_on(sides.after) is :daily)
+  } else {
+    0
+  }
+
   var is_returning = false
 
   fn approve(waivers: List<Waiver>) {
@@ -33,9 +38,10 @@ pub view DecisionBar(review: Review) {
   }
 
   if review.moves.has(:send_back) {
+    // allow(unchecked-edit): the waivers start blank, and replace nothing.
     <form class="action-bar" on.submit={await approve(form)}>
       <div>
-        if @needs_waiver and review.outcome is :projection(shown) {
+        if @repeating > 0 and review.outcome is :projection(shown) {
           <WaiverFields shown={shown} labels={review.summary.labels}/>
         } else {
           <p class="muted">{prospect(review)}</p>
@@ -44,7 +50,11 @@ pub view DecisionBar(review: Review) {
       <button type="button" on.click={@is_returning = true}>"Return…"</button>
       if @may_approve {
         <button class="primary">
-          if @needs_waiver { "Approve with waiver" } else { "Approve" }
+          match @repeating {
+            0 => "Approve"
+            1 => "Approve with waiver"
+            else => "Approve with waivers"
+          }
         </button>
       }
     </form>
@@ -62,7 +72,7 @@ pub view DecisionBar(review: Review) {
 view WaiverFields(shown: List<Sides>, labels: Map<Text, Label>) {
   for i, sides in shown {
     if repeats.verdict_on(sides.after) is not :daily {
-      <input type="hidden" name="waivers[{i}].text" value=""/>
+      <input type="hidden" name="waivers[{i}].text"/>
     } else if shown.size == 1 {
       <WaiverField name="waivers[{i}].text"/>
     } else {

@@ -1,5 +1,5 @@
 h1 { overflow-wrap: anywhere }
-hgroup .row { --gap: 1.1rem }
+hgroup .row { --gap: 1.1rem; row-gap: .25rem }
 hgroup a { color: var(--primary-text) }
 .card { align-content: start }
 

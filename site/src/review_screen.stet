@@ -5,15 +5,14 @@ import ../../src/decisions
 import ../../src/proposals
 import ../../src/reviews { Event, Review }
 import ../../src/state { Step }
-import ./change_editor { ChangeList }
-import ./comparison { Comparison }
-import ./findings { Waiver }
+import ./category_lines { CategoryLine, CategoryLines, Standing }
+import ./change_list { ChangeList, proposal_text }
+import ./comparison { CategoryComparison }
 import ./history_list { HistoryList }
 import ./layout { Shell }
 import ./review_actions { AuthorButtons, DecisionBar }
 import ./tags { CategoryTag, StatusBadge, names_text }
 import ./taken_songs { TakenSongs }
-import ./wording { proposal_text }
 
 view ReviewScreen(number: Int, through: Size? = none) at "/changes/{number}" in Shell {
   live review = await Server.reviews.one(number, through)
@@ -33,12 +32,11 @@ view ReviewScreen(number: Int, through: Size? = none) at "/changes/{number}" in 
     </hgroup>
     <AuthorButtons review={@review}/>
   </header>
+  <OutcomePanel review={@review}/>
   <div class="sides">
     <section class="card stack">
       <h2>"The change"</h2>
-      for part in @summary.parts key part.category_id {
-        <ChangeList adds={part.change.adds} drops={part.change.drops}/>
-      }
+      <ChangeList parts={@summary.parts} labels={@summary.labels}/>
     </section>
     <section class="card stack">
       <h2>"So far"</h2>
@@ -70,16 +68,29 @@ view ReviewScreen(number: Int, through: Size? = none) at "/changes/{number}" in 
     </section>
   </div>
   <TakenSongs taken={@summary.taken}/>
-  <OutcomePanel review={@review}/>
+  if @review.outcome is :projection(shown) {
+    for sides in shown {
+      <CategoryComparison
+        label={if shown.size > 1 { @summary.labels[sides.category_id] } else { none }}
+        before={sides.before}
+        after={sides.after}
+        waiver={sides.waiver}
+      />
+    }
+  }
   <DecisionBar review={@review}/>
 }
 
+// Sums up the projection, or says why there isn't one.
 view OutcomePanel(review: Review) {
   match review.outcome {
-    :projection(shown) => for sides in shown {
-      if sides.waiver is some(waiver) { <Waiver text={waiver}/> }
-      <Comparison before={sides.before} after={sides.after}/>
-    }
+    :projection(shown) => <CategoryLines>
+      for sides in shown {
+        <CategoryLine label={review.summary.labels[sides.category_id]} before={sides.before}>
+          <Standing rotation={sides.after}/>
+        </CategoryLine>
+      }
+    </CategoryLines>
     :withdrawn => <p class="empty">"This change was withdrawn, so there's nothing to project."</p>
     :unfit(problem) => <p class="alert danger" role="status">
       "This change no longer fits. {problem}"

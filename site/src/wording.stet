@@ -2,7 +2,6 @@
 import locale
 import time { Date }
 import ../../share/change { Change }
-import ../../share/parts { Part }
 import ../../share/slots { Slots, clock_time }
 import ../../share/songs { Song }
 
@@ -18,14 +17,7 @@ pub fn change_text(change: Change) -> Text {
   "Add {titles_text(change.adds)}, drop {titles_text(change.drops)}"
 }
 
-pub fn proposal_text(parts: [Part]) -> Text {
-  change_text(Change {
-    adds: parts.flat_map(part => part.change.adds),
-    drops: parts.flat_map(part => part.change.drops),
-  })
-}
-
-fn titles_text(songs: [Song]) -> Text {
+pub fn titles_text(songs: [Song]) -> Text {
   if songs.size > 2 {
     songs_text(songs.size)
   } else {
