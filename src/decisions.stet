@@ -2,7 +2,7 @@
 import calls { Seen }
 import time { Date }
 import server/backend { Tx, User }
-import ../share/parts { Part }
+import ../share/parts { Part, SongMove, moves_in }
 import ../share/rotation { Rotation }
 import ../share/words { Note }
 import ./proposals
@@ -83,16 +83,17 @@ export mutation approve(
     projected(number, saved, starts),
     "The projection has changed since you saw it. Look at the new one, and then decide.",
   )
+  moves = moves_in(saved.parts)
   updates = List.filled_by(
     saved.parts.size,
-    i => update_for(db, saved.parts[i], starts, waivers.get(i)?.text),
+    i => update_for(db, saved.parts[i], starts, waivers.get(i)?.text, moves),
   )
   publishing.publish(edit db, tx, updates, :proposal(number))
   db.put_proposal(number, Proposal { ..saved, status: :approved })
   db.record(tx, number, :approved)
 }
 
-fn update_for(db: State, part: Part, starts: Date, waiver: Note?) -> Update {
+fn update_for(db: State, part: Part, starts: Date, waiver: Note?, moves: [SongMove]) -> Update {
   proposals.check_fits(db, part)
   (id, category) = (part.category_id, db.category(part.category_id))
   current = db.version(id, category.version).rotation
@@ -101,6 +102,7 @@ fn update_for(db: State, part: Part, starts: Date, waiver: Note?) -> Update {
     category,
     rotation: part.change.applied_to(current, starts) else panic("a change that fits applies"),
     waiver,
+    moves: moves.filter(move => move.from == id or move.to == id),
   }
 }
 

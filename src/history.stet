@@ -2,6 +2,7 @@
 import time { Date }
 import server/backend { User }
 import ../share/change { Change }
+import ../share/parts { SongMove }
 import ../share/slots { Slots }
 import ../share/songs { Song }
 import ./account
@@ -11,11 +12,16 @@ import ./state { Planner, State, planner_if_any }
 // approved.
 pub type Cause = set_up | new_slots | proposal(Int?)
 
+// The songs that came from the other category that's called `name`, or went to it.
+pub data Moved { name: Text, songs: List<Song> }
+
 // A version, by how it differs from the one before.
 pub data Entry {
   key version: Int,
   cause: Cause,
   change: Change,
+  came_from: List<Moved>,
+  went_to: List<Moved>,
   slots: Slots,
   size: Int,
   starts: Date,
@@ -49,12 +55,21 @@ fn entry(db: State, reader: Planner?, id: Str, number: Int) -> Entry {
       :proposal(approved) => :proposal(reader.map(_ => approved))
     },
     change: Change { adds: without(songs, earlier), drops: without(earlier, songs) },
+    came_from: by_category(db, saved.moves.filter(move => move.to == id), move => move.from),
+    went_to: by_category(db, saved.moves.filter(move => move.from == id), move => move.to),
     slots: saved.rotation.slots,
     size: songs.size,
     starts: saved.rotation.starts,
     waiver: saved.waiver,
     director: account.name_of(db, saved.director_id),
   }
+}
+
+fn by_category(db: State, moves: [SongMove], other_id: fn(SongMove) -> Text) -> List<Moved> {
+  Set.of(moves.map(move => other_id(move))).keys().map(id => Moved {
+    name: db.category(id).name,
+    songs: moves.filter(move => other_id(move) == id).map(move => move.song),
+  })
 }
 
 fn without(songs: [Song], others: [Song]) -> List<Song> {

@@ -3,6 +3,7 @@ import server/scenarios
 import ./account { joined }
 import ./decisions { approval }
 import ./main { play }
+import ./meeting { exchange, lopsided, open_studio }
 import ./proposals { open_desk }
 
 test "a category's history has each approved change and its waiver, newest first"
@@ -23,5 +24,41 @@ test "a category's history has each approved change and its waiver, newest first
     expect tab.texts(css(".history .written")) == ["Waiver: Launch week"]
     expect desk.sam.open_tab("/categories/{desk.power}").texts(css(".history small"))[1]
       == "6 songs from Tue, Mar 2 · di · Change 1"
+  })
+}
+
+test "a presenter reads where a song came from or went, and no number or reason"
+    with scenarios, test_tabs {
+  play(() => {
+    studio = open_studio()
+    studio.approve(studio.propose(exchange))
+    tab = joined("pat").open_tab("/categories/{studio.ids["Power"]}")
+    expect tab.texts(css(".history li:first-child :is(strong, small, p)")) == [
+      "Add “C10”, drop “P4”",
+      "5 songs from Wed, Mar 3 · di",
+      "“C10” came from Current.",
+      "“P4” went to Current.",
+    ]
+
+    expect not tab.screen().contains("From the meeting")
+  })
+}
+
+test "a history has only the category's own moves and waiver" with scenarios, test_tabs {
+  play(() => {
+    studio = open_studio()
+    studio.approve(studio.propose(lopsided), [none, "Six is fine", none, "So is twelve"])
+    studio.approve(
+      studio.propose([("New", "+C2 +r2 +C3 +X"), ("Current", "-C2 -C3"), ("Recurrent", "-R2")]),
+      ["Any", "Any", "Any"],
+    )
+    (tab, notes) = (joined("pat").open_tab("/categories/{studio.ids["Power"]}"), css(".history p"))
+    expect tab.texts(notes) == ["“C1” came from Current.", "Waiver: Six is fine"]
+    tab.visit("/categories/{studio.ids["New"]}")
+    expect tab.texts(css(".history .moved"))
+      == ["“C2”, “C3” came from Current.", "“r2” came from Recurrent.", "“R1” came from Recurrent."]
+    tab.visit("/categories/{studio.ids["Current"]}")
+    expect tab.texts(notes)
+      == ["“C2”, “C3” went to New.", "“C1” went to Power.", "Waiver: So is twelve"]
   })
 }

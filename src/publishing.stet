@@ -1,13 +1,20 @@
 // Puts rotations on air. Every new version of a category comes through here.
 import calls
 import server/backend { Tx }
+import ../share/parts { SongMove }
 import ../share/repeats
 import ../share/rotation { Rotation }
 import ../share/words { Note, is_legible }
 import ./state { Category, Cause, State, Version }
 
 // What's to become of the category `id`, which is `category` until then.
-pub data Update { id: Text, category: Category, rotation: Rotation, waiver: Note? }
+pub data Update {
+  id: Text,
+  category: Category,
+  rotation: Rotation,
+  waiver: Note?,
+  moves: List<SongMove> = [],
+}
 
 // The station is judged as all of the updates leave it, so they're made first. A refusal fails the
 // whole change, and none of them is saved.
@@ -53,6 +60,7 @@ fn add_version(edit db: State, tx: Tx, update: Update, cause: Cause) {
     waiver: if update.needs_waiver() { update.waiver } else { none },
     director_id: tx.user_id,
     at: tx.now,
+    moves: update.moves,
   })
 
   db.categories.put(update.id, Category { ..update.category, version: number })

@@ -17,7 +17,7 @@ import server/store
 import ../share/change { Change, goes_on_from, with_slots }
 import ../share/colors { Color }
 import ../share/holders { Holder, Holders, Taken }
-import ../share/parts { Part, Parts }
+import ../share/parts { Part, Parts, SongMove }
 import ../share/repeats
 import ../share/rotation { Rotation, keeps_order }
 import ../share/slots { Slots }
@@ -37,7 +37,16 @@ pub data Category { name: Name, color: Color, version: Int, ends: Date? = none }
 pub type Cause = set_up | new_slots | proposal(Int)
 
 // A category's songs and slots, from the day that the rotation starts until a later version does.
-pub data Version { rotation: Rotation, cause: Cause, waiver: Note?, director_id: Text, at: Moment }
+// `moves` has the songs that came from another category, or went to one. They're kept here so that
+// a presenter can read them without reading the proposal.
+pub data Version {
+  rotation: Rotation,
+  cause: Cause,
+  waiver: Note?,
+  director_id: Text,
+  at: Moment,
+  moves: List<SongMove> = [],
+}
 
 pub type Status = waiting | returned | approved | withdrawn
 

@@ -1,5 +1,5 @@
 // A category's versions, newest first.
-import ../../src/history { Entry }
+import ../../src/history { Entry, Moved }
 import ./wording { change_text, day_name, slots_text, songs_text }
 
 const shown_at_first = 5
@@ -16,6 +16,8 @@ pub view HistoryList(entries: List<Entry>) {
   }
 }
 
+fn all_titles(moved: Moved) -> Text { moved.songs.map(song => "“{song.title}”").join(", ") }
+
 view HistoryRow(entry: Entry) {
   <li>
     <div>
@@ -30,6 +32,12 @@ view HistoryRow(entry: Entry) {
         "{songs_text(entry.size)} from {day_name(entry.starts)} · {entry.director}"
         if entry.cause is :proposal(some(number)) { " · Change {number}" }
       </small>
+      for i, moved in entry.came_from key i {
+        <p class="written moved">"{all_titles(moved)} came from {moved.name}."</p>
+      }
+      for i, moved in entry.went_to key i {
+        <p class="written moved">"{all_titles(moved)} went to {moved.name}."</p>
+      }
       if entry.waiver is some(waiver) { <p class="written">"Waiver: {waiver}"</p> }
     </div>
   </li>
