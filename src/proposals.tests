@@ -149,7 +149,7 @@ test "a mistake in a change is explained, and can be undone" with test_tabs {
     add_song(tab, "a")
     expect tab.is_visible("“a” by The Band is already there.") and tab.value("Title to add") == "a"
     for title in ["A", "B", "C", "D", "E"] { tab.click("Drop {title}") }
-    expect tab.is_visible("That would leave the category's slots with no song.")
+    expect tab.is_visible("Power: That would leave the category's slots with no song.")
     expect tab.is_disabled("Send to the director")
     tab.click("Undo C")
     expect tab.is_visible("Daily repeats with 1 song") and not tab.is_checked("Drop C")

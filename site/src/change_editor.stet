@@ -1,65 +1,82 @@
-// Puts a change together, by ticking songs to drop and entering songs to add.
+// Puts a proposal together a category at a time, by ticking songs to drop, choosing songs to move
+// and entering songs to add.
 import calls
 import icons { Icon }
 import text_search
 import unicode
 import widgets/combobox { Combobox }
-import ../../share/change { Change, Songs }
+import widgets/menus
 import ../../share/parts { Part }
-import ../../share/rotation { max_songs }
 import ../../share/songs { Artist, Song, Title }
+import ../../src/categories { Category }
 import ./change_list { ChangeList }
+import ./sketch
+import ./tags { CategoryTag }
 import ./wording { songs_text }
 
-// `library` has the songs to suggest.
-pub view ChangeEditor(order: List<Song>, library: List<Song>, change: Change, on.update: Change) {
-  live adds = change.adds
-  live drops = change.drops
-  live kept = order.filter(song => not @drops.has(song))
+// It lists the songs of `category`, and all that the proposal does. `listed` has every category.
+pub view ChangeEditor(
+  category: Category,
+  listed: List<Category>,
+  parts: List<Part>,
+  on.update: List<Part>,
+) {
+  live id = category.id
+  live order = category.rotation.songs
+  live change = sketch.change_in(parts, @id)
+  live kept = @order.filter(song => not @change.drops.has(song))
+  live library = Set.of(listed.flat_map(other => other.rotation.songs)).keys()
+  live targets = listed.filter(other => other.id != @id and other.ends is none)
+  live labels = Map.of(listed, other => (other.id, other.label))
+  live begun = parts.filter(part => not part.change.is_empty())
 
   fn add(song: Song) {
-    if order.has(song) or (@kept + @adds).any(other => other.key() == song.key()) {
+    if @order.has(song) or (@kept + @change.adds).any(other => other.key() == song.key()) {
       fail calls.invalid("{song.label()} is already there.")
     }
 
-    adds_now =
-      Songs.of(@adds + [song]) else fail calls.invalid("A change can add up to {max_songs} songs.")
-    on.update(Change { ..change, adds: adds_now })
-  }
-
-  fn drop(song: Song) {
-    drops_now = Songs.of(@drops + [song])
-      else fail calls.invalid("A change can drop up to {max_songs} songs.")
-    on.update(Change { ..change, drops: drops_now })
-  }
-
-  fn undo(song: Song) {
-    on.update(Change {
-      adds: @adds.filter(it => it != song),
-      drops: @drops.filter(it => it != song),
-    })
+    on.update(sketch.with_addition(parts, @id, song))
   }
 
   <div class="sides">
-    <DropList order={order} drops={@drops} on.drop={drop(value)} on.keep={undo(value)}/>
+    <DropList
+      order={@order}
+      drops={@change.drops}
+      may_move={not @targets.is_empty()}
+      on.drop={on.update(sketch.with_drop(parts, @id, value))}
+      on.keep={on.update(sketch.without(parts, @id, value))}
+    >
+      view destinations(song) {
+        for target in @targets {
+          <menus.MenuItem
+            aria-label="To {target.label.name}"
+            on.click={on.update(sketch.with_move(parts, song, @id, target.id))}
+          >
+            <CategoryTag label={target.label}/>
+          </menus.MenuItem>
+        }
+      }
+    </DropList>
     <section class="card stack">
-      <h2>"Add songs"</h2>
+      <h2>
+        if parts.size > 1 { "Add songs to {category.label.name}" } else { "Add songs" }
+      </h2>
       <AddForm
-        library={library.filter(song => not order.has(song) and not @adds.has(song))}
+        library={@library.filter(song => not @order.has(song) and not @change.adds.has(song))}
         on.add={add(value)}
       />
-      if @adds.is_empty() and @drops.is_empty() {
+      if @begun.is_empty() {
         <p class="muted">
           "A new song takes the place of a dropped one. Any others join the end of the order."
         </p>
       }
-      <ChangeList parts={[Part { category_id: "", change }]} labels={Map()}>
+      <ChangeList parts={parts} labels={@labels}>
         view button(one) {
           <button
             type="button"
             class="ghost icon small"
             aria-label="Undo {one.song.title}"
-            on.click={undo(one.song)}
+            on.click={on.update(sketch.without(parts, one.category_id, one.song))}
           >
             <Icon name={icons.x}/>
           </button>
@@ -73,13 +90,22 @@ fn matches(song: Song, search: Str) -> Bool {
   text_search.contains("{song.title} {song.artist}", search)
 }
 
-view DropList(order: List<Song>, drops: List<Song>, on.drop: Song, on.keep: Song) {
+view DropList(
+  order: List<Song>,
+  drops: List<Song>,
+  may_move: Bool,
+  destinations: view(Song),
+  on.drop: Song,
+  on.keep: Song,
+) {
   var search = ""
   live shown = order.filter(song => matches(song, @search))
 
   <section class="card stack">
     <div class="row spread">
-      <h2>"Drop songs"</h2>
+      <h2>
+        if may_move { "Drop or move songs" } else { "Drop songs" }
+      </h2>
       if order.size > 8 {
         <input
           type="search"
@@ -91,16 +117,24 @@ view DropList(order: List<Song>, drops: List<Song>, on.drop: Song, on.keep: Song
     </div>
     <div class="choices">
       for song in @shown key song.label() {
-        <label class.dropped={drops.has(song)}>
-          <input
-            type="checkbox"
-            aria-label="Drop {song.title}"
-            checked={drops.has(song)}
-            data-never-store=""
-            on.change={if checked { on.drop(song) } else { on.keep(song) }}
-          />
-          <span>{song.title} " " <span class="muted">{song.artist}</span></span>
-        </label>
+        <div class="choice">
+          <label class.dropped={drops.has(song)}>
+            <input
+              type="checkbox"
+              aria-label="Drop {song.title}"
+              checked={drops.has(song)}
+              data-never-store=""
+              on.change={if checked { on.drop(song) } else { on.keep(song) }}
+            />
+            <span>{song.title} " " <span class="muted">{song.artist}</span></span>
+          </label>
+          if may_move {
+            <menus.Menu class="ghost small" aria-label="Move {song.title}">
+              view label() { "Move to…" }
+              destinations(song)
+            </menus.Menu>
+          }
+        </div>
       }
       if @shown.is_empty() {
         <p class="muted">"None of the {songs_text(order.size)} matches."</p>

@@ -18,7 +18,7 @@ pub view TakenSongs(taken: List<Taken>) {
       <div>
         for i, one in taken key i { <p class="written"><strong>{one.text()}</strong></p> }
         <p>
-          "A song belongs to one category at most, so this change has to wait until the song's drop is approved or its category is retired. It won't need revising then."
+          "A song belongs to one category at most, so this change has to drop it there too, or else wait until its drop is approved or its category is retired. It won't need revising then."
         </p>
       </div>
     </div>

@@ -1,0 +1,178 @@
+// A proposal over several categories, as it's put together and revised.
+import test_tabs { BrowserTab, css }
+import server/scenarios { wait }
+import ./main { play }
+import ./meeting { Studio, exchange, meeting, open_studio }
+import ./meeting_review { items_on, lines_on }
+import ./proposals { add_song }
+
+with scenarios, test_tabs
+
+fn begin(studio: Studio, name: Str) -> BrowserTab {
+  studio.sam.open_tab("/categories/{studio.ids[name]}/change")
+}
+
+fn work_on(tab: BrowserTab, name: Str) { tab.click(css("[role=tab]", text: name)) }
+
+fn move(tab: BrowserTab, title: Str, to: Str) {
+  tab.click("Move {title}")
+  tab.click("To {to}")
+}
+
+fn bring_in(tab: BrowserTab, name: Str) {
+  tab.click("Bring in a category")
+  tab.click("Bring in {name}")
+}
+
+fn send(tab: BrowserTab) {
+  tab.type("Why this change?", "From the meeting")
+  tab.click("Send to the director")
+}
+
+fn make_exchange(tab: BrowserTab) {
+  move(tab, "P4", to: "Current")
+  work_on(tab, "Current")
+  move(tab, "C10", to: "Power")
+}
+
+const exchanged: List<Text> = [
+  "Move C10 The Band from Current to Power",
+  "Move P4 The Band from Power to Current",
+]
+
+test "a scheduler moves the meeting's songs along with no retyping, and sends it at one press" {
+  play(() => {
+    studio = open_studio()
+    tab = begin(studio, "New")
+    add_song(tab, "Fresh")
+    move(tab, "N1", to: "Current")
+    expect lines_on(tab) == [
+      "New 7 songs No repeats becomes 7 songs No repeats",
+      "Current 13 songs No repeats becomes 14 songs No repeats",
+    ]
+
+    for (from, title, to) in [("Current", "C1", "Power"), ("Power", "P1", "Recurrent")] {
+      work_on(tab, from)
+      move(tab, title, to)
+    }
+
+    work_on(tab, "Recurrent")
+    tab.click("Drop R1")
+    (lines, items) = (lines_on(tab), items_on(tab))
+    expect tab.count(css(".chart")) == 8 and tab.count(css(".taken-songs")) == 0
+    send(tab)
+    expect tab.address() == "/changes/1" and lines_on(tab) == lines and items_on(tab) == items
+    studio.approve(1)
+    expect studio.first_plays("C1 N1 P1 Fresh R1") == "01:00 02:10 06:50 09:20 never"
+  })
+}
+
+test "a move is undone whole, and a category that's left unchanged isn't sent" {
+  play(() => {
+    studio = open_studio()
+    tab = begin(studio, "Power")
+    make_exchange(tab)
+    tab.click("Undo P4")
+    move(tab, "C10", to: "New")
+    expect items_on(tab) == ["Move C10 The Band from Current to New"]
+    expect lines_on(tab)[0] == "Power 5 songs No repeats becomes No change yet"
+    send(tab)
+    expect studio.review(1).summary.labels.values().map(it => it.name) == ["Current", "New"]
+  })
+}
+
+test "a song that's added twice, or a category that's emptied, stops it from being sent" {
+  play(() => {
+    tab = begin(open_studio(), "Power")
+    add_song(tab, "Fresh")
+    bring_in(tab, "Current")
+    add_song(tab, "FRESH")
+    expect tab.has_text(css(".alert"), "“FRESH” by The Band is added to two categories")
+    expect tab.is_disabled("Send to the director")
+    tab.click("Undo Fresh")
+    expect not tab.is_disabled("Send to the director")
+
+    work_on(tab, "Power")
+    for n in 1..=5 { move(tab, "P{n}", to: "Current") }
+    expect tab.is_visible("Power: That would leave the category's slots with no song.")
+    expect tab.is_disabled("Send to the director")
+  })
+}
+
+test "an addition becomes a move once a revision brings in the song's drop" {
+  play(() => {
+    studio = open_studio()
+    tab = studio.sam.open_tab("/changes/{studio.propose(exchange + [("New", "+R1")])}/revise")
+    expect items_on(tab) == exchanged + ["Add R1 The Band to New"]
+    expect tab.texts(css(".taken-songs strong")) == ["“R1” by The Band is in Recurrent."]
+    bring_in(tab, "Recurrent")
+    tab.click("Drop R1")
+    expect tab.count(css(".taken-songs")) == 0
+    send(tab)
+    expect tab.address() == "/changes/1"
+    expect items_on(tab) == exchanged + ["Move R1 The Band from Recurrent to New"]
+    studio.approve(1)
+  })
+}
+
+test "leaving a retired category out turns a move to it into a drop" {
+  play(() => {
+    studio = open_studio()
+    number = studio.propose(meeting)
+    studio.retire("Recurrent")
+    tab = studio.sam.open_tab("/changes/{number}")
+    tab.click("Revise")
+    expect tab.is_visible("Recurrent has been retired.") and tab.is_disabled("Send to the director")
+    tab.click("Leave out Recurrent")
+    expect items_on(tab)[2..] == ["Add Fresh The Band to New", "Drop P1 The Band from Power"]
+    tab.click("Move N2")
+    expect tab.texts(css("[role=menuitem]")) == ["Power", "Current"]
+    tab.press("escape")
+    send(tab)
+    studio.approve(number)
+    expect studio.first_plays("C1 P1") == "01:00 never"
+  })
+}
+
+test "unsent work is kept for all its categories, and can then be sent" {
+  is_revision = each(false, true)
+  play(() => {
+    studio = open_studio()
+    number = studio.propose([("Power", "+X -P1"), ("New", "+Y")])
+    address = if is_revision {
+      "/changes/{number}/revise"
+    } else {
+      "/categories/{studio.ids["Power"]}/change"
+    }
+
+    tab = studio.sam.open_tab(address)
+    make_exchange(tab)
+    if is_revision { tab.click("Leave out New") }
+    (lines, items) = (lines_on(tab), items_on(tab))
+    if each(true, false) {
+      tab.reload()
+    } else {
+      tab.click("Log")
+      tab.visit(address)
+    }
+
+    expect lines.size == 2 and lines_on(tab) == lines and items_on(tab) == items
+    send(tab)
+    expect tab.is_visible("Sent to the program director.") and items_on(tab) == items
+  })
+}
+
+test "a scheduler is stopped once if one of its categories changes, but not if another does" {
+  (name, swap, is_stopped) = each(("Current", "+X -C2", true), ("New", "+X -N1", false))
+  play(() => {
+    studio = open_studio()
+    tab = begin(studio, "Power")
+    make_exchange(tab)
+    studio.approve(studio.propose([(name, swap)]))
+    wait(15s)
+    send(tab)
+    expect tab.is_visible("Sent to the program director.") != is_stopped
+    if is_stopped { tab.click("Send to the director") }
+    expect tab.address() == "/changes/2"
+  })
+}
