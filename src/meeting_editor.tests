@@ -3,6 +3,7 @@ import test_tabs { BrowserTab, css }
 import server/scenarios { wait }
 import ./main { play }
 import ./meeting { Studio, exchange, meeting, open_studio }
+import ./meeting_layout { add_crowd }
 import ./meeting_review { items_on, lines_on }
 import ./proposals { add_song }
 
@@ -95,6 +96,19 @@ test "a song that's added twice, or a category that's emptied, stops it from bei
     work_on(tab, "Power")
     for n in 1..=5 { move(tab, "P{n}", to: "Current") }
     expect tab.is_visible("Power: That would leave the category's slots with no song.")
+    expect tab.is_disabled("Send to the director")
+  })
+}
+
+test "a thirteenth category stops it from being sent" {
+  play(() => {
+    var studio = open_studio()
+    plan = add_crowd(edit studio, 12)
+    tab = studio.sam.open_tab("/changes/{studio.propose(plan)}/revise")
+    bring_in(tab, "Power")
+    expect not tab.is_disabled("Send to the director")
+    tab.click("Drop P1")
+    expect tab.is_visible("A proposal can change up to 12 categories.")
     expect tab.is_disabled("Send to the director")
   })
 }

@@ -1,4 +1,5 @@
 .card { align-content: start }
+h2 { overflow-wrap: anywhere }
 input[type=search] { width: 11rem }
 .choices { display: grid; align-content: start; max-height: 12.6rem; overflow-y: auto; margin-inline: -.5rem }
 .choice { display: flex; align-items: center; border-radius: 6px }

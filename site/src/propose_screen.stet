@@ -12,7 +12,7 @@ import ../../src/proposals { Basis }
 import ../../src/reviews { Review }
 import ../../src/station
 import ./layout { Shell }
-import ./tags { BackLink, names_text }
+import ./tags { BackLink, categories_text }
 import ./wording { slots_text }
 import ./workbench { Workbench }
 
@@ -55,7 +55,7 @@ view ReviseScreen(number: Int) at "/changes/{number}/revise" in Shell {
   <header>
     <hgroup>
       <BackLink href="/changes/{number}">"Change {number}"</BackLink>
-      <h1>"Revise your change to {names_text(@review.summary.labels)}"</h1>
+      <h1>"Revise your change to {categories_text(@review.summary.labels)}"</h1>
     </hgroup>
   </header>
   if @review.moves.has(:revise) {

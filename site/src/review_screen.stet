@@ -11,14 +11,14 @@ import ./comparison { CategoryComparison }
 import ./history_list { HistoryList }
 import ./layout { Shell }
 import ./review_actions { AuthorButtons, DecisionBar }
-import ./tags { CategoryTag, StatusBadge, names_text }
+import ./tags { CategoryTag, StatusBadge, categories_text }
 import ./taken_songs { TakenSongs }
 
 view ReviewScreen(number: Int, through: Size? = none) at "/changes/{number}" in Shell {
   live review = await Server.reviews.one(number, through)
   live summary = @review.summary
 
-  <title>"Change {number} to {names_text(@summary.labels)}"</title>
+  <title>"Change {number} to {categories_text(@summary.labels)}"</title>
   <header>
     <hgroup>
       <h1>{proposal_text(@summary.parts)}</h1>
@@ -31,6 +31,7 @@ view ReviewScreen(number: Int, through: Size? = none) at "/changes/{number}" in 
       </p>
     </hgroup>
     <AuthorButtons review={@review}/>
+    if @review.moves.has(:send_back) { <a class="button" href="#decision">"Go to the decision"</a> }
   </header>
   <OutcomePanel review={@review}/>
   <div class="sides">

@@ -13,8 +13,8 @@ pub view CategoryTags(labels: Map<Text, Label>) {
   </span>
 }
 
-pub fn names_text(labels: Map<Text, Label>) -> Text {
-  labels.values().map(label => label.name).join(", ")
+pub fn categories_text(labels: Map<Text, Label>) -> Text {
+  if labels.values() is [only] { only.name } else { "{labels.size} categories" }
 }
 
 pub table status_text(status: Status) -> Str {

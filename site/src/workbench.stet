@@ -133,21 +133,8 @@ pub view Workbench(
   </Panel>
   for problem in @problems { <p class="alert danger" role="status">{problem}</p> }
   if @problems.is_empty() { <TakenSongs taken={@holders.holding_up(@begun)}/> }
-  if @begun.is_empty() {
-    <Findings slots={@chosen.category.rotation.slots} size={@chosen.category.rotation.songs.size}/>
-    <p class="empty">"Add or drop a song, and the next two weeks are charted here."</p>
-  }
-  for trial in @trials {
-    if trial.effect is :projected(after) {
-      <CategoryComparison
-        label={if @trials.size > 1 { trial.category.label } else { none }}
-        before={trial.category.rotation}
-        after={after}
-      />
-    }
-  }
   <form
-    class.action-bar={may_send}
+    class={if may_send { "action-bar in-place" }}
     edits={edit @draft}
     key={1}
     on.submit={
@@ -171,6 +158,19 @@ pub view Workbench(
       </button>
     }
   </form>
+  if @begun.is_empty() {
+    <Findings slots={@chosen.category.rotation.slots} size={@chosen.category.rotation.songs.size}/>
+    <p class="empty">"Add or drop a song, and the next two weeks are charted here."</p>
+  }
+  for trial in @trials {
+    if trial.effect is :projected(after) {
+      <CategoryComparison
+        label={if @trials.size > 1 { trial.category.label } else { none }}
+        before={trial.category.rotation}
+        after={after}
+      />
+    }
+  }
 }
 
 view Panel(has_tabs: Bool, children: view()) {
