@@ -3,7 +3,7 @@
 import calls { Seen }
 import server/scenarios { kill, move_clock, start }
 import ../share/change { Change }
-import ../share/parts { Part }
+import ../share/parts { Part, Parts }
 import ../share/rotation { march, song }
 import ../share/slots { Slots }
 import ../share/words { Note }
@@ -43,6 +43,11 @@ type Picks = List<Pick> where it.size <= 3
 // A song that has been used before. It may be in any category, or in none by now.
 data Reused { pick: Pick }
 
+// A song goes from one category to another. If it's only added, it may be in two.
+type Way = moved | only_added | only_dropped
+data Hop { from: Pick, song: Pick, to: Pick, way: Way = :moved }
+type Hops = List<Hop> where 1 <= it.size <= 4
+
 type Step =
   | wait_a_day
   | wait_six_hours
@@ -56,8 +61,12 @@ type Step =
   | change_at_once(Pick, adds: Count, drops: Picks)
   | set_up_reusing(Shape, Reused)
   | propose_reusing(Pick, Reused)
+  | propose_hops(Hops)
+  | hop_at_once(Hops)
 
-data Waiting { number: Int, index: Int, version: Int, adds: List<Text>, drops: List<Text> }
+// What a proposal asks of the wheel at `index`, and the version that it was projected on.
+data Ask { index: Int, version: Int, adds: List<Text> = [], drops: List<Text> = [] }
+data Waiting { number: Int, asks: List<Ask> }
 
 // `ids` has the server's id for each of the model's wheels, and `titles` every song so far.
 type Trial {
@@ -113,6 +122,8 @@ fn Trial.take_step(edit self, step: Step) {
         is some(sent) {
       @approve(sent)
     }
+    :propose_hops(hops) => if @send(@asks_for(hops)) is some(sent) { @waiting.push(sent) }
+    :hop_at_once(hops) => if @send(@asks_for(hops)) is some(sent) { @approve(sent) }
   }
 
   @model.catch_up()
@@ -140,10 +151,14 @@ fn Trial.title_of(self, reused: Reused) -> Text {
   @titles[@titles.size - 1 - reused.pick % @titles.size]
 }
 
+fn name_at(index: Int) -> Text {
+  if index == 0 { "Power" } else { "Wheel {index}" }
+}
+
 // The refusal that these songs get, if another category has one of them.
-fn Trial.refusal_of(self, titles: [Text], except: Int? = none) -> Text? {
-  (title, index) = try @model.first_taken(titles, except)
-  "“{title}” by The Band is in {if index == 0 { "Power" } else { "Wheel {index}" }}."
+fn refusal_of(model: Station, titles: [Text], except: Int? = none) -> Text? {
+  (title, index) = try model.first_taken(titles, except)
+  "“{title}” by The Band is in {name_at(index)}."
 }
 
 // It has to be refused with no waiver if it repeats daily, and accepted otherwise.
@@ -163,7 +178,7 @@ fn Trial.set_up(edit self, slots: Slots, titles: List<Text>) {
     return
   }
 
-  if @refusal_of(titles) is some(refusal) {
+  if refusal_of(@model, titles) is some(refusal) {
     expect @desk.di.send(Server.setup.add(label, slots, order, "Please")) fails e
       and e.message == refusal
     return
@@ -195,56 +210,111 @@ fn Trial.propose(self, pick: Pick, adds: List<Text>, dropped: Picks) -> Waiting?
   index = try @picked(pick)
   wheel = copy @model.wheels[index]
   drops = Set.of(dropped.map(place => wheel.titles[place % wheel.titles.size])).keys()
-  change = Change { adds: adds.map(it => song(it)), drops: drops.map(it => song(it)) }
-  sending = Server.proposals.send(
-    Seen.of(Basis { versions: [wheel.version] }),
-    [Part { category_id: @ids[index], change }],
-    "Why not",
-  )
-  if wheel.changed(adds, drops) is none {
+  @send([Ask { index, version: wheel.version, adds, drops }])
+}
+
+fn Trial.asks_for(self, hops: [Hop]) -> List<Ask> {
+  var asks = Map<Int, Ask>()
+  for hop in hops {
+    (some(from), some(to)) = (@picked(hop.from), @picked(hop.to)) else continue
+    (source, target) = (@model.wheels[from], @model.wheels[to])
+    title = source.titles[hop.song % source.titles.size]
+    if hop.way is not :only_added {
+      asks.get_or_insert(from, Ask { index: from, version: source.version }).drops.push(title)
+    }
+
+    if hop.way is not :only_dropped and to != from {
+      asks.get_or_insert(to, Ask { index: to, version: target.version }).adds.push(title)
+    }
+  }
+
+  asks.values()
+}
+
+fn has_double(titles: [Text]) -> Bool { Set.of(titles).size < titles.size }
+
+fn Trial.send(self, asks: List<Ask>) -> Waiting? {
+  parts = try Parts.of(asks.map(ask => Part {
+    category_id: @ids[ask.index],
+    change: Change { adds: ask.adds.map(it => song(it)), drops: ask.drops.map(it => song(it)) },
+  }))
+
+  seen = Seen.of(Basis { versions: asks.map(ask => ask.version) })
+  sending = Server.proposals.send(seen, parts, "Why not")
+  if @first_unfit(asks) is not none or has_double(asks.flat_map(ask => ask.adds)) {
     expect @desk.sam.send(sending) fails e and e.kind is :invalid
     return none
   }
 
-  Waiting { number: @desk.sam.send(sending), index, version: wheel.version, adds, drops }
+  Waiting { number: @desk.sam.send(sending), asks }
+}
+
+// A retired category comes before one whose part doesn't fit.
+fn Trial.first_unfit(self, asks: [Ask]) -> Int? {
+  asks.first_where(ask => @model.wheels[ask.index].is_retired)?.index
+    else asks.first_where(ask => {
+      has_double(ask.drops) or @model.wheels[ask.index].changed(ask.adds, ask.drops) is none
+    })?.index
 }
 
 fn Trial.approve(edit self, sent: Waiting) {
-  (director, was) = (copy @desk.di, copy @model.wheels[sent.index])
+  (director, asks) = (copy @desk.di, sent.asks)
+  pleas = asks.map(_ => Waiver { text: "Please" })
   var review = director.send(Server.reviews.one(sent.number))
-  if sent.version != was.version and not was.is_retired {
-    expect review.outcome is :needs_refresh(_)
-    expect director.send(Server.decisions.approve(Seen.of(review.projected), [
-      Waiver { text: "Please" },
-    ])) fails e and e.message.contains("fresh projection")
+  stale = asks.filter(ask => ask.version != @model.wheels[ask.index].version)
+  if not stale.is_empty() and not asks.any(ask => @model.wheels[ask.index].is_retired) {
+    expect review.outcome is :needs_refresh(changed)
+      and changed.map(it => it.category_id) == stale.map(ask => @ids[ask.index])
+    expect director.send(Server.decisions.approve(Seen.of(review.projected), pleas)) fails e
+      and e.message.contains("fresh projection")
     director.send(Server.decisions.refresh(sent.number))
     review = director.send(Server.reviews.one(sent.number))
   }
 
   seen = Seen.of(review.projected)
-  wheel = (if was.is_retired { none } else { was.changed(sent.adds, sent.drops) }) else {
-    expect review.outcome is :unfit(_)
-    expect director.send(Server.decisions.approve(seen, [Waiver { text: "Please" }])) fails e
+  if @first_unfit(asks) is some(index) {
+    expect review.outcome is :unfit(problem) and problem.starts_with(name_at(index))
+    expect director.send(Server.decisions.approve(seen, pleas)) fails e
       and e.kind is :invalid
+      and e.message.starts_with(name_at(index))
     return
   }
 
-  expect review.outcome is :projection([sides])
-    and sides.after.songs.map(it => it.title) == wheel.titles
-  expect review.summary.taken.first()?.text() == @refusal_of(sent.adds, except: sent.index)
+  var after = copy @model
+  for ask in asks {
+    after.wheels[ask.index] =
+      after.wheels[ask.index].changed(ask.adds, ask.drops) else panic("it fits")
+  }
+
+  expect review.outcome is :projection(shown)
+    and shown.map(sides => sides.after.songs.map(it => Text(it.title)))
+      == asks.map(ask => after.wheels[ask.index].titles)
+  refusal = asks.filter_map(ask => refusal_of(after, ask.adds, except: ask.index)).first()
+  expect review.summary.taken.first()?.text() == refusal
 
   // It goes back to wait, since its song may yet be freed.
-  if @refusal_of(sent.adds, except: sent.index) is some(refusal) {
-    expect director.send(Server.decisions.approve(seen, [Waiver { text: "Please" }])) fails e
-      and e.message == refusal
-    @waiting.push(Waiting { ..sent, version: was.version })
+  if refusal is some(message) {
+    expect director.send(Server.decisions.approve(seen, pleas)) fails e and e.message == message
+    fresh = asks.map(ask => Ask { ..ask, version: @model.wheels[ask.index].version })
+    @waiting.push(Waiting { ..sent, asks: fresh })
     return
   }
 
-  put_on_air(wheel, waiver => director.send(Server.decisions.approve(seen, [
-    Waiver { text: waiver },
-  ])))
-  @model.wheels[sent.index] = wheel
+  // Each that repeats daily is refused if it's the only one with no waiver.
+  var waivers = List<Waiver>()
+  for i, ask in asks {
+    is_repeating = after.wheels[ask.index].repeats_daily()
+    waivers.push(Waiver { text: if is_repeating { "For a week" } else { none } })
+    if not is_repeating { continue }
+    var others = copy pleas
+    others[i].text = none
+    expect director.send(Server.decisions.approve(seen, others)) fails e
+      and e.message.starts_with("Songs in {name_at(ask.index)} ")
+      and e.message.contains("written waiver")
+  }
+
+  director.send(Server.decisions.approve(seen, waivers))
+  @model = after
 }
 
 // That's every day which has begun, and the next two.
@@ -276,6 +346,11 @@ type Steps = List<Step> where it.size <= 20
 test "the station plays what the model does, whatever is done to it" (steps: Steps) {
   set_time_limit(5m)
   try_steps(steps)
+}
+
+test "it does so on a station that has several categories to move songs between" (steps: Steps) {
+  set_time_limit(5m)
+  try_steps([Step.set_up(:dawn, 1), Step.set_up(:noon, 3), Step.set_up(:evening, 2)] + steps)
 }
 
 test "it does so in a busy week that has every kind of step" {
@@ -328,6 +403,31 @@ test "it does so as songs move between categories, and the date is set back" {
     :retire(1),
     :approve_oldest,
     :set_up_reusing(:dawn, Reused { pick: 4 }),
+    :wait_a_day,
+  ])
+}
+
+test "it does so as whole meetings overtake each other, wait for a song and lose a category" {
+  (to_dawn, to_power) = (Hop { from: 0, song: 1, to: 1 }, Hop { from: 1, song: 0, to: 0 })
+  try_steps([
+    :set_up(:dawn, 1),
+    :set_up(:noon, 3),
+    :propose_hops([to_dawn, to_power]),
+    :propose_hops([Hop { from: 2, song: 2, to: 0 }, Hop { from: 1, song: 1, to: 2 }]),
+    :propose_hops([Hop { from: 2, song: 4, to: 1, way: :only_added }, Hop { ..to_dawn, song: 4 }]),
+    :propose_hops([to_dawn]),
+    :hop_at_once([to_dawn, Hop { ..to_dawn, to: 2, way: :only_added }]),
+    :wait_a_day,
+    :approve_oldest,
+    :crash,
+    :approve_oldest,
+    :approve_oldest,
+    :approve_oldest,
+    :propose_hops([Hop { from: 2, song: 0, to: 0 }]),
+    :move_station(:west),
+    :retire(2),
+    :approve_oldest,
+    :approve_oldest,
     :wait_a_day,
   ])
 }
