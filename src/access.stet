@@ -40,6 +40,14 @@ pub fn State.is_retired(self, part: Part) -> Bool {
 
 // The latest version of each part's category. It fails if any of them has been retired.
 pub fn State.versions_to_change(self, parts: [Part]) -> List<Int> {
+  claim if succeeds {
+    result.size == parts.size and every i, part in parts {
+      @categories.row(part.category_id) is some(category)
+        and category.ends is none
+        and category.version == result[i]
+    }
+  }
+
   parts.map(part => @category_to_change(part.category_id).version)
 }
 

@@ -31,6 +31,12 @@ pub fn what_was_shown_goes_on_air(
   }
 
   prove before.saved_proposal(number)?.parts == earlier.saved_proposal(number)?.parts
+  prove if before.saved_proposal(number) is some(proposal) {
+    every i, part in proposal.parts {
+      decisions.is_part_ready(earlier, part, proposal.projected_on[i])
+    }
+  }
+
   prove decisions.is_ready(earlier, number)
   proof_only(
     review.outcome is :projection(shown)

@@ -7,7 +7,10 @@ import ../share/rotation { Rotation }
 import ../share/words { Note }
 import ./proposals
 import ./publishing { Update }
-import ./state { Proposal, State }
+import ./state {
+  Proposal, State, adds_only_free_songs, free_songs_are_gained, gains_only_free_songs,
+  is_on_air_whole,
+}
 
 // All that a projection is drawn from. A director approves one of these, and not just a number, so
 // what goes on air is what they saw.
@@ -19,8 +22,11 @@ pub fn projected(number: Int, proposal: Proposal, starts: Date) -> Projected {
 
 // Whether a proposal is open, was projected on its categories as they are now, and still fits them.
 pub spec fn is_ready(db: State, number: Int) -> Bool {
-  db.saved_proposal(number) is some(proposal)
-    and proposal.status is :waiting | :returned
+  db.saved_proposal(number) is some(proposal) and is_current(db, proposal)
+}
+
+pub spec fn is_current(db: State, proposal: Proposal) -> Bool {
+  proposal.status is :waiting | :returned
     and every i, part in proposal.parts { is_part_ready(db, part, proposal.projected_on[i]) }
 }
 
@@ -28,8 +34,9 @@ pub spec fn is_part_ready(db: State, part: Part, version: Int) -> Bool {
   db.categories.row(part.category_id) is some(category)
     and category.ends is none
     and category.version == version
-    and db.rotation(part.category_id, version) is some(current)
-    and part.change.fits(current.songs)
+    and if db.rotation(part.category_id, version) is some(current) {
+      part.change.fits(current.songs)
+    }
 }
 
 // What a part makes of a version of its category.
@@ -67,10 +74,39 @@ export mutation approve(
       }
   }
 
+  // Each category gets its next version, and any waiver there is the one that was written for it.
+  claim if succeeds {
+    (old db).saved_proposal(seen.value.number) is some(proposal)
+      and is_on_air_whole(old db, db, seen.value.number, proposal)
+      and every i, part in proposal.parts {
+        db.versions.row((part.category_id, proposal.projected_on[i] + 1)) is some(added)
+          and (added.waiver is none or added.waiver == waivers.get(i)?.text)
+      }
+  }
+
+  // No other category gets one.
+  claim if succeeds {
+    (old db).saved_proposal(seen.value.number) is some(proposal) and every key: (Text, Int) {
+      identical(db.versions.row(key), (old db).versions.row(key))
+        or (db.versions.row(key) is some(added)
+          and added.cause == :proposal(seen.value.number)
+          and any part in proposal.parts {
+            part.category_id == key.0 and makes(old db, part, added.rotation)
+          })
+    }
+  }
+
+  // No song joins a category while another has it.
+  claim if succeeds {
+    adds_only_free_songs(old db, db) and gains_only_free_songs(old db, db)
+  }
+
   number = seen.value.number
   saved = db.proposal_for(tx, number, :approve)
   versions = db.versions_to_change(saved.parts)
   for i, part in saved.parts {
+    invariant every j in 0..i { saved.projected_on[j] == versions[j] }
+
     if saved.projected_on[i] != versions[i] {
       fail calls.invalid(
         "Another change to {db.category(part.category_id).name} was approved first. See a fresh projection before you approve this one."
@@ -84,16 +120,30 @@ export mutation approve(
     "The projection has changed since you saw it. Look at the new one, and then decide.",
   )
   moves = moves_in(saved.parts)
-  updates = List.filled_by(
-    saved.parts.size,
-    i => update_for(db, saved.parts[i], starts, waivers.get(i)?.text, moves),
-  )
-  publishing.publish(edit db, tx, updates, :proposal(number))
+  var updates = List<Update>()
+  for i, part in saved.parts {
+    invariant updates.size == i
+    invariant every j in 0..i {
+      is_update_for(db, updates[j], saved.parts[j], starts)
+        and updates[j].waiver == waivers.get(j)?.text
+    }
+
+    updates.push(update_for(db, part, starts, waivers.get(i)?.text, moves))
+  }
+
+  prove is_current(db, saved)
   db.put_proposal(number, Proposal { ..saved, status: :approved })
   db.record(tx, number, :approved)
+  publishing.publish(edit db, tx, updates, :proposal(number))
+  prove adds_only_free_songs(old db, db)
+  proof free_songs_are_gained(old db, db)
 }
 
 fn update_for(db: State, part: Part, starts: Date, waiver: Note?, moves: [SongMove]) -> Update {
+  claim if succeeds {
+    is_update_for(db, result, part, starts) and result.waiver == waiver
+  }
+
   proposals.check_fits(db, part)
   (id, category) = (part.category_id, db.category(part.category_id))
   current = db.version(id, category.version).rotation
@@ -104,6 +154,21 @@ fn update_for(db: State, part: Part, starts: Date, waiver: Note?, moves: [SongMo
     waiver,
     moves: moves.filter(move => move.from == id or move.to == id),
   }
+}
+
+spec fn is_update_for(db: State, update: Update, part: Part, starts: Date) -> Bool {
+  update.id == part.category_id
+    and db.categories.row(update.id) == update.category
+    and update.rotation.starts == starts
+    and makes(db, part, update.rotation)
+}
+
+// Whether a part fits its category's latest version, and turns that into this rotation.
+spec fn makes(db: State, part: Part, rotation: Rotation) -> Bool {
+  db.categories.row(part.category_id) is some(category)
+    and db.rotation(part.category_id, category.version) is some(current)
+    and part.change.fits(current.songs)
+    and part.change.applied_to(current, rotation.starts) == rotation
 }
 
 export mutation send_back(

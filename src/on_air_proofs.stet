@@ -24,6 +24,20 @@ spec fn is_step(before: State, after: State, id: Text) -> Bool {
     }
 }
 
+// Each of a proposal's categories was as it was projected, and has a new version from that
+// proposal. They all start on one day.
+pub spec fn is_on_air_whole(before: State, after: State, number: Int, was: Proposal) -> Bool {
+  opaque
+  every i, part in was.parts {
+    before.categories.row(part.category_id)?.version == was.projected_on[i]
+      and after.categories.row(part.category_id) is some(category)
+      and category.version != was.projected_on[i]
+      and after.versions.row((part.category_id, category.version)) is some(added)
+      and added.cause == :proposal(number)
+      and after.last_start == added.rotation.starts
+  }
+}
+
 // ## What's true of all the rows together
 
 pub spec fn State.is_valid(self) -> Bool {
@@ -131,7 +145,7 @@ proof fn adds_no_clash(before: State, after: State, id: Text, other_id: Text, da
 // ## A song's category
 
 // Each song in a new version was in the last one, or is in no other category.
-spec fn gains_only_free_songs(before: State, after: State) -> Bool {
+pub spec fn gains_only_free_songs(before: State, after: State) -> Bool {
   every id: Text {
     if after.categories.row(id) is some(category)
         and before.categories.row(id)?.version != category.version
@@ -141,6 +155,29 @@ spec fn gains_only_free_songs(before: State, after: State) -> Bool {
       }
     }
   }
+}
+
+// The same, by the rows that a change adds.
+pub spec fn adds_only_free_songs(before: State, after: State) -> Bool {
+  every key: (Text, Int) {
+    identical(after.versions.row(key), before.versions.row(key))
+      or (after.versions.row(key) is some(added) and every song in added.rotation.songs {
+        before.has_song(key.0, song) or after.is_free(song.key(), except_id: key.0)
+      })
+  }
+}
+
+pub proof fn free_songs_are_gained(before: State, after: State) {
+  require adds_only_free_songs(before, after)
+  require every id: Text {
+    if after.categories.row(id) is some(category)
+        and before.categories.row(id)?.version != category.version {
+      before.categories.row(id)?.ends is none
+        and before.versions.row((id, category.version)) is none
+    }
+  }
+
+  claim gains_only_free_songs(before, after)
 }
 
 spec fn State.has_song_on(self, day: Date, id: Text, key: Text) -> Bool {

@@ -85,10 +85,7 @@ export query one(user: User, db: State, now: Now, number: Int, through: Size? = 
   claim if succeeds and decisions.is_ready(db, number) {
     db.saved_proposal(number) is some(proposal)
       and result.outcome is :projection(shown)
-      and shown.size == proposal.parts.size
-      and every i, part in proposal.parts {
-        shows(db, shown[i], part, proposal.projected_on[i], result.projected.starts)
-      }
+      and shows_all(db, shown, proposal, result.projected.starts)
   }
 
   reader = planner(user.id, user.role)
@@ -125,6 +122,12 @@ export query one(user: User, db: State, now: Now, number: Int, through: Size? = 
     }),
     earlier_events,
     moves,
+  }
+}
+
+spec fn shows_all(db: State, shown: [Sides], proposal: Proposal, starts: Date) -> Bool {
+  shown.size == proposal.parts.size and every i, part in proposal.parts {
+    shows(db, shown[i], part, proposal.projected_on[i], starts)
   }
 }
 
@@ -228,6 +231,10 @@ fn summarize(
 // An approved change is shown as it was approved, and an open one on its categories as they are
 // now.
 fn outcome_of(db: State, proposal: Proposal, starts: Date) -> Outcome {
+  claim if succeeds and decisions.is_current(db, proposal) {
+    result is :projection(shown) and shows_all(db, shown, proposal, starts)
+  }
+
   if proposal.status is :withdrawn { return :withdrawn }
   if proposal.status is :approved {
     return :projection(List.filled_by(proposal.parts.size, i => {
@@ -240,7 +247,14 @@ fn outcome_of(db: State, proposal: Proposal, starts: Date) -> Outcome {
   }
 
   var shown = List<Sides>()
-  for part in proposal.parts {
+  for done, part in proposal.parts {
+    invariant shown.size == done
+    invariant if decisions.is_current(db, proposal) {
+      every i in 0..done {
+        shows(db, shown[i], proposal.parts[i], proposal.projected_on[i], starts)
+      }
+    }
+
     category = db.category(part.category_id)
     before = db.version(part.category_id, category.version).rotation
     if part.problem(category.name, before.songs) is some(problem) { return :unfit(problem) }

@@ -109,6 +109,8 @@ fn songs_are_distinct(before: State, after: State) -> Bool {
 // An earlier release let a song into two categories, so only those that join one are tested.
 // Finding the holders reads every category's songs, so it's done once, if at all.
 fn songs_are_unshared(before: State, after: State) -> Bool {
+  claim if adds_only_free_songs(before, after) { result }
+
   none_joins = after.versions.all_changes(before.versions, ((id, _), _, added) => {
     order = added?.rotation.songs else return true
     before.new_to(id, order).is_empty()
@@ -172,15 +174,21 @@ fn approvals_are_fresh(before: State, after: State) -> Bool {
   after.proposals.all_changes(before.proposals, (number, old_proposal, proposal) => {
     if proposal?.status != some(:approved) { return true }
     was = old_proposal else return false
-    every i, part in was.parts {
-      before.categories.get(part.category_id)?.version == was.projected_on[i]
-        and after.categories.get(part.category_id) is some(category)
-        and category.version != was.projected_on[i]
-        and after.versions.get((part.category_id, category.version)) is some(added)
-        and added.cause == :proposal(number)
-        and after.last_start == added.rotation.starts
-    }
+    went_on_air(before, after, number, was)
   })
+}
+
+fn went_on_air(before: State, after: State, number: Int, was: Proposal) -> Bool {
+  claim result == is_on_air_whole(before, after, number, was)
+
+  every i, part in was.parts {
+    before.categories.get(part.category_id)?.version == was.projected_on[i]
+      and after.categories.get(part.category_id) is some(category)
+      and category.version != was.projected_on[i]
+      and after.versions.get((part.category_id, category.version)) is some(added)
+      and added.cause == :proposal(number)
+      and after.last_start == added.rotation.starts
+  }
 }
 
 fn songs_change_as_approved(before: State, after: State) -> Bool {

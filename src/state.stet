@@ -146,7 +146,7 @@ pub fn State.holder_of(self, slots: Slots, except_id: Str) -> Category? {
   none
 }
 
-spec fn State.are_free(self, slots: Slots, except_id: Str) -> Bool {
+pub spec fn State.are_free(self, slots: Slots, except_id: Str) -> Bool {
   every id: Text {
     if id != except_id and @categories.row(id) is some(other) and other.ends is none {
       @versions.row((id, other.version)) is some(latest)
@@ -186,15 +186,24 @@ spec fn State.holds(self, id: Text, key: Text) -> Bool {
     and songs.has_key(latest.songs, key)
 }
 
-spec fn State.is_free(self, key: Text, except_id: Str) -> Bool {
+pub spec fn State.is_free(self, key: Text, except_id: Str) -> Bool {
   every id: Text { id == except_id or not @holds(id, key) }
 }
 
 // The songs in an order that a category doesn't have yet.
 pub fn State.new_to(self, id: Str, order: [Song]) -> List<Song> {
+  claim every song in order { @has_song(id, song) or result.has(song) }
+  claim every song in result { order.has(song) and not @has_song(id, song) }
+
   category = @categories.get(id) else return order
   current = @version(id, category.version).rotation.songs
   order.filter(song => not current.has(song))
+}
+
+pub spec fn State.has_song(self, id: Text, song: Song) -> Bool {
+  @categories.row(id) is some(category)
+    and @rotation(id, category.version) is some(latest)
+    and latest.songs.has(song)
 }
 
 pub const database = saved_state.Database<State>.new()
