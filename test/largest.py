@@ -3,7 +3,7 @@
 
 That's 500 songs with the longest names in all 288 slots, and a change that replaces every one.
 Then a scheduler sends more such changes than one reply could hold, and another category takes
-every song that those add.
+every song that those add. Last, one proposal moves 492 songs round twelve full categories.
 """
 import json
 import os
@@ -82,6 +82,7 @@ def check():
     assert [entry["song"] for entry in entries] == songs(500)[:288]
     flood(director, scheduler, category)
     take_the_added_songs(director, category)
+    hold_the_largest_meeting(director, scheduler)
 
 
 def flood(director, scheduler, category):
@@ -114,6 +115,56 @@ def take_the_added_songs(director, category):
     taken = [{"song": song, "holder": label["name"]} for song in songs(0)]
     summaries = director.call("reviews/open")["summaries"]
     assert [summary["taken"] for summary in summaries] == [taken] * 5
+
+
+def hold_the_largest_meeting(director, scheduler):
+    orders = [songs(1000 + 500 * n) for n in range(12)]
+    names = [f"{n:02}" + "𝄞" * 38 for n in range(12)]
+    ids = [
+        director.call(
+            "setup/add",
+            label={"name": names[n], "color": "blue"},
+            slots={"hours": list(range(2, 24)), "minutes": [5 * n]},
+            order=orders[n],
+        )
+        for n in range(12)
+    ]
+
+    def propose(counts):
+        # Each category passes its first songs on to the next.
+        passed = [order[:count] for order, count in zip(orders, counts)]
+        parts = [
+            {"category_id": ids[n], "change": {"adds": passed[n - 1], "drops": passed[n]}}
+            for n in range(12)
+        ]
+        seen = {"versions": [1] * 12, "revision": 0}
+        return scheduler.call("proposals/send", seen=seen, parts=parts, reason="𝄞" * 2000)
+
+    # A list counts each of these twelve times.
+    small = [propose([1] * 12) for _ in range(9)]
+    batch = director.call("reviews/open", category_id=ids[0])
+    assert [summary["number"] for summary in batch["summaries"]] == small[:8]
+    assert batch["left_out"] == 1
+
+    try:
+        propose([42] * 12)
+    except SystemExit as refusal:
+        assert "up to 1,000 additions and drops" in str(refusal), refusal
+    else:
+        raise SystemExit("1,008 additions and drops were accepted")
+
+    # Each category is full, so it can only take as many as it passes on.
+    number = propose([41] * 12)
+    review = director.call("reviews/one", number=number)
+    director.call("decisions/approve", seen=review["projected"], waivers=[{"text": "𝄞" * 2000}] * 12)
+    for n in range(12):
+        order = scheduler.call("categories/one", id=ids[n])["rotation"]["songs"]
+        assert order == orders[n - 1][:41] + orders[n][41:]
+        latest = scheduler.call("history/of_category", id=ids[n])[0]
+        assert latest["came_from"] == [{"name": names[n - 1], "songs": orders[n - 1][:41]}]
+
+    director.call("decisions/refresh", number=small[0])
+    assert "unfit" in str(director.call("reviews/one", number=small[0])["outcome"])
 
 
 settings = {"ADMIN_EMAIL": "di@example.com", "ADMIN_PASSWORD": PASSWORD, "SMTP": "log"}
