@@ -176,6 +176,32 @@ test "unsent work is kept for all its categories, and can then be sent" {
   })
 }
 
+test "the category that it began with can be left out, and stays out after a reload" {
+  play(() => {
+    studio = open_studio()
+    tab = studio.sam.open_tab("/changes/{studio.propose(meeting)}/revise")
+    tab.click("Leave out New")
+    tab.reload()
+    expect lines_on(tab).size == 3
+    expect tab.texts(css(".taken-songs strong")) == ["“N1” by The Band is in New."]
+    send(tab)
+    expect studio.review(1).summary.labels.values().map(it => it.name)
+      == ["Current", "Power", "Recurrent"]
+    tab.click("Revise")
+    expect lines_on(tab).size == 3 and not tab.is_visible("Discard")
+  })
+}
+
+test "a screen for revising follows a revision from elsewhere that has other categories" {
+  play(() => {
+    studio = open_studio()
+    tab = studio.sam.open_tab("/changes/{studio.propose(meeting)}/revise")
+    studio.revise(1, exchange)
+    wait(15s)
+    expect lines_on(tab).size == 2 and items_on(tab) == exchanged
+  })
+}
+
 test "a scheduler is stopped once if one of its categories changes, but not if another does" {
   (name, swap, is_stopped) = each(("Current", "+X -C2", true), ("New", "+X -N1", false))
   play(() => {

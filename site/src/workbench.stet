@@ -18,7 +18,7 @@ import ./category_lines { CategoryLine, CategoryLines, Standing }
 import ./change_editor { ChangeEditor }
 import ./comparison { CategoryComparison }
 import ./findings { Findings }
-import ./sketch { with_change }
+import ./sketch { change_in, with_change }
 import ./tags { CategoryTag }
 import ./taken_songs { TakenSongs, holders_among }
 
@@ -59,7 +59,11 @@ fn problems_of(begun: [Part], trials: [Trial]) -> List<Text> {
   problems
 }
 
-data Sketch { parts: List<Part>, reason: Text }
+// A draft is stored by its fields' names. `change` is to the category that the screen began with,
+// as it was when a proposal had only one, so unsent work from then still comes back.
+data Sketch { change: Change, is_left_out: Bool = false, others: List<Part>, reason: Text }
+
+const set_whole = "a part is only ever set whole"
 
 // `listed` has every category. `revision` is the one that's being revised, or 0.
 pub view Workbench(
@@ -72,9 +76,19 @@ pub view Workbench(
   on.send: (Seen<Basis>, Parts, Note),
 ) {
   // allow(unchecked-edit): a revision is refused if the proposal has changed since it was seen.
-  var draft = Draft.of(Sketch { parts: first_parts, reason: first_reason })
+  var draft = Draft.of(Sketch {
+    change: first_parts[0].change,
+    others: first_parts[1..],
+    reason: first_reason,
+  })
+
   var chosen_id = ""
-  live parts = @draft.parts.value() else panic("they're only ever set whole")
+  live home_id = first_parts[0].category_id
+  live home = Part { category_id: @home_id, change: @draft.change.value() else panic(set_whole) }
+  live others =
+    (@draft.others.value() else panic(set_whole)).filter(part => part.category_id != @home_id)
+  live is_left_out = @draft.is_left_out.value() == true and not @others.is_empty()
+  live parts = if @is_left_out { @others } else { [@home] + @others }
   live trials = @parts.map(part => trial_of(part, listed, starts))
   live chosen = @trials.first_where(it => it.id == @chosen_id) else @trials[0]
   live holders = holders_among(listed)
@@ -86,8 +100,14 @@ pub view Workbench(
   live decision =
     calls.deciding_on(Basis { versions: @changed.map(it => it.category.version), revision })
 
+  fn update(edited: [Part]) {
+    @draft.change.set(change_in(edited, @home_id))
+    @draft.is_left_out.set(not edited.any(part => part.category_id == @home_id))
+    @draft.others.set(edited.filter(part => part.category_id != @home_id))
+  }
+
   fn bring_in(id: Str) {
-    @draft.parts.set(with_change(@parts, id, Change {}))
+    update(with_change(@parts, id, Change {}))
     @chosen_id = id
   }
 
@@ -97,10 +117,7 @@ pub view Workbench(
     await on.send((@decision.seen, sent, reason))
   }
 
-  <Lines
-    trials={@trials}
-    on.leave_out={@draft.parts.set(@parts.filter(part => part.category_id != value))}
-  />
+  <Lines trials={@trials} on.leave_out={update(@parts.filter(part => part.category_id != value))}/>
   <div class="row categories">
     if @trials.size > 1 {
       <tabs.Tabs
@@ -128,7 +145,7 @@ pub view Workbench(
       category={@chosen.category}
       listed={listed}
       parts={@parts}
-      on.update={@draft.parts.set(value)}
+      on.update={update(value)}
     />
   </Panel>
   for problem in @problems { <p class="alert danger" role="status">{problem}</p> }
@@ -136,7 +153,7 @@ pub view Workbench(
   <form
     class={if may_send { "action-bar in-place" }}
     edits={edit @draft}
-    key={1}
+    key={@home_id}
     on.submit={
       await send(form)
       form.reset()
