@@ -46,7 +46,7 @@ data Reused { pick: Pick }
 // A song goes from one category to another. If it's only added, it may be in two.
 type Way = moved | only_added | only_dropped
 data Hop { from: Pick, song: Pick, to: Pick, way: Way = :moved }
-type Hops = List<Hop> where 1 <= it.size <= 4
+type Hops = List<Hop> where it.size <= 4
 
 type Step =
   | wait_a_day
