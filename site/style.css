@@ -22,6 +22,7 @@
 .row > :is(h2, h3) { align-self: center; margin: 0 }
 main > section.card { margin-top: 1rem }
 .comparison { grid-template-columns: minmax(0, 1fr) }
+.comparison:not([aria-label]) { margin-top: 1rem; padding-top: 0; border-top: 0 }
 .category-heading { font-size: 1.4rem }
 .card > h2 { margin-bottom: 0 }
 
