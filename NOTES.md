@@ -51,6 +51,7 @@ None.
 - A proposal that adds the same song to two categories can't be sent.
 - A revision may bring categories in or leave them out. Leaving one out removes only its own
   additions and drops, so a song that was moving to it is then just dropped.
+- A category that's brought in, but left unchanged, isn't sent with the proposal.
 - A new category can't have another's song. A proposal can be sent even if another category would
   still have a song that it adds, once all of it was made. But it can't be approved, even with a
   waiver, until the song is free. The refusal names the song and its category, and so do the screens
@@ -68,6 +69,7 @@ None.
 - A waiver, reason, note, comment, name, title or artist needs at least one character that shows.
 - If one category's part no longer fits, because its drop has gone or its addition is there already,
   or if that category is retired, none of the proposal can be approved until it's revised.
+- A review shows no sizes or charts while it needs a fresh projection or no longer fits, and says why.
 - One request redraws the projections of all a proposal's categories. A change to some other
   category needs none.
 - A projection that was drawn before midnight can't be approved after it.

@@ -1,6 +1,6 @@
 # Rotation Desk
 
-A playlist planner for a music station. Each category plays its songs in a repeating order through fixed hourly slots, so one more song can put all the others on at the same time every day. Schedulers try out additions and drops on a two-week chart, which flags repeats and suggests sizes that avoid them. The program director approves each change or returns it. Presenters can read the charts and each day's log, which downloads as a spreadsheet.
+A playlist planner for a music station. Each category plays its songs in a repeating order through fixed hourly slots, so one more song can put all the others on at the same time every day. Schedulers try out additions, drops and moves between categories on a two-week chart, which flags repeats and suggests sizes that avoid them. One proposal can change up to 12 categories, and the program director approves all of it or returns it. Presenters can read the charts and each day's log, which downloads as a spreadsheet.
 
     ADMIN_EMAIL=you@example.com ADMIN_PASSWORD=… stet run --watch
 
@@ -11,11 +11,12 @@ NOTES.md has the rules, who may do what, and the open questions.
 ## What's proved
 For every change that the server can save (src/rules.stet), which is also checked as each is saved:
 - A rotation that repeats daily is saved only with a waiver that isn't blank, from the account of the director who saves it. What counts as blank is only tested.
-- A proposal is approved only if its projection was already drawn from the category's latest version.
-- Once a category is set up, its songs change only by an approved proposal that fits, applied as it was written.
+- A proposal is approved only if its projection was already drawn from the latest version of each of its categories.
+- The change that approves a proposal gives every one of its categories a new version, and they all start on the same day.
+- Once a category is set up, its songs change only by its own part of an approved proposal, which fits and is applied as it was written.
 - Only a director approves or returns a proposal, and never approves their own. Only its author rewrites or withdraws it, and one that's approved or withdrawn stays so.
 - No change puts a song in a category twice. The rows that an earlier release saved are checked only for exact copies.
-- No change adds a song to a category while another has it. A category that's been retired doesn't count.
+- No change adds a song to a category if another has it once the whole change is made. A category that's been retired doesn't count.
 - Nobody gets a name that another account has, or has given up, unless it's the one that they have already. A name that's given up is remembered until its account's name is removed altogether.
 - A change starts after today. Earlier versions and a proposal's history are never edited or removed.
 
@@ -26,8 +27,9 @@ For what the station plays, after any number of approvals, new slots and retirem
 - Once a day has begun, nothing that's saved changes which songs it has, or when. A new time zone doesn't open it again, unless the station has never had a category.
 
 For what people are sent:
-- If an approval names the projection that someone was sent, then whatever was saved in between, either it's refused or that very rotation goes on air, on the day that it showed (src/approval_proofs.stet).
-- What a presenter can read, refusals included, is the same whatever the proposals and their histories hold (src/privacy_proofs.stet). That covers the queries listed there, so add each new one.
+- If an approval names the projection that someone was sent, then whatever was saved in between, either it's refused or each category goes on air with the very rotation that was sent for it, on the one day that it showed (src/approval_proofs.stet).
+- An approval saves a category's waiver only from that category's own place among those that the director sent (src/decisions.stet). That the page puts each in its place is only tested.
+- What a presenter can read, refusals included, is the same whatever the proposals and their histories hold (src/privacy_proofs.stet). That covers the queries listed there, so add each new one. An approval copies a category's moves into its history, and that it copies no others is only tested.
 
 For the arithmetic, which the server and the page share (share/):
 - A day's plays have exactly one song for each of a category's slots, in its order, and none is skipped at midnight.
@@ -39,7 +41,7 @@ For the arithmetic, which the server and the page share (share/):
 ### Where the proofs stop
 - Those about the log and about approvals start from an empty store, and follow each change. Rows that were edited in some other way aren't checked against them.
 - They take the station's date as given. A clock that's set back past midnight can reopen a day. If it's three weeks fast when a director saves a change or the station's settings, every later change waits for that date, and nobody can undo that.
-- They take the store's word for what it keeps, and sign-in's for who is calling.
+- They take the store's word for what it keeps, including that a change is saved whole or not at all, and sign-in's for who is calling.
 - They end at what a query returns. No server can tell whether a director looked at a projection.
 
 ## Limits
@@ -50,12 +52,15 @@ For the arithmetic, which the server and the page share (share/):
 - Punctuation and accents count in a title, so "Don't" and "Don’t" are two songs, and can be in two categories.
 - A director can replace a category's songs alone, by retiring it and setting up another. Daily repeats still need a waiver, but nobody else is asked.
 - A change can't be booked for later than the next midnight, and weekends can't have slots of their own.
-- A presenter sees each approved change in a category's history, but not its number.
+- A presenter sees each approved change in a category's history, with its moves, but not its number or its reason.
 
 ## What's only tested
 - That a valid request is accepted, and goes on air at the next midnight. src/whole_station.tests takes generated steps on the server and on a plain model, and compares every day's log.
 - Finding today's date in the station's zone, and which titles count as the same song, or which names as the same name.
 - That only a withdrawn invitation frees its names, and that a director who's added at a start gets in.
+- Which additions and drops are shown as moves, which songs the screens say hold a proposal up, and which category a refusal names.
+- That a proposal can't be sent if it adds a song to two categories, or revised once all its categories are retired.
+- That proposals from before they could have several categories are read as they were saved.
 - How many days running a near repeat lasts, which is compared with playing out the two weeks, and that there's always some size to suggest.
 - That a presenter learns nothing of a proposal in other ways, such as from a refused write or a later id, and that visitors see nothing. Neither looks at how long a reply takes.
 - That each line of a proposal's history names the right step, and that the spreadsheet has the log's rows.
@@ -65,13 +70,13 @@ For the arithmetic, which the server and the page share (share/):
 That only a director sets someone else's name, and that no other new text is blank, are checked as each change is saved, and aren't proved.
 
 ## The code
-- share/ has the arithmetic. Start with rotation.stet, repeats.stet and change.stet.
+- share/ has the arithmetic. Start with rotation.stet, repeats.stet and change.stet. parts.stet puts several categories' changes into one proposal.
 - src/ is the server. state.stet has the data, rules.stet what every change keeps to, access.stet who may do what, naming.stet whose a name is, and on_air.stet which version plays on a day. Most of the other files export what the page calls.
 - The files that end in _proofs.stet, and src/succession.stet, are only for the prover.
 - site/src/ is the page, with a file for each screen.
-- The .tests files are the tests. `stet test --scripts` also opens the built server in Chromium, and takes the largest category and a flood of proposals through it, which needs Python 3.
+- The .tests files are the tests. `stet test --scripts` also opens the built server in Chromium, and takes the largest category, the largest meeting and a flood of proposals through it, which needs Python 3. src/meeting_layout.tests needs Chromium too.
 
-The page uses Stet's look, data tables, combobox, dialogs, menus, toasts and tooltips. It leaves out extra/sortable, since schedulers add and drop songs but don't reorder them, and extra/diff_view, since a change is two short lists. The two-week chart and the grid of slots are drawings and not rows of records, so they don't use extra/data_table or its grid.
+The page uses Stet's look, data tables, combobox, dialogs, menus, tabs, toasts and tooltips. It leaves out extra/sortable, since schedulers add, drop and move songs but don't choose their places in the order, and extra/diff_view, since a change is a short list. The two-week chart and the grid of slots are drawings and not rows of records, so they don't use extra/data_table or its grid. Nor do the lines that sum up a proposal's categories, which need no sorting or paging, and would each become a tall card on a phone.
 
 ## Putting it online
 Stet's pages are experimental, and `stet doc KNOWN.pages` lists their known bugs.
@@ -79,6 +84,6 @@ Stet's pages are experimental, and `stet doc KNOWN.pages` lists their known bugs
 For a hosting service, run `stet release --verify --target x86_64-linux-gnu` and then `stet deploy docker`, which adds a Dockerfile and out/backup. Ship everything in out/, and give it these settings. `stet doc DEPLOY BACKUPS` has the rest.
 - HOST=0.0.0.0 serves other machines, and PORT is 8080 by default. HOSTS lists the names that people call it by, separated by commas, such as notes.example.com or a router's nas.lan or nas.fritz.box. The server refuses any other, apart from an address or a local name such as localhost.
 - STET_BEHIND_PROXY=https says that a proxy in front of it handles TLS. With no proxy, as on a local network, set it to `none`. Passwords and cookies then travel unencrypted.
-- DATA is the folder that it saves in, which has to be on a disk that lasts. After the first start, set DATA_THERE=1, so that it won't start empty if that disk is missing. Back it up with `out/backup --from FOLDER --to NEW_FOLDER`, and never with cp.
+- DATA is the folder that it saves in, which has to be on a disk that lasts. After the first start, set DATA_THERE=1, so that it won't start empty if that disk is missing. Back it up with `out/backup --from FOLDER --to NEW_FOLDER`, and never with cp. Take a backup before upgrading from a release whose proposals had one category, since that release can't read this one's data.
 - ADMIN_EMAIL and ADMIN_PASSWORD add a program director. Use an address that's yours, since its mail can reset the password. If no director can sign in, a new address adds another.
 - SMTP is the mail relay's HOST:PORT, and SMTP_LOGIN is user:password@HOST if it needs a login. MAIL_FROM is the sender's address, and SITE_URL is where a mail's links lead. Nobody can be invited without them, unless SMTP=log, which prints each mail instead.
