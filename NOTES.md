@@ -20,6 +20,8 @@ None.
 11. A size that's called clear, or is suggested, has no daily repeat and no near repeat of any kind.
 12. A proposal goes on air in all its categories at the same midnight, or in none, even if the server
     stops partway. It's approved or returned whole.
+13. Only a director can bring a retired category back. It comes back with just the songs and slots
+    that it had, and skips no song in its order.
 
 | | Presenter | Scheduler | Director |
 |-|-|-|-|
@@ -27,13 +29,13 @@ None.
 | See proposals, and comment on them | | yes | yes |
 | Propose a change, and revise their own | | yes | |
 | Approve a proposal or return it | | | yes |
-| Set up, rename and retire categories, and change their slots | | | yes |
+| Set up, rename, retire and bring back categories, and change their slots | | | yes |
 | Name the station, set its time zone, invite people and give roles | | | yes |
 
 ## Other rules that a user would notice
 - A daily repeat is a song that plays in the same hour on all fourteen days. Whatever leaves one
-  needs a waiver of its own, including a new category, new slots, and a change to a category that
-  had it already.
+  needs a waiver of its own, including a new category, new slots, a change to a category that had it
+  already, and bringing such a category back, even on the day that it was retired.
 - Only the two weeks after a change are judged. The days before it don't count toward a repeat.
 - A change starts at the station's next midnight, and can't be booked for a later date.
 - A category has the same slots every day, and every day has 24 hours, even when the clocks change.
@@ -68,14 +70,23 @@ None.
 - A proposal needs a reason, and returning one needs a note.
 - A waiver, reason, note, comment, name, title or artist needs at least one character that shows.
 - If one category's part no longer fits, because its drop has gone or its addition is there already,
-  or if that category is retired, none of the proposal can be approved until it's revised.
+  none of the proposal can be approved until it's revised. Nor can it while one of them is retired.
 - A review shows no sizes or charts while it needs a fresh projection or no longer fits, and says why.
 - One request redraws the projections of all a proposal's categories. A change to some other
   category needs none.
 - A projection that was drawn before midnight can't be approved after it.
-- New slots count as a change to the category, so its waiting proposals need a fresh projection.
-- A retired category plays until midnight, and can't come back. An open proposal whose categories
-  are all retired can only be returned or withdrawn.
+- New slots count as a change to the category, and so does coming back, so its waiting proposals
+  need a fresh projection. They keep their numbers.
+- A retired category plays until midnight. An open proposal can only be returned or withdrawn while
+  all its categories are retired.
+- A category can be retired and brought back any number of times. It plays from the next midnight,
+  with its name, its color and any change that was approved but hadn't started. It opens with the
+  song that was due when it stopped, and the logs of the days between stay without it.
+- The director is first told the day that it comes back and its first song, and has to confirm again
+  if midnight passes, or the category changes, in between. Its history says who brought it back, and
+  from which day.
+- It can't come back while another category that isn't retired has its name, one of its slots or one
+  of its songs, even a song that an earlier release let them share. The refusal names that category.
 - If a new time zone sets the date back, a change still never starts before an earlier one, or on a
   day that had begun in the old zone. Until the first category is set up, only the new zone counts.
 - People's names are compared as categories' are. People may go back to their own earlier names. A
