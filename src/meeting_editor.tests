@@ -129,6 +129,22 @@ test "an addition becomes a move once a revision brings in the song's drop" {
   })
 }
 
+test "the list of changes has a heading of its own once there are several categories" {
+  play(() => {
+    (tab, outline) = (begin(open_studio(), "Power"), css(".sides h2, .change-list li"))
+    add_song(tab, "Fresh")
+    expect tab.texts(outline) == ["Drop or move songs", "Add songs", "Add Fresh The Band"]
+    move(tab, "P4", to: "Current")
+    expect tab.texts(outline) == [
+      "Drop or move songs",
+      "Add songs to Power",
+      "The whole change",
+      "Move P4 The Band from Power to Current",
+      "Add Fresh The Band to Power",
+    ]
+  })
+}
+
 test "leaving a retired category out turns a move to it into a drop" {
   play(() => {
     studio = open_studio()

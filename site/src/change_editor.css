@@ -1,5 +1,6 @@
 .card { align-content: start }
 h2 { overflow-wrap: anywhere }
+.whole-change { padding-top: 1rem; border-top: 1px solid var(--border) }
 input[type=search] { width: 11rem }
 .choices { display: grid; align-content: start; max-height: 12.6rem; overflow-y: auto; margin-inline: -.5rem }
 .choice { display: flex; align-items: center; border-radius: 6px }

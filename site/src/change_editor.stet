@@ -69,6 +69,8 @@ pub view ChangeEditor(
         <p class="muted">
           "A new song takes the place of a dropped one. Any others join the end of the order."
         </p>
+      } else if parts.size > 1 {
+        <h2 class="whole-change">"The whole change"</h2>
       }
       <ChangeList parts={parts} labels={@labels}>
         view button(one) {
