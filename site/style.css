@@ -26,16 +26,13 @@ main > section.card { margin-top: 1rem }
 .category-heading { font-size: 1.4rem }
 .card > h2 { margin-bottom: 0 }
 
-/* A screen's main form, which stays in view below a long projection. */
-.action-bar { position: sticky; bottom: 1rem; z-index: 2; max-width: none; display: flex; flex-flow: row wrap; gap: .6rem; align-items: start; padding: .75rem; border: 1px solid var(--border); border-radius: var(--radius); background: var(--card); box-shadow: 0 6px 28px rgb(20 15 50 / .18) }
-/* A proposal's bar keeps its own place, so that it never covers a chart. */
-.action-bar.in-place { position: static; box-shadow: none }
+/* A screen's main form, which keeps its own place, so that it never covers a chart. */
+.action-bar { max-width: none; display: flex; flex-flow: row wrap; gap: .6rem; align-items: start; padding: .75rem; border: 1px solid var(--border); border-radius: var(--radius); background: var(--card) }
 .action-bar label { overflow-wrap: anywhere }
 .action-bar label:not(:first-of-type) { margin-top: .75rem }
 .action-bar > div { flex: 1 1 16rem }
 .action-bar p.muted { margin: .45rem .25rem }
 .action-bar textarea { min-height: 0; max-height: 8rem }
-@media (max-width: 48rem), print { .action-bar { position: static; box-shadow: none } }
 
 .spread { justify-content: space-between }
 

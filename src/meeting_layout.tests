@@ -41,6 +41,24 @@ test "at 1280 by 800, the bar of buttons is above all the charts or below them" 
   })
 }
 
+test "on New category and Settings, the bar of buttons is between the slots and the charts" {
+  set_time_limit(2m)
+  play(() => {
+    studio = open_studio()
+    adding = studio.di.open_tab("/new-category")
+    adding.type("Songs, in order", "Wren - One\nOkoro - Two\nWren - Three")
+    for tab in [adding, studio.di.open_tab("/categories/{studio.ids["Power"]}/settings")] {
+      tab.click("The slot at :15")
+      for height in [500, 800, 1100] {
+        tab.resize(1280, height)
+        (slots, bar) = (tab.bounding_box(css(".day-grid")), tab.bounding_box(css(".action-bar")))
+        expect slots.y + slots.height <= bar.y
+        expect bar.y + bar.height <= tab.bounding_boxes(css(".chart"))[0].y
+      }
+    }
+  })
+}
+
 test "twelve categories with the longest names fit a phone" {
   set_time_limit(2m)
   play(() => {

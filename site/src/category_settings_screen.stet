@@ -120,7 +120,6 @@ view SlotsForm(category: Category, others: List<Category>, starts: Date) {
     <h2>"Slots"</h2>
     <SlotPicker others={others} ticks={@ticks} on.update={@draft.ticks.set(value)}/>
   </section>
-  if @moved is some(after) { <Comparison before={category.rotation} after={after}/> }
   <form
     class.action-bar={@moved is not none}
     edits={edit @draft}
@@ -142,4 +141,5 @@ view SlotsForm(category: Category, others: List<Category>, starts: Date) {
       <button class="primary">"Change the slots"</button>
     }
   </form>
+  if @moved is some(after) { <Comparison before={category.rotation} after={after}/> }
 }

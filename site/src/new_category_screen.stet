@@ -107,7 +107,6 @@ view NewCategoryForm(others: List<Category>, starts: Date) {
   </section>
   if @rotation is some(planned) {
     <Findings slots={planned.slots} size={planned.songs.size}/>
-    <Outlook projection={Projection(planned, starts)}/>
   }
   <form
     class="action-bar"
@@ -130,4 +129,5 @@ view NewCategoryForm(others: List<Category>, starts: Date) {
     </div>
     <button class="primary">"Set it up"</button>
   </form>
+  if @rotation is some(planned) { <Outlook projection={Projection(planned, starts)}/> }
 }

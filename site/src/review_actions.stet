@@ -39,7 +39,7 @@ pub view DecisionBar(review: Review) {
 
   if review.moves.has(:send_back) {
     // allow(unchecked-edit): the waivers start blank, and replace nothing.
-    <form id="decision" class="action-bar in-place" on.submit={await approve(form)}>
+    <form id="decision" class="action-bar" on.submit={await approve(form)}>
       <div>
         if @repeating > 0 and review.outcome is :projection(shown) {
           <WaiverFields shown={shown} labels={review.summary.labels}/>

@@ -151,7 +151,7 @@ pub view Workbench(
   for problem in @problems { <p class="alert danger" role="status">{problem}</p> }
   if @problems.is_empty() { <TakenSongs taken={@holders.holding_up(@begun)}/> }
   <form
-    class={if may_send { "action-bar in-place" }}
+    class.action-bar={may_send}
     edits={edit @draft}
     key={@home_id}
     on.submit={
