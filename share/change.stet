@@ -192,3 +192,25 @@ pub fn with_slots(rotation: Rotation, slots: Slots, starts: Date) -> Rotation {
 
   Rotation { slots, songs: rotation.songs, starts, first: rotation.position_at(starts, 0) }
 }
+
+// The same songs go on in the same slots, from the one that was due on the day that they `stopped`.
+pub fn resumed(rotation: Rotation, stopped: Date, starts: Date) -> Rotation {
+  claim result.starts == starts and resumes(rotation, stopped, result)
+
+  // If it missed no day, every slot has the song that it would have had.
+  claim if stopped == starts {
+    every day: Date {
+      every slot: Size {
+        result.position_at(day, slot) == rotation.position_at(day, slot)
+      }
+    }
+  }
+
+  Rotation { ..rotation, starts, first: rotation.position_at(stopped, 0) }
+}
+
+pub spec fn resumes(previous: Rotation, stopped: Date, next: Rotation) -> Bool {
+  next.songs == previous.songs
+    and next.slots == previous.slots
+    and next.position_at(next.starts, 0) == previous.position_at(stopped, 0)
+}

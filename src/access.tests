@@ -3,13 +3,14 @@ import server/access_test { Customer }
 import server/scenarios { Reply, TestClient, anonymous }
 import server/two_worlds
 import ../share/parts { part }
+import ../share/rotation { march }
 import ../share/slots { Minutes, Slots }
 import ./account { joined, signed_in }
 import ./decisions { approval }
 import ./main { play }
 import ./people { invited }
 import ./proposals { Basis, Desk, open_desk }
-import ./setup { add_category }
+import ./setup { Comeback, add_category }
 
 // This fails if a user can see or change what's another's, or use what isn't for their role. It
 // finds each export by itself. What the station is meant to share is listed here.
@@ -135,6 +136,11 @@ fn set_up_users(name: Str) -> Customer {
   admin.send(
     Server.setup.move_slots(power, Seen.of(2), Slots { hours: [6, 7, 8, 9, 10], minutes }, none)
   )
+
+  old = add_category(admin, name: "Old {name}", letters: "KLMNO", minutes: [55])
+  admin.send(Server.setup.retire(old, Seen.of(1)))
+  admin.send(Server.setup.bring_back(old, Seen.of(Comeback { version: 1, starts: march(2) }), none))
+  admin.send(Server.setup.retire(old, Seen.of(2)))
 
   Customer {
     people: [copy scheduler],

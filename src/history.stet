@@ -10,7 +10,7 @@ import ./state { Planner, State, planner_if_any }
 
 // Only a planner is told a proposal's number, since the gaps would count those that weren't
 // approved.
-pub type Cause = set_up | new_slots | proposal(Int?)
+pub type Cause = set_up | new_slots | proposal(Int?) | brought_back
 
 // The songs that came from the other category that's called `name`, or went to it.
 pub data Moved { name: Text, songs: List<Song> }
@@ -53,6 +53,7 @@ fn entry(db: State, reader: Planner?, id: Str, number: Int) -> Entry {
       :set_up => :set_up
       :new_slots => :new_slots
       :proposal(approved) => :proposal(reader.map(_ => approved))
+      :brought_back(_) => :brought_back
     },
     change: Change { adds: without(songs, earlier), drops: without(earlier, songs) },
     came_from: by_category(db, saved.moves.filter(move => move.to == id), move => move.from),

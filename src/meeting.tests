@@ -74,7 +74,7 @@ fn Studio.parts(self, plan: Plan) -> List<Part> {
   })
 }
 
-fn Studio.category(self, name: Str) -> categories.Category {
+pub fn Studio.category(self, name: Str) -> categories.Category {
   @sam.send(Server.categories.one(@ids[name]))
 }
 
@@ -124,7 +124,7 @@ pub fn Studio.first_plays(self, titles: Str) -> Text {
     .join(" ")
 }
 
-fn Studio.waivers_in_history(self, name: Str) -> List<Text> {
+pub fn Studio.waivers_in_history(self, name: Str) -> List<Text> {
   @sam.send(Server.history.of_category(@ids[name])).filter_map(entry => entry.waiver)
 }
 

@@ -240,8 +240,8 @@ pub proof fn order_carries_on(db: State, id: Text, today: Date, tomorrow: Date, 
 
   category = db.categories.row(id) else return
   keeps_order(heard, today, heard.slots.per_day() - 1, tomorrow)
-  spec first = db.last_started(id, category.version, today)
-  spec last = db.last_started(id, category.version, tomorrow)
+  spec first = db.in_charge(id, category.version, today)
+  spec last = db.in_charge(id, category.version, tomorrow)
   prove db.has_started(id, first, tomorrow)
   if is_kept {
     opens_with_the_same(db, id, today, tomorrow, first, last, due)

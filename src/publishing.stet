@@ -9,7 +9,7 @@ import ../share/rotation { Rotation }
 import ../share/words { Note, is_legible }
 import ./state { Category, Cause, State, Version }
 
-// What's to become of the category `id`, which is `category` until then.
+// What's to become of the category `id`. It's saved as `category`, with the next version's number.
 pub data Update {
   id: Text,
   category: Category,

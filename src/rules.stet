@@ -71,8 +71,7 @@ fn changes_start_after_today(before: State, after: State, today: Date) -> Bool {
     version => version.rotation.starts,
     day => is_open_day(before, after, day, today),
   )
-    and after.categories.all_changes(before.categories, (_, old_category, category) => {
-      if old_category?.ends is not none { return false }  // A retired category stays as it is.
+    and after.categories.all_changes(before.categories, (_, _, category) => {
       ends = category?.ends else return true
       is_open_day(before, after, ends, today)
     })
@@ -80,6 +79,17 @@ fn changes_start_after_today(before: State, after: State, today: Date) -> Bool {
 
 fn is_open_day(before: State, after: State, day: Date, today: Date) -> Bool {
   day > today and day >= (before.last_start else day) and after.last_start == day
+}
+
+// `songs_change_as_approved` has what the version that brings it back may play.
+fn retired_only_come_back(before: State, after: State) -> Bool {
+  after.categories.all_changes(before.categories, (id, old_category, new_category) => {
+    (some(was), some(category)) = (old_category, new_category) else return true
+    stopped = was.ends else return true
+    category.version != was.version
+      and category == Category { ..was, version: category.version, ends: none }
+      and after.versions.get((id, category.version))?.cause == :brought_back(stopped)
+  })
 }
 
 // A station that has never had a category has no plays to keep.
@@ -96,7 +106,8 @@ fn slots_are_unshared(before: State, after: State) -> Bool {
   })
 }
 
-// New slots leave the songs as they were, and those were tested when they were saved.
+// New slots and coming back leave the songs as they were, and those were tested when they were
+// saved.
 fn songs_are_distinct(before: State, after: State) -> Bool {
   after.versions.all_changes(before.versions, ((id, _), _, added) => {
     order = added?.rotation.songs else return true
@@ -199,6 +210,8 @@ fn songs_change_as_approved(before: State, after: State) -> Bool {
     match cause {
       :set_up => false
       :new_slots => rotation == with_slots(previous, rotation.slots, rotation.starts)
+      :brought_back(stopped) =>
+        category.ends == stopped and rotation == resumed(previous, stopped, rotation.starts)
       :proposal(approved) => {
         was = before.proposals.get(approved) else return false
         was.status is :waiting

@@ -1,5 +1,6 @@
 // What a director does to categories directly, with no proposal.
 import calls { Edit, Seen }
+import time { Date }
 import server/backend { Tx, User }
 import ../share/change
 import ../share/colors { Color }
@@ -87,6 +88,36 @@ export mutation retire(
   ends = db.next_start(tx.now)
   db.categories.put(id, Category { ..category, ends })
   db.last_start = ends
+}
+
+// What a director is told before they bring a category back. Its version fixes its first song.
+pub data Comeback { version: Int, starts: Date }
+
+export mutation bring_back(
+  _user: User,
+  edit db: State,
+  edit tx: Tx,
+  id: Text,
+  seen: Seen<Comeback>,
+  waiver: Note?,
+) {
+  permit(tx.role, :run_station)
+  retired = db.category(id)
+  stopped = retired.ends else fail calls.invalid("{retired.name} isn't retired.")
+  starts = db.next_start(tx.now)
+  seen.check_unchanged(
+    Comeback { version: retired.version, starts },
+    "The day or the category has just changed. Look at it again, and then decide.",
+  )
+  check_name_is_free(db, retired.name, except_id: id)
+  category = Category { ..retired, ends: none }
+  rotation = change.resumed(db.version(id, retired.version).rotation, stopped, starts)
+  publishing.publish(
+    edit db,
+    tx,
+    [Update { id, category, rotation, waiver }],
+    :brought_back(stopped),
+  )
 }
 
 fn check_name_is_free(db: State, name: Str, except_id: Str) {

@@ -14,7 +14,7 @@ import zone
 import server/members
 import server/saved_state
 import server/store
-import ../share/change { Change, goes_on_from, with_slots }
+import ../share/change { Change, goes_on_from, resumed, with_slots }
 import ../share/colors { Color }
 import ../share/holders { Holder, Holders, Taken }
 import ../share/parts { Part, Parts, SongMove }
@@ -30,13 +30,14 @@ pub type UserName = Text
 
 pub data Station { name: Name = "Your station", zone: Text = "UTC" }
 
-// `version` is the number of its latest Version. If it has been retired, `ends` is the first day on
+// `version` is the number of its latest Version. While it's retired, `ends` is the first day on
 // which it doesn't play.
 pub data Category { name: Name, color: Color, version: Int, ends: Date? = none }
 
-pub type Cause = set_up | new_slots | proposal(Int)
+// `stopped` is what the category's `ends` was, so the days that it missed stay as they were.
+pub type Cause = set_up | new_slots | proposal(Int) | brought_back(stopped: Date)
 
-// A category's songs and slots, from the day that the rotation starts until a later version does.
+// A category's songs and slots, from the day that the rotation starts until a later one takes over.
 // `moves` has the songs that came from another category, or went to one. They're kept here so that
 // a presenter can read them without reading the proposal.
 pub data Version {
@@ -190,18 +191,20 @@ pub spec fn State.is_free(self, key: Text, except_id: Str) -> Bool {
   every id: Text { id == except_id or not @holds(id, key) }
 }
 
-// The songs in an order that a category doesn't have yet.
+// The songs in an order that a category doesn't have yet. One that's retired has given up them all.
 pub fn State.new_to(self, id: Str, order: [Song]) -> List<Song> {
   claim every song in order { @has_song(id, song) or result.has(song) }
   claim every song in result { order.has(song) and not @has_song(id, song) }
 
   category = @categories.get(id) else return order
+  if category.ends is not none { return order }
   current = @version(id, category.version).rotation.songs
   order.filter(song => not current.has(song))
 }
 
 pub spec fn State.has_song(self, id: Text, song: Song) -> Bool {
   @categories.row(id) is some(category)
+    and category.ends is none
     and @rotation(id, category.version) is some(latest)
     and latest.songs.has(song)
 }
@@ -265,6 +268,12 @@ pub State is saved_state.Stored {
     kept_past =
       tx.keeps_rule("a change starts after today", changes_start_after_today(before, after, today))
     proved require kept_past
+
+    kept_retired = tx.keeps_rule(
+      "a retired category stays as it is, or comes back as it was",
+      retired_only_come_back(before, after),
+    )
+    proved require kept_retired
 
     kept_days =
       tx.keeps_rule("a new time zone reopens no day", no_day_is_reopened(before, after, today))

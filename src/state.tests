@@ -186,12 +186,71 @@ test "a new time zone reopens no day" {
   }) == "a new time zone reopens no day"
 }
 
-test "a retired category stays as it is" {
-  var retired = sample_state()
-  _ = retired.categories.update("power", it => it.ends = march(3))
-  expect broken_by("di", :director, retired, db => {
-    _ = db.categories.update("power", it => it.ends = none)
-  }) == "a change starts after today"
+// Power played for two days, so its second song is due.
+fn sample_with_power_retired(take db: State = sample_state()) -> State {
+  _ = db.categories.update("power", it => it.ends = march(3))
+  db
+}
+
+fn power_again(first: Int = 1) -> Rotation {
+  Rotation { ..shaped(hours: 24, per_hour: 2, size: 5), starts: march(6), first }
+}
+
+fn force_comeback(
+  edit db: State,
+  rotation: Rotation = power_again(),
+  cause: Cause = :brought_back(march(3)),
+) {
+  force(edit db, "power", 2, version_of(rotation, cause))
+  db.categories.put("power", Category { name: "Power", color: :violet, version: 2 })
+}
+
+fn broken_while_retired(make_edit: fn(edit State)) -> Text {
+  broken_by("di", :director, sample_with_power_retired(), make_edit)
+}
+
+test "a retired category stays as it is, or comes back as it was" {
+  rule = "a retired category stays as it is, or comes back as it was"
+  expect broken_while_retired(db => force_comeback(edit db)) == ""
+  expect broken_while_retired(db => { _ = db.categories.update("power", it => it.ends = none) })
+    == rule
+
+  // Each of these would change the days that it missed.
+  cause = each(Cause.new_slots, Cause.brought_back(march(2)), Cause.brought_back(march(6)))
+  expect broken_while_retired(db => force_comeback(edit db, cause: cause)) == rule
+
+  for row in [
+    Category { name: "Other", color: :violet, version: 2 },
+    Category { name: "Power", color: :blue, version: 2 },
+    Category { name: "Power", color: :violet, version: 2, ends: march(6) },
+  ] {
+    expect broken_while_retired(db => {
+      force_comeback(edit db)
+      db.categories.put("power", row)
+    }) == rule
+  }
+}
+
+test "only a director brings a category back, with its own songs and slots, and none skipped" {
+  expect broken_by("di", :scheduler, sample_with_power_retired(), db => force_comeback(edit db))
+    == "only a director changes the station or a category"
+
+  rule = "songs change only as approved"
+  expect broken_by_director(db => force_comeback(edit db)) == rule  // It isn't retired.
+  for slip in [
+    power_again(first: 0),
+    power_again(first: 2),
+    Rotation { ..power_again(), songs: lettered("1234X") },
+    Rotation { ..power_again(), slots: gold().slots },
+  ] {
+    expect broken_while_retired(db => force_comeback(edit db, slip)) == rule
+  }
+}
+
+test "a category doesn't come back with a song that another has" {
+  before = sample_with_power_retired(sample_with_gold("ABCD5"))
+  expect broken_by("di", :director, before, db => force_comeback(edit db))
+    == "no song joins a second category"
 }
 
 test "no two categories share a slot" {

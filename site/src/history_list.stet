@@ -26,6 +26,7 @@ view HistoryRow(entry: Entry) {
           :set_up => "Set up with {slots_text(entry.slots)}"
           :new_slots => "Moved to {slots_text(entry.slots)}"
           :proposal(_) => "{change_text(entry.change)}"
+          :brought_back => "Brought back"
         }
       </strong>
       <small>
