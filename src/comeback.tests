@@ -2,8 +2,8 @@
 import calls { Edit, ExportCall, Seen }
 import tasks
 import time
-import server/scenarios { wait }
-import ../share/rotation { march, song }
+import server/scenarios { kill, start, wait }
+import ../share/rotation { lettered, march, song }
 import ../share/slots { Slots, all_hours, clock_time }
 import ../share/words { Name, Note }
 import ./account { joined }
@@ -11,6 +11,7 @@ import ./history
 import ./main { play }
 import ./meeting { Studio, open_studio }
 import ./people { invited }
+import ./saved_proposals { play_saved_studio }
 import ./setup { Comeback, Label }
 import ./station
 import ./decisions
@@ -202,4 +203,53 @@ test "a request that arrives late can't undo a later retirement or comeback, or 
     wait(24h)
     expect studio.di.send(yesterdays) fails e and e.code == "changed_elsewhere"
   })
+}
+
+test "if the server stops partway, it's back with a line in its history, or neither" {
+  play(() => {
+    studio = open_studio()
+    studio.retire("Power")
+    comeback = studio.comeback("Power")
+    _ = simulate(() => studio.di.post_call(comeback))
+    is_back = studio.category("Power").ends is none
+    expect studio.causes("Power").size == if is_back { 2 } else { 1 }
+    expect studio.heard(3, "00:00") == if is_back { "P4" } else { "-" }
+  })
+}
+
+// ## From an earlier release
+
+test "one that was retired before this release comes back, any number of times" {
+  play_saved_studio(
+    db => {
+      _ = db.categories.update("Power", it => it.ends = march(3))
+      db.last_start = march(3)
+    },
+    studio => {
+      wait(72h)
+      studio.bring_back("Power")
+      wait(24h)
+      studio.retire("Power")
+      wait(48h)
+      studio.bring_back("Power")
+      kill()
+      start([])
+      expect List.filled_by(8, n => studio.heard(2 + n, "00:00")).join(" ") == "P1 - - - P4 - - P2"
+    },
+  )
+}
+
+test "it keeps two spellings of a song, but can't go back to sharing one with another category" {
+  play_saved_studio(
+    db => db.set_up("Old", [55], lettered("ABCa") + [song("P5")]),
+    saved => {
+      var studio = copy saved
+      studio.ids["Old"] = "Old"
+      studio.retire("Old")
+      studio.expect_refusal("Old", "“P5” by The Band is in Power.")
+      studio.approve(studio.propose([("Power", "+X -P5")]))
+      studio.bring_back("Old")
+      expect studio.heard(3, "00:55 01:55 02:55 03:55 04:55") == "P5 A B C a"
+    },
+  )
 }

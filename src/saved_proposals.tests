@@ -43,11 +43,6 @@ fn save(edit db: EarlierState, category_id: Str, change: Change, status: Status,
 // Recurrent went to 24 songs with a waiver. A swap in New is waiting, and one in Power was
 // returned.
 fn save_three(edit db: EarlierState) {
-  for it in lineups {
-    db.set_up(it.name, it.slots.minutes, it.songs())
-    _ = db.versions.update((it.name, 1), first => first.rotation.slots = it.slots)
-  }
-
   first = db.versions.get(("Recurrent", 1)) else panic("it was just set up")
   db.versions.insert(("Recurrent", 2), Version {
     ..first,
@@ -68,10 +63,20 @@ fn save_three(edit db: EarlierState) {
   )
 }
 
-fn play_saved(scene: fn(Studio)) {
+fn play_saved(scene: fn(Studio)) { play_saved_studio(db => save_three(edit db), scene) }
+
+// It's March 2, and an earlier release saved the four categories, and then these rows.
+pub fn play_saved_studio(save_more: pure fn(edit EarlierState), scene: fn(Studio)) {
   play_after_earlier(
     accounts: [("di", "di"), ("sam", "sam")],
-    db => save_three(edit db),
+    db => {
+      for it in lineups {
+        db.set_up(it.name, it.slots.minutes, it.songs())
+        _ = db.versions.update((it.name, 1), first => first.rotation.slots = it.slots)
+      }
+
+      save_more(edit db)
+    },
     () => {
       admin = signed_in("admin")
       for person in admin.send(Server.people.list()) {
