@@ -109,7 +109,7 @@ export mutation bring_back(
     Comeback { version: retired.version, starts },
     "The day or the category has just changed. Look at it again, and then decide.",
   )
-  check_name_is_free(db, retired.name, except_id: id)
+  check_name_is_free(db, retired.name, except_id: id, field: none)
   category = Category { ..retired, ends: none }
   rotation = change.resumed(db.version(id, retired.version).rotation, stopped, starts)
   publishing.publish(
@@ -120,12 +120,12 @@ export mutation bring_back(
   )
 }
 
-fn check_name_is_free(db: State, name: Str, except_id: Str) {
+fn check_name_is_free(db: State, name: Str, except_id: Str, field: Str? = "name") {
   for row in db.categories.all() {
     other = row.value()
     if row.key() == except_id or other.ends is not none { continue }
     if words.key(other.name) == words.key(name) {
-      fail calls.invalid("There's already a category called {other.name}.", field: "name")
+      fail calls.invalid("There's already a category called {other.name}.", field)
     }
   }
 }

@@ -166,6 +166,9 @@ test "a director renames a category, moves its slots and retires it" with test_t
 
     tab.click("Settings")
     tab.click("Retire…")
+    expect tab.is_visible(
+      "Its songs won't play from Tue, Mar 2. You can bring it back while its name, slots and songs are free."
+    )
     tab.click("Retire it")
     expect tab.is_visible("No categories yet")
     tab.click("Heavy")

@@ -4,6 +4,7 @@ import ../../src/categories
 import ../../src/history
 import ../../src/reviews
 import ../../src/station
+import ./bring_back { BringBack }
 import ./findings { Findings, Waiver }
 import ./history_list { HistoryList }
 import ./layout { Shell }
@@ -27,7 +28,11 @@ view CategoryScreen(id: Text) at "/categories/{id}" in Shell {
       <h1>{@category.label.name}</h1>
       <p>{slots_text(@category.rotation.slots)}</p>
     </hgroup>
-    if @category.ends is none { <Buttons id={id} me={@me}/> }
+    if @category.ends is not some(stopped) {
+      <Buttons id={id} me={@me}/>
+    } else if @me.may.has(:run_station) {
+      <BringBack category={@category} stopped={stopped} starts={@about.next_start}/>
+    }
   </header>
   if @category.ends is some(ends) {
     <p class="alert">"This category has been retired. It doesn't play from {day_name(ends)}."</p>

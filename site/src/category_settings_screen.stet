@@ -78,7 +78,7 @@ view Retirement(category: Category, ends: Date) {
 
   fn retire() {
     question = "Retire {category.label.name}?"
-    detail = "Its songs won't play from {day_name(ends)}. This can't be undone."
+    detail = "Its songs won't play from {day_name(ends)}. You can bring it back while its name, slots and songs are free."
     if await dialog.confirm(question, detail, accept: "Retire it", is_destructive: true) {
       await Server.setup.retire(category.id, @seen_version.seen)
       router.push("/")
