@@ -13,7 +13,7 @@ import ./main { play }
 import ./model { Spin, Station, Wheel }
 import ./proposals { Basis, Desk, open_desk }
 import ./reviews
-import ./setup { Label }
+import ./setup { Comeback, Label }
 import ./station { move_to }
 import ./categories
 
@@ -35,7 +35,8 @@ table slots_of(shape: Shape) -> Slots {
   :evening   => Slots { hours: [18, 19, 20, 21, 22], minutes: [0] }
 }
 
-// A category is picked by its place among those that haven't been retired, and so is a song.
+// A category is picked by its place among those that haven't been retired, and so is a song. One
+// to bring back is picked among those that have.
 type Pick = Int where 0 <= it <= 6
 type Count = Int where 0 <= it <= 3
 type Picks = List<Pick> where it.size <= 3
@@ -56,6 +57,7 @@ type Step =
   | set_up(Shape, more_songs: Count)
   | move_slots(Pick, Shape)
   | retire(Pick)
+  | bring_back(Pick)
   | propose(Pick, adds: Count, drops: Picks)
   | approve_oldest
   | change_at_once(Pick, adds: Count, drops: Picks)
@@ -111,6 +113,7 @@ fn Trial.take_step(edit self, step: Step) {
       @desk.di.send(Server.setup.retire(@ids[index], Seen.of(@model.wheels[index].version)))
       @model.wheels[index].is_retired = true
     }
+    :bring_back(pick) => if @picked(pick, is_retired: true) is some(index) { @bring_back(index) }
     :propose(pick, adds, drops) => if @propose(pick, @new_titles(adds), drops) is some(sent) {
       @waiting.push(sent)
     }
@@ -134,10 +137,11 @@ fn Trial.pass(edit self, hours: Int) {
   @model.hour += hours
 }
 
-fn Trial.picked(self, pick: Pick) -> Int? {
-  playing =
-    List.filled_by(@ids.size, index => Int(index)).filter(it => not @model.wheels[it].is_retired)
-  if playing.is_empty() { none } else { playing[pick % playing.size] }
+fn Trial.picked(self, pick: Pick, is_retired: Bool = false) -> Int? {
+  choices = List
+    .filled_by(@ids.size, index => Int(index))
+    .filter(it => @model.wheels[it].is_retired == is_retired)
+  if choices.is_empty() { none } else { choices[pick % choices.size] }
 }
 
 fn Trial.new_titles(edit self, count: Int) -> List<Text> {
@@ -204,6 +208,24 @@ fn Trial.move_slots(edit self, index: Int, slots: Slots) {
     waiver => @desk.di.send(Server.setup.move_slots(@ids[index], seen, slots, waiver)),
   )
   @model.wheels[index] = wheel
+}
+
+fn Trial.bring_back(edit self, index: Int) {
+  was = copy @model.wheels[index]
+  seen = Seen.of(Comeback { version: was.version, starts: march(@model.logs.size + 1) })
+  pleading = Server.setup.bring_back(@ids[index], seen, "Please")
+  if @model.is_taken(was.slots) {
+    expect @desk.di.send(pleading) fails e and e.message.contains("belong to")
+    return
+  }
+
+  if refusal_of(@model, was.titles) is some(refusal) {
+    expect @desk.di.send(pleading) fails e and e.message == refusal
+    return
+  }
+
+  put_on_air(was, waiver => @desk.di.send(Server.setup.bring_back(@ids[index], seen, waiver)))
+  @model.wheels[index] = was.brought_back()
 }
 
 fn Trial.propose(self, pick: Pick, adds: List<Text>, dropped: Picks) -> Waiting? {
@@ -353,6 +375,14 @@ test "it does so on a station that has several categories to move songs between"
   try_steps([Step.set_up(:dawn, 1), Step.set_up(:noon, 3), Step.set_up(:evening, 2)] + steps)
 }
 
+test "it does so on a station that has retired categories to bring back" (steps: Steps) {
+  set_time_limit(5m)
+  try_steps(
+    [Step.set_up(:dawn, 1), Step.set_up(:noon, 3), Step.wait_a_day, Step.retire(0), Step.retire(0)]
+      + steps
+  )
+}
+
 test "it does so in a busy week that has every kind of step" {
   try_steps([
     :set_up(:dawn, 0),
@@ -382,6 +412,7 @@ test "it does so in a busy week that has every kind of step" {
     :wait_a_day,
     :move_station(:greenwich),
     :change_at_once(1, 3, [1]),
+    :bring_back(0),
     :wait_a_day,
   ])
 }
@@ -428,6 +459,39 @@ test "it does so as whole meetings overtake each other, wait for a song and lose
     :retire(2),
     :approve_oldest,
     :approve_oldest,
+    :wait_a_day,
+  ])
+}
+
+test "it does so as categories come and go, whether or not they've played in between" {
+  try_steps([
+    :retire(0),
+    :wait_a_day,
+    :bring_back(0),  // It has never played.
+    :wait_a_day,
+    :propose(0, 1, []),
+    :retire(0),
+    :wait_a_day,
+    :wait_a_day,
+    :bring_back(0),
+    :approve_oldest,
+    :retire(0),
+    :set_up_reusing(:dawn, Reused { pick: 0 }),
+    :wait_a_day,
+    :bring_back(0),  // Dawn has its song.
+    :retire(0),
+    :set_up(:breakfast, 1),
+    :bring_back(1),  // Breakfast has Dawn's slot.
+    :move_station(:west),
+    :bring_back(0),  // It needs a waiver.
+    :crash,
+    :wait_a_day,
+    :wait_a_day,
+    :retire(0),
+    :wait_six_hours,
+    :move_station(:east),
+    :bring_back(0),
+    :move_slots(0, :evening),
     :wait_a_day,
   ])
 }
