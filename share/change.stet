@@ -197,15 +197,6 @@ pub fn with_slots(rotation: Rotation, slots: Slots, starts: Date) -> Rotation {
 pub fn resumed(rotation: Rotation, stopped: Date, starts: Date) -> Rotation {
   claim result.starts == starts and resumes(rotation, stopped, result)
 
-  // If it missed no day, every slot has the song that it would have had.
-  claim if stopped == starts {
-    every day: Date {
-      every slot: Size {
-        result.position_at(day, slot) == rotation.position_at(day, slot)
-      }
-    }
-  }
-
   Rotation { ..rotation, starts, first: rotation.position_at(stopped, 0) }
 }
 
@@ -213,4 +204,27 @@ pub spec fn resumes(previous: Rotation, stopped: Date, next: Rotation) -> Bool {
   next.songs == previous.songs
     and next.slots == previous.slots
     and next.position_at(next.starts, 0) == previous.position_at(stopped, 0)
+}
+
+// If it missed no day, every slot has the song that it would have had.
+pub proof fn stays_in_step(previous: Rotation, next: Rotation, day: Date, slot: Size) {
+  require resumes(previous, next.starts, next)
+  claim next.position_at(day, slot) == previous.position_at(day, slot)
+
+  spec per_day = previous.slots.per_day()
+  spec played = previous.first + time.days_between(previous.starts, next.starts) * per_day
+  spec more = time.days_between(next.starts, day) * per_day + slot
+  prove previous.first + time.days_between(previous.starts, day) * per_day + slot == played + more
+  spec size = previous.songs.size
+  prove previous.position_at(day, slot) == (played + more).floor_mod(size)
+  prove next.position_at(next.starts, 0) == next.first
+  prove next.first == played.floor_mod(size)
+  prove next.slots.per_day() == per_day and next.songs.size == size
+  prove next.position_at(day, slot) == (next.first + more).floor_mod(size)
+  whole_rounds_drop_out(played, more, size)
+}
+
+proof fn whole_rounds_drop_out(played: Int, more: Int, size: Int) {
+  require size > 0
+  claim (played.floor_mod(size) + more).floor_mod(size) == (played + more).floor_mod(size)
 }

@@ -55,7 +55,9 @@ pub fn Wheel.changed(self, adds: [Text], drops: [Text]) -> Wheel? {
 }
 
 // It didn't play while it was retired, so the same song is still due.
-pub fn Wheel.brought_back(self) -> Wheel { Wheel { ..self, is_retired: false, version: @version + 1 } }
+pub fn Wheel.brought_back(self) -> Wheel {
+  Wheel { ..self, is_retired: false, version: @version + 1 }
+}
 
 // `logs` has each day that has begun, from March 1. `hour` counts from that day's start in UTC.
 pub data Station {

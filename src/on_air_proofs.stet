@@ -2,26 +2,38 @@
 // mutation prove that it's a step, and the rest follows from that alone. None of this runs.
 part of state
 
-// What one change may do to a category. It adds a version at most, which carries on from the last
-// in slots that are free. Whatever it starts or ends does so on `after.last_start`.
+// What one change may do to a category. It may retire it, or add a version, which carries on from
+// the last in slots that are free, and brings it back if it was retired. Whatever it starts or ends
+// does so on `after.last_start`.
 spec fn is_step(before: State, after: State, id: Text) -> Bool {
   was = before.categories.row(id)
   category = after.categories.row(id) else return was is none
+  is_same_version = was?.version == category.version
+    and (category.ends == was?.ends or (was?.ends is none and category.ends == after.last_start))
   is_next_version = category.version == (was?.version else 0) + 1
-    and was?.ends is none
-    and after.rotation(id, category.version) is some(added)
-    and after.last_start == added.starts
-    and after.are_free(added.slots, except_id: id)
+    and category.ends is none
+    and after.versions.row((id, category.version)) is some(added)
+    and after.last_start == added.rotation.starts
+    and added.takes_over() == (was?.ends else added.rotation.starts)
+    and after.are_free(added.rotation.slots, except_id: id)
     and if was is some(earlier) {
-      before.rotation(id, earlier.version) is some(previous) and goes_on_from(previous, added)
+      before.rotation(id, earlier.version) is some(previous) and added.follows(previous)
     }
 
-  (was?.version == category.version or is_next_version)
-    and (category.ends == was?.ends or (was?.ends is none and category.ends == after.last_start))
+  (is_same_version or is_next_version)
     and (if before.last_start is some(last) { after.last_start is some(next) and next >= last })
     and every number: Int {
-      if before.rotation(id, number) is some(kept) { after.rotation(id, number) == kept }
+      before.versions.row((id, number)) is none
+        or identical(after.versions.row((id, number)), before.versions.row((id, number)))
     }
+}
+
+spec fn Version.follows(self, previous: Rotation) -> Bool {
+  if @cause is :brought_back(stopped) {
+    resumes(previous, stopped, @rotation)
+  } else {
+    goes_on_from(previous, @rotation)
+  }
 }
 
 // Each of a proposal's categories was as it was projected, and has a new version from that
@@ -45,13 +57,19 @@ pub spec fn State.is_valid(self) -> Bool {
     and every day: Date { @shares_no_slot(day) }
 }
 
-// No version is missing, and nothing starts or ends after `last_start`.
+// No version is missing, and nothing starts or ends after `last_start`. None starts before it has
+// taken over, or after the day from which its category is retired.
 spec fn State.has_every_version(self, id: Text) -> Bool {
   category = @categories.row(id) else return true
   last = @last_start else return false
   category.version >= 1
-    and (if category.ends is some(ends) { ends <= last })
-    and every number in 1..=category.version { @has_started(id, number, last) }
+    and (if category.ends is some(ends) {
+      ends <= last and @has_started(id, category.version, ends)
+    })
+    and every number in 1..=category.version {
+      @versions.row((id, number)) is some(version)
+        and version.takes_over() <= version.rotation.starts <= last
+    }
 }
 
 spec fn State.is_in_order(self, id: Text) -> Bool {
@@ -63,9 +81,9 @@ spec fn State.follows_previous(self, id: Text, number: Int) -> Bool {
   require number > 1
 
   @rotation(id, number - 1) is some(previous)
-    and @rotation(id, number) is some(next)
-    and previous.starts <= next.starts
-    and goes_on_from(previous, next)
+    and @versions.row((id, number)) is some(next)
+    and previous.starts <= next.takes_over()
+    and next.follows(previous)
 }
 
 pub spec fn State.shares_no_slot(self, day: Date) -> Bool {
@@ -144,7 +162,7 @@ proof fn adds_no_clash(before: State, after: State, id: Text, other_id: Text, da
 
 // ## A song's category
 
-// Each song in a new version was in the last one, or is in no other category.
+// Each song in a new version was its category's already, or is in no other. A retired one has none.
 pub spec fn gains_only_free_songs(before: State, after: State) -> Bool {
   every id: Text {
     if after.categories.row(id) is some(category)
@@ -172,8 +190,7 @@ pub proof fn free_songs_are_gained(before: State, after: State) {
   require every id: Text {
     if after.categories.row(id) is some(category)
         and before.categories.row(id)?.version != category.version {
-      before.categories.row(id)?.ends is none
-        and before.versions.row((id, category.version)) is none
+      before.versions.row((id, category.version)) is none
     }
   }
 
@@ -224,12 +241,12 @@ proof fn gains_no_taken_song(before: State, after: State, key: Text, id: Text, o
 
 // ## From one day to the next
 
-// A category that plays today plays tomorrow, unless it's retired by then. It opens with the song
-// that follows today's last, however many changes start tomorrow, unless one of those drops it.
+// A category that plays today plays tomorrow, unless it's retired for that day. It opens with the
+// song that follows today's last, however many changes start tomorrow, unless one of those drops
+// it.
 pub proof fn order_carries_on(db: State, id: Text, today: Date, tomorrow: Date, heard: Rotation) {
   require db.is_valid() and time.days_between(today, tomorrow) == 1
-  require db.on_air(id, today) == heard
-  require if db.categories.row(id)?.ends is some(ends) { tomorrow < ends }
+  require db.on_air(id, today) == heard and not db.is_retired_on(id, tomorrow)
 
   spec due = heard.songs[heard.after(heard.position_at(today, heard.slots.per_day() - 1))]
   spec is_kept = every number: Int {
@@ -239,42 +256,140 @@ pub proof fn order_carries_on(db: State, id: Text, today: Date, tomorrow: Date, 
   claim db.on_air(id, tomorrow) is some(next) and if is_kept { next.opener(tomorrow) == due }
 
   category = db.categories.row(id) else return
-  keeps_order(heard, today, heard.slots.per_day() - 1, tomorrow)
-  spec first = db.in_charge(id, category.version, today)
-  spec last = db.in_charge(id, category.version, tomorrow)
-  prove db.has_started(id, first, tomorrow)
-  if is_kept {
-    opens_with_the_same(db, id, today, tomorrow, first, last, due)
+  prove db.has_taken_over(id, db.in_charge(id, category.version, today), tomorrow)
+  prove every day: Date {
+    if today < day <= tomorrow { day == tomorrow }
+  } by {
+    if today < day <= tomorrow { no_day_between(today, day, tomorrow) }
+  }
+
+  no_song_is_skipped(db, id, today, tomorrow, tomorrow, heard)
+}
+
+// It's retired from that day or an earlier one, or it was, and came back on a later one.
+spec fn State.is_retired_on(self, id: Text, day: Date) -> Bool {
+  (@categories.row(id)?.ends is some(ends) and ends <= day) or any number: Int {
+    @versions.row((id, number)) is some(version)
+      and version.cause is :brought_back(stopped)
+      and stopped <= day < version.rotation.starts
   }
 }
 
-proof fn opens_with_the_same(
+// However long a category is off the air, and however often it's retired and brought back in that
+// time, the next song that it plays is the one after its last, unless a change since has dropped
+// it.
+pub proof fn no_song_is_skipped(
   db: State,
   id: Text,
   today: Date,
   tomorrow: Date,
+  returns_on: Date,
+  heard: Rotation,
+) {
+  require db.is_valid() and time.days_between(today, tomorrow) == 1 and tomorrow <= returns_on
+  require db.on_air(id, today) == heard and db.on_air(id, returns_on) is not none
+  require db.is_silent(id, tomorrow, returns_on)
+
+  spec due = heard.songs[heard.after(heard.position_at(today, heard.slots.per_day() - 1))]
+  claim if db.keeps_song(id, due, today, returns_on) {
+    db.on_air(id, returns_on) is some(next) and next.opener(returns_on) == due
+  }
+
+  category = db.categories.row(id) else return
+  keeps_order(heard, today, heard.slots.per_day() - 1, tomorrow)
+  spec first = db.in_charge(id, category.version, today)
+  spec last = db.in_charge(id, category.version, returns_on)
+  prove db.has_taken_over(id, first, returns_on)
+  if db.keeps_song(id, due, today, returns_on) {
+    stays_due(db, id, today, tomorrow, returns_on, first, last, due)
+    latest = db.rotation(id, last) else return
+    spec resumes_on = if last == first { tomorrow } else { latest.starts }
+    if resumes_on < returns_on { plays_until_the_next(db, id, last, resumes_on) }
+  }
+}
+
+spec fn State.is_silent(self, id: Text, from: Date, until: Date) -> Bool {
+  every day: Date {
+    if from <= day < until { @on_air(id, day) is none }
+  }
+}
+
+// No version that starts after one day, and by another, is without this song.
+spec fn State.keeps_song(self, id: Text, song: Song, after: Date, through: Date) -> Bool {
+  every number: Int {
+    if @rotation(id, number) is some(next) and after < next.starts <= through {
+      next.songs.has(song)
+    }
+  }
+}
+
+// Each version since today's would open with the same song, since none of them has played.
+proof fn stays_due(
+  db: State,
+  id: Text,
+  today: Date,
+  tomorrow: Date,
+  returns_on: Date,
   first: Int,
   last: Int,
   due: Song,
 ) {
+  require db.has_every_version(id) and db.is_in_order(id)
   require time.days_between(today, tomorrow) == 1
-  require 1 <= first <= last and db.has_started(id, last, tomorrow)
-  require db.rotation(id, first) is some(heard) and heard.opener(tomorrow) == due
-  require every number in first + 1..=last {
-    db.follows_previous(id, number) and not db.has_started(id, number, today)
-  }
+  require db.categories.row(id) is some(category)
+    and first == db.in_charge(id, category.version, today)
+    and 1 <= first <= last <= category.version
+    and if category.ends is some(ends) { returns_on < ends }
+  require db.rotation(id, first) is some(heard)
+    and heard.starts <= today
+    and heard.opener(tomorrow) == due
+  require db.has_started(id, last, returns_on)
+  require db.is_silent(id, tomorrow, returns_on) and db.keeps_song(id, due, today, returns_on)
+  claim db.rotation(id, last) is some(next)
+    and if last == first {
+      next.opener(tomorrow) == due
+    } else {
+      next.starts >= tomorrow and next.opener(next.starts) == due
+    }
 
-  require every number: Int {
-    if db.rotation(id, number) is some(next) and next.starts == tomorrow { next.songs.has(due) }
-  }
-
-  claim db.rotation(id, last) is some(next) and next.opener(tomorrow) == due
   decreases last
 
   if last == first { return }
-  next = db.rotation(id, last) else return
-  no_day_between(today, next.starts, tomorrow)
-  opens_with_the_same(db, id, today, tomorrow, first, last - 1, due)
+  version = db.versions.row((id, last)) else return
+  previous = db.rotation(id, last - 1) else return
+  prove db.follows_previous(id, last)
+  stays_due(db, id, today, tomorrow, returns_on, first, last - 1, due)
+  if version.takes_over() <= tomorrow { no_day_between(today, version.takes_over(), tomorrow) }
+  spec resumes_on = if last - 1 == first { tomorrow } else { previous.starts }
+  if resumes_on < version.takes_over() { plays_until_the_next(db, id, last - 1, resumes_on) }
+  prove version.takes_over() == resumes_on
+}
+
+// A version is heard from the day that it starts, until the next takes over or it's retired.
+proof fn plays_until_the_next(db: State, id: Text, number: Int, day: Date) {
+  require db.has_every_version(id) and db.is_in_order(id) and db.has_started(id, number, day)
+  require db.categories.row(id) is some(category)
+    and 1 <= number <= category.version
+    and (if number < category.version { not db.has_taken_over(id, number + 1, day) })
+    and if category.ends is some(ends) { day < ends }
+  claim db.on_air(id, day) is not none
+
+  category = db.categories.row(id) else return
+  spec later = db.in_charge(id, category.version, day)
+  prove db.has_taken_over(id, number, day)
+  if later > number { take_over_in_turn(db, id, number + 1, later, day) }
+}
+
+proof fn take_over_in_turn(db: State, id: Text, earlier: Int, later: Int, day: Date) {
+  require db.has_every_version(id) and db.is_in_order(id) and db.has_taken_over(id, later, day)
+  require db.categories.row(id) is some(category) and 1 <= earlier <= later <= category.version
+  claim db.has_taken_over(id, earlier, day)
+  decreases later
+
+  if later > earlier {
+    prove db.follows_previous(id, later)
+    take_over_in_turn(db, id, earlier, later - 1, day)
+  }
 }
 
 proof fn no_day_between(today: Date, day: Date, tomorrow: Date) {

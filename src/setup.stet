@@ -101,6 +101,13 @@ export mutation bring_back(
   seen: Seen<Comeback>,
   waiver: Note?,
 ) {
+  // It plays from the day that they were told, and goes on from the version that they saw.
+  claim if succeeds and (old db).is_valid() {
+    (old db).categories.row(id)?.ends is some(ends)
+      and (old db).rotation(id, seen.value.version) is some(last)
+      and db.on_air(id, seen.value.starts) == change.resumed(last, ends, seen.value.starts)
+  }
+
   permit(tx.role, :run_station)
   retired = db.category(id)
   stopped = retired.ends else fail calls.invalid("{retired.name} isn't retired.")

@@ -14,7 +14,7 @@ import zone
 import server/members
 import server/saved_state
 import server/store
-import ../share/change { Change, goes_on_from, resumed, with_slots }
+import ../share/change { Change, goes_on_from, resumed, resumes, with_slots }
 import ../share/colors { Color }
 import ../share/holders { Holder, Holders, Taken }
 import ../share/parts { Part, Parts, SongMove }

@@ -9,12 +9,12 @@ pub spec fn State.comes_after(self, earlier: State) -> Bool {
     and every number: Int { @has_kept_proposal(earlier, number) }
 }
 
-// A category keeps its versions, and doesn't come out of retirement.
+// A category keeps its versions, and comes out of retirement only with a new one.
 spec fn State.has_kept_category(self, earlier: State, id: Text) -> Bool {
   was = earlier.categories.row(id) else return true
   @categories.row(id) is some(category)
     and category.version >= was.version
-    and (was.ends is none or category.ends is not none)
+    and (was.ends is none or category.ends is not none or category.version > was.version)
     and every number: Int {
       if earlier.rotation(id, number) is some(kept) { @rotation(id, number) == kept }
     }

@@ -38,9 +38,13 @@ view Question(category: Category, stopped: Date, starts: Date, on.close) {
       <p class="written">
         "It comes back on {day_name(starts)}, beginning with {@first_song.label()}."
       </p>
-      <p class="muted">"It has {songs_text(@rotation.songs.size)} in {slots_text(@rotation.slots)}."</p>
+      <p class="muted">
+        "It has {songs_text(@rotation.songs.size)} in {slots_text(@rotation.slots)}."
+      </p>
       if repeats.verdict_on(@rotation) is :daily {
-        <p class="danger">"Its songs repeat at the same hours every day, so it needs a new waiver."</p>
+        <p class="danger">
+          "Its songs repeat at the same hours every day, so it needs a new waiver."
+        </p>
         <WaiverField name="waiver"/>
       } else {
         <input type="hidden" name="waiver"/>
