@@ -214,12 +214,10 @@ pub proof fn stays_in_step(previous: Rotation, next: Rotation, day: Date, slot: 
   spec per_day = previous.slots.per_day()
   spec played = previous.first + time.days_between(previous.starts, next.starts) * per_day
   spec more = time.days_between(next.starts, day) * per_day + slot
-  prove previous.first + time.days_between(previous.starts, day) * per_day + slot == played + more
   spec size = previous.songs.size
   prove previous.position_at(day, slot) == (played + more).floor_mod(size)
   prove next.position_at(next.starts, 0) == next.first
   prove next.first == played.floor_mod(size)
-  prove next.slots.per_day() == per_day and next.songs.size == size
   prove next.position_at(day, slot) == (next.first + more).floor_mod(size)
   whole_rounds_drop_out(played, more, size)
 }

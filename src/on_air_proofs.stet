@@ -216,6 +216,7 @@ pub proof fn no_song_gets_two_categories(
   require after.has_song_on(day, id, key) and after.has_song_on(day, other_id, key)
   claim before.has_song_on(day, id, key) and before.has_song_on(day, other_id, key)
 
+  // An earlier day is as it was, and on a later one neither has gained a song that the other has.
   keeps_every_version(before, after, id)
   keeps_every_version(before, after, other_id)
   last = after.last_start else return
@@ -255,8 +256,6 @@ pub proof fn order_carries_on(db: State, id: Text, today: Date, tomorrow: Date, 
 
   claim db.on_air(id, tomorrow) is some(next) and if is_kept { next.opener(tomorrow) == due }
 
-  category = db.categories.row(id) else return
-  prove db.has_taken_over(id, db.in_charge(id, category.version, today), tomorrow)
   prove every day: Date {
     if today < day <= tomorrow { day == tomorrow }
   } by {
@@ -376,7 +375,6 @@ proof fn plays_until_the_next(db: State, id: Text, number: Int, day: Date) {
 
   category = db.categories.row(id) else return
   spec later = db.in_charge(id, category.version, day)
-  prove db.has_taken_over(id, number, day)
   if later > number { take_over_in_turn(db, id, number + 1, later, day) }
 }
 
@@ -386,10 +384,7 @@ proof fn take_over_in_turn(db: State, id: Text, earlier: Int, later: Int, day: D
   claim db.has_taken_over(id, earlier, day)
   decreases later
 
-  if later > earlier {
-    prove db.follows_previous(id, later)
-    take_over_in_turn(db, id, earlier, later - 1, day)
-  }
+  if later > earlier { take_over_in_turn(db, id, earlier, later - 1, day) }
 }
 
 proof fn no_day_between(today: Date, day: Date, tomorrow: Date) {
