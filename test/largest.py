@@ -4,6 +4,7 @@
 That's 500 songs with the longest names in all 288 slots, and a change that replaces every one.
 Then a scheduler sends more such changes than one reply could hold, and another category takes
 every song that those add. Last, one proposal moves 492 songs round twelve full categories.
+The largest category is also retired and brought back five times.
 """
 import json
 import os
@@ -83,6 +84,7 @@ def check():
     flood(director, scheduler, category)
     take_the_added_songs(director, category)
     hold_the_largest_meeting(director, scheduler)
+    come_and_go(director, category)
 
 
 def flood(director, scheduler, category):
@@ -165,6 +167,17 @@ def hold_the_largest_meeting(director, scheduler):
 
     director.call("decisions/refresh", number=small[0])
     assert "unfit" in str(director.call("reviews/one", number=small[0])["outcome"])
+
+
+def come_and_go(director, category):
+    starts = director.call("station/about")["next_start"]
+    entries = director.call("log/of_day", day=starts)["entries"]
+    for version in range(3, 8):
+        director.call("setup/retire", id=category, seen_version=version)
+        director.call("setup/bring_back", id=category, seen={"version": version, "starts": starts})
+
+    assert director.call("log/of_day", day=starts)["entries"] == entries
+    assert len(director.call("history/of_category", id=category)) == 8
 
 
 settings = {"ADMIN_EMAIL": "di@example.com", "ADMIN_PASSWORD": PASSWORD, "SMTP": "log"}
