@@ -1,6 +1,6 @@
 # Rotation Desk
 
-A playlist planner for a music station. Each category plays its songs in a repeating order through fixed hourly slots, so one more song can put all the others on at the same time every day. Schedulers try out additions, drops and moves between categories on a two-week chart, which flags repeats and suggests sizes that avoid them. One proposal can change up to 12 categories, and the program director approves all of it or returns it. Presenters can read the charts and each day's log, which downloads as a spreadsheet.
+A playlist planner for a music station. Each category plays its songs in a repeating order through fixed hourly slots, so one more song can put all the others on at the same time every day. Schedulers try out additions, drops and moves between categories on a two-week chart, which flags repeats and suggests sizes that avoid them. One proposal can change up to 12 categories, and the program director approves all of it or returns it. A director can retire a category, and later bring it back where it left off. Presenters can read the charts and each day's log, which downloads as a spreadsheet.
 
     ADMIN_EMAIL=you@example.com ADMIN_PASSWORD=… stet run --watch
 
@@ -16,19 +16,21 @@ For every change that the server can save (src/rules.stet), which is also checke
 - Once a category is set up, its songs change only by its own part of an approved proposal, which fits and is applied as it was written.
 - Only a director approves or returns a proposal, and never approves their own. Only its author rewrites or withdraws it, and one that's approved or withdrawn stays so.
 - No change puts a song in a category twice. The rows that an earlier release saved are checked only for exact copies.
-- No change adds a song to a category if another has it once the whole change is made. A category that's been retired doesn't count.
+- No change adds a song to a category if another has it once the whole change is made. A retired category doesn't count, and when it comes back, all its songs count as added.
+- Only a director brings a retired category back, and it changes in no other way. It comes back with the name, color, slots and songs that it had, from the song that was due when it stopped.
 - Nobody gets a name that another account has, or has given up, unless it's the one that they have already. A name that's given up is remembered until its account's name is removed altogether.
 - A change starts after today. Earlier versions and a proposal's history are never edited or removed.
 
-For what the station plays, after any number of approvals, new slots and retirements (src/log.stet and src/on_air_proofs.stet):
+For what the station plays, after any number of approvals, new slots, retirements and comebacks (src/log.stet and src/on_air_proofs.stet):
 - A day's log has exactly one song in each slot of each category that's on air, in order of time, and nothing else. On no day do two categories share a slot.
 - No change gives two categories the same song on any day, unless both already had it on that day. So only a station whose data is from an earlier release can have such a song.
-- A category plays every day from its first until it's retired. Each day opens with the song that follows the last one of the day before, unless a change that starts that day drops it.
+- A category plays every day from its first, apart from those for which it's retired. Each day that it plays opens with the song that follows the last one it played, however long ago that was, unless a change since then has dropped it.
 - Once a day has begun, nothing that's saved changes which songs it has, or when. A new time zone doesn't open it again, unless the station has never had a category.
 
 For what people are sent:
 - If an approval names the projection that someone was sent, then whatever was saved in between, either it's refused or each category goes on air with the very rotation that was sent for it, on the one day that it showed (src/approval_proofs.stet).
 - An approval saves a category's waiver only from that category's own place among those that the director sent (src/decisions.stet). That the page puts each in its place is only tested.
+- A category that's brought back plays from the day that the director's request named, and goes on from the version that it named (src/setup.stet). That the dialog shows that day and the right first song is only tested.
 - What a presenter can read, refusals included, is the same whatever the proposals and their histories hold (src/privacy_proofs.stet). That covers the queries listed there, so add each new one. An approval copies a category's moves into its history, and that it copies no others is only tested.
 
 For the arithmetic, which the server and the page share (share/):
@@ -37,6 +39,7 @@ For the arithmetic, which the server and the page share (share/):
 - A suggested size isn't flagged, and no nearer one on that side would do.
 - A change is said to fit just when it does something, drops only songs that are there and each once, adds only songs that aren't, and leaves from 1 to 500 with none twice. One that fits can be applied.
 - A changed rotation has the songs that were kept, once each and in their order. Added songs take the dropped ones' places in turn, and the rest join the end. It goes on from the song that was due, or else its replacement, or else the next song in the order.
+- A rotation that comes back without missing a day has the same song in every slot as if it hadn't been retired.
 
 ### Where the proofs stop
 - Those about the log and about approvals start from an empty store, and follow each change. Rows that were edited in some other way aren't checked against them.
@@ -51,6 +54,8 @@ For the arithmetic, which the server and the page share (share/):
 - Look-alike letters aren't caught, so "Dee" with a Cyrillic "е" is a free name. An earlier release didn't record the names that people gave up, so those are free too, and people who shared a name then still do.
 - Punctuation and accents count in a title, so "Don't" and "Don’t" are two songs, and can be in two categories.
 - A director can replace a category's songs alone, by retiring it and setting up another. Daily repeats still need a waiver, but nobody else is asked.
+- A category comes back just as it was or not at all. If another has taken its name, a slot or a song, that one has to give it up first.
+- A category's history doesn't say who retired it, and its days have no year.
 - A change can't be booked for later than the next midnight, and weekends can't have slots of their own.
 - A presenter sees each approved change in a category's history, with its moves, but not its number or its reason.
 
@@ -60,7 +65,8 @@ For the arithmetic, which the server and the page share (share/):
 - That only a withdrawn invitation frees its names, and that a director who's added at a start gets in.
 - Which additions and drops are shown as moves, which songs the screens say hold a proposal up, and which category a refusal names.
 - That a proposal can't be sent if it adds a song to two categories, or revised once all its categories are retired.
-- That proposals from before they could have several categories are read as they were saved.
+- That proposals from before they could have several categories are read as they were saved, and that a category that an earlier release retired can come back.
+- That a category can't come back while another has its name, and what its history shows when it has.
 - How many days running a near repeat lasts, which is compared with playing out the two weeks, and that there's always some size to suggest.
 - That a presenter learns nothing of a proposal in other ways, such as from a refused write or a later id, and that visitors see nothing. Neither looks at how long a reply takes.
 - That each line of a proposal's history names the right step, and that the spreadsheet has the log's rows.
@@ -84,6 +90,6 @@ Stet's pages are experimental, and `stet doc KNOWN.pages` lists their known bugs
 For a hosting service, run `stet release --verify --target x86_64-linux-gnu` and then `stet deploy docker`, which adds a Dockerfile and out/backup. Ship everything in out/, and give it these settings. `stet doc DEPLOY BACKUPS` has the rest.
 - HOST=0.0.0.0 serves other machines, and PORT is 8080 by default. HOSTS lists the names that people call it by, separated by commas, such as notes.example.com or a router's nas.lan or nas.fritz.box. The server refuses any other, apart from an address or a local name such as localhost.
 - STET_BEHIND_PROXY=https says that a proxy in front of it handles TLS. With no proxy, as on a local network, set it to `none`. Passwords and cookies then travel unencrypted.
-- DATA is the folder that it saves in, which has to be on a disk that lasts. After the first start, set DATA_THERE=1, so that it won't start empty if that disk is missing. Back it up with `out/backup --from FOLDER --to NEW_FOLDER`, and never with cp. Take a backup before upgrading from a release whose proposals had one category, since that release can't read this one's data.
+- DATA is the folder that it saves in, which has to be on a disk that lasts. After the first start, set DATA_THERE=1, so that it won't start empty if that disk is missing. Back it up with `out/backup --from FOLDER --to NEW_FOLDER`, and never with cp. Take a backup before upgrading. An earlier release can't read this one's data once a category has been brought back, and one whose proposals had one category can't read it at all.
 - ADMIN_EMAIL and ADMIN_PASSWORD add a program director. Use an address that's yours, since its mail can reset the password. If no director can sign in, a new address adds another.
 - SMTP is the mail relay's HOST:PORT, and SMTP_LOGIN is user:password@HOST if it needs a login. MAIL_FROM is the sender's address, and SITE_URL is where a mail's links lead. Nobody can be invited without them, unless SMTP=log, which prints each mail instead.
