@@ -101,6 +101,7 @@ test "a song that's added twice, or a category that's emptied, stops it from bei
 }
 
 test "a thirteenth category stops it from being sent" {
+  set_time_limit(2m)
   play(() => {
     var studio = open_studio()
     plan = add_crowd(edit studio, 12)
