@@ -9,7 +9,9 @@ Open http://127.0.0.1:8081 and sign in as that director. Set the time zone under
 NOTES.md has the rules, who may do what, and the open questions.
 
 ## What's proved
-For every change that the server can save (src/rules.stet), which is also checked as each is saved:
+A *rotation* is a category's songs, in order, and its slots. A category gets a new *version* when it's set up, has a proposal approved, gets new slots or comes back.
+
+These hold for everything that the server saves, and are also checked at each save (src/rules.stet):
 - A rotation that repeats daily is saved only with a waiver that isn't blank, from the account of the director who saves it. What counts as blank is only tested.
 - A proposal is approved only if its projection was already drawn from the latest version of each of its categories.
 - The change that approves a proposal gives every one of its categories a new version, and they all start on the same day.
@@ -17,9 +19,9 @@ For every change that the server can save (src/rules.stet), which is also checke
 - Only a director approves or returns a proposal, and never approves their own. Only its author rewrites or withdraws it, and one that's approved or withdrawn stays so.
 - No change puts a song in a category twice. The rows that an earlier release saved are checked only for exact copies.
 - No change adds a song to a category if another has it once the whole change is made. A retired category doesn't count, and when it comes back, all its songs count as added.
-- Only a director brings a retired category back, and it changes in no other way. It comes back with the name, color, slots and songs that it had, from the song that was due when it stopped.
-- Nobody gets a name that another account has, or has given up, unless it's the one that they have already. A name that's given up is remembered until its account's name is removed altogether.
-- A change starts after today. Earlier versions and a proposal's history are never edited or removed.
+- A retired category can't be changed, and only a director can bring it back. It comes back with the name, color, slots and songs that it had, from the song that was due when it stopped.
+- Nobody takes a name that another account has or has had. An account's names are freed if it's removed. It's only tested that nothing but withdrawing an invitation does that.
+- A new version or a retirement starts after today. Earlier versions and a proposal's history are never edited or removed.
 
 For what the station plays, after any number of approvals, new slots, retirements and comebacks (src/log.stet and src/on_air_proofs.stet):
 - A day's log has exactly one song in each slot of each category that's on air, in order of time, and nothing else. On no day do two categories share a slot.
@@ -28,10 +30,10 @@ For what the station plays, after any number of approvals, new slots, retirement
 - Once a day has begun, nothing that's saved changes which songs it has, or when. A new time zone doesn't open it again, unless the station has never had a category.
 
 For what people are sent:
-- If an approval names the projection that someone was sent, then whatever was saved in between, either it's refused or each category goes on air with the very rotation that was sent for it, on the one day that it showed (src/approval_proofs.stet).
-- An approval saves a category's waiver only from that category's own place among those that the director sent (src/decisions.stet). That the page puts each in its place is only tested.
-- A category that's brought back plays from the day that the director's request named, and goes on from the version that it named (src/setup.stet). That the dialog shows that day and the right first song is only tested.
-- What a presenter can read, refusals included, is the same whatever the proposals and their histories hold (src/privacy_proofs.stet). That covers the queries listed there, so add each new one. An approval copies a category's moves into its history, and that it copies no others is only tested.
+- When a director approves the projection that they were sent, each category goes on air just as it was projected, from the day that it gave. If something saved in between would prevent that, the approval is refused (src/approval_proofs.stet).
+- An approval never saves one category's waiver for another (src/decisions.stet). That the page sends each waiver for the right category is only tested.
+- A category comes back on the day that the director confirmed, with the songs and slots of the version that they confirmed (src/setup.stet). That the dialog shows that day and the right first song is only tested.
+- A presenter can't read proposals or their histories, even through a refusal. That covers the queries listed in src/privacy_proofs.stet, and not what an approval copies into a category's history. So it's only tested that they see neither the proposal's number there, nor other categories' moves.
 
 For the arithmetic, which the server and the page share (share/):
 - A day's plays have exactly one song for each of a category's slots, in its order, and none is skipped at midnight.
@@ -42,7 +44,8 @@ For the arithmetic, which the server and the page share (share/):
 - A rotation that comes back without missing a day has the same song in every slot as if it hadn't been retired.
 
 ### Where the proofs stop
-- Those about the log and about approvals start from an empty store, and follow each change. Rows that were edited in some other way aren't checked against them.
+- Which titles count as the same song, and which names as the same name, is only tested, and has known bugs (REVIEWS.md). Some invisible characters, Turkish capitals and a missing space all make one count as different. So a song can still get into two categories and repeat daily with no waiver, and someone can take a name that looks just like a colleague's.
+- The proofs about the log and about approvals start from an empty store, and follow each change. Data that an earlier release saved, or that was edited in some other way, is taken on trust.
 - They take the station's date as given. A clock that's set back past midnight can reopen a day. If it's three weeks fast when a director saves a change or the station's settings, every later change waits for that date, and nobody can undo that.
 - They take the store's word for what it keeps, including that a change is saved whole or not at all, and sign-in's for who is calling.
 - They end at what a query returns. No server can tell whether a director looked at a projection.
@@ -61,8 +64,8 @@ For the arithmetic, which the server and the page share (share/):
 
 ## What's only tested
 - That a valid request is accepted, and goes on air at the next midnight. src/whole_station.tests takes generated steps on the server and on a plain model, and compares every day's log.
-- Finding today's date in the station's zone, and which titles count as the same song, or which names as the same name.
-- That only a withdrawn invitation frees its names, and that a director who's added at a start gets in.
+- Finding today's date in the station's zone.
+- That a director who's added at a start gets in.
 - Which additions and drops are shown as moves, which songs the screens say hold a proposal up, and which category a refusal names.
 - That a proposal can't be sent if it adds a song to two categories, or revised once all its categories are retired.
 - That proposals from before they could have several categories are read as they were saved, and that a category that an earlier release retired can come back.
