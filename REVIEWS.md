@@ -40,3 +40,39 @@ These gaps, which you've accepted already, are as README.md describes them:
 - Going from 191 songs to 193, with eight slots an hour, kept songs in one hour for fourteen days running with no waiver.
 - "Dee" with a Cyrillic "е" is a free name, and "Don't" and "Don’t" are two songs.
 - A director can replace a category's songs alone, by retiring it and setting up another.
+
+## 2027-01-09, of 40def91
+A second review of the same code, which looked where the first didn't. I tried the built server by HTTP and in Chromium, and used scenes for the clock and the disk.
+- **Data:** files that were cut short, altered or missing, a folder that's linked or replaced while in use, and two servers on one folder. Also a full disk during an approval, a wrong clock, and an upgrade from a real build of the first release (e90c364) with its pages still open.
+- **Unsent work:** two tabs, two devices, a reload after a lost request or reply, and a presenter signing in after a scheduler's session has ended.
+- **Mail:** a relay that's down, stalls or refuses an address, a kill with mail waiting, and 120 invitations in a row.
+- **Screens:** correcting songs, odd addresses, other time zones and languages, a phone, printing, searches, and about 1,000 random steps.
+
+I found no panic, and nobody could see or do what their role forbids. I couldn't try `stet deploy docker` or out/backup, whose tools aren't installed here. The first review's bugs are still open, since the code hasn't changed.
+
+### Bugs, worst first
+**1. Correcting a song can move it in the order, so one song plays twice running and another misses its turn.**
+- Input: Power has P1 to P5, at :00 and :30 of every hour, and first went on air today. So today ends with P3, and P4 is due. Sam corrects the capitals of two songs, as NOTES.md says to, by dropping P4 and adding "p4", and then dropping P3 and adding "p3". That's approved.
+- Right answer: tomorrow opens with p4, P5, P1, P2, p3, as it does if he corrects P3 first. NOTES.md says that capitals don't make a song different, that the order carries on across changes (rule 2), and that play goes on from the song that was due. It also says that an added song takes a dropped one's place, but a correction should keep its own.
+- What it did: tomorrow opens with p3, P5, P1, P2, p4. So the same song plays at 23:30 and 00:00, the one that was due waits two hours, and the two stay swapped. Nothing is flagged, and only the table of the order shows it.
+- One correction is enough if an earlier song is dropped too. With P1 dropped and P4 corrected, tomorrow opens with P5, p4, P2, P3, where it should have p4, P5, P2, P3.
+
+**2. Unsent changes to a revision vanish if its first category is left out on another device.**
+- Input: Sam's proposal swaps P1 for W in Power, and C1 for V in Current. On one device he opens Revise, drops C2 and adds Q under Current, and leaves without sending. On another he leaves out Power, and sends that. He then opens Revise on the first.
+- Right answer: Q and the drop of C2 are still there, or he's told what couldn't be kept. NOTES.md says that an unsent change is kept on that device until it's saved or discarded, and that leaving a category out removes only its own additions and drops. With the categories the other way round, his work does come back.
+- What it did: it said "You typed this earlier, and it hasn't been saved", but showed neither change, and Send went through without them. If he had also rewritten the reason, it quoted that as something that couldn't be put back, and still didn't mention the songs.
+
+### For the owner to decide
+I saw each of these, and each could be what you want.
+1. **Should Send stop for a song that's typed but not added?** I ticked C1, typed a title and an artist without pressing Add, and pressed Send. The director got only "Drop “C1”", and the typing was gone.
+2. **Should a proposal keep its earlier revisions?** Once a returned one is revised, nothing shows which songs the director returned. The note stays, beside the new songs.
+3. **Should a director be told when an invitation can't be delivered?** The relay refused the address, and People went on saying "Invited". Only the server's log said that it had given up.
+4. **Should someone be able to change their email address?** They need a new account, and can't have their own name on it, since the disabled one keeps that.
+5. **Should anyone be able to close the returned proposal of a scheduler who has left?** Once its author is disabled, neither a director nor another scheduler can, so it stays "Returned".
+6. **Should the spreadsheet have titles exactly as they're written?** "4:44", "007", "True" and the artist "+44" each get an apostrophe in front, which stops a spreadsheet from changing them. Pasted into New category, the apostrophe becomes part of the song, and the heading row becomes "Title" by "Artist".
+7. **Should a printed log have the whole day?** With the table as it opens, the print layout had 25 of the day's 122 plays.
+8. **Should the heading change when the first category is left out?** "Propose a change to Power" and Power's slots stay at the top, while "Add songs" adds to Current.
+
+These gaps are as README.md describes them, but could hurt:
+- With the server's clock five days fast for one retirement, a change that was approved after it was put right, on March 2, started on March 8. With it set back past midnight, an approval changed a day that had already begun.
+- The store refused most damaged files. But when I killed the server and cut its file in half, it started without nine of ten approvals, even with DATA_THERE=1, and said so only in its log. An unfinished copy of a running server's folder could do that.
