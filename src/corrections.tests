@@ -1,0 +1,53 @@
+// A song that's dropped and added again, in another spelling, keeps its own place.
+import test_tabs { css }
+import server/scenarios
+import ./main { play }
+import ./meeting { Studio, open_studio }
+import ./proposals { add_song }
+
+with scenarios
+
+// Power's first songs tomorrow. Today ends with P3.
+fn opening(studio: Studio, count: Int) -> Text {
+  entries = studio.log(3).filter(entry => entry.category_id == studio.ids["Power"])
+  entries[..count].map(entry => entry.song.title).join(" ")
+}
+
+test "two corrected songs keep their places, whichever is corrected first" with test_tabs {
+  numbers = each([4, 3], [3, 4])
+  play(() => {
+    studio = open_studio()
+    sam = studio.sam.open_tab("/categories/{studio.ids["Power"]}/change")
+    for number in numbers {
+      sam.click("Drop P{number}")
+      add_song(sam, "p{number}")
+    }
+
+    sam.type("Why this change?", "As they're on the sleeve")
+    sam.click("Send to the director")
+    di = studio.di.open_tab("/changes/1")
+    expect di.texts(css("tbody .row-link")) == ["P1", "P2", "p3", "p4", "P5"]
+    di.click("Approve")
+    expect opening(studio, 5) == "p4 P5 P1 P2 p3"
+  })
+}
+
+test "the other additions take the other dropped places in turn, and the rest join the end" {
+  (changes, needs_waiver, expected) = each(
+    ("-P1 -P4 +p4 +X", false, "p4 P5 X P2 P3"),
+    ("-P1 -P4 +p4", true, "p4 P5 P2 P3"),
+    ("-P2 +X +p2", true, "P4 P5 X P1 p2 P3"),
+    ("-P4 -P2 +X +Y", false, "Y P5 P1 X P3"),
+    ("-P4 -P3 +P4! +P3!", false, "P3! P5 P1 P2 P4!"),  // A mended typo makes a different song.
+  )
+  play(() => {
+    studio = open_studio()
+    number = studio.propose([("Power", changes)])
+    if needs_waiver {
+      expect studio.approve(number) fails e and e.message.contains("written waiver")
+    }
+
+    studio.approve(number, if needs_waiver { ["For a week"] } else { [] })
+    expect opening(studio, expected.words().list().size) == expected
+  })
+}
