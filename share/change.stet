@@ -107,6 +107,13 @@ pub fn Change.applied_to(self, rotation: Rotation, starts: Date) -> Rotation? {
     next.first == 0
   }
 
+  // However they're spelled now, no two songs trade places, and the one that was due isn't put off.
+  claim if result is some(next) and @fits(rotation.songs) and songs.are_distinct(rotation.songs) {
+    have_same_order(rotation.songs, next.songs) and every song in next.songs {
+      if songs.are_same(song, due_song) { next.songs[next.first] == song }
+    }
+  }
+
   due = rotation.position_at(starts, 0)
   var order = List<Song>(), added = 0, first = 0
   for position, song in rotation.songs {
@@ -151,6 +158,19 @@ pub fn Change.applied_to(self, rotation: Rotation, starts: Date) -> Rotation? {
   order.extend(@adds[added..])
   if first == order.size { first = 0 }
   Rotation { slots: rotation.slots, songs: try Order.of(order), starts, first }
+}
+
+// The songs that are in both lists, in any spelling, are in the same order in each.
+spec fn have_same_order(before: [Song], after: [Song]) -> Bool {
+  every i, one in before {
+    every j, other in before {
+      every a in 0..after.size {
+        every b in 0..after.size {
+          if i < j and songs.are_same(after[a], one) and songs.are_same(after[b], other) { a < b }
+        }
+      }
+    }
+  }
 }
 
 spec fn Change.dropped_before(self, order: [Song], position: Int) -> Int {

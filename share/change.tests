@@ -73,3 +73,34 @@ test "a change with no problem applies, and the songs that stay keep their order
   expect after.songs.filter(song => before.songs.has(song))
     == before.songs.filter(song => not drops.has(song))
 }
+
+type Fate = kept | dropped | corrected
+type Place = Int where 0 <= it <= 9
+
+// Each correction's drop and addition are entered anywhere among the others.
+test "correcting songs changes no song's turn, in whatever order that's entered" (
+  fates: [(Fate, Place, Place); 5],
+  adds: Few,
+  day: time.Day,
+) {
+  before = five_songs()
+  var plain = change_of(adds: "UVWXYZ"[..adds])
+  for i, song in before.songs {
+    if fates[i].0 is :dropped { plain.drops.push(song) }
+  }
+
+  var correcting = copy plain
+  for i, song in before.songs {
+    (fate, drop_at, add_at) = fates[i]
+    if fate is not :corrected { continue }
+    correcting.drops.insert(drop_at % (correcting.drops.size + 1), song)
+    respelled = Song { ..song, title: song.title.lower_ascii() }
+    correcting.adds.insert(add_at % (correcting.adds.size + 1), respelled)
+  }
+
+  expected = plain.applied_to(before, march(day)) else return
+  after = correcting.applied_to(before, march(day)) else panic("it should apply")
+  expect titles_on(after, march(day)).upper_ascii() == titles_on(expected, march(day))
+  expect after.songs.map(song => song.key()) == expected.songs.map(song => song.key())
+  expect correcting.adds.all(song => after.songs.has(song))
+}

@@ -18,6 +18,10 @@ pub spec fn has_key(songs: [Song], key: Text) -> Bool {
   any song in songs { song.key() returns _ and song.key() == key }
 }
 
+pub spec fn are_same(one: Song, other: Song) -> Bool {
+  one.key() returns _ and other.key() returns _ and one.key() == other.key()
+}
+
 // The first song that's in the list for a second time.
 pub fn first_duplicate(songs: [Song]) -> Song? {
   claim (result is none) == are_distinct(songs)
