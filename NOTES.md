@@ -5,7 +5,8 @@ None.
 
 ## Rules that must always hold
 1. Every slot gets exactly one song. No category is ever empty, and no two share a slot.
-2. Songs play in their category's order, which carries on across hours, days and changes.
+2. Songs play in their category's order, which carries on across hours, days and changes. Correcting
+   a song changes no song's turn, in whatever order the changes were entered.
 3. No category that repeats daily goes on air without a director's written waiver of its own.
 4. If any of a proposal's categories has changed since it was projected, the director has to see a
    fresh projection before approving it. Each goes on air just as the director saw it projected.
@@ -65,7 +66,8 @@ None.
   to correct its spelling, while another category would still have it.
 - If an earlier release let a song in twice, that category's next proposal has to drop one of them.
 - A song can't be edited. To correct one, drop it and add it again in the same change.
-- An added song takes the place of a dropped one, and any others join the end of the order.
+- A song that's dropped and added again in one category, and counts as the same song, keeps its own
+  place. The other additions take the other dropped places in turn, and any left over join the end.
 - After a change, play goes on from the song that was due next.
 - A proposal needs a reason, and returning one needs a note.
 - A waiver, reason, note, comment, name, title or artist needs at least one character that shows.

@@ -40,7 +40,8 @@ For the arithmetic, which the server and the page share (share/):
 - A rotation is flagged as repeating daily just when a song has the same hour on fourteen days running. It's called clear just when no song has the same hour on two days running, or on every other day of the fourteen, and none plays three times or more with all its plays in one hour. That last doesn't count in a category that has only one hour.
 - A suggested size isn't flagged, and no nearer one on that side would do.
 - A change is said to fit just when it does something, drops only songs that are there and each once, adds only songs that aren't, and leaves from 1 to 500 with none twice. One that fits can be applied.
-- A changed rotation has the songs that were kept, once each and in their order. Added songs take the dropped ones' places in turn, and the rest join the end. It goes on from the song that was due, or else its replacement, or else the next song in the order.
+- A changed rotation has the songs that were kept, once each and in their order. A song that's dropped and added again as the same song keeps its own place. The other additions take the other dropped places in turn, and the rest join the end. It goes on from the song that was due, or else its replacement, or else the next song in the order.
+- However a change respells songs, no two trade places, and if the one that was due is still there, it plays next. That leaves out a category that an earlier release gave a song twice.
 - A rotation that comes back without missing a day has the same song in every slot as if it hadn't been retired.
 
 ### Where the proofs stop
@@ -56,6 +57,7 @@ For the arithmetic, which the server and the page share (share/):
 - History shows present names. A waiver is tied to an account, whose owner can change its name, and a renamed category has its new name in earlier logs too.
 - Look-alike letters aren't caught, so "Dee" with a Cyrillic "е" is a free name. An earlier release didn't record the names that people gave up, so those are free too, and people who shared a name then still do.
 - Punctuation and accents count in a title, so "Don't" and "Don’t" are two songs, and can be in two categories.
+- A mended typo makes a different song, so it's an ordinary swap. It takes the first dropped place that's free, which may not be its own if the change drops other songs too.
 - A director can replace a category's songs alone, by retiring it and setting up another. Daily repeats still need a waiver, but nobody else is asked.
 - A category comes back just as it was or not at all. If another has taken its name, a slot or a song, that one has to give it up first.
 - A category's history doesn't say who retired it, and its days have no year.

@@ -1,4 +1,6 @@
 // What adding and dropping songs does to a rotation.
+part change_proofs
+
 import time { Date }
 import ./rotation { Order, Rotation, max_songs }
 import ./slots { Slots }
@@ -72,40 +74,16 @@ pub fn Change.applied_to(self, rotation: Rotation, starts: Date) -> Rotation? {
 
   claim if @fits(rotation.songs) { result is some(next) and songs.are_distinct(next.songs) }
 
-  // The first added song takes the first dropped one's place, and so on. The rest join the end.
-  spec dropped = @dropped_before(rotation.songs, rotation.songs.size)
-  claim if result is some(next) {
-    every position in 0..rotation.songs.size {
-      if @successor(rotation.songs, position) is some(song) {
-        next.songs.get(@moved(rotation.songs, position)) == song
-      }
-    }
-  }
+  // A corrected song keeps its place, and the other additions fill the gaps.
+  spec left = @vacate(rotation.songs)
+  claim if result is some(next) { left.is_filled_as(next.songs) }
 
-  claim if result is some(next) and @adds.size > dropped {
-    next.songs.size >= rotation.songs.size and next.songs[rotation.songs.size..] == @adds[dropped..]
-  }
-
-  // The song that was due next still plays next, unless it has been dropped. Then its replacement
-  // does, or else the next song that stays, or else the top of the new order.
+  // The song that was due next still plays next, unless it has been dropped.
   spec due_at = rotation.position_at(starts, 0)
   spec due_song = rotation.songs[due_at]
   claim if result is some(next) and not @drops.has(due_song) { next.songs[next.first] == due_song }
   claim if result is some(next) and @fits(rotation.songs) { goes_on_from(rotation, next) }
-  claim if result is some(next) {
-    every position in due_at..rotation.songs.size {
-      if @successor(rotation.songs, position) is some(song)
-          and every skipped in due_at..position { @successor(rotation.songs, skipped) is none } {
-        next.songs[next.first] == song
-      }
-    }
-  }
-
-  claim if result is some(next) and every skipped in due_at..rotation.songs.size {
-    @successor(rotation.songs, skipped) is none
-  } {
-    next.first == 0
-  }
+  claim if result is some(next) { left.goes_on_at(due_at, next.songs, next.first) }
 
   // However they're spelled now, no two songs trade places, and the one that was due isn't put off.
   claim if result is some(next) and @fits(rotation.songs) and songs.are_distinct(rotation.songs) {
@@ -114,87 +92,119 @@ pub fn Change.applied_to(self, rotation: Rotation, starts: Date) -> Rotation? {
     }
   }
 
-  due = rotation.position_at(starts, 0)
-  var order = List<Song>(), added = 0, first = 0
-  for position, song in rotation.songs {
-    invariant 0 <= first <= order.size
-    invariant added == min(@adds.size, @dropped_before(rotation.songs, position))
-    invariant order.size == @moved(rotation.songs, position)
+  vacated = @vacate(rotation.songs)
+  (order, first) = vacated.fill(rotation.position_at(starts, 0))
+  prove is_permutation(order, kept + @adds)
+  proof no_song_moves(self, rotation.songs, vacated, order)
+  next = Rotation { slots: rotation.slots, songs: try Order.of(order), starts, first }
+  prove next.position_at(starts, 0) == first
+  next
+}
+
+// Each of an order's `places` has its own song, or that song's correction, or else is a gap. The
+// `newcomers` are the additions that correct nothing.
+data Vacated { places: List<Song?>, newcomers: List<Song> }
+
+fn Change.vacate(self, order: [Song]) -> Vacated {
+  claim @accounts_for(order, result)
+  claim if songs.are_distinct(@adds) {
+    @keeps_places(order, result.places) and result.newcomers == @newcomers(order)
+  }
+
+  claim if every song in @adds { not order.has(song) } {
+    among(order, staying(result.places)) == order.filter(song => not @drops.has(song))
+  }
+
+  by_key = Map.of(@adds, song => (song.key(), song))
+  var places = List<Song?>(), newcomers: List<Song> = @adds
+  for position, song in order {
+    invariant places.size == position
+    invariant every i, place in places { @may_leave(order[i], place) }
+    invariant every it in newcomers { @adds.has(it) }
     invariant is_permutation(
-      order,
-      rotation.songs[..position].filter(it => not @drops.has(it)) + @adds[..added],
+      staying(places) + newcomers,
+      order[..position].filter(it => not @drops.has(it)) + @adds,
     )
-    invariant if every it in @adds { not rotation.songs.has(it) } {
-      order.filter(it => rotation.songs.has(it))
-        == rotation.songs[..position].filter(it => not @drops.has(it))
+    invariant if songs.are_distinct(@adds) { newcomers == @newcomers(order[..position]) }
+    invariant if songs.are_distinct(@adds) { @keeps_places(order[..position], places) }
+    invariant if every it in @adds { not order.has(it) } {
+      among(order, staying(places)) == order[..position].filter(it => not @drops.has(it))
+    }
+
+    proof one_more_song(self, order[..position], song, order[..position + 1])
+    spec kept = order[..position].filter(it => not @drops.has(it))
+    prove order[..position + 1].filter(it => not @drops.has(it))
+      == if @drops.has(song) { kept } else { kept + [song] }
+    if not @drops.has(song) {
+      proof one_more_stays(places, song, newcomers, kept, @adds, order)
+      places.push(song)
+    } else if by_key.get(song.key()) is some(correction)
+        and newcomers.find(correction) is some(index) {
+      prove if songs.are_distinct(@adds) { songs.are_distinct(newcomers) }
+      proof only_one_goes(newcomers, index, song)
+      proof one_more_corrects(places, newcomers, index, order)
+      places.push(newcomers.remove(index))
+    } else {
+      prove if songs.are_distinct(@adds) {
+        every it in newcomers { not songs.are_same(it, song) }
+      }
+
+      prove staying(places + [none]) == staying(places)
+      places.push(none)
+    }
+  }
+
+  Vacated { places, newcomers }
+}
+
+// Gives the new order, and the position in it to go on from, if the place `due` was next.
+fn Vacated.fill(self, due: Int) -> (List<Song>, Int) {
+  proved require 0 <= due < @places.size
+  claim @is_filled_as(result.0) and @goes_on_at(due, result.0, result.1)
+  claim result.1 == 0 or 0 <= result.1 < result.0.size
+  claim if @places[due] is some(song) { result.0.get(result.1) == song }
+  claim is_permutation(result.0, staying(@places) + @newcomers)
+  claim every earlier: List<Song> {
+    if every song in @newcomers { not earlier.has(song) } {
+      among(earlier, result.0) == among(earlier, staying(@places))
+    }
+  }
+
+  var order = List<Song>(), added = 0, first = 0
+  for position, place in @places {
+    invariant 0 <= first <= order.size
+    invariant added == min(@newcomers.size, @gaps_before(position))
+    invariant order.size == @moved(position)
+    invariant is_permutation(order, staying(@places[..position]) + @newcomers[..added])
+    invariant every earlier: List<Song> {
+      if every song in @newcomers { not earlier.has(song) } {
+        among(earlier, order) == among(earlier, staying(@places[..position]))
+      }
     }
 
     invariant every earlier in 0..position {
-      if @successor(rotation.songs, earlier) is some(it) {
-        order.get(@moved(rotation.songs, earlier)) == it
-      }
+      if @successor(earlier) is some(it) { order.get(@moved(earlier)) == it }
     }
 
-    invariant if position > due { first == @moved(rotation.songs, due) }
+    invariant if position > due { first == @moved(due) }
     invariant every earlier in due..=position {
-      if every skipped in due..earlier { @successor(rotation.songs, skipped) is none } {
-        @moved(rotation.songs, earlier) == @moved(rotation.songs, due)
+      if every skipped in due..earlier { @successor(skipped) is none } {
+        @moved(earlier) == @moved(due)
       }
-    }
-
-    invariant if position > due and not @drops.has(due_song) {
-      first < order.size and order[first] == due_song
     }
 
     if position == due { first = order.size }
-    if not @drops.has(song) {
+    if place is some(song) {
       order.push(song)
-    } else if added < @adds.size {
-      order.push(@adds[added])
+    } else if added < @newcomers.size {
+      order.push(@newcomers[added])
       added += 1
     }
   }
 
-  order.extend(@adds[added..])
+  order.extend(@newcomers[added..])
   if first == order.size { first = 0 }
-  Rotation { slots: rotation.slots, songs: try Order.of(order), starts, first }
-}
-
-// The songs that are in both lists, in any spelling, are in the same order in each.
-spec fn have_same_order(before: [Song], after: [Song]) -> Bool {
-  every i, one in before {
-    every j, other in before {
-      every a in 0..after.size {
-        every b in 0..after.size {
-          if i < j and songs.are_same(after[a], one) and songs.are_same(after[b], other) { a < b }
-        }
-      }
-    }
-  }
-}
-
-spec fn Change.dropped_before(self, order: [Song], position: Int) -> Int {
-  require 0 <= position <= order.size
-
-  order[..position].count(song => @drops.has(song))
-}
-
-// The song that stands for the one at a position: itself, its replacement, or none.
-spec fn Change.successor(self, order: [Song], position: Int) -> Song? {
-  require 0 <= position < order.size
-
-  if @drops.has(order[position]) {
-    @adds.get(@dropped_before(order, position))
-  } else {
-    order[position]
-  }
-}
-
-// A position moves up by one for each earlier song that's dropped with no replacement.
-spec fn Change.moved(self, order: [Song], position: Int) -> Int {
-  require 0 <= position <= order.size
-
-  position - max(0, @dropped_before(order, position) - @adds.size)
+  (order, first)
 }
 
 // If `next` still has the song that was due when it takes over, it opens with that.

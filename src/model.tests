@@ -36,6 +36,13 @@ pub fn Wheel.repeats_daily(self) -> Bool {
   not survivors.is_empty()
 }
 
+// The model's titles are only ever respelled with a space.
+fn is_same(title: Str, other: Str) -> Bool { title.trim() == other.trim() }
+
+pub fn has_double(titles: [Text]) -> Bool {
+  titles.any(title => titles.count(other => is_same(title, other)) > 1)
+}
+
 // Gives none if the change doesn't fit.
 pub fn Wheel.changed(self, adds: [Text], drops: [Text]) -> Wheel? {
   if adds.is_empty() and drops.is_empty() { return none }
@@ -43,13 +50,20 @@ pub fn Wheel.changed(self, adds: [Text], drops: [Text]) -> Wheel? {
     return none
   }
 
-  var unplaced = adds.reversed(), places = List<Text?>()
+  var unplaced = adds.filter(added => not drops.any(it => is_same(it, added))).reversed()
+  var places = List<Text?>()
   for title in @titles {
-    places.push(if drops.has(title) { unplaced.pop() } else { title })
+    if not drops.has(title) {
+      places.push(title)
+    } else if adds.first_where(added => is_same(added, title)) is some(corrected) {
+      places.push(corrected)
+    } else {
+      places.push(unplaced.pop())
+    }
   }
 
   titles = places.filter_map(place => place) + unplaced.reversed()
-  if titles.is_empty() { return none }
+  if titles.is_empty() or has_double(titles) { return none }
   due = places[..@due].count(place => place is not none) % titles.size
   Wheel { ..self, titles, due, version: @version + 1 }
 }
@@ -96,7 +110,7 @@ pub fn Station.is_taken(self, slots: Slots, except: Int? = none) -> Bool {
 pub fn Station.first_taken(self, titles: [Text], except: Int? = none) -> (Text, Int)? {
   for title in titles {
     for index, wheel in @wheels {
-      if index != except and not wheel.is_retired and wheel.titles.has(title) {
+      if index != except and not wheel.is_retired and wheel.titles.any(it => is_same(it, title)) {
         return (title, index)
       }
     }

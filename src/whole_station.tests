@@ -10,7 +10,7 @@ import ../share/words { Note }
 import ./decisions { Waiver }
 import ./log
 import ./main { play }
-import ./model { Spin, Station, Wheel }
+import ./model { Spin, Station, Wheel, has_double }
 import ./proposals { Basis, Desk, open_desk }
 import ./reviews
 import ./setup { Comeback, Label }
@@ -65,6 +65,7 @@ type Step =
   | propose_reusing(Pick, Reused)
   | propose_hops(Hops)
   | hop_at_once(Hops)
+  | correct_at_once(Pick, corrected: Picks, adds: Count, drops: Picks)
 
 // What a proposal asks of the wheel at `index`, and the version that it was projected on.
 data Ask { index: Int, version: Int, adds: List<Text> = [], drops: List<Text> = [] }
@@ -127,6 +128,13 @@ fn Trial.take_step(edit self, step: Step) {
     }
     :propose_hops(hops) => if @send(@asks_for(hops)) is some(sent) { @waiting.push(sent) }
     :hop_at_once(hops) => if @send(@asks_for(hops)) is some(sent) { @approve(sent) }
+    :correct_at_once(pick, corrected, adds, drops) => if @picked(pick) is some(index) {
+      titles = copy @model.wheels[index].titles
+      spellings = corrected.map(place => respelled(titles[place % titles.size]))
+      if @propose(pick, @new_titles(adds) + spellings, drops + corrected) is some(sent) {
+        @approve(sent)
+      }
+    }
   }
 
   @model.catch_up()
@@ -153,6 +161,10 @@ fn Trial.new_titles(edit self, count: Int) -> List<Text> {
 // Counts back from the newest.
 fn Trial.title_of(self, reused: Reused) -> Text {
   @titles[@titles.size - 1 - reused.pick % @titles.size]
+}
+
+fn respelled(title: Str) -> Text {
+  if title.ends_with(" ") { title.trim() } else { "{title} " }
 }
 
 fn name_at(index: Int) -> Text {
@@ -228,7 +240,7 @@ fn Trial.bring_back(edit self, index: Int) {
   @model.wheels[index] = was.brought_back()
 }
 
-fn Trial.propose(self, pick: Pick, adds: List<Text>, dropped: Picks) -> Waiting? {
+fn Trial.propose(self, pick: Pick, adds: List<Text>, dropped: [Pick]) -> Waiting? {
   index = try @picked(pick)
   wheel = copy @model.wheels[index]
   drops = Set.of(dropped.map(place => wheel.titles[place % wheel.titles.size])).keys()
@@ -252,8 +264,6 @@ fn Trial.asks_for(self, hops: [Hop]) -> List<Ask> {
 
   asks.values()
 }
-
-fn has_double(titles: [Text]) -> Bool { Set.of(titles).size < titles.size }
 
 fn Trial.send(self, asks: List<Ask>) -> Waiting? {
   parts = try Parts.of(asks.map(ask => Part {
@@ -412,6 +422,7 @@ test "it does so in a busy week that has every kind of step" {
     :wait_a_day,
     :move_station(:greenwich),
     :change_at_once(1, 3, [1]),
+    :correct_at_once(1, [4, 2], 1, [0, 3]),
     :bring_back(0),
     :wait_a_day,
   ])

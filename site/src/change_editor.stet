@@ -67,7 +67,7 @@ pub view ChangeEditor(
       />
       if @begun.is_empty() {
         <p class="muted">
-          "A new song takes the place of a dropped one. Any others join the end of the order."
+          "A song that's dropped and added again keeps its place. A new song takes the place of a dropped one, and any others join the end of the order."
         </p>
       } else if parts.size > 1 {
         <h2 class="whole-change">"The whole change"</h2>
