@@ -4,7 +4,10 @@ import test_tabs { BrowserTab, css }
 import server/scenarios { becomes_true, wait }
 import ../share/slots { Slots }
 import ./main { play }
+import ./meeting { open_studio }
+import ./meeting_review { items_on }
 import ./proposals { Desk, add_song, open_desk }
+import ./reviews
 import ./setup
 
 with scenarios, test_tabs
@@ -141,5 +144,65 @@ test "a director's unsent slots don't replace another's without a warning" {
     wait(5s)
     tab.click("Change the slots")
     expect tab.has_text(css(".action-bar"), "has changed") and desk.version() == 2
+  })
+}
+
+// ## A song that's typed, but not added
+
+const add_or_clear = "Press Add to add the song that you've typed, or clear its title and artist."
+
+test "Send stops for a song that's typed but not added, and keeps everything" {
+  is_revision = each(false, true)
+  play(() => {
+    studio = open_studio()
+    if is_revision { _ = studio.propose([("Current", "-C2")]) }
+    tab = studio.sam.open_tab(
+      if is_revision { "/changes/1/revise" } else { "/categories/{studio.ids["Current"]}/change" }
+    )
+    if is_revision { tab.click("Drop C2") }
+    before = studio.di.send(Server.reviews.all())
+    tab.click("Drop C1")
+    tab.type("Title to add", "Fresh")
+    tab.type("Artist to add", "The Band")
+    tab.type("Why this change?", "C1 is burnt out")
+    tab.click("Send to the director")
+    expect tab.is_visible(add_or_clear) and studio.di.send(Server.reviews.all()) == before
+    expect tab.is_checked("Drop C1")
+    expect ["Title to add", "Artist to add", "Why this change?"].map(field => tab.value(field))
+      == ["Fresh", "The Band", "C1 is burnt out"]
+
+    tab.click("Add")
+    expect not tab.is_visible(add_or_clear)
+    tab.click("Send to the director")
+    expect items_on(studio.di.open_tab("/changes/1")) == ["Add Fresh The Band", "Drop C1 The Band"]
+  })
+}
+
+test "either field stops it, but only with something that shows" {
+  (title, artist, is_stopped) = each(
+    ("Fresh", "", true),
+    (" ", "Wren", true),
+    (" ", "", false),
+    ("\u{200b}", "\u{2800}", false),
+  )
+  play(() => {
+    desk = open_desk()
+    tab = begin(desk, :proposal)
+    tab.type("Title to add", title)
+    tab.type("Artist to add", artist)
+    tab.click("Send to the director")
+    expect tab.is_visible(add_or_clear) == is_stopped
+    expect (tab.address() == "/changes/2") != is_stopped
+  })
+}
+
+test "Send says so too if that song is all that there is" {
+  play(() => {
+    desk = open_desk()
+    tab = desk.sam.open_tab(address_of(desk, :proposal))
+    tab.type("Title to add", "Fresh")
+    tab.type("Why this change?", "New single")
+    tab.click("Send to the director")
+    expect tab.is_visible(add_or_clear)
   })
 }
