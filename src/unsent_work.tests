@@ -149,7 +149,7 @@ test "a director's unsent slots don't replace another's without a warning" {
 
 // ## A song that's typed, but not added
 
-const add_or_clear = "Press Add to add the song that you've typed, or clear its title and artist."
+pub const add_or_clear = "Press Add to add the song that you've typed, or clear its title and artist."
 
 test "Send stops for a song that's typed but not added, and keeps everything" {
   is_revision = each(false, true)

@@ -1,0 +1,123 @@
+// Takes generated steps in the editor. The director has to get all that was entered and not taken
+// back, or else the scheduler has to be told why not.
+import test_tabs { BrowserTab, css }
+import server/scenarios
+import ./main { play }
+import ./meeting { Studio, open_studio }
+import ./unsent_work { add_or_clear }
+
+with scenarios, test_tabs
+
+table Group | title: Str {
+  power     | "Power"
+  current   | "Current"
+  new       | "New"
+}
+
+type Number = Int where 1 <= it <= 3
+type Step = type_song(Group) | press_add(Group) | tick(Group, Number) | leave_out(Group)
+type Steps = List<Step> where it.size <= 8
+
+// `entered` has what the director should get, as in "+W" and "-P1". `typed` hasn't been added yet.
+type Session {
+  studio: Studio,
+  tab: BrowserTab,
+  entered: List<(Group, Text)>,
+  typed: Text? = none,
+  songs_typed: Int = 0,
+}
+
+fn Session.new(is_revision: Bool) -> Session {
+  studio = open_studio()
+  if not is_revision {
+    tab = studio.sam.open_tab("/categories/{studio.ids["Power"]}/change")
+    return Session { studio, tab, entered: [] }
+  }
+
+  _ = studio.propose([("Power", "+W -P1"), ("Current", "+V -C1")])
+  tab = studio.sam.open_tab("/changes/1/revise")
+  Session {
+    studio,
+    tab,
+    entered: [(:power, "+W"), (:power, "-P1"), (:current, "+V"), (:current, "-C1")],
+  }
+}
+
+fn Session.work_on(self, group: Group) {
+  if not @tab.has_text(css(".category-lines"), group.title) {
+    @tab.click("Bring in a category")
+    @tab.click("Bring in {group.title}")
+  } else if @tab.count(css("[role=tab]")) > 0 {
+    @tab.click(css("[role=tab]", text: group.title))
+  }
+}
+
+fn Session.take_step(edit self, step: Step) {
+  match step {
+    :type_song(group) => {
+      @work_on(group)
+      @songs_typed += 1
+      @typed = "X{@songs_typed}"
+      @tab.type("Title to add", "X{@songs_typed}")
+      @tab.type("Artist to add", "The Band")
+    }
+    :press_add(group) => if @typed.take() is some(title) {
+      @work_on(group)
+      @tab.click("Add")
+      @entered.push((group, "+{title}"))
+    }
+    :tick(group, number) => {
+      @work_on(group)
+      title = "{group.title[..1]}{number}"
+      @tab.click("Drop {title}")
+      toggle(edit @entered, (group, "-{title}"))
+    }
+    :leave_out(group) => if @tab.is_visible("Leave out {group.title}") {
+      @tab.click("Leave out {group.title}")
+      @entered.retain(it => it.0 != group)
+    }
+  }
+}
+
+fn toggle(edit entered: List<(Group, Text)>, entry: (Group, Text)) {
+  if entered.has(entry) { entered.retain(it => it != entry) } else { entered.push(entry) }
+}
+
+fn Session.send(edit self) {
+  @tab.type("Why this change?", "From the meeting")
+  if @typed is not none {
+    @tab.click("Send to the director")
+    expect @tab.is_visible(add_or_clear)
+    @take_step(:press_add(:new))
+  }
+
+  if @entered.is_empty() { @take_step(:tick(:new, 1)) }
+  @tab.click("Send to the director")
+  expect @tab.address() == "/changes/1"
+  parts = @studio.review(1).summary.parts
+  for group in Group.all {
+    change = parts.first_where(part => part.category_id == @studio.ids[group.title])?.change
+    sent = change.map(it => {
+      it.adds.map(song => "+{song.title}") + it.drops.map(song => "-{song.title}")
+    })
+
+    expect (sent else []).sorted() == @entered.filter(it => it.0 == group).map(it => it.1).sorted()
+  }
+}
+
+fn try_steps(is_revision: Bool, steps: [Step]) {
+  play(() => {
+    var session = Session(is_revision)
+    for step in steps { session.take_step(step) }
+    session.send()
+  })
+}
+
+test "nothing that's entered is left out without a word" (is_revision: Bool, steps: Steps) {
+  set_time_limit(5m)
+  try_steps(is_revision, steps)
+}
+
+test "a song that's typed outlasts a turn to another category, and leaving its own out" {
+  try_steps(each(false, true), [:type_song(:power), :tick(:current, 2), :leave_out(:power)])
+}
