@@ -23,6 +23,7 @@ None.
     stops partway. It's approved or returned whole.
 13. Only a director can bring a retired category back. It comes back with just the songs and slots
     that it had, and skips no song in its order.
+14. Nothing that a scheduler has entered is left out of a proposal without their being told.
 
 | | Presenter | Scheduler | Director |
 |-|-|-|-|
@@ -100,6 +101,9 @@ None.
 - History shows people and categories under the names that they have now.
 - An unsent change, with all its categories, is kept on that device until it's saved or discarded, or
   the person signs out. So is an unsent category or choice of slots.
+- While the title or the artist of a song to add has something that shows, Send sends nothing, keeps
+  everything, and says to add the song or clear the fields. What's typed there stays when another
+  category is chosen or left out, and Add puts it in the one that's chosen then.
 - A list of changes shows a proposal once, with its categories and its worst verdict. The proposal is
   among the open changes of each of them.
 - A list holds up to 1,000 changes, of which 100 may be open, with 5,000 songs between them. A

@@ -149,7 +149,8 @@ test "a director's unsent slots don't replace another's without a warning" {
 
 // ## A song that's typed, but not added
 
-pub const add_or_clear = "Press Add to add the song that you've typed, or clear its title and artist."
+pub const add_or_clear =
+  "Press Add to add the song that you've typed, or clear its title and artist."
 
 test "Send stops for a song that's typed but not added, and keeps everything" {
   is_revision = each(false, true)
@@ -193,6 +194,17 @@ test "either field stops it, but only with something that shows" {
     tab.click("Send to the director")
     expect tab.is_visible(add_or_clear) == is_stopped
     expect (tab.address() == "/changes/2") != is_stopped
+  })
+}
+
+test "work that Send stopped for is still there after a reload, and the typed song is quoted" {
+  play(() => {
+    tab = begin(open_desk(), :proposal)
+    made = made_on(tab, :proposal)
+    tab.type("Title to add", "Fresh")
+    tab.click("Send to the director")
+    tab.reload()
+    expect made_on(tab, :proposal) == made and tab.screen().contains("You had typed: “Fresh”")
   })
 }
 

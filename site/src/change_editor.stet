@@ -8,17 +8,24 @@ import widgets/combobox { Combobox }
 import widgets/menus
 import ../../share/parts { Part }
 import ../../share/songs { Artist, Song, Title }
+import ../../share/words { is_legible }
 import ../../src/categories { Category }
 import ./change_list { ChangeList }
 import ./sketch
 import ./tags { CategoryTag }
 import ./wording { songs_text }
 
+// A song that's being typed, and hasn't been added yet.
+pub data Typing { title: Text = "", artist: Text = "" }
+
+pub fn Typing.shows(self) -> Bool { is_legible(@title) or is_legible(@artist) }
+
 // It lists the songs of `category`, and all that the proposal does. `listed` has every category.
 pub view ChangeEditor(
   category: Category,
   listed: List<Category>,
   parts: List<Part>,
+  edit typing: Typing,
   on.update: List<Part>,
 ) {
   live id = category.id
@@ -63,6 +70,7 @@ pub view ChangeEditor(
       </h2>
       <AddForm
         library={@library.filter(song => not @order.has(song) and not @change.adds.has(song))}
+        typing={edit @typing}
         on.add={add(value)}
       />
       if @begun.is_empty() {
@@ -145,21 +153,20 @@ view DropList(
   </section>
 }
 
-view AddForm(library: List<Song>, on.add: Song) {
-  var title = ""
-  var artist = ""
+view AddForm(library: List<Song>, edit typing: Typing, on.add: Song) {
+  live title = @typing.title
   live matching = if @title.is_blank() { [] } else { library.filter(song => matches(song, @title)) }
 
   fn submit() {
     song = Song {
       title: Title.of(unicode.trim(@title))
         else fail calls.invalid("Enter a title of up to 100 characters."),
-      artist: Artist.of(unicode.trim(@artist))
+      artist: Artist.of(unicode.trim(@typing.artist))
         else fail calls.invalid("Enter an artist of up to 100 characters."),
     }
 
     await on.add(song)
-    (@title, @artist) = ("", "")
+    @typing = Typing {}
     Window.focus("new-title")
   }
 
@@ -171,12 +178,12 @@ view AddForm(library: List<Song>, on.add: Song) {
       text={@title}
       options={@matching[..min(8, @matching.size)]}
       no_options=""
-      on.input={@title = value}
-      on.pick={(@title, @artist) = (value.title, value.artist)}
+      on.input={@typing.title = value}
+      on.pick={@typing = Typing { title: value.title, artist: value.artist }}
     >
       view row(song) { "{song.title} – {song.artist}" }
     </Combobox>
-    <input aria-label="Artist to add" placeholder="Artist" value={edit @artist}/>
+    <input aria-label="Artist to add" placeholder="Artist" value={edit @typing.artist}/>
     <button>"Add"</button>
   </form>
 }

@@ -15,7 +15,7 @@ import ../../share/words { Note }
 import ../../src/categories { Category }
 import ../../src/proposals { Basis }
 import ./category_lines { CategoryLine, CategoryLines, Standing }
-import ./change_editor { ChangeEditor }
+import ./change_editor { ChangeEditor, Typing }
 import ./comparison { CategoryComparison }
 import ./findings { Findings }
 import ./sketch { change_in, with_change }
@@ -83,6 +83,8 @@ pub view Workbench(
   })
 
   var chosen_id = ""
+  var typing = Typing {}  // It's kept here, so that it outlasts a turn to another category.
+  var was_stopped = false
   live home_id = first_parts[0].category_id
   live home = Part { category_id: @home_id, change: @draft.change.value() else panic(set_whole) }
   live others =
@@ -99,6 +101,13 @@ pub view Workbench(
   live problems = problems_of(@begun, @trials)
   live decision =
     calls.deciding_on(Basis { versions: @changed.map(it => it.category.version), revision })
+
+  // The reminder is only for the song that stopped Send.
+  task forget_reminder {
+    run while not @typing.shows()
+
+    @was_stopped = false
+  }
 
   fn update(edited: [Part]) {
     @draft.change.set(change_in(edited, @home_id))
@@ -145,18 +154,27 @@ pub view Workbench(
       category={@chosen.category}
       listed={listed}
       parts={@parts}
+      typing={edit @typing}
       on.update={update(value)}
     />
   </Panel>
   for problem in @problems { <p class="alert danger" role="status">{problem}</p> }
   if @problems.is_empty() { <TakenSongs taken={@holders.holding_up(@begun)}/> }
+  if @was_stopped {
+    <p class="alert danger" role="alert">
+      "Press Add to add the song that you've typed, or clear its title and artist."
+    </p>
+  }
   <form
     class.action-bar={may_send}
     edits={edit @draft}
     key={@home_id}
     on.submit={
-      await send(form)
-      form.reset()
+      @was_stopped = @typing.shows()
+      if not @was_stopped {
+        await send(form)
+        form.reset()
+      }
     }
   >
     <drafts.Autosave name="change"/>
@@ -170,7 +188,10 @@ pub view Workbench(
           required
         ></textarea>
       </div>
-      <button class="primary" disabled={@begun.is_empty() or not @problems.is_empty()}>
+      <button
+        class="primary"
+        disabled={(@begun.is_empty() and not @typing.shows()) or not @problems.is_empty()}
+      >
         "Send to the director"
       </button>
     }
