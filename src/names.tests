@@ -14,11 +14,11 @@ import ./proposals { open_desk }
 
 with scenarios
 
-const in_use = "Someone else has that name, or has had it."
+pub const in_use = "Someone else has that name, or has had it."
 
-fn name_of(person: TestClient) -> UserName { person.send(Server.account.me()).name }
+pub fn name_of(person: TestClient) -> UserName { person.send(Server.account.me()).name }
 
-fn rename(person: TestClient, name: UserName) {
+pub fn rename(person: TestClient, name: UserName) {
   _ = person.send(Server.account.rename(Edit.of(name_of(person), name)))
 }
 
@@ -31,7 +31,7 @@ test "a director can't pass their waiver off as a colleague's" {
   })
 }
 
-fn invite_as(name: UserName, email: Str = "new@example.com") {
+pub fn invite_as(name: UserName, email: Str = "new@example.com") {
   signed_in("admin").send(Server.people.invite(name, email, :presenter))
 }
 

@@ -1,0 +1,81 @@
+// A song or a name is known however it's typed.
+import server/scenarios { TestClient }
+import ../share/rotation { lettered, song }
+import ../share/slots { Minute, Slots, all_hours }
+import ../share/songs { Song }
+import ../share/words { Name }
+import ./account { UserName, signed_in }
+import ./categories
+import ./main { play }
+import ./names { in_use, invite_as, name_of, rename }
+import ./setup { Label }
+
+with scenarios
+
+const thunderstruck = Song { title: "Thunderstruck", artist: "AC/DC" }
+
+const gold_songs: List<Song> = [
+  thunderstruck,
+  Song { title: "Şımarık", artist: "Tarkan" },
+  Song { title: "Neon Summer", artist: "Wren" },
+] + lettered("GH")
+
+fn set_up(director: TestClient, name: Name, minute: Minute, order: List<Song>) {
+  slots = Slots { hours: all_hours, minutes: [minute] }
+  _ = director.send(Server.setup.add(Label { name, color: :blue }, slots, order, none))
+}
+
+fn with_gold() -> TestClient {
+  director = signed_in("admin")
+  set_up(director, "Gold", 5, gold_songs)
+  director
+}
+
+test "a new category can't have Gold's song in another spelling" {
+  again = each(
+    Song { ..thunderstruck, artist: "AC / DC" },
+    Song { title: "ŞIMARIK", artist: "Tarkan" },
+    Song { title: "NeonSummer", artist: "Wren" },
+  )
+  play(() => {
+    expect set_up(with_gold(), "New", 20, lettered("ABCD") + [again]) fails e
+      and e.message == "“{again.title}” by {again.artist} is in Gold."
+  })
+}
+
+test "punctuation still counts, and a song is shown as it was typed" {
+  play(() => {
+    (director, order) =
+      (with_gold(), lettered("ABCD") + [Song { ..thunderstruck, artist: "AC-DC" }])
+    set_up(director, "New", 20, order)
+    expect director.send(Server.categories.list()).map(it => it.rotation.songs)
+      == [gold_songs, order]
+  })
+}
+
+test "a category can't have both “İpek” and “ipek”, or be called “Go ld”" {
+  play(() => {
+    director = with_gold()
+    expect set_up(director, "New", 20, lettered("ABC") + [song("İpek"), song("ipek")]) fails e
+      and e.message == "“ipek” by The Band is in the list twice."
+    expect set_up(director, "Go ld", 20, lettered("ABCDE")) fails e
+      and e.message == "There's already a category called Gold."
+  })
+}
+
+fn with_dee_and_isik() -> TestClient {
+  invite_as("Dee", "dee@example.com")
+  invite_as("Işık", "isik@example.com")
+  signed_in("admin")
+}
+
+test "nobody takes a colleague's name in another spelling, or is invited under it" {
+  name: UserName = each("D ee", "IŞIK")
+  play(() => {
+    admin = with_dee_and_isik()
+    expect rename(admin, name) fails e and e.message == in_use
+    expect invite_as(name) fails e and e.message == in_use
+    rename(admin, "Dée")
+    expect name_of(admin) == "Dée"
+  })
+}
