@@ -46,8 +46,11 @@ None.
 - A category's history shows its own additions, drops and waiver, and where a moved song came from or
   went. Presenters see that too, but nothing else of a proposal, not even its number.
 - An hour has twelve slots, five minutes apart. A category takes the same ones in each of its hours.
-- A category has from 1 to 500 songs, and none twice. Capitals, spacing and invisible marks don't
-  make a song or a category's name different. Punctuation and accents do.
+- A category has from 1 to 500 songs, and none twice.
+- Capitals, spaces and invisible marks don't make a title, an artist or a category's name different,
+  and I, i, İ and ı are one letter. Punctuation and other accents count. Text is shown as typed.
+- Categories whose names an earlier release told apart keep them, but can't go back to one that's
+  been given up, or come back from retirement, while the other has it.
 - A proposal changes up to 12 categories, with up to 1,000 additions and drops in all. Each
   category's part has to fit by itself, and a refusal names the category.
 - A move is a drop from one category and an addition of the same song to another, and counts as two.

@@ -19,15 +19,27 @@ fn shows(char: Char) -> Bool {
     and char is not ' ' | '\u{2800}'
 }
 
-// Texts that differ only in capitals, spacing or invisible marks have the same key. Former names
-// are saved under it, so if it changes, give that table's keys a new version.
+// Texts that differ only in capitals, spaces or invisible marks have the same key. Turkish pairs I
+// with ı and İ with i, so all four count as one letter.
 pub fn key(text: Str) -> Text {
   var seen = ""
   for char in text.chars {
-    if not unicode.is_default_ignorable(char) { seen.push_char(char) }
+    if not unicode.is_default_ignorable(char) and not char.is_space() { seen.push_char(char) }
   }
 
-  unicode.words(unicode.name_key(seen)).join(" ")
+  without_dots(unicode.nfd(unicode.name_key(seen)))
+}
+
+// In NFD, the dot of an İ is a mark of its own, and may come after other marks.
+fn without_dots(lower: Str) -> Text {
+  var plain = "", is_on_i = false
+  for char in lower.chars {
+    if unicode.mark_category(char) is none { is_on_i = char is 'i' | 'ı' }
+    if is_on_i and char is '\u{307}' { continue }
+    plain.push_char(if char is 'ı' { 'i' } else { char })
+  }
+
+  plain
 }
 
 expect is_legible(each("!!!", "÷", "👍", "歌", "\u{200b}a"))

@@ -8,7 +8,7 @@ import ./proposals { add_song }
 with scenarios
 
 // Power's first songs tomorrow. Today ends with P3.
-fn opening(studio: Studio, count: Int) -> Text {
+pub fn opening(studio: Studio, count: Int) -> Text {
   entries = studio.log(3).filter(entry => entry.category_id == studio.ids["Power"])
   entries[..count].map(entry => entry.song.title).join(" ")
 }

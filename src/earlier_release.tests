@@ -14,6 +14,7 @@ import ./state { Category, Event, ProposalV1, Station, UserName, Version, store_
 // The tables that it had, with no rules.
 pub data EarlierState {
   names: store.Table<Text, UserName> = store.Table(),
+  former_names: store.Table<(Text, Text), UserName> = store.Table(),
   station: Station = Station {},
   categories: store.Table<Text, Category> = store.Table(),
   versions: store.Table<(Text, Int), Version> = store.Table(),

@@ -18,7 +18,7 @@ fn names_are_free(before: State, after: State) -> Bool {
 fn names_are_remembered(before: State, after: State) -> Bool {
   after.names.all_changes(before.names, (id, old_name, new_name) => {
     (some(was), some(name)) = (old_name, new_name) else return true
-    words.key(was) == words.key(name) or after.former_names.has((words.key(was), id))
+    words.key(was) == words.key(name) or after.former_names.has((was, id))
   })
     and after.former_names.all_changes(before.former_names, ((_, id), _, kept) => {
       kept is not none or not after.names.has(id)

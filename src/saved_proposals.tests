@@ -12,11 +12,11 @@ import ./state { Event, ProposalV1, Status, Step, Version }
 
 with scenarios, test_tabs
 
-fn id_of(db: EarlierState, name: Str) -> Text {
+pub fn id_of(db: EarlierState, name: Str) -> Text {
   db.names.all().keys().first_where(id => db.names.get(id) == name) else panic("no such account")
 }
 
-fn save(edit db: EarlierState, category_id: Str, change: Change, status: Status, last: Step?) {
+pub fn save(edit db: EarlierState, category_id: Str, change: Change, status: Status, last: Step?) {
   (number, author_id) = (db.proposals.size() + 1, id_of(db, "sam"))
   db.proposals.insert(number, ProposalV1 {
     category_id,

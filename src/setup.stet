@@ -47,7 +47,12 @@ export mutation relabel(
   permit(tx.role, :run_station)
   category = db.category_to_change(id)
   label = edited.over(Label { name: category.name, color: category.color })
-  check_name_is_free(db, label.name, except_id: id)
+
+  // Categories whose names an earlier release told apart keep them, so only another one is tested.
+  if words.key(label.name) != words.key(category.name) {
+    check_name_is_free(db, label.name, except_id: id)
+  }
+
   db.categories.put(id, Category { ..category, name: label.name, color: label.color })
   label
 }

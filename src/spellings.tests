@@ -12,7 +12,7 @@ import ./setup { Label }
 
 with scenarios
 
-const thunderstruck = Song { title: "Thunderstruck", artist: "AC/DC" }
+pub const thunderstruck = Song { title: "Thunderstruck", artist: "AC/DC" }
 
 const gold_songs: List<Song> = [
   thunderstruck,

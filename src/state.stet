@@ -99,8 +99,10 @@ pub type State {
   // By user id. Show these to others, and not email addresses.
   pub names: store.Table<Text, UserName> = store.Table(),
 
-  // The names that people have given up, by `words.key` and user id.
-  pub former_names: store.Table<(Text, Text), UserName> = store.Table(),
+  // The names that people have given up, by name and user id. An earlier release put the name in
+  // lower case there, so find one by the index.
+  pub former_names: store.Table<(Text, Text), UserName, store.InMemory, NameIndexes> =
+    store.Table(),
   pub station: Station = Station {},
   pub categories: store.Table<Text, Category> = store.Table(),      // by id
   pub versions: store.Table<(Text, Int), Version> = store.Table(),  // by category, from 1 up

@@ -95,7 +95,7 @@ test "a name that's given up is remembered" {
   expect broken_by_naming(db => db.names.put("ann", "Annie")) == rule
   expect broken_by_naming(db => {
     db.names.put("ann", "Annie")
-    db.former_names.put(("ann", "ann"), "Ann")
+    db.former_names.put(("Ann", "ann"), "Ann")
   }) == ""
 
   expect broken_by_naming(db => db.former_names.remove(("annie", "ann"))) == rule
