@@ -8,9 +8,13 @@ import ../share/rotation { Order, Rotation, lettered, march, song }
 import ../share/songs { Song, Typings, both_ways }
 import ../share/words
 import ./account { UserName, signed_in }
+import ./categories
 import ./corrections { opening }
+import ./decisions { approval }
 import ./earlier_release { EarlierState, play_after_earlier }
 import ./names { in_use, invite_as, name_of, rename }
+import ./people { invited }
+import ./proposals { Desk }
 import ./saved_proposals { id_of, play_saved_studio, save }
 import ./setup { Label }
 import ./spellings { thunderstruck }
@@ -61,6 +65,19 @@ test "they play as they did, are marked, and hold up no other change" with test_
 
       studio.approve(studio.propose([("Power", "+X -P2")]))
       expect studio.log(2) == today and opening(studio, 5) == "p3 P5 Thunderstruck X p4"
+    },
+  )
+}
+
+test "a category that has three spellings of a song can still be changed" {
+  spellings = ["AC/DC", "AC / DC", "AC/ DC"].map(artist => Song { ..thunderstruck, artist })
+  play_after_earlier(
+    db => db.set_up("Power", [5], spellings + lettered("ABCD")),
+    () => {
+      desk = Desk { di: signed_in("admin"), sam: invited("sam", :scheduler).0, power: "Power" }
+      desk.di.send(approval(desk.propose_change(Change { drops: spellings[1..] })))
+      expect desk.sam.send(Server.categories.one("Power")).rotation.songs
+        == [thunderstruck] + lettered("ABCD")
     },
   )
 }
