@@ -104,3 +104,16 @@ test "correcting songs changes no song's turn, in whatever order that's entered"
   expect after.songs.map(song => song.key()) == expected.songs.map(song => song.key())
   expect correcting.adds.all(song => after.songs.has(song))
 }
+
+// An earlier release may have let any of these into one category.
+pub const spellings: List<Song> = ["A", "a", "A ", "B", "b"].map(title => rotation.song(title))
+
+pub fn picked(is_picked: [Bool]) -> List<Song> {
+  List.filled_by(spellings.size, i => Int(i)).filter(i => is_picked[i]).map(i => spellings[i])
+}
+
+test "any saved songs can be dropped, if that leaves one spelling of each" (is_dropped: [Bool; 5]) {
+  change = Change { adds: lettered("X"), drops: picked(is_dropped) }
+  is_tidy = is_dropped[..3].count(it => not it) <= 1 and is_dropped[3..].count(it => not it) <= 1
+  expect (change.problem(spellings) is none) == is_tidy
+}

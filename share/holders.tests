@@ -1,3 +1,4 @@
+import ./change { Change, picked, spellings }
 import ./parts { part }
 import ./rotation { lettered }
 
@@ -23,4 +24,12 @@ test "a song isn't free while any other category has a spelling of it left" {
   expect held_up([part("New", "C"), part("Power", drops: "C"), part("Gold", drops: "C")]) == []
   expect held_up([part("Power", "c", drops: "C")]) == ["c Gold"]
   expect held_up([part("Power", "c", drops: "C"), part("Gold", drops: "C")]) == []
+}
+
+test "a song is free just when every spelling of it is dropped" (is_dropped: [Bool; 5]) {
+  var holders = Holders()
+  holders.add(Holder { id: "Gold", name: "Gold" }, spellings)
+  dropping = Part { category_id: "Gold", change: Change { drops: picked(is_dropped) } }
+  expect holders.holding_up([part("New", "A"), dropping]).is_empty()
+    == is_dropped[..3].all(it => it)
 }
