@@ -68,7 +68,8 @@ None.
 - If an earlier release let a song into two categories, it plays on in both, and holds up no other
   change. Songs marks it until its drop from one of them is approved. It can't be added again, even
   to correct its spelling, while another category would still have it.
-- If an earlier release let a song in twice, that category's next proposal has to drop one of them.
+- If an earlier release let a song in twice or more, that category's next proposal has to leave one
+  at most. If it drops them all and adds the song again, that takes the first one's place.
 - A song can't be edited. To correct one, drop it and add it again in the same change.
 - A song that's dropped and added again in one category, and counts as the same song, keeps its own
   place. The other additions take the other dropped places in turn, and any left over join the end.

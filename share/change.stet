@@ -18,7 +18,7 @@ pub fn Change.is_empty(self) -> Bool { @adds.is_empty() and @drops.is_empty() }
 pub spec fn Change.fits(self, order: [Song]) -> Bool {
   left = order.filter(song => not @drops.has(song)) + @adds
   @adds.size + @drops.size > 0
-    and songs.are_distinct(@drops)
+    and @drops.all_distinct(song => song)
     and (every song in @drops { order.has(song) })
     and (every song in @adds { not order.has(song) })
     and songs.are_distinct(left)
@@ -34,7 +34,14 @@ pub fn Change.problem(self, order: [Song]) -> Text? {
     return "{song.label()} isn't in the category, so it can't be dropped."
   }
 
-  if songs.first_duplicate(@drops) is some(song) { return "{song.label()} is dropped twice." }
+  // This goes by the exact spelling, since an earlier release may have let in several.
+  var dropped = Set<Song>()
+  for done, song in @drops {
+    invariant every it: Song { dropped.has(it) == @drops[..done].has(it) }
+    invariant @drops[..done].all_distinct(it => it)
+
+    if not dropped.add(song) { return "{song.label()} is dropped twice." }
+  }
 
   // A song that's dropped can come back with other capitals, which is how a slip is corrected.
   kept = order.filter(song => not @drops.has(song))

@@ -57,6 +57,12 @@ test "a song that an earlier release let in twice has to be dropped once" {
   expect change_of(adds: "X", drops: each("A", "a")).problem(order) is none
 }
 
+test "if both are dropped, a correction takes the first one's place" {
+  change = Change { adds: [rotation.song("X"), rotation.song("A ")], drops: lettered("aA") }
+  before = Rotation { ..five_songs(), songs: lettered("ABa") }
+  expect change.applied_to(before, monday)?.songs.map(song => song.title).join("") == "A BX"
+}
+
 type Few = Int where 0 <= it <= 6
 
 test "a change with no problem applies, and the songs that stay keep their order" (

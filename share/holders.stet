@@ -46,16 +46,21 @@ pub fn Holders.taken(self, wanted: [Song], except_id: Str) -> List<Taken> {
 }
 
 // Those of a proposal's additions that another category would still have, once all of it was made.
-// An earlier release let a category have a song twice, and one drop doesn't free such a song.
+// An earlier release let a category have several spellings of a song, and each has to be dropped.
 pub fn Holders.holding_up(self, parts: [Part]) -> List<Taken> {
-  dropped =
-    Set.of(parts.flat_map(part => part.change.drops.map(song => (part.category_id, song.key()))))
+  var dropped = Map<(Text, Text), Int>()
+  for part in parts {
+    for song in part.change.drops {
+      dropped.get_or_insert((part.category_id, song.key()), 0) += 1
+    }
+  }
+
   parts.flat_map(part => part.change.adds.filter_map(song => {
     key = song.key()
     listed = try @by_key.get(key)
     holder = try listed.first_where(it => {
       it.id != part.category_id
-        and (not dropped.has((it.id, key)) or listed.count(other => other.id == it.id) > 1)
+        and listed.count(other => other.id == it.id) > (dropped.get((it.id, key)) else 0)
     })
 
     Taken { song, holder: holder.name }
