@@ -8,6 +8,7 @@ import ./account { UserName, signed_in }
 import ./categories
 import ./main { play }
 import ./names { in_use, invite_as, name_of, rename }
+import ./people
 import ./setup { Label }
 
 with scenarios
@@ -36,6 +37,7 @@ test "a new category can't have Gold's song in another spelling" {
     Song { ..thunderstruck, artist: "AC / DC" },
     Song { title: "ŞIMARIK", artist: "Tarkan" },
     Song { title: "NeonSummer", artist: "Wren" },
+    Song { title: "Neon Summer\u{2800}", artist: "Wren" },
   )
   play(() => {
     expect set_up(with_gold(), "New", 20, lettered("ABCD") + [again]) fails e
@@ -70,12 +72,23 @@ fn with_dee_and_isik() -> TestClient {
 }
 
 test "nobody takes a colleague's name in another spelling, or is invited under it" {
-  name: UserName = each("D ee", "IŞIK")
+  name: UserName = each("D ee", "IŞIK", "Dee\u{2800}", "Dee\u{1}")
   play(() => {
     admin = with_dee_and_isik()
     expect rename(admin, name) fails e and e.message == in_use
     expect invite_as(name) fails e and e.message == in_use
     rename(admin, "Dée")
     expect name_of(admin) == "Dée"
+  })
+}
+
+pub const drawn_backwards = "A name, title or artist can't have a hidden character that sets the direction of its letters. Type it again."
+
+test "nobody takes a name that's drawn backwards as a colleague's, or is invited under it" {
+  play(() => {
+    admin = with_dee_and_isik()
+    expect rename(admin, "\u{202e}eeD") fails e and e.message == drawn_backwards
+    expect invite_as("\u{202e}eeD") fails e and e.message == drawn_backwards
+    expect admin.send(Server.people.list()).map(it => it.name) == ["Admin", "Dee", "Işık"]
   })
 }
