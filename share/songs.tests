@@ -28,6 +28,9 @@ table Unseen       | text: Str {
   direction_mark   | "\u{200e}"
   soft_hyphen      | "\u{ad}"
   byte_order_mark  | "\u{feff}"
+  control          | "\u{1}"
+  empty_braille    | "\u{2800}"
+  private_use      | "\u{e000}"
 }
 
 pub data Typed { is_upper: Bool, unseen: Unseen, gap: Gap, first_gap: Gap }
@@ -68,6 +71,13 @@ test "no letter of any alphabet is different in capitals" {
     for other in [unicode.upper("{char}"), unicode.lower("{char}"), "{upper}", "{lower}"] {
       expect words.key(other) == words.key("{char}")
     }
+  }
+}
+
+test "a character is ignored in a name just when it would be blank in a waiver" {
+  dee = words.key("Dee")
+  for char in every_char() {
+    expect (char, words.key("De{char}e") != dee) == (char, words.is_legible("{char}"))
   }
 }
 

@@ -1,4 +1,5 @@
-// Wherever people have to write something, text that shows nothing is refused.
+// Wherever people have to write something, text that shows nothing is refused. So is a name, a
+// title or an artist that sets the direction of its letters.
 import calls { CallError, Edit, Seen }
 import server/scenarios
 import ../share/change { Change }
@@ -12,6 +13,7 @@ import ./main { play }
 import ./people
 import ./proposals { Basis, Desk, open_desk }
 import ./setup { Label, add_category }
+import ./spellings { drawn_backwards }
 import ./station { Settings }
 
 with scenarios
@@ -104,5 +106,24 @@ test "one sign that shows is enough" {
     desk = open_desk()
     _ = desk.propose("X")
     write(desk, each(Place.all), "\u{200b}÷")
+  })
+}
+
+type Offset = Int where 0 <= it <= 3
+
+test "only a name, a title or an artist is refused for a direction override" (
+  is_right_to_left: Bool,
+  at: Offset,
+) {
+  set_time_limit(2m)
+  text = "{"Zed"[..at]}{if is_right_to_left { "\u{202e}" } else { "\u{202d}" }}{"Zed"[at..]}"
+  play(() => {
+    desk = open_desk()
+    _ = desk.propose("X")
+    for place in Place.all.filter(it => Int(it) >= Int(Place.added_title)) {
+      expect write(desk, place, text) fails e and (place, e.message) == (place, drawn_backwards)
+    }
+
+    for place in [Place.comment, :reason, :waiver_of_change] { write(desk, place, text) }
   })
 }
