@@ -47,8 +47,12 @@ None.
   went. Presenters see that too, but nothing else of a proposal, not even its number.
 - An hour has twelve slots, five minutes apart. A category takes the same ones in each of its hours.
 - A category has from 1 to 500 songs, and none twice.
-- Capitals, spaces and invisible marks don't make a title, an artist or a category's name different,
-  and I, i, İ and ı are one letter. Punctuation and other accents count. Text is shown as typed.
+- Capitals, spaces and whatever else counts as blank in a waiver don't make a title, an artist or a
+  category's name different, and I, i, İ and ı are one letter. Punctuation and other accents count.
+  Text is shown as it was typed.
+- No new name, title or artist can have U+202D or U+202E, and that includes the station's name. One
+  that's saved stays, even in a waiting proposal. Such a song can be dropped, but to move it, it has
+  to be typed again.
 - Categories whose names an earlier release told apart keep them, but can't go back to one that's
   been given up, or come back from retirement, while the other has it.
 - A proposal changes up to 12 categories, with up to 1,000 additions and drops in all. Each

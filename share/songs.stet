@@ -9,6 +9,8 @@ pub data Song { title: Title, artist: Artist }
 
 pub fn Song.label(self) -> Text { "“{@title}” by {@artist}" }
 
+pub fn Song.has_override(self) -> Bool { words.has_override(@title) or words.has_override(@artist) }
+
 pub fn Song.key(self) -> Text { "{words.key(@title)}\n{words.key(@artist)}" }
 
 pub spec fn are_distinct(songs: [Song]) -> Bool { songs.all_distinct(song => song.key()) }

@@ -81,6 +81,15 @@ test "a character is ignored in a name just when it would be blank in a waiver" 
   }
 }
 
+test "the four forms of i are one letter under any other accent" {
+  accent = each("", "\u{301}", "\u{323}", "\u{328}")
+  for letter in ["I", "İ", "ı"] {
+    for text in ["é{letter}{accent}", unicode.nfc("é{letter}{accent}")] {
+      expect words.key(text) == words.key("éi{accent}")
+    }
+  }
+}
+
 test "accents and punctuation count, on an i too" {
   texts: [Str] = ["i", "í", "ì", "î", "ï", "į", "z", "ż", "iz", "iż", "AC/DC", "AC-DC", "ACDC"]
   expect Set.of(texts.map(text => words.key(text))).size == texts.size

@@ -19,15 +19,20 @@ fn shows(char: Char) -> Bool {
     and char is not ' ' | '\u{2800}'
 }
 
-// Texts that differ only in capitals, spaces or invisible marks have the same key. Turkish pairs I
+// These two set the direction of the letters after them, so "eeD" can be drawn as "Dee".
+pub fn has_override(text: Str) -> Bool { text.contains("\u{202d}") or text.contains("\u{202e}") }
+
+// Texts that differ only in capitals, or in what doesn't show, have the same key. Turkish pairs I
 // with ı and İ with i, so all four count as one letter.
 pub fn key(text: Str) -> Text {
   var seen = ""
   for char in text.chars {
-    if not unicode.is_default_ignorable(char) and not char.is_space() { seen.push_char(char) }
+    if shows(char) { seen.push_char(char) }
   }
 
-  without_dots(unicode.nfd(unicode.name_key(seen)))
+  lower = unicode.name_key(seen)
+  if not lower.contains("ı") and not lower.contains("\u{307}") { return lower }
+  unicode.name_key(without_dots(unicode.nfd(lower)))
 }
 
 // In NFD, the dot of an İ is a mark of its own, and may come after other marks.

@@ -237,28 +237,30 @@ fn steps_are_recorded(before: State, after: State, tx: saved_state.Tx) -> Bool {
 
 // ## What people write
 
-// Text that was saved before this rule may be blank, so only what's new is tested. A proposal's
-// reason is in its history too, and a later version's songs come from proposals.
+// Text that was saved before these rules may break them, so only what's new is tested. A proposal's
+// reason is in its history too.
 fn new_text_is_legible(before: State, after: State) -> Bool {
-  (after.station.name == before.station.name or is_legible(after.station.name))
-    and after.names.all_new_values(before.names, name => name, name => is_legible(name))
-    and after.categories.all_new_values(before.categories, it => it.name, name => is_legible(name))
+  all_new_names(before, after, name => is_legible(name))
     and after.events.all_new_values(
       before.events,
       event => event.text,
       text => if text is some(written) { is_legible(written) } else { true },
     )
+}
+
+// That includes titles and artists. A later version's songs come from proposals.
+fn all_new_names(before: State, after: State, is_good: fn(Str) -> Bool) -> Bool {
+  (after.station.name == before.station.name or is_good(after.station.name))
+    and after.names.all_new_values(before.names, name => name, name => is_good(name))
+    and after.categories.all_new_values(before.categories, it => it.name, name => is_good(name))
     and after.proposals.all_new_values(
       before.proposals,
       proposal => proposal.parts.flat_map(part => part.change.adds),
-      added => are_legible(added),
+      added => added.all(song => is_good(song.title) and is_good(song.artist)),
     )
     and after.versions.all_changes(before.versions, (_, _, added) => {
       version = added else return true
-      version.cause is not :set_up or are_legible(version.rotation.songs)
+      version.cause is not :set_up
+        or version.rotation.songs.all(song => is_good(song.title) and is_good(song.artist))
     })
-}
-
-fn are_legible(listed: [Song]) -> Bool {
-  listed.all(song => is_legible(song.title) and is_legible(song.artist))
 }

@@ -1,4 +1,5 @@
-// Songs and names that were saved while spaces and Turkish capitals still told them apart.
+// Songs and names that were saved while spaces, Turkish capitals and some invisible characters
+// still told them apart.
 import calls { Edit }
 import test_tabs { css }
 import unicode
@@ -82,6 +83,24 @@ test "a category that has three spellings of a song can still be changed" {
   )
 }
 
+test "a saved song that has a direction override can be dropped or corrected, but not moved as it is"
+    with test_tabs {
+  play_saved_studio(
+    db => put_first(edit db, "Power", song("\u{202d}P1")),
+    studio => {
+      tab = studio.sam.open_tab("/categories/Power/change")
+      tab.click("Move \u{202d}P1")
+      tab.click("To Current")
+      expect tab.has_text(css(".alert"), "This song has a hidden character")
+      expect tab.is_disabled("Send to the director")
+
+      added = each("X", "P1")
+      studio.approve(studio.propose([("Power", "+{added} -\u{202d}P1")]))
+      expect opening(studio, 5) == "P4 P5 {added} P2 P3"
+    },
+  )
+}
+
 // What that release saved a former name under.
 fn earlier_key(text: Str) -> Text {
   seen = text.chars.list().filter(char => not unicode.is_default_ignorable(char))
@@ -94,7 +113,7 @@ test "a former name is still known by what it was saved under" (name: Typings, o
 
 fn save_former_names(edit db: EarlierState) {
   id = id_of(db, "Mary")
-  for name in ["Mary Lou", "MARYL OU", "Işık"] {
+  for name in ["Mary Lou", "MARYL OU", "Işık", "Dee\u{2800}"] {
     db.former_names.insert((earlier_key(name), id), name)
   }
 }
@@ -107,7 +126,7 @@ test "people keep their names, and one that was given up stays its owner's" {
       (jo, joanne, mary) = (signed_in("jo"), signed_in("joanne"), signed_in("mary"))
       for person in [copy jo, copy joanne] { rename(person, name_of(person)) }
       expect (name_of(jo), name_of(joanne)) == ("Jo Anne", "Joanne")
-      taken: [UserName] = ["Mary Lou", "MaryLou", "IŞIK"]
+      taken: [UserName] = ["Mary Lou", "MaryLou", "IŞIK", "Dee"]
       for name in taken {
         expect rename(jo, name) fails e and e.message == in_use
         expect invite_as(name) fails e and e.message == in_use

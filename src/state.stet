@@ -324,6 +324,12 @@ pub State is saved_state.Stored {
       message: "Something that you've entered looks blank. Write it so that people can read it.",
     )
 
+    tx.guard_rule(
+      "no new name has a direction override",
+      all_new_names(before, after, name => not words.has_override(name)),
+      message: "A name, title or artist can't have a hidden character that sets the direction of its letters. Type it again.",
+    )
+
     // These are proved and never run. Only the tests that break a rule on purpose can skip them.
     if not tx.skips_proof {
       proved require every id: Text { is_step(before, after, id) }

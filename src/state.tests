@@ -137,6 +137,16 @@ test "new text is legible, but blank text that was saved earlier holds nothing u
   expect broken_by("di", :director, before, db => force_approval(edit db, change: blank)) == ""
 }
 
+test "no new name has a direction override, but one that was saved earlier can stay" {
+  expect broken_by_director(db => db.names.put("ann", "\u{202e}nnA")).contains("direction")
+
+  var before = sample_state()
+  _ = before.categories.update("power", it => it.name = "\u{202e}rewoP")
+  expect broken_by("di", :director, before, db => {
+    _ = db.categories.update("power", it => it.color = :teal)
+  }) == ""
+}
+
 test "versions are only added, in turn" {
   rule = "versions are only added, in turn"
   expect broken_by_director(db => force(edit db, "power", each(1, 3), version_of(gold()))) == rule

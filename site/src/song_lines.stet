@@ -12,6 +12,12 @@ pub fn read(text: Str) -> Reading {
     song = song_in(line) else return :mistake(
       "Write line {index + 1} as Artist - Title, with up to 100 characters in each."
     )
+    if song.has_override() {
+      return :mistake(
+        "Line {index + 1} has a hidden character that sets the direction of its letters. Type it again."
+      )
+    }
+
     listed.push(song)
   }
 
@@ -43,6 +49,8 @@ test "each line is an artist and a title" {
 
 test "a mistake is pointed out" {
   expect read("Wren - One\n\nTwo") is :mistake(why) and why.starts_with("Write line 3 ")
+  expect read("Wren - One\nWren - \u{202d}Two") is :mistake(why)
+    and why.starts_with("Line 2 has a hidden")
   expect read("Wren - One\nwren - ONE") == :mistake("“ONE” by wren is in the list twice.")
   expect read(each("", " \n")) == :mistake("List from 1 to 500 songs.")
 }

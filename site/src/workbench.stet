@@ -46,6 +46,14 @@ fn problems_of(begun: [Part], trials: [Trial]) -> List<Text> {
   var problems =
     trials.filter_map(it => if it.effect is :unfit(problem) { copy problem } else { none })
   if problems.is_empty() and double_addition(begun) is some(problem) { problems.push(problem) }
+
+  // The song comes last, since the words after it might be drawn backwards.
+  for song in begun.flat_map(part => part.change.adds.filter(it => it.has_override())) {
+    problems.push(
+      "This song has a hidden character that sets the direction of its letters, so undo it and type it again: {song.label()}"
+    )
+  }
+
   if begun.size > max_parts {
     problems.push("A proposal can change up to {max_parts} categories.")
   }
