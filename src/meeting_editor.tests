@@ -2,7 +2,7 @@
 import test_tabs { BrowserTab, css }
 import server/scenarios { wait }
 import ./main { play }
-import ./meeting { Studio, exchange, meeting, open_studio }
+import ./meeting { Plan, Studio, exchange, meeting, open_studio }
 import ./meeting_layout { add_crowd }
 import ./meeting_review { items_on, lines_on }
 import ./proposals { add_song }
@@ -216,6 +216,34 @@ test "a screen for revising follows a revision from elsewhere that has other cat
     studio.revise(1, exchange)
     wait(15s)
     expect lines_on(tab).size == 2 and items_on(tab) == exchanged
+  })
+}
+
+test "unsent changes to a revision outlast another device's leaving out a category" {
+  (power, current): ((Text, Text), (Text, Text)) = (("Power", "+W -P1"), ("Current", "+V -C1"))
+  plan: Plan = each([power, current], [current, power])
+  play(() => {
+    studio = open_studio()
+    address = "/changes/{studio.propose(plan)}/revise"
+    tab = studio.sam.open_tab(address)
+    work_on(tab, "Current")
+    tab.click("Drop C2")
+    add_song(tab, "Q")
+    tab.type("Why this change?", "With Q too")
+    tab.click("Log")
+
+    phone = studio.sam.open_tab(address, browser: "phone")
+    phone.click("Leave out Power")
+    phone.type("Why this change?", "Without Power")
+    phone.click("Send to the director")
+    expect items_on(phone) == ["Add V The Band", "Drop C1 The Band"]
+
+    tab.visit(address)
+    items: List<Text> = ["Add V The Band", "Add Q The Band", "Drop C1 The Band", "Drop C2 The Band"]
+    expect items_on(tab) == items and lines_on(tab).size == 1
+    tab.click("Send to the director")
+    expect items_on(studio.di.open_tab("/changes/1")) == items
+    expect studio.review(1).reason == "With Q too"
   })
 }
 
