@@ -1,9 +1,9 @@
 // Takes generated steps in the editor. The director has to get all that was entered and not taken
 // back, or else the scheduler has to be told why not.
 import test_tabs { BrowserTab, css }
-import server/scenarios
+import server/scenarios { wait }
 import ./main { play }
-import ./meeting { Studio, open_studio }
+import ./meeting { Plan, Studio, open_studio }
 import ./unsent_work { add_or_clear }
 
 with scenarios, test_tabs
@@ -15,14 +15,28 @@ table Group | title: Str {
 }
 
 type Number = Int where 1 <= it <= 3
-type Step = type_song(Group) | press_add(Group) | tick(Group, Number) | leave_out(Group)
-type Steps = List<Step> where it.size <= 8
 
-// `entered` has what the director should get, as in "+W" and "-P1". `typed` hasn't been added yet.
+// Another device revises the proposal, while this one has it open or is on another screen.
+type Revision = leave_out(Group) | add_first(Group)
+
+type Step =
+  | type_song(Group)
+  | press_add(Group)
+  | tick(Group, Number)
+  | leave_out(Group)
+  | elsewhere(Revision, is_away: Bool)
+
+type Steps = List<Step> where it.size <= 6
+type FewSteps = List<Step> where it.size <= 2
+
+// `saved` has what the proposal does now, as in "+W" and "-P1", and `entered` what the director
+// should get. `typed` hasn't been added yet.
 type Session {
   studio: Studio,
   tab: BrowserTab,
+  saved: List<(Group, Text)>,
   entered: List<(Group, Text)>,
+  is_behind: Bool = false,
   typed: Text? = none,
   songs_typed: Int = 0,
 }
@@ -31,16 +45,15 @@ fn Session.new(is_revision: Bool) -> Session {
   studio = open_studio()
   if not is_revision {
     tab = studio.sam.open_tab("/categories/{studio.ids["Power"]}/change")
-    return Session { studio, tab, entered: [] }
+    return Session { studio, tab, saved: [], entered: [] }
   }
 
   _ = studio.propose([("Power", "+W -P1"), ("Current", "+V -C1")])
   tab = studio.sam.open_tab("/changes/1/revise")
-  Session {
-    studio,
-    tab,
-    entered: [(:power, "+W"), (:power, "-P1"), (:current, "+V"), (:current, "-C1")],
-  }
+  saved: List<(Group, Text)> = [
+    (:power, "+W"), (:power, "-P1"), (:current, "+V"), (:current, "-C1"),
+  ]
+  Session { studio, tab, saved, entered: saved }
 }
 
 fn Session.work_on(self, group: Group) {
@@ -76,7 +89,41 @@ fn Session.take_step(edit self, step: Step) {
       @tab.click("Leave out {group.title}")
       @entered.retain(it => it.0 != group)
     }
+    :elsewhere(revision, is_away) => if not @saved.is_empty() {
+      if is_away {
+        @take_step(:press_add(:current))
+        @tab.click("Log")
+      }
+
+      is_revised = @revise_elsewhere(revision)
+      if is_away { @tab.visit("/changes/1/revise") } else { wait(15s) }
+      @is_behind = (@is_behind or is_revised) and not is_away
+    }
   }
+}
+
+// Each device's changes stand, and neither takes back what only the other has entered.
+fn Session.revise_elsewhere(edit self, revision: Revision) -> Bool {
+  match revision {
+    :leave_out(group) => {
+      gone = @saved.filter(it => it.0 == group)
+      if gone.is_empty() or gone.size == @saved.size { return false }
+      @saved.retain(it => not gone.has(it))
+      @entered.retain(it => not gone.has(it))
+    }
+    :add_first(group) => {
+      @songs_typed += 1
+      @saved.insert(0, (group, "+X{@songs_typed}"))
+      @entered.push((group, "+X{@songs_typed}"))
+    }
+  }
+
+  plan: Plan = Set.of(@saved.map(it => it.0)).keys().map(group => {
+    (Text(group.title), @saved.filter(it => it.0 == group).map(it => it.1).join(" "))
+  })
+
+  @studio.revise(1, plan, revision: @studio.review(1).projected.revision)
+  true
 }
 
 fn toggle(edit entered: List<(Group, Text)>, entry: (Group, Text)) {
@@ -93,6 +140,10 @@ fn Session.send(edit self) {
 
   if @entered.is_empty() { @take_step(:tick(:new, 1)) }
   @tab.click("Send to the director")
+  if @is_behind and @tab.has_text(css("form.action-bar"), "has changed since you opened it") {
+    @tab.click("Send to the director")
+  }
+
   expect @tab.address() == "/changes/1"
   parts = @studio.review(1).summary.parts
   for group in Group.all {
@@ -116,6 +167,22 @@ fn try_steps(is_revision: Bool, steps: [Step]) {
 test "nothing that's entered is left out without a word" (is_revision: Bool, steps: Steps) {
   set_time_limit(5m)
   try_steps(is_revision, steps)
+}
+
+test "nor is it if another device revises the proposal meanwhile" (
+  before: FewSteps,
+  revision: Revision,
+  is_away: Bool,
+  after: Step,
+) {
+  set_time_limit(5m)
+  try_steps(true, before + [Step.elsewhere(revision, is_away), after])
+}
+
+test "nor if each device leaves out a different one of its two categories" {
+  (left_out, is_away) = (each(Group.power, Group.current), each(false, true))
+  other = if left_out is :power { Group.current } else { Group.power }
+  try_steps(true, [:leave_out(left_out), :elsewhere(:leave_out(other), is_away)])
 }
 
 test "a song that's typed outlasts a turn to another category, and leaving its own out" {

@@ -86,8 +86,8 @@ pub fn Studio.propose(self, plan: Plan) -> Int {
   @sam.send(Server.proposals.send(@basis(plan), @parts(plan), "From the meeting"))
 }
 
-pub fn Studio.revise(self, number: Int, plan: Plan) {
-  @sam.send(Server.proposals.revise(number, @basis(plan, revision: 1), @parts(plan), "Second try"))
+pub fn Studio.revise(self, number: Int, plan: Plan, revision: Int = 1) {
+  @sam.send(Server.proposals.revise(number, @basis(plan, revision), @parts(plan), "Second try"))
 }
 
 pub fn Studio.review(self, number: Int) -> reviews.Review { @di.send(Server.reviews.one(number)) }

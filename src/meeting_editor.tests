@@ -220,8 +220,10 @@ test "a screen for revising follows a revision from elsewhere that has other cat
 }
 
 test "unsent changes to a revision outlast another device's leaving out a category" {
+  set_time_limit(2m)
   (power, current): ((Text, Text), (Text, Text)) = (("Power", "+W -P1"), ("Current", "+V -C1"))
   plan: Plan = each([power, current], [current, power])
+  (explains_here, explains_there) = each((false, false), (true, false), (false, true), (true, true))
   play(() => {
     studio = open_studio()
     address = "/changes/{studio.propose(plan)}/revise"
@@ -229,12 +231,12 @@ test "unsent changes to a revision outlast another device's leaving out a catego
     work_on(tab, "Current")
     tab.click("Drop C2")
     add_song(tab, "Q")
-    tab.type("Why this change?", "With Q too")
+    if explains_here { tab.type("Why this change?", "With Q too") }
     tab.click("Log")
 
     phone = studio.sam.open_tab(address, browser: "phone")
     phone.click("Leave out Power")
-    phone.type("Why this change?", "Without Power")
+    if explains_there { phone.type("Why this change?", "Without Power") }
     phone.click("Send to the director")
     expect items_on(phone) == ["Add V The Band", "Drop C1 The Band"]
 
@@ -242,8 +244,13 @@ test "unsent changes to a revision outlast another device's leaving out a catego
     items: List<Text> = ["Add V The Band", "Add Q The Band", "Drop C1 The Band", "Drop C2 The Band"]
     expect items_on(tab) == items and lines_on(tab).size == 1
     tab.click("Send to the director")
+    if explains_here and explains_there {
+      tab.click("Keep mine")
+      tab.click("Send to the director")
+    }
+
     expect items_on(studio.di.open_tab("/changes/1")) == items
-    expect studio.review(1).reason == "With Q too"
+    if explains_here { expect studio.review(1).reason == "With Q too" }
   })
 }
 
