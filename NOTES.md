@@ -109,6 +109,10 @@ None.
 - History shows people and categories under the names that they have now.
 - An unsent change, with all its categories, is kept on that device until it's saved or discarded, or
   the person signs out. So is an unsent category or choice of slots.
+- If another device revises a proposal meanwhile, the unsent changes are made to that revision, and
+  what either has entered stands. So a category that one left out stays with just what the other has
+  since entered there. If that passes a category's limit of 500, the page says that the earliest are
+  left out. If both rewrote the reason, Send first asks which to keep.
 - While the title or the artist of a song to add has something that shows, Send sends nothing, keeps
   everything, and says to add the song or clear the fields. What's typed there stays when another
   category is chosen or left out, and Add puts it in the one that's chosen then.

@@ -147,6 +147,28 @@ test "a director's unsent slots don't replace another's without a warning" {
   })
 }
 
+// The release before stored this, with a drop of P2, an addition of Q and a new reason.
+const earlier_draft: [u8] = embed "earlier_draft.json"
+
+test "unsent work from an earlier release comes back, and is then kept as any other is" {
+  play(() => {
+    studio = open_studio()
+    address = "/changes/{studio.propose([("Power", "+W -P1"), ("Current", "+V -C1")])}/revise"
+    tab = studio.sam.open_tab("/")
+    stored = earlier_draft.utf8_lossy()
+      .replace("POWER", studio.ids["Power"])
+      .replace("CURRENT", studio.ids["Current"])
+    tab.store(:unsent, "stet-draft/fc399b7a-aaa9-43d7-bc48-89a59f691aaf", stored)
+    tab.visit(address)
+    expect tab.texts(css(".change-list strong")) == ["W", "V", "Q", "P1", "P2", "C1"]
+    tab.click("Undo P2")
+    tab.reload()
+    expect tab.texts(css(".change-list strong")) == ["W", "V", "Q", "P1", "C1"]
+    tab.click("Send to the director")
+    expect studio.review(1).reason == "Before the upgrade" and tab.stored_keys(:unsent).is_empty()
+  })
+}
+
 // ## A song that's typed, but not added
 
 pub const add_or_clear =

@@ -10,15 +10,17 @@ import ../../share/change { Change }
 import ../../share/parts {
   Part, Parts, additions_and_drops, double_addition, max_additions_and_drops, max_parts,
 }
-import ../../share/rotation { Rotation }
+import ../../share/rotation { Rotation, max_songs }
 import ../../share/words { Note }
 import ../../src/categories { Category }
 import ../../src/proposals { Basis }
 import ./category_lines { CategoryLine, CategoryLines, Standing }
 import ./change_editor { ChangeEditor, Typing }
 import ./comparison { CategoryComparison }
+import ./earlier_work { EarlierWork }
+import ./edits { Edits }
 import ./findings { Findings }
-import ./sketch { change_in, with_change }
+import ./sketch { with_change }
 import ./tags { CategoryTag }
 import ./taken_songs { TakenSongs, holders_among }
 
@@ -67,11 +69,8 @@ fn problems_of(begun: [Part], trials: [Trial]) -> List<Text> {
   problems
 }
 
-// A draft is stored by its fields' names. `change` is to the category that the screen began with,
-// as it was when a proposal had only one, so unsent work from then still comes back.
-data Sketch { change: Change, is_left_out: Bool = false, others: List<Part>, reason: Text }
-
-const set_whole = "a part is only ever set whole"
+// A draft is stored by its fields' names, so unsent work is lost if those change.
+data Sketch { edits: Edits = Edits {}, reason: Text }
 
 // `listed` has every category. `revision` is the one that's being revised, or 0.
 pub view Workbench(
@@ -84,21 +83,12 @@ pub view Workbench(
   on.send: (Seen<Basis>, Parts, Note),
 ) {
   // allow(unchecked-edit): a revision is refused if the proposal has changed since it was seen.
-  var draft = Draft.of(Sketch {
-    change: first_parts[0].change,
-    others: first_parts[1..],
-    reason: first_reason,
-  })
-
+  var draft = Draft.of(Sketch { reason: first_reason })
   var chosen_id = ""
   var typing = Typing {}  // It's kept here, so that it outlasts a turn to another category.
   var was_stopped = false
-  live home_id = first_parts[0].category_id
-  live home = Part { category_id: @home_id, change: @draft.change.value() else panic(set_whole) }
-  live others =
-    (@draft.others.value() else panic(set_whole)).filter(part => part.category_id != @home_id)
-  live is_left_out = @draft.is_left_out.value() == true and not @others.is_empty()
-  live parts = if @is_left_out { @others } else { [@home] + @others }
+  live merged = (@draft.edits.value() else panic("a part is only ever set whole")).over(first_parts)
+  live parts = @merged.parts
   live trials = @parts.map(part => trial_of(part, listed, starts))
   live chosen = @trials.first_where(it => it.id == @chosen_id) else @trials[0]
   live holders = holders_among(listed)
@@ -117,10 +107,11 @@ pub view Workbench(
     @was_stopped = false
   }
 
-  fn update(edited: [Part]) {
-    @draft.change.set(change_in(edited, @home_id))
-    @draft.is_left_out.set(not edited.any(part => part.category_id == @home_id))
-    @draft.others.set(edited.filter(part => part.category_id != @home_id))
+  fn update(edited: [Part]) { @draft.edits.set(Edits.between(first_parts, edited)) }
+
+  fn take_over(earlier: [Part], reason: Str) {
+    update(Edits.between(first_parts, earlier).over(@parts).parts)
+    if reason != first_reason { @draft.reason.set(reason) }
   }
 
   fn bring_in(id: Str) {
@@ -166,8 +157,20 @@ pub view Workbench(
       on.update={update(value)}
     />
   </Panel>
+  if @merged.is_cut {
+    <p class="alert warning" role="status">
+      "With the revision from your other device, a category would have over {max_songs} additions or drops, so the earliest are left out here."
+    </p>
+  }
   for problem in @problems { <p class="alert danger" role="status">{problem}</p> }
   if @problems.is_empty() { <TakenSongs taken={@holders.holding_up(@begun)}/> }
+  if drafts.exists("change") {
+    <EarlierWork
+      first_parts={first_parts}
+      first_reason={first_reason}
+      on.find={take_over(value.0, value.1)}
+    />
+  }
   if @was_stopped {
     <p class="alert danger" role="alert">
       "Press Add to add the song that you've typed, or clear its title and artist."
@@ -176,7 +179,7 @@ pub view Workbench(
   <form
     class.action-bar={may_send}
     edits={edit @draft}
-    key={@home_id}
+    key={1}
     on.submit={
       @was_stopped = @typing.shows()
       if not @was_stopped {
@@ -185,7 +188,7 @@ pub view Workbench(
       }
     }
   >
-    <drafts.Autosave name="change"/>
+    <drafts.Autosave name="edits"/>
     if may_send {
       <div>
         <textarea
