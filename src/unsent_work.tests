@@ -3,6 +3,7 @@ import calls { Seen }
 import test_tabs { BrowserTab, css }
 import server/scenarios { becomes_true, wait }
 import ../share/slots { Slots }
+import ./decisions { approval }
 import ./main { play }
 import ./meeting { open_studio }
 import ./meeting_review { items_on }
@@ -238,5 +239,20 @@ test "Send says so too if that song is all that there is" {
     tab.type("Why this change?", "New single")
     tab.click("Send to the director")
     expect tab.is_visible(add_or_clear)
+  })
+}
+
+test "nothing can be entered while Send is on its way, and it can again if that's refused" {
+  play(() => {
+    desk = open_desk()
+    tab = begin(desk, :proposal)
+    tab.set_network(:late_request(5s), only: "proposals/send")
+    tab.click("Send to the director")
+    controls: [Str] = ["Drop C", "Title to add", "Artist to add", "Undo X"]
+    expect controls.all(control => tab.is_disabled(control))
+
+    desk.di.send(approval(desk.propose("YZ")))
+    expect becomes_true(15s, () => tab.has_text(css("form.action-bar"), "changed"))
+    expect controls.all(control => tab.is_enabled(control))
   })
 }
