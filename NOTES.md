@@ -113,6 +113,7 @@ None.
   what either has entered stands. So a category that one left out stays with just what the other has
   since entered there. If that passes a category's limit of 500, the page says that the earliest are
   left out. If both rewrote the reason, Send first asks which to keep.
+- Nothing can be entered in a change while it's being sent.
 - While the title or the artist of a song to add has something that shows, Send sends nothing, keeps
   everything, and says to add the song or clear the fields. What's typed there stays when another
   category is chosen or left out, and Add puts it in the one that's chosen then.

@@ -252,7 +252,8 @@ test "nothing can be entered while Send is on its way, and it can again if that'
     expect controls.all(control => tab.is_disabled(control))
 
     desk.di.send(approval(desk.propose("YZ")))
-    expect becomes_true(15s, () => tab.has_text(css("form.action-bar"), "changed"))
+    wait(15s)
+    expect tab.has_text(css("form.action-bar"), "changed") and desk.propose("V") == 3
     expect controls.all(control => tab.is_enabled(control))
   })
 }

@@ -87,6 +87,7 @@ pub view Workbench(
   var chosen_id = ""
   var typing = Typing {}  // It's kept here, so that it outlasts a turn to another category.
   var was_stopped = false
+  var is_sending = false
   live merged = (@draft.edits.value() else panic("a part is only ever set whole")).over(first_parts)
   live parts = @merged.parts
   live trials = @parts.map(part => trial_of(part, listed, starts))
@@ -122,41 +123,55 @@ pub view Workbench(
   fn send(sketch: Sketch) {
     reason = Note.of(sketch.reason) else fail calls.invalid("Say why, in up to 2,000 characters.")
     sent = Parts.of(@begun) else fail calls.invalid("Add or drop at least one song.")
-    await on.send((@decision.seen, sent, reason))
+    @is_sending = true
+    await on.send((@decision.seen, sent, reason)) catch error {
+      @is_sending = false
+      fail error
+    }
+
+    @is_sending = false
   }
 
-  <Lines trials={@trials} on.leave_out={update(@parts.filter(part => part.category_id != value))}/>
-  <div class="row categories">
-    if @trials.size > 1 {
-      <tabs.Tabs
-        id="editor"
-        aria-label="Category to work on"
-        items={@trials.map(it => it.id)}
-        selected={@chosen.id}
-        on.select={@chosen_id = value}
-      >
-        view label(id) {
-          if @trials.first_where(it => it.id == id) is some(trial) {
-            <CategoryTag label={trial.category.label}/>
+  // Anything that was entered on the way would be lost when the reply came.
+  <fieldset class="editor stack" aria-label="The change" disabled={@is_sending}>
+    <Lines
+      trials={@trials}
+      on.leave_out={update(@parts.filter(part => part.category_id != value))}
+    />
+    <div class="row categories">
+      if @trials.size > 1 {
+        <tabs.Tabs
+          id="editor"
+          aria-label="Category to work on"
+          items={@trials.map(it => it.id)}
+          selected={@chosen.id}
+          on.select={@chosen_id = value}
+        >
+          view label(id) {
+            if @trials.first_where(it => it.id == id) is some(trial) {
+              <CategoryTag label={trial.category.label}/>
+            }
           }
-        }
-      </tabs.Tabs>
-    }
-    <BringIn
-      others={listed.filter(it => it.ends is none and not @trials.any(trial => trial.id == it.id))}
-      on.choose={bring_in(value)}
-    />
-  </div>
-  <Panel has_tabs={@trials.size > 1}>
-    <ChangeEditor
-      key={@chosen.id}
-      category={@chosen.category}
-      listed={listed}
-      parts={@parts}
-      typing={edit @typing}
-      on.update={update(value)}
-    />
-  </Panel>
+        </tabs.Tabs>
+      }
+      <BringIn
+        others={listed.filter(
+          it => it.ends is none and not @trials.any(trial => trial.id == it.id)
+        )}
+        on.choose={bring_in(value)}
+      />
+    </div>
+    <Panel has_tabs={@trials.size > 1}>
+      <ChangeEditor
+        key={@chosen.id}
+        category={@chosen.category}
+        listed={listed}
+        parts={@parts}
+        typing={edit @typing}
+        on.update={update(value)}
+      />
+    </Panel>
+  </fieldset>
   if @merged.is_cut {
     <p class="alert warning" role="status">
       "With the revision from your other device, a category would have over {max_songs} additions or drops, so the earliest are left out here."
