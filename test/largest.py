@@ -4,7 +4,7 @@
 That's 500 songs with the longest names in all 288 slots, and a change that replaces every one.
 Then a scheduler sends more such changes than one reply could hold, and another category takes
 every song that those add. Last, one proposal moves 492 songs round twelve full categories.
-The largest category is also retired and brought back five times.
+The largest category is also retired and brought back five times, and has every song corrected.
 """
 import json
 import os
@@ -45,8 +45,8 @@ def signed_in(email):
 
 
 def songs(first):
-    # Each of these notes takes four bytes.
-    return [{"title": f"{n:04}" + "𝄞" * 96, "artist": "𝄞" * 100} for n in range(first, first + 500)]
+    # Each of these notes takes four bytes, and an İ makes a title slowest to compare.
+    return [{"title": f"{n:04}İ" + "𝄞" * 95, "artist": "𝄞" * 100} for n in range(first, first + 500)]
 
 
 def wait_for_log(pattern):
@@ -85,6 +85,7 @@ def check():
     take_the_added_songs(director, category)
     hold_the_largest_meeting(director, scheduler)
     come_and_go(director, category)
+    correct_every_song(director, scheduler, category)
 
 
 def flood(director, scheduler, category):
@@ -178,6 +179,17 @@ def come_and_go(director, category):
 
     assert director.call("log/of_day", day=starts)["entries"] == entries
     assert len(director.call("history/of_category", id=category)) == 8
+
+
+def correct_every_song(director, scheduler, category):
+    before = scheduler.call("categories/one", id=category)["rotation"]["songs"]
+    corrected = [song | {"title": song["title"].replace("İ", "ı")} for song in before]
+    parts = [{"category_id": category, "change": {"adds": corrected[::-1], "drops": before}}]
+    seen = {"versions": [8], "revision": 0}
+    number = scheduler.call("proposals/send", seen=seen, parts=parts, reason="Lower case")
+    projected = director.call("reviews/one", number=number)["projected"]
+    director.call("decisions/approve", seen=projected, waivers=[])
+    assert scheduler.call("categories/one", id=category)["rotation"]["songs"] == corrected
 
 
 settings = {"ADMIN_EMAIL": "di@example.com", "ADMIN_PASSWORD": PASSWORD, "SMTP": "log"}
