@@ -1,7 +1,9 @@
 # Notes
 
 ## Open questions
-None.
+- Should a name be refused for other direction marks too? U+202B followed by e, U+200F, e, U+200F
+  and D is drawn as "Dee", and is accepted. Only U+202D and U+202E are refused, since Hebrew and
+  Arabic names can rightly have the others.
 
 ## Rules that must always hold
 1. Every slot gets exactly one song. No category is ever empty, and no two share a slot.
@@ -59,7 +61,8 @@ None.
   category's part has to fit by itself, and a refusal names the category.
 - A move is a drop from one category and an addition of the same song to another, and counts as two.
   It's shown as a move however it was entered, with the spelling that it's added in.
-- A proposal that adds the same song to two categories can't be sent.
+- A proposal that adds the same song to two categories can't be sent. If an earlier release let one
+  through, its approval is refused.
 - A revision may bring categories in or leave them out. Leaving one out removes only its own
   additions and drops, so a song that was moving to it is then just dropped.
 - A category that's brought in, but left unchanged, isn't sent with the proposal.
@@ -82,7 +85,8 @@ None.
 - A waiver, reason, note, comment, name, title or artist needs at least one character that shows.
 - If one category's part no longer fits, because its drop has gone or its addition is there already,
   none of the proposal can be approved until it's revised. Nor can it while one of them is retired.
-- A review shows no sizes or charts while it needs a fresh projection or no longer fits, and says why.
+- A director's review shows no sizes or charts while it needs a fresh projection, and says why. A
+  scheduler's shows up-to-date ones meanwhile. Nobody's has them if the change no longer fits.
 - One request redraws the projections of all a proposal's categories. A change to some other
   category needs none.
 - A projection that was drawn before midnight can't be approved after it.
@@ -102,8 +106,8 @@ None.
   day that had begun in the old zone. Until the first category is set up, only the new zone counts.
 - People's names are compared as categories' are. People may go back to their own earlier names. A
   disabled account keeps its names, and a withdrawn invitation frees all that it has had.
-- People who shared a name under an earlier release keep it, but can't go back to it once it's gone,
-  even if they had it first.
+- People who shared a name under an earlier release, or whose names it told apart, keep it in any
+  spelling. They can't go back to it once it's gone, even if they had it first.
 - A director who's added when the server starts is called Admin, or else the first of Admin 2,
   Admin 3 and so on that's free.
 - History shows people and categories under the names that they have now.

@@ -45,8 +45,9 @@ For the arithmetic, which the server and the page share (share/):
 - A rotation that comes back without missing a day has the same song in every slot as if it hadn't been retired.
 
 ### Where the proofs stop
-- Which titles count as the same song, and which names as the same name, is only tested, and has known bugs (REVIEWS.md). Some invisible characters, Turkish capitals and a missing space all make one count as different. So a song can still get into two categories and repeat daily with no waiver, and someone can take a name that looks just like a colleague's.
+- Which titles count as the same song, and which names as the same name, is only tested. The tests try every character for being ignored and every letter's capitals, and generate spellings. It's also only tested that a name which was given up under an earlier release stays taken.
 - The proofs about the log and about approvals start from an empty store, and follow each change. Data that an earlier release saved, or that was edited in some other way, is taken on trust.
+- They cover one release. A waiting proposal that corrects a song is projected and approved by this one's rule, though an earlier one may have shown it in another order.
 - They take the station's date as given. A clock that's set back past midnight can reopen a day. If it's three weeks fast when a director saves a change or the station's settings, every later change waits for that date, and nobody can undo that.
 - They take the store's word for what it keeps, including that a change is saved whole or not at all, and sign-in's for who is calling.
 - They end at what a query returns. No server can tell whether a director looked at a projection.
@@ -55,12 +56,13 @@ For the arithmetic, which the server and the page share (share/):
 - Repeats are judged for one rotation, over the two weeks after a change. They aren't judged across the day on which another takes over, so with eight slots an hour, going from 191 songs to 193 can keep a song in one hour for fourteen days running with no waiver. Nor are they judged across two categories that an earlier release gave the same song.
 - Only the same hour on all fourteen days needs a waiver, so thirteen days running is a near repeat.
 - History shows present names. A waiver is tied to an account, whose owner can change its name, and a renamed category has its new name in earlier logs too.
-- Look-alike letters aren't caught, so "Dee" with a Cyrillic "е" is a free name. An earlier release didn't record the names that people gave up, so those are free too, and people who shared a name then still do.
+- Look-alike letters aren't caught, so "Dee" with a Cyrillic "е" is a free name. So is one that direction marks other than U+202D and U+202E turn into "Dee". An early release didn't record the names that people gave up, so those are free too, and people who shared a name then still do.
 - Punctuation and accents count in a title, so "Don't" and "Don’t" are two songs, and can be in two categories.
 - A mended typo makes a different song, so it's an ordinary swap. It takes the first dropped place that's free, which may not be its own if the change drops other songs too.
 - A director can replace a category's songs alone, by retiring it and setting up another. Daily repeats still need a waiver, but nobody else is asked.
 - A category comes back just as it was or not at all. If another has taken its name, a slot or a song, that one has to give it up first.
 - A category's history doesn't say who retired it, and its days have no year.
+- Unsent work from before this release comes back only while its proposal has the same first category. A song that's typed but not added may only be quoted after a reload.
 - A change can't be booked for later than the next midnight, and weekends can't have slots of their own.
 - A presenter sees each approved change in a category's history, with its moves, but not its number or its reason.
 
@@ -75,16 +77,17 @@ For the arithmetic, which the server and the page share (share/):
 - How many days running a near repeat lasts, which is compared with playing out the two weeks, and that there's always some size to suggest.
 - That a presenter learns nothing of a proposal in other ways, such as from a refused write or a later id, and that visitors see nothing. Neither looks at how long a reply takes.
 - That each line of a proposal's history names the right step, and that the spreadsheet has the log's rows.
-- That long lists of changes and comments can be read to their ends, and that unsent work comes back.
+- That long lists of changes and comments can be read to their ends, and that unsent work comes back, even from the release before.
+- That nothing which a scheduler has entered is left out of a proposal without a word. src/entered_work.tests takes generated steps in the editor, with another device revising in between.
 - Everything that the page shows, and what happens with old screens, races, lost replies and crashes.
 
-That only a director sets someone else's name, and that no other new text is blank, are checked as each change is saved, and aren't proved.
+That only a director sets someone else's name, that no other new text is blank, and that no new name, title or artist has U+202D or U+202E, are checked as each change is saved, and aren't proved.
 
 ## The code
 - share/ has the arithmetic. Start with rotation.stet, repeats.stet and change.stet. parts.stet puts several categories' changes into one proposal.
 - src/ is the server. state.stet has the data, rules.stet what every change keeps to, access.stet who may do what, naming.stet whose a name is, and on_air.stet which version plays on a day. Most of the other files export what the page calls.
 - The files that end in _proofs.stet, and src/succession.stet, are only for the prover.
-- site/src/ is the page, with a file for each screen.
+- site/src/ is the page, with a file for each screen. edits.stet keeps unsent work as what it does to the saved proposal.
 - The .tests files are the tests. `stet test --scripts` also opens the built server in Chromium, and takes the largest category, the largest meeting and a flood of proposals through it, which needs Python 3. src/meeting_layout.tests needs Chromium too.
 
 The page uses Stet's look, data tables, combobox, dialogs, menus, tabs, toasts and tooltips. It leaves out extra/sortable, since schedulers add, drop and move songs but don't choose their places in the order, and extra/diff_view, since a change is a short list. The two-week chart and the grid of slots are drawings and not rows of records, so they don't use extra/data_table or its grid. Nor do the lines that sum up a proposal's categories, which need no sorting or paging, and would each become a tall card on a phone.
@@ -95,6 +98,6 @@ Stet's pages are experimental, and `stet doc KNOWN.pages` lists their known bugs
 For a hosting service, run `stet release --verify --target x86_64-linux-gnu` and then `stet deploy docker`, which adds a Dockerfile and out/backup. Ship everything in out/, and give it these settings. `stet doc DEPLOY BACKUPS` has the rest.
 - HOST=0.0.0.0 serves other machines, and PORT is 8080 by default. HOSTS lists the names that people call it by, separated by commas, such as notes.example.com or a router's nas.lan or nas.fritz.box. The server refuses any other, apart from an address or a local name such as localhost.
 - STET_BEHIND_PROXY=https says that a proxy in front of it handles TLS. With no proxy, as on a local network, set it to `none`. Passwords and cookies then travel unencrypted.
-- DATA is the folder that it saves in, which has to be on a disk that lasts. After the first start, set DATA_THERE=1, so that it won't start empty if that disk is missing. Back it up with `out/backup --from FOLDER --to NEW_FOLDER`, and never with cp. Take a backup before upgrading. An earlier release can't read this one's data once a category has been brought back, and one whose proposals had one category can't read it at all.
+- DATA is the folder that it saves in, which has to be on a disk that lasts. After the first start, set DATA_THERE=1, so that it won't start empty if that disk is missing. Back it up with `out/backup --from FOLDER --to NEW_FOLDER`, and never with cp. Take a backup before upgrading. An earlier release can't read this one's data once a category has been brought back, and one whose proposals had one category can't read it at all. One that can read it may not know the names that people have given up since.
 - ADMIN_EMAIL and ADMIN_PASSWORD add a program director. Use an address that's yours, since its mail can reset the password. If no director can sign in, a new address adds another.
 - SMTP is the mail relay's HOST:PORT, and SMTP_LOGIN is user:password@HOST if it needs a login. MAIL_FROM is the sender's address, and SITE_URL is where a mail's links lead. Nobody can be invited without them, unless SMTP=log, which prints each mail instead.

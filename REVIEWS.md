@@ -1,4 +1,5 @@
 # Reviews
+The bugs and questions of these two reviews have all been dealt with. NOTES.md has today's rules.
 
 ## 2027-01-09, of 7f79cc0
 I read all the code, and tried the built server by HTTP and in Chromium, and the page in scenes.
