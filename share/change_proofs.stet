@@ -160,6 +160,7 @@ spec fn Vacated.moved(self, position: Int) -> Int {
 
 // The songs that are in both lists, in any spelling, are in the same order in each.
 spec fn have_same_order(before: [Song], after: [Song]) -> Bool {
+  opaque
   every i, one in before {
     every j, other in before {
       every a in 0..after.size {

@@ -96,6 +96,15 @@ export mutation approve(
     }
   }
 
+  // Every new version is this director's, with a waiver if it repeats, and starts on the next day.
+  claim if succeeds {
+    db.last_start == (old db).next_start((old tx).now) and every key: (Text, Int) {
+      identical(db.versions.row(key), (old db).versions.row(key))
+        or (db.versions.row(key) is some(added)
+          and publishing.is_allowed(old db, db, old tx, key.0, added))
+    }
+  }
+
   // No song joins a category while another has it.
   claim if succeeds {
     adds_only_free_songs(old db, db) and gains_only_free_songs(old db, db)

@@ -2,7 +2,7 @@
 part of publishing
 
 // Its slots and its new songs are free once the whole change is made, and its repeats are waived.
-spec fn is_allowed(before: State, after: State, tx: Tx, id: Text, added: Version) -> Bool {
+pub spec fn is_allowed(before: State, after: State, tx: Tx, id: Text, added: Version) -> Bool {
   added.director_id == tx.user_id
     and after.last_start == added.rotation.starts
     and after.are_free(added.rotation.slots, except_id: id)
