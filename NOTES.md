@@ -1,10 +1,5 @@
 # Notes
 
-## Open questions
-- Should a name be refused for other direction marks too? U+202B followed by e, U+200F, e, U+200F
-  and D is drawn as "Dee", and is accepted. Only U+202D and U+202E are refused, since Hebrew and
-  Arabic names can rightly have the others.
-
 ## Rules that must always hold
 1. Every slot gets exactly one song. No category is ever empty, and no two share a slot.
 2. Songs play in their category's order, which carries on across hours, days and changes. Correcting

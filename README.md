@@ -6,7 +6,7 @@ A playlist planner for a music station. Each category plays its songs in a repea
 
 Open http://127.0.0.1:8081 and sign in as that director. Set the time zone under Station, set up a category or load the samples, and invite a scheduler under People. `stet run` prints the invitation instead of mailing it. It needs Node 22.15 or later, and so does `stet test`. Any director can demote or disable another.
 
-NOTES.md has the rules, who may do what, and the open questions.
+NOTES.md has the rules, and who may do what.
 
 ## What's proved
 A *rotation* is a category's songs, in order, and its slots. A category gets a new *version* when it's set up, has a proposal approved, gets new slots or comes back.
@@ -56,7 +56,7 @@ For the arithmetic, which the server and the page share (share/):
 - Repeats are judged for one rotation, over the two weeks after a change. They aren't judged across the day on which another takes over, so with eight slots an hour, going from 191 songs to 193 can keep a song in one hour for fourteen days running with no waiver. Nor are they judged across two categories that an earlier release gave the same song.
 - Only the same hour on all fourteen days needs a waiver, so thirteen days running is a near repeat.
 - History shows present names. A waiver is tied to an account, whose owner can change its name, and a renamed category has its new name in earlier logs too.
-- Look-alike letters aren't caught, so "Dee" with a Cyrillic "е" is a free name. So is one that direction marks other than U+202D and U+202E turn into "Dee". An early release didn't record the names that people gave up, so those are free too, and people who shared a name then still do.
+- Look-alike letters aren't caught, so "Dee" with a Cyrillic "е" is a free name. So is one that direction marks other than U+202D and U+202E turn into "Dee", since Hebrew and Arabic names can rightly have those. An early release didn't record the names that people gave up, so those are free too, and people who shared a name then still do.
 - Punctuation and accents count in a title, so "Don't" and "Don’t" are two songs, and can be in two categories.
 - A mended typo makes a different song, so it's an ordinary swap. It takes the first dropped place that's free, which may not be its own if the change drops other songs too.
 - A director can replace a category's songs alone, by retiring it and setting up another. Daily repeats still need a waiver, but nobody else is asked.
