@@ -3,12 +3,11 @@ import time { Date }
 import server/members
 import server/rules
 import server/saved_state
-import server/scenarios { start }
 import server/store
 import ../share/rotation { Order, Rotation, march }
 import ../share/slots { Minutes, Slots, all_hours }
 import ../share/words { Name }
-import ./main { play }
+import ./main { play_after }
 import ./state { Category, Event, ProposalV1, Station, UserName, Version, store_options }
 
 // The tables that it had, with no rules.
@@ -41,23 +40,22 @@ pub fn play_after_earlier(
   save: pure fn(edit EarlierState),
   scene: fn(),
 ) {
-  play(autostart: false, () => {
-    with saved_state.Store = earlier.open_in("data", store_options) {
-      for (login, name) in accounts {
-        password = members.hash_password("a-password", earlier)
-        earlier.change(rules.no_caller(), (db, tx) => {
-          member = members.add_account(edit tx, "{login}@example.com", password, earlier)
-          db.names.insert(member.id, name)
-        })
-      }
+  play_after(() => write_store(accounts, save), scene)
+}
 
-      earlier.change(rules.no_caller(), (db, _) => save(edit db))
-      earlier.close()
+fn write_store(accounts: [(Str, UserName)], save: pure fn(edit EarlierState)) {
+  with saved_state.Store = earlier.open_in("data", store_options) {
+    for (login, name) in accounts {
+      password = members.hash_password("a-password", earlier)
+      earlier.change(rules.no_caller(), (db, tx) => {
+        member = members.add_account(edit tx, "{login}@example.com", password, earlier)
+        db.names.insert(member.id, name)
+      })
     }
 
-    start([])
-    scene()
-  })
+    earlier.change(rules.no_caller(), (db, _) => save(edit db))
+    earlier.close()
+  }
 }
 
 // The category plays all day from March 2, and its name is its id.

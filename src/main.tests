@@ -3,8 +3,20 @@ import server/scenarios
 import ./account { joined, signed_in }  // so that stet eval has them
 import ./people { invited }             // so that stet eval has it
 
-// Starts the server and runs a scene. Put any settings that the server needs here, as in "LIMIT=5".
-pub fn play(autostart: Bool = true, scene: fn()) {
+// Starts the server and runs a scene. Give it no other parameter, or stet eval won't use it.
+pub fn play(scene: fn()) { run(autostart: true, scene) }
+
+// The same, but `prepare` has the disk to itself before the server starts.
+pub fn play_after(prepare: fn(), scene: fn()) {
+  run(autostart: false, () => {
+    prepare()
+    scenarios.start([])
+    scene()
+  })
+}
+
+// Put any settings that the server needs here, as in "LIMIT=5".
+fn run(autostart: Bool, scene: fn()) {
   settings: [Str] = [
     "ADMIN_EMAIL=admin@example.com",
     "ADMIN_PASSWORD=a-password",
