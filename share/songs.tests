@@ -38,6 +38,8 @@ pub data Typed { is_upper: Bool, unseen: Unseen, gap: Gap, first_gap: Gap }
 // Some words, and two ways to type each.
 pub type Typings = List<(Word, Typed, Typed)> where 1 <= it.size <= 3
 
+pub const thunderstruck = Song { title: "Thunderstruck", artist: "AC/DC" }
+
 pub fn spelled(word: Word, typed: Typed) -> Text {
   letters = (if typed.is_upper { word.upper } else { word.lower }).chars.list()
   rest = letters[1..].map(letter => "{letter}").join("")

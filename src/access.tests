@@ -7,10 +7,11 @@ import ../share/rotation { march }
 import ../share/slots { Minutes, Slots }
 import ./account { joined, signed_in }
 import ./decisions { approval }
+import ./helpers/studio { add_category }
 import ./main { play }
 import ./people { invited }
 import ./proposals { Basis, Desk, open_desk }
-import ./setup { Comeback, add_category }
+import ./setup { Comeback }
 
 // This fails if a user can see or change what's another's, or use what isn't for their role. It
 // finds each export by itself. What the station is meant to share is listed here.

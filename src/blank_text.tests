@@ -9,11 +9,12 @@ import ../share/slots { Slots }
 import ../share/songs { Song }
 import ./account { UserName }
 import ./decisions { approval }
+import ./helpers/names { drawn_backwards }
+import ./helpers/studio { add_category }
 import ./main { play }
 import ./people
 import ./proposals { Basis, Desk, open_desk }
-import ./setup { Label, add_category }
-import ./spellings { drawn_backwards }
+import ./setup { Label }
 import ./station { Settings }
 
 with scenarios

@@ -1,25 +1,19 @@
 import calls { Seen }
-import test_tabs { BrowserTab, css }
+import test_tabs { css }
 import server/scenarios { anonymous }
 import ../share/rotation { lettered }
 import ./account { joined, signed_in }
-import ./earlier_release { play_after_earlier }
-import ./setup { add_category }
+import ./helpers/earlier_release { play_after_earlier }
+import ./helpers/page { marked_hours }
+import ./helpers/studio { add_category }
 import ./main { play }
+import ./setup
 
 test "a new station has no categories, and a visitor can't ask" with scenarios, test_tabs {
   play(() => {
     expect joined("pat").open_tab("/").is_visible("No categories yet")
     expect anonymous().send(Server.categories.list()) fails e and e.kind is :signed_out
   })
-}
-
-// Reads the hours that have a mark from one row of a chart. The first day is 1.
-pub fn marked_hours(tab: BrowserTab, day: Int, mark: Str, within: Str = "main") -> List<Int> {
-  row = "{within} .chart .day:nth-child({day + 1})"
-  List
-    .filled_by(24, hour => Int(hour))
-    .filter(hour => tab.count(css("{row} .mark-{mark}[data-hour='{hour}']")) == 1)
 }
 
 test "the chart follows the chosen song through two weeks" with scenarios, test_tabs {

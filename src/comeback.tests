@@ -7,14 +7,14 @@ import ../share/rotation { lettered, march, song }
 import ../share/slots { Slots, all_hours, clock_time }
 import ../share/words { Name, Note }
 import ./account { joined }
+import ./decisions
+import ./helpers/earlier_release { play_saved_studio }
+import ./helpers/studio { Studio, open_studio }
 import ./history
 import ./main { play }
-import ./meeting { Studio, open_studio }
 import ./people { invited }
-import ./saved_proposals { play_saved_studio }
 import ./setup { Comeback, Label }
 import ./station
-import ./decisions
 
 with scenarios
 

@@ -2,9 +2,8 @@
 import test_tabs { BrowserTab, css }
 import server/scenarios { TestClient, wait }
 import ./account { joined }
+import ./helpers/studio { Studio, add_category, open_studio }
 import ./main { play }
-import ./meeting { Studio, open_studio }
-import ./setup { add_category }
 
 with scenarios, test_tabs
 

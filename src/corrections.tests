@@ -1,17 +1,11 @@
 // A song that's dropped and added again, in another spelling, keeps its own place.
 import test_tabs { css }
 import server/scenarios
+import ./helpers/page { add_song }
+import ./helpers/studio { open_studio }
 import ./main { play }
-import ./meeting { Studio, open_studio }
-import ./proposals { add_song }
 
 with scenarios
-
-// Power's first songs tomorrow. Today ends with P3.
-pub fn opening(studio: Studio, count: Int) -> Text {
-  entries = studio.log(3).filter(entry => entry.category_id == studio.ids["Power"])
-  entries[..count].map(entry => entry.song.title).join(" ")
-}
 
 test "two corrected songs keep their places, whichever is corrected first" with test_tabs {
   numbers = each([4, 3], [3, 4])
@@ -28,7 +22,7 @@ test "two corrected songs keep their places, whichever is corrected first" with 
     di = studio.di.open_tab("/changes/1")
     expect di.texts(css("tbody .row-link")) == ["P1", "P2", "p3", "p4", "P5"]
     di.click("Approve")
-    expect opening(studio, 5) == "p4 P5 P1 P2 p3"
+    expect studio.opening(5) == "p4 P5 P1 P2 p3"
   })
 }
 
@@ -48,6 +42,6 @@ test "the other additions take the other dropped places in turn, and the rest jo
     }
 
     studio.approve(number, if needs_waiver { ["For a week"] } else { [] })
-    expect opening(studio, expected.words().list().size) == expected
+    expect studio.opening(expected.words().list().size) == expected
   })
 }

@@ -6,10 +6,11 @@ import ../share/parts { part }
 import ../share/rotation { march, song }
 import ../share/slots { Slots, all_hours }
 import ./account { joined }
-import ./categories { marked_hours }
+import ./categories
+import ./helpers/page { add_song, marked_hours }
 import ./main { play }
 import ./people { invited }
-import ./proposals { Basis, Desk, add_song, open_desk }
+import ./proposals { Basis, Desk, open_desk }
 import ./setup { Label }
 
 with scenarios

@@ -2,9 +2,9 @@
 // back, or else the scheduler has to be told why not.
 import test_tabs { BrowserTab, css }
 import server/scenarios { wait }
+import ./helpers/page { add_or_clear, bring_in, work_on }
+import ./helpers/studio { Plan, Studio, open_studio }
 import ./main { play }
-import ./meeting { Plan, Studio, open_studio }
-import ./unsent_work { add_or_clear }
 
 with scenarios, test_tabs
 
@@ -56,31 +56,31 @@ fn Session.new(is_revision: Bool) -> Session {
   Session { studio, tab, saved, entered: saved }
 }
 
-fn Session.work_on(self, group: Group) {
+// The editor has tabs only while it has several categories.
+fn Session.reach(self, group: Group) {
   if not @tab.has_text(css(".category-lines"), group.title) {
-    @tab.click("Bring in a category")
-    @tab.click("Bring in {group.title}")
+    bring_in(@tab, group.title)
   } else if @tab.count(css("[role=tab]")) > 0 {
-    @tab.click(css("[role=tab]", text: group.title))
+    work_on(@tab, group.title)
   }
 }
 
 fn Session.take_step(edit self, step: Step) {
   match step {
     :type_song(group) => {
-      @work_on(group)
+      @reach(group)
       @songs_typed += 1
       @typed = "X{@songs_typed}"
       @tab.type("Title to add", "X{@songs_typed}")
       @tab.type("Artist to add", "The Band")
     }
     :press_add(group) => if @typed.take() is some(title) {
-      @work_on(group)
+      @reach(group)
       @tab.click("Add")
       @entered.push((group, "+{title}"))
     }
     :tick(group, number) => {
-      @work_on(group)
+      @reach(group)
       title = "{group.title[..1]}{number}"
       @tab.click("Drop {title}")
       toggle(edit @entered, (group, "-{title}"))

@@ -2,8 +2,8 @@ import test_tabs { css }
 import server/scenarios
 import ./account { joined }
 import ./decisions { approval }
+import ./helpers/studio { exchange, lopsided, open_studio }
 import ./main { play }
-import ./meeting { exchange, lopsided, open_studio }
 import ./proposals { open_desk }
 
 test "a category's history has each approved change and its waiver, newest first"

@@ -6,10 +6,11 @@ import ../share/rotation { lettered, march }
 import ../share/slots { Slots }
 import ./account { joined, signed_in }
 import ./decisions { approval }
+import ./helpers/studio { add_category, move_to }
 import ./main { play }
 import ./proposals { open_desk }
-import ./setup { add_category }
-import ./station { move_to }
+import ./setup
+import ./station
 
 with scenarios
 

@@ -1,132 +1,17 @@
 // One proposal changes several categories, and is approved whole.
-import calls { ExportCall, Seen }
+import calls { Seen }
 import tasks
-import time
-import server/scenarios { TestClient, wait }
-import ../share/change { Change }
-import ../share/parts { Part }
-import ../share/rotation { march, song }
-import ../share/slots { Slots, all_hours, clock_time }
-import ../share/songs { Song }
-import ../share/words { Name, Note }
-import ./categories
-import ./decisions { Waiver }
-import ./history
-import ./log
+import server/scenarios
+import ../share/slots { Slots, all_hours }
+import ./decisions
+import ./helpers/studio { Plan, exchange, lineups, lopsided, meeting, open_studio }
 import ./main { play }
 import ./people { invited }
-import ./proposals { Basis }
+import ./proposals
 import ./reviews
-import ./setup { Label }
+import ./setup
 
 with scenarios
-
-pub data Lineup { name: Name, size: Int, slots: Slots }
-
-// A category's songs are named after its first letter, as in P1 to P5.
-pub fn Lineup.songs(self) -> List<Song> { List.filled_by(@size, n => song("{@name[..1]}{n + 1}")) }
-
-pub const lineups: List<Lineup> = [
-  Lineup { name: "Power", size: 5, slots: Slots { hours: all_hours, minutes: [0, 30] } },
-  Lineup { name: "Current", size: 13, slots: Slots { hours: all_hours, minutes: [10, 40] } },
-  Lineup { name: "New", size: 7, slots: Slots { hours: all_hours[6..], minutes: [20] } },
-  Lineup { name: "Recurrent", size: 23, slots: Slots { hours: all_hours, minutes: [5, 35, 50] } },
-]
-
-// Di directs and Sam schedules. `ids` has the categories by name.
-pub data Studio { di: TestClient, sam: TestClient, ids: Map<Text, Text> }
-
-// It's March 2, and the four categories first went on air today.
-pub fn open_studio() -> Studio {
-  (di, sam) = (invited("di", :director).0, invited("sam", :scheduler).0)
-  var ids = Map<Text, Text>()
-  for it in lineups {
-    label = Label { name: it.name, color: :blue }
-    ids[it.name] = di.send(Server.setup.add(label, it.slots, it.songs(), none))
-  }
-
-  wait(24h)
-  Studio { di, sam, ids }
-}
-
-// A category's name, and its changes, as in "+C10 -P4".
-pub type Plan = List<(Text, Text)>
-
-pub const exchange: Plan = [("Power", "+C10 -P4"), ("Current", "+P4 -C10")]
-
-pub const meeting: Plan = [
-  ("New", "+Fresh -N1"), ("Current", "+N1 -C1"), ("Power", "+C1 -P1"), ("Recurrent", "+P1 -R1"),
-]
-
-// It leaves Power and Current with daily repeats.
-pub const lopsided: Plan = [
-  ("New", "+R1"), ("Power", "+C1"), ("Recurrent", "-R1"), ("Current", "-C1"),
-]
-
-fn marked(changes: Str, sign: Str) -> List<Song> {
-  changes.words().list().filter_map(word => song(try word.strip_prefix(sign)))
-}
-
-fn Studio.parts(self, plan: Plan) -> List<Part> {
-  plan.map(((name, changes)) => Part {
-    category_id: @ids[name],
-    change: Change { adds: marked(changes, "+"), drops: marked(changes, "-") },
-  })
-}
-
-pub fn Studio.category(self, name: Str) -> categories.Category {
-  @sam.send(Server.categories.one(@ids[name]))
-}
-
-fn Studio.basis(self, plan: Plan, revision: Int = 0) -> Seen<Basis> {
-  Seen.of(Basis { versions: plan.map(((name, _)) => @category(name).version), revision })
-}
-
-pub fn Studio.propose(self, plan: Plan) -> Int {
-  @sam.send(Server.proposals.send(@basis(plan), @parts(plan), "From the meeting"))
-}
-
-pub fn Studio.revise(self, number: Int, plan: Plan, revision: Int = 1) {
-  @sam.send(Server.proposals.revise(number, @basis(plan, revision), @parts(plan), "Second try"))
-}
-
-pub fn Studio.review(self, number: Int) -> reviews.Review { @di.send(Server.reviews.one(number)) }
-
-fn Studio.approval(self, number: Int, waivers: [Note?] = []) -> ExportCall<()> {
-  Server.decisions.approve(Seen.of(@review(number).projected), waivers.map(text => Waiver { text }))
-}
-
-pub fn Studio.approve(self, number: Int, waivers: [Note?] = []) {
-  @di.send(@approval(number, waivers))
-}
-
-pub fn Studio.retire(self, name: Str) {
-  @di.send(Server.setup.retire(@ids[name], Seen.of(@category(name).version)))
-}
-
-pub fn Studio.has(self, name: Str, title: Str) -> Bool {
-  @category(name).rotation.songs.has(song(title))
-}
-
-pub fn Studio.log(self, day: time.Day) -> List<log.Entry> {
-  @sam.send(Server.log.of_day(march(day))).entries
-}
-
-// When each of these songs first plays tomorrow.
-pub fn Studio.first_plays(self, titles: Str) -> Text {
-  entries = @log(3)
-  titles.words()
-    .list()
-    .map(title => {
-      entry = entries.first_where(it => it.song.title == title) else return "never"
-      clock_time(entry.hour, entry.minute)
-    })
-    .join(" ")
-}
-
-pub fn Studio.waivers_in_history(self, name: Str) -> List<Text> {
-  @sam.send(Server.history.of_category(@ids[name])).filter_map(entry => entry.waiver)
-}
 
 test "two categories exchange songs at the next midnight" {
   play(() => {

@@ -1,28 +1,14 @@
 // A proposal over several categories, as it's put together and revised.
 import test_tabs { BrowserTab, css }
 import server/scenarios { wait }
+import ./helpers/page { add_song, bring_in, items_on, lines_on, move_song, work_on }
+import ./helpers/studio { Plan, Studio, exchange, meeting, open_studio }
 import ./main { play }
-import ./meeting { Plan, Studio, exchange, meeting, open_studio }
-import ./meeting_layout { add_crowd }
-import ./meeting_review { items_on, lines_on }
-import ./proposals { add_song }
 
 with scenarios, test_tabs
 
 fn begin(studio: Studio, name: Str) -> BrowserTab {
   studio.sam.open_tab("/categories/{studio.ids[name]}/change")
-}
-
-fn work_on(tab: BrowserTab, name: Str) { tab.click(css("[role=tab]", text: name)) }
-
-fn move(tab: BrowserTab, title: Str, to: Str) {
-  tab.click("Move {title}")
-  tab.click("To {to}")
-}
-
-fn bring_in(tab: BrowserTab, name: Str) {
-  tab.click("Bring in a category")
-  tab.click("Bring in {name}")
 }
 
 fn send(tab: BrowserTab) {
@@ -31,9 +17,9 @@ fn send(tab: BrowserTab) {
 }
 
 fn make_exchange(tab: BrowserTab) {
-  move(tab, "P4", to: "Current")
+  move_song(tab, "P4", to: "Current")
   work_on(tab, "Current")
-  move(tab, "C10", to: "Power")
+  move_song(tab, "C10", to: "Power")
 }
 
 const exchanged: List<Text> = [
@@ -46,7 +32,7 @@ test "a scheduler moves the meeting's songs along with no retyping, and sends it
     studio = open_studio()
     tab = begin(studio, "New")
     add_song(tab, "Fresh")
-    move(tab, "N1", to: "Current")
+    move_song(tab, "N1", to: "Current")
     expect lines_on(tab) == [
       "New 7 songs No repeats becomes 7 songs No repeats",
       "Current 13 songs No repeats becomes 14 songs No repeats",
@@ -54,7 +40,7 @@ test "a scheduler moves the meeting's songs along with no retyping, and sends it
 
     for (from, title, to) in [("Current", "C1", "Power"), ("Power", "P1", "Recurrent")] {
       work_on(tab, from)
-      move(tab, title, to)
+      move_song(tab, title, to)
     }
 
     work_on(tab, "Recurrent")
@@ -74,7 +60,7 @@ test "a move is undone whole, and a category that's left unchanged isn't sent" {
     tab = begin(studio, "Power")
     make_exchange(tab)
     tab.click("Undo P4")
-    move(tab, "C10", to: "New")
+    move_song(tab, "C10", to: "New")
     expect items_on(tab) == ["Move C10 The Band from Current to New"]
     expect lines_on(tab)[0] == "Power 5 songs No repeats becomes No change yet"
     send(tab)
@@ -94,7 +80,7 @@ test "a song that's added twice, or a category that's emptied, stops it from bei
     expect not tab.is_disabled("Send to the director")
 
     work_on(tab, "Power")
-    for n in 1..=5 { move(tab, "P{n}", to: "Current") }
+    for n in 1..=5 { move_song(tab, "P{n}", to: "Current") }
     expect tab.is_visible("Power: That would leave the category's slots with no song.")
     expect tab.is_disabled("Send to the director")
   })
@@ -104,7 +90,7 @@ test "a thirteenth category stops it from being sent" {
   set_time_limit(2m)
   play(() => {
     var studio = open_studio()
-    plan = add_crowd(edit studio, 12)
+    plan = studio.add_crowd(12)
     tab = studio.sam.open_tab("/changes/{studio.propose(plan)}/revise")
     bring_in(tab, "Power")
     expect not tab.is_disabled("Send to the director")
@@ -135,7 +121,7 @@ test "the list of changes has a heading of its own once there are several catego
     (tab, outline) = (begin(open_studio(), "Power"), css(".sides h2, .change-list li"))
     add_song(tab, "Fresh")
     expect tab.texts(outline) == ["Drop or move songs", "Add songs", "Add Fresh The Band"]
-    move(tab, "P4", to: "Current")
+    move_song(tab, "P4", to: "Current")
     expect tab.texts(outline) == [
       "Drop or move songs",
       "Add songs to Power",

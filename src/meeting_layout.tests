@@ -1,28 +1,10 @@
 // The scheduler's and the director's screens, as Chromium lays them out.
 import test_tabs { BrowserTab, css }
 import server/scenarios
-import ../share/rotation { song }
-import ../share/slots { Slots }
-import ../share/words { Name }
+import ./helpers/studio { Studio, open_studio }
 import ./main { play }
-import ./meeting { Plan, Studio, open_studio }
-import ./setup { Label }
 
 with scenarios, test_tabs
-
-// Sets up more categories, with the longest names, and gives a plan that adds a song to each.
-pub fn add_crowd(edit studio: Studio, count: Int) -> Plan {
-  var plan = Plan()
-  for n in 0..count {
-    name: Name = "{"W".repeat(38)}{n.zero_pad(2)}"
-    (label, slots) = (Label { name, color: :teal }, Slots { hours: [n], minutes: [55] })
-    order = [song("{n} first"), song("{n} second")]
-    studio.ids[name] = studio.di.send(Server.setup.add(label, slots, order, none))
-    plan.push((name, "+{"W".repeat(98)}{n}"))
-  }
-
-  plan
-}
 
 fn open_both(studio: Studio, number: Int) -> List<BrowserTab> {
   [studio.sam.open_tab("/changes/{number}/revise"), studio.di.open_tab("/changes/{number}")]
@@ -63,7 +45,7 @@ test "twelve categories with the longest names fit a phone" {
   set_time_limit(2m)
   play(() => {
     var studio = open_studio()
-    plan = add_crowd(edit studio, 12)
+    plan = studio.add_crowd(12)
     for tab in open_both(studio, studio.propose(plan)) {
       tab.resize(360, 740)
       expect tab.count(css(".chart")) == 24 and not tab.overflows_horizontally(css("html"))

@@ -1,13 +1,11 @@
 // A proposal over several categories, as it's listed and reviewed.
-import test_tabs { BrowserTab, css }
+import test_tabs { css }
 import server/scenarios { wait }
+import ./helpers/page { items_on, lines_on }
+import ./helpers/studio { exchange, lineups, lopsided, meeting, open_studio }
 import ./main { play }
-import ./meeting { exchange, lineups, lopsided, meeting, open_studio }
 
 with scenarios, test_tabs
-
-pub fn lines_on(tab: BrowserTab) -> List<Text> { tab.texts(css(".category-lines li")) }
-pub fn items_on(tab: BrowserTab) -> List<Text> { tab.texts(css(".change-list li")) }
 
 test "the meeting is listed once, and among the open changes of each of its categories" {
   play(() => {

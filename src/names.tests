@@ -6,21 +6,14 @@ import server/scenarios { TestClient, checkpoint, consistently, kill, start }
 import ../share/songs { Typed, Word, spelled }
 import ./account { UserName, signed_in }
 import ./decisions { approval }
-import ./earlier_release { play_after_earlier }
+import ./helpers/earlier_release { play_after_earlier }
+import ./helpers/names { in_use, invite_as, name_of, rename }
 import ./history
 import ./main { play }
 import ./people { invited }
 import ./proposals { open_desk }
 
 with scenarios
-
-pub const in_use = "Someone else has that name, or has had it."
-
-pub fn name_of(person: TestClient) -> UserName { person.send(Server.account.me()).name }
-
-pub fn rename(person: TestClient, name: UserName) {
-  _ = person.send(Server.account.rename(Edit.of(name_of(person), name)))
-}
 
 test "a director can't pass their waiver off as a colleague's" {
   play(() => {
@@ -29,10 +22,6 @@ test "a director can't pass their waiver off as a colleague's" {
     expect rename(desk.di, "dee") fails e and e.message == in_use
     expect desk.sam.send(Server.history.of_category(desk.power))[0].director == "di"
   })
-}
-
-pub fn invite_as(name: UserName, email: Str = "new@example.com") {
-  signed_in("admin").send(Server.people.invite(name, email, :presenter))
 }
 
 test "a name stays its owner's after they give it up, and they can go back to it" {

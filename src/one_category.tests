@@ -11,11 +11,12 @@ import ../share/songs { Song, Typings, both_ways }
 import ../share/words { Name }
 import ./account { signed_in }
 import ./decisions { approval }
-import ./earlier_release { play_after_earlier }
+import ./helpers/earlier_release { play_after_earlier }
+import ./helpers/page { add_song }
 import ./log
 import ./main { play }
 import ./people { invited }
-import ./proposals { Desk, add_song }
+import ./proposals { Desk }
 import ./reviews
 import ./setup { Label }
 

@@ -1,14 +1,15 @@
-import test_tabs { BrowserTab, css }
+import test_tabs { css }
 import server/scenarios { TestClient, becomes_true, kill, start }
 import ../share/change { Change, change_of }
 import ../share/parts { part }
 import ../share/songs { Song }
-import ./account { joined, signed_in }
+import ./account { joined }
+import ./categories
 import ./decisions { approval }
+import ./helpers/page { add_song, marked_hours }
+import ./helpers/studio { add_category }
 import ./main { play }
 import ./people { invited }
-import ./setup { add_category }
-import ./categories { marked_hours }
 
 with scenarios
 
@@ -109,12 +110,6 @@ test "a proposal is saved once, even if it's sent again after the server is kill
 }
 
 // ## Through the page
-
-pub fn add_song(tab: BrowserTab, title: Str) {
-  tab.type("Title to add", title)
-  tab.type("Artist to add", "The Band")
-  tab.click("Add")
-}
 
 test "a scheduler sees one more song lock the others in place, and a swap leave them alone"
     with test_tabs {

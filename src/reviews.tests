@@ -4,12 +4,12 @@ import server/scenarios { becomes_true, wait }
 import ../share/change { Change }
 import ../share/rotation { march, song }
 import ./account { joined }
-import ./categories { marked_hours }
 import ./decisions { approval }
+import ./helpers/page { marked_hours }
+import ./helpers/studio { add_category }
 import ./main { play }
-import ./proposals { Desk, open_desk }
 import ./people { invited }
-import ./setup { add_category }
+import ./proposals { Desk, open_desk }
 
 with scenarios
 

@@ -1,44 +1,14 @@
 // Proposals that were saved while each had one category.
 import test_tabs { css }
-import server/scenarios { wait }
+import server/scenarios
 import ../share/change { Change }
-import ../share/rotation { Rotation, march, song }
-import ./account { signed_in }
-import ./earlier_release { EarlierState, play_after_earlier }
+import ../share/rotation { Rotation, song }
+import ./helpers/earlier_release { EarlierState, play_saved_studio }
+import ./helpers/studio { Studio, exchange }
 import ./history
-import ./meeting { Studio, exchange, lineups }
-import ./people
-import ./state { Event, ProposalV1, Status, Step, Version }
+import ./state { Version }
 
 with scenarios, test_tabs
-
-pub fn id_of(db: EarlierState, name: Str) -> Text {
-  db.names.all().keys().first_where(id => db.names.get(id) == name) else panic("no such account")
-}
-
-pub fn save(edit db: EarlierState, category_id: Str, change: Change, status: Status, last: Step?) {
-  (number, author_id) = (db.proposals.size() + 1, id_of(db, "sam"))
-  db.proposals.insert(number, ProposalV1 {
-    category_id,
-    author_id,
-    change,
-    reason: "For {category_id}",
-    projected_on: 1,
-    status,
-  })
-
-  sent = Event {
-    step: :proposed,
-    text: "For {category_id}",
-    user_id: author_id,
-    at: Moment.epoch(),
-  }
-
-  db.events.insert((number, 1), sent)
-  if last is some(step) {
-    db.events.insert((number, 2), Event { ..sent, step, text: none, user_id: id_of(db, "di") })
-  }
-}
 
 // Recurrent went to 24 songs with a waiver. A swap in New is waiting, and one in Power was
 // returned.
@@ -52,10 +22,9 @@ fn save_three(edit db: EarlierState) {
   })
 
   _ = db.categories.update("Recurrent", it => it.version = 2)
-  save(edit db, "Recurrent", Change { adds: [song("R24")] }, :approved, some(:approved))
-  save(edit db, "New", Change { adds: [song("X")], drops: [song("N1")] }, :waiting, none)
-  save(
-    edit db,
+  db.save_proposal("Recurrent", Change { adds: [song("R24")] }, :approved, some(:approved))
+  db.save_proposal("New", Change { adds: [song("X")], drops: [song("N1")] }, :waiting, none)
+  db.save_proposal(
     "Power",
     Change { adds: [song("Y")], drops: [song("P1")] },
     :returned,
@@ -64,32 +33,6 @@ fn save_three(edit db: EarlierState) {
 }
 
 fn play_saved(scene: fn(Studio)) { play_saved_studio(db => save_three(edit db), scene) }
-
-// It's March 2, and an earlier release saved the four categories, and then these rows.
-pub fn play_saved_studio(save_more: pure fn(edit EarlierState), scene: fn(Studio)) {
-  play_after_earlier(
-    accounts: [("di", "di"), ("sam", "sam")],
-    db => {
-      for it in lineups {
-        db.set_up(it.name, it.slots.minutes, it.songs())
-        _ = db.versions.update((it.name, 1), first => first.rotation.slots = it.slots)
-      }
-
-      save_more(edit db)
-    },
-    () => {
-      admin = signed_in("admin")
-      for person in admin.send(Server.people.list()) {
-        if person.name == "di" { admin.send(Server.people.set_role(person.id, :director)) }
-        if person.name == "sam" { admin.send(Server.people.set_role(person.id, :scheduler)) }
-      }
-
-      wait(24h)
-      ids = Map.of(lineups, it => (Text(it.name), Text(it.name)))
-      scene(Studio { di: signed_in("di"), sam: signed_in("sam"), ids })
-    },
-  )
-}
 
 test "they keep their logs, numbers, histories and waivers" {
   play_saved(studio => {

@@ -6,19 +6,16 @@ import unicode
 import server/scenarios { kill, start }
 import ../share/change { Change }
 import ../share/rotation { Order, Rotation, lettered, march, song }
-import ../share/songs { Song, Typings, both_ways }
+import ../share/songs { Song, Typings, both_ways, thunderstruck }
 import ../share/words
 import ./account { UserName, signed_in }
 import ./categories
-import ./corrections { opening }
 import ./decisions { approval }
-import ./earlier_release { EarlierState, play_after_earlier }
-import ./names { in_use, invite_as, name_of, rename }
+import ./helpers/earlier_release { EarlierState, play_after_earlier, play_saved_studio }
+import ./helpers/names { in_use, invite_as, name_of, rename }
 import ./people { invited }
 import ./proposals { Desk }
-import ./saved_proposals { id_of, play_saved_studio, save }
 import ./setup { Label }
-import ./spellings { thunderstruck }
 import ./state { Version }
 
 with scenarios
@@ -43,7 +40,7 @@ fn save_songs(edit db: EarlierState) {
   _ = db.categories.update("Power", it => it.version = 2)
   db.last_start = march(3)
   correction = Change { adds: [song("p4"), song("p3")], drops: [song("P4"), song("P3")] }
-  save(edit db, "Power", correction, :approved, some(:approved))
+  db.save_proposal("Power", correction, :approved, some(:approved))
 }
 
 test "they play as they did, are marked, and hold up no other change" with test_tabs {
@@ -55,7 +52,7 @@ test "they play as they did, are marked, and hold up no other change" with test_
           .filter(it => it.hour == 0 and it.song.title == "Thunderstruck")
           .map(it => it.minute)
         == [0, 10]
-      expect opening(studio, 5) == "p3 P5 Thunderstruck P2 p4"
+      expect studio.opening(5) == "p3 P5 Thunderstruck P2 p4"
       tab = studio.sam.open_tab("/changes/1")
       expect tab.texts(css("tbody .row-link")) == ["Thunderstruck", "P2", "p4", "p3", "P5"]
       tab.visit("/songs")
@@ -65,7 +62,7 @@ test "they play as they did, are marked, and hold up no other change" with test_
         == ["Thunderstruck Also in Power", "Thunderstruck Also in Current"]
 
       studio.approve(studio.propose([("Power", "+X -P2")]))
-      expect studio.log(2) == today and opening(studio, 5) == "p3 P5 Thunderstruck X p4"
+      expect studio.log(2) == today and studio.opening(5) == "p3 P5 Thunderstruck X p4"
     },
   )
 }
@@ -96,7 +93,7 @@ test "a saved song that has a direction override can be dropped or corrected, bu
 
       added = each("X", "P1")
       studio.approve(studio.propose([("Power", "+{added} -\u{202d}P1")]))
-      expect opening(studio, 5) == "P4 P5 {added} P2 P3"
+      expect studio.opening(5) == "P4 P5 {added} P2 P3"
     },
   )
 }
@@ -112,7 +109,7 @@ test "a former name is still known by what it was saved under" (name: Typings, o
 }
 
 fn save_former_names(edit db: EarlierState) {
-  id = id_of(db, "Mary")
+  id = db.id_of("Mary")
   for name in ["Mary Lou", "MARYL OU", "Işık", "Dee\u{2800}"] {
     db.former_names.insert((earlier_key(name), id), name)
   }

@@ -1,30 +1,17 @@
 import test_tabs { css }
-import server/scenarios { TestClient }
+import server/scenarios
 import ../share/rotation { lettered, march }
-import ../share/slots { Minutes, all_hours }
 import ../share/songs { Typings, both_ways }
 import ./account { signed_in }
 import ./categories
 import ./decisions { approval }
+import ./helpers/studio { add_category, move_to }
 import ./main { play }
 import ./people { invited }
 import ./proposals { open_desk }
-import ./station { move_to }
+import ./station
 
 with scenarios
-
-// Sets up a category that plays all day, with a song for each letter. With its usual 48 slots,
-// five songs or nine are clear, seven are a near repeat, and four, six or eight repeat daily.
-pub fn add_category(
-  director: TestClient,
-  name: Name = "Power",
-  letters: Str = "ABCDE",
-  minutes: Minutes = [0, 30],
-  waiver: Note? = none,
-) -> Text {
-  (label, slots) = (Label { name, color: :violet }, Slots { hours: all_hours, minutes })
-  director.send(Server.setup.add(label, slots, lettered(letters), waiver))
-}
 
 test "a new category starts tomorrow, and only a director can set one up" {
   play(() => {

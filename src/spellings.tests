@@ -2,18 +2,16 @@
 import server/scenarios { TestClient }
 import ../share/rotation { lettered, song }
 import ../share/slots { Minute, Slots, all_hours }
-import ../share/songs { Song }
+import ../share/songs { Song, thunderstruck }
 import ../share/words { Name }
 import ./account { UserName, signed_in }
 import ./categories
+import ./helpers/names { drawn_backwards, in_use, invite_as, name_of, rename }
 import ./main { play }
-import ./names { in_use, invite_as, name_of, rename }
 import ./people
 import ./setup { Label }
 
 with scenarios
-
-pub const thunderstruck = Song { title: "Thunderstruck", artist: "AC/DC" }
 
 const gold_songs: List<Song> = [
   thunderstruck,
@@ -81,8 +79,6 @@ test "nobody takes a colleague's name in another spelling, or is invited under i
     expect name_of(admin) == "Dée"
   })
 }
-
-pub const drawn_backwards = "A name, title or artist can't have a hidden character that sets the direction of its letters. Type it again."
 
 test "nobody takes a name that's drawn backwards as a colleague's, or is invited under it" {
   play(() => {

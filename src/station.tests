@@ -1,16 +1,12 @@
 import test_tabs
-import server/scenarios { TestClient, wait }
+import server/scenarios { wait }
 import ../share/rotation { march }
 import ./account { signed_in }
+import ./helpers/studio { move_to }
 import ./main { play }
 import ./people { invited }
 
 with scenarios
-
-pub fn move_to(director: TestClient, zone: Str) {
-  was = director.send(Server.station.about()).settings
-  _ = director.send(Server.station.update(Edit.of(was, Settings { name: "Harbor FM", zone })))
-}
 
 test "a director names the station, and its day then turns at its own midnight" with test_tabs {
   play(() => {

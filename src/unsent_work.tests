@@ -4,10 +4,10 @@ import test_tabs { BrowserTab, css }
 import server/scenarios { becomes_true, wait }
 import ../share/slots { Slots }
 import ./decisions { approval }
+import ./helpers/page { add_or_clear, add_song, items_on }
+import ./helpers/studio { open_studio }
 import ./main { play }
-import ./meeting { open_studio }
-import ./meeting_review { items_on }
-import ./proposals { Desk, add_song, open_desk }
+import ./proposals { Desk, open_desk }
 import ./reviews
 import ./setup
 
@@ -171,9 +171,6 @@ test "unsent work from an earlier release comes back, and is then kept as any ot
 }
 
 // ## A song that's typed, but not added
-
-pub const add_or_clear =
-  "Press Add to add the song that you've typed, or clear its title and artist."
 
 test "Send stops for a song that's typed but not added, and keeps everything" {
   is_revision = each(false, true)

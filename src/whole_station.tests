@@ -7,15 +7,15 @@ import ../share/parts { Part, Parts }
 import ../share/rotation { march, song }
 import ../share/slots { Slots }
 import ../share/words { Note }
+import ./categories
 import ./decisions { Waiver }
+import ./helpers/studio { move_to }
 import ./log
 import ./main { play }
 import ./model { Spin, Station, Wheel, has_double }
 import ./proposals { Basis, Desk, open_desk }
 import ./reviews
 import ./setup { Comeback, Label }
-import ./station { move_to }
-import ./categories
 
 with scenarios
 

@@ -3,12 +3,19 @@ import time { Date }
 import server/members
 import server/rules
 import server/saved_state
+import server/scenarios { wait }
 import server/store
-import ../share/rotation { Order, Rotation, march }
-import ../share/slots { Minutes, Slots, all_hours }
-import ../share/words { Name }
-import ./main { play_after }
-import ./state { Category, Event, ProposalV1, Station, UserName, Version, store_options }
+import ../../share/change { Change }
+import ../../share/rotation { Order, Rotation, march }
+import ../../share/slots { Minutes, Slots, all_hours }
+import ../../share/words { Name }
+import ../account { signed_in }
+import ../main { play_after }
+import ../people
+import ../state {
+  Category, Event, ProposalV1, Station, Status, Step, UserName, Version, store_options,
+}
+import ./studio { Studio, lineups }
 
 // The tables that it had, with no rules.
 pub data EarlierState {
@@ -71,4 +78,65 @@ pub fn EarlierState.set_up(edit self, name: Name, minutes: Minutes, order: Order
   })
 
   @last_start = march(2)
+}
+
+pub fn EarlierState.id_of(self, name: Str) -> Text {
+  @names.all().keys().first_where(id => @names.get(id) == name) else panic("no such account")
+}
+
+// Sam proposed it. If there's a `last` step, Di took it.
+pub fn EarlierState.save_proposal(
+  edit self,
+  category_id: Str,
+  change: Change,
+  status: Status,
+  last: Step?,
+) {
+  (number, author_id) = (@proposals.size() + 1, @id_of("sam"))
+  @proposals.insert(number, ProposalV1 {
+    category_id,
+    author_id,
+    change,
+    reason: "For {category_id}",
+    projected_on: 1,
+    status,
+  })
+
+  sent = Event {
+    step: :proposed,
+    text: "For {category_id}",
+    user_id: author_id,
+    at: Moment.epoch(),
+  }
+
+  @events.insert((number, 1), sent)
+  if last is some(step) {
+    @events.insert((number, 2), Event { ..sent, step, text: none, user_id: @id_of("di") })
+  }
+}
+
+// It's March 2, and an earlier release saved the four categories, and then these rows.
+pub fn play_saved_studio(save_more: pure fn(edit EarlierState), scene: fn(Studio)) {
+  play_after_earlier(
+    accounts: [("di", "di"), ("sam", "sam")],
+    db => {
+      for it in lineups {
+        db.set_up(it.name, it.slots.minutes, it.songs())
+        _ = db.versions.update((it.name, 1), first => first.rotation.slots = it.slots)
+      }
+
+      save_more(edit db)
+    },
+    () => {
+      admin = signed_in("admin")
+      for person in admin.send(Server.people.list()) {
+        if person.name == "di" { admin.send(Server.people.set_role(person.id, :director)) }
+        if person.name == "sam" { admin.send(Server.people.set_role(person.id, :scheduler)) }
+      }
+
+      wait(24h)
+      ids = Map.of(lineups, it => (Text(it.name), Text(it.name)))
+      scene(Studio { di: signed_in("di"), sam: signed_in("sam"), ids })
+    },
+  )
 }
