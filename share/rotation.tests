@@ -9,6 +9,9 @@ pub fn song(title: Str) -> Song { Song { title, artist: "The Band" } }
 // Has a song for each letter.
 pub fn lettered(letters: Str) -> List<Song> { letters.chars.list().map(letter => song("{letter}")) }
 
+// A song for each word.
+pub fn titled(titles: Str) -> List<Song> { titles.words().list().map(title => song(title)) }
+
 // Takes the first slots of the first hours, and starts on Monday.
 pub fn shaped(hours: Int, per_hour: Int, size: Int) -> Rotation {
   slots = Slots { hours: all_hours[..hours], minutes: all_minutes[..per_hour] }

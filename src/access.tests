@@ -3,11 +3,11 @@ import server/access_test { Customer }
 import server/scenarios { Reply, TestClient, anonymous }
 import server/two_worlds
 import ../share/parts { part }
-import ../share/rotation { march }
+import ../share/rotation { lettered, march }
 import ../share/slots { Minutes, Slots }
 import ./account { joined, signed_in }
 import ./decisions { approval }
-import ./helpers/studio { add_category }
+import ./helpers/studio { add_category, all_day }
 import ./main { play }
 import ./people { invited }
 import ./proposals { Basis, Desk, open_desk }
@@ -85,7 +85,7 @@ test "a presenter can't tell what has been proposed, or what has become of it" w
 
     // A presenter sees what these do, and their numbers and ids mustn't count what came between.
     desk.di.send(approval(desk.propose("Z", drops: "A"), version: 2))
-    _ = add_category(desk.di, name: "Gold", letters: "FGHIJ", minutes: [15])
+    _ = add_category(desk.di, "Gold", lettered("FGHIJ"), all_day([15]))
     try_by_hand(pat)
   })
 }
@@ -126,7 +126,7 @@ fn set_up_users(name: Str) -> Customer {
   is_first = name == access_test.names[0]
   minutes: Minutes = if is_first { [0, 30] } else { [5, 35] }
   (letters, added) = if is_first { ("ABCDE", "XY") } else { ("FGHIJ", "ST") }
-  power = add_category(admin, name: "Power {name}", letters: letters, minutes: minutes)
+  power = add_category(admin, "Power {name}", lettered(letters), all_day(minutes))
   desk = Desk { di: admin, sam: scheduler, power }
   (approved, returned) = (desk.propose(added), desk.propose("Z"))
   admin.send(approval(approved))
@@ -138,7 +138,7 @@ fn set_up_users(name: Str) -> Customer {
     Server.setup.move_slots(power, Seen.of(2), Slots { hours: [6, 7, 8, 9, 10], minutes }, none)
   )
 
-  old = add_category(admin, name: "Old {name}", letters: "KLMNO", minutes: [55])
+  old = add_category(admin, "Old {name}", lettered("KLMNO"), all_day([55]))
   admin.send(Server.setup.retire(old, Seen.of(1)))
   admin.send(Server.setup.bring_back(old, Seen.of(Comeback { version: 1, starts: march(2) }), none))
   admin.send(Server.setup.retire(old, Seen.of(2)))

@@ -10,7 +10,7 @@ import ../share/songs { Song }
 import ./account { UserName }
 import ./decisions { approval }
 import ./helpers/names { drawn_backwards }
-import ./helpers/studio { add_category }
+import ./helpers/studio { add_category, all_day }
 import ./main { play }
 import ./people
 import ./proposals { Basis, Desk, open_desk }
@@ -59,7 +59,8 @@ fn write(desk: Desk, place: Place, text: Str) fails CallError {
   label = Label { name: "Power", color: :violet }
   match place {
     :waiver_of_change => di.send(approval(1, waiver: text))
-    :waiver_of_category => _ = add_category(di, "Gold", "FGHIJK", [5, 35], waiver: text)
+    :waiver_of_category =>
+      _ = add_category(di, "Gold", lettered("FGHIJK"), all_day([5, 35]), waiver: text)
     :waiver_of_slots => {
       five_a_day = Slots { hours: [1, 2, 3, 4, 5], minutes: [0] }
       di.send(Server.setup.move_slots(power, Seen.of(1), five_a_day, text))
@@ -77,7 +78,7 @@ fn write(desk: Desk, place: Place, text: Str) fails CallError {
       order = lettered("FG") + [Song { title: text, artist: "Wren" }]
       _ = di.send(Server.setup.add(Label { ..label, name: "Gold" }, dawn, order, none))
     }
-    :category_name => _ = add_category(di, name: text, letters: "FGHIJ", minutes: [5, 35])
+    :category_name => _ = add_category(di, text, lettered("FGHIJ"), all_day([5, 35]))
     :new_category_name => {
       _ = di.send(Server.setup.relabel(power, Edit.of(label, Label { ..label, name: text })))
     }

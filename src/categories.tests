@@ -5,7 +5,7 @@ import ../share/rotation { lettered }
 import ./account { joined, signed_in }
 import ./helpers/earlier_release { play_after_earlier }
 import ./helpers/page { marked_hours }
-import ./helpers/studio { add_category }
+import ./helpers/studio { add_category, all_day }
 import ./main { play }
 import ./setup
 
@@ -34,7 +34,7 @@ test "the chart follows the chosen song through two weeks" with scenarios, test_
 test "a category that repeats says why, at which hours, and what sizes wouldn't"
     with scenarios, test_tabs {
   play(() => {
-    id = add_category(signed_in("admin"), letters: "ABCDEF", waiver: "Launch week")
+    id = add_category(signed_in("admin"), songs: lettered("ABCDEF"), waiver: "Launch week")
     tab = joined("pat").open_tab("/categories/{id}")
     expect tab.is_visible("Daily repeats with 6 songs")
     expect tab.is_visible("For no repeats, go to 5 songs (1 fewer) or 9 songs (3 more).")
@@ -83,7 +83,7 @@ test "the list of songs has each one's place and plays, but none that's retired"
     with scenarios, test_tabs {
   play(() => {
     director = signed_in("admin")
-    gold = add_category(director, name: "Gold", letters: "VWXYZ", minutes: [15])
+    gold = add_category(director, "Gold", lettered("VWXYZ"), all_day([15]))
     _ = add_category(director)
     director.send(Server.setup.retire(gold, Seen.of(1)))
 

@@ -3,13 +3,13 @@ import calls { Edit, ExportCall, Seen }
 import tasks
 import time
 import server/scenarios { kill, start, wait }
-import ../share/rotation { lettered, march, song }
-import ../share/slots { Slots, all_hours, clock_time }
-import ../share/words { Name, Note }
+import ../share/rotation { lettered, march, song, titled }
+import ../share/slots { Slots, clock_time }
+import ../share/words { Note }
 import ./account { joined }
 import ./decisions
 import ./helpers/earlier_release { play_saved_studio }
-import ./helpers/studio { Studio, open_studio }
+import ./helpers/studio { Studio, add_category, all_day, open_studio }
 import ./history
 import ./main { play }
 import ./people { invited }
@@ -38,13 +38,6 @@ fn Studio.heard(self, day: time.Day, times: Str) -> Text {
     )
     .join(" ")
 }
-
-fn Studio.set_up(edit self, name: Name, titles: Str, slots: Slots) {
-  order = titles.words().list().map(title => song(title))
-  @ids[name] = @di.send(Server.setup.add(Label { name, color: :teal }, slots, order, none))
-}
-
-const at_55 = Slots { hours: all_hours, minutes: [55] }
 
 fn Studio.causes(self, name: Str) -> List<history.Cause> {
   @sam.send(Server.history.of_category(@ids[name])).map(entry => entry.cause)
@@ -117,10 +110,11 @@ test "it's refused while another category has its name" {
   play(() => {
     var studio = open_studio()
     studio.retire("Recurrent")
-    studio.set_up("RECURRENT", "X1 X2 X3 X4 X5", at_55)
+    studio.ids["RECURRENT"] =
+      add_category(studio.di, "RECURRENT", titled("X1 X2 X3 X4 X5"), all_day([55]))
     studio.expect_refusal("Recurrent", "There's already a category called RECURRENT.")
     renamed =
-      Edit.of(Label { name: "RECURRENT", color: :teal }, Label { name: "Gold", color: :teal })
+      Edit.of(Label { name: "RECURRENT", color: :violet }, Label { name: "Gold", color: :violet })
     _ = studio.di.send(Server.setup.relabel(studio.ids["RECURRENT"], renamed))
     studio.bring_back("Recurrent")
     expect studio.heard(3, "00:05 00:55") == "R4 X1"
@@ -131,13 +125,14 @@ test "it's refused while another has one of its slots or songs, but not once tha
   play(() => {
     var studio = open_studio()
     studio.retire("Power")
-    studio.set_up("Dawn", "X1 X2", Slots { hours: [5], minutes: [30] })
+    studio.ids["Dawn"] =
+      add_category(studio.di, "Dawn", titled("X1 X2"), Slots { hours: [5], minutes: [30] })
     studio.approve(studio.propose([("New", "+p2 -N1")]))
     studio.expect_refusal("Power", "Some of those slots belong to Dawn.", waiver: "Please")
     studio.retire("Dawn")
     studio.expect_refusal("Power", "“P2” by The Band is in New.", waiver: "Please")
     studio.approve(studio.propose([("New", "+N1 -p2")]))
-    studio.set_up("POWER", "P1 P2 P3 P4 P5", at_55)
+    studio.ids["POWER"] = add_category(studio.di, "POWER", titled("P1 P2 P3 P4 P5"), all_day([55]))
     studio.retire("POWER")
     studio.bring_back("Power")
     expect studio.heard(3, "00:00 00:55") == "P4 -"

@@ -2,7 +2,7 @@
 import test_tabs { BrowserTab, css }
 import server/scenarios { TestClient, wait }
 import ./account { joined }
-import ./helpers/studio { Studio, add_category, open_studio }
+import ./helpers/studio { Studio, add_category, all_day, open_studio }
 import ./main { play }
 
 with scenarios, test_tabs
@@ -83,7 +83,7 @@ test "the dialog says why it's refused" {
   play(() => {
     studio = open_studio()
     studio.retire("Power")
-    _ = add_category(studio.di, name: "POWER", minutes: [55])
+    _ = add_category(studio.di, "POWER", slots: all_day([55]))
     tab = ask_to_bring_back(studio, "Power")
     tab.click("Bring it back")
     expect tab.texts(css("dialog [role=alert]")) == ["There's already a category called POWER."]

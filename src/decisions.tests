@@ -4,14 +4,13 @@ import test_tabs { css }
 import server/scenarios { becomes_true, wait }
 import ../share/parts { part }
 import ../share/rotation { march, song }
-import ../share/slots { Slots, all_hours }
 import ./account { joined }
 import ./categories
 import ./helpers/page { add_song, marked_hours }
+import ./helpers/studio { add_category, all_day }
 import ./main { play }
 import ./people { invited }
 import ./proposals { Basis, Desk, open_desk }
-import ./setup { Label }
 
 with scenarios
 
@@ -211,9 +210,7 @@ test "a change that leaves songs stuck in one hour is a near repeat, and needs n
     with test_tabs {
   play(() => {
     desk = open_desk()
-    (slots, order) =
-      (Slots { hours: all_hours, minutes: [15] }, List.filled_by(71, n => song("{n}")))
-    id = desk.di.send(Server.setup.add(Label { name: "Gold", color: :blue }, slots, order, none))
+    id = add_category(desk.di, "Gold", List.filled_by(71, n => song("{n}")), all_day([15]))
     tab = desk.di.open_tab("/changes/{Desk { ..desk, power: id }.propose("X")}")
     expect tab.texts(css(".side-chart .badge")) == ["No repeats", "Near repeats"]
     expect tab.texts(css(".finding p")) == [

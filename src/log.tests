@@ -6,7 +6,7 @@ import ../share/rotation { lettered, march }
 import ../share/slots { Slots }
 import ./account { joined, signed_in }
 import ./decisions { approval }
-import ./helpers/studio { add_category, move_to }
+import ./helpers/studio { add_category, all_day, move_to }
 import ./main { play }
 import ./proposals { open_desk }
 import ./setup
@@ -47,7 +47,7 @@ test "a day that has begun stays as it is, even if a new time zone goes back to 
     expect about.today == march(1)
 
     desk.di.send(approval(desk.propose("ST"), starts: about.next_start))
-    _ = add_category(desk.di, name: "Gold", letters: "VWXYZ", minutes: [15])
+    _ = add_category(desk.di, "Gold", lettered("VWXYZ"), all_day([15]))
     desk.di.send(Server.setup.retire(desk.power, Seen.of(2)))
     expect titles(desk.sam, 2) == tuesday
     expect titles(desk.sam, 3) == "VWXYZ".repeat(4) + "VWXY"
@@ -61,7 +61,7 @@ test "slots pass from one category to another with one song in each" {
     desk.di.send(
       Server.setup.move_slots(desk.power, Seen.of(1), Slots { hours: [0], minutes: [45] }, none)
     )
-    gold = add_category(desk.di, name: "Gold", letters: "VWXYZ")
+    gold = add_category(desk.di, "Gold", lettered("VWXYZ"))
     wait(24h)
     desk.di.send(Server.setup.retire(gold, Seen.of(1)))
     expect titles(desk.sam, 2).size == 48
@@ -103,7 +103,7 @@ test "a day's log downloads as a spreadsheet, but not for a visitor" {
 test "the log opens at this hour, and shows any other hour or day" with test_tabs {
   play(() => {
     desk = open_desk()
-    _ = add_category(desk.di, name: "Gold", letters: "VWXYZ", minutes: [15])
+    _ = add_category(desk.di, "Gold", lettered("VWXYZ"), all_day([15]))
     tab = joined("pat").open_tab("/log")
     expect tab.has_text(css("main"), "Nothing plays on this day.")
     tab.click("Next day")

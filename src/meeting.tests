@@ -2,9 +2,8 @@
 import calls { Seen }
 import tasks
 import server/scenarios
-import ../share/slots { Slots, all_hours }
 import ./decisions
-import ./helpers/studio { Plan, exchange, lineups, lopsided, meeting, open_studio }
+import ./helpers/studio { Plan, all_day, exchange, lineups, lopsided, meeting, open_studio }
 import ./main { play }
 import ./people { invited }
 import ./proposals
@@ -70,7 +69,7 @@ test "a change to any of its own categories needs one, even if it's only new slo
     if each(true, false) {
       studio.approve(studio.propose([("Current", "+X -C2")]))
     } else {
-      later = Slots { hours: all_hours, minutes: [15, 45] }
+      later = all_day([15, 45])
       studio.di.send(Server.setup.move_slots(studio.ids["Current"], Seen.of(1), later, none))
     }
 

@@ -3,22 +3,22 @@ import calls { Seen }
 import tasks
 import test_tabs { css }
 import time
-import server/scenarios { TestClient, becomes_true, wait }
+import server/scenarios { becomes_true, wait }
 import ../share/change { Change }
 import ../share/rotation { lettered, march, song }
-import ../share/slots { Minute, Slots, all_hours }
+import ../share/slots { Minute }
 import ../share/songs { Song, Typings, both_ways }
-import ../share/words { Name }
 import ./account { signed_in }
 import ./decisions { approval }
 import ./helpers/earlier_release { play_after_earlier }
 import ./helpers/page { add_song }
+import ./helpers/studio { add_category, all_day }
 import ./log
 import ./main { play }
 import ./people { invited }
 import ./proposals { Desk }
 import ./reviews
-import ./setup { Label }
+import ./setup
 
 with scenarios
 
@@ -29,17 +29,12 @@ fn fillers(name: Str, count: Int) -> List<Song> {
   List.filled_by(count, n => song("{name} {n + 1}"))
 }
 
-fn add_hourly(director: TestClient, name: Name, minute: Minute, order: List<Song>) -> Text {
-  slots = Slots { hours: all_hours, minutes: [minute] }
-  director.send(Server.setup.add(Label { name, color: :blue }, slots, order, none))
-}
-
 // Neither repeats daily alone. Together they'd give it 00:00, 08:00 and 16:00 on every day.
 test "two categories can't take turns to play a song at the same hours" {
   play(() => {
     (director, others) = (signed_in("admin"), fillers("Gold", 15))
-    _ = add_hourly(director, "Power", 5, [neon] + fillers("Power", 15))
-    expect add_hourly(director, "Gold", 35, others[..8] + [neon] + others[8..]) fails e
+    _ = add_category(director, "Power", [neon] + fillers("Power", 15), all_day([5]))
+    expect add_category(director, "Gold", others[..8] + [neon] + others[8..], all_day([35])) fails e
       and e.message == "“Neon Summer” by Wren is in Power."
   })
 }
@@ -49,8 +44,8 @@ const power_songs: List<Song> = [neon] + fillers("Power", 6)
 // Gives a desk for Power, which has seven songs at :05, and one for Gold, which has ten at :35.
 fn open_desks() -> (Desk, Desk) {
   (di, sam) = (invited("di", :director).0, invited("sam", :scheduler).0)
-  power = Desk { di, sam, power: add_hourly(di, "Power", 5, power_songs) }
-  (power, Desk { ..power, power: add_hourly(di, "Gold", 35, fillers("Gold", 10)) })
+  power = Desk { di, sam, power: add_category(di, "Power", power_songs, all_day([5])) }
+  (power, Desk { ..power, power: add_category(di, "Gold", fillers("Gold", 10), all_day([35])) })
 }
 
 // The minutes past the hour at which “Neon Summer” plays on a day in March.
@@ -63,9 +58,9 @@ test "a new category can't have another's song, but it can have a cover of it" {
   play(() => {
     (power, _) = open_desks()
     (again, cover) = (Song { ..neon, title: "NEON  summer" }, Song { ..neon, artist: "Okoro" })
-    expect add_hourly(power.di, "New", 20, fillers("New", 4) + [again]) fails e
+    expect add_category(power.di, "New", fillers("New", 4) + [again], all_day([20])) fails e
       and e.message == "“NEON  summer” by Wren is in Power."
-    _ = add_hourly(power.di, "New", 20, fillers("New", 4) + [cover])
+    _ = add_category(power.di, "New", fillers("New", 4) + [cover], all_day([20]))
   })
 }
 
@@ -74,8 +69,9 @@ test "a song is taken however its words are typed" (title: Typings, artist: Typi
   play(() => {
     director = signed_in("admin")
     first = Song { title: titles.0, artist: artists.0 }
-    _ = add_hourly(director, "Power", 5, fillers("Power", 4) + [first])
-    expect add_hourly(director, "Gold", 35, [Song { title: titles.1, artist: artists.1 }]) fails e
+    again = Song { title: titles.1, artist: artists.1 }
+    _ = add_category(director, "Power", fillers("Power", 4) + [first], all_day([5]))
+    expect add_category(director, "Gold", [again], all_day([35])) fails e
       and e.message.ends_with(" is in Power.")
   })
 }
@@ -121,7 +117,7 @@ test "a retired category's songs are free on the same day" {
     (power, _) = open_desks()
     wait(24h)
     power.di.send(Server.setup.retire(power.power, Seen.of(1)))
-    _ = add_hourly(power.di, "Heavy", 20, power_songs)
+    _ = add_category(power.di, "Heavy", power_songs, all_day([20]))
     expect neon_minutes(power, 2) == [5] and neon_minutes(power, 3) == [20]
   })
 }
@@ -145,7 +141,7 @@ test "a song that was already in two categories plays on, and holds up no other 
     expect neon_minutes(gold, 2) == [5, 35]
     swap = gold.propose_change(Change { adds: [song("New")], drops: [song("Gold 1")] })
     gold.di.send(approval(swap))
-    later = Slots { hours: all_hours, minutes: [40] }
+    later = all_day([40])
     gold.di.send(Server.setup.move_slots(gold.power, Seen.of(2), later, none))
     power.di.send(approval(power.propose("XY")))
     expect neon_minutes(gold, 2) == [5, 40]
@@ -154,7 +150,7 @@ test "a song that was already in two categories plays on, and holds up no other 
 
 test "such a song can't be added again, to either of them or to a third" {
   play_sharing((power, gold) => {
-    expect add_hourly(gold.di, "New", 20, fillers("New", 4) + [neon]) fails e
+    expect add_category(gold.di, "New", fillers("New", 4) + [neon], all_day([20])) fails e
       and e.message == "“Neon Summer” by Wren is in Gold."
     respelled = Change { adds: [Song { ..neon, title: "NEON SUMMER" }], drops: [neon] }
     expect power.di.send(approval(power.propose_change(respelled))) fails e
@@ -208,9 +204,9 @@ test "each song that's taken is listed, but not one that's free, or whose change
     with test_tabs {
   play(() => {
     (power, gold) = open_desks()
-    retired = add_hourly(power.di, "Old", 10, fillers("Old", 5))
+    retired = add_category(power.di, "Old", fillers("Old", 5), all_day([10]))
     power.di.send(Server.setup.retire(retired, Seen.of(1)))
-    _ = add_hourly(power.di, "New", 20, fillers("New", 5))
+    _ = add_category(power.di, "New", fillers("New", 5), all_day([20]))
     sam = power.sam.open_tab("/categories/{power.power}/change")
     for title in ["gold 2", "Old 1", "Fresh", "New 5"] { add_song(sam, title) }
     expected: List<Text> = ["“gold 2” by The Band is in Gold.", "“New 5” by The Band is in New."]

@@ -2,12 +2,13 @@ import test_tabs { css }
 import server/scenarios { TestClient, becomes_true, kill, start }
 import ../share/change { Change, change_of }
 import ../share/parts { part }
+import ../share/rotation { lettered }
 import ../share/songs { Song }
 import ./account { joined }
 import ./categories
 import ./decisions { approval }
 import ./helpers/page { add_song, marked_hours }
-import ./helpers/studio { add_category }
+import ./helpers/studio { add_category, all_day }
 import ./main { play }
 import ./people { invited }
 
@@ -154,7 +155,7 @@ test "a mistake in a change is explained, and can be undone" with test_tabs {
 test "a song from another category is suggested, and a presenter can only try it" with test_tabs {
   play(() => {
     desk = open_desk()
-    _ = add_category(desk.di, name: "Gold", letters: "VWXYZ", minutes: [15])
+    _ = add_category(desk.di, "Gold", lettered("VWXYZ"), all_day([15]))
     tab = joined("pat").open_tab("/categories/{desk.power}/change")
     tab.type("Title to add", "w")
     tab.click("W – The Band")

@@ -2,11 +2,11 @@ import calls { Seen }
 import test_tabs { css }
 import server/scenarios { becomes_true, wait }
 import ../share/change { Change }
-import ../share/rotation { march, song }
+import ../share/rotation { lettered, march, song }
 import ./account { joined }
 import ./decisions { approval }
 import ./helpers/page { marked_hours }
-import ./helpers/studio { add_category }
+import ./helpers/studio { add_category, all_day }
 import ./main { play }
 import ./people { invited }
 import ./proposals { Desk, open_desk }
@@ -82,7 +82,7 @@ test "each person's overview has what's in their hands" with test_tabs {
     expect joined("pat").open_tab("/").count(css(".queue")) == 0
 
     expect desk.di.open_tab("/categories/{desk.power}").count(css(".queue a")) == 3
-    gold = add_category(desk.di, name: "Gold", letters: "FGHIJ", minutes: [5, 35])
+    gold = add_category(desk.di, "Gold", lettered("FGHIJ"), all_day([5, 35]))
     expect desk.di.open_tab("/categories/{gold}").count(css(".queue a")) == 0
   })
 }
@@ -145,7 +145,7 @@ test "changes that don't fit in one reply are all counted, and can all be reache
     for _ in 0..11 { _ = desk.propose_change(large) }
     gold = Desk {
       ..desk,
-      power: add_category(desk.di, name: "Gold", letters: "FGHIJ", minutes: [5, 35]),
+      power: add_category(desk.di, "Gold", lettered("FGHIJ"), all_day([5, 35])),
     }
 
     _ = gold.propose("X")

@@ -5,7 +5,7 @@ import ../share/songs { Typings, both_ways }
 import ./account { signed_in }
 import ./categories
 import ./decisions { approval }
-import ./helpers/studio { add_category, move_to }
+import ./helpers/studio { add_category, all_day, move_to }
 import ./main { play }
 import ./people { invited }
 import ./proposals { open_desk }
@@ -26,16 +26,10 @@ test "a new category starts tomorrow, and only a director can set one up" {
 test "a category that repeats daily needs a waiver, and no other keeps one" {
   play(() => {
     director = signed_in("admin")
-    expect add_category(director, letters: "ABCDEF") fails e
+    expect add_category(director, songs: lettered("ABCDEF")) fails e
       and e.message.contains("written waiver")
-    _ = add_category(director, letters: "ABCDEF", waiver: "Launch week")
-    _ = add_category(
-      director,
-      name: "Gold",
-      letters: "VWXYZ",
-      minutes: [5, 35],
-      waiver: "Just in case",
-    )
+    _ = add_category(director, songs: lettered("ABCDEF"), waiver: "Launch week")
+    _ = add_category(director, "Gold", lettered("VWXYZ"), all_day([5, 35]), waiver: "Just in case")
     listed = director.send(Server.categories.list())
     expect listed[0].waiver == "Launch week" and listed[1].waiver is none
   })
@@ -45,11 +39,11 @@ test "a slot, a name or a song can't be used twice" {
   play(() => {
     director = signed_in("admin")
     _ = add_category(director)
-    expect add_category(director, name: "Gold", minutes: [15, 30]) fails e
+    expect add_category(director, "Gold", slots: all_day([15, 30])) fails e
       and e.message == "Some of those slots belong to Power."
-    expect add_category(director, name: "POWER ", minutes: [5, 35]) fails e
+    expect add_category(director, "POWER ", slots: all_day([5, 35])) fails e
       and e.message == "There's already a category called Power."
-    expect add_category(director, name: "Gold", letters: "ABCDa", minutes: [5, 35]) fails e
+    expect add_category(director, "Gold", lettered("ABCDa"), all_day([5, 35])) fails e
       and e.message == "“a” by The Band is in the list twice."
   })
 }
@@ -58,8 +52,8 @@ test "a name is taken however its words are typed" (name: Typings) {
   (first, again) = both_ways(name)
   play(() => {
     director = signed_in("admin")
-    _ = add_category(director, name: first)
-    expect add_category(director, name: again, minutes: [5, 35]) fails e
+    _ = add_category(director, first)
+    expect add_category(director, again, slots: all_day([5, 35])) fails e
       and e.message.contains("already a category")
   })
 }
@@ -76,7 +70,7 @@ test "a time zone that sets the date back doesn't let a change overtake an earli
 test "new slots need a director, a waiver for repeats, free slots and a screen that's up to date" {
   play(() => {
     desk = open_desk()
-    _ = add_category(desk.di, name: "Gold", letters: "FGHIJ", minutes: [15])
+    _ = add_category(desk.di, "Gold", lettered("FGHIJ"), all_day([15]))
     ten_a_day = Slots { hours: [6, 7, 8, 9, 10], minutes: [0, 30] }
     moving = Server.setup.move_slots(desk.power, Seen.of(1), ten_a_day, "Mornings only")
     expect desk.sam.send(moving) fails e and e.kind is :forbidden

@@ -1,15 +1,13 @@
 // A song or a name is known however it's typed.
 import server/scenarios { TestClient }
-import ../share/rotation { lettered, song }
-import ../share/slots { Minute, Slots, all_hours }
+import ../share/rotation { lettered, titled }
 import ../share/songs { Song, thunderstruck }
-import ../share/words { Name }
 import ./account { UserName, signed_in }
 import ./categories
 import ./helpers/names { drawn_backwards, in_use, invite_as, name_of, rename }
+import ./helpers/studio { add_category, all_day }
 import ./main { play }
 import ./people
-import ./setup { Label }
 
 with scenarios
 
@@ -19,14 +17,9 @@ const gold_songs: List<Song> = [
   Song { title: "Neon Summer", artist: "Wren" },
 ] + lettered("GH")
 
-fn set_up(director: TestClient, name: Name, minute: Minute, order: List<Song>) {
-  slots = Slots { hours: all_hours, minutes: [minute] }
-  _ = director.send(Server.setup.add(Label { name, color: :blue }, slots, order, none))
-}
-
 fn with_gold() -> TestClient {
   director = signed_in("admin")
-  set_up(director, "Gold", 5, gold_songs)
+  _ = add_category(director, "Gold", gold_songs, all_day([5]))
   director
 }
 
@@ -38,7 +31,7 @@ test "a new category can't have Gold's song in another spelling" {
     Song { title: "Neon Summer\u{2800}", artist: "Wren" },
   )
   play(() => {
-    expect set_up(with_gold(), "New", 20, lettered("ABCD") + [again]) fails e
+    expect add_category(with_gold(), "New", lettered("ABCD") + [again], all_day([20])) fails e
       and e.message == "“{again.title}” by {again.artist} is in Gold."
   })
 }
@@ -47,7 +40,7 @@ test "punctuation still counts, and a song is shown as it was typed" {
   play(() => {
     (director, order) =
       (with_gold(), lettered("ABCD") + [Song { ..thunderstruck, artist: "AC-DC" }])
-    set_up(director, "New", 20, order)
+    _ = add_category(director, "New", order, all_day([20]))
     expect director.send(Server.categories.list()).map(it => it.rotation.songs)
       == [gold_songs, order]
   })
@@ -56,9 +49,9 @@ test "punctuation still counts, and a song is shown as it was typed" {
 test "a category can't have both “İpek” and “ipek”, or be called “Go ld”" {
   play(() => {
     director = with_gold()
-    expect set_up(director, "New", 20, lettered("ABC") + [song("İpek"), song("ipek")]) fails e
+    expect add_category(director, "New", titled("A B C İpek ipek"), all_day([20])) fails e
       and e.message == "“ipek” by The Band is in the list twice."
-    expect set_up(director, "Go ld", 20, lettered("ABCDE")) fails e
+    expect add_category(director, "Go ld", lettered("ABCDE"), all_day([20])) fails e
       and e.message == "There's already a category called Gold."
   })
 }

@@ -3,8 +3,9 @@ import calls { Edit, ExportCall, Seen }
 import time
 import server/scenarios { TestClient, wait }
 import ../../share/change { Change }
+import ../../share/colors { Color }
 import ../../share/parts { Part }
-import ../../share/rotation { lettered, march, song }
+import ../../share/rotation { Order, lettered, march, song }
 import ../../share/slots { Minutes, Slots, all_hours, clock_time }
 import ../../share/songs { Song }
 import ../../share/words { Name, Note }
@@ -20,16 +21,32 @@ import ../station { Settings }
 
 with scenarios
 
+// These minutes of every hour.
+pub fn all_day(minutes: Minutes) -> Slots { Slots { hours: all_hours, minutes } }
+
+// Sets up a category, and gives its id. With its usual 48 slots, five songs or nine are clear,
+// seven are a near repeat, and four, six or eight repeat daily.
+pub fn add_category(
+  director: TestClient,
+  name: Name = "Power",
+  songs: Order = lettered("ABCDE"),
+  slots: Slots = all_day([0, 30]),
+  waiver: Note? = none,
+  color: Color = :violet,
+) -> Text {
+  director.send(Server.setup.add(Label { name, color }, slots, songs, waiver))
+}
+
 pub data Lineup { name: Name, size: Int, slots: Slots }
 
 // A category's songs are named after its first letter, as in P1 to P5.
 pub fn Lineup.songs(self) -> List<Song> { List.filled_by(@size, n => song("{@name[..1]}{n + 1}")) }
 
 pub const lineups: List<Lineup> = [
-  Lineup { name: "Power", size: 5, slots: Slots { hours: all_hours, minutes: [0, 30] } },
-  Lineup { name: "Current", size: 13, slots: Slots { hours: all_hours, minutes: [10, 40] } },
+  Lineup { name: "Power", size: 5, slots: all_day([0, 30]) },
+  Lineup { name: "Current", size: 13, slots: all_day([10, 40]) },
   Lineup { name: "New", size: 7, slots: Slots { hours: all_hours[6..], minutes: [20] } },
-  Lineup { name: "Recurrent", size: 23, slots: Slots { hours: all_hours, minutes: [5, 35, 50] } },
+  Lineup { name: "Recurrent", size: 23, slots: all_day([5, 35, 50]) },
 ]
 
 // Di directs and Sam schedules. `ids` has the categories by name.
@@ -40,8 +57,7 @@ pub fn open_studio() -> Studio {
   (di, sam) = (invited("di", :director).0, invited("sam", :scheduler).0)
   var ids = Map<Text, Text>()
   for it in lineups {
-    label = Label { name: it.name, color: :blue }
-    ids[it.name] = di.send(Server.setup.add(label, it.slots, it.songs(), none))
+    ids[it.name] = add_category(di, it.name, it.songs(), it.slots, color: :blue)
   }
 
   wait(24h)
@@ -138,26 +154,12 @@ pub fn Studio.add_crowd(edit self, count: Int) -> Plan {
   var plan = Plan()
   for n in 0..count {
     name: Name = "{"W".repeat(38)}{n.zero_pad(2)}"
-    (label, slots) = (Label { name, color: :teal }, Slots { hours: [n], minutes: [55] })
     order = [song("{n} first"), song("{n} second")]
-    @ids[name] = @di.send(Server.setup.add(label, slots, order, none))
+    @ids[name] = add_category(@di, name, order, Slots { hours: [n], minutes: [55] })
     plan.push((name, "+{"W".repeat(98)}{n}"))
   }
 
   plan
-}
-
-// Sets up a category that plays all day, with a song for each letter. With its usual 48 slots,
-// five songs or nine are clear, seven are a near repeat, and four, six or eight repeat daily.
-pub fn add_category(
-  director: TestClient,
-  name: Name = "Power",
-  letters: Str = "ABCDE",
-  minutes: Minutes = [0, 30],
-  waiver: Note? = none,
-) -> Text {
-  (label, slots) = (Label { name, color: :violet }, Slots { hours: all_hours, minutes })
-  director.send(Server.setup.add(label, slots, lettered(letters), waiver))
 }
 
 pub fn move_to(director: TestClient, zone: Str) {
