@@ -6,11 +6,11 @@ import ../share/parts { part }
 import ../share/rotation { lettered, march }
 import ../share/slots { Minutes, Slots }
 import ./account { joined, signed_in }
-import ./decisions { approval }
-import ./helpers/studio { add_category, all_day }
+import ./decisions
+import ./helpers/studio { Studio, add_category, all_day, open_small_studio }
 import ./main { play }
 import ./people { invited }
-import ./proposals { Basis, Desk, open_desk }
+import ./proposals { Basis }
 import ./setup { Comeback }
 
 // This fails if a user can see or change what's another's, or use what isn't for their role. It
@@ -50,23 +50,27 @@ test "only a director can tell what a member's email address is" with scenarios 
 // All that can be done with a proposal, short of approving it.
 type Secret = sending | revising | commenting | refreshing | returning | withdrawing
 
-fn do_secretly(desk: Desk, secret: Secret, number: Int) -> Reply {
+fn do_secretly(studio: Studio, secret: Secret, number: Int) -> Reply {
   match secret {
-    :sending => desk.sam.post_call(
-      Server.proposals.send(Seen.of(Basis { versions: [2] }), [part(desk.power, "Q")], "Secret")
-    )
-    :revising => desk.sam.post_call(
-      Server.proposals.revise(
-        number,
-        Seen.of(Basis { versions: [2], revision: 1 }),
-        [part(desk.power, "Q")],
+    :sending => studio.sam.post_call(
+      Server.proposals.send(
+        Seen.of(Basis { versions: [2] }),
+        [part(studio.ids["Power"], "Q")],
         "Secret",
       )
     )
-    :commenting => desk.sam.post_call(Server.proposals.comment(number, "Secret"))
-    :refreshing => desk.di.post_call(Server.decisions.refresh(number))
-    :returning => desk.di.post_call(Server.decisions.send_back(number, Seen.of(1), "Secret"))
-    :withdrawing => desk.sam.post_call(Server.proposals.withdraw(number, Seen.of(1)))
+    :revising => studio.sam.post_call(
+      Server.proposals.revise(
+        number,
+        Seen.of(Basis { versions: [2], revision: 1 }),
+        [part(studio.ids["Power"], "Q")],
+        "Secret",
+      )
+    )
+    :commenting => studio.sam.post_call(Server.proposals.comment(number, "Secret"))
+    :refreshing => studio.di.post_call(Server.decisions.refresh(number))
+    :returning => studio.di.post_call(Server.decisions.send_back(number, Seen.of(1), "Secret"))
+    :withdrawing => studio.sam.post_call(Server.proposals.withdraw(number, Seen.of(1)))
   }
 }
 
@@ -74,18 +78,18 @@ test "a presenter can't tell what has been proposed, or what has become of it" w
   set_time_limit(10m)
   secret = each(Secret.all)
   two_worlds.run(play, worlds => {
-    (desk, pat) = (open_desk(), joined("pat"))
-    overtaken = desk.propose("W")
-    desk.di.send(approval(desk.propose("XY")))
+    (studio, pat) = (open_small_studio(), joined("pat"))
+    overtaken = studio.propose([("Power", "+W")])
+    studio.approve(studio.propose([("Power", "+X +Y")]))
     _ = worlds.secretly(
-      owner: desk.sam,
+      owner: studio.sam,
       outsiders: [pat, anonymous()],
-      () => do_secretly(desk, secret, overtaken),
+      () => do_secretly(studio, secret, overtaken),
     )
 
     // A presenter sees what these do, and their numbers and ids mustn't count what came between.
-    desk.di.send(approval(desk.propose("Z", drops: "A"), version: 2))
-    _ = add_category(desk.di, "Gold", lettered("FGHIJ"), all_day([15]))
+    studio.approve(studio.propose([("Power", "+Z -A")]), versions: [2])
+    _ = add_category(studio.di, "Gold", lettered("FGHIJ"), all_day([15]))
     try_by_hand(pat)
   })
 }
@@ -125,15 +129,15 @@ fn set_up_users(name: Str) -> Customer {
 
   is_first = name == access_test.names[0]
   minutes: Minutes = if is_first { [0, 30] } else { [5, 35] }
-  (letters, added) = if is_first { ("ABCDE", "XY") } else { ("FGHIJ", "ST") }
+  (letters, added) = if is_first { ("ABCDE", "+X +Y") } else { ("FGHIJ", "+S +T") }
   power = add_category(admin, "Power {name}", lettered(letters), all_day(minutes))
-  desk = Desk { di: admin, sam: scheduler, power }
-  (approved, returned) = (desk.propose(added), desk.propose("Z"))
-  admin.send(approval(approved))
+  studio = Studio { di: admin, sam: scheduler, ids: Map.of([power], id => (Text("Power"), id)) }
+  (approved, returned) = (studio.propose([("Power", added)]), studio.propose([("Power", "+Z")]))
+  studio.approve(approved)
   admin.send(Server.decisions.refresh(returned))
   admin.send(Server.decisions.send_back(returned, Seen.of(1), "Not yet, {name}"))
-  desk.revise(returned, "VW")
-  scheduler.send(Server.proposals.withdraw(desk.propose("Z"), Seen.of(1)))
+  studio.revise(returned, [("Power", "+V +W")])
+  scheduler.send(Server.proposals.withdraw(studio.propose([("Power", "+Z")]), Seen.of(1)))
   admin.send(
     Server.setup.move_slots(power, Seen.of(2), Slots { hours: [6, 7, 8, 9, 10], minutes }, none)
   )

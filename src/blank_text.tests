@@ -8,12 +8,12 @@ import ../share/rotation { lettered }
 import ../share/slots { Slots }
 import ../share/songs { Song }
 import ./account { UserName }
-import ./decisions { approval }
+import ./decisions
 import ./helpers/names { drawn_backwards }
-import ./helpers/studio { add_category, all_day }
+import ./helpers/studio { Studio, add_category, all_day, open_small_studio }
 import ./main { play }
 import ./people
-import ./proposals { Basis, Desk, open_desk }
+import ./proposals { Basis }
 import ./setup { Label }
 import ./station { Settings }
 
@@ -53,12 +53,12 @@ type Place =
 fn name_of(text: Str) -> UserName { UserName.of(text) else fail calls.invalid("Enter a name.") }
 
 // Change 1 is waiting, and would make Power repeat daily.
-fn write(desk: Desk, place: Place, text: Str) fails CallError {
-  (di, sam, power) = (copy desk.di, copy desk.sam, copy desk.power)
+fn write(studio: Studio, place: Place, text: Str) fails CallError {
+  (di, sam, power) = (copy studio.di, copy studio.sam, copy studio.ids["Power"])
   (basis, dawn) = (Seen.of(Basis { versions: [1] }), Slots { hours: [5], minutes: [15] })
   label = Label { name: "Power", color: :violet }
   match place {
-    :waiver_of_change => di.send(approval(1, waiver: text))
+    :waiver_of_change => studio.approve(1, [text])
     :waiver_of_category =>
       _ = add_category(di, "Gold", lettered("FGHIJK"), all_day([5, 35]), waiver: text)
     :waiver_of_slots => {
@@ -72,8 +72,10 @@ fn write(desk: Desk, place: Place, text: Str) fails CallError {
     }
     :note => di.send(Server.decisions.send_back(1, Seen.of(1), text))
     :comment => sam.send(Server.proposals.comment(1, text))
-    :added_title => _ = desk.propose_change(Change { adds: [Song { title: text, artist: "Wren" }] })
-    :added_artist => _ = desk.propose_change(Change { adds: [Song { title: "One", artist: text }] })
+    :added_title =>
+      _ = studio.propose_change("Power", Change { adds: [Song { title: text, artist: "Wren" }] })
+    :added_artist =>
+      _ = studio.propose_change("Power", Change { adds: [Song { title: "One", artist: text }] })
     :first_song => {
       order = lettered("FG") + [Song { title: text, artist: "Wren" }]
       _ = di.send(Server.setup.add(Label { ..label, name: "Gold" }, dawn, order, none))
@@ -95,19 +97,19 @@ test "text that shows nothing is refused everywhere" (blanks: Blanks) {
   set_time_limit(2m)
   text = blanks.map(blank => blank.text).join("")
   play(() => {
-    desk = open_desk()
-    _ = desk.propose("X")
+    studio = open_small_studio()
+    _ = studio.propose([("Power", "+X")])
     for place in Place.all {
-      expect write(desk, place, text) fails e and (place, e.kind) == (place, :invalid)
+      expect write(studio, place, text) fails e and (place, e.kind) == (place, :invalid)
     }
   })
 }
 
 test "one sign that shows is enough" {
   play(() => {
-    desk = open_desk()
-    _ = desk.propose("X")
-    write(desk, each(Place.all), "\u{200b}÷")
+    studio = open_small_studio()
+    _ = studio.propose([("Power", "+X")])
+    write(studio, each(Place.all), "\u{200b}÷")
   })
 }
 
@@ -120,12 +122,12 @@ test "only a name, a title or an artist is refused for a direction override" (
   set_time_limit(2m)
   text = "{"Zed"[..at]}{if is_right_to_left { "\u{202e}" } else { "\u{202d}" }}{"Zed"[at..]}"
   play(() => {
-    desk = open_desk()
-    _ = desk.propose("X")
+    studio = open_small_studio()
+    _ = studio.propose([("Power", "+X")])
     for place in Place.all.filter(it => Int(it) >= Int(Place.added_title)) {
-      expect write(desk, place, text) fails e and (place, e.message) == (place, drawn_backwards)
+      expect write(studio, place, text) fails e and (place, e.message) == (place, drawn_backwards)
     }
 
-    for place in [Place.comment, :reason, :waiver_of_change] { write(desk, place, text) }
+    for place in [Place.comment, :reason, :waiver_of_change] { write(studio, place, text) }
   })
 }

@@ -237,9 +237,7 @@ test "one that was retired before this release comes back, any number of times" 
 test "it keeps two spellings of a song, but can't go back to sharing one with another category" {
   play_saved_studio(
     db => db.set_up("Old", [55], lettered("ABCa") + [song("P5")]),
-    saved => {
-      var studio = copy saved
-      studio.ids["Old"] = "Old"
+    studio => {
       studio.retire("Old")
       studio.expect_refusal("Old", "“P5” by The Band is in Power.")
       studio.approve(studio.propose([("Power", "+X -P5")]))

@@ -1,190 +1,177 @@
-import calls { ExportCall }
 import tasks
 import test_tabs { css }
 import server/scenarios { becomes_true, wait }
 import ../share/parts { part }
 import ../share/rotation { march, song }
 import ./account { joined }
-import ./categories
 import ./helpers/page { add_song, marked_hours }
-import ./helpers/studio { add_category, all_day }
+import ./helpers/studio { add_category, all_day, open_small_studio }
 import ./main { play }
 import ./people { invited }
-import ./proposals { Basis, Desk, open_desk }
+import ./proposals { Basis }
 
 with scenarios
 
-// For a proposal that has one category.
-pub fn approval(
-  number: Int,
-  version: Int = 1,
-  revision: Int = 1,
-  starts: Date = march(2),
-  waiver: Note? = none,
-) -> ExportCall<()> {
-  seen = Seen.of(Projected { number, revision, versions: [version], starts })
-  Server.decisions.approve(seen, [Waiver { text: waiver }])
-}
-
-pub fn order_of(desk: Desk) -> Text {
-  desk.sam.send(Server.categories.one(desk.power)).rotation.songs.map(song => song.title).join("")
-}
-
 test "only a director decides, and a decision is made once" {
   play(() => {
-    desk = open_desk()
-    number = desk.propose("X", drops: "B")
+    studio = open_small_studio()
+    number = studio.propose([("Power", "+X -B")])
     returning = Server.decisions.send_back(number, Seen.of(1), "No")
-    for other in [copy desk.sam, joined("pat")] {
-      for call in [approval(number), copy returning, Server.decisions.refresh(number)] {
+    for other in [copy studio.sam, joined("pat")] {
+      for call in [studio.approval(number), copy returning, Server.decisions.refresh(number)] {
         expect other.send(call) fails e and e.kind is :forbidden
       }
     }
 
-    desk.di.send(approval(number))
-    expect order_of(desk) == "AXCDE"
-    for call in [approval(number), returning] {
-      expect desk.di.send(call) fails e and e.message == "This change has already been approved."
+    studio.approve(number)
+    expect studio.order("Power") == "AXCDE"
+    for call in [studio.approval(number), returning] {
+      expect studio.di.send(call) fails e and e.message == "This change has already been approved."
     }
 
-    expect desk.sam.send(Server.proposals.withdraw(number, Seen.of(1))) fails _
+    expect studio.sam.send(Server.proposals.withdraw(number, Seen.of(1))) fails _
   })
 }
 
 test "a change that causes daily repeats needs a waiver, and so does each that leaves them" {
   play(() => {
-    desk = open_desk()
-    sixth = desk.propose("X")
-    expect desk.di.send(approval(sixth)) fails e
+    studio = open_small_studio()
+    sixth = studio.propose([("Power", "+X")])
+    expect studio.approve(sixth) fails e
       and e.message
         == "Songs in Power would repeat at the same hours every day, so this needs your written waiver."
-    expect order_of(desk) == "ABCDE"
-    desk.di.send(approval(sixth, waiver: "One week only"))
-    expect desk.sam.send(Server.categories.one(desk.power)).waiver == "One week only"
+    expect studio.order("Power") == "ABCDE"
+    studio.approve(sixth, ["One week only"])
+    expect studio.category("Power").waiver == "One week only"
 
-    swap = desk.propose("Y", drops: "A")
-    expect desk.di.send(approval(swap, version: 2)) fails e and e.message.contains("written waiver")
-    desk.di.send(approval(desk.propose("Z"), version: 2))  // Seven songs are only a near repeat.
-    expect desk.sam.send(Server.categories.one(desk.power)).waiver is none
+    swap = studio.propose([("Power", "+Y -A")])
+    expect studio.approve(swap, versions: [2]) fails e and e.message.contains("written waiver")
+
+    // Seven songs are only a near repeat.
+    studio.approve(studio.propose([("Power", "+Z")]), versions: [2])
+    expect studio.category("Power").waiver is none
   })
 }
 
 test "a waiver that nobody can see isn't a written one" {
   play(() => {
-    desk = open_desk()
-    expect desk.di.send(approval(desk.propose("X"), waiver: "\u{200b}")) fails e
+    studio = open_small_studio()
+    expect studio.approve(studio.propose([("Power", "+X")]), ["\u{200b}"]) fails e
       and e.message.contains("written waiver")
-    expect order_of(desk) == "ABCDE"
+    expect studio.order("Power") == "ABCDE"
   })
 }
 
 test "after another approval it takes a fresh projection, which may then need a waiver" {
   play(() => {
-    desk = open_desk()
-    (to_nine, to_seven) = (desk.propose("STUV"), desk.propose("XYZ", drops: "A"))
-    desk.di.send(approval(to_nine))
+    studio = open_small_studio()
+    (to_nine, to_seven) =
+      (studio.propose([("Power", "+S +T +U +V")]), studio.propose([("Power", "+X +Y +Z -A")]))
+    studio.approve(to_nine)
 
     // It doesn't help to name the new version without asking for its projection.
     for version in [1, 2] {
-      expect desk.di.send(approval(to_seven, version)) fails e
+      expect studio.approve(to_seven, versions: [version]) fails e
         and e.message.contains("fresh projection")
     }
 
-    desk.di.send(Server.decisions.refresh(to_seven))
-    expect desk.di.send(approval(to_seven, version: 1)) fails e and e.code == "changed_elsewhere"
-    desk.di.send(approval(to_seven, version: 2))
-    expect order_of(desk) == "XBCDESTUVYZ"
+    studio.di.send(Server.decisions.refresh(to_seven))
+    expect studio.approve(to_seven, versions: [1]) fails e and e.code == "changed_elsewhere"
+    studio.approve(to_seven, versions: [2])
+    expect studio.order("Power") == "XBCDESTUVYZ"
 
-    (first, second) = (desk.propose("MN"), desk.propose("O", drops: "BC"))  // 13 songs, or 10
-    desk.di.send(approval(first, version: 3))
-    desk.di.send(Server.decisions.refresh(second))
-    expect desk.di.send(approval(second, version: 4)) fails e
-      and e.message.contains("written waiver")
+    // The first leaves 13 songs, and the second alone would leave 10.
+    (first, second) =
+      (studio.propose([("Power", "+M +N")]), studio.propose([("Power", "+O -B -C")]))
+    studio.approve(first, versions: [3])
+    studio.di.send(Server.decisions.refresh(second))
+    expect studio.approve(second, versions: [4]) fails e and e.message.contains("written waiver")
   })
 }
 
 test "a change whose drop has gone is returned, revised and then approved" {
   play(() => {
-    desk = open_desk()
-    (first, second) = (desk.propose("X", drops: "A"), desk.propose("Y", drops: "A"))
-    desk.di.send(approval(first))
-    desk.di.send(Server.decisions.refresh(second))
-    expect desk.di.send(approval(second, version: 2)) fails e
-      and e.message.contains("can't be dropped")
+    studio = open_small_studio()
+    (first, second) = (studio.propose([("Power", "+X -A")]), studio.propose([("Power", "+Y -A")]))
+    studio.approve(first)
+    studio.di.send(Server.decisions.refresh(second))
+    expect studio.approve(second, versions: [2]) fails e and e.message.contains("can't be dropped")
 
-    desk.di.send(Server.decisions.send_back(second, Seen.of(1), "Drop another"))
-    expect desk.di.send(approval(second, version: 2)) fails e
-      and e.message.contains("has been returned")
-    desk.revise(second, "Y", drops: "B")
-    expect desk.di.send(approval(second, version: 2)) fails e and e.code == "changed_elsewhere"
-    expect desk.di.send(Server.decisions.send_back(second, Seen.of(1), "No")) fails e
+    studio.di.send(Server.decisions.send_back(second, Seen.of(1), "Drop another"))
+    expect studio.approve(second, versions: [2]) fails e and e.message.contains("has been returned")
+    studio.revise(second, [("Power", "+Y -B")])
+    expect studio.approve(second, versions: [2], revision: 1) fails e
       and e.code == "changed_elsewhere"
-    desk.di.send(approval(second, version: 2, revision: 2))
-    expect order_of(desk) == "XYCDE"
+    expect studio.di.send(Server.decisions.send_back(second, Seen.of(1), "No")) fails e
+      and e.code == "changed_elsewhere"
+    studio.approve(second, versions: [2], revision: 2)
+    expect studio.order("Power") == "XYCDE"
   })
 }
 
 test "yesterday's projection can't be approved" {
   play(() => {
-    desk = open_desk()
-    number = desk.propose("XY")
+    studio = open_small_studio()
+    number = studio.propose([("Power", "+X +Y")])
     wait(15h)
-    expect desk.di.send(approval(number)) fails e and e.code == "changed_elsewhere"
-    desk.di.send(approval(number, starts: march(3)))
+    expect studio.approve(number, starts: march(2)) fails e and e.code == "changed_elsewhere"
+    studio.approve(number, starts: march(3))
   })
 }
 
 test "a scheduler who becomes a director can't approve their own change, or revise it" {
   play(() => {
-    desk = open_desk()
-    number = desk.propose("XY")
-    sam = desk.di.send(Server.people.list()).first_where(it => it.name == "sam")
+    studio = open_small_studio()
+    number = studio.propose([("Power", "+X +Y")])
+    sam = studio.di.send(Server.people.list()).first_where(it => it.name == "sam")
       else panic("not listed")
-    desk.di.send(Server.people.set_role(sam.id, :director))
-    expect desk.sam.send(approval(number)) fails e and e.message.contains("your own")
-    expect desk.revise(number, "Z") fails e
+    studio.di.send(Server.people.set_role(sam.id, :director))
+    expect studio.sam.send(studio.approval(number)) fails e and e.message.contains("your own")
+    expect studio.revise(number, [("Power", "+Z")]) fails e
       and e.message == "Only a scheduler can propose a change."
   })
 }
 
 test "of three directors who approve different changes at once, only one succeeds" {
   play(() => {
-    desk = open_desk()
-    directors = [copy desk.di, invited("al", :director).0, invited("bo", :director).0]
-    numbers = ["UV", "WX", "YZ"].map(adds => desk.propose(adds))
+    studio = open_small_studio()
+    directors = [copy studio.di, invited("al", :director).0, invited("bo", :director).0]
+    numbers = ["+U +V", "+W +X", "+Y +Z"].map(adds => studio.propose([("Power", adds)]))
+    approvals = numbers.map(number => studio.approval(number))
     simulate(only: [], () => {
-      replies = tasks.map_index(3, i => directors[i].post_call(approval(numbers[i])))
-      expect replies.count(reply => reply.status() < 300) == 1 and order_of(desk).size == 7
+      replies = tasks.map_index(3, i => directors[i].post_call(approvals[i]))
+      expect replies.count(reply => reply.status() < 300) == 1 and studio.order("Power").size == 7
     })
   })
 }
 
 test "of an approval and a revision at once, only one succeeds, and nothing unseen goes on air" {
   play(() => {
-    desk = open_desk()
-    number = desk.propose("XY")
-    seen = Seen.of(Basis { versions: [1], revision: 1 })
-    revising = Server.proposals.revise(number, seen, [part(desk.power, "VW")], "Second thoughts")
+    studio = open_small_studio()
+    number = studio.propose([("Power", "+X +Y")])
+    (approving, seen) = (studio.approval(number), Seen.of(Basis { versions: [1], revision: 1 }))
+    revising =
+      Server.proposals.revise(number, seen, [part(studio.ids["Power"], "VW")], "Second thoughts")
     simulate(only: [], () => {
       replies = tasks.map_index(2, i => {
-        if i == 0 { desk.di.post_call(approval(number)) } else { desk.sam.post_call(revising) }
+        if i == 0 { studio.di.post_call(approving) } else { studio.sam.post_call(revising) }
       })
 
       (is_approved, is_revised) = (replies[0].status() < 300, replies[1].status() < 300)
       expect is_approved != is_revised
-      expect order_of(desk) == if is_approved { "ABCDEXY" } else { "ABCDE" }
+      expect studio.order("Power") == if is_approved { "ABCDEXY" } else { "ABCDE" }
     })
   })
 }
 
 test "an approval is saved whole and once, even if the server crashes or its disk fails" {
   play(() => {
-    desk = open_desk()
-    number = desk.propose("XY")
-    same_call = desk.di.with_header("idempotency-key", "k1")
-    _ = simulate(() => same_call.post_call(approval(number)))
-    same_call.send(approval(number))
-    expect order_of(desk) == "ABCDEXY" and desk.version() == 2
+    studio = open_small_studio()
+    approving = studio.approval(studio.propose([("Power", "+X +Y")]))
+    same_call = studio.di.with_header("idempotency-key", "k1")
+    _ = simulate(() => same_call.post_call(approving))
+    same_call.send(approving)
+    expect studio.order("Power") == "ABCDEXY" and studio.category("Power").version == 2
   })
 }
 
@@ -192,8 +179,8 @@ test "an approval is saved whole and once, even if the server crashes or its dis
 
 test "a director has to write a waiver to approve daily repeats" with test_tabs {
   play(() => {
-    desk = open_desk()
-    tab = desk.di.open_tab("/changes/{desk.propose("X")}")
+    studio = open_small_studio()
+    tab = studio.di.open_tab("/changes/{studio.propose([("Power", "+X")])}")
     tab.type("Your waiver", each("", "  "))
     tab.click("Approve with waiver")
     expect tab.has_text(css(".action-bar"), "this needs your written waiver")
@@ -202,16 +189,17 @@ test "a director has to write a waiver to approve daily repeats" with test_tabs 
     tab.click("Approve with waiver")
     expect becomes_true(45s, () => tab.is_visible("Approved. It goes on air on Tue, Mar 2."))
     expect tab.is_visible("The director's waiver: Launch week") and not tab.is_visible("Return…")
-    expect order_of(desk) == "ABCDEX"
+    expect studio.order("Power") == "ABCDEX"
   })
 }
 
 test "a change that leaves songs stuck in one hour is a near repeat, and needs no waiver"
     with test_tabs {
   play(() => {
-    desk = open_desk()
-    id = add_category(desk.di, "Gold", List.filled_by(71, n => song("{n}")), all_day([15]))
-    tab = desk.di.open_tab("/changes/{Desk { ..desk, power: id }.propose("X")}")
+    var studio = open_small_studio()
+    order = List.filled_by(71, n => song("{n}"))
+    studio.ids["Gold"] = add_category(studio.di, "Gold", order, all_day([15]))
+    tab = studio.di.open_tab("/changes/{studio.propose([("Gold", "+X")])}")
     expect tab.texts(css(".side-chart .badge")) == ["No repeats", "Near repeats"]
     expect tab.texts(css(".finding p")) == [
       "Some songs play three times or more in the two weeks, always in the same hour.",
@@ -227,27 +215,28 @@ test "a change that leaves songs stuck in one hour is a near repeat, and needs n
 
 test "a director whose screen is overtaken has to ask for a fresh projection" with test_tabs {
   play(() => {
-    desk = open_desk()
-    (first, second) = (desk.propose("UV"), desk.propose("WX", drops: "AB"))
-    tab = desk.di.open_tab("/changes/{second}")
+    studio = open_small_studio()
+    (first, second) =
+      (studio.propose([("Power", "+U +V")]), studio.propose([("Power", "+W +X -A -B")]))
+    tab = studio.di.open_tab("/changes/{second}")
     expect tab.is_visible("No repeats with 5 songs")
 
     // The press is on its way when another director approves the first change.
     other = invited("al", :director).0
     tab.set_network(:late_request(2s))
     tab.click("Approve")
-    other.send(approval(first))
+    other.send(studio.approval(first))
     tab.set_network(:ok)
     wait(5s)
     expect tab.has_text(css("body"), "Another change to Power was approved first.")
-    expect order_of(desk) == "ABCDEUV" and not tab.is_visible("Approve")
+    expect studio.order("Power") == "ABCDEUV" and not tab.is_visible("Approve")
     expect tab.texts(css(".overtaken strong")) == ["Add “U” and “V”"]
       and tab.count(css(".chart")) == 0
 
     tab.click("Show a fresh projection")
     expect tab.is_visible("Near repeats with 7 songs")
     tab.click("Approve")
-    expect order_of(desk) == "WXCDEUV"
+    expect studio.order("Power") == "WXCDEUV"
     expect tab.texts(css(".step"))
       == ["sam proposed it", "di drew a fresh projection", "di approved it"]
   })
@@ -255,23 +244,23 @@ test "a director whose screen is overtaken has to ask for a fresh projection" wi
 
 test "a director is stopped once if the change is revised while they look at it" with test_tabs {
   play(() => {
-    desk = open_desk()
-    number = desk.propose("X", drops: "A")
-    tab = desk.di.open_tab("/changes/{number}")
-    desk.revise(number, "Y", drops: "B")
+    studio = open_small_studio()
+    number = studio.propose([("Power", "+X -A")])
+    tab = studio.di.open_tab("/changes/{number}")
+    studio.revise(number, [("Power", "+Y -B")])
     expect becomes_true(15s, () => tab.is_visible("Add “Y”, drop “B”"))
     tab.click("Approve")
-    expect order_of(desk) == "ABCDE"
+    expect studio.order("Power") == "ABCDE"
     tab.click("Approve")
-    expect order_of(desk) == "AYCDE"
+    expect studio.order("Power") == "AYCDE"
   })
 }
 
 test "a change is returned with a note, revised and withdrawn" with test_tabs {
   play(() => {
-    desk = open_desk()
-    address = "/changes/{desk.propose("X")}"
-    (di, sam) = (desk.di.open_tab(address), desk.sam.open_tab(address))
+    studio = open_small_studio()
+    address = "/changes/{studio.propose([("Power", "+X")])}"
+    (di, sam) = (studio.di.open_tab(address), studio.sam.open_tab(address))
     expect not di.is_visible("Revise") and not sam.is_visible("Return…")
     di.click("Return…")
     di.type("What should sam do differently?", "Go to seven")
@@ -297,13 +286,13 @@ test "a change is returned with a note, revised and withdrawn" with test_tabs {
 test "a screen that was left open overnight shows the new day's projection before it approves"
     with test_tabs {
   play(() => {
-    desk = open_desk()
+    studio = open_small_studio()
     wait(14h + 55m)
-    tab = desk.di.open_tab("/changes/{desk.propose("XY")}")
+    tab = studio.di.open_tab("/changes/{studio.propose([("Power", "+X +Y")])}")
     expect tab.is_visible("Two weeks from Tue, Mar 2")
     wait(10m)
     tab.click("Approve")
-    expect order_of(desk) == "ABCDE" and tab.is_visible("Two weeks from Wed, Mar 3")
+    expect studio.order("Power") == "ABCDE" and tab.is_visible("Two weeks from Wed, Mar 3")
     tab.click("Approve")
     expect tab.is_visible("Approved. It goes on air on Wed, Mar 3.")
   })

@@ -1,20 +1,18 @@
 import test_tabs { css }
 import server/scenarios
 import ./account { joined }
-import ./decisions { approval }
-import ./helpers/studio { exchange, lopsided, open_studio }
+import ./helpers/studio { exchange, lopsided, open_small_studio, open_studio, usual_reason }
 import ./main { play }
-import ./proposals { open_desk }
 
 test "a category's history has each approved change and its waiver, newest first"
     with scenarios, test_tabs {
   play(() => {
-    desk = open_desk()
-    desk.di.send(approval(desk.propose("XY", drops: "B"), waiver: "Launch week"))
-    desk.di.send(approval(desk.propose(drops: "X"), version: 2))
-    _ = desk.propose("Z")
+    studio = open_small_studio()
+    studio.approve(studio.propose([("Power", "+X +Y -B")]), ["Launch week"])
+    studio.approve(studio.propose([("Power", "-X")]), versions: [2])
+    _ = studio.propose([("Power", "+Z")])
 
-    tab = joined("pat").open_tab("/categories/{desk.power}")
+    tab = joined("pat").open_tab("/categories/{studio.ids["Power"]}")
     expect tab.texts(css(".history strong")) == [
       "Drop “X”",
       "Add “X” and “Y”, drop “B”",
@@ -22,7 +20,7 @@ test "a category's history has each approved change and its waiver, newest first
     ]
     expect tab.texts(css(".history small"))[1] == "6 songs from Tue, Mar 2 · di"
     expect tab.texts(css(".history .written")) == ["Waiver: Launch week"]
-    expect desk.sam.open_tab("/categories/{desk.power}").texts(css(".history small"))[1]
+    expect studio.sam.open_tab("/categories/{studio.ids["Power"]}").texts(css(".history small"))[1]
       == "6 songs from Tue, Mar 2 · di · Change 1"
   })
 }
@@ -40,7 +38,7 @@ test "a presenter reads where a song came from or went, and no number or reason"
       "“P4” went to Current.",
     ]
 
-    expect not tab.screen().contains("From the meeting")
+    expect not tab.screen().contains(usual_reason)
   })
 }
 

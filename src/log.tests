@@ -5,10 +5,8 @@ import server/scenarios { TestClient, anonymous, kill, start, wait }
 import ../share/rotation { lettered, march }
 import ../share/slots { Slots }
 import ./account { joined, signed_in }
-import ./decisions { approval }
-import ./helpers/studio { add_category, all_day, move_to }
+import ./helpers/studio { add_category, all_day, move_to, open_small_studio }
 import ./main { play }
-import ./proposals { open_desk }
 import ./setup
 import ./station
 
@@ -20,71 +18,76 @@ fn titles(client: TestClient, day: time.Day) -> Text {
 
 test "an approved change leaves today alone, and carries on from the song that was due" {
   play(() => {
-    desk = open_desk()
-    expect titles(desk.sam, 1) == ""
+    studio = open_small_studio()
+    expect titles(studio.sam, 1) == ""
     wait(24h)
-    tuesday = titles(desk.sam, 2)
+    tuesday = titles(studio.sam, 2)
     expect tuesday == "ABCDE".repeat(9) + "ABC"
 
     // Both are approved on Tuesday, so Wednesday has both.
-    desk.di.send(approval(desk.propose("XY"), starts: march(3)))
-    desk.di.send(approval(desk.propose("Z", drops: "E"), version: 2, starts: march(3)))
+    studio.approve(studio.propose([("Power", "+X +Y")]), starts: march(3))
+    studio.approve(studio.propose([("Power", "+Z -E")]), versions: [2], starts: march(3))
     kill()
     start([])
-    expect titles(desk.sam, 2) == tuesday
-    expect titles(desk.sam, 3) == "DZXYABC".repeat(6) + "DZXYAB"
-    expect titles(desk.sam, 4).starts_with("CDZ")
+    expect titles(studio.sam, 2) == tuesday
+    expect titles(studio.sam, 3) == "DZXYABC".repeat(6) + "DZXYAB"
+    expect titles(studio.sam, 4).starts_with("CDZ")
   })
 }
 
 test "a day that has begun stays as it is, even if a new time zone goes back to the day before" {
   play(() => {
-    desk = open_desk()
+    studio = open_small_studio()
     wait(24h)
-    tuesday = titles(desk.sam, 2)
-    move_to(desk.di, "Pacific/Honolulu")
-    about = desk.di.send(Server.station.about())
+    tuesday = titles(studio.sam, 2)
+    move_to(studio.di, "Pacific/Honolulu")
+    about = studio.di.send(Server.station.about())
     expect about.today == march(1)
 
-    desk.di.send(approval(desk.propose("ST"), starts: about.next_start))
-    _ = add_category(desk.di, "Gold", lettered("VWXYZ"), all_day([15]))
-    desk.di.send(Server.setup.retire(desk.power, Seen.of(2)))
-    expect titles(desk.sam, 2) == tuesday
-    expect titles(desk.sam, 3) == "VWXYZ".repeat(4) + "VWXY"
+    studio.approve(studio.propose([("Power", "+S +T")]), starts: about.next_start)
+    _ = add_category(studio.di, "Gold", lettered("VWXYZ"), all_day([15]))
+    studio.di.send(Server.setup.retire(studio.ids["Power"], Seen.of(2)))
+    expect titles(studio.sam, 2) == tuesday
+    expect titles(studio.sam, 3) == "VWXYZ".repeat(4) + "VWXY"
   })
 }
 
 test "slots pass from one category to another with one song in each" {
   play(() => {
-    desk = open_desk()
+    studio = open_small_studio()
     wait(24h)
-    desk.di.send(
-      Server.setup.move_slots(desk.power, Seen.of(1), Slots { hours: [0], minutes: [45] }, none)
+    studio.di.send(
+      Server.setup.move_slots(
+        studio.ids["Power"],
+        Seen.of(1),
+        Slots { hours: [0], minutes: [45] },
+        none,
+      )
     )
-    gold = add_category(desk.di, "Gold", lettered("VWXYZ"))
+    gold = add_category(studio.di, "Gold", lettered("VWXYZ"))
     wait(24h)
-    desk.di.send(Server.setup.retire(gold, Seen.of(1)))
-    expect titles(desk.sam, 2).size == 48
-    expect titles(desk.sam, 3).size == 49 and titles(desk.sam, 3).starts_with("VWDXY")
-    expect titles(desk.sam, 4) == "E"
+    studio.di.send(Server.setup.retire(gold, Seen.of(1)))
+    expect titles(studio.sam, 2).size == 48
+    expect titles(studio.sam, 3).size == 49 and titles(studio.sam, 3).starts_with("VWDXY")
+    expect titles(studio.sam, 4) == "E"
   })
 }
 
 test "of two directors who take the same free slot at once, only one gets it" {
   play(() => {
-    (desk, other) = (open_desk(), signed_in("admin"))
+    (studio, other) = (open_small_studio(), signed_in("admin"))
     slot = Slots { hours: [6], minutes: [15] }
-    moving = Server.setup.move_slots(desk.power, Seen.of(1), slot, none)
+    moving = Server.setup.move_slots(studio.ids["Power"], Seen.of(1), slot, none)
     adding = Server.setup.add(Label { name: "Gold", color: :blue }, slot, lettered("XYZ"), none)
     simulate(only: [], () => {
       replies = tasks.map_index(2, i => if i == 0 {
-        desk.di.post_call(moving)
+        studio.di.post_call(moving)
       } else {
         other.post_call(adding)
       })
 
       (has_moved, is_added) = (replies[0].status() < 300, replies[1].status() < 300)
-      entries = desk.sam.send(Server.log.of_day(march(2))).entries.filter(it => it.minute == 15)
+      entries = studio.sam.send(Server.log.of_day(march(2))).entries.filter(it => it.minute == 15)
       expect has_moved != is_added
       expect entries.map(it => it.song.title) == [if has_moved { "A" } else { "X" }]
     })
@@ -93,7 +96,7 @@ test "of two directors who take the same free slot at once, only one gets it" {
 
 test "a day's log downloads as a spreadsheet, but not for a visitor" {
   play(() => {
-    _ = open_desk()
+    _ = open_small_studio()
     lines = joined("pat").get("/log/2027-03-03/plays.csv").body.lines()
     expect lines.size == 49 and lines[2] == "2027-03-03,00:30,The Band,E,Power"
     expect anonymous().get("/log/2027-03-03/plays.csv").status() == 401
@@ -102,8 +105,8 @@ test "a day's log downloads as a spreadsheet, but not for a visitor" {
 
 test "the log opens at this hour, and shows any other hour or day" with test_tabs {
   play(() => {
-    desk = open_desk()
-    _ = add_category(desk.di, "Gold", lettered("VWXYZ"), all_day([15]))
+    studio = open_small_studio()
+    _ = add_category(studio.di, "Gold", lettered("VWXYZ"), all_day([15]))
     tab = joined("pat").open_tab("/log")
     expect tab.has_text(css("main"), "Nothing plays on this day.")
     tab.click("Next day")

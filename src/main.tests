@@ -1,7 +1,8 @@
 // Scenes run the real main on a simulated network, disk and clock.
 import server/scenarios
-import ./account { joined, signed_in }  // so that stet eval has them
-import ./people { invited }             // so that stet eval has it
+import ./account { joined, signed_in }                      // so that stet eval has them
+import ./helpers/studio { open_small_studio, open_studio }  // so that stet eval has them
+import ./people { invited }                                 // so that stet eval has it
 
 // Starts the server and runs a scene. Give it no other parameter, or stet eval won't use it.
 pub fn play(scene: fn()) { run(autostart: true, scene) }

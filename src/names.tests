@@ -5,22 +5,21 @@ import test_tabs { css }
 import server/scenarios { TestClient, checkpoint, consistently, kill, start }
 import ../share/songs { Typed, Word, spelled }
 import ./account { UserName, signed_in }
-import ./decisions { approval }
 import ./helpers/earlier_release { play_after_earlier }
 import ./helpers/names { in_use, invite_as, name_of, rename }
+import ./helpers/studio { open_small_studio }
 import ./history
 import ./main { play }
 import ./people { invited }
-import ./proposals { open_desk }
 
 with scenarios
 
 test "a director can't pass their waiver off as a colleague's" {
   play(() => {
-    (desk, _) = (open_desk(), invited("dee", :director))
-    desk.di.send(approval(desk.propose("X"), waiver: "Launch week"))
-    expect rename(desk.di, "dee") fails e and e.message == in_use
-    expect desk.sam.send(Server.history.of_category(desk.power))[0].director == "di"
+    (studio, _) = (open_small_studio(), invited("dee", :director))
+    studio.approve(studio.propose([("Power", "+X")]), ["Launch week"])
+    expect rename(studio.di, "dee") fails e and e.message == in_use
+    expect studio.sam.send(Server.history.of_category(studio.ids["Power"]))[0].director == "di"
   })
 }
 

@@ -9,14 +9,11 @@ import ../share/rotation { lettered, march, song }
 import ../share/slots { Minute }
 import ../share/songs { Song, Typings, both_ways }
 import ./account { signed_in }
-import ./decisions { approval }
 import ./helpers/earlier_release { play_after_earlier }
 import ./helpers/page { add_song }
-import ./helpers/studio { add_category, all_day }
-import ./log
+import ./helpers/studio { Studio, add_category, all_day, open_empty_studio }
 import ./main { play }
 import ./people { invited }
-import ./proposals { Desk }
 import ./reviews
 import ./setup
 
@@ -41,26 +38,26 @@ test "two categories can't take turns to play a song at the same hours" {
 
 const power_songs: List<Song> = [neon] + fillers("Power", 6)
 
-// Gives a desk for Power, which has seven songs at :05, and one for Gold, which has ten at :35.
-fn open_desks() -> (Desk, Desk) {
-  (di, sam) = (invited("di", :director).0, invited("sam", :scheduler).0)
-  power = Desk { di, sam, power: add_category(di, "Power", power_songs, all_day([5])) }
-  (power, Desk { ..power, power: add_category(di, "Gold", fillers("Gold", 10), all_day([35])) })
+// Power has seven songs at :05, and Gold has ten at :35.
+fn open_with_gold() -> Studio {
+  var studio = open_empty_studio()
+  studio.ids["Power"] = add_category(studio.di, "Power", power_songs, all_day([5]))
+  studio.ids["Gold"] = add_category(studio.di, "Gold", fillers("Gold", 10), all_day([35]))
+  studio
 }
 
 // The minutes past the hour at which “Neon Summer” plays on a day in March.
-fn neon_minutes(desk: Desk, day: time.Day) -> List<Minute> {
-  entries = desk.sam.send(Server.log.of_day(march(day))).entries
-  Set.of(entries.filter(it => it.song == neon).map(it => it.minute)).keys().sorted()
+fn neon_minutes(studio: Studio, day: time.Day) -> List<Minute> {
+  Set.of(studio.log(day).filter(it => it.song == neon).map(it => it.minute)).keys().sorted()
 }
 
 test "a new category can't have another's song, but it can have a cover of it" {
   play(() => {
-    (power, _) = open_desks()
+    studio = open_with_gold()
     (again, cover) = (Song { ..neon, title: "NEON  summer" }, Song { ..neon, artist: "Okoro" })
-    expect add_category(power.di, "New", fillers("New", 4) + [again], all_day([20])) fails e
+    expect add_category(studio.di, "New", fillers("New", 4) + [again], all_day([20])) fails e
       and e.message == "“NEON  summer” by Wren is in Power."
-    _ = add_category(power.di, "New", fillers("New", 4) + [cover], all_day([20]))
+    _ = add_category(studio.di, "New", fillers("New", 4) + [cover], all_day([20]))
   })
 }
 
@@ -78,90 +75,90 @@ test "a song is taken however its words are typed" (title: Typings, artist: Typi
 
 test "a proposal waits for its song's drop, and the song then moves at one midnight" {
   play(() => {
-    (power, gold) = open_desks()
+    studio = open_with_gold()
     wait(24h)
-    today = power.sam.send(Server.log.of_day(march(2))).entries
-    adding = gold.propose_change(Change { adds: [neon] })
-    dropping = power.propose_change(Change { adds: [song("New")], drops: [neon] })
-    expect gold.di.send(approval(adding, starts: march(3), waiver: each(none, "Please"))) fails e
+    today = studio.log(2)
+    adding = studio.propose_change("Gold", Change { adds: [neon] })
+    dropping = studio.propose_change("Power", Change { adds: [song("New")], drops: [neon] })
+    expect studio.approve(adding, [each(none, "Please")], starts: march(3)) fails e
       and e.message == "“Neon Summer” by Wren is in Power."
 
-    power.di.send(approval(dropping, starts: march(3)))
-    gold.di.send(approval(adding, starts: march(3)))
-    expect power.sam.send(Server.log.of_day(march(2))).entries == today
-    expect neon_minutes(power, 2) == [5] and neon_minutes(power, 3) == [35]
+    studio.approve(dropping, starts: march(3))
+    studio.approve(adding, starts: march(3))
+    expect studio.log(2) == today
+    expect neon_minutes(studio, 2) == [5] and neon_minutes(studio, 3) == [35]
   })
 }
 
 test "of two directors who approve the same new song for two categories at once, one succeeds" {
   play(() => {
-    (power, gold) = open_desks()
+    studio = open_with_gold()
     slow_fire = song("Slow Fire")
     numbers = [
-      power.propose_change(Change { adds: [slow_fire], drops: [song("Power 1")] }),
-      gold.propose_change(Change { adds: [slow_fire] }),
+      studio.propose_change("Power", Change { adds: [slow_fire], drops: [song("Power 1")] }),
+      studio.propose_change("Gold", Change { adds: [slow_fire] }),
     ]
 
-    directors = [copy power.di, invited("dee", :director).0]
+    approvals = numbers.map(number => studio.approval(number))
+    directors = [copy studio.di, invited("dee", :director).0]
     simulate(only: [], () => {
-      replies = tasks.map_index(2, i => directors[i].post_call(approval(numbers[i])))
+      replies = tasks.map_index(2, i => directors[i].post_call(approvals[i]))
       (refused, holder) = if replies[0].status() < 300 { (1, "Power") } else { (0, "Gold") }
       expect replies[refused].text_at("message") == "“Slow Fire” by The Band is in {holder}."
-      expect (power.version(), gold.version()) == if refused == 1 { (2, 1) } else { (1, 2) }
+      expect (studio.category("Power").version, studio.category("Gold").version)
+        == if refused == 1 { (2, 1) } else { (1, 2) }
     })
   })
 }
 
 test "a retired category's songs are free on the same day" {
   play(() => {
-    (power, _) = open_desks()
+    studio = open_with_gold()
     wait(24h)
-    power.di.send(Server.setup.retire(power.power, Seen.of(1)))
-    _ = add_category(power.di, "Heavy", power_songs, all_day([20]))
-    expect neon_minutes(power, 2) == [5] and neon_minutes(power, 3) == [20]
+    studio.di.send(Server.setup.retire(studio.ids["Power"], Seen.of(1)))
+    _ = add_category(studio.di, "Heavy", power_songs, all_day([20]))
+    expect neon_minutes(studio, 2) == [5] and neon_minutes(studio, 3) == [20]
   })
 }
 
-// The same desks, on data from a release that let Gold have “Neon Summer” as its tenth song.
-fn play_sharing(scene: fn(Desk, Desk)) {
+// The same categories, on data from a release that let Gold have “Neon Summer” as its tenth song.
+fn play_sharing(scene: fn(Studio)) {
   play_after_earlier(
     db => {
       db.set_up("Power", [5], power_songs)
       db.set_up("Gold", [35], fillers("Gold", 9) + [neon])
     },
-    () => {
-      power = Desk { di: signed_in("admin"), sam: invited("sam", :scheduler).0, power: "Power" }
-      scene(power, Desk { ..power, power: "Gold" })
-    },
+    () => scene(Studio(signed_in("admin"), invited("sam", :scheduler).0)),
   )
 }
 
 test "a song that was already in two categories plays on, and holds up no other change" {
-  play_sharing((power, gold) => {
-    expect neon_minutes(gold, 2) == [5, 35]
-    swap = gold.propose_change(Change { adds: [song("New")], drops: [song("Gold 1")] })
-    gold.di.send(approval(swap))
+  play_sharing(studio => {
+    expect neon_minutes(studio, 2) == [5, 35]
+    swap = studio.propose_change("Gold", Change { adds: [song("New")], drops: [song("Gold 1")] })
+    studio.approve(swap)
     later = all_day([40])
-    gold.di.send(Server.setup.move_slots(gold.power, Seen.of(2), later, none))
-    power.di.send(approval(power.propose("XY")))
-    expect neon_minutes(gold, 2) == [5, 40]
+    studio.di.send(Server.setup.move_slots(studio.ids["Gold"], Seen.of(2), later, none))
+    studio.approve(studio.propose([("Power", "+X +Y")]))
+    expect neon_minutes(studio, 2) == [5, 40]
   })
 }
 
 test "such a song can't be added again, to either of them or to a third" {
-  play_sharing((power, gold) => {
-    expect add_category(gold.di, "New", fillers("New", 4) + [neon], all_day([20])) fails e
+  play_sharing(studio => {
+    expect add_category(studio.di, "New", fillers("New", 4) + [neon], all_day([20])) fails e
       and e.message == "“Neon Summer” by Wren is in Gold."
     respelled = Change { adds: [Song { ..neon, title: "NEON SUMMER" }], drops: [neon] }
-    expect power.di.send(approval(power.propose_change(respelled))) fails e
+    expect studio.approve(studio.propose_change("Power", respelled)) fails e
       and e.message == "“NEON SUMMER” by Wren is in Gold."
 
-    gold.di.send(approval(gold.propose_change(Change { drops: [neon] })))
-    expect gold.di.send(approval(gold.propose_change(Change { adds: [neon] }), version: 2)) fails e
+    studio.approve(studio.propose_change("Gold", Change { drops: [neon] }))
+    again = studio.propose_change("Gold", Change { adds: [neon] })
+    expect studio.approve(again, versions: [2]) fails e
       and e.message == "“Neon Summer” by Wren is in Power."
 
     // It's in one category now, so its spelling can be corrected.
-    power.di.send(approval(power.propose_change(respelled)))
+    studio.approve(studio.propose_change("Power", respelled))
   })
 }
 
@@ -170,9 +167,9 @@ test "such a song can't be added again, to either of them or to a third" {
 test "both are told which category has the song, until its drop lets the proposal through"
     with test_tabs {
   play(() => {
-    (power, gold) = open_desks()
+    studio = open_with_gold()
     (notice, badges) = (css(".taken-songs strong"), css(".queue .badge"))
-    sam = gold.sam.open_tab("/categories/{gold.power}/change")
+    sam = studio.sam.open_tab("/categories/{studio.ids["Gold"]}/change")
     sam.type("Title to add", "neon")
     sam.click("Neon Summer – Wren")
     sam.click("Add")
@@ -180,7 +177,7 @@ test "both are told which category has the song, until its drop lets the proposa
     sam.type("Why this change?", "It's a classic now")
     sam.click("Send to the director")
 
-    (di, overview) = (gold.di.open_tab("/changes/1"), gold.di.open_tab("/"))
+    (di, overview) = (studio.di.open_tab("/changes/1"), studio.di.open_tab("/"))
     for tab in [copy sam, copy di] {
       expect tab.address() == "/changes/1" and tab.is_visible("No repeats with 11 songs")
       expect tab.texts(notice) == ["“Neon Summer” by Wren is in Power."]
@@ -190,7 +187,7 @@ test "both are told which category has the song, until its drop lets the proposa
     expect not di.is_visible("Approve") and di.is_visible("Return…")
     expect overview.texts(badges) == ["A song is in Power"]
 
-    power.di.send(approval(power.propose_change(Change { adds: [song("New")], drops: [neon] })))
+    studio.approve(studio.propose_change("Power", Change { adds: [song("New")], drops: [neon] }))
     expect becomes_true(
       15s,
       () => di.count(notice) == 0 and overview.texts(badges) == ["No repeats"],
@@ -203,11 +200,11 @@ test "both are told which category has the song, until its drop lets the proposa
 test "each song that's taken is listed, but not one that's free, or whose change is closed"
     with test_tabs {
   play(() => {
-    (power, gold) = open_desks()
-    retired = add_category(power.di, "Old", fillers("Old", 5), all_day([10]))
-    power.di.send(Server.setup.retire(retired, Seen.of(1)))
-    _ = add_category(power.di, "New", fillers("New", 5), all_day([20]))
-    sam = power.sam.open_tab("/categories/{power.power}/change")
+    studio = open_with_gold()
+    retired = add_category(studio.di, "Old", fillers("Old", 5), all_day([10]))
+    studio.di.send(Server.setup.retire(retired, Seen.of(1)))
+    _ = add_category(studio.di, "New", fillers("New", 5), all_day([20]))
+    sam = studio.sam.open_tab("/categories/{studio.ids["Power"]}/change")
     for title in ["gold 2", "Old 1", "Fresh", "New 5"] { add_song(sam, title) }
     expected: List<Text> = ["“gold 2” by The Band is in Gold.", "“New 5” by The Band is in New."]
     expect sam.texts(css(".taken-songs strong")) == expected
@@ -216,29 +213,29 @@ test "each song that's taken is listed, but not one that's free, or whose change
     expect sam.address() == "/changes/1" and sam.texts(css(".taken-songs strong")) == expected
 
     // Its song goes on to Power after it has been approved for Gold.
-    gold.di.send(approval(gold.propose("X")))
-    gold.di.send(approval(gold.propose(drops: "X"), version: 2))
-    power.di.send(approval(power.propose("XY")))
+    studio.approve(studio.propose([("Gold", "+X")]))
+    studio.approve(studio.propose([("Gold", "-X")]), versions: [2])
+    studio.approve(studio.propose([("Power", "+X +Y")]))
     sam.visit("/changes")
     expect sam.texts(css("tbody .badge"))
       == ["No repeats", "No repeats", "No repeats", "Needs a fresh projection"]
-    expect power.sam.send(Server.reviews.one(2)).summary.taken.is_empty()
+    expect studio.sam.send(Server.reviews.one(2)).summary.taken.is_empty()
   })
 }
 
 test "Songs marks a song that's in two categories, until its drop is approved" with test_tabs {
-  play_sharing((power, gold) => {
-    (tab, titles) = (power.sam.open_tab("/songs"), css("tbody td:first-child"))
+  play_sharing(studio => {
+    (tab, titles) = (studio.sam.open_tab("/songs"), css("tbody td:first-child"))
     expect tab.count(titles) == 17 and tab.count(css("tbody .badge")) == 2
     expect tab.has_text(css(".alert"), "A song that's in two categories")
     tab.type(css("input[type=search]"), "Also in")
     wait(1s)
     expect tab.texts(titles) == ["Neon Summer Also in Power", "Neon Summer Also in Gold"]
 
-    dropping = gold.propose_change(Change { drops: [neon] })
+    dropping = studio.propose_change("Gold", Change { drops: [neon] })
     tab.visit("/songs")
     expect tab.count(css("tbody .badge")) == 2
-    gold.di.send(approval(dropping))
+    studio.approve(dropping)
     expect becomes_true(15s, () => tab.count(css("tbody .badge, .alert")) == 0)
   })
 }

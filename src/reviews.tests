@@ -4,24 +4,24 @@ import server/scenarios { becomes_true, wait }
 import ../share/change { Change }
 import ../share/rotation { lettered, march, song }
 import ./account { joined }
-import ./decisions { approval }
+import ./decisions
 import ./helpers/page { marked_hours }
-import ./helpers/studio { add_category, all_day }
+import ./helpers/studio { Studio, add_category, all_day, open_small_studio }
 import ./main { play }
 import ./people { invited }
-import ./proposals { Desk, open_desk }
+import ./proposals
 
 with scenarios
 
 test "an approved change keeps the projection and the waiver that it was approved with"
     with test_tabs {
   play(() => {
-    desk = open_desk()
-    desk.di.send(approval(desk.propose("X"), waiver: "Launch week"))
-    desk.di.send(approval(desk.propose("Y"), version: 2))
+    studio = open_small_studio()
+    studio.approve(studio.propose([("Power", "+X")]), ["Launch week"])
+    studio.approve(studio.propose([("Power", "+Y")]), versions: [2])
     wait(48h)
 
-    tab = desk.sam.open_tab("/changes/1")
+    tab = studio.sam.open_tab("/changes/1")
     expect tab.is_visible("Two weeks from Tue, Mar 2")
       and tab.is_visible("Daily repeats with 6 songs")
     expect tab.is_visible("The director's waiver: Launch week")
@@ -33,15 +33,15 @@ test "an approved change keeps the projection and the waiver that it was approve
 test "a change that has been overtaken is shown on the category as it is now, or says why not"
     with test_tabs {
   play(() => {
-    desk = open_desk()
-    (fits, clashes) = (desk.propose("X"), desk.propose(drops: "A"))
-    desk.di.send(approval(desk.propose("STU", drops: "A")))
-    expect desk.sam.open_tab("/changes/{fits}").is_visible("Daily repeats with 8 songs")
-    expect desk.sam.open_tab("/changes/{clashes}").is_visible(
+    studio = open_small_studio()
+    (fits, clashes) = (studio.propose([("Power", "+X")]), studio.propose([("Power", "-A")]))
+    studio.approve(studio.propose([("Power", "+S +T +U -A")]))
+    expect studio.sam.open_tab("/changes/{fits}").is_visible("Daily repeats with 8 songs")
+    expect studio.sam.open_tab("/changes/{clashes}").is_visible(
       "This change no longer fits. Power: “A” by The Band isn't in the category, so it can't be dropped."
     )
 
-    review = desk.di.send(Server.reviews.one(fits))
+    review = studio.di.send(Server.reviews.one(fits))
     expect review.outcome is :needs_refresh([power])
       and power.entries is [entry]
       and entry.size == 7
@@ -50,29 +50,31 @@ test "a change that has been overtaken is shown on the category as it is now, or
 
 test "a presenter can't open a change, and a wrong number finds none" with test_tabs {
   play(() => {
-    desk = open_desk()
-    tab = joined("pat").open_tab("/changes/{desk.propose("X")}")
+    studio = open_small_studio()
+    tab = joined("pat").open_tab("/changes/{studio.propose([("Power", "+X")])}")
     expect tab.is_visible("Only schedulers and program directors can see proposed changes.")
-    expect desk.sam.open_tab("/changes/2").is_visible("There's no such change.")
+    expect studio.sam.open_tab("/changes/2").is_visible("There's no such change.")
   })
 }
 
 // Leaves a change in each state that one can be in.
-fn busy_desk() -> Desk {
-  desk = open_desk()
-  _ = desk.propose("W")
-  desk.di.send(approval(desk.propose("XY")))
-  desk.di.send(Server.decisions.send_back(desk.propose(drops: "A"), Seen.of(1), "Keep it"))
-  desk.sam.send(Server.proposals.withdraw(desk.propose("Z"), Seen.of(1)))
-  _ = desk.propose(drops: "ABC")
-  _ = desk.propose("MN")
-  desk
+fn busy_studio() -> Studio {
+  studio = open_small_studio()
+  _ = studio.propose([("Power", "+W")])
+  studio.approve(studio.propose([("Power", "+X +Y")]))
+  studio.di.send(
+    Server.decisions.send_back(studio.propose([("Power", "-A")]), Seen.of(1), "Keep it")
+  )
+  studio.sam.send(Server.proposals.withdraw(studio.propose([("Power", "+Z")]), Seen.of(1)))
+  _ = studio.propose([("Power", "-A -B -C")])
+  _ = studio.propose([("Power", "+M +N")])
+  studio
 }
 
 test "each person's overview has what's in their hands" with test_tabs {
   play(() => {
-    desk = busy_desk()
-    (di, sam) = (desk.di.open_tab("/"), desk.sam.open_tab("/"))
+    studio = busy_studio()
+    (di, sam) = (studio.di.open_tab("/"), studio.sam.open_tab("/"))
     expect di.texts(css(".queue a")) == ["Add “W”", "Drop 3 songs", "Add “M” and “N”"]
     expect di.texts(css(".queue .badge"))
       == ["Needs a fresh projection", "Daily repeats", "No repeats"]
@@ -81,15 +83,15 @@ test "each person's overview has what's in their hands" with test_tabs {
     expect invited("sue", :scheduler).0.open_tab("/").count(css(".queue a")) == 3
     expect joined("pat").open_tab("/").count(css(".queue")) == 0
 
-    expect desk.di.open_tab("/categories/{desk.power}").count(css(".queue a")) == 3
-    gold = add_category(desk.di, "Gold", lettered("FGHIJ"), all_day([5, 35]))
-    expect desk.di.open_tab("/categories/{gold}").count(css(".queue a")) == 0
+    expect studio.di.open_tab("/categories/{studio.ids["Power"]}").count(css(".queue a")) == 3
+    gold = add_category(studio.di, "Gold", lettered("FGHIJ"), all_day([5, 35]))
+    expect studio.di.open_tab("/categories/{gold}").count(css(".queue a")) == 0
   })
 }
 
 test "the list has every change, newest first, and finds one by any of its songs" with test_tabs {
   play(() => {
-    tab = busy_desk().sam.open_tab("/changes")
+    tab = busy_studio().sam.open_tab("/changes")
     expect tab.texts(css("tbody .status"))
       == ["Waiting", "Waiting", "Withdrawn", "Returned", "Approved", "Waiting"]
     expect tab.texts(css("tbody tr:nth-child(5) td"))[..6]
@@ -102,9 +104,9 @@ test "the list has every change, newest first, and finds one by any of its songs
 
 test "a comment reaches the others, and doesn't hold up an approval" with test_tabs {
   play(() => {
-    desk = open_desk()
-    number = desk.propose("XY")
-    (di, sam) = (desk.di.open_tab("/changes/{number}"), desk.sam.open_tab("/changes/{number}"))
+    studio = open_small_studio()
+    number = studio.propose([("Power", "+X +Y")])
+    (di, sam) = (studio.di.open_tab("/changes/{number}"), studio.sam.open_tab("/changes/{number}"))
     sam.type("Add a comment", "The label called")
     sam.click("Comment")
     expect becomes_true(15s, () => di.is_visible("The label called"))
@@ -118,12 +120,12 @@ test "a comment reaches the others, and doesn't hold up an approval" with test_t
 test "days after a category began, its charts start from tomorrow's place in the order"
     with test_tabs {
   play(() => {
-    desk = open_desk()
-    number = desk.propose("XY")
+    studio = open_small_studio()
+    number = studio.propose([("Power", "+X +Y")])
     wait(24h)
 
     // Wednesday opens with D, so A is third, or fifth once X and Y follow E.
-    tab = desk.di.open_tab("/categories/{desk.power}")
+    tab = studio.di.open_tab("/categories/{studio.ids["Power"]}")
     expect marked_hours(tab, 1, "playing")[..3] == [1, 3, 6]
     tab.visit("/changes/{number}")
     expect marked_hours(tab, 1, "playing", ".without")[..3] == [1, 3, 6]
@@ -132,25 +134,21 @@ test "days after a category began, its charts start from tomorrow's place in the
     expect tab.texts(css(".without dd")) == ["2 h 30 min", "67", "5 days"]
     expect tab.texts(css(".with dd")) == ["3 h 30 min", "48", "7 days"]
 
-    desk.sam.send(Server.proposals.comment(number, "Any news?"))
-    expect desk.di.send(Server.reviews.all()).summaries[0].updated > march(2).start_of_day()
+    studio.sam.send(Server.proposals.comment(number, "Any news?"))
+    expect studio.di.send(Server.reviews.all()).summaries[0].updated > march(2).start_of_day()
   })
 }
 
 test "changes that don't fit in one reply are all counted, and can all be reached" with test_tabs {
   set_time_limit(2m)
   play(() => {
-    desk = open_desk()
+    var studio = open_small_studio()
     large = Change { adds: List.filled_by(490, n => song("{n}")) }
-    for _ in 0..11 { _ = desk.propose_change(large) }
-    gold = Desk {
-      ..desk,
-      power: add_category(desk.di, "Gold", lettered("FGHIJ"), all_day([5, 35])),
-    }
+    for _ in 0..11 { _ = studio.propose_change("Power", large) }
+    studio.ids["Gold"] = add_category(studio.di, "Gold", lettered("FGHIJ"), all_day([5, 35]))
+    _ = studio.propose([("Gold", "+X")])
 
-    _ = gold.propose("X")
-
-    tab = desk.di.open_tab("/categories/{gold.power}")
+    tab = studio.di.open_tab("/categories/{studio.ids["Gold"]}")
     expect tab.texts(css(".queue a")) == ["Add “X”"] and tab.texts(css(".to-do")) == ["12"]
     tab.visit("/")
     expect tab.count(css(".queue a")) == 10
@@ -166,11 +164,11 @@ test "changes that don't fit in one reply are all counted, and can all be reache
 test "a long history is read from its end, and no line is lost" with test_tabs {
   set_time_limit(2m)
   play(() => {
-    desk = open_desk()
-    number = desk.propose("XY")
-    for n in 1..=201 { desk.sam.send(Server.proposals.comment(number, "{n}")) }
+    studio = open_small_studio()
+    number = studio.propose([("Power", "+X +Y")])
+    for n in 1..=201 { studio.sam.send(Server.proposals.comment(number, "{n}")) }
 
-    tab = desk.di.open_tab("/changes/{number}")
+    tab = studio.di.open_tab("/changes/{number}")
     expect tab.texts(css(".events .written")) == List.filled_by(200, n => "{n + 2}")
     tab.click("Earlier steps")
     expect tab.texts(css(".events .written")) == ["It tested well", "1"]

@@ -9,12 +9,10 @@ import ../share/rotation { Order, Rotation, lettered, march, song }
 import ../share/songs { Song, Typings, both_ways, thunderstruck }
 import ../share/words
 import ./account { UserName, signed_in }
-import ./categories
-import ./decisions { approval }
 import ./helpers/earlier_release { EarlierState, play_after_earlier, play_saved_studio }
 import ./helpers/names { in_use, invite_as, name_of, rename }
+import ./helpers/studio { Studio }
 import ./people { invited }
-import ./proposals { Desk }
 import ./setup { Label }
 import ./state { Version }
 
@@ -72,10 +70,9 @@ test "a category that has three spellings of a song can still be changed" {
   play_after_earlier(
     db => db.set_up("Power", [5], spellings + lettered("ABCD")),
     () => {
-      desk = Desk { di: signed_in("admin"), sam: invited("sam", :scheduler).0, power: "Power" }
-      desk.di.send(approval(desk.propose_change(Change { drops: spellings[1..] })))
-      expect desk.sam.send(Server.categories.one("Power")).rotation.songs
-        == [thunderstruck] + lettered("ABCD")
+      studio = Studio(signed_in("admin"), invited("sam", :scheduler).0)
+      studio.approve(studio.propose_change("Power", Change { drops: spellings[1..] }))
+      expect studio.category("Power").rotation.songs == [thunderstruck] + lettered("ABCD")
     },
   )
 }

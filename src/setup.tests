@@ -4,11 +4,10 @@ import ../share/rotation { lettered, march }
 import ../share/songs { Typings, both_ways }
 import ./account { signed_in }
 import ./categories
-import ./decisions { approval }
-import ./helpers/studio { add_category, all_day, move_to }
+import ./decisions
+import ./helpers/studio { add_category, all_day, move_to, open_small_studio }
 import ./main { play }
 import ./people { invited }
-import ./proposals { open_desk }
 import ./station
 
 with scenarios
@@ -69,36 +68,39 @@ test "a time zone that sets the date back doesn't let a change overtake an earli
 
 test "new slots need a director, a waiver for repeats, free slots and a screen that's up to date" {
   play(() => {
-    desk = open_desk()
-    _ = add_category(desk.di, "Gold", lettered("FGHIJ"), all_day([15]))
+    studio = open_small_studio()
+    _ = add_category(studio.di, "Gold", lettered("FGHIJ"), all_day([15]))
     ten_a_day = Slots { hours: [6, 7, 8, 9, 10], minutes: [0, 30] }
-    moving = Server.setup.move_slots(desk.power, Seen.of(1), ten_a_day, "Mornings only")
-    expect desk.sam.send(moving) fails e and e.kind is :forbidden
-    expect desk.di.send(Server.setup.move_slots(desk.power, Seen.of(1), ten_a_day, none)) fails e
-      and e.message.contains("written waiver")
+    moving = Server.setup.move_slots(studio.ids["Power"], Seen.of(1), ten_a_day, "Mornings only")
+    expect studio.sam.send(moving) fails e and e.kind is :forbidden
+    expect studio.di.send(
+      Server.setup.move_slots(studio.ids["Power"], Seen.of(1), ten_a_day, none)
+    ) fails e and e.message.contains("written waiver")
     clashing = Slots { hours: [6], minutes: [0, 15] }
-    expect desk.di.send(Server.setup.move_slots(desk.power, Seen.of(1), clashing, none)) fails e
-      and e.message == "Some of those slots belong to Gold."
+    expect studio.di.send(
+      Server.setup.move_slots(studio.ids["Power"], Seen.of(1), clashing, none)
+    ) fails e and e.message == "Some of those slots belong to Gold."
 
-    waiting = desk.propose("XY")
-    desk.di.send(moving)
-    expect desk.di.send(moving) fails e and e.code == "changed_elsewhere"
-    expect desk.di.send(approval(waiting)) fails e and e.message.contains("fresh projection")
+    waiting = studio.propose([("Power", "+X +Y")])
+    studio.di.send(moving)
+    expect studio.di.send(moving) fails e and e.code == "changed_elsewhere"
+    expect studio.approve(waiting) fails e and e.message.contains("fresh projection")
   })
 }
 
 test "a retired category frees its slots and its name, and takes no more changes" {
   play(() => {
-    desk = open_desk()
-    (waiting, retiring) = (desk.propose("XY"), Server.setup.retire(desk.power, Seen.of(1)))
-    expect desk.sam.send(retiring) fails e and e.kind is :forbidden
-    expect desk.di.send(Server.setup.retire(desk.power, Seen.of(0))) fails e
+    studio = open_small_studio()
+    (waiting, retiring) =
+      (studio.propose([("Power", "+X +Y")]), Server.setup.retire(studio.ids["Power"], Seen.of(1)))
+    expect studio.sam.send(retiring) fails e and e.kind is :forbidden
+    expect studio.di.send(Server.setup.retire(studio.ids["Power"], Seen.of(0))) fails e
       and e.code == "changed_elsewhere"
-    desk.di.send(retiring)
-    expect desk.di.send(approval(waiting)) fails e and e.message == "Power has been retired."
-    expect desk.propose("Z") fails e and e.message == "Power has been retired."
-    desk.di.send(Server.decisions.send_back(waiting, Seen.of(1), "It's gone"))
-    _ = add_category(desk.di)
+    studio.di.send(retiring)
+    expect studio.approve(waiting) fails e and e.message == "Power has been retired."
+    expect studio.propose([("Power", "+Z")]) fails e and e.message == "Power has been retired."
+    studio.di.send(Server.decisions.send_back(waiting, Seen.of(1), "It's gone"))
+    _ = add_category(studio.di)
   })
 }
 
@@ -160,15 +162,16 @@ test "a director renames a category, moves its slots and retires it" with test_t
 test "a scheduler is offered none of the director's settings, and can't rename a category"
     with test_tabs {
   play(() => {
-    desk = open_desk()
-    tab = desk.sam.open_tab("/categories/{desk.power}")
+    studio = open_small_studio()
+    tab = studio.sam.open_tab("/categories/{studio.ids["Power"]}")
     expect not tab.is_visible("Settings") and not tab.is_visible("Station")
-    for address in ["/categories/{desk.power}/settings", "/new-category", "/station"] {
+    for address in ["/categories/{studio.ids["Power"]}/settings", "/new-category", "/station"] {
       tab.visit(address)
       expect tab.has_text(css("main"), "Only a program director")
     }
 
     renamed = Edit.of(Label { name: "Power", color: :violet }, Label { name: "Mine", color: :blue })
-    expect desk.sam.send(Server.setup.relabel(desk.power, renamed)) fails e and e.kind is :forbidden
+    expect studio.sam.send(Server.setup.relabel(studio.ids["Power"], renamed)) fails e
+      and e.kind is :forbidden
   })
 }

@@ -3,11 +3,9 @@ import calls { Seen }
 import test_tabs { BrowserTab, css }
 import server/scenarios { becomes_true, wait }
 import ../share/slots { Slots }
-import ./decisions { approval }
 import ./helpers/page { add_or_clear, add_song, items_on }
-import ./helpers/studio { open_studio }
+import ./helpers/studio { Studio, open_small_studio, open_studio }
 import ./main { play }
-import ./proposals { Desk, open_desk }
 import ./reviews
 import ./setup
 
@@ -16,19 +14,19 @@ with scenarios, test_tabs
 type Work = proposal | revision | trial | new_category | new_slots
 type Detour = reload | link_and_back | link_and_link
 
-fn address_of(desk: Desk, work: Work) -> Text {
+fn address_of(studio: Studio, work: Work) -> Text {
   match work {
-    :proposal | :trial => "/categories/{desk.power}/change"
+    :proposal | :trial => "/categories/{studio.ids["Power"]}/change"
     :revision => "/changes/1/revise"
     :new_category => "/new-category"
-    :new_slots => "/categories/{desk.power}/settings"
+    :new_slots => "/categories/{studio.ids["Power"]}/settings"
   }
 }
 
-fn begin(desk: Desk, work: Work) -> BrowserTab {
-  _ = desk.propose("W")
-  person = if work is :proposal | :revision { copy desk.sam } else { copy desk.di }
-  tab = person.open_tab(address_of(desk, work))
+fn begin(studio: Studio, work: Work) -> BrowserTab {
+  _ = studio.propose([("Power", "+W")])
+  person = if work is :proposal | :revision { copy studio.sam } else { copy studio.di }
+  tab = person.open_tab(address_of(studio, work))
   match work {
     :proposal | :revision | :trial => {
       add_song(tab, "X")
@@ -68,8 +66,8 @@ test "unsent work is there after a reload, or a visit to another screen" {
   set_time_limit(2m)
   (work, detour) = (each(Work.all), each(Detour.all))
   play(() => {
-    desk = open_desk()
-    tab = begin(desk, work)
+    studio = open_small_studio()
+    tab = begin(studio, work)
     made = made_on(tab, work)
     match detour {
       :reload => tab.reload()
@@ -79,7 +77,7 @@ test "unsent work is there after a reload, or a visit to another screen" {
       }
       :link_and_link => {
         tab.click("Log")
-        tab.visit(address_of(desk, work))
+        tab.visit(address_of(studio, work))
       }
     }
 
@@ -90,8 +88,8 @@ test "unsent work is there after a reload, or a visit to another screen" {
 test "work that has come back can be saved, and is then gone" {
   work = each(Work.proposal, Work.revision, Work.new_category, Work.new_slots)
   play(() => {
-    desk = open_desk()
-    tab = begin(desk, work)
+    studio = open_small_studio()
+    tab = begin(studio, work)
     tab.reload()
     match work {
       :new_category => tab.click("Set it up")
@@ -106,7 +104,7 @@ test "work that has come back can be saved, and is then gone" {
       else => ["Add “X”, drop “B”"]
     }
 
-    tab.visit(address_of(desk, work))
+    tab.visit(address_of(studio, work))
     expect not tab.is_visible("Discard")
     if work is :proposal { expect tab.count(css(".change-list li")) == 0 }
     if work is :new_category { expect tab.value("Songs, in order") == "" }
@@ -115,8 +113,8 @@ test "work that has come back can be saved, and is then gone" {
 
 test "a waiver comes back with its slots, and is saved with them" {
   play(() => {
-    desk = open_desk()
-    tab = desk.di.open_tab(address_of(desk, :new_slots))
+    studio = open_small_studio()
+    tab = studio.di.open_tab(address_of(studio, :new_slots))
     for hour in ["01", "02", "03", "04"] { tab.click("The {hour}:00 hour") }
     tab.click("Change the slots")
     expect tab.has_text(css(".action-bar"), "this needs your written waiver")
@@ -129,22 +127,22 @@ test "a waiver comes back with its slots, and is saved with them" {
 
 test "a screen for revising shows a revision that's sent from elsewhere" {
   play(() => {
-    desk = open_desk()
-    tab = desk.sam.open_tab("/changes/{desk.propose("XY")}/revise")
-    desk.revise(1, "VW")
+    studio = open_small_studio()
+    tab = studio.sam.open_tab("/changes/{studio.propose([("Power", "+X +Y")])}/revise")
+    studio.revise(1, [("Power", "+V +W")])
     expect becomes_true(15s, () => tab.texts(css(".change-list strong")) == ["V", "W"])
   })
 }
 
 test "a director's unsent slots don't replace another's without a warning" {
   play(() => {
-    desk = open_desk()
-    tab = begin(desk, :new_slots)
+    studio = open_small_studio()
+    tab = begin(studio, :new_slots)
     dawn = Slots { hours: [5, 6], minutes: [45] }
-    desk.di.send(Server.setup.move_slots(desk.power, Seen.of(1), dawn, none))
+    studio.di.send(Server.setup.move_slots(studio.ids["Power"], Seen.of(1), dawn, none))
     wait(5s)
     tab.click("Change the slots")
-    expect tab.has_text(css(".action-bar"), "has changed") and desk.version() == 2
+    expect tab.has_text(css(".action-bar"), "has changed") and studio.category("Power").version == 2
   })
 }
 
@@ -154,7 +152,8 @@ const earlier_draft: [u8] = embed "earlier_draft.json"
 test "unsent work from an earlier release comes back, and is then kept as any other is" {
   play(() => {
     studio = open_studio()
-    address = "/changes/{studio.propose([("Power", "+W -P1"), ("Current", "+V -C1")])}/revise"
+    _ = studio.propose([("Power", "+W -P1"), ("Current", "+V -C1")], reason: "From the meeting")
+    address = "/changes/1/revise"
     tab = studio.sam.open_tab("/")
     stored = earlier_draft.utf8_lossy()
       .replace("POWER", studio.ids["Power"])
@@ -207,8 +206,8 @@ test "either field stops it, but only with something that shows" {
     ("\u{200b}", "\u{2800}", false),
   )
   play(() => {
-    desk = open_desk()
-    tab = begin(desk, :proposal)
+    studio = open_small_studio()
+    tab = begin(studio, :proposal)
     tab.type("Title to add", title)
     tab.type("Artist to add", artist)
     tab.click("Send to the director")
@@ -219,7 +218,7 @@ test "either field stops it, but only with something that shows" {
 
 test "work that Send stopped for is still there after a reload, and the typed song is quoted" {
   play(() => {
-    tab = begin(open_desk(), :proposal)
+    tab = begin(open_small_studio(), :proposal)
     made = made_on(tab, :proposal)
     tab.type("Title to add", "Fresh")
     tab.click("Send to the director")
@@ -230,8 +229,8 @@ test "work that Send stopped for is still there after a reload, and the typed so
 
 test "Send says so too if that song is all that there is" {
   play(() => {
-    desk = open_desk()
-    tab = desk.sam.open_tab(address_of(desk, :proposal))
+    studio = open_small_studio()
+    tab = studio.sam.open_tab(address_of(studio, :proposal))
     tab.type("Title to add", "Fresh")
     tab.type("Why this change?", "New single")
     tab.click("Send to the director")
@@ -241,16 +240,17 @@ test "Send says so too if that song is all that there is" {
 
 test "nothing can be entered while Send is on its way, and it can again if that's refused" {
   play(() => {
-    desk = open_desk()
-    tab = begin(desk, :proposal)
+    studio = open_small_studio()
+    tab = begin(studio, :proposal)
     tab.set_network(:late_request(5s), only: "proposals/send")
     tab.click("Send to the director")
     controls: [Str] = ["Drop C", "Title to add", "Artist to add", "Undo X"]
     expect controls.all(control => tab.is_disabled(control))
 
-    desk.di.send(approval(desk.propose("YZ")))
+    studio.approve(studio.propose([("Power", "+Y +Z")]))
     wait(15s)
-    expect tab.has_text(css("form.action-bar"), "changed") and desk.propose("V") == 3
+    expect tab.has_text(css("form.action-bar"), "changed")
+      and studio.propose([("Power", "+V")]) == 3
     expect controls.all(control => tab.is_enabled(control))
   })
 }

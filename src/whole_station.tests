@@ -9,11 +9,11 @@ import ../share/slots { Slots }
 import ../share/words { Note }
 import ./categories
 import ./decisions { Waiver }
-import ./helpers/studio { move_to }
+import ./helpers/studio { Studio, move_to, open_small_studio }
 import ./log
 import ./main { play }
 import ./model { Spin, Station, Wheel, has_double }
-import ./proposals { Basis, Desk, open_desk }
+import ./proposals { Basis }
 import ./reviews
 import ./setup { Comeback, Label }
 
@@ -73,7 +73,7 @@ data Waiting { number: Int, asks: List<Ask> }
 
 // `ids` has the server's id for each of the model's wheels, and `titles` every song so far.
 type Trial {
-  desk: Desk,
+  studio: Studio,
   model: Station,
   ids: List<Text>,
   waiting: List<Waiting> = [],
@@ -81,11 +81,11 @@ type Trial {
 }
 
 fn Trial.new() -> Trial {
-  desk = open_desk()
-  slots = desk.di.send(Server.categories.one(desk.power)).rotation.slots
+  studio = open_small_studio()
+  slots = studio.di.send(Server.categories.one(studio.ids["Power"])).rotation.slots
   Trial {
-    ids: [copy desk.power],
-    desk,
+    ids: [copy studio.ids["Power"]],
+    studio,
     model: Station { wheels: [Wheel { slots, titles: ["A", "B", "C", "D", "E"] }] },
   }
 }
@@ -95,7 +95,7 @@ fn Trial.take_step(edit self, step: Step) {
     :wait_a_day => @pass(hours: 24)
     :wait_six_hours => @pass(hours: 6)
     :move_station(zone) => {
-      move_to(@desk.di, zone.id)
+      move_to(@studio.di, zone.id)
       @model.hours_ahead = zone.hours_ahead
     }
     :crash => {
@@ -111,7 +111,7 @@ fn Trial.take_step(edit self, step: Step) {
       @move_slots(index, slots_of(shape))
     }
     :retire(pick) => if @picked(pick) is some(index) {
-      @desk.di.send(Server.setup.retire(@ids[index], Seen.of(@model.wheels[index].version)))
+      @studio.di.send(Server.setup.retire(@ids[index], Seen.of(@model.wheels[index].version)))
       @model.wheels[index].is_retired = true
     }
     :bring_back(pick) => if @picked(pick, is_retired: true) is some(index) { @bring_back(index) }
@@ -189,18 +189,18 @@ fn Trial.set_up(edit self, slots: Slots, titles: List<Text>) {
   (label, order) =
     (Label { name: "Wheel {@ids.size}", color: :blue }, wheel.titles.map(it => song(it)))
   if @model.is_taken(slots) {
-    expect @desk.di.send(Server.setup.add(label, slots, order, "Please")) fails e
+    expect @studio.di.send(Server.setup.add(label, slots, order, "Please")) fails e
       and e.message.contains("belong to")
     return
   }
 
   if refusal_of(@model, titles) is some(refusal) {
-    expect @desk.di.send(Server.setup.add(label, slots, order, "Please")) fails e
+    expect @studio.di.send(Server.setup.add(label, slots, order, "Please")) fails e
       and e.message == refusal
     return
   }
 
-  id = put_on_air(wheel, waiver => @desk.di.send(Server.setup.add(label, slots, order, waiver)))
+  id = put_on_air(wheel, waiver => @studio.di.send(Server.setup.add(label, slots, order, waiver)))
   @ids.push(id)
   @model.wheels.push(wheel)
 }
@@ -209,7 +209,7 @@ fn Trial.move_slots(edit self, index: Int, slots: Slots) {
   was = copy @model.wheels[index]
   seen = Seen.of(was.version)
   if slots == was.slots or @model.is_taken(slots, except: index) {
-    expect @desk.di.send(Server.setup.move_slots(@ids[index], seen, slots, "Please")) fails e
+    expect @studio.di.send(Server.setup.move_slots(@ids[index], seen, slots, "Please")) fails e
       and e.kind is :invalid
     return
   }
@@ -217,7 +217,7 @@ fn Trial.move_slots(edit self, index: Int, slots: Slots) {
   wheel = Wheel { ..was, slots, version: was.version + 1 }
   put_on_air(
     wheel,
-    waiver => @desk.di.send(Server.setup.move_slots(@ids[index], seen, slots, waiver)),
+    waiver => @studio.di.send(Server.setup.move_slots(@ids[index], seen, slots, waiver)),
   )
   @model.wheels[index] = wheel
 }
@@ -227,16 +227,16 @@ fn Trial.bring_back(edit self, index: Int) {
   seen = Seen.of(Comeback { version: was.version, starts: march(@model.logs.size + 1) })
   pleading = Server.setup.bring_back(@ids[index], seen, "Please")
   if @model.is_taken(was.slots) {
-    expect @desk.di.send(pleading) fails e and e.message.contains("belong to")
+    expect @studio.di.send(pleading) fails e and e.message.contains("belong to")
     return
   }
 
   if refusal_of(@model, was.titles) is some(refusal) {
-    expect @desk.di.send(pleading) fails e and e.message == refusal
+    expect @studio.di.send(pleading) fails e and e.message == refusal
     return
   }
 
-  put_on_air(was, waiver => @desk.di.send(Server.setup.bring_back(@ids[index], seen, waiver)))
+  put_on_air(was, waiver => @studio.di.send(Server.setup.bring_back(@ids[index], seen, waiver)))
   @model.wheels[index] = was.brought_back()
 }
 
@@ -274,11 +274,11 @@ fn Trial.send(self, asks: List<Ask>) -> Waiting? {
   seen = Seen.of(Basis { versions: asks.map(ask => ask.version) })
   sending = Server.proposals.send(seen, parts, "Why not")
   if @first_unfit(asks) is not none or has_double(asks.flat_map(ask => ask.adds)) {
-    expect @desk.sam.send(sending) fails e and e.kind is :invalid
+    expect @studio.sam.send(sending) fails e and e.kind is :invalid
     return none
   }
 
-  Waiting { number: @desk.sam.send(sending), asks }
+  Waiting { number: @studio.sam.send(sending), asks }
 }
 
 // A retired category comes before one whose part doesn't fit.
@@ -290,7 +290,7 @@ fn Trial.first_unfit(self, asks: [Ask]) -> Int? {
 }
 
 fn Trial.approve(edit self, sent: Waiting) {
-  (director, asks) = (copy @desk.di, sent.asks)
+  (director, asks) = (copy @studio.di, sent.asks)
   pleas = asks.map(_ => Waiver { text: "Please" })
   var review = director.send(Server.reviews.one(sent.number))
   stale = asks.filter(ask => ask.version != @model.wheels[ask.index].version)
@@ -355,7 +355,7 @@ fn Trial.compare_logs(self) {
   model.begin_day()
   model.begin_day()
   for index, spins in model.logs {
-    entries = @desk.sam.send(Server.log.of_day(march(index + 1))).entries
+    entries = @studio.sam.send(Server.log.of_day(march(index + 1))).entries
     expect entries.map(it => Spin { hour: it.hour, minute: it.minute, title: it.song.title })
       == spins
     expect Set.of(entries.map(it => (it.song, it.category_id))).size

@@ -135,8 +135,7 @@ pub fn play_saved_studio(save_more: pure fn(edit EarlierState), scene: fn(Studio
       }
 
       wait(24h)
-      ids = Map.of(lineups, it => (Text(it.name), Text(it.name)))
-      scene(Studio { di: signed_in("di"), sam: signed_in("sam"), ids })
+      scene(Studio(signed_in("di"), signed_in("sam")))
     },
   )
 }

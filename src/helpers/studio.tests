@@ -1,6 +1,6 @@
 // The station that a scene starts with, and what its people do there without the page.
 import calls { Edit, ExportCall, Seen }
-import time
+import time { Date }
 import server/scenarios { TestClient, wait }
 import ../../share/change { Change }
 import ../../share/colors { Color }
@@ -10,7 +10,7 @@ import ../../share/slots { Minutes, Slots, all_hours, clock_time }
 import ../../share/songs { Song }
 import ../../share/words { Name, Note }
 import ../categories
-import ../decisions { Waiver }
+import ../decisions { Projected, Waiver }
 import ../history
 import ../log
 import ../people { invited }
@@ -20,6 +20,8 @@ import ../setup { Label }
 import ../station { Settings }
 
 with scenarios
+
+// ## The station
 
 // These minutes of every hour.
 pub fn all_day(minutes: Minutes) -> Slots { Slots { hours: all_hours, minutes } }
@@ -52,17 +54,58 @@ pub const lineups: List<Lineup> = [
 // Di directs and Sam schedules. `ids` has the categories by name.
 pub data Studio { di: TestClient, sam: TestClient, ids: Map<Text, Text> }
 
-// It's March 2, and the four categories first went on air today.
+// It knows the categories that there are so far.
+pub fn Studio.new(di: TestClient, sam: TestClient) -> Studio {
+  listed = di.send(Server.categories.list())
+  Studio { di, sam, ids: Map.of(listed, it => (Text(it.label.name), it.id)) }
+}
+
+// It's March 1, and there are no categories yet.
+pub fn open_empty_studio() -> Studio {
+  Studio(invited("di", :director).0, invited("sam", :scheduler).0)
+}
+
+// It's March 1, and from tomorrow Power has ABCDE in 48 slots a day.
+pub fn open_small_studio() -> Studio {
+  var studio = open_empty_studio()
+  studio.ids["Power"] = add_category(studio.di)
+  studio
+}
+
+// It's March 2, and the four `lineups` first went on air today.
 pub fn open_studio() -> Studio {
-  (di, sam) = (invited("di", :director).0, invited("sam", :scheduler).0)
-  var ids = Map<Text, Text>()
+  var studio = open_empty_studio()
   for it in lineups {
-    ids[it.name] = add_category(di, it.name, it.songs(), it.slots, color: :blue)
+    studio.ids[it.name] = add_category(studio.di, it.name, it.songs(), it.slots, color: :blue)
   }
 
   wait(24h)
-  Studio { di, sam, ids }
+  studio
 }
+
+// Sets up more categories, with the longest names, and gives a plan that adds a song to each.
+pub fn Studio.add_crowd(edit self, count: Int) -> Plan {
+  var plan = Plan()
+  for n in 0..count {
+    name: Name = "{"W".repeat(38)}{n.zero_pad(2)}"
+    order = [song("{n} first"), song("{n} second")]
+    @ids[name] = add_category(@di, name, order, Slots { hours: [n], minutes: [55] })
+    plan.push((name, "+{"W".repeat(98)}{n}"))
+  }
+
+  plan
+}
+
+pub fn Studio.retire(self, name: Str) {
+  @di.send(Server.setup.retire(@ids[name], Seen.of(@category(name).version)))
+}
+
+pub fn move_to(director: TestClient, zone: Str) {
+  was = director.send(Server.station.about()).settings
+  _ = director.send(Server.station.update(Edit.of(was, Settings { name: "Harbor FM", zone })))
+}
+
+// ## Proposals
 
 // A category's name, and its changes, as in "+C10 -P4".
 pub type Plan = List<(Text, Text)>
@@ -78,6 +121,8 @@ pub const lopsided: Plan = [
   ("New", "+R1"), ("Power", "+C1"), ("Recurrent", "-R1"), ("Current", "-C1"),
 ]
 
+pub const usual_reason = "It tested well"
+
 fn marked(changes: Str, sign: Str) -> List<Song> {
   changes.words().list().filter_map(word => song(try word.strip_prefix(sign)))
 }
@@ -89,34 +134,71 @@ fn Studio.parts(self, plan: Plan) -> List<Part> {
   })
 }
 
-pub fn Studio.category(self, name: Str) -> categories.Category {
-  @sam.send(Server.categories.one(@ids[name]))
+fn Studio.basis(self, parts: [Part], revision: Int = 0) -> Seen<Basis> {
+  versions = parts.map(part => @sam.send(Server.categories.one(part.category_id)).version)
+  Seen.of(Basis { versions, revision })
 }
 
-fn Studio.basis(self, plan: Plan, revision: Int = 0) -> Seen<Basis> {
-  Seen.of(Basis { versions: plan.map(((name, _)) => @category(name).version), revision })
+fn Studio.send(self, parts: List<Part>, reason: Note = usual_reason) -> Int {
+  @sam.send(Server.proposals.send(@basis(parts), parts, reason))
 }
 
-pub fn Studio.propose(self, plan: Plan) -> Int {
-  @sam.send(Server.proposals.send(@basis(plan), @parts(plan), "From the meeting"))
+pub fn Studio.propose(self, plan: Plan, reason: Note = usual_reason) -> Int {
+  @send(@parts(plan), reason)
+}
+
+// For songs that a Plan can't spell.
+pub fn Studio.propose_change(self, name: Str, change: Change) -> Int {
+  @send([Part { category_id: @ids[name], change }])
 }
 
 pub fn Studio.revise(self, number: Int, plan: Plan, revision: Int = 1) {
-  @sam.send(Server.proposals.revise(number, @basis(plan, revision), @parts(plan), "Second try"))
+  parts = @parts(plan)
+  @sam.send(Server.proposals.revise(number, @basis(parts, revision), parts, "Second try"))
 }
 
 pub fn Studio.review(self, number: Int) -> reviews.Review { @di.send(Server.reviews.one(number)) }
 
-pub fn Studio.approval(self, number: Int, waivers: [Note?] = []) -> ExportCall<()> {
-  Server.decisions.approve(Seen.of(@review(number).projected), waivers.map(text => Waiver { text }))
+// It approves what Di's review shows now, apart from whatever the last three parameters spell out.
+pub fn Studio.approval(
+  self,
+  number: Int,
+  waivers: [Note?] = [],
+  versions: List<Int>? = none,
+  revision: Int? = none,
+  starts: Date? = none,
+) -> ExportCall<()> {
+  shown = @review(number).projected
+  seen = Seen.of(Projected {
+    number,
+    revision: revision else shown.revision,
+    versions: versions else shown.versions,
+    starts: starts else shown.starts,
+  })
+
+  Server.decisions.approve(seen, waivers.map(text => Waiver { text }))
 }
 
-pub fn Studio.approve(self, number: Int, waivers: [Note?] = []) {
-  @di.send(@approval(number, waivers))
+pub fn Studio.approve(
+  self,
+  number: Int,
+  waivers: [Note?] = [],
+  versions: List<Int>? = none,
+  revision: Int? = none,
+  starts: Date? = none,
+) {
+  @di.send(@approval(number, waivers, versions, revision, starts))
 }
 
-pub fn Studio.retire(self, name: Str) {
-  @di.send(Server.setup.retire(@ids[name], Seen.of(@category(name).version)))
+// ## What's on air
+
+pub fn Studio.category(self, name: Str) -> categories.Category {
+  @sam.send(Server.categories.one(@ids[name]))
+}
+
+// Its titles, run together.
+pub fn Studio.order(self, name: Str) -> Text {
+  @category(name).rotation.songs.map(it => it.title).join("")
 }
 
 pub fn Studio.has(self, name: Str, title: Str) -> Bool {
@@ -147,22 +229,4 @@ pub fn Studio.waivers_in_history(self, name: Str) -> List<Text> {
 pub fn Studio.opening(self, count: Int) -> Text {
   entries = @log(3).filter(entry => entry.category_id == @ids["Power"])
   entries[..count].map(entry => entry.song.title).join(" ")
-}
-
-// Sets up more categories, with the longest names, and gives a plan that adds a song to each.
-pub fn Studio.add_crowd(edit self, count: Int) -> Plan {
-  var plan = Plan()
-  for n in 0..count {
-    name: Name = "{"W".repeat(38)}{n.zero_pad(2)}"
-    order = [song("{n} first"), song("{n} second")]
-    @ids[name] = add_category(@di, name, order, Slots { hours: [n], minutes: [55] })
-    plan.push((name, "+{"W".repeat(98)}{n}"))
-  }
-
-  plan
-}
-
-pub fn move_to(director: TestClient, zone: Str) {
-  was = director.send(Server.station.about()).settings
-  _ = director.send(Server.station.update(Edit.of(was, Settings { name: "Harbor FM", zone })))
 }
