@@ -88,7 +88,7 @@ That only a director sets someone else's name, that no other new text is blank, 
 - src/ is the server. state.stet has the data, rules.stet what every change keeps to, access.stet who may do what, naming.stet whose a name is, and on_air.stet which version plays on a day. Most of the other files export what the page calls.
 - The files that end in _proofs.stet, and src/succession.stet, are only for the prover.
 - site/src/ is the page, with a file for each screen. edits.stet keeps unsent work as what it does to the saved proposal.
-- The .tests files are the tests. `stet test --scripts` also opens the built server in Chromium, and takes the largest category, the largest meeting and a flood of proposals through it, which needs Python 3. src/meeting_layout.tests needs Chromium too.
+- The .tests files are the tests. `stet test --scripts` also opens the built server in Chromium, and takes the largest category, the largest proposal and a flood of proposals through it, which needs Python 3. src/screen_layout.tests needs Chromium too.
 
 The page uses Stet's look, data tables, combobox, dialogs, menus, tabs, toasts and tooltips. It leaves out extra/sortable, since schedulers add, drop and move songs but don't choose their places in the order, and extra/diff_view, since a change is a short list. The two-week chart and the grid of slots are drawings and not rows of records, so they don't use extra/data_table or its grid. Nor do the lines that sum up a proposal's categories, which need no sorting or paging, and would each become a tall card on a phone.
 

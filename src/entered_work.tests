@@ -131,7 +131,7 @@ fn toggle(edit entered: List<(Group, Text)>, entry: (Group, Text)) {
 }
 
 fn Session.send(edit self) {
-  @tab.type("Why this change?", "From the meeting")
+  @tab.type("Why this change?", "Time for a change")
   if @typed is not none {
     @tab.click("Send to the director")
     expect @tab.is_visible(add_or_clear)

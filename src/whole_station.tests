@@ -449,7 +449,7 @@ test "it does so as songs move between categories, and the date is set back" {
   ])
 }
 
-test "it does so as whole meetings overtake each other, wait for a song and lose a category" {
+test "it does so as wide proposals overtake each other, wait for a song and lose a category" {
   (to_dawn, to_power) = (Hop { from: 0, song: 1, to: 1 }, Hop { from: 1, song: 0, to: 0 })
   try_steps([
     :set_up(:dawn, 1),

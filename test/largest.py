@@ -83,7 +83,7 @@ def check():
     assert [entry["song"] for entry in entries] == songs(500)[:288]
     flood(director, scheduler, category)
     take_the_added_songs(director, category)
-    hold_the_largest_meeting(director, scheduler)
+    change_the_most_categories(director, scheduler)
     come_and_go(director, category)
     correct_every_song(director, scheduler, category)
 
@@ -120,7 +120,7 @@ def take_the_added_songs(director, category):
     assert [summary["taken"] for summary in summaries] == [taken] * 5
 
 
-def hold_the_largest_meeting(director, scheduler):
+def change_the_most_categories(director, scheduler):
     orders = [songs(1000 + 500 * n) for n in range(12)]
     names = [f"{n:02}" + "𝄞" * 38 for n in range(12)]
     ids = [

@@ -112,7 +112,8 @@ pub type Plan = List<(Text, Text)>
 
 pub const exchange: Plan = [("Power", "+C10 -P4"), ("Current", "+P4 -C10")]
 
-pub const meeting: Plan = [
+// Each category passes a song on to the next.
+pub const chain: Plan = [
   ("New", "+Fresh -N1"), ("Current", "+N1 -C1"), ("Power", "+C1 -P1"), ("Recurrent", "+P1 -R1"),
 ]
 

@@ -2,15 +2,15 @@
 import test_tabs { css }
 import server/scenarios { wait }
 import ./helpers/page { items_on, lines_on }
-import ./helpers/studio { exchange, lineups, lopsided, meeting, open_studio }
+import ./helpers/studio { chain, exchange, lineups, lopsided, open_studio }
 import ./main { play }
 
 with scenarios, test_tabs
 
-test "the meeting is listed once, and among the open changes of each of its categories" {
+test "a proposal is listed once, and among the open changes of each of its categories" {
   play(() => {
     studio = open_studio()
-    _ = studio.propose(meeting)
+    _ = studio.propose(chain)
     _ = studio.propose([("New", "+X -N2")])
     title: Text = "Move 3 songs, add “Fresh”, drop “R1”"
     tab = studio.di.open_tab("/")
@@ -52,10 +52,10 @@ test "the list of changes is filtered, searched and sorted by category" {
   })
 }
 
-test "the meeting's review has its moves, and every category's line, charts and order" {
+test "its review has its moves, and every category's line, charts and order" {
   play(() => {
     studio = open_studio()
-    tab = studio.di.open_tab("/changes/{studio.propose(meeting)}")
+    tab = studio.di.open_tab("/changes/{studio.propose(chain)}")
     expect lines_on(tab) == [
       "New 7 songs No repeats becomes 7 songs No repeats",
       "Current 13 songs No repeats becomes 13 songs No repeats",
@@ -131,7 +131,7 @@ test "a waiver stays with its category if a revision puts them in another order"
 test "the screen says which categories have changed, and one request redraws them all" {
   play(() => {
     studio = open_studio()
-    number = studio.propose(meeting)
+    number = studio.propose(chain)
     studio.approve(studio.propose([("Current", "+X -C2")]))
     studio.approve(studio.propose([("Recurrent", "+Y -R2")]))
     tab = studio.di.open_tab("/changes/{number}")

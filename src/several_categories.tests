@@ -3,7 +3,7 @@ import calls { Seen }
 import tasks
 import server/scenarios
 import ./decisions
-import ./helpers/studio { Plan, all_day, exchange, lineups, lopsided, meeting, open_studio }
+import ./helpers/studio { Plan, all_day, chain, exchange, lineups, lopsided, open_studio }
 import ./main { play }
 import ./people { invited }
 import ./proposals
@@ -22,13 +22,13 @@ test "two categories exchange songs at the next midnight" {
   })
 }
 
-test "the meeting is returned whole, or approved whole" {
+test "a chain of moves is returned whole, or approved whole" {
   play(() => {
     studio = open_studio()
-    (number, tomorrow) = (studio.propose(meeting), studio.log(3))
+    (number, tomorrow) = (studio.propose(chain), studio.log(3))
     studio.di.send(Server.decisions.send_back(number, Seen.of(1), "Next week"))
     expect studio.log(3) == tomorrow
-    studio.revise(number, meeting)
+    studio.revise(number, chain)
     studio.approve(number)
     expect studio.first_plays("C1 N1 P1 Fresh R1") == "01:00 02:10 06:50 09:20 never"
   })
@@ -125,11 +125,11 @@ test "a song that another category would still have holds it up, until a revisio
 test "a retired category holds it up, until a revision leaves that out" {
   play(() => {
     studio = open_studio()
-    number = studio.propose(meeting)
+    number = studio.propose(chain)
     studio.retire("Recurrent")
     expect studio.approve(number) fails e and e.message == "Recurrent has been retired."
-    expect studio.revise(number, meeting) fails e and e.message == "Recurrent has been retired."
-    studio.revise(number, meeting[..3])
+    expect studio.revise(number, chain) fails e and e.message == "Recurrent has been retired."
+    studio.revise(number, chain[..3])
     studio.approve(number)
     expect studio.first_plays("C1 P1") == "01:00 never"
   })

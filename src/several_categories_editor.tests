@@ -2,7 +2,7 @@
 import test_tabs { BrowserTab, css }
 import server/scenarios { wait }
 import ./helpers/page { add_song, bring_in, items_on, lines_on, move_song, work_on }
-import ./helpers/studio { Plan, Studio, exchange, meeting, open_studio }
+import ./helpers/studio { Plan, Studio, chain, exchange, open_studio }
 import ./main { play }
 
 with scenarios, test_tabs
@@ -12,7 +12,7 @@ fn begin(studio: Studio, name: Str) -> BrowserTab {
 }
 
 fn send(tab: BrowserTab) {
-  tab.type("Why this change?", "From the meeting")
+  tab.type("Why this change?", "Time for a change")
   tab.click("Send to the director")
 }
 
@@ -27,7 +27,7 @@ const exchanged: List<Text> = [
   "Move P4 The Band from Power to Current",
 ]
 
-test "a scheduler moves the meeting's songs along with no retyping, and sends it at one press" {
+test "a scheduler moves songs along four categories with no retyping, and sends it at one press" {
   play(() => {
     studio = open_studio()
     tab = begin(studio, "New")
@@ -135,7 +135,7 @@ test "the list of changes has a heading of its own once there are several catego
 test "leaving a retired category out turns a move to it into a drop" {
   play(() => {
     studio = open_studio()
-    number = studio.propose(meeting)
+    number = studio.propose(chain)
     studio.retire("Recurrent")
     tab = studio.sam.open_tab("/changes/{number}")
     tab.click("Revise")
@@ -182,7 +182,7 @@ test "unsent work is kept for all its categories, and can then be sent" {
 test "the category that it began with can be left out, and stays out after a reload" {
   play(() => {
     studio = open_studio()
-    tab = studio.sam.open_tab("/changes/{studio.propose(meeting)}/revise")
+    tab = studio.sam.open_tab("/changes/{studio.propose(chain)}/revise")
     tab.click("Leave out New")
     tab.reload()
     expect lines_on(tab).size == 3
@@ -198,7 +198,7 @@ test "the category that it began with can be left out, and stays out after a rel
 test "a screen for revising follows a revision from elsewhere that has other categories" {
   play(() => {
     studio = open_studio()
-    tab = studio.sam.open_tab("/changes/{studio.propose(meeting)}/revise")
+    tab = studio.sam.open_tab("/changes/{studio.propose(chain)}/revise")
     studio.revise(1, exchange)
     wait(15s)
     expect lines_on(tab).size == 2 and items_on(tab) == exchanged
