@@ -45,3 +45,16 @@ test "the other additions take the other dropped places in turn, and the rest jo
     expect studio.opening(expected.words().list().size) == expected
   })
 }
+
+test "a correction isn't shown as a move, even beside one" with test_tabs {
+  play(() => {
+    studio = open_studio()
+    number = studio.propose([("Power", "+C1 +p4 -P1 -P4"), ("Current", "+F -C1")])
+    tab = studio.di.open_tab("/changes/{number}")
+    expect tab.texts(css("h1")) == ["Move “C1”, add “p4” and “F”, drop “P1” and “P4”"]
+    tab.click("Approve")
+    expect studio.opening(5) == "p4 P5 C1 P2 P3"
+    tab.visit("/categories/{studio.ids["Power"]}")
+    expect tab.texts(css(".history .moved")) == ["“C1” came from Current."]
+  })
+}

@@ -60,3 +60,17 @@ test "a history has only the category's own moves and waiver" with scenarios, te
       == ["“C2”, “C3” went to New.", "“C1” went to Power.", "Waiver: So is twelve"]
   })
 }
+
+test "a history shows its latest five lines, until all are asked for" with scenarios, test_tabs {
+  play(() => {
+    studio = open_studio()
+    for n in 1..=5 { studio.approve(studio.propose([("Power", "+X{n} -P{n}")])) }
+    (tab, lines) =
+      (studio.sam.open_tab("/categories/{studio.ids["Power"]}"), css(".history strong"))
+    swaps = [5, 4, 3, 2, 1].map(n => "Add “X{n}”, drop “P{n}”")
+    expect tab.texts(lines) == swaps
+    tab.click("Show all 6")
+    expect tab.texts(lines) == swaps + ["Set up with 48 slots a day, at :00 :30, every hour"]
+    expect studio.opening(5) == "X4 X5 X1 X2 X3"
+  })
+}

@@ -5,7 +5,7 @@ import server/scenarios { TestClient, anonymous, kill, start, wait }
 import ../share/rotation { lettered, march }
 import ../share/slots { Slots }
 import ./account { joined, signed_in }
-import ./helpers/studio { add_category, all_day, move_to, open_small_studio }
+import ./helpers/studio { add_category, all_day, move_to, open_small_studio, open_studio }
 import ./main { play }
 import ./setup
 import ./station
@@ -122,5 +122,22 @@ test "the log opens at this hour, and shows any other hour or day" with test_tab
     tab.click("Next day")
     expect tab.texts(css("tbody tr:nth-child(2) td")) == ["00:15", "Z", "The Band", "Gold"]
     expect tab.attribute("Download", "href") == "/log/2027-03-03/plays.csv"
+  })
+}
+
+test "the log says whether a day's plays can still change" with test_tabs {
+  play(() => {
+    studio = open_studio()
+    wait(24h)
+    tab = studio.sam.open_tab("/log?day={march(1)}")
+    expect tab.has_text(css("main"), "Nothing plays on this day.")
+    for standing in [
+      "186 plays, as scheduled",
+      "186 plays today, which are final",
+      "186 plays, unless a change is approved before then",
+    ] {
+      tab.click("Next day")
+      expect tab.texts(css("hgroup p")) == [standing]
+    }
   })
 }

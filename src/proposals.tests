@@ -6,7 +6,7 @@ import ../share/rotation { lettered }
 import ../share/songs { Song }
 import ./account { joined }
 import ./helpers/page { add_song, marked_hours }
-import ./helpers/studio { add_category, all_day, open_small_studio }
+import ./helpers/studio { add_category, all_day, open_small_studio, open_studio }
 import ./main { play }
 import ./people { invited }
 
@@ -130,6 +130,22 @@ test "a mistake in a change is explained, and can be undone" with test_tabs {
     expect tab.is_disabled("Send to the director")
     tab.click("Undo C")
     expect tab.is_visible("Daily repeats with 1 song") and not tab.is_checked("Drop C")
+  })
+}
+
+test "a title or an artist that doesn't fit is refused by name" with test_tabs {
+  play(() => {
+    studio = open_studio()
+    tab = studio.sam.open_tab("/categories/{studio.ids["Power"]}/change")
+    add_song(tab, "x".repeat(101))
+    expect tab.is_visible("Enter a title of up to 100 characters.")
+    tab.type("Title to add", "x".repeat(100))
+    tab.type("Artist to add", " ")
+    tab.click("Add")
+    expect tab.is_visible("Enter an artist of up to 100 characters.")
+    add_song(tab, "x".repeat(100))
+    expect tab.is_visible("Daily repeats with 6 songs")
+    expect tab.is_visible("For no repeats, go to 5 songs (1 fewer) or 9 songs (3 more).")
   })
 }
 

@@ -6,7 +6,7 @@ import ../share/rotation { lettered, march, song }
 import ./account { joined }
 import ./decisions
 import ./helpers/page { marked_hours }
-import ./helpers/studio { Studio, add_category, all_day, open_small_studio }
+import ./helpers/studio { Studio, add_category, all_day, open_small_studio, open_studio }
 import ./main { play }
 import ./people { invited }
 import ./proposals
@@ -45,6 +45,17 @@ test "a change that has been overtaken is shown on the category as it is now, or
     expect review.outcome is :needs_refresh([power])
       and power.entries is [entry]
       and entry.size == 7
+  })
+}
+
+test "a withdrawn change has no projection, and can't be revised" with test_tabs {
+  play(() => {
+    studio = open_studio()
+    studio.sam.send(Server.proposals.withdraw(studio.propose([("Power", "+X")]), Seen.of(1)))
+    tab = studio.sam.open_tab("/changes/1")
+    expect tab.is_visible("This change was withdrawn, so there's nothing to project.")
+    tab.visit("/changes/1/revise")
+    expect tab.is_visible("Only its scheduler can revise a change, and only while it's open.")
   })
 }
 

@@ -150,6 +150,23 @@ test "if all its categories are retired, it can only be returned or withdrawn" {
   })
 }
 
+test "a retirement is the reason for a refusal only if nothing else forbids it" {
+  play(() => {
+    studio = open_studio()
+    number = studio.propose(exchange)
+    for name in ["Current", "Power"] { studio.retire(name) }
+    for call in [studio.approval(number), Server.decisions.refresh(number)] {
+      expect studio.di.send(call) fails e
+        and (e.kind, e.message) == (:invalid, "Power has been retired.")
+      expect studio.sam.send(call) fails e and e.kind is :forbidden
+    }
+
+    expect studio.revise(number, [("New", "+X")]) fails e and e.kind is :invalid
+    studio.sam.send(Server.proposals.withdraw(number, Seen.of(1)))
+    expect studio.approve(number) fails e and e.message == "This change has been withdrawn."
+  })
+}
+
 test "of two proposals that share a category and are approved at once, one goes through whole" {
   play(() => {
     studio = open_studio()

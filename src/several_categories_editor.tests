@@ -254,3 +254,32 @@ test "a scheduler is stopped once if one of its categories changes, but not if a
     expect tab.address() == "/changes/2"
   })
 }
+
+test "a review gives only a retirement, but the editor gives each part's problem in turn" {
+  play(() => {
+    studio = open_studio()
+    number = studio.propose([("Power", "+W -P1"), ("Current", "+V -C1")])
+    studio.approve(studio.propose([("Power", "+X -P1")]))
+    studio.retire("Current")
+    di = studio.di.open_tab("/changes/{number}")
+    expect di.texts(css(".alert, .action-bar p")) == [
+      "This change no longer fits. Current has been retired.",
+      "This can't be approved as it is.",
+    ]
+    expect di.texts(css(".action-bar button")) == ["Return…"]
+
+    sam = studio.sam.open_tab("/changes/{number}/revise")
+    expect sam.texts(css(".category-lines .danger")) == ["Doesn't fit", "Retired"]
+    expect sam.texts(css(".alert")) == [
+      "Power: “P1” by The Band isn't in the category, so it can't be dropped.",
+      "Current has been retired.",
+    ]
+
+    sam.click("Leave out Current")
+    sam.click("Undo P1")
+    expect lines_on(sam) == ["Power 5 songs No repeats becomes 6 songs Daily repeats"]
+    sam.click("Send to the director")
+    di.reload()
+    expect items_on(di) == ["Add W The Band"] and di.is_visible("Approve with waiver")
+  })
+}

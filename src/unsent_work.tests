@@ -1,8 +1,9 @@
 // What someone has put together on a screen is still there when they come back, until it's saved.
 import calls { Seen }
+import json
 import test_tabs { BrowserTab, css }
-import server/scenarios { becomes_true, wait }
-import ../share/slots { Slots }
+import server/scenarios { TestClient, becomes_true, wait }
+import ../share/slots { Slots, all_hours }
 import ./helpers/page { add_or_clear, add_song, items_on }
 import ./helpers/studio { Studio, open_small_studio, open_studio }
 import ./main { play }
@@ -146,26 +147,68 @@ test "a director's unsent slots don't replace another's without a warning" {
   })
 }
 
-// The release before stored this, with a drop of P2, an addition of Q and a new reason.
-const earlier_draft: [u8] = embed "earlier_draft.json"
+test "an addition that's undone and made again goes last, even after a reload" {
+  play(() => {
+    studio = open_studio()
+    tab = studio.sam.open_tab("/changes/{studio.propose([("Power", "-P2 -P4 +X +Y")])}/revise")
+    tab.click("Undo X")
+    add_song(tab, "X")
+    tab.reload()
+    expect tab.texts(css(".change-list strong")) == ["Y", "X", "P2", "P4"]
+    tab.click("Send to the director")
+    studio.approve(1)
+    expect studio.opening(5) == "X P5 P1 Y P3"
+  })
+}
 
+// ## Drafts as real pages stored them, with each category's name in place of its id
+
+const change_draft: [u8] = embed "stored_drafts/change.json"
+const edits_draft: [u8] = embed "stored_drafts/edits.json"
+const slots_draft: [u8] = embed "stored_drafts/slots.json"
+
+fn open_with_draft(studio: Studio, person: TestClient, draft: [u8]) -> BrowserTab {
+  var stored = draft.utf8_lossy()
+  for name, id in studio.ids { stored = stored.replace(name.upper_ascii(), id) }
+  (fields, tab) = (json.parse(stored), person.open_tab("/"))
+  tab.store(:unsent, "stet-draft/{fields.at("id").text()}", stored)
+  tab.visit(fields.at("path").text())
+  tab
+}
+
+// It has a drop of P2, an addition of Q and a new reason.
 test "unsent work from an earlier release comes back, and is then kept as any other is" {
   play(() => {
     studio = open_studio()
     _ = studio.propose([("Power", "+W -P1"), ("Current", "+V -C1")], reason: "From the meeting")
-    address = "/changes/1/revise"
-    tab = studio.sam.open_tab("/")
-    stored = earlier_draft.utf8_lossy()
-      .replace("POWER", studio.ids["Power"])
-      .replace("CURRENT", studio.ids["Current"])
-    tab.store(:unsent, "stet-draft/fc399b7a-aaa9-43d7-bc48-89a59f691aaf", stored)
-    tab.visit(address)
+    tab = open_with_draft(studio, studio.sam, change_draft)
     expect tab.texts(css(".change-list strong")) == ["W", "V", "Q", "P1", "P2", "C1"]
     tab.click("Undo P2")
     tab.reload()
     expect tab.texts(css(".change-list strong")) == ["W", "V", "Q", "P1", "C1"]
     tab.click("Send to the director")
     expect studio.review(1).reason == "Before the upgrade" and tab.stored_keys(:unsent).is_empty()
+  })
+}
+
+// It undoes W, drops P2, adds Q, leaves out New and has a new reason.
+test "stored edits come back, and can be sent" {
+  play(() => {
+    studio = open_studio()
+    _ = studio.propose([("Power", "+W -P1"), ("Current", "+V -C1"), ("New", "+U")])
+    tab = open_with_draft(studio, studio.sam, edits_draft)
+    tab.click("Send to the director")
+    expect tab.texts(css(".change-list strong")) == ["Q", "V", "P1", "P2", "C1"]
+    expect studio.review(1).reason == "Before the upgrade" and tab.stored_keys(:unsent).is_empty()
+  })
+}
+
+test "stored slots come back with their waiver, and can be saved" {
+  play(() => {
+    studio = open_studio()
+    open_with_draft(studio, studio.di, slots_draft).click("Change the slots")
+    power = studio.category("Power")
+    expect power.rotation.slots.hours == [0] + all_hours[5..] and power.waiver == "For a week"
   })
 }
 
