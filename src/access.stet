@@ -22,35 +22,6 @@ pub fn permit(rank: Int, action: Action) {
   if not may(roles.with_rank(rank), action) { fail calls.forbidden(refusal(action)) }
 }
 
-// ## Categories
-
-pub fn State.category(self, id: Str) -> Category {
-  @categories.get(id) else fail calls.not_found("There's no such category.")
-}
-
-pub fn State.category_to_change(self, id: Str) -> Category {
-  category = @category(id)
-  if category.ends is not none { fail calls.invalid("{category.name} has been retired.") }
-  category
-}
-
-pub fn State.is_retired(self, part: Part) -> Bool {
-  @categories.get(part.category_id)?.ends is not none
-}
-
-// The latest version of each part's category. It fails if any of them has been retired.
-pub fn State.versions_to_change(self, parts: [Part]) -> List<Int> {
-  claim if succeeds {
-    result.size == parts.size and every i, part in parts {
-      @categories.row(part.category_id) is some(category)
-        and category.ends is none
-        and category.version == result[i]
-    }
-  }
-
-  parts.map(part => @category_to_change(part.category_id).version)
-}
-
 // ## Proposals
 
 // Someone who may see proposals. Only this module can make one, so a query can't skip the check.
