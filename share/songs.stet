@@ -24,6 +24,12 @@ pub spec fn are_same(one: Song, other: Song) -> Bool {
   one.key() returns _ and other.key() returns _ and one.key() == other.key()
 }
 
+// This goes by the exact spelling, so a song and its correction are different.
+pub fn except(songs: [Song], others: [Song]) -> List<Song> {
+  left_out = Set.of(others)
+  songs.filter(song => not left_out.has(song))
+}
+
 // The first song that's in the list for a second time.
 pub fn first_duplicate(songs: [Song]) -> Song? {
   claim (result is none) == are_distinct(songs)

@@ -3,7 +3,7 @@ import time { Date }
 import server/backend { User }
 import ../share/rotation { Rotation }
 import ../share/words { Note }
-import ./setup { Label }
+import ./setup { Label, label_of }
 import ./state { State }
 
 // A category as its latest version has it, which may not be on air until tomorrow.
@@ -20,7 +20,7 @@ pub fn describe(db: State, id: Str, saved: state.Category) -> Category {
   latest = db.version(id, saved.version)
   Category {
     id,
-    label: Label { name: saved.name, color: saved.color },
+    label: label_of(saved),
     version: saved.version,
     rotation: latest.rotation,
     waiver: latest.waiver,

@@ -155,7 +155,7 @@ fn update_for(db: State, part: Part, starts: Date, waiver: Note?, moves: [SongMo
 
   proposals.check_fits(db, part)
   (id, category) = (part.category_id, db.category(part.category_id))
-  current = db.version(id, category.version).rotation
+  current = db.latest_rotation(id, category)
   Update {
     id,
     category,

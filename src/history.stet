@@ -4,7 +4,7 @@ import server/backend { User }
 import ../share/change { Change }
 import ../share/parts { SongMove }
 import ../share/slots { Slots }
-import ../share/songs { Song }
+import ../share/songs { Song, except }
 import ./account
 import ./state { Planner, State, planner_if_any }
 
@@ -55,7 +55,7 @@ fn entry(db: State, reader: Planner?, id: Str, number: Int) -> Entry {
       :proposal(approved) => :proposal(reader.map(_ => approved))
       :brought_back(_) => :brought_back
     },
-    change: Change { adds: without(songs, earlier), drops: without(earlier, songs) },
+    change: Change { adds: except(songs, earlier), drops: except(earlier, songs) },
     came_from: by_category(db, saved.moves.filter(move => move.to == id), move => move.from),
     went_to: by_category(db, saved.moves.filter(move => move.from == id), move => move.to),
     slots: saved.rotation.slots,
@@ -71,9 +71,4 @@ fn by_category(db: State, moves: [SongMove], other_id: fn(SongMove) -> Text) -> 
     name: db.category(id).name,
     songs: moves.filter(move => other_id(move) == id).map(move => move.song),
   })
-}
-
-fn without(songs: [Song], others: [Song]) -> List<Song> {
-  left_out = Set.of(others)
-  songs.filter(song => not left_out.has(song))
 }

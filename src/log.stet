@@ -7,7 +7,7 @@ import server/sheets
 import server/verbs { Verbs }
 import ../share/slots { Hour, Minute, clock_time }
 import ../share/songs { Song }
-import ./setup { Label }
+import ./setup { Label, label_of }
 import ./state { State, database }
 
 pub data Entry { hour: Hour, minute: Minute, song: Song, category_id: Text, category: Label }
@@ -91,7 +91,7 @@ fn entries_of(db: State, id: Text, day: Date) -> List<Entry> {
     minute: play.minute,
     song: rotation.songs[play.position],
     category_id: id,
-    category: Label { name: category.name, color: category.color },
+    category: label_of(category),
   })
 }
 

@@ -9,6 +9,11 @@ pub fn State.version(self, category_id: Str, number: Int) -> Version {
   @versions.get((category_id, number)) else panic("a version is never removed")
 }
 
+// It may not be on air yet, or any longer.
+pub fn State.latest_rotation(self, id: Str, category: Category) -> Rotation {
+  @version(id, category.version).rotation
+}
+
 pub fn State.category_to_change(self, id: Str) -> Category {
   category = @category(id)
   if category.ends is not none { fail calls.invalid("{category.name} has been retired.") }

@@ -1,4 +1,4 @@
-// Which category has a slot or a song. Each search is followed by the spec that it's proved against.
+// Which category has a slot or a song. Each search is followed by its spec.
 part of state
 
 // ## Slots
@@ -10,7 +10,7 @@ pub fn State.holder_of(self, slots: Slots, except_id: Str) -> Category? {
   for row in @categories.all() {
     (id, category) = (row.key(), row.value())
     if id == except_id or category.ends is not none { continue }
-    if @version(id, category.version).rotation.slots.overlaps(slots) { return category }
+    if @latest_rotation(id, category).slots.overlaps(slots) { return category }
   }
 
   none
@@ -45,7 +45,7 @@ pub fn State.song_holders(self) -> Holders {
 
     category = @categories.get(id) else continue
     if category.ends is not none { continue }
-    found.add(Holder { id, name: category.name }, @version(id, category.version).rotation.songs)
+    found.add(Holder { id, name: category.name }, @latest_rotation(id, category).songs)
   }
 
   found
@@ -69,7 +69,7 @@ pub fn State.new_to(self, id: Str, order: [Song]) -> List<Song> {
 
   category = @categories.get(id) else return order
   if category.ends is not none { return order }
-  current = @version(id, category.version).rotation.songs
+  current = @latest_rotation(id, category).songs
   order.filter(song => not current.has(song))
 }
 

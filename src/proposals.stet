@@ -84,6 +84,6 @@ fn check_can_be_sent(db: State, parts: [Part]) {
 
 pub fn check_fits(db: State, part: Part) {
   category = db.category(part.category_id)
-  order = db.version(part.category_id, category.version).rotation.songs
+  order = db.latest_rotation(part.category_id, category).songs
   if part.problem(category.name, order) is some(problem) { fail calls.invalid(problem) }
 }

@@ -9,7 +9,7 @@ import ../share/rotation { Rotation }
 import ./account
 import ./decisions { Projected }
 import ./history
-import ./setup { Label }
+import ./setup { Label, label_of }
 import ./state { Move, Planner, Proposal, State, Status, Step, planner, planner_if_any }
 
 // `labels` has the parts' categories, by id. `verdict` is the worst of theirs, as the change left
@@ -209,10 +209,10 @@ fn summarize(
   Summary {
     number,
     parts: proposal.parts,
-    labels: Map.of(proposal.parts, part => {
-      category = db.category(part.category_id)
-      (part.category_id, Label { name: category.name, color: category.color })
-    }),
+    labels: Map.of(
+      proposal.parts,
+      part => (part.category_id, label_of(db.category(part.category_id))),
+    ),
     author: account.name_of(db, proposal.author_id),
     is_mine: proposal.author_id == reader.id,
     status: proposal.status,
@@ -256,7 +256,7 @@ fn outcome_of(db: State, proposal: Proposal, starts: Date) -> Outcome {
     }
 
     category = db.category(part.category_id)
-    before = db.version(part.category_id, category.version).rotation
+    before = db.latest_rotation(part.category_id, category)
     if part.problem(category.name, before.songs) is some(problem) { return :unfit(problem) }
     after = part.change.applied_to(before, starts) else panic("a change that fits applies")
     shown.push(Sides { category_id: part.category_id, before, after })

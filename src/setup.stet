@@ -13,6 +13,10 @@ import ./state { Category, State, permit }
 
 pub data Label { name: Name, color: Color }
 
+pub fn label_of(category: Category) -> Label {
+  Label { name: category.name, color: category.color }
+}
+
 // Returns the new category's id.
 export mutation add(
   _user: User,
@@ -46,7 +50,7 @@ export mutation relabel(
 ) -> Label {
   permit(tx.role, :run_station)
   category = db.category_to_change(id)
-  label = edited.over(Label { name: category.name, color: category.color })
+  label = edited.over(label_of(category))
 
   // Categories whose names an earlier release told apart keep them, so only another one is tested.
   if words.key(label.name) != words.key(category.name) {
@@ -71,7 +75,7 @@ export mutation move_slots(
   permit(tx.role, :run_station)
   category = db.category_to_change(id)
   seen_version.check_unchanged(category.version, moved_on)
-  current = db.version(id, category.version).rotation
+  current = db.latest_rotation(id, category)
   if slots == current.slots {
     fail calls.invalid("{category.name} has those slots already.")
   }
@@ -123,7 +127,7 @@ export mutation bring_back(
   )
   check_name_is_free(db, retired.name, except_id: id, field: none)
   category = Category { ..retired, ends: none }
-  rotation = change.resumed(db.version(id, retired.version).rotation, stopped, starts)
+  rotation = change.resumed(db.latest_rotation(id, retired), stopped, starts)
   publishing.publish(
     edit db,
     tx,

@@ -3,7 +3,7 @@
 import ../../share/change { Change, Songs }
 import ../../share/parts { Part }
 import ../../share/rotation { max_songs }
-import ../../share/songs { Song }
+import ../../share/songs { Song, except }
 import ./sketch { change_in }
 
 // `entered` has the additions and drops that are new, and an empty part for a category that has
@@ -61,11 +61,6 @@ pub fn Edits.over(self, saved: [Part]) -> Merged {
 }
 
 fn has_part(parts: [Part], id: Str) -> Bool { parts.any(part => part.category_id == id) }
-
-fn except(songs: Songs, others: [Song]) -> Songs {
-  left_out = Set.of(others)
-  songs.filter(song => not left_out.has(song))
-}
 
 // Additions take their places in turn, so one that's undone and added again counts as entered.
 fn after_saved(adds: Songs, saved: [Song]) -> Songs {
