@@ -1,6 +1,8 @@
 // A proposal has a part for each category that it changes. A move isn't a kind of change, but a
 // song that one part drops and another adds.
+import time { Date }
 import ./change { Change }
+import ./rotation { Rotation }
 import ./songs { Song }
 
 pub const max_parts = 12
@@ -28,6 +30,21 @@ pub fn Part.problem(self, name: Str, order: [Song]) -> Text? {
 
   "{name}: {try @change.problem(order)}"
 }
+
+pub type Effect = unfit(Text) | projected(Rotation)
+
+// What the part makes of the category called `name`, from the day `starts`. The editor, the review
+// and the approval all go by this.
+pub fn Part.effect_on(self, name: Str, before: Rotation, starts: Date) -> Effect {
+  claim (result is :projected(_)) == @change.fits(before.songs)
+  claim if result is :projected(after) { @change.applied_to(before, starts) == after }
+
+  if @problem(name, before.songs) is some(problem) { return :unfit(problem) }
+  :projected(@change.applied_to(before, starts) else panic("a change that fits applies"))
+}
+
+// Why nothing can be done to the category called `name`.
+pub fn retired_text(name: Str) -> Text { "{name} has been retired." }
 
 // Says which song is added twice, if any. Parts that fit can only do that between them.
 pub fn double_addition(parts: [Part]) -> Text? {

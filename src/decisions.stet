@@ -5,7 +5,6 @@ import server/backend { Tx, User }
 import ../share/parts { Part, SongMove, moves_in }
 import ../share/rotation { Rotation }
 import ../share/words { Note }
-import ./proposals
 import ./publishing { Update }
 import ./state {
   Proposal, State, adds_only_free_songs, free_songs_are_gained, gains_only_free_songs,
@@ -153,13 +152,16 @@ fn update_for(db: State, part: Part, starts: Date, waiver: Note?, moves: [SongMo
     is_update_for(db, result, part, starts) and result.waiver == waiver
   }
 
-  proposals.check_fits(db, part)
   (id, category) = (part.category_id, db.category(part.category_id))
-  current = db.latest_rotation(id, category)
+  rotation = match part.effect_on(category.name, db.latest_rotation(id, category), starts) {
+    :projected(after) => after
+    :unfit(problem) => fail calls.invalid(problem)
+  }
+
   Update {
     id,
     category,
-    rotation: part.change.applied_to(current, starts) else panic("a change that fits applies"),
+    rotation,
     waiver,
     moves: moves.filter(move => move.from == id or move.to == id),
   }

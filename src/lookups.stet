@@ -16,12 +16,18 @@ pub fn State.latest_rotation(self, id: Str, category: Category) -> Rotation {
 
 pub fn State.category_to_change(self, id: Str) -> Category {
   category = @category(id)
-  if category.ends is not none { fail calls.invalid("{category.name} has been retired.") }
+  if category.ends is not none { fail calls.invalid(retired_text(category.name)) }
   category
 }
 
 pub fn State.is_retired(self, part: Part) -> Bool {
   @categories.get(part.category_id)?.ends is not none
+}
+
+// The name of the first of these parts' categories that's retired.
+pub fn State.first_retired(self, parts: [Part]) -> Name? {
+  part = try parts.first_where(it => @is_retired(it))
+  @categories.get(part.category_id)?.name
 }
 
 // The latest version of each part's category. It fails if any of them has been retired.

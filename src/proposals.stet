@@ -1,7 +1,7 @@
 // What a scheduler does: proposes a change, revises it or withdraws it. Directors can comment too.
 import calls { Seen }
 import server/backend { Tx, User }
-import ../share/parts { Part, Parts, double_addition }
+import ../share/parts { Part, Parts, double_addition, retired_text }
 import ../share/words { Note }
 import ./state { Proposal, State, permit, planner }
 
@@ -40,7 +40,7 @@ export mutation revise(
 ) {
   saved = db.proposal_for(tx, number, :revise)
   if saved.parts.all(part => db.is_retired(part)) {
-    fail calls.invalid("{db.category(saved.parts[0].category_id).name} has been retired.")
+    fail calls.invalid(retired_text(db.category(saved.parts[0].category_id).name))
   }
 
   versions = db.versions_to_change(parts)
@@ -78,12 +78,11 @@ export mutation comment(_user: User, edit db: State, edit tx: Tx, number: Int, t
 }
 
 fn check_can_be_sent(db: State, parts: [Part]) {
-  for part in parts { check_fits(db, part) }
-  if double_addition(parts) is some(problem) { fail calls.invalid(problem) }
-}
+  for part in parts {
+    category = db.category(part.category_id)
+    order = db.latest_rotation(part.category_id, category).songs
+    if part.problem(category.name, order) is some(problem) { fail calls.invalid(problem) }
+  }
 
-pub fn check_fits(db: State, part: Part) {
-  category = db.category(part.category_id)
-  order = db.latest_rotation(part.category_id, category).songs
-  if part.problem(category.name, order) is some(problem) { fail calls.invalid(problem) }
+  if double_addition(parts) is some(problem) { fail calls.invalid(problem) }
 }

@@ -3,7 +3,7 @@ import time { Date }
 import server/backend { Now, User }
 import ../share/batches { max_changed_songs, max_changes, max_events, max_open_changes }
 import ../share/holders { Taken }
-import ../share/parts { Part, Parts, additions_and_drops }
+import ../share/parts { Part, Parts, additions_and_drops, retired_text }
 import ../share/repeats { Verdict }
 import ../share/rotation { Rotation }
 import ./account
@@ -242,10 +242,7 @@ fn outcome_of(db: State, proposal: Proposal, starts: Date) -> Outcome {
     }))
   }
 
-  if proposal.parts.first_where(part => db.is_retired(part)) is some(part) {
-    return :unfit("{db.category(part.category_id).name} has been retired.")
-  }
-
+  if db.first_retired(proposal.parts) is some(name) { return :unfit(retired_text(name)) }
   var shown = List<Sides>()
   for done, part in proposal.parts {
     invariant shown.size == done
@@ -257,9 +254,10 @@ fn outcome_of(db: State, proposal: Proposal, starts: Date) -> Outcome {
 
     category = db.category(part.category_id)
     before = db.latest_rotation(part.category_id, category)
-    if part.problem(category.name, before.songs) is some(problem) { return :unfit(problem) }
-    after = part.change.applied_to(before, starts) else panic("a change that fits applies")
-    shown.push(Sides { category_id: part.category_id, before, after })
+    match part.effect_on(category.name, before, starts) {
+      :projected(after) => shown.push(Sides { category_id: part.category_id, before, after })
+      :unfit(problem) => return :unfit(problem)
+    }
   }
 
   :projection(shown)

@@ -20,7 +20,7 @@ import server/store
 import ../share/change { Change, goes_on_from, resumed, resumes, with_slots }
 import ../share/colors { Color }
 import ../share/holders { Holder, Holders, Taken }
-import ../share/parts { Part, Parts, SongMove }
+import ../share/parts { Part, Parts, SongMove, retired_text }
 import ../share/repeats
 import ../share/rotation { Rotation, keeps_order }
 import ../share/slots { Slots }

@@ -8,9 +8,10 @@ import widgets/menus
 import widgets/tabs
 import ../../share/change { Change }
 import ../../share/parts {
-  Part, Parts, additions_and_drops, double_addition, max_additions_and_drops, max_parts,
+  Effect, Part, Parts, additions_and_drops, double_addition, max_additions_and_drops, max_parts,
+  retired_text,
 }
-import ../../share/rotation { Rotation, max_songs }
+import ../../share/rotation { max_songs }
 import ../../share/words { Note }
 import ../../src/categories { Category }
 import ../../src/proposals { Basis }
@@ -24,23 +25,20 @@ import ./sketch { with_change }
 import ./tags { CategoryTag }
 import ./taken_songs { TakenSongs, holders_among }
 
-type Effect = unchanged | unfit(Text) | projected(Rotation)
-
-// What a part would do to its category.
-data Trial { key id: Text, category: Category, effect: Effect }
+// What a part would do to its category. It has no effect while it's empty.
+data Trial { key id: Text, category: Category, effect: Effect? }
 
 fn trial_of(part: Part, listed: [Category], starts: Date) -> Trial {
   id = part.category_id
   category = listed.first_where(it => it.id == id) else panic("a category is never removed")
-  Trial { id, category, effect: effect_of(part, category, starts) }
-}
+  if part.change.is_empty() { return Trial { id, category, effect: none } }
+  effect: Effect = if category.ends is none {
+    part.effect_on(category.label.name, category.rotation, starts)
+  } else {
+    :unfit(retired_text(category.label.name))
+  }
 
-fn effect_of(part: Part, category: Category, starts: Date) -> Effect {
-  (name, before) = (category.label.name, category.rotation)
-  if part.change.is_empty() { return :unchanged }
-  if category.ends is not none { return :unfit("{name} has been retired.") }
-  if part.problem(name, before.songs) is some(problem) { return :unfit(problem) }
-  :projected(part.change.applied_to(before, starts) else panic("a change that fits applies"))
+  Trial { id, category, effect }
 }
 
 // Says why a proposal with these parts can't be sent, if it can't.
@@ -96,7 +94,7 @@ pub view Workbench(
 
   // A category that has been brought in, but not changed, isn't sent.
   live begun = @parts.filter(part => not part.change.is_empty())
-  live changed = @trials.filter(it => it.effect is not :unchanged)
+  live changed = @trials.filter(it => it.effect is not none)
   live problems = problems_of(@begun, @trials)
   live decision =
     calls.deciding_on(Basis { versions: @changed.map(it => it.category.version), revision })
@@ -248,7 +246,7 @@ view Lines(trials: List<Trial>, on.leave_out: Text) {
       <CategoryLine label={label} before={trial.category.rotation}>
         match trial.effect {
           :projected(after) => <Standing rotation={after}/>
-          :unchanged => <span class="muted">"No change yet"</span>
+          none => <span class="muted">"No change yet"</span>
           :unfit(_) => <span class="danger">
             if trial.category.ends is none { "Doesn't fit" } else { "Retired" }
           </span>
