@@ -74,9 +74,20 @@ pub type Move = revise | withdraw | refresh | approve | send_back
 
 // Says why this person can't make a move now, or gives none if they can. The page asks this too, so
 // it offers only what the server would allow.
-pub fn Planner.refusal(self, proposal: Proposal, move: Move) -> Str? {
+pub fn Planner.refusal(self, db: State, proposal: Proposal, move: Move) -> calls.CallError? {
   is_author = proposal.author_id == @id
-  role_refusal(move, @role, is_author) else status_refusal(move, proposal.status)
+  forbidden = role_refusal(move, @role, is_author) else status_refusal(move, proposal.status)
+  if forbidden is some(reason) { return calls.forbidden(reason) }
+  calls.invalid(retired_text(try retired_in_the_way(db, proposal.parts, move)))
+}
+
+// A revision can leave a retired category out, so it only needs one that's still playing.
+fn retired_in_the_way(db: State, parts: [Part], move: Move) -> Name? {
+  match move {
+    :withdraw | :send_back => none
+    :revise if parts.any(part => not db.is_retired(part)) => none
+    :revise | :refresh | :approve => db.first_retired(parts)
+  }
 }
 
 // The first row that matches wins.
@@ -101,7 +112,7 @@ table status_refusal(move: Move, status: Status) -> Str? {
 pub fn State.proposal_for(self, tx: saved_state.Tx, number: Int, move: Move) -> Proposal {
   caller = planner(tx.user_id, tx.role)
   proposal = @proposal(caller, number)
-  if caller.refusal(proposal, move) is some(reason) { fail calls.forbidden(reason) }
+  if caller.refusal(self, proposal, move) is some(refused) { fail refused }
   proposal
 }
 

@@ -1,7 +1,7 @@
 // What a scheduler does: proposes a change, revises it or withdraws it. Directors can comment too.
 import calls { Seen }
 import server/backend { Tx, User }
-import ../share/parts { Part, Parts, double_addition, retired_text }
+import ../share/parts { Part, Parts, double_addition }
 import ../share/words { Note }
 import ./state { Proposal, State, permit, planner }
 
@@ -39,10 +39,6 @@ export mutation revise(
   reason: Note,
 ) {
   saved = db.proposal_for(tx, number, :revise)
-  if saved.parts.all(part => db.is_retired(part)) {
-    fail calls.invalid(retired_text(db.category(saved.parts[0].category_id).name))
-  }
-
   versions = db.versions_to_change(parts)
   seen.check_unchanged(Basis { versions, revision: saved.revision }, moved_on)
   check_can_be_sent(db, parts)

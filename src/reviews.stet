@@ -93,13 +93,7 @@ export query one(user: User, db: State, now: Now, number: Int, through: Size? = 
   outcome = outcome_of(db, proposal, starts)
   var summary = summarize(db, reader, number, proposal, outcome)
   if summary.wants_songs() { summary.taken = db.song_holders().holding_up(proposal.parts) }
-  var moves = Move.all.filter(move => reader.refusal(proposal, move) is none)
-  retired = proposal.parts.count(part => db.is_retired(part))
-  if retired > 0 {
-    moves.retain(move => move is :revise | :withdraw | :send_back)
-  }
-
-  if retired == proposal.parts.size { moves.retain(move => move is not :revise) }
+  moves = Move.all.filter(move => reader.refusal(db, proposal, move) is none)
   last_line = min(through else Int.max_value(), db.event_count(reader, number))
   earlier_events = max(0, last_line - max_events)
   Review {
