@@ -70,20 +70,26 @@ pub fn State.event(self, _planner: Planner, number: Int, line: Int) -> Event {
   @events.get((number, line)) else panic("a history's lines are numbered from 1 up")
 }
 
-pub type Move = revise | withdraw | refresh | approve | send_back
+// What a person can do to a proposal.
+pub type ProposalAction = revise | withdraw | refresh | approve | send_back
 
-// Says why this person can't make a move now, or gives none if they can. The page asks this too, so
+// Says why this person can't do that now, or gives none if they can. The page asks this too, so
 // it offers only what the server would allow.
-pub fn Planner.refusal(self, db: State, proposal: Proposal, move: Move) -> calls.CallError? {
+pub fn Planner.refusal(
+  self,
+  db: State,
+  proposal: Proposal,
+  action: ProposalAction,
+) -> calls.CallError? {
   is_author = proposal.author_id == @id
-  forbidden = role_refusal(move, @role, is_author) else status_refusal(move, proposal.status)
+  forbidden = role_refusal(action, @role, is_author) else status_refusal(action, proposal.status)
   if forbidden is some(reason) { return calls.forbidden(reason) }
-  calls.invalid(retired_text(try retired_in_the_way(db, proposal.parts, move)))
+  calls.invalid(retired_text(try retired_in_the_way(db, proposal.parts, action)))
 }
 
 // A revision can leave a retired category out, so it only needs one that's still playing.
-fn retired_in_the_way(db: State, parts: [Part], move: Move) -> Name? {
-  match move {
+fn retired_in_the_way(db: State, parts: [Part], action: ProposalAction) -> Name? {
+  match action {
     :withdraw | :send_back => none
     :revise if parts.any(part => not db.is_retired(part)) => none
     :revise | :refresh | :approve => db.first_retired(parts)
@@ -91,7 +97,7 @@ fn retired_in_the_way(db: State, parts: [Part], move: Move) -> Name? {
 }
 
 // The first row that matches wins.
-table role_refusal(move: Move, role: Role, is_author: Bool) -> Str? {
+table role_refusal(action: ProposalAction, role: Role, is_author: Bool) -> Str? {
   :revise or :withdraw | _          | false => "Only the person who proposed a change can do that."
   :withdraw            | _          | true  => none
   :revise              | :scheduler | true  => none
@@ -101,7 +107,7 @@ table role_refusal(move: Move, role: Role, is_author: Bool) -> Str? {
   _                    | _          | _     => refusal(:decide)
 }
 
-table status_refusal(move: Move, status: Status) -> Str? {
+table status_refusal(action: ProposalAction, status: Status) -> Str? {
   _                    | :waiting   => none
   :revise or :withdraw | :returned  => none
   _                    | :returned  => "This change has been returned to its scheduler."
@@ -109,10 +115,15 @@ table status_refusal(move: Move, status: Status) -> Str? {
   _                    | :withdrawn => "This change has been withdrawn."
 }
 
-pub fn State.proposal_for(self, tx: saved_state.Tx, number: Int, move: Move) -> Proposal {
+pub fn State.proposal_for(
+  self,
+  tx: saved_state.Tx,
+  number: Int,
+  action: ProposalAction,
+) -> Proposal {
   caller = planner(tx.user_id, tx.role)
   proposal = @proposal(caller, number)
-  if caller.refusal(self, proposal, move) is some(refused) { fail refused }
+  if caller.refusal(self, proposal, action) is some(refused) { fail refused }
   proposal
 }
 

@@ -4,7 +4,7 @@ part of state
 // ## Slots
 
 // Finds another category that has one of these slots.
-pub fn State.holder_of(self, slots: Slots, except_id: Str) -> Category? {
+pub fn State.slot_owner(self, slots: Slots, except_id: Str) -> Category? {
   claim (result is none) == @are_free(slots, except_id)
 
   for row in @categories.all() {

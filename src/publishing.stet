@@ -38,7 +38,7 @@ pub fn publish(edit db: State, tx: Tx, updates: [Update], cause: Cause) {
       db.are_free(updates[i].rotation.slots, except_id: updates[i].id)
     }
 
-    if db.holder_of(update.rotation.slots, except_id: update.id) is some(other) {
+    if db.slot_owner(update.rotation.slots, except_id: update.id) is some(other) {
       fail calls.invalid("Some of those slots belong to {other.name}.")
     }
   }

@@ -1,4 +1,5 @@
 // What schedulers and directors read about proposals.
+import json { Json }
 import time { Date }
 import server/backend { Now, User }
 import ../share/batches { max_changed_songs, max_changes, max_events, max_open_changes }
@@ -10,7 +11,7 @@ import ./account
 import ./decisions { Projected }
 import ./history
 import ./setup { Label, label_of }
-import ./state { Move, Planner, Proposal, State, Status, Step, planner, planner_if_any }
+import ./state { Planner, Proposal, ProposalAction, State, Status, Step, planner, planner_if_any }
 
 // `labels` has the parts' categories, by id. `verdict` is the worst of theirs, as the change left
 // them or would leave them now. It's none if the change has been withdrawn, or no longer fits.
@@ -62,7 +63,7 @@ pub data Sides { key category_id: Text, before: Rotation, after: Rotation, waive
 pub data Event { step: Step, text: Text?, name: Text, at: Moment }
 pub type Events = List<Event> where it.size <= max_events
 
-// `moves` has what this person may do now. `earlier_events` counts those that come before `events`.
+// `may` has what this person may do now. `earlier_events` counts those that come before `events`.
 pub data Review {
   summary: Summary,
   reason: Text,
@@ -70,8 +71,11 @@ pub data Review {
   outcome: Outcome,
   events: Events,
   earlier_events: Int,
-  moves: List<Move>,
+  may: List<ProposalAction>,
 }
+
+// A page that was opened before an upgrade is refused if a name in its reply changes.
+Review is Json { may as "moves" }
 
 // Its history ends at the line `through`, or else at the latest.
 export query one(user: User, db: State, now: Now, number: Int, through: Size? = none) -> Review {
@@ -93,14 +97,14 @@ export query one(user: User, db: State, now: Now, number: Int, through: Size? = 
   outcome = outcome_of(db, proposal, starts)
   var summary = summarize(db, reader, number, proposal, outcome)
   if summary.wants_songs() { summary.taken = db.song_holders().holding_up(proposal.parts) }
-  moves = Move.all.filter(move => reader.refusal(db, proposal, move) is none)
+  may = ProposalAction.all.filter(action => reader.refusal(db, proposal, action) is none)
   last_line = min(through else Int.max_value(), db.event_count(reader, number))
   earlier_events = max(0, last_line - max_events)
   Review {
     summary,
     reason: proposal.reason,
     projected: decisions.projected(number, proposal, starts),
-    outcome: if summary.is_stale and moves.has(:refresh) {
+    outcome: if summary.is_stale and may.has(:refresh) {
       :needs_refresh(overtaken(db, reader, proposal))
     } else {
       outcome
@@ -115,7 +119,7 @@ export query one(user: User, db: State, now: Now, number: Int, through: Size? = 
       }
     }),
     earlier_events,
-    moves,
+    may,
   }
 }
 

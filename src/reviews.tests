@@ -59,6 +59,14 @@ test "a withdrawn change has no projection, and can't be revised" with test_tabs
   })
 }
 
+test "what someone may do is sent under the name that an open page knows" {
+  play(() => {
+    studio = open_small_studio()
+    reply = studio.sam.post_call(Server.reviews.one(studio.propose([("Power", "+X")])))
+    expect reply.contains(`"moves":["revise","withdraw"]`)
+  })
+}
+
 test "a presenter can't open a change, and a wrong number finds none" with test_tabs {
   play(() => {
     studio = open_small_studio()

@@ -102,7 +102,7 @@ fn no_day_is_reopened(before: State, after: State, today: Date) -> Bool {
 fn slots_are_unshared(before: State, after: State) -> Bool {
   after.versions.all_changes(before.versions, ((id, _), _, added) => {
     version = added else return true
-    after.holder_of(version.rotation.slots, except_id: id) is none
+    after.slot_owner(version.rotation.slots, except_id: id) is none
   })
 }
 

@@ -140,10 +140,10 @@ test "if all its categories are retired, it can only be returned or withdrawn" {
     studio = open_studio()
     number = studio.propose(exchange)
     studio.retire("Current")
-    expect studio.sam.send(Server.reviews.one(number)).moves == [:revise, :withdraw]
-    expect studio.review(number).moves == [:send_back]
+    expect studio.sam.send(Server.reviews.one(number)).may == [:revise, :withdraw]
+    expect studio.review(number).may == [:send_back]
     studio.retire("Power")
-    expect studio.sam.send(Server.reviews.one(number)).moves == [:withdraw]
+    expect studio.sam.send(Server.reviews.one(number)).may == [:withdraw]
     expect studio.revise(number, [("New", "+X")]) fails e and e.message == "Power has been retired."
     studio.di.send(Server.decisions.send_back(number, Seen.of(1), "They've gone"))
     studio.sam.send(Server.proposals.withdraw(number, Seen.of(1)))

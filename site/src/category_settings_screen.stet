@@ -93,15 +93,17 @@ view Retirement(category: Category, ends: Date) {
   </section>
 }
 
-data Move { ticks: Ticks, waiver: Note? = none }
+// The draft is stored by these fields' names, so unsent slots are lost if those change.
+data UnsentSlots { ticks: Ticks, waiver: Note? = none }
 
 view SlotsForm(category: Category, others: List<Category>, starts: Date) {
   live saved = category.rotation.slots
 
   // allow(unchecked-edit): new slots are refused if the category has changed since it was seen.
-  var draft = Draft.of(Move { ticks: Ticks { hours: @saved.hours, minutes: @saved.minutes } })
+  var draft =
+    Draft.of(UnsentSlots { ticks: Ticks { hours: @saved.hours, minutes: @saved.minutes } })
   live ticks = @draft.ticks.value() else panic("it's only ever set to whole ticks")
-  live moved = if @ticks.slots() is some(slots) and slots != @saved {
+  live projected = if @ticks.slots() is some(slots) and slots != @saved {
     some(change.with_slots(category.rotation, slots, starts))
   } else {
     none
@@ -109,10 +111,10 @@ view SlotsForm(category: Category, others: List<Category>, starts: Date) {
 
   live seen_version = calls.deciding_on(category.version)
 
-  fn save(move: Move) {
-    if move.ticks.problem(others) is some(problem) { fail calls.invalid(problem) }
-    slots = move.ticks.slots() else return
-    await Server.setup.move_slots(category.id, @seen_version.seen, slots, move.waiver)
+  fn save(unsent: UnsentSlots) {
+    if unsent.ticks.problem(others) is some(problem) { fail calls.invalid(problem) }
+    slots = unsent.ticks.slots() else return
+    await Server.setup.move_slots(category.id, @seen_version.seen, slots, unsent.waiver)
     router.push("/categories/{category.id}")
   }
 
@@ -121,7 +123,7 @@ view SlotsForm(category: Category, others: List<Category>, starts: Date) {
     <SlotPicker others={others} ticks={@ticks} on.update={@draft.ticks.set(value)}/>
   </section>
   <form
-    class.action-bar={@moved is not none}
+    class.action-bar={@projected is not none}
     edits={edit @draft}
     key={category.id}
     on.submit={
@@ -130,7 +132,7 @@ view SlotsForm(category: Category, others: List<Category>, starts: Date) {
     }
   >
     <drafts.Autosave name="slots"/>
-    if @moved is some(after) {
+    if @projected is some(after) {
       <div>
         if repeats.verdict_on(after) is :daily {
           <WaiverField value={edit @draft.waiver}/>
@@ -141,5 +143,5 @@ view SlotsForm(category: Category, others: List<Category>, starts: Date) {
       <button class="primary">"Change the slots"</button>
     }
   </form>
-  if @moved is some(after) { <Comparison before={category.rotation} after={after}/> }
+  if @projected is some(after) { <Comparison before={category.rotation} after={after}/> }
 }

@@ -11,7 +11,7 @@ import ../../share/songs { Artist, Song, Title }
 import ../../share/words { is_legible }
 import ../../src/categories { Category }
 import ./change_list { ChangeList }
-import ./sketch
+import ./composing
 import ./tags { CategoryTag }
 import ./wording { songs_text }
 
@@ -30,7 +30,7 @@ pub view ChangeEditor(
 ) {
   live id = category.id
   live order = category.rotation.songs
-  live change = sketch.change_in(parts, @id)
+  live change = composing.change_in(parts, @id)
   live kept = @order.filter(song => not @change.drops.has(song))
   live library = Set.of(listed.flat_map(other => other.rotation.songs)).keys()
   live targets = listed.filter(other => other.id != @id and other.ends is none)
@@ -42,7 +42,7 @@ pub view ChangeEditor(
       fail calls.invalid("{song.label()} is already there.")
     }
 
-    on.update(sketch.with_addition(parts, @id, song))
+    on.update(composing.with_addition(parts, @id, song))
   }
 
   <div class="sides">
@@ -50,14 +50,14 @@ pub view ChangeEditor(
       order={@order}
       drops={@change.drops}
       may_move={not @targets.is_empty()}
-      on.drop={on.update(sketch.with_drop(parts, @id, value))}
-      on.keep={on.update(sketch.without(parts, @id, value))}
+      on.drop={on.update(composing.with_drop(parts, @id, value))}
+      on.keep={on.update(composing.with_undo(parts, @id, value))}
     >
       view destinations(song) {
         for target in @targets {
           <menus.MenuItem
             aria-label="To {target.label.name}"
-            on.click={on.update(sketch.with_move(parts, song, @id, target.id))}
+            on.click={on.update(composing.with_move(parts, song, @id, target.id))}
           >
             <CategoryTag label={target.label}/>
           </menus.MenuItem>
@@ -86,7 +86,7 @@ pub view ChangeEditor(
             type="button"
             class="ghost icon small"
             aria-label="Undo {one.song.title}"
-            on.click={on.update(sketch.without(parts, one.category_id, one.song))}
+            on.click={on.update(composing.with_undo(parts, one.category_id, one.song))}
           >
             <Icon name={icons.x}/>
           </button>

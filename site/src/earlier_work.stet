@@ -6,10 +6,10 @@ import ../../share/change { Change }
 import ../../share/parts { Part }
 
 // `change` is to the first category. The draft was stored by these names.
-data Sketch { change: Change, is_left_out: Bool = false, others: List<Part>, reason: Text }
+data EarlierDraft { change: Change, is_left_out: Bool = false, others: List<Part>, reason: Text }
 
 pub view EarlierWork(first_parts: List<Part>, first_reason: Str, on.find: (List<Part>, Text)) {
-  live untouched = Sketch {
+  live untouched = EarlierDraft {
     change: first_parts[0].change,
     others: first_parts[1..],
     reason: first_reason,
@@ -24,12 +24,10 @@ pub view EarlierWork(first_parts: List<Part>, first_reason: Str, on.find: (List<
   task hand_over {
     restart on @draft.value(), @restored
 
-    (some(sketch), some(stored)) = (@draft.value(), @restored) else return
-    if sketch == @untouched { return }
-    home = Part { ..first_parts[0], change: sketch.change }
-    on.find(
-      (if sketch.is_left_out { sketch.others } else { [home] + sketch.others }, sketch.reason)
-    )
+    (some(found), some(stored)) = (@draft.value(), @restored) else return
+    if found == @untouched { return }
+    home = Part { ..first_parts[0], change: found.change }
+    on.find((if found.is_left_out { found.others } else { [home] + found.others }, found.reason))
     drafts.discard(stored)
   }
 

@@ -4,7 +4,7 @@ import ../../share/change { Change, Songs }
 import ../../share/parts { Part }
 import ../../share/rotation { max_songs }
 import ../../share/songs { Song, except }
-import ./sketch { change_in }
+import ./composing { change_in }
 
 // `entered` has the additions and drops that are new, and an empty part for a category that has
 // only been brought in. `undone` has the saved ones that have been taken back.

@@ -58,7 +58,7 @@ view ReviseScreen(number: Int) at "/changes/{number}/revise" in Shell {
       <h1>"Revise your change to {categories_text(@review.summary.labels)}"</h1>
     </hgroup>
   </header>
-  if @review.moves.has(:revise) {
+  if @review.may.has(:revise) {
     <Revision review={@review} listed={@listed}/>
   } else {
     <p class="empty">"Only its scheduler can revise a change, and only while it's open."</p>

@@ -16,7 +16,7 @@ import ./wording { day_name }
 pub view DecisionBar(review: Review) {
   live seen_projection = calls.deciding_on(review.projected)
   live seen_revision = calls.deciding_on(review.projected.revision)
-  live may_approve = review.moves.has(:approve)
+  live may_approve = review.may.has(:approve)
     and review.outcome is :projection(_)
     and review.summary.taken.is_empty()
   live repeating = if @may_approve and review.outcome is :projection(shown) {
@@ -37,7 +37,7 @@ pub view DecisionBar(review: Review) {
     @is_returning = false
   }
 
-  if review.moves.has(:send_back) {
+  if review.may.has(:send_back) {
     // allow(unchecked-edit): the waivers start blank, and replace nothing.
     <form id="decision" class="action-bar" on.submit={await approve(form)}>
       <div>
@@ -91,7 +91,7 @@ view WaiverFields(shown: List<Sides>, labels: Map<Text, Label>) {
 fn prospect(review: Review) -> Text {
   match review.outcome {
     :needs_refresh(_) => "You can approve this once you've seen a fresh projection."
-    :projection(_) if not review.moves.has(:approve) => "You can't approve your own change."
+    :projection(_) if not review.may.has(:approve) => "You can't approve your own change."
     :projection(_) if review.summary.taken.is_empty() =>
       "If you approve, it goes on air at the start of {day_name(review.projected.starts)}."
     :projection(_) => "You can approve this once the songs that it adds are free."
@@ -133,8 +133,8 @@ pub view AuthorButtons(review: Review) {
     }
   }
 
-  if review.moves.has(:withdraw) { <button on.click={await withdraw()}>"Withdraw"</button> }
-  if review.moves.has(:revise) {
+  if review.may.has(:withdraw) { <button on.click={await withdraw()}>"Withdraw"</button> }
+  if review.may.has(:revise) {
     <a
       class="button"
       class.primary={review.summary.status is :returned}

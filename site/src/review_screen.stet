@@ -31,7 +31,7 @@ view ReviewScreen(number: Int, through: Size? = none) at "/changes/{number}" in 
       </p>
     </hgroup>
     <AuthorButtons review={@review}/>
-    if @review.moves.has(:send_back) { <a class="button" href="#decision">"Go to the decision"</a> }
+    if @review.may.has(:send_back) { <a class="button" href="#decision">"Go to the decision"</a> }
   </header>
   <OutcomePanel review={@review}/>
   <div class="sides">

@@ -21,7 +21,7 @@ import ./comparison { CategoryComparison }
 import ./earlier_work { EarlierWork }
 import ./edits { Edits }
 import ./findings { Findings }
-import ./sketch { with_change }
+import ./composing { with_change }
 import ./tags { CategoryTag }
 import ./taken_songs { TakenSongs, holders_among }
 
@@ -68,7 +68,7 @@ fn problems_of(begun: [Part], trials: [Trial]) -> List<Text> {
 }
 
 // A draft is stored by its fields' names, so unsent work is lost if those change.
-data Sketch { edits: Edits = Edits {}, reason: Text }
+data UnsentWork { edits: Edits = Edits {}, reason: Text }
 
 // `listed` has every category. `revision` is the one that's being revised, or 0.
 pub view Workbench(
@@ -81,7 +81,7 @@ pub view Workbench(
   on.send: (Seen<Basis>, Parts, Note),
 ) {
   // allow(unchecked-edit): a revision is refused if the proposal has changed since it was seen.
-  var draft = Draft.of(Sketch { reason: first_reason })
+  var draft = Draft.of(UnsentWork { reason: first_reason })
   var chosen_id = ""
   var typing = Typing {}  // It's kept here, so that it outlasts a turn to another category.
   var was_stopped = false
@@ -118,8 +118,8 @@ pub view Workbench(
     @chosen_id = id
   }
 
-  fn send(sketch: Sketch) {
-    reason = Note.of(sketch.reason) else fail calls.invalid("Say why, in up to 2,000 characters.")
+  fn send(unsent: UnsentWork) {
+    reason = Note.of(unsent.reason) else fail calls.invalid("Say why, in up to 2,000 characters.")
     sent = Parts.of(@begun) else fail calls.invalid("Add or drop at least one song.")
     @is_sending = true
     await on.send((@decision.seen, sent, reason)) catch error {

@@ -19,12 +19,15 @@ test "a move completes a drop or an addition that was entered by hand" {
 
 test "a move is undone from either end, and nothing else is" {
   (id, title) = each(("power", "A"), ("gold", "a"))
-  expect without([part("power", "F", drops: "AB"), part("gold", "aX", drops: "F")], id, song(title))
-    == [part("power", "F", drops: "B"), part("gold", "X", drops: "F")]
+  expect with_undo(
+    [part("power", "F", drops: "AB"), part("gold", "aX", drops: "F")],
+    id,
+    song(title),
+  ) == [part("power", "F", drops: "B"), part("gold", "X", drops: "F")]
 }
 
 test "undoing one of two additions leaves the other a move" {
-  expect without(
+  expect with_undo(
     [part("power", drops: "A"), part("gold", "A"), part("new", "A")],
     "gold",
     song("A"),

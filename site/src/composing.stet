@@ -1,4 +1,4 @@
-// The edits that put a proposal's parts together. A part may be empty until it's sent.
+// The steps that put a proposal's parts together. A part may be empty until it's sent.
 import calls
 import ../../share/change { Change, Songs }
 import ../../share/parts { Part, moves_in }
@@ -38,13 +38,13 @@ pub fn with_drop(parts: [Part], id: Str, song: Song) -> List<Part> {
 
 // This takes the place of any drop or move that the song has already.
 pub fn with_move(parts: [Part], song: Song, from: Str, to: Str) -> List<Part> {
-  dropped = with_drop(without(parts, from, song), from, song)
+  dropped = with_drop(with_undo(parts, from, song), from, song)
   is_added = change_in(dropped, to).adds.any(other => other.key() == song.key())
   if is_added { dropped } else { with_addition(dropped, to, song) }
 }
 
 // Takes back an addition or a drop, and its other half if it's part of a move.
-pub fn without(parts: [Part], id: Str, song: Song) -> List<Part> {
+pub fn with_undo(parts: [Part], id: Str, song: Song) -> List<Part> {
   key = song.key()
   moves = moves_in(parts).filter(move => move.song.key() == key)
   undone = moves.filter(move => move.from == id or move.to == id)
