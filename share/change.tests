@@ -1,12 +1,7 @@
-import ./rotation { lettered, march, monday, shaped, titles_on }
+import ./rotation { five_songs, lettered, march, monday, shaped, titles_on }
 
 pub fn change_of(adds: Str = "", drops: Str = "") -> Change {
   Change { adds: lettered(adds), drops: lettered(drops) }
-}
-
-// ABCDE in eight slots a day. Monday ends on C, so D is due on Tuesday.
-fn five_songs() -> Rotation {
-  Rotation { ..shaped(hours: 8, per_hour: 1, size: 1), songs: lettered("ABCDE") }
 }
 
 fn tuesday_after(change: Change) -> Text {
@@ -25,11 +20,6 @@ test "if the song that was due is dropped, its replacement or the next one plays
   expect tuesday_after(change_of(adds: "X", drops: "D")) == "XEABCXEA"
   expect tuesday_after(change_of(drops: "D")) == "EABCEABC"
   expect tuesday_after(change_of(drops: "DE")) == "ABCABCAB"
-}
-
-test "new slots carry on from the song that was due" {
-  moved = with_slots(five_songs(), Slots { hours: [9], minutes: [0, 20, 40] }, march(2))
-  expect titles_on(moved, march(2)) == "DEA"
 }
 
 test "a change that doesn't fit says why" {

@@ -18,6 +18,11 @@ pub fn shaped(hours: Int, per_hour: Int, size: Int) -> Rotation {
   Rotation { slots, songs: List.filled_by(size, n => song("{n + 1}")), starts: monday }
 }
 
+// ABCDE in eight slots a day. Monday ends on C, so D is due on Tuesday.
+pub fn five_songs() -> Rotation {
+  Rotation { ..shaped(hours: 8, per_hour: 1, size: 1), songs: lettered("ABCDE") }
+}
+
 pub fn titles_on(rotation: Rotation, day: Date) -> Text {
   rotation.plays_on(day).map(play => rotation.songs[play.position].title).join("")
 }

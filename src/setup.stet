@@ -2,8 +2,8 @@
 import calls { Edit, Seen }
 import time { Date }
 import server/backend { Tx, User }
-import ../share/change
 import ../share/colors { Color }
+import ../share/handover
 import ../share/rotation { Order, Rotation }
 import ../share/slots { Slots }
 import ../share/songs
@@ -80,7 +80,7 @@ export mutation move_slots(
     fail calls.invalid("{category.name} has those slots already.")
   }
 
-  rotation = change.with_slots(current, slots, db.next_start(tx.now))
+  rotation = handover.with_slots(current, slots, db.next_start(tx.now))
   publishing.publish(edit db, tx, [Update { id, category, rotation, waiver }], :new_slots)
 }
 
@@ -114,7 +114,7 @@ export mutation bring_back(
   claim if succeeds and (old db).is_valid() {
     (old db).categories.row(id)?.ends is some(ends)
       and (old db).rotation(id, seen.value.version) is some(last)
-      and db.on_air(id, seen.value.starts) == change.resumed(last, ends, seen.value.starts)
+      and db.on_air(id, seen.value.starts) == handover.resumed(last, ends, seen.value.starts)
   }
 
   permit(tx.role, :run_station)
@@ -127,7 +127,7 @@ export mutation bring_back(
   )
   check_name_is_free(db, retired.name, except_id: id, field: none)
   category = Category { ..retired, ends: none }
-  rotation = change.resumed(db.latest_rotation(id, retired), stopped, starts)
+  rotation = handover.resumed(db.latest_rotation(id, retired), stopped, starts)
   publishing.publish(
     edit db,
     tx,

@@ -17,8 +17,9 @@ import zone
 import server/members
 import server/saved_state
 import server/store
-import ../share/change { Change, goes_on_from, resumed, resumes, with_slots }
+import ../share/change { Change }
 import ../share/colors { Color }
+import ../share/handover { goes_on_from, resumed, resumes, with_slots }
 import ../share/holders { Holder, Holders, Taken }
 import ../share/parts { Part, Parts, SongMove, retired_text }
 import ../share/repeats

@@ -2,7 +2,7 @@
 import calls
 import time { Date }
 import widgets/dialog
-import ../../share/change
+import ../../share/handover
 import ../../share/repeats
 import ../../share/words { Note }
 import ../../src/categories { Category }
@@ -21,7 +21,7 @@ pub view BringBack(category: Category, stopped: Date, starts: Date) {
 }
 
 view Question(category: Category, stopped: Date, starts: Date, on.close) {
-  live rotation = change.resumed(category.rotation, stopped, starts)
+  live rotation = handover.resumed(category.rotation, stopped, starts)
   live first_song = @rotation.songs[@rotation.first]
   live title = "Bring back {category.label.name}?"
 

@@ -6,8 +6,8 @@ import router
 import time { Date }
 import widgets/dialog
 import widgets/toasts
-import ../../share/change
 import ../../share/colors { Color }
+import ../../share/handover
 import ../../share/repeats
 import ../../share/words { Note }
 import ../../src/account
@@ -104,7 +104,7 @@ view SlotsForm(category: Category, others: List<Category>, starts: Date) {
     Draft.of(UnsentSlots { ticks: Ticks { hours: @saved.hours, minutes: @saved.minutes } })
   live ticks = @draft.ticks.value() else panic("it's only ever set to whole ticks")
   live projected = if @ticks.slots() is some(slots) and slots != @saved {
-    some(change.with_slots(category.rotation, slots, starts))
+    some(handover.with_slots(category.rotation, slots, starts))
   } else {
     none
   }
