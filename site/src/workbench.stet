@@ -2,70 +2,20 @@
 import calls { Seen }
 import drafts
 import editing { Draft }
-import icons { Icon }
 import time { Date }
-import widgets/menus
-import widgets/tabs
-import ../../share/change { Change }
-import ../../share/parts {
-  Effect, Part, Parts, additions_and_drops, double_addition, max_additions_and_drops, max_parts,
-  retired_text,
-}
+import ../../share/parts { Part, Parts }
 import ../../share/rotation { max_songs }
 import ../../share/words { Note }
 import ../../src/categories { Category }
 import ../../src/proposals { Basis }
-import ./category_lines { CategoryLine, CategoryLines, Standing }
-import ./change_editor { ChangeEditor, Typing }
+import ./change_editor { Typing }
 import ./comparison { CategoryComparison }
 import ./earlier_work { EarlierWork }
 import ./edits { Edits }
 import ./findings { Findings }
-import ./composing { with_change }
-import ./tags { CategoryTag }
+import ./parts_editor { PartsEditor }
 import ./taken_songs { TakenSongs, holders_among }
-
-// What a part would do to its category. It has no effect while it's empty.
-data Trial { key id: Text, category: Category, effect: Effect? }
-
-fn trial_of(part: Part, listed: [Category], starts: Date) -> Trial {
-  id = part.category_id
-  category = listed.first_where(it => it.id == id) else panic("a category is never removed")
-  if part.change.is_empty() { return Trial { id, category, effect: none } }
-  effect: Effect = if category.ends is none {
-    part.effect_on(category.label.name, category.rotation, starts)
-  } else {
-    :unfit(retired_text(category.label.name))
-  }
-
-  Trial { id, category, effect }
-}
-
-// Says why a proposal with these parts can't be sent, if it can't.
-fn problems_of(begun: [Part], trials: [Trial]) -> List<Text> {
-  var problems =
-    trials.filter_map(it => if it.effect is :unfit(problem) { copy problem } else { none })
-  if problems.is_empty() and double_addition(begun) is some(problem) { problems.push(problem) }
-
-  // The song comes last, since the words after it might be drawn backwards.
-  for song in begun.flat_map(part => part.change.adds.filter(it => it.has_override())) {
-    problems.push(
-      "This song has a hidden character that sets the direction of its letters, so undo it and type it again: {song.label()}"
-    )
-  }
-
-  if begun.size > max_parts {
-    problems.push("A proposal can change up to {max_parts} categories.")
-  }
-
-  if additions_and_drops(begun) > max_additions_and_drops {
-    problems.push(
-      "A proposal can have up to {max_additions_and_drops.with_commas()} additions and drops. A move counts as two."
-    )
-  }
-
-  problems
-}
+import ./trials { problems_of, trial_of }
 
 // A draft is stored by its fields' names, so unsent work is lost if those change.
 data UnsentWork { edits: Edits = Edits {}, reason: Text }
@@ -113,11 +63,6 @@ pub view Workbench(
     if reason != first_reason { @draft.reason.set(reason) }
   }
 
-  fn bring_in(id: Str) {
-    update(with_change(@parts, id, Change {}))
-    @chosen_id = id
-  }
-
   fn send(unsent: UnsentWork) {
     reason = Note.of(unsent.reason) else fail calls.invalid("Say why, in up to 2,000 characters.")
     sent = Parts.of(@begun) else fail calls.invalid("Add or drop at least one song.")
@@ -130,46 +75,17 @@ pub view Workbench(
     @is_sending = false
   }
 
-  // Anything that was entered on the way would be lost when the reply came.
-  <fieldset class="editor stack" aria-label="The change" disabled={@is_sending}>
-    <Lines
-      trials={@trials}
-      on.leave_out={update(@parts.filter(part => part.category_id != value))}
-    />
-    <div class="row categories">
-      if @trials.size > 1 {
-        <tabs.Tabs
-          id="editor"
-          aria-label="Category to work on"
-          items={@trials.map(it => it.id)}
-          selected={@chosen.id}
-          on.select={@chosen_id = value}
-        >
-          view label(id) {
-            if @trials.first_where(it => it.id == id) is some(trial) {
-              <CategoryTag label={trial.category.label}/>
-            }
-          }
-        </tabs.Tabs>
-      }
-      <BringIn
-        others={listed.filter(
-          it => it.ends is none and not @trials.any(trial => trial.id == it.id)
-        )}
-        on.choose={bring_in(value)}
-      />
-    </div>
-    <Panel has_tabs={@trials.size > 1}>
-      <ChangeEditor
-        key={@chosen.id}
-        category={@chosen.category}
-        listed={listed}
-        parts={@parts}
-        typing={edit @typing}
-        on.update={update(value)}
-      />
-    </Panel>
-  </fieldset>
+  // Anything that was entered while it's being sent would be lost when the reply came.
+  <PartsEditor
+    listed={listed}
+    parts={@parts}
+    trials={@trials}
+    chosen={@chosen}
+    is_locked={@is_sending}
+    typing={edit @typing}
+    on.choose={@chosen_id = value}
+    on.update={update(value)}
+  />
   if @merged.is_cut {
     <p class="alert warning" role="status">
       "With the revision from your other device, a category would have over {max_songs} additions or drops, so the earliest are left out here."
@@ -232,50 +148,5 @@ pub view Workbench(
         after={after}
       />
     }
-  }
-}
-
-view Panel(has_tabs: Bool, children: view()) {
-  if has_tabs { <tabs.Panel id="editor">children()</tabs.Panel> } else { children() }
-}
-
-view Lines(trials: List<Trial>, on.leave_out: Text) {
-  <CategoryLines>
-    for trial in trials {
-      label = trial.category.label
-      <CategoryLine label={label} before={trial.category.rotation}>
-        match trial.effect {
-          :projected(after) => <Standing rotation={after}/>
-          none => <span class="muted">"No change yet"</span>
-          :unfit(_) => <span class="danger">
-            if trial.category.ends is none { "Doesn't fit" } else { "Retired" }
-          </span>
-        }
-        if trials.size > 1 {
-          <button
-            type="button"
-            class="ghost icon small"
-            aria-label="Leave out {label.name}"
-            data-tip="Leave out {label.name}"
-            on.click={on.leave_out(trial.id)}
-          >
-            <Icon name={icons.x}/>
-          </button>
-        }
-      </CategoryLine>
-    }
-  </CategoryLines>
-}
-
-view BringIn(others: List<Category>, on.choose: Text) {
-  if not others.is_empty() {
-    <menus.Menu class="end">
-      view label() { <Icon name={icons.plus}/>"Bring in a category" }
-      for other in others {
-        <menus.MenuItem aria-label="Bring in {other.label.name}" on.click={on.choose(other.id)}>
-          <CategoryTag label={other.label}/>
-        </menus.MenuItem>
-      }
-    </menus.Menu>
   }
 }
