@@ -13,6 +13,7 @@ import ../../src/reviews { Review }
 import ../../src/station
 import ./layout { Shell }
 import ./tags { BackLink, categories_text }
+import ./unsent_work { SavedProposal }
 import ./wording { slots_text }
 import ./workbench { Workbench }
 
@@ -40,7 +41,7 @@ view ProposeScreen(id: Text) at "/categories/{id}/change" in Shell {
   </header>
   <Workbench
     listed={@listed}
-    first_parts={[Part { category_id: id, change: Change {} }]}
+    saved={SavedProposal { parts: [Part { category_id: id, change: Change {} }] }}
     starts={@about.next_start}
     may_send={@may_send}
     on.send={await send(value.0, value.1, value.2)}
@@ -67,6 +68,11 @@ view ReviseScreen(number: Int) at "/changes/{number}/revise" in Shell {
 
 view Revision(review: Review, listed: List<Category>) {
   live number = review.summary.number
+  live saved = SavedProposal {
+    parts: review.summary.parts,
+    reason: review.reason,
+    revision: review.projected.revision,
+  }
 
   fn send(seen: Seen<Basis>, parts: Parts, reason: Note) {
     await Server.proposals.revise(@number, seen, parts, reason)
@@ -80,11 +86,9 @@ view Revision(review: Review, listed: List<Category>) {
   }
   <Workbench
     listed={listed}
-    first_parts={review.summary.parts}
+    saved={@saved}
     starts={review.projected.starts}
     may_send={true}
-    revision={review.projected.revision}
-    first_reason={review.reason}
     on.send={await send(value.0, value.1, value.2)}
   />
 }

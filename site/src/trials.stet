@@ -22,6 +22,10 @@ pub fn trial_of(part: Part, listed: [Category], starts: Date) -> Trial {
   Trial { id, category, effect }
 }
 
+pub fn versions_changed_by(trials: [Trial]) -> List<Int> {
+  trials.filter(it => it.effect is not none).map(it => it.category.version)
+}
+
 // Says why a proposal with these parts can't be sent, if it can't.
 pub fn problems_of(begun: [Part], trials: [Trial]) -> List<Text> {
   var problems =
