@@ -8,7 +8,7 @@ import ../share/words { Note }
 import ./publishing { Update }
 import ./state {
   Proposal, State, adds_only_free_songs, free_songs_are_gained, gains_only_free_songs,
-  is_on_air_whole,
+  is_on_air_whole, is_step,
 }
 
 // All that a projection is drawn from. A director approves one of these, and not just a number, so
@@ -107,6 +107,11 @@ export mutation approve(
   // No song joins a category while another has it.
   claim if succeeds {
     adds_only_free_songs(old db, db) and gains_only_free_songs(old db, db)
+  }
+
+  // `State.rules` needs this, and the search for its proof there only sometimes succeeds.
+  claim if succeeds {
+    every id: Text { is_step(old db, db, id) }
   }
 
   number = seen.value.number

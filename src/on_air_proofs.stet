@@ -5,7 +5,7 @@ part of state
 // What one change may do to a category. It may retire it, or add a version, which carries on from
 // the last in slots that are free, and brings it back if it was retired. Whatever it starts or ends
 // does so on `after.last_start`.
-spec fn is_step(before: State, after: State, id: Text) -> Bool {
+pub spec fn is_step(before: State, after: State, id: Text) -> Bool {
   was = before.categories.row(id)
   category = after.categories.row(id) else return was is none
   is_same_version = was?.version == category.version
