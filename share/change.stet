@@ -63,16 +63,8 @@ pub fn Change.problem(self, order: [Song]) -> Text? {
 pub fn Change.applied_to(self, rotation: Rotation, starts: Date) -> Rotation? {
   claim if result is some(next) { next.slots == rotation.slots and next.starts == starts }
 
-  // It has the songs that were added and those that weren't dropped, and no others.
-  claim if result is some(next) {
-    (every song in @adds { next.songs.has(song) })
-      and (every song in rotation.songs { @drops.has(song) or next.songs.has(song) })
-      and (every song in next.songs {
-        @adds.has(song) or (rotation.songs.has(song) and not @drops.has(song))
-      })
-  }
-
-  // None is doubled, and those that stay keep their order.
+  // It has just the songs that weren't dropped and those that were added. None is doubled, and
+  // those that stay keep their order.
   spec kept = rotation.songs.filter(song => not @drops.has(song))
   claim (result is not none) == (1 <= kept.size + @adds.size <= max_songs)
   claim if result is some(next) { is_permutation(next.songs, kept + @adds) }
@@ -80,6 +72,8 @@ pub fn Change.applied_to(self, rotation: Rotation, starts: Date) -> Rotation? {
     next.songs.filter(song => rotation.songs.has(song)) == kept
   }
 
+  // This follows from those, and stays only for the proof that `approve` keeps to
+  // `songs_are_distinct`, in src/rules.stet.
   claim if @fits(rotation.songs) { result is some(next) and songs.are_distinct(next.songs) }
 
   // A corrected song keeps its place, and the other additions fill the gaps.
@@ -90,7 +84,12 @@ pub fn Change.applied_to(self, rotation: Rotation, starts: Date) -> Rotation? {
   spec due_at = rotation.position_at(starts, 0)
   spec due_song = rotation.songs[due_at]
   claim if result is some(next) and not @drops.has(due_song) { next.songs[next.first] == due_song }
+
+  // This follows from those above, and stays only for the proof of `is_step` in `approve`.
   claim if result is some(next) and @fits(rotation.songs) { goes_on_from(rotation, next) }
+
+  // If it has been dropped, its replacement plays, or else the next song. This takes `vacate`'s
+  // word for the places, so it doesn't stand in for the claims that name the song itself.
   claim if result is some(next) { left.goes_on_at(due_at, next.songs, next.first) }
 
   // However they're spelled now, no two songs trade places, and the one that was due isn't put off.
