@@ -32,97 +32,82 @@
 | Name the station, set its time zone, invite people and give roles | | | yes |
 
 ## Other rules that a user would notice
-- A daily repeat is a song that plays in the same hour on all fourteen days. Whatever leaves one
-  needs a waiver of its own, including a new category, new slots, a change to a category that had it
-  already, and bringing such a category back, even on the day that it was retired.
-- Only the two weeks after a change are judged. The days before it don't count toward a repeat.
-- A change starts at the station's next midnight, and can't be booked for a later date.
-- A category has the same slots every day, and every day has 24 hours, even when the clocks change.
-- The server's clock is trusted to say which day it is.
-- A director may retire a category and set up another alone, even with the same name and slots.
-- A category's history shows its own additions, drops and waiver, and where a moved song came from or
-  went. Presenters see that too, but nothing else of a proposal, not even its number.
-- An hour has twelve slots, five minutes apart. A category takes the same ones in each of its hours.
-- A category has from 1 to 500 songs, and none twice.
-- Capitals, spaces and whatever else counts as blank in a waiver don't make a title, an artist or a
-  category's name different, and I, i, İ and ı are one letter. Punctuation and other accents count.
-  Text is shown as it was typed.
-- No new name, title or artist can have U+202D or U+202E, and that includes the station's name. One
-  that's saved stays, even in a waiting proposal. Such a song can be dropped, but to move it, it has
-  to be typed again.
-- Categories whose names an earlier release told apart keep them, but can't go back to one that's
-  been given up, or come back from retirement, while the other has it.
-- A proposal changes up to 12 categories, with up to 1,000 additions and drops in all. Each
-  category's part has to fit by itself, and a refusal names the category.
-- A move is a drop from one category and an addition of the same song to another, and counts as two.
-  It's shown as a move however it was entered, with the spelling that it's added in.
-- A proposal that adds the same song to two categories can't be sent. If an earlier release let one
-  through, its approval is refused.
-- A revision may bring categories in or leave them out. Leaving one out removes only its own
-  additions and drops, so a song that was moving to it is then just dropped.
-- A category that's brought in, but left unchanged, isn't sent with the proposal.
-- A new category can't have another's song. A proposal can be sent even if another category would
-  still have a song that it adds, once all of it was made. But it can't be approved, even with a
-  waiver, until the song is free. The refusal names the song and its category, and so do the screens
-  where the change is put together and reviewed.
-- A song is free once its drop is approved or its category is retired. The proposal then needs no
-  revising, and the song can leave one category and join the other at the same midnight.
-- If an earlier release let a song into two categories, it plays on in both, and holds up no other
-  change. Songs marks it until its drop from one of them is approved. It can't be added again, even
-  to correct its spelling, while another category would still have it.
-- If an earlier release let a song in twice or more, that category's next proposal has to leave one
-  at most. If it drops them all and adds the song again, that takes the first one's place.
-- A song can't be edited. To correct one, drop it and add it again in the same change.
-- A song that's dropped and added again in one category, and counts as the same song, keeps its own
-  place. The other additions take the other dropped places in turn, and any left over join the end.
-- After a change, play goes on from the song that was due next.
-- A proposal needs a reason, and returning one needs a note.
-- A waiver, reason, note, comment, name, title or artist needs at least one character that shows.
-- If one category's part no longer fits, because its drop has gone or its addition is there already,
-  none of the proposal can be approved until it's revised. Nor can it while one of them is retired.
-- A director's review shows no sizes or charts while it needs a fresh projection, and says why. A
-  scheduler's shows up-to-date ones meanwhile. Nobody's has them if the change no longer fits.
-- One request redraws the projections of all a proposal's categories. A change to some other
-  category needs none.
-- A projection that was drawn before midnight can't be approved after it.
-- New slots count as a change to the category, and so does coming back, so its waiting proposals
-  need a fresh projection. They keep their numbers.
-- A retired category plays until midnight. An open proposal can only be returned or withdrawn while
-  all its categories are retired.
-- A category can be retired and brought back any number of times. It plays from the next midnight,
-  with its name, its color and any change that was approved but hadn't started. It opens with the
-  song that was due when it stopped, and the logs of the days between stay without it.
-- The director is first told the day that it comes back and its first song, and has to confirm again
-  if midnight passes, or the category changes, in between. Its history says who brought it back, and
-  from which day.
-- It can't come back while another category that isn't retired has its name, one of its slots or one
-  of its songs, even a song that an earlier release let them share. The refusal names that category.
+README.md's promises and limits aren't repeated here.
+
+### Repeats
+- Whatever leaves a daily repeat needs a waiver of its own. That includes a new category, new slots,
+  a change to a category that had one already, and a comeback, even on the day of the retirement.
+- A near repeat needs no waiver. The page says why it is one, and the chart marks those plays for
+  the song that it follows. The suggested sizes are the nearest smaller and larger that are clear.
+
+### Categories
+- A category has from 1 to 500 songs. An hour has twelve slots, five minutes apart, and a category
+  takes the same ones in each of its hours.
+- A retired category plays until midnight, and can be brought back any number of times, unless
+  another that isn't retired has its name or one of its slots or songs. The refusal names that one.
+  It plays from the next midnight, with any change that was approved but hadn't started, and the logs
+  of the days between stay without it. The director is first told that day and its first song, and
+  has to confirm again if midnight passes, or the category changes, in between.
+- A category's history has its own additions, drops and waivers, where a moved song came from or
+  went, and who brought it back, from which day.
 - If a new time zone sets the date back, a change still never starts before an earlier one, or on a
   day that had begun in the old zone. Until the first category is set up, only the new zone counts.
-- People's names are compared as categories' are. People may go back to their own earlier names. A
-  disabled account keeps its names, and a withdrawn invitation frees all that it has had.
-- People who shared a name under an earlier release, or whose names it told apart, keep it in any
-  spelling. They can't go back to it once it's gone, even if they had it first.
-- A director who's added when the server starts is called Admin, or else the first of Admin 2,
-  Admin 3 and so on that's free.
-- History shows people and categories under the names that they have now.
-- An unsent change, with all its categories, is kept on that device until it's saved or discarded, or
-  the person signs out. So is an unsent category or choice of slots.
-- If another device revises a proposal meanwhile, the unsent changes are made to that revision, and
-  what either has entered stands. So a category that one left out stays with just what the other has
-  since entered there. If that passes a category's limit of 500, the page says that the earliest are
-  left out. If both rewrote the reason, Send first asks which to keep.
-- Nothing can be entered in a change while it's being sent.
+
+### Names and text
+- A waiver, reason, note, comment, name, title or artist needs at least one character that shows. No
+  new name, title or artist can have U+202D or U+202E, and that includes the station's name.
+- Capitals, spaces and whatever else doesn't show make no difference to a title, an artist, or the
+  name of a category or a person, and I, i, İ and ı are one letter. Text is shown as it was typed.
+- People may go back to their own earlier names. A disabled account keeps its names, and a withdrawn
+  invitation frees all that it has had. A director who's added when the server starts is called
+  Admin, or else the first of Admin 2, Admin 3 and so on that's free.
+
+### Proposals
+- A proposal changes up to 12 categories, with up to 1,000 additions and drops in all. It needs a
+  reason, and returning it needs a note.
+- A move is a drop from one category and an addition of the same song to another, and counts as two.
+  It's shown as a move however it was entered, with the spelling that it's added in. A song can't be
+  edited, so a correction is a drop and an addition in one category.
+- A revision may bring categories in or leave them out. Leaving one out removes only its own
+  additions and drops, so a song that was moving to it is then just dropped. A category that's
+  brought in, but left unchanged, isn't sent.
+- Each category's part has to fit by itself, and a refusal names the category. While one no longer
+  fits, or its category is retired, none of the proposal can be approved. While all its categories
+  are retired, it can only be returned or withdrawn.
+- A new category can't have another's song, and a proposal that adds a song to two categories can't
+  be sent. One that adds a song which another category would still have can be sent, but not
+  approved, even with a waiver. The refusal, the editor and the review name the song and its
+  category. Once its drop is approved or that category is retired, the proposal needs no revising,
+  and the song can leave one and join the other at the same midnight.
+- A waiting proposal needs a fresh projection when one of its own categories has a change approved,
+  gets new slots or comes back, and one request redraws them all. Until then a director's review has
+  no sizes or charts, and says why, while a scheduler's has up-to-date ones. Nobody's has them if the
+  change no longer fits. A projection that was drawn before midnight can't be approved after it.
+- A list of changes shows a proposal once, with its categories and its worst verdict, and it's among
+  the open changes of each of them. A list holds up to 1,000 changes, of which 100 may be open, with
+  5,000 songs between them, and a proposal counts once for each of its categories. A link leads to
+  the rest, and a search covers the list that's shown. A proposal's history goes by 200 lines.
+
+### Unsent work
+- An unsent change, category or choice of slots is kept on that device until it's saved or discarded,
+  or the person signs out. If another device revises a proposal meanwhile, what either has entered
+  stands, so a category that one left out stays with just what the other has since entered there. If
+  that passes a category's limit of 500, the page says that the earliest are left out. If both
+  rewrote the reason, Send first asks which to keep.
 - While the title or the artist of a song to add has something that shows, Send sends nothing, keeps
   everything, and says to add the song or clear the fields. What's typed there stays when another
-  category is chosen or left out, and Add puts it in the one that's chosen then.
-- A list of changes shows a proposal once, with its categories and its worst verdict. The proposal is
-  among the open changes of each of them.
-- A list holds up to 1,000 changes, of which 100 may be open, with 5,000 songs between them. A
-  proposal counts there once for each of its categories. A link leads to the rest, and a search
-  covers the list that's shown. A history goes by 200 lines.
-- It's a near repeat if a song has the same hour on some days running, or on every other day. So it
-  is if a song plays three times or more in the fourteen days, all in the same hour, unless the
-  category has only one hour. The page says why, and the chart marks those plays for the song that
-  it follows. A near repeat needs no waiver.
-- The suggested sizes are the nearest smaller and larger ones with no daily or near repeats.
+  category is chosen or left out, and Add puts it in the one that's chosen then. Nothing can be
+  entered while a change is being sent.
+
+### What an earlier release let in
+- A song that's in two categories plays on in both, and holds up no other change. Songs marks it
+  until its drop from one is approved. While another category would still have it, it can't be added
+  again, even to correct it, and a retired category that has it can't come back. A waiting proposal
+  that adds a song to two categories can't be approved.
+- If a category has a song twice or more, its next proposal has to leave one at most. If that drops
+  them all and adds the song again, it takes the first one's place.
+- People or categories whose names are the same, or now count as the same, keep them in any spelling.
+  A person who gives such a name up can't go back to it, even if they had it first. A category can't
+  go back to it, or come back from retirement, while the other has it.
+- A name or a song that has U+202D or U+202E stays, even in a waiting proposal. Such a song can be
+  dropped, but to move it, it has to be typed again.
